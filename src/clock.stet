@@ -1,0 +1,120 @@
+// A ticket's clock, and spans, which say what a run of events does to a clock.
+//
+// A thread that starts in the middle of the log can't know whether a ticket was being worked on,
+// waiting or closed at the cut. So a span runs its events from all three, side by side, and the
+// join later picks the lane that applies.
+import arrays
+
+// A point in working time, as the number of working minutes since 1970. Nights and days off don't
+// exist on this scale. Every minute up to the year 9999 fits, even for a desk that never closes.
+pub type Minute = u32
+
+pub type Status = working | waiting | closed
+pub type Kind = open | assign | priority | wait | resume | close | reopen
+
+// An event that makes no sense where it comes, such as a reply to a closed ticket, changes nothing.
+table status_after(status: Status, kind: Kind) -> Status {
+  :closed  | :open or :reopen => :working
+  :closed  | _                => :closed
+  _        | :close           => :closed
+  _        | :wait            => :waiting
+  _        | :resume          => :working
+  :working | _                => :working
+  :waiting | _                => :waiting
+}
+
+// The order of the events is hard to predict, so a lookup beats the table's branches.
+const transitions: [[Status; 3]; 7] =
+  arrays.map(Kind.all, kind => arrays.map(Status.all, status => status_after(status, kind)))
+
+// The minutes that a ticket has spent with a team, and waiting on the customer, up to `now`.
+pub data Clock { status: Status, now: Minute, worked: u32, waited: u32 }
+  where Int(worked) + waited <= now
+
+pub fn Clock.unopened(now: Minute) -> Clock { Clock { status: :closed, now, worked: 0, waited: 0 } }
+
+// Lets time pass with no event.
+pub inline fn Clock.at(self, now: Minute) -> Clock {
+  require @now <= now
+  claim result.now == now and result.status == @status
+
+  // Each minute of an open ticket is counted exactly once, and none of a closed one's is.
+  claim result.worked + result.waited
+    == @worked + @waited + (if @status == :closed { 0 } else { now - @now })
+
+  // Only a ticket that's being worked on uses up its limit, and only a waiting one is paused.
+  claim @status == :working or result.worked == @worked
+  claim @status == :waiting or result.waited == @waited
+
+  elapsed = now - @now
+  Clock {
+    status: @status,
+    now,
+    worked: @worked + elapsed * u32(@status == :working),
+    waited: @waited + elapsed * u32(@status == :waiting),
+  }
+}
+
+// Each array has a lane for each status that the ticket could have had at `first`.
+pub data Span { first: Minute, last: Minute, status: [Status; 3], worked: Lanes, waited: Lanes }
+
+pub type Lanes = [u32; 3]
+
+pub inline fn Span.empty(at: Minute) -> Span {
+  Span {
+    first: at,
+    last: at,
+    status: [:working, :waiting, :closed],
+    worked: [0; 3],
+    waited: [0; 3],
+  }
+}
+
+pub inline fn Span.add(edit self, kind: Kind, at: Minute) {
+  require @last <= at
+
+  elapsed = at - @last
+  @last = at
+  for lane in 0..3 {
+    status = @status[lane]
+    @worked[lane] += elapsed * u32(status == :working)
+    @waited[lane] += elapsed * u32(status == :waiting)
+    @status[lane] = transitions[Int(kind)][Int(status)]
+  }
+}
+
+// Carries the clock over the gap before the span, in the status that it has, and then through it.
+pub inline fn Clock.through(self, span: Span) -> Clock {
+  start = @at(span.first)
+  lane = Int(@status)
+  Clock {
+    status: span.status[lane],
+    now: span.last,
+    worked: start.worked + span.worked[lane],
+    waited: start.waited + span.waited[lane],
+  }
+}
+
+// An event, and whether the log is cut into chunks just before it.
+pub data Step { kind: Kind, at: Minute, follows_cut: Bool }
+
+// States the rule that cuts change nothing, for the prover. It runs any history both one event at
+// a time, and as spans that are joined in order.
+pub fn cuts_change_nothing(start: Clock, steps: [Step]) -> Bool {
+  claim result
+
+  var whole = start, joined = start, span = Span.empty(start.now)
+  for step in steps {
+    invariant joined.through(span) == whole
+
+    whole = Clock { ..whole.at(step.at), status: status_after(whole.status, step.kind) }
+    if step.follows_cut {
+      joined = joined.through(span)
+      span = Span.empty(step.at)
+    }
+
+    span.add(step.kind, step.at)
+  }
+
+  joined.through(span) == whole
+}
