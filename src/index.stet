@@ -1,0 +1,64 @@
+// A hash table that finds items in a list which its caller keeps. It differs from a Map in that a
+// slot can be prefetched, and that one hash picks both a shard and a slot.
+
+import hint
+
+const empty: u64 = 0
+
+// A slot has 32 bits of a hash above the item's position plus one. So the table grows without
+// reading any item, and a search rarely reads one that it isn't looking for.
+pub type Index { slots: List<u64>, size: u32 } where slots.size > 0
+
+pub fn Index.new() -> Index { Index { slots: List.filled(16, empty), size: 0 } }
+
+// Mixes a key so that each of its bits affects both ends of the result.
+pub inline fn hash(key: u64) -> u64 {
+  factor = u64(0x9e37_79b9_7f4a_7c15)
+  mixed = (key *% factor) ^ key.mul_high(factor)
+  (mixed ^ (mixed >> 32)) *% factor
+}
+
+// Returns the position of the item with this hash that `is_match` accepts. If there's none, it
+// returns the next unused position, and the caller has to push the item onto its list.
+pub inline fn Index.find_or_add(edit self, hash: u64, is_match: fn(u32) -> Bool) -> u32 {
+  tag = tag_of(hash)
+  var at = home_of(tag, @slots.size)
+  while @slots[at] != empty {
+    slot = @slots[at]
+    if slot >> 32 == tag and is_match(u32.wrap(slot) - 1) { return u32.wrap(slot) - 1 }
+    at = (at + 1) & (@slots.size - 1)
+  }
+
+  @size += 1
+  @slots[at] = (tag << 32) | u64(@size)
+  if @size > @slots.size / 2 { @grow() }
+  @size - 1
+}
+
+pub inline fn Index.prefetch(self, hash: u64) {
+  @slots.prefetch(home_of(tag_of(hash), @slots.size))
+}
+
+// The table keeps its size, so filling it again is cheaper.
+pub fn Index.clear(edit self) {
+  @slots.fill(empty)
+  @size = 0
+}
+
+fn Index.grow(edit self) {
+  hint.no_inline()
+  var larger = List.filled(2 * @slots.size, empty)
+  for slot in @slots {
+    if slot == empty { continue }
+    var at = home_of(slot >> 32, larger.size)
+    while larger[at] != empty { at = (at + 1) & (larger.size - 1) }
+    larger[at] = slot
+  }
+
+  @slots = larger
+}
+
+// It leaves out the top bits, which are the same throughout a shard.
+inline fn tag_of(hash: u64) -> u64 { (hash >> 24) & 0xffff_ffff }
+
+inline fn home_of(tag: u64, slot_count: Size) -> Int { Int(tag) & (slot_count - 1) }
