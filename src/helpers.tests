@@ -1,0 +1,13 @@
+import zone { Zone }
+import ./calendar { Calendar }
+import ./office { Hours, Office }
+
+// A calendar in which every minute is a working minute.
+pub fn always_open() -> Calendar {
+  Calendar(Office(Hours { opens: 0, closes: 24 * 60 }, [true; 7], []), Zone.new_utc())
+}
+
+// Makes a log of lines such as "00:05,1,wait,,", on the first day of 1970.
+pub fn log_of(events: [Str]) -> Text {
+  events.map(event => "1970-01-01T{event[..5]}:00Z{event[5..]}\n").join("")
+}

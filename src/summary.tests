@@ -1,0 +1,28 @@
+import ./helpers { always_open, log_of }
+
+fn only_part(events: [Str]) -> Part {
+  summary = Summary.of(log_of(events), always_open())
+  [part] = summary.parts.filter(part => not part.pieces.is_empty()) else panic("expected one shard")
+  part
+}
+
+test "a piece from the middle of a history has an answer for each status" {
+  part = only_part([
+    "00:10,7,priority,,P1", "00:13,7,resume,,", "00:20,7,assign,Network,", "00:21,7,wait,,",
+  ])
+  span = Span {
+    first: 10,
+    last: 21,
+    status: [:waiting, :waiting, :closed],
+    worked: [11, 8, 0],
+    waited: [0, 3, 0],
+  }
+
+  expect part.pieces == [Piece { ticket: 7, span, priority: :p1, starts_with_open: false }]
+  expect part.assignments == [Assignment { piece: 0, action: 2, worked: [10, 7, 0] }]
+}
+
+test "a piece keeps its last priority" {
+  part = only_part(["00:10,7,open,Desk,P3", "00:11,7,priority,,P2", "00:12,7,close,,"])
+  expect part.pieces is [Piece { priority: some(:p2), starts_with_open: true, .. }]
+}
