@@ -1,0 +1,36 @@
+// Which tickets are late.
+import ./clock { Clock }
+import ./lines { Priority }
+import ./routes { Route }
+
+// The unpaused working minutes that a ticket may take, for each priority from P1 on.
+pub data Limits { minutes: [u32; 4] }
+
+pub data LateTicket { number: Int, priority: Priority, clock: Clock, over: u32, route: Route }
+
+// Returns the minutes by which a ticket is late, or none if it isn't.
+pub fn Limits.overrun(self, priority: Priority, clock: Clock) -> u32? {
+  claim (result is not none) == (clock.worked > @minutes[Int(priority)])
+  claim if result is some(over) { @minutes[Int(priority)] + over == clock.worked }
+
+  limit = @minutes[Int(priority)]
+  if clock.worked > limit { clock.worked - limit } else { none }
+}
+
+// However long the customer takes, or a ticket stays closed, that never makes it late.
+pub proof fn a_pause_is_harmless(limits: Limits, priority: Priority, clock: Clock, later: u32) {
+  require clock.status != :working, clock.now <= later
+  claim limits.overrun(priority, clock.at(later)) == limits.overrun(priority, clock)
+}
+
+pub fn is_later(a: LateTicket, b: LateTicket) -> Bool {
+  a.over > b.over or (a.over == b.over and a.number < b.number)
+}
+
+test "a ticket that takes exactly its limit is on time" {
+  limits = Limits { minutes: [0, 60, 120, 240] }
+  clock = Clock { status: :closed, now: 9000, worked: 60, waited: 5000 }
+  expect limits.overrun(:p2, clock) is none
+  expect limits.overrun(:p2, Clock { ..clock, worked: 61 }) == 1
+  expect limits.overrun(:p1, clock) == 60
+}

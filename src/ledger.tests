@@ -1,0 +1,48 @@
+import ./helpers { always_open, log_of }
+
+// Each chunk is a list of events.
+fn totals_of(chunks: [List<Str>]) -> Totals {
+  var ledger = Ledger()
+  ledger.join(chunks.map(events => Summary.of(log_of(events), always_open())))
+  ledger.finish(always_open(), Limits { minutes: [10, 20, 30, 40] }, 10)
+}
+
+// Returns each team's minutes, for a log in which every ticket has a route of its own.
+fn Totals.stays(self) -> List<(Text, Int)> {
+  @outcome.routes.nodes[1..].map(node => (@team_names[node.team], node.tally.stay_minutes))
+}
+
+test "a handoff during a wait gives the right minutes to each team, wherever the cut is" {
+  events: List<Str> = [
+    "00:00,1,open,Desk,P1",
+    "00:04,1,assign,Desk,",
+    "00:05,1,wait,,",
+    "00:20,1,assign,Network,",
+    "00:30,1,resume,,",
+    "00:37,1,assign,Desk,",
+    "00:38,1,close,,",
+  ]
+  cut = each(0..=7)
+  totals = totals_of([events[..cut], events[cut..]])
+  expect totals.stays() == [("Desk", 5), ("Network", 7), ("Desk", 1)]
+  expect totals.outcome.waited == 25
+  expect totals.outcome.worst.map(late => (late.number, late.over)) == [(1, 3)]
+}
+
+test "an open ticket's clock runs to the log's last event" {
+  totals = totals_of([["00:00,1,open,Desk,P1"], [], ["00:50,2,close,,"], []])
+  expect totals.stays() == [("Desk", 50)]
+  expect totals.outcome.still_open == 1 and totals.outcome.left_out == 1
+}
+
+test "time can't go back across a cut, and lines are numbered across cuts" {
+  expect totals_of([
+    ["00:01,1,wait,,", "00:05,1,wait,,"],
+    [],
+    ["00:04,2,wait,,", "00:06,x,wait,,"],
+  ]) fails BadLine { line: 3, problem: :out_of_order }
+  expect totals_of([["00:01,1,wait,,"], ["00:01,2,wait,,", "00:06,x,wait,,"]]) fails BadLine {
+    line: 3,
+    problem: :ticket,
+  }
+}
