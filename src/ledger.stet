@@ -2,7 +2,7 @@
 import parallel
 import ./calendar { Calendar, Second }
 import ./deadlines { Limits, is_later }
-import ./routes { Team }
+import ./routes { Route, Team }
 import ./scanner { BadLine, Outline, shard_count }
 import ./shard { Outcome, Shard }
 import ./summary { Summary }
@@ -18,6 +18,10 @@ pub type Ledger {
 
 // A whole log, added up. A Team is a position in `team_names`, and `outcome.worst` is sorted.
 pub data Totals { events: Int, period: (Second, Second)?, team_names: List<Text>, outcome: Outcome }
+
+pub fn Totals.names(self, route: Route) -> List<Text> {
+  @outcome.routes.teams(route).map(team => @team_names[team])
+}
 
 pub fn Ledger.new() -> Ledger { Ledger { shards: List.filled_by(shard_count, _ => Shard()) } }
 

@@ -1,0 +1,73 @@
+import arrays
+import random
+import zone { Zone }
+import ./calendar { Calendar }
+import ./clock { Kind }
+import ./deadlines { Limits }
+import ./ledger { Ledger }
+import ./model { Entry, Expected, Few, Step }
+import ./office { Hours, Office }
+import ./summary { Summary }
+
+fn analyze(chunks: [Text], top: Size) -> Expected {
+  week = [true, true, true, true, true, false, false]
+  calendar = Calendar(Office(Hours { opens: 0, closes: 23 * 60 + 50 }, week, []), Zone.new_utc())
+  var ledger = Ledger()
+  for batch in chunks.chunks(3) { ledger.join(batch.map(chunk => Summary.of(chunk, calendar))) }
+
+  limits = Limits { minutes: arrays.map(model.limits, limit => u32(limit)) }
+  Findings { counts, teams, routes, loops, handoffs, late, .. } =
+    Findings.of(ledger.finish(calendar, limits, top), top)
+  Expected {
+    counts,
+    teams,
+    routes,
+    loops,
+    handoffs,
+    late: late.map(
+      row => (row.ticket.number, Int(row.ticket.over), Int(row.ticket.clock.waited), row.teams)
+    ),
+  }
+}
+
+// Bit k of `cuts` cuts the log before every 64th line from line k on.
+fn cut(entries: [Entry], cuts: u64) -> List<Text> {
+  var chunks: List<Text> = [""]
+  for k, entry in entries {
+    if (cuts >> (k % 64)) & 1 == 1 { chunks.push("") }
+    chunks[chunks.size - 1].add(entry.line())
+  }
+
+  chunks
+}
+
+test "any history, cut anywhere, gives the model's findings" (
+  steps: List<Step>,
+  cuts: u64,
+  top: Few,
+) {
+  entries = model.entries_of(steps)
+  found = analyze(cut(entries, cuts), 2 * top)
+  expect found == model.analyze(entries, 2 * top)
+  expect found.teams.sum(team => team.minutes) == found.counts.worked
+}
+
+// Generated lists are too short for tickets to share a shard, or for the tables to grow.
+test "a busy log gives the model's findings" {
+  var rng = random.new(1), entries = List<Entry>()
+  for k in 0..6000 {
+    kind = if k < 1500 and rng.below(8) > 0 { Kind.open } else { Kind.all[rng.below(7)] }
+    entries.push(Entry {
+      minute: k / 300,
+      ticket: rng.below(800),
+      kind,
+      team: "Team {rng.below(5)}",
+      priority: rng.below(4),
+    })
+  }
+
+  expected = model.analyze(entries, 1000)
+  for cuts in [u64(0), 1] { expect analyze(cut(entries, cuts), 1000) == expected }
+}
+
+test "an empty log has no findings" { expect analyze([""], 10) == model.analyze([], 10) }
