@@ -1,5 +1,6 @@
 // The log's format: `time,ticket,event,team,priority` on each line.
 import time
+import zone
 import ./calendar { Second }
 import ./clock { Kind }
 
@@ -52,6 +53,8 @@ fn parse_time(text: [u8]) -> Second? {
   second = try text[17..19].parse_digits_max(10, 59)
   Second.of(((date.day_number() * 24 + hour) * 60 + minute) * 60 + second)
 }
+
+pub fn format_time(at: Second) -> Text { zone.format("%FT%TZ", Moment.from_seconds(at)) }
 
 pub fn parse_action(text: [u8]) -> Action {
   [event, team, priority] = text.split(',').list() else fail Problem.columns

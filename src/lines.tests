@@ -53,3 +53,7 @@ test "a team's name has to be safe to print" {
   expect parse_action("assign,{each(" Desk", "Desk ", `"Desk"`, "De\u{1b}sk")},") fails :team
   expect parse_action(concat(["assign,", [0xff], ","])) fails :team
 }
+
+test "every time reads back as it's written" (at: Second) {
+  expect parse_time(format_time(at)) == at
+}

@@ -1,0 +1,131 @@
+// Lays out the findings for a person to read.
+import unicode { Align }
+import ./findings { Counts, Findings, HandoffRow, LateRow, RouteRow, TeamRow }
+import ./lines
+
+// A longer route is shown without its middle.
+const max_teams_shown = 8
+
+pub fn text(findings: Findings) -> Text {
+  (first, last) = findings.period else return "The log has no events.\n"
+  [
+    "{findings.counts.events.with_noun("event")}, from {lines.format_time(first)} to {lines.format_time(last)}\n",
+    overview(findings.counts),
+    time_table(findings.teams, findings.counts),
+    route_table("Commonest routes", findings.routes, findings.counts),
+    route_table("Commonest routes with a loop", findings.loops, findings.counts),
+    handoff_table(findings.handoffs),
+    late_table(findings.late),
+  ].join("")
+}
+
+fn overview(counts: Counts) -> Text {
+  share = [
+    ("still open", counts.still_open),
+    ("came back to a team", counts.looped),
+    ("late", counts.late),
+  ]
+  var rows: List<List<Text>> = [["opened", counts.tickets.with_commas()]]
+  for (name, count) in share {
+    rows.push([name, count.with_commas(), percent(count, counts.tickets)])
+  }
+
+  if counts.left_out > 0 {
+    rows.push(["left out, as they don't begin with open", counts.left_out.with_commas()])
+  }
+
+  section("Tickets", rows, [:left, :right, :right])
+}
+
+fn time_table(teams: [TeamRow], counts: Counts) -> Text {
+  if teams.is_empty() { return "" }
+
+  life = counts.worked + counts.waited
+  var rows: List<List<Text>> = [["time", "share", "stays", "average", "with"]]
+  for team in teams {
+    rows.push([
+      hours(team.minutes),
+      percent(team.minutes, life),
+      team.stays.with_commas(),
+      average(team.minutes, team.stays),
+      team.name,
+    ])
+  }
+
+  rows.push([hours(counts.waited), percent(counts.waited, life), "", "", "(the customer)"])
+  rows.push([hours(life), percent(life, life), "", "", "(total)"])
+  section("Where the working time went", rows, [:right; 4])
+}
+
+fn route_table(title: Str, routes: [RouteRow], counts: Counts) -> Text {
+  listing(title, ["tickets", "share", "late", "average", "route"], routes.map(route => [
+    route.tickets.with_commas(),
+    percent(route.tickets, counts.tickets),
+    percent(route.late, route.tickets),
+    average(route.minutes, route.tickets),
+    short_route(route.teams),
+  ]))
+}
+
+fn handoff_table(handoffs: [HandoffRow]) -> Text {
+  listing(
+    "Costliest handoffs",
+    ["time", "handoffs", "returns", "average", "handoff"],
+    handoffs.map(handoff => [
+      hours(handoff.minutes),
+      handoff.count.with_commas(),
+      percent(handoff.returns, handoff.count),
+      average(handoff.minutes, handoff.count),
+      "{handoff.from} > {handoff.to}",
+    ]),
+  )
+}
+
+fn late_table(late: [LateRow]) -> Text {
+  listing(
+    "Tickets that missed their deadlines by most",
+    ["ticket", "priority", "status", "over", "worked", "waited", "route"],
+    late.map(row => [
+      "{row.ticket.number}",
+      row.ticket.priority.label(),
+      row.ticket.clock.status.name,
+      hours(row.ticket.over),
+      hours(row.ticket.clock.worked),
+      hours(row.ticket.clock.waited),
+      short_route(row.teams),
+    ]),
+  )
+}
+
+// A table whose last column is a route. It's left out if it has no rows.
+fn listing(title: Str, take heading: List<Text>, take rows: List<List<Text>>) -> Text {
+  if rows.is_empty() { return "" }
+
+  alignments = List.filled(heading.size - 1, Align.right)
+  rows.insert(0, heading)
+  section(title, rows, alignments)
+}
+
+fn section(title: Str, rows: [List<Text>], alignments: [Align]) -> Text {
+  var text = "\n{title}\n"
+  for line in unicode.format_table(rows, alignments).lines() { text.add("  {line}\n") }
+  text
+}
+
+fn short_route(teams: [Text]) -> Text {
+  if teams.size <= max_teams_shown { return teams.join(" > ") }
+
+  (start, end) = (teams.first_items(max_teams_shown - 3), teams.last_items(2))
+  hidden = teams.size - start.size - end.size
+  "{start.join(" > ")} > ({hidden.with_commas()} more) > {end.join(" > ")}"
+}
+
+fn hours(minutes: Int) -> Text {
+  "{(minutes / 60).with_commas()}h{(minutes % 60).zero_pad(2)}m"
+}
+
+fn average(minutes: Int, count: Int) -> Text { hours((minutes + count / 2) / count) }
+
+fn percent(part: Int, whole: Int) -> Text {
+  if whole == 0 { "-" } else { "{(100.0 * F64(part) / F64(whole)).to_fixed(1)}%" }
+}

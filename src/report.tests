@@ -1,0 +1,32 @@
+fn letters(count: Size) -> List<Text> { List.filled_by(count, k => "{Char(u8(65 + k))}") }
+
+expect hours(0) == "0h00m" and hours(60_005) == "1,000h05m"
+expect average(3, 2) == "0h02m" and average(4, 3) == "0h01m"
+expect percent(1, 3) == "33.3%" and percent(0, 0) == "-"
+expect short_route(letters(8)) == "A > B > C > D > E > F > G > H"
+expect short_route(letters(9)) == "A > B > C > D > E > (2 more) > H > I"
+
+test "a table with no rows is left out" {
+  counts = Counts { events: 1, left_out: 1 }
+  findings = Findings {
+    period: (0, 0),
+    counts,
+    teams: [],
+    routes: [],
+    loops: [],
+    handoffs: [],
+    late: [],
+  }
+
+  expect text(findings) == """
+    1 event, from 1970-01-01T00:00:00Z to 1970-01-01T00:00:00Z
+
+    Tickets
+      opened                                   0
+      still open                               0  -
+      came back to a team                      0  -
+      late                                     0  -
+      left out, as they don't begin with open  1
+
+    """
+}
