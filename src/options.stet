@@ -1,0 +1,118 @@
+// The command line of an analysis.
+import cli
+import time
+import tzdata
+import ./calendar { Calendar }
+import ./deadlines { Limits }
+import ./office { Hours, Office, Week }
+
+pub data Options {
+  // when the desk is open
+  hours: OpeningHours = OpeningHours { hours: Hours { opens: 9 * 60, closes: 17 * 60 } },
+  // such as sun-thu or mon,wed-sat
+  days: WorkingDays = WorkingDays { week: [true, true, true, true, true, false, false] },
+  holiday: List<time.Date>,  // a day off, which may be repeated
+  zone: ZoneName = "UTC",    // the desk's time zone, such as Europe/Berlin
+  // working time allowed for P1 to P4, in h or m
+  limits: LimitList = LimitList { limits: Limits { minutes: [4 * 60, 8 * 60, 24 * 60, 40 * 60] } },
+  top: Size?,                       // rows to list, which is 10 in each table of a report
+  threads: Positive?,               // use at most this many cores
+  chunk_bytes: Positive = 4 << 20,  // how much of the log a thread takes at a time
+}
+
+pub Options is cli.Cli {
+  hours as "--hours FROM-TO"
+  days as "--days DAYS"
+  holiday as "--holiday DATE"
+  zone as "--zone NAME"
+  limits as "--limits LIST"
+}
+
+pub type Positive = Size where it > 0
+pub type ZoneName = Text where tzdata.tzif(it) is not none, "isn't a known time zone"
+
+pub fn Options.calendar(self) -> Calendar {
+  desk_zone = tzdata.load(@zone) else panic("the zone's name was checked")
+  Calendar(Office(@hours.hours, @days.week, @holiday), desk_zone)
+}
+
+pub data OpeningHours { hours: Hours }
+
+pub OpeningHours is Shown {
+  fn text(self) -> Text { "{format_clock(@hours.opens)}-{format_clock(@hours.closes)}" }
+}
+
+pub OpeningHours is FromText {
+  misfit = "must be part of one day, such as 09:00-17:00 or 00:00-24:00"
+
+  fn read(text: Str) -> OpeningHours? {
+    (from, to) = text.cut('-')
+    (opens, closes) = (try parse_clock(from), try parse_clock(try to))
+    if not (opens < closes <= office.minutes_per_day) { return none }
+    OpeningHours { hours: Hours { opens, closes } }
+  }
+}
+
+fn format_clock(minute: Int) -> Text { "{(minute / 60).zero_pad(2)}:{(minute % 60).zero_pad(2)}" }
+
+fn parse_clock(text: Str) -> Int? {
+  (hour, some(minute)) = text.cut(':') else return none
+  if minute.size != 2 { return none }
+  60 * (try hour.parse_digits_max(10, 24)) + (try minute.parse_digits_max(10, 59))
+}
+
+type Weekday = mon | tue | wed | thu | fri | sat | sun
+
+pub data WorkingDays { week: Week }
+
+pub WorkingDays is Shown {
+  fn text(self) -> Text {
+    Weekday.all.filter(day => @week[Int(day)]).map(day => day.name).join(",")
+  }
+}
+
+pub WorkingDays is FromText {
+  misfit = "must be days or ranges of them, such as mon-fri or sun,tue-thu"
+
+  fn read(text: Str) -> WorkingDays? {
+    var week = [false; 7]
+    for range in text.split(',') {
+      (from, to) = range.cut('-')
+      (first, last) = (Int(try Weekday.from_name(from)), Int(try Weekday.from_name(to else from)))
+      for k in 0..=(last - first).floor_mod(7) { week[(first + k) % 7] = true }
+    }
+
+    WorkingDays { week }
+  }
+}
+
+pub data LimitList { limits: Limits }
+
+pub LimitList is Shown {
+  fn text(self) -> Text {
+    @limits.minutes
+      .map(limit => if limit % 60 == 0 { "{limit / 60}h" } else { "{limit}m" })
+      .join(",")
+  }
+}
+
+pub LimitList is FromText {
+  misfit = "must be four times in hours or minutes, such as 90m,8h,24h,40h"
+
+  fn read(text: Str) -> LimitList? {
+    [p1, p2, p3, p4] = text.split(',').list() else return none
+    minutes = [try parse_limit(p1), try parse_limit(p2), try parse_limit(p3), try parse_limit(p4)]
+    LimitList { limits: Limits { minutes } }
+  }
+}
+
+// There's no unit for days, since a working day and a calendar day are too easily confused.
+fn parse_limit(text: Str) -> u32? {
+  (digits, minutes_each) = if text.strip_suffix("h") is some(hours) {
+    (hours, 60)
+  } else {
+    (try text.strip_suffix("m"), 1)
+  }
+
+  u32.of(try (try digits.parse_digits(10)).checked_mul(minutes_each))
+}
