@@ -18,6 +18,10 @@ pub data RouteRow { teams: List<Text>, tickets: Int, late: Int, minutes: Int }
 // `ticket.route` means nothing outside the totals, so its teams are spelled out.
 pub data LateRow { ticket: LateTicket, teams: List<Text> }
 
+pub fn LateRow.of(ticket: LateTicket, totals: Totals) -> LateRow {
+  LateRow { ticket, teams: totals.names(ticket.route) }
+}
+
 pub data Counts {
   events: Int = 0,
   tickets: Int = 0,
@@ -49,8 +53,7 @@ pub fn Findings.of(totals: Totals, top: Size) -> Findings {
     routes: commonest_routes(totals, top, _ => true),
     loops: commonest_routes(totals, top, route => looping[route].has_loop),
     handoffs: costliest_handoffs(totals, top, looping),
-    late: totals.outcome.worst.first_items(top)
-      .map(ticket => LateRow { ticket, teams: totals.names(ticket.route) }),
+    late: totals.outcome.worst.first_items(top).map(ticket => LateRow.of(ticket, totals)),
   }
 }
 

@@ -2,7 +2,9 @@
 import cli
 import cores
 import io
-import ./findings { Findings }
+import parallel
+import system
+import ./findings { Findings, LateRow }
 import ./ledger { Totals }
 import ./options { Options }
 import ./reading
@@ -15,6 +17,8 @@ const default_rows = 10
 type Command =
   // print the commonest routes, costliest handoffs and latest tickets
   | report(log: cli.FileOrDash?, Options)
+  // list every ticket that missed its deadline, as CSV
+  | late(log: cli.FileOrDash?, Options)
 
 Command is cli.Cli
 
@@ -25,6 +29,17 @@ fn analyze(log: Path?, options: Options, late_count: Size) -> Totals {
     .finish(calendar, options.limits.limits, late_count)
 }
 
+fn print_late(totals: Totals) {
+  io.with_stdout(add => {
+    add(report.late_csv_header)
+    for batch in totals.outcome.worst.chunks(1 << 16) {
+      for line in parallel.map(batch, ticket => report.late_csv_line(LateRow.of(ticket, totals))) {
+        add(line)
+      }
+    }
+  })
+}
+
 fn run(command: Command) {
   match command {
     :report(log, options) => {
@@ -32,6 +47,8 @@ fn run(command: Command) {
       text = report.text(Findings.of(analyze(log?.path(), options, rows), rows))
       io.with_stdout(add => add(text))
     }
+    :late(log, options) =>
+      print_late(analyze(log?.path(), options, options.top else system.no_limit))
   }
 }
 

@@ -82,6 +82,24 @@ test "the first bad line is named, whatever the size of a chunk, and nothing is 
   })
 }
 
+test "late lists every late ticket, with the latest first" with scenarios {
+  with_tool(() => {
+    header = "ticket,priority,status,over_minutes,worked_minutes,waited_minutes,route\n"
+    first = "101,P2,closed,645,705,300,Desk > Network > Servers > Network\n"
+    second = "103,P1,closed,1,180,0,Desk > Network\n"
+    expect run_command("late log --limits 179m,1h,110m,0m")
+      == CommandResult { stdout: header + first + second }
+    expect run_command("late log --limits 179m,1h,110m,0m --top 1")
+      == CommandResult { stdout: header + first }
+    expect run_command("late log --holiday 2024-03-04") == CommandResult {
+      stdout: header + "101,P2,closed,45,525,0,Desk > Network > Servers > Network\n",
+    }
+
+    expect run_command("late log --zone America/Los_Angeles --days sat --hours 00:00-01:00")
+      == CommandResult { stdout: header }
+  })
+}
+
 test "an empty log, a missing one and a bad option" with scenarios {
   with_tool(() => {
     write_file("empty", "")
