@@ -9,6 +9,7 @@ import ./ledger { Totals }
 import ./options { Options }
 import ./reading
 import ./report
+import ./sample
 import ./scanner { BadLine }
 
 const default_rows = 10
@@ -19,6 +20,8 @@ type Command =
   | report(log: cli.FileOrDash?, Options)
   // list every ticket that missed its deadline, as CSV
   | late(log: cli.FileOrDash?, Options)
+  // print a made-up log
+  | sample(sample.Plan)
 
 Command is cli.Cli
 
@@ -47,6 +50,7 @@ fn run(command: Command) {
       text = report.text(Findings.of(analyze(log?.path(), options, rows), rows))
       io.with_stdout(add => add(text))
     }
+    :sample(plan) => io.with_stdout(add => sample.write(plan, add))
     :late(log, options) =>
       print_late(analyze(log?.path(), options, options.top else system.no_limit))
   }
