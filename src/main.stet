@@ -28,8 +28,8 @@ Command is cli.Cli
 fn analyze(log: Path?, options: Options, late_count: Size) -> Totals {
   if options.threads is some(threads) { cores.at_most(threads) }
   calendar = options.calendar()
-  reading.read_log(log, options.chunk_bytes, calendar)
-    .finish(calendar, options.limits.limits, late_count)
+  chunk_bytes = min(options.chunk_bytes, system.no_limit)
+  reading.read_log(log, chunk_bytes, calendar).finish(calendar, options.limits.limits, late_count)
 }
 
 fn print_late(totals: Totals) {

@@ -48,7 +48,7 @@ fn with_tool(scene: fn()) {
 
 test "the example's report, from a file or a pipe, whatever the size of a chunk" with scenarios {
   with_tool(() => {
-    for size in [1, 31, 32, 33, 70, 200, 4096] {
+    for size in [1, 31, 32, 33, 70, 200, 4096, Int.max_value()] {
       expect run_command("report log --chunk-bytes {size}")
         == CommandResult { stdout: example_report }
       expect run_command("report - --chunk-bytes {size}", input: example)

@@ -11,11 +11,11 @@ pub data Options {
   hours: OpeningHours = OpeningHours { hours: Hours { opens: 9 * 60, closes: 17 * 60 } },
   // such as sun-thu or mon,wed-sat
   days: WorkingDays = WorkingDays { week: [true, true, true, true, true, false, false] },
-  holiday: List<time.Date>,  // a day off, which may be repeated
+  holiday: List<time.Date>,  // a day off
   zone: ZoneName = "UTC",    // the desk's time zone, such as Europe/Berlin
   // working time allowed for P1 to P4, in h or m
   limits: LimitList = LimitList { limits: Limits { minutes: [4 * 60, 8 * 60, 24 * 60, 40 * 60] } },
-  top: Size?,                       // rows to list, which is 10 in each table of a report
+  top: Size?,                       // rows to list: by default 10 for report, and all for late
   threads: Positive?,               // use at most this many cores
   chunk_bytes: Positive = 4 << 20,  // how much of the log a thread takes at a time
 }
@@ -28,7 +28,7 @@ pub Options is cli.Cli {
   limits as "--limits LIST"
 }
 
-pub type Positive = Size where it > 0
+pub type Positive = Int where it > 0
 pub type ZoneName = Text where tzdata.tzif(it) is not none, "isn't a known time zone"
 
 pub fn Options.calendar(self) -> Calendar {

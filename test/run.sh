@@ -27,6 +27,9 @@ expect_exit 0 "$PROGRAM" report log
 expect_text out '1        P1  closed  1h00m   5h00m   0h00m  Desk > Network'
 mv out expected
 
+expect_exit 0 "$PROGRAM" report < log
+diff expected out
+
 mkfifo pipe
 cat log > pipe &
 expect_exit 0 "$PROGRAM" report pipe
