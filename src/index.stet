@@ -18,16 +18,18 @@ pub inline fn hash(key: u64) -> u64 {
   (mixed ^ (mixed >> 32)) *% factor
 }
 
-// Returns the position of the item with this hash that `is_match` accepts. If there's none, it
-// returns the next unused position, and the caller has to push the item onto its list.
+// Returns the position of the item with this hash that `is_match` accepts.
+pub inline fn Index.find(self, hash: u64, is_match: fn(u32) -> Bool) -> u32? {
+  slot = @slots[@search(tag_of(hash), is_match)]
+  if slot == empty { none } else { position_in(slot) }
+}
+
+// Like `find`, but if there's no such item it returns the next unused position, and the caller has
+// to push the item onto its list.
 pub inline fn Index.find_or_add(edit self, hash: u64, is_match: fn(u32) -> Bool) -> u32 {
   tag = tag_of(hash)
-  var at = home_of(tag, @slots.size)
-  while @slots[at] != empty {
-    slot = @slots[at]
-    if slot >> 32 == tag and is_match(u32.wrap(slot) - 1) { return u32.wrap(slot) - 1 }
-    at = (at + 1) & (@slots.size - 1)
-  }
+  at = @search(tag, is_match)
+  if @slots[at] != empty { return position_in(@slots[at]) }
 
   @size += 1
   @slots[at] = (tag << 32) | u64(@size)
@@ -45,6 +47,16 @@ pub fn Index.clear(edit self) {
   @size = 0
 }
 
+// Returns the slot that has the item, or else the empty one where it belongs.
+inline fn Index.search(self, tag: u64, is_match: fn(u32) -> Bool) -> Int {
+  var at = home_of(tag, @slots.size)
+  loop {
+    slot = @slots[at]
+    if slot == empty or (slot >> 32 == tag and is_match(position_in(slot))) { return at }
+    at = (at + 1) & (@slots.size - 1)
+  }
+}
+
 fn Index.grow(edit self) {
   hint.no_inline()
   var larger = List.filled(2 * @slots.size, empty)
@@ -57,6 +69,8 @@ fn Index.grow(edit self) {
 
   @slots = larger
 }
+
+inline fn position_in(slot: u64) -> u32 { u32.wrap(slot) - 1 }
 
 // It leaves out the top bits, which are the same throughout a shard.
 inline fn tag_of(hash: u64) -> u64 { (hash >> 24) & 0xffff_ffff }

@@ -1,6 +1,7 @@
 // Reads a chunk's lines, and sorts its events into shards by ticket.
 import ./calendar { Calendar, Second }
 import ./clock { Minute }
+import ./familiar { Familiar }
 import ./index
 import ./lines { Action, Problem }
 
@@ -28,6 +29,7 @@ pub type Scanner {
   pub readonly outline: Outline,
   pub readonly shards: List<List<Event>>,
   action_numbers: Map<List<u8>, u32>,
+  familiar: Familiar,
 }
 
 pub fn Scanner.new() -> Scanner {
@@ -35,6 +37,7 @@ pub fn Scanner.new() -> Scanner {
     outline: Outline {},
     shards: List.filled_by(shard_count, _ => List<Event>()),
     action_numbers: Map(),
+    familiar: Familiar(),
   }
 }
 
@@ -49,7 +52,34 @@ pub fn Scanner.scan(edit self, text: [u8], calendar: Calendar) {
     }
 
     at = end + 1
+    if @outline.bad_line is none and @outline.events > 0 { at = @scan_familiar(text, at, calendar) }
   }
+}
+
+// Reads on from `from` while the lines are in the last event's minute, and returns where it
+// stopped.
+simd fn Scanner.scan_familiar(edit self, text: [u8], from: Size, calendar: Calendar) -> Size {
+  minute = calendar.working_minute(@outline.last)
+  var at = from, last: Int = @outline.last, count = 0
+  while at + familiar.reach <= text.size {
+    line = @familiar.recognize(text[at..at + familiar.reach]) else break
+    if line.at < last { break }
+
+    @shards[shard_of(line.ticket)].push(Event {
+      ticket: line.ticket,
+      at: minute,
+      action: line.action,
+    })
+
+    last = line.at
+    at += line.size
+    count += 1
+  }
+
+  @outline.last = last
+  @outline.lines += count
+  @outline.events += count
+  at
 }
 
 fn Scanner.scan_line(edit self, text: [u8], calendar: Calendar) {
@@ -60,6 +90,7 @@ fn Scanner.scan_line(edit self, text: [u8], calendar: Calendar) {
   if @outline.first is none { @outline.first = (@outline.lines, line.at) }
   @outline.last = line.at
   @outline.events += 1
+  @familiar.learn(text, line.at, action)
   @shards[shard_of(line.ticket)].push(Event {
     ticket: line.ticket,
     at: calendar.working_minute(line.at),
