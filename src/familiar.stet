@@ -29,7 +29,7 @@ pub type Familiar {
 // `size` includes the LF.
 pub data Recognized { at: Int, ticket: Int, action: u32, size: Int }
 
-pub fn Familiar.new() -> Familiar { Familiar { by_key: Index() } }
+pub fn Familiar.new() -> Familiar { Familiar { by_key: Index(2048) } }
 
 // Remembers a line that the plain parser has read as an event. `line` is without its LF.
 pub fn Familiar.learn(edit self, line: [u8], at: Second, action: u32) {

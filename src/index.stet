@@ -9,7 +9,13 @@ const empty: u64 = 0
 // reading any item, and a search rarely reads one that it isn't looking for.
 pub type Index { slots: List<u64>, size: u32 } where slots.size > 0
 
-pub fn Index.new() -> Index { Index { slots: List.filled(16, empty), size: 0 } }
+// It grows as needed. Starting with spare slots makes collisions, and so mispredicted branches,
+// rare.
+pub fn Index.new(min_slots: Size = 16) -> Index {
+  var slot_count = 16
+  while slot_count < min_slots { slot_count *= 2 }
+  Index { slots: List.filled(slot_count, empty), size: 0 }
+}
 
 // Mixes a key so that each of its bits affects both ends of the result.
 pub inline fn hash(key: u64) -> u64 {
@@ -41,10 +47,9 @@ pub inline fn Index.prefetch(self, hash: u64) {
   @slots.prefetch(home_of(tag_of(hash), @slots.size))
 }
 
-// The table keeps its size, so filling it again is cheaper.
-pub fn Index.clear(edit self) {
-  @slots.fill(empty)
-  @size = 0
+// Returns the position in a hash's first slot, which is usually its item's if it has one, or -1.
+pub inline fn Index.guess(self, hash: u64) -> Int {
+  Int(u32.wrap(@slots[home_of(tag_of(hash), @slots.size)])) - 1
 }
 
 // Returns the slot that has the item, or else the empty one where it belongs.

@@ -27,6 +27,7 @@ Command is cli.Cli
 
 fn analyze(log: Path?, options: Options, late_count: Size) -> Totals {
   if options.threads is some(threads) { cores.at_most(threads) }
+  cores.use_huge_pages()
   calendar = options.calendar()
   chunk_bytes = min(options.chunk_bytes, system.no_limit)
   reading.read_log(log, chunk_bytes, calendar).finish(calendar, options.limits.limits, late_count)

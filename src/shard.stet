@@ -8,7 +8,7 @@ import ./ranking { Best }
 import ./routes { Route, Routes, Team, no_route }
 import ./summary { Part, Piece }
 
-const prefetch_distance = 16
+const prefetch_distance = 24
 
 // `credited` is how much of the clock's worked time has been given to teams so far. The rest
 // belongs to the route's last team. A ticket isn't whole if its history began before the log did.
@@ -52,8 +52,13 @@ pub fn Shard.join(edit self, part: Part, teams: [Team?]) {
 // Returns the position of each piece's ticket, and adds those that are new.
 fn Shard.find_tickets(edit self, pieces: [Piece]) -> List<u32> {
   List.filled_by(pieces.size, k => {
+    pieces.prefetch(k + 2 * prefetch_distance)
     if pieces.get(k + prefetch_distance) is some(later) {
       @by_number.prefetch(index.hash(u64(later.ticket)))
+    }
+
+    if pieces.get(k + prefetch_distance / 2) is some(soon) {
+      @tickets.prefetch(@by_number.guess(index.hash(u64(soon.ticket))))
     }
 
     piece = pieces[k]

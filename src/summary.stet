@@ -28,15 +28,15 @@ pub fn Summary.of(chunk: [u8], calendar: Calendar) -> Summary {
 }
 
 pub fn Summary.of_scanned(scanner: Scanner) -> Summary {
-  var seen = Index()
-  parts = scanner.shards.map(events => summarize(events, scanner.outline.actions, edit seen))
+  parts = scanner.shards.map(events => summarize(events, scanner.outline.actions))
   Summary { outline: scanner.outline, parts }
 }
 
 // One shard's share of a chunk is small enough for all of this to stay in the nearest cache.
-fn summarize(events: [Event], actions: [Action], edit seen: Index) -> Part {
-  var pieces = List<Piece>(), assignments = List<Assignment>()
-  seen.clear()
+fn summarize(events: [Event], actions: [Action]) -> Part {
+  var pieces = List<Piece>(), assignments = List<Assignment>(), seen = Index(2 * events.size)
+  pieces.reserve(events.size / 2)
+  assignments.reserve(events.size / 2)
   for event in events {
     action = actions[event.action]
     position =
