@@ -1,0 +1,12 @@
+#!/bin/sh
+# Runs test/large.sh on 300 million events, which takes several minutes and 14 GB in $TMPDIR.
+# Usage: slow/huge.sh PROGRAM
+set -eu
+
+PROGRAM=$(realpath "$1")
+script=$(realpath "$(dirname "$0")/../test/large.sh")
+folder=$(mktemp -d)
+trap 'rm -r "$folder"' EXIT
+cd "$folder"
+PROGRAM=$PROGRAM TICKETS=52500000 sh "$script"
+echo passed

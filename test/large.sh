@@ -1,0 +1,39 @@
+#!/bin/sh
+# Runs large and lopsided logs through the built program, $PROGRAM, on real threads. TICKETS sets
+# the size of the sample.
+set -eu
+
+expect_text() {
+  grep -qF -- "$2" "$1" || { echo "expected '$2' in $1, but got: $(head -c 2000 "$1")"; exit 1; }
+}
+
+# However the log is cut, read or shared among threads, the output is the same.
+"$PROGRAM" sample --tickets "${TICKETS:-500000}" > log
+for command in report late; do
+  "$PROGRAM" $command log > "$command.out"
+  "$PROGRAM" $command log --threads 1 --chunk-bytes 100000000 | cmp - "$command.out"
+  "$PROGRAM" $command log --threads 3 --chunk-bytes 65537 | cmp - "$command.out"
+  cat log | "$PROGRAM" $command --chunk-bytes 1000003 | cmp - "$command.out"
+done
+
+# The report counts every event and every ticket, and the late ones that `late` lists.
+tr -d , < report.out | tr -s ' ' > numbers
+expect_text numbers "$(($(wc -l < log) - 1)) events"
+expect_text numbers " opened ${TICKETS:-500000}"
+expect_text numbers " late $(($(wc -l < late.out) - 1)) "
+
+# A bad line at the very end has its number counted across all the chunks.
+echo '2020-01-06T00:00:00Z,1,close,,' >> log
+if "$PROGRAM" report log > out 2> err; then echo "an unsorted log was accepted"; exit 1; fi
+expect_text err "line $(($(wc -l < log))): this event is earlier"
+test ! -s out
+
+# One ticket goes twice round 200,000 teams, and stays open to the end of time.
+awk 'BEGIN {
+  print "1970-01-01T00:00:00Z,1,open,Desk,P1"
+  for (k = 0; k < 400000; k++) print "1970-01-01T00:00:00Z,1,assign,Team " (k % 200000) ","
+  print "9999-12-31T23:59:59Z,1,priority,,P4"
+}' > log
+"$PROGRAM" report log --hours 00:00-24:00 --days mon-sun --zone Europe/Berlin > out
+expect_text out '70,389,487h59m  70,389,527h59m'
+expect_text out '> (399,994 more) > Team 199998 > Team 199999'
