@@ -3,7 +3,6 @@
 // A thread that starts in the middle of the log can't know whether a ticket was being worked on,
 // waiting or closed at the cut. So a span runs its events from all three, side by side, and the
 // join later picks the lane that applies.
-import arrays
 
 // A point in working time, as the number of working minutes since 1970. Nights and days off don't
 // exist on this scale. Every minute up to the year 9999 fits, even for a desk that never closes.
@@ -24,8 +23,16 @@ table status_after(status: Status, kind: Kind) -> Status {
 }
 
 // The order of the events is hard to predict, so a lookup beats the table's branches.
-const transitions: [[Status; 3]; 7] =
-  arrays.map(Kind.all, kind => arrays.map(Status.all, status => status_after(status, kind)))
+const transitions: [[Status; 3]; 7] = tabulate_transitions()
+
+fn tabulate_transitions() -> [[Status; 3]; 7] {
+  var rows = [[Status.closed; 3]; 7]
+  for kind in Kind.all {
+    for status in Status.all { rows[Int(kind)][Int(status)] = status_after(status, kind) }
+  }
+
+  rows
+}
 
 // The minutes that a ticket has spent with a team, and waiting on the customer, up to `now`.
 pub data Clock { status: Status, now: Minute, worked: u32, waited: u32 }

@@ -1,4 +1,3 @@
-import arrays
 import random
 import zone { Zone }
 import ./calendar { Calendar }
@@ -15,7 +14,7 @@ fn analyze(chunks: [Text], top: Size) -> Expected {
   var ledger = Ledger()
   for batch in chunks.chunks(3) { ledger.join(batch.map(chunk => Summary.of(chunk, calendar))) }
 
-  limits = Limits { minutes: arrays.map(model.limits, limit => u32(limit)) }
+  limits = Limits { minutes: model.limits }
   Findings { counts, teams, routes, loops, handoffs, late, .. } =
     Findings.of(ledger.finish(calendar, limits, top), top)
   Expected {

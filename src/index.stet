@@ -1,8 +1,6 @@
 // A hash table that finds items in a list which its caller keeps. It differs from a Map in that a
 // slot can be prefetched, and that one hash picks both a shard and a slot.
 
-import hint
-
 const empty: u64 = 0
 
 // A slot has 32 bits of a hash above the item's position plus one. So the table grows without
@@ -63,7 +61,6 @@ inline fn Index.search(self, tag: u64, is_match: fn(u32) -> Bool) -> Int {
 }
 
 fn Index.grow(edit self) {
-  hint.no_inline()
   var larger = List.filled(2 * @slots.size, empty)
   for slot in @slots {
     if slot == empty { continue }

@@ -15,7 +15,7 @@ fn is_working(minute: Int) -> Bool {
   time.date(moment).weekday() <= 5 and wall.hour * 60 + wall.minute < 23 * 60 + 50
 }
 
-pub const limits = [0, 3, 8, 20]
+pub const limits: [u32; 4] = [0, 3, 8, 20]
 
 pub type Few = Int where 0 <= it < 4
 
