@@ -105,13 +105,24 @@ pub inline fn Clock.through(self, span: Span) -> Clock {
 // An event, and whether the log is cut into chunks just before it.
 pub data Step { kind: Kind, at: Minute, follows_cut: Bool }
 
-// States the rule that cuts change nothing, for the prover. It runs any history both one event at
-// a time, and as spans that are joined in order.
+// States the rule that cuts change nothing, for the prover. It runs any history that's in time
+// order both one event at a time, and as spans that are joined in order.
 pub fn cuts_change_nothing(start: Clock, steps: [Step]) -> Bool {
+  require every k in 0..steps.size {
+    steps[k].at >= if k == 0 { start.now } else { steps[k - 1].at }
+  }
+
   claim result
+  claim never panics
 
   var whole = start, joined = start, span = Span.empty(start.now)
-  for step in steps {
+  for k, step in steps {
+    invariant whole.now == if k == 0 { start.now } else { steps[k - 1].at }
+    invariant joined.now <= span.first <= span.last
+    invariant every lane in 0..3 {
+      span.worked[lane] + span.waited[lane] <= span.last - span.first
+    }
+
     invariant joined.through(span) == whole
 
     whole = Clock { ..whole.at(step.at), status: status_after(whole.status, step.kind) }
