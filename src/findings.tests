@@ -52,12 +52,12 @@ test "any history, cut anywhere, gives the model's findings" (
 }
 
 // Generated lists are too short for tickets to share a shard, or for the tables to grow.
-test "a busy log gives the model's findings" {
+test "a busy log that crosses a weekend gives the model's findings" {
   var rng = random.new(1), entries = List<Entry>()
   for k in 0..6000 {
     kind = if k < 1500 and rng.below(8) > 0 { Kind.open } else { Kind.all[rng.below(7)] }
     entries.push(Entry {
-      minute: k / 300,
+      minute: k / 200 + (if k < 4000 { 0 } else { 2 * 24 * 60 }),
       ticket: rng.below(800),
       kind,
       team: "Team {rng.below(5)}",
