@@ -17,3 +17,18 @@
 3. Nights, days off and time spent waiting on the customer never count against a team.
 4. Chunk boundaries never change a total, and nor does the number of threads.
 5. A damaged or unsorted log is refused at its first bad line. It never yields a report.
+
+## Other rules
+- Seconds only order the events. A minute belongs to whoever has the ticket after that minute's last
+  event, and events in the same second happen in the log's order.
+- `wait`, `resume` and `close` do nothing to a closed ticket, and `reopen` does nothing to an open one.
+- `assign` and `priority` take effect on a closed or waiting ticket too, and leave it closed or waiting.
+- A second `open` acts as `reopen`, `assign` and `priority` together.
+- Team names are compared byte for byte, so `desk` and `Desk` are two teams.
+- An hour that the clocks skip isn't worked, and one that they repeat is worked twice.
+- Routes are ranked by tickets, then more time, then fewer teams, then names. Handoffs are ranked by
+  time, then count, then names. Late tickets are ranked by minutes over, then lower number.
+- The report leaves out an empty table, and the middle of a route of more than eight teams. `late`
+  always prints the whole route.
+- A file is read up to the size that it had at the start. If it shrinks meanwhile, the run fails.
+- Lines may end with CR LF, the last needs no newline, and a header may have a byte-order mark.
