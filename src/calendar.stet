@@ -34,6 +34,20 @@ pub fn Calendar.working_minute(self, at: Second) -> Minute {
   Minute(era.minutes_before(@office, minute))
 }
 
+// Returns the working time of each minute in the hour that starts at `hour`. Most hours are worked
+// throughout or not at all, and then the two ends tell the rest.
+pub fn Calendar.working_minutes_of(self, hour: Second) -> [Minute; 60] {
+  (first, last) = (@working_minute(hour), @working_minute(hour + 59 * 60))
+  var minutes = [first; 60]
+  if last - first == 59 {
+    for k in 0..60 { minutes[k] += u32(k) }
+  } else if last != first {
+    for k in 0..60 { minutes[k] = @working_minute(hour + 60 * k) }
+  }
+
+  minutes
+}
+
 fn Era.minutes_before(self, office: Office, minute: Int) -> Int {
   office.minutes_before(minute + @offset) + @correction
 }

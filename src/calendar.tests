@@ -33,3 +33,15 @@ test "a desk that never closes works every minute that there is" {
     expect calendar.working_minute(at) == at / 60
   }
 }
+
+test "an hour's minutes are those that one gets by asking for each" {
+  hours = each(all_day, Hours { opens: 100, closes: 135 }, Hours { opens: 121, closes: 179 })
+  calendar = calendar_in(each("Europe/Berlin", "Australia/Lord_Howe", "Asia/Kathmandu"), hours)
+  for start in ["2024-03-30", "2024-04-06", "2024-10-05", "2024-10-26", "9999-12-30"] {
+    for hour in 0..48 {
+      at = second_of("{start}T00:00:00") + 3600 * hour
+      expect calendar.working_minutes_of(at)[..]
+        == List.filled_by(60, k => calendar.working_minute(at + 60 * k))
+    }
+  }
+}

@@ -1,83 +1,292 @@
-// The scanner's fast path. Nearly every line of a busy log has the same minute as the line before,
-// and an action that has come up already. So only its seconds and its ticket need parsing, and the
-// rest can be compared with text that the plain parser has accepted.
+// The scanner's fast path. Nearly every line of a busy log has the same hour as the line before,
+// and an action that has come up already. Those are compared with text that the plain parser has
+// accepted, and what's left, the minutes, seconds and ticket, is parsed for eight lines at once.
 //
 // This never refuses a line. It leaves any that it doesn't recognize to the plain parser.
 import masks
-import ./calendar { Second }
-import ./index { Index }
+import ./calendar { Calendar, Second }
+import ./clock { Minute }
+import ./events { Change, Events, batch_size }
+import ./teams { no_team }
 
 // A line is read with loads that may reach this far from its start, whatever its length.
-pub const reach = 128
+const reach = 128
 
+const stamp_column = 13
 const ticket_column = 21
-const key_words = 8
-const key_bytes = 8 * key_words
+const key_bytes = 64
+const lanes = 8
+const row_digits = 16
+const slot_count = 1 << 15
+
+// The columns have room for a last group of lanes that runs past the batch.
+const room = batch_size + 2 * lanes
 
 // The text of an action up to and including its LF, and then zeros.
-type Key = [u64; key_words]
-type Known { key: Key, action: u32 }
+type Key = [u64; key_bytes / 8]
+type Known { key: Key, change: Change }
 
-// `minute_text` is the 16 bytes of a time such as 2024-03-04T09:00, which starts at `minute_start`.
-pub type Familiar {
-  minute_text: [u64; 2] = [0, 0],
-  minute_start: Second = 0,
-  known: List<Known> = [],
-  by_key: Index,
+// The eight bytes `:MM:SSZ,` with the first on top, so that a later time is a larger number.
+type Stamp = u64
+
+type Digits = Int where 1 <= it <= 32
+
+pub type LineNumber = Int where 0 <= it <= batch_size
+
+// Some lines, and their events. Line k is the text from `starts[k]` up to `starts[k + 1]`.
+// `stamps[k + 1]` and the kth row of `digits` hold its text until that's parsed.
+pub type Batch {
+  pub readonly starts: [Size; room] = [0; room],
+  tickets: [Int; room] = [0; room],
+  minutes: [Minute; room] = [0; room],
+  changes: [Change; room] = [no_change; room],
+  stamps: [Stamp; room] = [0; room],
+  digits: [u8; row_digits * room] = [0; row_digits * room],
 }
 
-// `size` includes the LF.
-pub data Recognized { at: Int, ticket: Int, action: u32, size: Int }
+const no_change = Change { team: no_team, kind: :assign, priority: none }
 
-pub fn Familiar.new() -> Familiar { Familiar { by_key: Index(2048) } }
+pub fn Batch.new() -> Batch { Batch {} }
+
+pub inline fn Batch.events(self, from: LineNumber, to: LineNumber) -> Events {
+  Events { tickets: @tickets[from..to], minutes: @minutes[from..to], changes: @changes[from..to] }
+}
+
+pub fn Batch.set(edit self, line: LineNumber, ticket: Int, minute: Minute, change: Change) {
+  (@tickets[line], @minutes[line], @changes[line]) = (ticket, minute, change)
+}
+
+// Finds some lines at the start of `text`, and returns how many. That's at least one, and the last
+// of them may end just past the text, as if an LF were there.
+pub simd fn Batch.find_lines(edit self, text: [u8]) -> LineNumber {
+  var count: Size = 0
+  for at in 0..text.size - 63 by 64 {
+    var newlines = masks.bitmask_x64(k => text[at + k] == '\n')
+    found = newlines.count_ones()
+    if count + max(found, 2) > batch_size { break }
+
+    // Lines are rarely so short that there are more than two. Storing both saves a branch.
+    for k in 1..=2 {
+      @starts[count + k] = at + newlines.trailing_zeros() + 1
+      newlines = masks.clear_first_set_bit(newlines)
+    }
+
+    for k in 3..=found {
+      @starts[count + k] = at + newlines.trailing_zeros() + 1
+      newlines = masks.clear_first_set_bit(newlines)
+    }
+
+    count += found
+  }
+
+  if count > 0 { return count }
+
+  @starts[1] = text.find_or_end('\n') + 1
+  1
+}
+
+// `hour_text` is the start of a time such as 2024-03-04T09, in two words that overlap. `hour` is
+// when that hour began, and `minutes` has the working time of each of its minutes. `slots` is a
+// hash table of positions in `known`, whose first item stands for an empty slot and matches no
+// line.
+pub type Familiar {
+  hour: Second? = none,
+  hour_text: [u64; 2] = [0, 0],
+  minutes: [Minute; 60] = [0; 60],
+  last_stamp: Stamp = 0,
+  digits: Digits = 1,
+  known: List<Known> = [Known { key: [0; key_bytes / 8], change: no_change }],
+  slots: [u16; slot_count] = [0; slot_count],
+}
+
+pub fn Familiar.new() -> Familiar { Familiar {} }
 
 // Remembers a line that the plain parser has read as an event. `line` is without its LF.
-pub fn Familiar.learn(edit self, line: [u8], at: Second, action: u32) {
-  @minute_text = [line.load_le64(0), line.load_le64(8)]
-  @minute_start = at - at % 60
+pub fn Familiar.learn(edit self, line: [u8], at: Second, change: Change, calendar: Calendar) {
+  hour = at - at % 3600
+  if @hour != hour {
+    @hour = hour
+    @hour_text = [line.load_le64(0), line.load_le64(stamp_column - 8)]
+    @minutes = calendar.working_minutes_of(hour)
+  }
+
+  @last_stamp = line.load_be64(stamp_column)
 
   text = line[ticket_column + line[ticket_column..].find_or_end(',') + 1..]
-  if text.size >= key_bytes { return }
+  if text.size >= key_bytes or @known.size >= slot_count / 4 { return }
   var padded = [u8('\n'); key_bytes]
   padded[..text.size].copy_from(text)
   key = key_of(padded, text.size + 1)
-  if @by_key.find_or_add(hash_of(key), k => @known[k].key == key) == @known.size {
-    @known.push(Known { key, action })
+  var slot = slot_of(key)
+  while @slots[slot] != 0 {
+    if @known[@slots[slot]].key == key { return }
+    slot = (slot + 1) % slot_count
+  }
+
+  @slots[slot] = u16(@known.size)
+  @known.push(Known { key, change })
+}
+
+// Returns the time of the last line that was learned or read.
+pub fn Familiar.last_time(self) -> Second {
+  hour = @hour else panic("no line has been learned")
+  values = @last_stamp ^ zero_stamp
+  hour + 60 * two_digits(values >> 40) + two_digits(values >> 16)
+}
+
+// Reads the batch's lines from `from` on, and returns the first that it didn't recognize, or `to`.
+pub fn Familiar.read(
+  edit self,
+  text: [u8],
+  from: LineNumber,
+  to: LineNumber,
+  edit batch: Batch,
+) -> LineNumber {
+  if @hour is none { return from }
+
+  var line = from
+  loop {
+    end = @gather(text, line, to, edit batch)
+    if end > line and not @parse(text, line, end, edit batch) { return line }
+    line = end
+    if line == to or not @fit_digits(text[batch.starts[line]..]) { return line }
   }
 }
 
-// Reads the line that `text` starts with.
-pub inline fn Familiar.recognize(self, text: [u8]) -> Recognized? {
-  require text.size == reach
-
-  if text.load_le64(0) != @minute_text[0] or text.load_le64(8) != @minute_text[1] { return none }
-  if text[16] != ':' or text[19] != 'Z' or text[20] != ',' { return none }
-  if text[17] is not '0'..='5' or text[18] is not '0'..='9' { return none }
-  at = @minute_start + 10 * Int(text[17] - '0') + Int(text[18] - '0')
-
-  // Both searches start from the same place, so the next line needn't wait for the comma.
-  digits = masks.bitmask_x32(k => text[ticket_column + k] == ',').trailing_zeros()
-  newline = masks.bitmask_x64(k => text[ticket_column + k] == '\n').trailing_zeros()
-  if digits == 32 or newline == 64 or newline < digits { return none }
-
-  ticket = try parse_ticket(text[ticket_column..], digits)
-  key = key_of(text[ticket_column + digits + 1..], newline - digits)
-  position = try @by_key.find(hash_of(key), k => is_same(@known[k].key, key))
-  Recognized { at, ticket, action: @known[position].action, size: ticket_column + newline + 1 }
+// Expects tickets as long as this line's from now on, and returns whether that's a change.
+fn Familiar.fit_digits(edit self, line: [u8]) -> Bool {
+  ticket_text = line.slice(ticket_column, reach) else return false
+  digits = Digits.of(ticket_text.find_or_end(',')) else return false
+  replace(edit @digits, digits) != digits
 }
 
-// Reads up to eight digits at once, by adding up neighboring digits, then pairs, then fours.
-inline fn parse_ticket(text: [u8], digits: Size) -> Int? {
-  require text.size >= 8, digits <= text.size
+// Looks up the lines' actions and copies out their other text, up to the first that's unfamiliar.
+simd fn Familiar.gather(
+  self,
+  text: [u8],
+  from: LineNumber,
+  to: LineNumber,
+  edit batch: Batch,
+) -> LineNumber {
+  (hour_text, known) = (@hour_text, @known[..])
+  comma = ticket_column + @digits
+  var digit_mask = [u8(0); row_digits]
+  for k in 0..row_digits {
+    digit_mask[k] = if k + @digits >= row_digits { 0xff } else { 0 }
+  }
 
-  if not (1 <= digits <= 8) { return text[..digits].parse_digits(10) }
+  for k in from..to {
+    start = batch.starts[k]
+    if start > text.size - reach { return k }
+    line = text[start..start + reach]
+    action_size = batch.starts[k + 1] - start - (comma + 1)
+    if line.load_le64(0) != hour_text[0] or line.load_le64(stamp_column - 8) != hour_text[1] {
+      return k
+    }
 
-  ones = (text.load_le64(0) ^ 0x3030_3030_3030_3030) <<% (64 - 8 * digits)
-  if ((ones +% 0x7676_7676_7676_7676) | ones) & 0x8080_8080_8080_8080 != 0 { return none }
+    if line[comma] != ',' or not (1 <= action_size <= key_bytes) { return k }
 
-  pairs = ((ones *% 10) +% (ones >> 8)) & 0x00ff_00ff_00ff_00ff
-  fours = ((pairs *% 100) +% (pairs >> 16)) & 0x0000_ffff_0000_ffff
-  Int(((fours *% 10_000) +% (fours >> 32)) & 0xffff_ffff)
+    key = key_of(line[comma + 1..], action_size)
+    var slot = slot_of(key)
+    while not is_same(known[@slots[slot]].key, key) {
+      if @slots[slot] == 0 { return k }
+      slot = (slot + 1) % slot_count
+    }
+
+    batch.changes[k] = known[@slots[slot]].change
+    batch.stamps[k + 1] = line.load_be64(stamp_column)
+    var row = [u8(0); row_digits]
+    for j in 0..row_digits {
+      row[j] = (line[comma - row_digits + j] ^ '0') & digit_mask[j]
+    }
+
+    for j in 0..row_digits { batch.digits[row_digits * k + j] = row[j] }
+  }
+
+  to
+}
+
+const zero_stamp: Stamp = ":00:00Z,".bytes.load_be64(0)
+
+// Adding this to a stamp's bytes, less those of `zero_stamp`, sets the top bit of any that's too
+// large.
+const stamp_headroom: u64 = 0x7f7a_767f_7a76_7f7f
+
+// Parses what was gathered. It returns false only if one of the lines is a bad one.
+simd fn Familiar.parse(
+  edit self,
+  text: [u8],
+  from: LineNumber,
+  to: LineNumber,
+  edit batch: Batch,
+) -> Bool {
+  batch.stamps[from] = @last_stamp
+  last_stamp = batch.stamps[to]
+  for k in 1..=lanes { batch.stamps[to + k] = last_stamp }
+  for k in 0..row_digits * lanes { batch.digits[row_digits * to + k] = 0 }
+
+  var bad_digits = [u32(0); 2 * lanes], bad_stamps = [u64(0); lanes]
+  for first in from..to by lanes {
+    tickets = parse_tickets(batch.digits[row_digits * first..], edit bad_digits)
+    for k in 0..lanes { batch.tickets[first + k] = tickets[k] }
+
+    var minutes = [u32(0); lanes]
+    for k in 0..lanes {
+      stamp = batch.stamps[first + k + 1]
+      values = stamp ^ zero_stamp
+      bad_stamps[k] |= values | (values +% stamp_headroom)
+      bad_stamps[k] |= if stamp < batch.stamps[first + k] { 0x80 } else { 0 }
+      minutes[k] = u32(two_digits(values >> 40))
+    }
+
+    for k in 0..lanes { batch.minutes[first + k] = minutes[k] }
+  }
+
+  var bad: u64 = 0
+  for k in 0..2 * lanes { bad |= u64(bad_digits[k]) }
+  for k in 0..lanes { bad |= bad_stamps[k] }
+  if bad & 0x8080_8080_8080_8080 != 0 { return false }
+
+  if @digits > row_digits {
+    for k in from..to {
+      ticket_text = text[batch.starts[k] + ticket_column..][..@digits]
+      batch.tickets[k] = ticket_text.parse_digits(10) else return false
+    }
+  }
+
+  for edit minute in batch.minutes[from..to] { minute = @minutes[minute] }
+  @last_stamp = last_stamp
+  true
+}
+
+inline fn two_digits(values: u64) -> Int { 10 * Int((values >> 8) & 15) + Int(values & 15) }
+
+// Reads rows of digits, by adding up neighbors, then pairs, fours and eights. If a byte is over 9,
+// it sets the top bit of some byte in `bad`.
+inline fn parse_tickets(rows: [u8], edit bad: [u32; 2 * lanes]) -> [Int; lanes] {
+  require rows.size >= row_digits * lanes
+
+  var eights = [u64(0); 2 * lanes]
+  for half in 0..2 {
+    var fours = [u32(0); 2 * lanes]
+    for k in 0..2 * lanes {
+      ones = rows.load_le32(8 * lanes * half + 4 * k)
+      bad[k] |= ones | (ones +% 0x7676_7676)
+      pairs = ((ones *% (10 * 256 + 1)) >> 8) & 0x00ff_00ff
+      fours[k] = (pairs *% (100 * 65_536 + 1)) >> 16
+    }
+
+    for k in 0..lanes {
+      eights[lanes * half + k] = u64(fours[2 * k]) * 10_000 + u64(fours[2 * k + 1])
+    }
+  }
+
+  var tickets = [0; lanes]
+  for k in 0..lanes {
+    tickets[k] = Int(u32.wrap(eights[2 * k])) * 100_000_000 + Int(u32.wrap(eights[2 * k + 1]))
+  }
+
+  tickets
 }
 
 // A window on this is a mask for the first bytes of a key.
@@ -88,20 +297,23 @@ inline fn key_of(text: [u8], size: Size) -> Key {
   require text.size >= key_bytes, size <= key_bytes
 
   mask = ones_then_zeros[key_bytes - size..]
-  var key = [u64(0); key_words]
-  for k in 0..key_words { key[k] = text.load_le64(8 * k) & mask.load_le64(8 * k) }
+  var key = [u64(0); key_bytes / 8]
+  for k in 0..key_bytes / 8 { key[k] = text.load_le64(8 * k) & mask.load_le64(8 * k) }
   key
 }
 
 // The rotations keep words that are alike from canceling out.
-inline fn hash_of(key: Key) -> u64 {
+inline fn slot_of(key: Key) -> Int {
   var folded: u64 = 0
-  for k in 0..key_words { folded = folded +% key[k].rotate_left(7 * k) }
-  index.hash(folded)
+  for k in 0..key_bytes / 8 { folded = folded +% key[k].rotate_left(7 * k) }
+  Int((folded *% 0x9e37_79b9_7f4a_7c15) >> 49)
 }
 
 inline fn is_same(a: Key, b: Key) -> Bool {
-  var difference: u64 = 0
-  for k in 0..key_words { difference |= a[k] ^ b[k] }
-  difference == 0
+  var differing: u8 = 0
+  for k in 0..key_bytes / 8 {
+    differing |= if a[k] != b[k] { u8(1) << k } else { 0 }
+  }
+
+  differing == 0
 }

@@ -4,7 +4,8 @@ import ./calendar { Second }
 import ./deadlines { LateTicket }
 import ./ledger { Totals }
 import ./ranking { Best }
-import ./routes { Looping, Route, Team, no_route }
+import ./routes { Looping, Route, no_route }
+import ./teams { Team }
 
 // A stay lasts from when a team gets a ticket until it hands it off.
 pub data TeamRow { name: Text, stays: Int = 0, minutes: Int = 0 }

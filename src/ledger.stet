@@ -2,15 +2,15 @@
 import parallel
 import ./calendar { Calendar, Second }
 import ./deadlines { Limits, is_later }
-import ./routes { Route, Team }
-import ./scanner { BadLine, Outline, shard_count }
+import ./routes { Route }
+import ./scanner { BadLine, Outline }
 import ./shard { Outcome, Shard }
-import ./summary { Summary }
+import ./summary { Summary, shard_count }
+import ./teams { Teams }
 
 // `period` has the times of the first event and the last.
 pub type Ledger {
   shards: List<Shard>,
-  teams: Map<Text, Team> = Map(),
   lines: Int = 0,
   events: Int = 0,
   period: (Second, Second)? = none,
@@ -27,14 +27,14 @@ pub fn Ledger.new() -> Ledger { Ledger { shards: List.filled_by(shard_count, _ =
 
 // Joins the next chunks. It fails with the first bad line, numbered from the start of the log.
 pub fn Ledger.join(edit self, summaries: [Summary]) {
-  teams = summaries.map(summary => @accept(summary.outline))
+  for summary in summaries { @accept(summary.outline) }
   @shards.parallel_each((k, edit shard) => {
-    for chunk, summary in summaries { shard.join(summary.parts[k], teams[chunk]) }
+    for summary in summaries { shard.join(summary.parts[k]) }
   })
 }
 
-// Checks that a chunk follows on from the one before, and returns the team of each of its actions.
-fn Ledger.accept(edit self, outline: Outline) -> List<Team?> {
+// Checks that a chunk follows on from the one before.
+fn Ledger.accept(edit self, outline: Outline) {
   if outline.first is some((line, first)) {
     (start, last) = @period else (first, first)
     if first < last { fail BadLine { line: @lines + line, problem: :out_of_order } }
@@ -45,9 +45,6 @@ fn Ledger.accept(edit self, outline: Outline) -> List<Team?> {
 
   @lines += outline.lines
   @events += outline.events
-  outline.actions.map(
-    action => action.team.map(name => @teams.get_or_insert(name, Team(@teams.size)))
-  )
 }
 
 // Ends the log at its last event, and keeps the `worst_count` tickets that were latest.
@@ -64,7 +61,7 @@ pub fn Ledger.finish(take self, calendar: Calendar, limits: Limits, worst_count:
   var outcome = merge(outcomes)
   parallel.sort_with(edit outcome.worst, is_later)
   outcome.worst.truncate(worst_count)
-  Totals { events: @events, period: @period, team_names: @teams.keys(), outcome }
+  Totals { events: @events, period: @period, team_names: Teams.names(), outcome }
 }
 
 // Merges the outcomes in pairs, so that all but the last rounds use every core.

@@ -7,7 +7,7 @@ import system
 import ./calendar { Calendar }
 import ./ledger { Ledger }
 import ./scanner { Scanner }
-import ./summary { Summary }
+import ./summary { Summarizer, Summary }
 
 // With fewer, cores would often stand idle at the end of a batch.
 const chunks_per_core = 8
@@ -69,17 +69,18 @@ fn line_start(file: io.File, from: Int, size: Int) -> Int {
 
 // Scans the whole lines of each block. The next block starts at the line that was cut off.
 fn read_chunk(file: io.File, from: Int, to: Int, block_size: Size, calendar: Calendar) -> Summary {
-  var scanner = Scanner(), buffer = List.filled(min(block_size, to - from), u8(0)), at = from
+  var scanner = Scanner(), summarizer = Summarizer()
+  var buffer = List.filled(min(block_size, to - from), u8(0)), at = from
   while at < to {
     count = min(buffer.size, to - at)
     read_fully(file, at, edit buffer[..count])
     whole = if at + count == to { count } else { (buffer.find_last('\n') else -1) + 1 }
-    scanner.scan(buffer[..whole], calendar)
+    scanner.scan(buffer[..whole], calendar, events => summarizer.add(events))
     at += whole
     if whole == 0 { buffer.grow_by(buffer.size, 0) }
   }
 
-  Summary.of_scanned(scanner)
+  summarizer.finish(scanner.outline)
 }
 
 // Fails if the file has shrunk, as when a log is rotated.

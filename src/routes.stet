@@ -2,8 +2,8 @@
 // is the same route without its last team. So a ticket holds its whole route in one number, and
 // handing it off takes one lookup.
 import ./index { Index }
+import ./teams { Team }
 
-pub type Team = u32
 pub type Route = u32
 
 // The route of a ticket that no team has had yet.

@@ -1,15 +1,9 @@
-// Reads a chunk's lines, and sorts its events into shards by ticket.
+// Reads a chunk's lines, and passes on their events a batch at a time.
 import ./calendar { Calendar, Second }
-import ./clock { Minute }
-import ./familiar { Familiar }
-import ./index
-import ./lines { Action, Problem }
-
-const shard_bits = 6
-pub const shard_count = 1 << shard_bits
-
-// `action` is a position in the chunk's list of actions.
-pub data Event { ticket: Int, at: Minute, action: u32 }
+import ./events { Change, Events }
+import ./familiar { Batch, Familiar, LineNumber }
+import ./lines { Problem }
+import ./teams { Teams, no_team }
 
 // Lines are numbered from 1. A scanner counts from the start of its chunk.
 pub data BadLine { line: Int, problem: Problem }
@@ -21,90 +15,95 @@ pub data Outline {
   events: Int = 0,
   first: (Int, Second)? = none,
   last: Second = 0,
-  actions: List<Action> = [],
   bad_line: BadLine? = none,
 }
 
+// `changes` has what the text of each action so far stands for.
 pub type Scanner {
   pub readonly outline: Outline,
-  pub readonly shards: List<List<Event>>,
-  action_numbers: Map<List<u8>, u32>,
-  familiar: Familiar,
+  changes: Map<List<u8>, Change>,
+  familiar: Box<Familiar>,
+  batch: Box<Batch>,
 }
 
 pub fn Scanner.new() -> Scanner {
   Scanner {
     outline: Outline {},
-    shards: List.filled_by(shard_count, _ => List<Event>()),
-    action_numbers: Map(),
-    familiar: Familiar(),
+    changes: Map(),
+    familiar: Box.of(Familiar()),
+    batch: Box.of(Batch()),
   }
 }
 
 // Takes the chunk's next lines, which have to be whole. It reads nothing after a bad one.
-pub fn Scanner.scan(edit self, text: [u8], calendar: Calendar) {
+pub fn Scanner.scan(edit self, text: [u8], calendar: Calendar, add: fn(Events)) {
   var at = 0
   while at < text.size and @outline.bad_line is none {
-    end = at + text[at..].find_or_end('\n')
-    @outline.lines += 1
-    @scan_line(text[at..end], calendar) catch problem {
-      @outline.bad_line = BadLine { line: @outline.lines, problem }
+    count = @batch.find_lines(text[at..])
+    var line: LineNumber = 0
+    while line < count and @outline.bad_line is none {
+      end = @scan_events(text[at..], line, count, calendar)
+      if end > line { add(@batch.events(line, end)) }
+      line = min(end + 1, count)
     }
 
-    at = end + 1
-    if @outline.bad_line is none and @outline.events > 0 { at = @scan_familiar(text, at, calendar) }
+    at += @batch.starts[count]
   }
 }
 
-// Reads on from `from` while the lines are in the last event's minute, and returns where it
-// stopped.
-simd fn Scanner.scan_familiar(edit self, text: [u8], from: Size, calendar: Calendar) -> Size {
-  minute = calendar.working_minute(@outline.last)
-  var at = from, last: Int = @outline.last, count = 0
-  while at + familiar.reach <= text.size {
-    line = @familiar.recognize(text[at..at + familiar.reach]) else break
-    if line.at < last { break }
+// Reads the batch's lines from `from` on, and returns the first that has no event, or `to`.
+fn Scanner.scan_events(
+  edit self,
+  text: [u8],
+  from: LineNumber,
+  to: LineNumber,
+  calendar: Calendar,
+) -> LineNumber {
+  var line = from
+  while line < to {
+    end = @familiar.read(text, line, to, edit @batch)
+    if end > line {
+      @outline.lines += end - line
+      @outline.events += end - line
+      @outline.last = @familiar.last_time()
+    }
 
-    @shards[shard_of(line.ticket)].push(Event {
-      ticket: line.ticket,
-      at: minute,
-      action: line.action,
-    })
+    if end == to { break }
 
-    last = line.at
-    at += line.size
-    count += 1
+    @outline.lines += 1
+    line_text = text[@batch.starts[end]..@batch.starts[end + 1] - 1]
+    has_event = @scan_line(line_text, end, calendar) catch problem {
+      @outline.bad_line = BadLine { line: @outline.lines, problem }
+      false
+    }
+
+    if not has_event { return end }
+    line = end + 1
   }
 
-  @outline.last = last
-  @outline.lines += count
-  @outline.events += count
-  at
+  to
 }
 
-fn Scanner.scan_line(edit self, text: [u8], calendar: Calendar) {
-  line = lines.parse_line(text) else return
-  action = @number_action(line.action)
+// The plain path. It returns false for a blank line or a header.
+fn Scanner.scan_line(edit self, text: [u8], number: LineNumber, calendar: Calendar) -> Bool {
+  line = lines.parse_line(text) else return false
+  change = @change_of(line.action)
   if line.at < @outline.last { fail Problem.out_of_order }
 
   if @outline.first is none { @outline.first = (@outline.lines, line.at) }
   @outline.last = line.at
   @outline.events += 1
-  @familiar.learn(text, line.at, action)
-  @shards[shard_of(line.ticket)].push(Event {
-    ticket: line.ticket,
-    at: calendar.working_minute(line.at),
-    action,
-  })
+  @familiar.learn(text, line.at, change, calendar)
+  @batch.set(number, line.ticket, calendar.working_minute(line.at), change)
+  true
 }
 
-fn Scanner.number_action(edit self, text: [u8]) -> u32 {
-  if @action_numbers.get(text) is some(number) { return number }
+fn Scanner.change_of(edit self, text: [u8]) -> Change {
+  if @changes.get(text) is some(known) { return known }
 
-  number = u32(@outline.actions.size)
-  @outline.actions.push(lines.parse_action(text))
-  @action_numbers.put(text, number)
-  number
+  action = lines.parse_action(text)
+  team = if action.team is some(name) { Teams.number(name) } else { no_team }
+  change = Change { team, kind: action.kind, priority: action.priority }
+  @changes.put(text, change)
+  change
 }
-
-inline fn shard_of(ticket: Int) -> Int { Int(index.hash(u64(ticket)) >> (64 - shard_bits)) }

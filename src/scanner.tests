@@ -1,42 +1,46 @@
+import random
+import ./clock { Minute }
 import ./helpers { always_open, log_of }
 
-fn scanned(text: [u8]) -> Scanner {
-  var scanner = Scanner()
-  scanner.scan(text, always_open())
-  scanner
+data Scanned { outline: Outline, events: List<(Int, Minute, Change)> }
+
+fn scan_pieces(pieces: [[u8]]) -> Scanned {
+  calendar = always_open()
+  var scanner = Scanner(), all = List<(Int, Minute, Change)>()
+  for text in pieces {
+    scanner.scan(
+      text,
+      calendar,
+      events => for k, ticket in events.tickets {
+        all.push((ticket, events.minutes[k], events.changes[k]))
+      },
+    )
+  }
+
+  Scanned { outline: scanner.outline, events: all }
 }
 
-test "a ticket's events go to one shard, in order, and each action is listed once" {
-  scanner =
-    scanned(lines.header + "\n" + log_of(["00:01,7,wait,,", "00:02,7,resume,,", "00:05,7,wait,,"]))
-  expect scanner.shards[shard_of(7)].map(event => (event.at, event.action))
-    == [(1, 0), (2, 1), (5, 0)]
-  expect scanner.outline.actions.map(action => action.kind) == [:wait, :resume]
-  expect scanner.outline
-    is Outline { lines: 4, events: 3, first: some((2, 60)), last: 300, bad_line: none, .. }
+fn scanned(text: [u8]) -> Scanned { scan_pieces([text]) }
+
+test "events are passed on in order" {
+  found = scanned(
+    lines.header + "\n" + log_of(["00:01,7,wait,,", "00:02,8,open,Desk,P2", "00:05,7,wait,,"])
+  )
+  wait = Change { team: no_team, kind: :wait, priority: none }
+  open = Change { team: Teams.number("Desk"), kind: :open, priority: :p2 }
+  expect found.events == [(7, 1, wait), (8, 2, open), (7, 5, wait)]
+  expect found.outline == Outline { lines: 4, events: 3, first: (2, 60), last: 300 }
 }
 
 test "it stops at the first bad line" {
-  scanner =
-    scanned(log_of(["00:02,1,wait,,", "00:02,2,wait,,", "00:01,3,wait,,", "00:03,x,wait,,"]))
-  expect scanner.outline.bad_line == BadLine { line: 3, problem: :out_of_order }
-  expect scanner.outline.events == 2
-}
-
-test "tickets with regular numbers are spread over the shards" {
-  stride = each(1, 64, 1000, 1 << 32)
-  var sizes = [0; shard_count]
-  for n in 0..6400 { sizes[shard_of(n * stride)] += 1 }
-  expect sizes.all(size => 50 <= size <= 150)
+  found = scanned(log_of(["00:02,1,wait,,", "00:02,2,wait,,", "00:01,3,wait,,", "00:03,x,wait,,"]))
+  expect found.outline.bad_line == BadLine { line: 3, problem: :out_of_order }
+  expect found.outline.events == 2
 }
 
 // Given one line at a time, the scanner never takes its fast path.
 fn expect_same_as_plain(text: [u8]) {
-  calendar = always_open()
-  var plain = Scanner(), fast = Scanner()
-  for line in text.split_inclusive('\n') { plain.scan(line, calendar) }
-  fast.scan(text, calendar)
-  expect fast.outline == plain.outline and fast.shards == plain.shards
+  expect scanned(text) == scan_pieces(text.split_inclusive('\n'))
 }
 
 // Surrounds a line with ones like it, so that the fast path is tried on it.
@@ -57,10 +61,24 @@ test "the fast path agrees with the plain parser when any byte is changed, added
 }
 
 test "the fast path agrees with the plain parser on tickets and teams of every length" {
-  digits = each(0, 1, 7, 8, 9, 19, 20, 31, 32, 33, 70)
+  digits = each(0, 1, 7, 8, 9, 15, 16, 17, 19, 20, 31, 32, 33, 70)
   ticket = "9876543210".repeat(7).last_bytes(digits)
   for size in 0..70 {
     pair = ["a", "b"].map(last => "2024-03-04T09:00:15Z,{ticket},assign,{"x".repeat(size)}{last},")
     expect_same_as_plain(among_others((pair + pair).join("\n"), "\n"))
   }
+}
+
+test "the fast path agrees with the plain parser on a long log of mixed lines" (seed: Int) {
+  var rng = random.new(seed), text = "", at = 0
+  for _ in 0..600 {
+    at += rng.below(30)
+    ticket = rng.below(10.pow(if rng.below(10) == 0 { rng.below(19) } else { 5 }))
+    action = ["wait,,", "close,,\r", "assign,Team {rng.below(40)},", "open,Desk,P1"][rng.below(4)]
+    shown = if rng.below(1000) == 0 { max(at - 30, 0) } else { at }
+    text.add("{lines.format_time(shown)},{ticket},{action}\n")
+    if rng.below(50) == 0 { text.add("\n".repeat(rng.below(300))) }
+  }
+
+  expect_same_as_plain(text)
 }

@@ -5,7 +5,7 @@ import ./deadlines { LateTicket, Limits, is_later }
 import ./index { Index }
 import ./lines { Priority }
 import ./ranking { Best }
-import ./routes { Route, Routes, Team, no_route }
+import ./routes { Route, Routes, no_route }
 import ./summary { Part, Piece }
 
 const prefetch_distance = 24
@@ -26,13 +26,13 @@ pub type Shard { tickets: List<Ticket>, by_number: Index, routes: Routes }
 
 pub fn Shard.new() -> Shard { Shard { tickets: [], by_number: Index(), routes: Routes() } }
 
-// Joins the next chunk's part. `teams` has the team of each of that chunk's actions.
-pub fn Shard.join(edit self, part: Part, teams: [Team?]) {
+// Joins the next chunk's part.
+pub fn Shard.join(edit self, part: Part) {
   positions = @find_tickets(part.pieces)
 
   for assignment in part.assignments {
     edit ticket = @tickets[positions[assignment.piece]]
-    team = teams[assignment.action] else panic("an assignment's action has a team")
+    team = assignment.team
     if not ticket.is_whole or @routes.ends_with(ticket.route, team) { continue }
 
     start = ticket.clock.at(part.pieces[assignment.piece].span.first)

@@ -1,4 +1,5 @@
 import ./helpers { always_open, log_of }
+import ./teams { Teams }
 
 fn only_part(events: [Str]) -> Part {
   summary = Summary.of(log_of(events), always_open())
@@ -19,10 +20,18 @@ test "a piece from the middle of a history has an answer for each status" {
   }
 
   expect part.pieces == [Piece { ticket: 7, span, priority: :p1, starts_with_open: false }]
-  expect part.assignments == [Assignment { piece: 0, action: 2, worked: [10, 7, 0] }]
+  expect part.assignments
+    == [Assignment { piece: 0, team: Teams.number("Network"), worked: [10, 7, 0] }]
 }
 
 test "a piece keeps its last priority" {
   part = only_part(["00:10,7,open,Desk,P3", "00:11,7,priority,,P2", "00:12,7,close,,"])
   expect part.pieces is [Piece { priority: some(:p2), starts_with_open: true, .. }]
+}
+
+test "tickets with regular numbers are spread over the shards" {
+  stride = each(1, 64, 1000, 1 << 32)
+  var sizes = [0; shard_count]
+  for n in 0..100 * shard_count { sizes[shard_of(n * stride)] += 1 }
+  expect sizes.all(size => 50 <= size <= 150)
 }

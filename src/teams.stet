@@ -1,0 +1,19 @@
+// Gives each team a number that all threads share, so that what one thread says about a team needs
+// no translating for another. The numbers can differ from run to run, so no ranking may use them.
+
+pub type Team = u32
+
+pub const no_team: Team = 0
+
+// A team's number is the position of its name. No team has the empty name that comes first.
+pub type Roster { numbers: Map<Text, Team> = Map.of_pairs([("", no_team)]) }
+
+pub fn Roster.number(edit self, name: Str) -> Team {
+  @numbers.get_or_insert(name, Team(@numbers.size))
+}
+
+pub fn Roster.names(self) -> List<Text> { @numbers.keys() }
+
+pub locked port Teams = Roster { number, names }
+
+default Teams = Roster {}
