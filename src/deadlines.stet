@@ -1,12 +1,20 @@
 // Which tickets are late.
-import ./clock { Clock }
+import ./clock { Clock, Status }
 import ./lines { Priority }
 import ./routes { Route }
 
 // The unpaused working minutes that a ticket may take, for each priority from P1 on.
 pub data Limits { minutes: [u32; 4] }
 
-pub data LateTicket { number: Int, priority: Priority, clock: Clock, over: u32, route: Route }
+pub data LateTicket {
+  number: Int,
+  route: Route,
+  over: u32,
+  worked: u32,
+  waited: u32,
+  status: Status,
+  priority: Priority,
+}
 
 // Returns the minutes by which a ticket is late, or none if it isn't.
 pub fn Limits.overrun(self, priority: Priority, clock: Clock) -> u32? {

@@ -1,11 +1,15 @@
 // Turns a log's totals into the rows of the report. All times are in unpaused working minutes,
 // apart from `waited`. Every ranking has a last tie-breaker, so its order depends only on the log.
+import parallel
 import ./calendar { Second }
-import ./deadlines { LateTicket }
+import ./deadlines { LateTicket, is_later }
 import ./ledger { Totals }
+import ./pairs { PairSums }
 import ./ranking { Best }
-import ./routes { Looping, Route, no_route }
-import ./teams { Team }
+import ./tallies { Tally }
+import ./teams { Team, no_team }
+
+const bins_per_job = 16
 
 // A stay lasts from when a team gets a ticket until it hands it off.
 pub data TeamRow { name: Text, stays: Int = 0, minutes: Int = 0 }
@@ -18,10 +22,6 @@ pub data RouteRow { teams: List<Text>, tickets: Int, late: Int, minutes: Int }
 
 // `ticket.route` means nothing outside the totals, so its teams are spelled out.
 pub data LateRow { ticket: LateTicket, teams: List<Text> }
-
-pub fn LateRow.of(ticket: LateTicket, totals: Totals) -> LateRow {
-  LateRow { ticket, teams: totals.names(ticket.route) }
-}
 
 pub data Counts {
   events: Int = 0,
@@ -46,94 +46,147 @@ pub data Findings {
 }
 
 pub fn Findings.of(totals: Totals, top: Size) -> Findings {
-  looping = totals.outcome.routes.find_loops(totals.team_names.size)
+  survey = parallel.fold(
+    totals.bin_count,
+    totals.bin_count.ceil_div(bins_per_job),
+    Survey(totals.team_names.size, top),
+    (edit own, bin) => {
+      tallies.for_each_route(
+        totals.sheets,
+        bin,
+        (teams, tally) => own.add(teams, tally, totals.team_names),
+      )
+    },
+    (edit own, take later) => own.absorb(later),
+  )
+
   Findings {
     period: totals.period,
-    counts: count(totals, looping),
-    teams: busiest_teams(totals),
-    routes: commonest_routes(totals, top, _ => true),
-    loops: commonest_routes(totals, top, route => looping[route].has_loop),
-    handoffs: costliest_handoffs(totals, top, looping),
-    late: totals.outcome.worst.first_items(top).map(ticket => LateRow.of(ticket, totals)),
+    counts: Counts {
+      events: totals.events,
+      tickets: survey.all.tickets,
+      left_out: totals.left_out,
+      still_open: totals.still_open,
+      looped: survey.looped,
+      late: survey.all.late,
+      worked: survey.all.worked,
+      waited: totals.waited,
+    },
+    teams: busiest_teams(totals, survey),
+    handoffs: costliest_handoffs(totals, survey, top),
+    routes: survey.routes.into_sorted(is_commoner),
+    loops: survey.loops.into_sorted(is_commoner),
+    late: latest_tickets(totals, top),
   }
 }
 
-fn count(totals: Totals, looping: [Looping]) -> Counts {
-  outcome = totals.outcome
-  var counts = Counts {
-    events: totals.events,
-    left_out: outcome.left_out,
-    still_open: outcome.still_open,
-    waited: outcome.waited,
-  }
-
-  for route, node in outcome.routes.nodes {
-    counts.tickets += node.tally.tickets
-    counts.late += node.tally.late
-    counts.worked += node.tally.worked
-    if looping[route].has_loop { counts.looped += node.tally.tickets }
-  }
-
-  counts
+// What some routes add up to. `last_seen` has the latest route that each team was in, counting from
+// 1, since searching a route for each team would take quadratic time on one that bounces forever.
+type Survey {
+  routes: Best<RouteRow>,
+  loops: Best<RouteRow>,
+  last_seen: List<Int>,
+  route_count: Int = 0,
+  all: Tally = Tally {},
+  looped: Int = 0,
+  stays: PairSums = PairSums(),
+  returns: PairSums = PairSums(),
 }
 
-fn busiest_teams(totals: Totals) -> List<TeamRow> {
+fn Survey.new(team_count: Size, top: Size) -> Survey {
+  Survey { routes: Best(top), loops: Best(top), last_seen: List.filled(team_count, 0) }
+}
+
+inline fn Survey.add(edit self, teams: [Team], tally: Tally, names: [Text]) {
+  @route_count += 1
+  var from = no_team, has_loop = false
+  for team in teams {
+    @stays.add((from, team), tally.tickets)
+    if replace(edit @last_seen[team], @route_count) == @route_count {
+      @returns.add((from, team), tally.tickets)
+      has_loop = true
+    }
+
+    from = team
+  }
+
+  @all.add(tally)
+  offer_route(edit @routes, teams, tally, names)
+  if has_loop {
+    @looped += tally.tickets
+    offer_route(edit @loops, teams, tally, names)
+  }
+}
+
+fn Survey.absorb(edit self, take other: Survey) {
+  @all.add(other.all)
+  @looped += other.looped
+  @stays.absorb(other.stays)
+  @returns.absorb(other.returns)
+  for row in other.routes.into_sorted(is_commoner) { @routes.offer(row, is_commoner) }
+  for row in other.loops.into_sorted(is_commoner) { @loops.offer(row, is_commoner) }
+}
+
+inline fn offer_route(edit best: Best<RouteRow>, teams: [Team], tally: Tally, names: [Text]) {
+  if best.bar() is some(bar) and (tally.tickets, tally.worked) < (bar.tickets, bar.minutes) {
+    return
+  }
+
+  row = RouteRow {
+    teams: teams.map(team => names[team]),
+    tickets: tally.tickets,
+    late: tally.late,
+    minutes: tally.worked,
+  }
+
+  best.offer(row, is_commoner)
+}
+
+fn is_commoner(a: RouteRow, b: RouteRow) -> Bool {
+  (-a.tickets, -a.minutes, a.teams.size, a.teams[..])
+    < (-b.tickets, -b.minutes, b.teams.size, b.teams[..])
+}
+
+fn busiest_teams(totals: Totals, survey: Survey) -> List<TeamRow> {
   var rows = totals.team_names.map(name => TeamRow { name })
-  for node in totals.outcome.routes.nodes[1..] {
-    rows[node.team].stays += node.tally.stays
-    rows[node.team].minutes += node.tally.stay_minutes
-  }
+  survey.stays.for_each((from, to, count) => {
+    rows[to].stays += count
+    rows[to].minutes += totals.stay_minutes.get(from, to)
+  })
 
   rows.retain(row => row.stays > 0)
   rows.sorted_by(row => (-row.minutes, row.name[..]))
 }
 
-fn commonest_routes(totals: Totals, top: Size, is_wanted: fn(Route) -> Bool) -> List<RouteRow> {
-  nodes = totals.outcome.routes.nodes
-  var best = Best<Route>(top)
-  for position, node in nodes {
-    route = Route(position)
-    if node.tally.tickets > 0 and is_wanted(route) {
-      best.offer(route, (a, b) => is_commoner(totals, a, b))
-    }
-  }
+fn costliest_handoffs(totals: Totals, survey: Survey, top: Size) -> List<HandoffRow> {
+  var best = Best<HandoffRow>(top)
+  survey.stays.for_each((from, to, count) => {
+    minutes = totals.stay_minutes.get(from, to)
+    if from == no_team or (best.bar() is some(bar) and minutes < bar.minutes) { return }
 
-  best.into_sorted((a, b) => is_commoner(totals, a, b)).map(route => {
-    tally = nodes[route].tally
-    RouteRow {
-      teams: totals.names(route),
-      tickets: tally.tickets,
-      late: tally.late,
-      minutes: tally.worked,
-    }
+    names = totals.team_names
+    returns = survey.returns.get(from, to)
+    best.offer(
+      HandoffRow { from: names[from], to: names[to], count, returns, minutes },
+      is_costlier,
+    )
   })
+
+  best.into_sorted(is_costlier)
 }
 
-// Lengths are compared before names, so that one very long route isn't spelled out over and over.
-fn is_commoner(totals: Totals, a: Route, b: Route) -> Bool {
-  (x, y) = (totals.outcome.routes.nodes[a], totals.outcome.routes.nodes[b])
-  x_rank = (-x.tally.tickets, -x.tally.worked, x.length)
-  y_rank = (-y.tally.tickets, -y.tally.worked, y.length)
-  if x_rank != y_rank { x_rank < y_rank } else { totals.names(a) < totals.names(b) }
+fn is_costlier(a: HandoffRow, b: HandoffRow) -> Bool {
+  (-a.minutes, -a.count, a.from[..], a.to[..]) < (-b.minutes, -b.count, b.from[..], b.to[..])
 }
 
-fn costliest_handoffs(totals: Totals, top: Size, looping: [Looping]) -> List<HandoffRow> {
-  nodes = totals.outcome.routes.nodes
-  var pairs = Map<(Team, Team), HandoffRow>()
-  for route, node in nodes {
-    if node.parent == no_route { continue }
-    from = nodes[node.parent].team
-    edit row = pairs.get_or_insert_by((from, node.team), () => HandoffRow {
-      from: totals.team_names[from],
-      to: totals.team_names[node.team],
-    })
-
-    row.count += node.tally.stays
-    row.minutes += node.tally.stay_minutes
-    if looping[route].is_return { row.returns += node.tally.stays }
+pub fn latest_tickets(totals: Totals, top: Size) -> List<LateRow> {
+  var best = Best<(LateTicket, Int)>(top)
+  for share, latest in totals.latest {
+    for ticket in latest.tickets { best.offer((ticket, share), (a, b) => is_later(a.0, b.0)) }
   }
 
-  var rows = pairs.values().sorted_by(row => (-row.minutes, -row.count, row.from[..], row.to[..]))
-  rows.truncate(top)
-  rows
+  best.into_sorted((a, b) => is_later(a.0, b.0)).map(((ticket, share)) => LateRow {
+    ticket,
+    teams: totals.latest[share].routes.teams(ticket.route).map(team => totals.team_names[team]),
+  })
 }

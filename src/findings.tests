@@ -1,6 +1,7 @@
 import random
 import zone { Zone }
 import ./calendar { Calendar }
+import ./census { Question }
 import ./clock { Kind }
 import ./deadlines { Limits }
 import ./ledger { Ledger }
@@ -15,8 +16,10 @@ fn analyze(chunks: [Text], top: Size) -> Expected {
   for batch in chunks.chunks(3) { ledger.join(batch.map(chunk => Summary.of(chunk, calendar))) }
 
   limits = Limits { minutes: model.limits }
-  Findings { counts, teams, routes, loops, handoffs, late, .. } =
-    Findings.of(ledger.finish(calendar, limits, top), top)
+  Findings { counts, teams, routes, loops, handoffs, late, .. } = Findings.of(
+    ledger.finish(calendar, Question { limits, late_count: top, counts_routes: true }),
+    top,
+  )
   Expected {
     counts,
     teams,
@@ -24,7 +27,7 @@ fn analyze(chunks: [Text], top: Size) -> Expected {
     loops,
     handoffs,
     late: late.map(
-      row => (row.ticket.number, Int(row.ticket.over), Int(row.ticket.clock.waited), row.teams)
+      row => (row.ticket.number, Int(row.ticket.over), Int(row.ticket.waited), row.teams)
     ),
   }
 }
@@ -51,8 +54,10 @@ test "any history, cut anywhere, gives the model's findings" (
   expect found.teams.sum(team => team.minutes) == found.counts.worked
 }
 
-// Generated lists are too short for tickets to share a shard, or for the tables to grow.
+// Generated lists are too short for tickets to share a shard, or for the tables to grow. With
+// 400 teams, some have numbers that are too large for a short route.
 test "a busy log that crosses a weekend gives the model's findings" {
+  team_count = each(5, 400)
   var rng = random.new(1), entries = List<Entry>()
   for k in 0..6000 {
     kind = if k < 1500 and rng.below(8) > 0 { Kind.open } else { Kind.all[rng.below(7)] }
@@ -60,7 +65,7 @@ test "a busy log that crosses a weekend gives the model's findings" {
       minute: k / 200 + (if k < 4000 { 0 } else { 2 * 24 * 60 }),
       ticket: rng.below(800),
       kind,
-      team: "Team {rng.below(5)}",
+      team: "Team {rng.below(team_count)}",
       priority: rng.below(4),
     })
   }
@@ -70,3 +75,15 @@ test "a busy log that crosses a weekend gives the model's findings" {
 }
 
 test "an empty log has no findings" { expect analyze([""], 10) == model.analyze([], 10) }
+
+test "a loop is a team that comes twice" (path: List<Few>) {
+  teams = path.map(team => Team(team))
+  var survey = Survey(4, 1), returns = 0
+  for _ in 0..2 {
+    survey.add(teams, Tally { tickets: 1 }, ["A", "B", "C", "D"])
+  }
+
+  survey.returns.for_each((_, _, count) => { returns += count })
+  expect returns == 2 * (teams.size - Set.of(teams).size)
+  expect survey.looped == if returns > 0 { 2 } else { 0 }
+}

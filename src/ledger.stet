@@ -1,11 +1,12 @@
 // Takes the chunks' summaries in the log's order, and has every shard join its part of them.
 import parallel
 import ./calendar { Calendar, Second }
-import ./deadlines { Limits, is_later }
-import ./routes { Route }
+import ./census { Census, Latest, Question }
+import ./pairs { PairSums }
 import ./scanner { BadLine, Outline }
-import ./shard { Outcome, Shard }
+import ./shard { Shard }
 import ./summary { Summary, shard_count }
+import ./tallies { Sheet }
 import ./teams { Teams }
 
 // `period` has the times of the first event and the last.
@@ -16,11 +17,19 @@ pub type Ledger {
   period: (Second, Second)? = none,
 }
 
-// A whole log, added up. A Team is a position in `team_names`, and `outcome.worst` is sorted.
-pub data Totals { events: Int, period: (Second, Second)?, team_names: List<Text>, outcome: Outcome }
-
-pub fn Totals.names(self, route: Route) -> List<Text> {
-  @outcome.routes.teams(route).map(team => @team_names[team])
+// A whole log, added up. A Team is a position in `team_names`. The last two lists have an item for
+// each share of the tickets.
+pub data Totals {
+  events: Int,
+  period: (Second, Second)?,
+  team_names: List<Text>,
+  bin_count: Size,
+  left_out: Int = 0,
+  still_open: Int = 0,
+  waited: Int = 0,
+  stay_minutes: PairSums = PairSums(),
+  sheets: List<Sheet> = [],
+  latest: List<Latest> = [],
 }
 
 pub fn Ledger.new() -> Ledger { Ledger { shards: List.filled_by(shard_count, _ => Shard()) } }
@@ -47,29 +56,39 @@ fn Ledger.accept(edit self, outline: Outline) {
   @events += outline.events
 }
 
-// Ends the log at its last event, and keeps the `worst_count` tickets that were latest.
-pub fn Ledger.finish(take self, calendar: Calendar, limits: Limits, worst_count: Size) -> Totals {
+// Ends the log at its last event, and counts the tickets.
+pub fn Ledger.finish(take self, calendar: Calendar, question: Question) -> Totals {
   end = calendar.working_minute(if @period is some((_, last)) { last } else { 0 })
+  bin_count = if question.counts_routes {
+    tallies.bins_for(@shards.sum(shard => shard.size()))
+  } else {
+    1
+  }
+
+  var totals = Totals { events: @events, period: @period, team_names: Teams.names(), bin_count }
+  for shard in @shards {
+    totals.left_out += shard.left_out
+    totals.stay_minutes.absorb(shard.stay_minutes)
+  }
+
   outcomes = parallel.map_parts(
     edit @shards,
     List.filled_by(shard_count + 1, k => k),
     (_, edit own) => {
-      replace(edit own[0], Shard()).settle(end, limits, worst_count)
+      shard = replace(edit own[0], Shard())
+      var census = Census(question, end, shard.size(), bin_count)
+      shard.count_into(edit census)
+      census.finish()
     },
   )
 
-  var outcome = merge(outcomes)
-  parallel.sort_with(edit outcome.worst, is_later)
-  outcome.worst.truncate(worst_count)
-  Totals { events: @events, period: @period, team_names: Teams.names(), outcome }
-}
-
-// Merges the outcomes in pairs, so that all but the last rounds use every core.
-fn merge(take outcomes: List<Outcome>) -> Outcome {
-  while outcomes.size > 1 {
-    later = outcomes.split_off(outcomes.size.ceil_div(2))
-    outcomes[..later.size].parallel_each((k, edit outcome) => outcome.absorb(later[k]))
+  for outcome in take outcomes {
+    totals.still_open += outcome.still_open
+    totals.waited += outcome.waited
+    totals.stay_minutes.absorb(outcome.stay_minutes)
+    totals.sheets.push(take outcome.sheet)
+    totals.latest.push(take outcome.latest)
   }
 
-  outcomes.remove(0)
+  totals
 }

@@ -1,15 +1,21 @@
+import ./deadlines { Limits }
 import ./helpers { always_open, log_of }
 
 // Each chunk is a list of events.
 fn totals_of(chunks: [List<Str>]) -> Totals {
   var ledger = Ledger()
   ledger.join(chunks.map(events => Summary.of(log_of(events), always_open())))
-  ledger.finish(always_open(), Limits { minutes: [10, 20, 30, 40] }, 10)
+  limits = Limits { minutes: [10, 20, 30, 40] }
+  ledger.finish(always_open(), Question { limits, late_count: 10, counts_routes: true })
 }
 
-// Returns each team's minutes, for a log in which every ticket has a route of its own.
-fn Totals.stays(self) -> List<(Text, Int)> {
-  @outcome.routes.nodes[1..].map(node => (@team_names[node.team], node.tally.stay_minutes))
+// Returns the minutes of the stays that each handoff began.
+fn Totals.stays(self) -> List<(Text, Text, Int)> {
+  var stays = List<(Text, Text, Int)>()
+  @stay_minutes.for_each(
+    (from, to, minutes) => stays.push((@team_names[from], @team_names[to], minutes))
+  )
+  stays.sorted()
 }
 
 test "a handoff during a wait gives the right minutes to each team, wherever the cut is" {
@@ -24,15 +30,16 @@ test "a handoff during a wait gives the right minutes to each team, wherever the
   ]
   cut = each(0..=7)
   totals = totals_of([events[..cut], events[cut..]])
-  expect totals.stays() == [("Desk", 5), ("Network", 7), ("Desk", 1)]
-  expect totals.outcome.waited == 25
-  expect totals.outcome.worst.map(late => (late.number, late.over)) == [(1, 3)]
+  expect totals.stays() == [("", "Desk", 5), ("Desk", "Network", 7), ("Network", "Desk", 1)]
+  expect totals.waited == 25
+  expect totals.latest.flat_map(share => share.tickets.map(late => (late.number, late.over)))
+    == [(1, 3)]
 }
 
 test "an open ticket's clock runs to the log's last event" {
   totals = totals_of([["00:00,1,open,Desk,P1"], [], ["00:50,2,close,,"], []])
-  expect totals.stays() == [("Desk", 50)]
-  expect totals.outcome.still_open == 1 and totals.outcome.left_out == 1
+  expect totals.stays() == [("", "Desk", 50)]
+  expect totals.still_open == 1 and totals.left_out == 1
 }
 
 test "time can't go back across a cut, and lines are numbered across cuts" {

@@ -4,7 +4,8 @@ import cores
 import io
 import parallel
 import system
-import ./findings { Findings, LateRow }
+import ./census { Question }
+import ./findings { Findings }
 import ./ledger { Totals }
 import ./options { Options }
 import ./reading
@@ -25,21 +26,20 @@ type Command =
 
 Command is cli.Cli
 
-fn analyze(log: Path?, options: Options, late_count: Size) -> Totals {
+fn analyze(log: Path?, options: Options, late_count: Size, counts_routes: Bool) -> Totals {
   if options.threads is some(threads) { cores.at_most(threads) }
   cores.use_huge_pages()
   calendar = options.calendar()
   chunk_bytes = min(options.chunk_bytes, system.no_limit)
-  reading.read_log(log, chunk_bytes, calendar).finish(calendar, options.limits.limits, late_count)
+  question = Question { limits: options.limits.limits, late_count, counts_routes }
+  reading.read_log(log, chunk_bytes, calendar).finish(calendar, question)
 }
 
-fn print_late(totals: Totals) {
+fn print_late(totals: Totals, rows: Size) {
   io.with_stdout(add => {
     add(report.late_csv_header)
-    for batch in totals.outcome.worst.chunks(1 << 16) {
-      for line in parallel.map(batch, ticket => report.late_csv_line(LateRow.of(ticket, totals))) {
-        add(line)
-      }
+    for batch in findings.latest_tickets(totals, rows).chunks(1 << 16) {
+      for line in parallel.map(batch, row => report.late_csv_line(row)) { add(line) }
     }
   })
 }
@@ -48,12 +48,15 @@ fn run(command: Command) {
   match command {
     :report(log, options) => {
       rows = options.top else default_rows
-      text = report.text(Findings.of(analyze(log?.path(), options, rows), rows))
+      text =
+        report.text(Findings.of(analyze(log?.path(), options, rows, counts_routes: true), rows))
       io.with_stdout(add => add(text))
     }
     :sample(plan) => io.with_stdout(add => sample.write(plan, add))
-    :late(log, options) =>
-      print_late(analyze(log?.path(), options, options.top else system.no_limit))
+    :late(log, options) => {
+      rows = options.top else system.no_limit
+      print_late(analyze(log?.path(), options, rows, counts_routes: false), rows)
+    }
   }
 }
 

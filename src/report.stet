@@ -25,8 +25,8 @@ pub const late_csv_header =
 
 // Nothing needs quotes, since a team's name can't have a comma or a quote in it.
 pub fn late_csv_line(row: LateRow) -> Text {
-  LateTicket { number, priority, clock, over, .. } = row.ticket
-  "{number},{priority.label()},{clock.status.name},{over},{clock.worked},{clock.waited},{row.teams.join(" > ")}\n"
+  LateTicket { number, priority, status, over, worked, waited, .. } = row.ticket
+  "{number},{priority.label()},{status.name},{over},{worked},{waited},{row.teams.join(" > ")}\n"
 }
 
 fn overview(counts: Counts) -> Text {
@@ -98,10 +98,10 @@ fn late_table(late: [LateRow]) -> Text {
     late.map(row => [
       "{row.ticket.number}",
       row.ticket.priority.label(),
-      row.ticket.clock.status.name,
+      row.ticket.status.name,
       hours(row.ticket.over),
-      hours(row.ticket.clock.worked),
-      hours(row.ticket.clock.waited),
+      hours(row.ticket.worked),
+      hours(row.ticket.waited),
       short_route(row.teams),
     ]),
   )

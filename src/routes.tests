@@ -1,37 +1,39 @@
-type FewTeams = u32 where it < 4
+// Teams on both sides of the line between small and large.
+type Edge = Int where 0 <= it < 6
 
-fn Routes.add(edit self, teams: [FewTeams]) -> Route {
-  var route = no_route
-  for team in teams { route = @extend(route, team) }
-  @tally(route).tickets += 1
-  route
-}
+fn team_of(edge: Edge) -> Team { [Team(1), 2, 254, 255, 256, u32.max_value()][edge] }
 
-test "each route has one number, which gives its teams back" (paths: List<List<FewTeams>>) {
-  var routes = Routes()
+test "a route gives its teams back, however many others there are" (paths: List<List<Edge>>) {
+  var routes = Routes(), made = List<Route>()
   for path in paths {
-    route = routes.add(path)
-    expect routes.teams(route) == path
-    expect routes.add(path) == route
+    var route = no_route, last = no_team
+    for edge in path {
+      route = routes.extend(route, team_of(edge))
+      expect routes.last_handoff(route) == (last, team_of(edge))
+      last = team_of(edge)
+    }
+
+    made.push(route)
+  }
+
+  for k, path in paths {
+    expect routes.teams(made[k]) == path.map(edge => team_of(edge))
   }
 }
 
-test "a loop is a team that comes twice" (paths: List<List<FewTeams>>) {
+test "a route is short up to eight small teams" {
+  team = each(Team(1), 254)
+  var routes = Routes(), route = no_route
+  for length in 1..=10 {
+    route = routes.extend(route, team)
+    expect is_short(route) == (length <= 8) and routes.teams(route) == List.filled(length, team)
+  }
+}
+
+test "a long route's place is used again" {
   var routes = Routes()
-  for path in paths { _ = routes.add(path) }
-  for route, looping in routes.find_loops(4) {
-    teams = routes.teams(Route(route))
-    expect looping.has_loop == (Set.of(teams).size < teams.size)
-    expect looping.is_return == (teams.count(team => team == teams.last()) > 1)
-  }
-}
-
-test "absorbing a tree adds up the routes that both have" {
-  var ours = Routes(), theirs = Routes()
-  common = ours.add([0, 1])
-  other = theirs.add([1, 0])
-  again = theirs.add([0, 1])
-  numbers = ours.absorb(theirs)
-  expect numbers[again] == common and ours.tally(common).tickets == 2
-  expect ours.teams(numbers[other]) == [1, 0] and ours.tally(numbers[other]).tickets == 1
+  (first, second) = (routes.keep_long([300]), routes.keep_long([301]))
+  expect routes.remove_long(first) == [300]
+  expect routes.keep_long([302]) == first
+  expect routes.teams(first) == [302] and routes.teams(second) == [301]
 }

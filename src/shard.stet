@@ -1,18 +1,17 @@
 // The second phase: a shard joins its tickets' pieces in the log's order. Every piece of a ticket
 // comes to the same shard, so shards share nothing and need no locks.
-import ./clock { Clock, Minute }
-import ./deadlines { LateTicket, Limits, is_later }
+import ./census { Census, Ticket }
+import ./clock { Clock }
 import ./index { Index }
 import ./lines { Priority }
-import ./ranking { Best }
+import ./pairs { PairSums }
 import ./routes { Route, Routes, no_route }
 import ./summary { Part, Piece }
 
 const prefetch_distance = 24
 
-// `credited` is how much of the clock's worked time has been given to teams so far. The rest
-// belongs to the route's last team. A ticket isn't whole if its history began before the log did.
-type Ticket {
+// A ticket as far as it's known. It isn't whole if its history began before the log did.
+type History {
   number: Int,
   clock: Clock,
   route: Route = no_route,
@@ -22,9 +21,17 @@ type Ticket {
 }
 
 // A closed ticket is kept too, since it may be reopened years later.
-pub type Shard { tickets: List<Ticket>, by_number: Index, routes: Routes }
+pub type Shard {
+  pub readonly left_out: Int = 0,
+  pub readonly stay_minutes: PairSums = PairSums(),
+  tickets: List<History> = [],
+  by_number: Index = Index(),
+  routes: Routes = Routes(),
+}
 
-pub fn Shard.new() -> Shard { Shard { tickets: [], by_number: Index(), routes: Routes() } }
+pub fn Shard.new() -> Shard { Shard {} }
+
+pub fn Shard.size(self) -> Size { @tickets.size }
 
 // Joins the next chunk's part.
 pub fn Shard.join(edit self, part: Part) {
@@ -32,13 +39,14 @@ pub fn Shard.join(edit self, part: Part) {
 
   for assignment in part.assignments {
     edit ticket = @tickets[positions[assignment.piece]]
-    team = assignment.team
-    if not ticket.is_whole or @routes.ends_with(ticket.route, team) { continue }
+    handoff = @routes.last_handoff(ticket.route)
+    if not ticket.is_whole or handoff.1 == assignment.team { continue }
 
     start = ticket.clock.at(part.pieces[assignment.piece].span.first)
-    ticket.credit(start.worked + assignment.worked[Int(start.status)], edit @routes)
-    ticket.route = @routes.extend(ticket.route, team)
-    @routes.tally(ticket.route).stays += 1
+    worked = start.worked + assignment.worked[Int(start.status)]
+    @stay_minutes.add(handoff, worked - ticket.credited)
+    ticket.credited = worked
+    ticket.route = @routes.extend(ticket.route, assignment.team)
   }
 
   // The clocks move last, as the assignments needed each ticket's status at the cut.
@@ -67,7 +75,8 @@ fn Shard.find_tickets(edit self, pieces: [Piece]) -> List<u32> {
       at => @tickets[at].number == piece.ticket,
     )
     if position == @tickets.size {
-      @tickets.push(Ticket {
+      @left_out += Int(not piece.starts_with_open)
+      @tickets.push(History {
         number: piece.ticket,
         clock: Clock.unopened(piece.span.first),
         is_whole: piece.starts_with_open,
@@ -78,59 +87,11 @@ fn Shard.find_tickets(edit self, pieces: [Piece]) -> List<u32> {
   })
 }
 
-// Gives the team that has the ticket all of its worked time that no team has been given yet.
-inline fn Ticket.credit(edit self, worked: u32, edit routes: Routes) {
-  routes.tally(@route).stay_minutes += worked - @credited
-  @credited = worked
-}
-
-// What's left of some shards once the log has ended. `worst` has the tickets that were latest in
-// each, in no order.
-pub data Outcome {
-  routes: Routes,
-  left_out: Int = 0,
-  still_open: Int = 0,
-  waited: Int = 0,
-  worst: List<LateTicket> = [],
-}
-
-// Runs the clocks of the open tickets on to `end`, and counts every ticket.
-pub fn Shard.settle(take self, end: Minute, limits: Limits, worst_count: Size) -> Outcome {
-  var outcome = Outcome { routes: take @routes }, worst = Best<LateTicket>(worst_count)
-  for edit ticket in @tickets {
-    if not ticket.is_whole {
-      outcome.left_out += 1
-      continue
-    }
-
-    clock = ticket.clock.at(end)
-    ticket.credit(clock.worked, edit outcome.routes)
-    outcome.still_open += Int(clock.status != :closed)
-    outcome.waited += clock.waited
-
-    edit tally = outcome.routes.tally(ticket.route)
-    tally.tickets += 1
-    tally.worked += clock.worked
-    priority = ticket.priority else panic("opening a ticket gives it a priority")
-    if limits.overrun(priority, clock) is some(over) {
-      tally.late += 1
-      worst.offer(
-        LateTicket { number: ticket.number, priority, clock, over, route: ticket.route },
-        is_later,
-      )
-    }
-  }
-
-  outcome.worst = worst.into_sorted(is_later)
-  outcome
-}
-
-pub fn Outcome.absorb(edit self, other: Outcome) {
-  numbers = @routes.absorb(other.routes)
-  @left_out += other.left_out
-  @still_open += other.still_open
-  @waited += other.waited
-  for late in other.worst {
-    @worst.push(LateTicket { ..late, route: numbers[late.route] })
+pub fn Shard.count_into(self, edit census: Census) {
+  for history in @tickets {
+    if not history.is_whole { continue }
+    History { number, clock, route, credited, .. } = history
+    priority = history.priority else panic("opening a ticket gives it a priority")
+    census.count(Ticket { number, clock, route, credited, priority }, @routes)
   }
 }

@@ -1,0 +1,69 @@
+// A sum for each pair of teams, such as the minutes of the stays that began with that handoff. A
+// ticket's first stay is counted as a handoff from `no_team`.
+import ./teams { Team }
+
+const row_size = 256
+
+// `small` is a grid for the teams whose numbers fit in a byte. It has only as many rows as it
+// needs.
+pub type PairSums { small: List<Int> = [], large: Map<(Team, Team), Int> = Map() }
+
+pub fn PairSums.new() -> PairSums { PairSums {} }
+
+pub inline fn PairSums.add(edit self, pair: (Team, Team), amount: Int) {
+  (from, to) = pair
+  cell = Int(from) * row_size + Int(to)
+  if to < row_size and cell < @small.size {
+    @small[cell] += amount
+  } else {
+    @add_new(from, to, amount)
+  }
+}
+
+fn PairSums.add_new(edit self, from: Team, to: Team, amount: Int) {
+  if from < row_size and to < row_size {
+    @small.grow_to((Int(from) + 1) * row_size, 0)
+    @small[Int(from) * row_size + Int(to)] += amount
+  } else {
+    @large.get_or_insert((from, to), 0) += amount
+  }
+}
+
+pub fn PairSums.get(self, from: Team, to: Team) -> Int {
+  if from < row_size and to < row_size {
+    @small.get(Int(from) * row_size + Int(to)) else 0
+  } else {
+    @large.get((from, to)) else 0
+  }
+}
+
+// Visits the pairs whose sums aren't zero.
+pub fn PairSums.for_each(self, visit: fn(Team, Team, Int)) {
+  for cell, sum in @small {
+    if sum != 0 { visit(Team(cell / row_size), Team(cell % row_size), sum) }
+  }
+
+  for (from, to), sum in @large {
+    if sum != 0 { visit(from, to, sum) }
+  }
+}
+
+pub fn PairSums.absorb(edit self, other: PairSums) {
+  @small.grow_to(other.small.size, 0)
+  for cell, sum in other.small { @small[cell] += sum }
+  for pair, sum in other.large { @large.get_or_insert(pair, 0) += sum }
+}
+
+test "sums are kept apart, for small teams and large" (amounts: List<(Bool, Bool, Bool, u8)>) {
+  var halves = [PairSums(), PairSums()], model = Map<(Team, Team), Int>()
+  for (half, from, to, amount) in amounts {
+    pair = (255 + Team(from), 255 + Team(to))
+    halves[Int(half)].add(pair, amount)
+    if amount > 0 { model.get_or_insert(pair, 0) += amount }
+  }
+
+  var whole = PairSums(), found = Map<(Team, Team), Int>()
+  for half in halves { whole.absorb(half) }
+  whole.for_each((from, to, sum) => found.put((from, to), sum))
+  expect found == model and model.all(((from, to), sum) => whole.get(from, to) == sum)
+}
