@@ -85,6 +85,9 @@ pub fn Census.finish(take self) -> Outcome {
     waited: @waited,
     stay_minutes: take @stay_minutes,
     sheet: take @sheet,
-    latest: Latest { tickets: @worst.into_sorted(is_later), routes: take @late_routes },
+    latest: Latest {
+      tickets: @worst.into_sorted_by(deadlines.sort_latest_first),
+      routes: take @late_routes,
+    },
   }
 }

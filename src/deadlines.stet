@@ -35,6 +35,15 @@ pub fn is_later(a: LateTicket, b: LateTicket) -> Bool {
   a.over > b.over or (a.over == b.over and a.number < b.number)
 }
 
+// Sorts as `is_later` would. It's quickest if the tickets are in order of their numbers.
+pub fn sort_latest_first(edit tickets: [LateTicket]) {
+  if not tickets.is_sorted_by(ticket => ticket.number) {
+    tickets.sort_by_int(ticket => ticket.number)
+  }
+
+  tickets.sort_by_int(ticket => -Int(ticket.over))
+}
+
 test "a ticket that takes exactly its limit is on time" {
   limits = Limits { minutes: [0, 60, 120, 240] }
   clock = Clock { status: :closed, now: 9000, worked: 60, waited: 5000 }

@@ -179,7 +179,7 @@ fn is_costlier(a: HandoffRow, b: HandoffRow) -> Bool {
   (-a.minutes, -a.count, a.from[..], a.to[..]) < (-b.minutes, -b.count, b.from[..], b.to[..])
 }
 
-pub fn latest_tickets(totals: Totals, top: Size) -> List<LateRow> {
+fn latest_tickets(totals: Totals, top: Size) -> List<LateRow> {
   var best = Best<(LateTicket, Int)>(top)
   for share, latest in totals.latest {
     for ticket in latest.tickets { best.offer((ticket, share), (a, b) => is_later(a.0, b.0)) }

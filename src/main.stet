@@ -2,11 +2,11 @@
 import cli
 import cores
 import io
-import parallel
 import system
 import ./census { Question }
 import ./findings { Findings }
 import ./ledger { Totals }
+import ./listing
 import ./options { Options }
 import ./reading
 import ./report
@@ -35,15 +35,6 @@ fn analyze(log: Path?, options: Options, late_count: Size, counts_routes: Bool) 
   reading.read_log(log, chunk_bytes, calendar).finish(calendar, question)
 }
 
-fn print_late(totals: Totals, rows: Size) {
-  io.with_stdout(add => {
-    add(report.late_csv_header)
-    for batch in findings.latest_tickets(totals, rows).chunks(1 << 16) {
-      for line in parallel.map(batch, row => report.late_csv_line(row)) { add(line) }
-    }
-  })
-}
-
 fn run(command: Command) {
   match command {
     :report(log, options) => {
@@ -55,7 +46,11 @@ fn run(command: Command) {
     :sample(plan) => io.with_stdout(add => sample.write(plan, add))
     :late(log, options) => {
       rows = options.top else system.no_limit
-      print_late(analyze(log?.path(), options, rows, counts_routes: false), rows)
+      totals = analyze(log?.path(), options, rows, counts_routes: false)
+      io.with_stdout(add => {
+        add(listing.header)
+        listing.print(totals.latest, totals.team_names, rows)
+      })
     }
   }
 }

@@ -22,7 +22,12 @@ pub inline fn Best.offer<T>(edit self, take item: T, is_better: fn(T, T) -> Bool
 
 // Returns the best items, with the best first.
 pub fn Best.into_sorted<T>(take self, is_better: fn(T, T) -> Bool) -> List<T> {
-  @kept.sort_with(is_better)
+  @into_sorted_by((edit items) => items.sort_with(is_better))
+}
+
+// The same, for a caller that has a quicker way to sort them.
+pub fn Best.into_sorted_by<T>(take self, sort: fn(edit [T])) -> List<T> {
+  sort(edit @kept)
   @kept.truncate(@size)
   take @kept
 }

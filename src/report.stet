@@ -1,6 +1,5 @@
-// Lays out the findings, as tables for a person to read or as CSV.
+// Lays out the findings, as tables for a person to read.
 import unicode { Align }
-import ./deadlines { LateTicket }
 import ./findings { Counts, Findings, HandoffRow, LateRow, RouteRow, TeamRow }
 import ./lines
 
@@ -18,15 +17,6 @@ pub fn text(findings: Findings) -> Text {
     handoff_table(findings.handoffs),
     late_table(findings.late),
   ].join("")
-}
-
-pub const late_csv_header =
-  "ticket,priority,status,over_minutes,worked_minutes,waited_minutes,route\n"
-
-// Nothing needs quotes, since a team's name can't have a comma or a quote in it.
-pub fn late_csv_line(row: LateRow) -> Text {
-  LateTicket { number, priority, status, over, worked, waited, .. } = row.ticket
-  "{number},{priority.label()},{status.name},{over},{worked},{waited},{row.teams.join(" > ")}\n"
 }
 
 fn overview(counts: Counts) -> Text {

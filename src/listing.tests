@@ -1,0 +1,73 @@
+import system { FakeStdout }
+import ./routes { no_route }
+
+with Stdout, Console = FakeStdout.new()
+
+type Few = Int where 0 <= it < 4
+
+data Row {
+  share: Few,
+  over: Few,
+  worked: u32,
+  status: Status,
+  priority: Priority,
+  route: List<Few>,
+}
+
+const names: List<Text> = ["", "A", "b".repeat(61), "c".repeat(62), "Network ".repeat(40)]
+
+test "the shares' rows are merged, however they're cut into pages" (
+  rows: List<Row>,
+  page_rows: u8,
+  top: u8,
+) {
+  var shares = List.filled_by(4, _ => Latest { tickets: [], routes: Routes() })
+  var plain = List<(Int, Int, Text)>()
+  for k, row in rows {
+    Row { over, worked, status, priority, .. } = row
+    number = (k * 7919) % 10_007
+    var teams: List<Team> = [1], route = no_route
+    teams.extend(row.route.map(team => Team(team + 1)))
+    edit share = shares[row.share]
+    for team in teams { route = share.routes.extend(route, team) }
+    share.tickets.push(LateTicket {
+      number,
+      route,
+      over: u32(over),
+      worked,
+      waited: worked / 3,
+      status,
+      priority,
+    })
+
+    spelled = teams.map(team => names[team]).join(" > ")
+    plain.push(
+      (
+        -over,
+        number,
+        "{number},{priority.label()},{status.name},{over},{worked},{worked / 3},{spelled}\n",
+      )
+    )
+  }
+
+  for edit share in shares { share.tickets.sort_with(is_later) }
+  print(shares, names, top, 1 + page_rows % 20)
+  expect Stdout.write.calls.map(call => call.args.data).flatten()
+    == plain.sorted().first_items(top).map(row => row.2).join("").bytes
+}
+
+fn written(number: u64) -> List<u8> {
+  var out = List.filled(32, u8(0))
+  out.truncate(put_number(edit out, 0, number))
+  out
+}
+
+test "a number is written as the library writes it" (number: u64, shift: u8) {
+  shifted = number >> (shift % 64)
+  expect written(shifted) == "{shifted}".bytes
+}
+
+test "so is each power of ten, and the number before it" {
+  number = u64(10).pow(each(0..20)) - u64(each(0, 1))
+  expect written(number) == "{number}".bytes
+}
