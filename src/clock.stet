@@ -34,6 +34,10 @@ fn tabulate_transitions() -> [[Status; 3]; 7] {
   rows
 }
 
+pub inline fn next_status(status: Status, kind: Kind) -> Status {
+  transitions[Int(kind)][Int(status)]
+}
+
 // The minutes that a ticket has spent with a team, and waiting on the customer, up to `now`.
 pub data Clock { status: Status, now: Minute, worked: u32, waited: u32 }
   where Int(worked) + waited <= now
@@ -86,7 +90,7 @@ pub inline fn Span.add(edit self, kind: Kind, at: Minute) {
     status = @status[lane]
     @worked[lane] += elapsed * u32(status == :working)
     @waited[lane] += elapsed * u32(status == :waiting)
-    @status[lane] = transitions[Int(kind)][Int(status)]
+    @status[lane] = next_status(status, kind)
   }
 }
 
@@ -99,6 +103,48 @@ pub inline fn Clock.through(self, span: Span) -> Clock {
     now: span.last,
     worked: start.worked + span.worked[lane],
     waited: start.waited + span.waited[lane],
+  }
+}
+
+// A clock that needn't know the time of its last event. While a count is running, the meter has it
+// less the time, modulo 2^32. So starting a count subtracts the time, and stopping it adds the
+// time.
+pub data Meter { worked: u32 = 0, waited: u32 = 0 }
+
+// What an event adds to a meter for each minute of its time: 1, 0 or -1.
+const meter_steps: [[Meter; 4]; 7] = tabulate_meter_steps()
+
+fn tabulate_meter_steps() -> [[Meter; 4]; 7] {
+  var rows = [[Meter {}; 4]; 7]
+  for kind in Kind.all {
+    for status in Status.all {
+      next = status_after(status, kind)
+      rows[Int(kind)][Int(status)] = Meter {
+        worked: u32(status == :working) -% u32(next == :working),
+        waited: u32(status == :waiting) -% u32(next == :waiting),
+      }
+    }
+  }
+
+  rows
+}
+
+// `status` is the ticket's before the event.
+pub inline fn Meter.after(self, status: Status, kind: Kind, now: Minute) -> Meter {
+  step = meter_steps[Int(kind)][Int(status)]
+  Meter { worked: @worked +% step.worked *% now, waited: @waited +% step.waited *% now }
+}
+
+pub inline fn Meter.worked_at(self, status: Status, now: Minute) -> u32 {
+  @worked +% now * u32(status == :working)
+}
+
+pub inline fn Meter.read(self, status: Status, now: Minute) -> Clock {
+  Clock {
+    status,
+    now,
+    worked: @worked_at(status, now),
+    waited: @waited +% now * u32(status == :waiting),
   }
 }
 

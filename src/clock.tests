@@ -45,3 +45,17 @@ test "any history can be cut anywhere" (history: List<(Kind, u16, Bool)>) {
 
   expect cuts_change_nothing(Clock.unopened(0), steps)
 }
+
+test "a meter keeps the same time as a clock, early or late in the calendar" (
+  history: List<(Kind, u16)>,
+  is_late: Bool,
+) {
+  var clock = Clock.unopened(if is_late { 4_000_000_000 } else { 0 }), meter = Meter {}
+  for (kind, gap) in history {
+    now = clock.now + u32(gap)
+    expect meter.read(clock.status, now) == clock.at(now)
+    meter = meter.after(clock.status, kind, now)
+    clock = Clock { ..clock.at(now), status: status_after(clock.status, kind) }
+    expect meter.read(clock.status, now) == clock
+  }
+}

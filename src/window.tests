@@ -1,0 +1,76 @@
+import random
+import ./clock { Clock, Kind }
+import ./events { Change }
+
+data Event { ticket: Int, at: Minute, change: Change }
+
+fn event(ticket: Int, at: Minute, kind: Kind, team: Team = 1) -> Event {
+  change = Change {
+    team: if kind is :open | :assign { team } else { no_team },
+    kind,
+    priority: if kind is :open | :priority { Priority.all[at % 4] } else { none },
+  }
+
+  Event { ticket, at, change }
+}
+
+// Returns the positions of the strays.
+fn Window.follow_all(edit self, log: [Event]) -> List<Int> {
+  (tickets, minutes, changes) = (log.map(e => e.ticket), log.map(e => e.at), log.map(e => e.change))
+  var strays = List<Int>()
+  @follow(Events { tickets, minutes, changes }, k => strays.push(k))
+  strays
+}
+
+test "only a ticket that opens above all before it is followed" {
+  var window = Window(10, 128)
+  expect window.follow_all([
+    event(10, 0, :open),
+    event(12, 1, :open),
+    event(11, 2, :open),
+    event(13, 3, :wait),
+    event(13, 4, :open),
+    event(12, 5, :wait),
+    event(14, 6, :open),
+    event(12, 7, :open),
+    event(11, 8, :close),
+  ]) == [0, 2, 3, 4, 8]
+
+  var book = Routes()
+  followed = window.finish()
+  expect followed.highest == 14 and followed.shelves.map(shelf => shelf.size()) == [2]
+  expect archive.find(followed.shelves, 12, edit book).map(found => found.0.clock)
+    == Clock { status: :waiting, now: 8, worked: 4, waited: 3 }
+}
+
+test "a ticket is found whatever the gaps, until it's shelved" (seed: Int) {
+  var rng = random.new(seed), log = List<Event>(), numbers = List<Int>(), number = 0
+  gap_bits = rng.below(50)
+  for _ in 0..1000 {
+    number += if seed % 4 == 0 {
+      1 << gap_bits
+    } else {
+      1 + rng.below(1 << rng.below(gap_bits + 1))
+    }
+
+    numbers.push(number)
+    log.push(event(number, 0, :open))
+    log.push(event(numbers[max(numbers.size - 1 - rng.below(380), 0)], 0, :wait))
+  }
+
+  var window = Window(-1, 512)
+  expect window.follow_all(log).is_empty()
+  expect window.follow_all([event(numbers[0], 0, :close), event(number, 0, :close)]) == [0]
+  expect window.finish().shelves.sum(shelf => shelf.size()) == 1000
+}
+
+test "the directory finds nearly every ticket by itself" {
+  gap = each(1, 7, 200)
+  var window = Window(-1, 512)
+  _ = window.follow_all(List.filled_by(2000, k => event(1_000_000_007 + gap * k, 0, :open)))
+  for position, live in window.ring {
+    if live.number > window.highest - 400 * gap {
+      expect guess(window.directory, live.number, 512) == position
+    }
+  }
+}
