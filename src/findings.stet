@@ -6,6 +6,7 @@ import ./deadlines { LateTicket, is_later }
 import ./ledger { Totals }
 import ./pairs { PairSums }
 import ./ranking { Best }
+import ./routes { no_route }
 import ./tallies { Tally }
 import ./teams { Team, no_team }
 
@@ -20,7 +21,8 @@ pub data HandoffRow { from: Text, to: Text, count: Int = 0, returns: Int = 0, mi
 
 pub data RouteRow { teams: List<Text>, tickets: Int, late: Int, minutes: Int }
 
-// `ticket.route` means nothing outside the totals, so its teams are spelled out.
+// `ticket.route` would mean nothing outside the totals, so it's cleared and its teams are spelled
+// out.
 pub data LateRow { ticket: LateTicket, teams: List<Text> }
 
 pub data Counts {
@@ -186,7 +188,7 @@ fn latest_tickets(totals: Totals, top: Size) -> List<LateRow> {
   }
 
   best.into_sorted((a, b) => is_later(a.0, b.0)).map(((ticket, share)) => LateRow {
-    ticket,
+    ticket: LateTicket { ..ticket, route: no_route },
     teams: totals.latest[share].routes.teams(ticket.route).map(team => totals.team_names[team]),
   })
 }

@@ -7,13 +7,21 @@ import ./deadlines { Limits }
 import ./ledger { Ledger }
 import ./model { Entry, Expected, Few, Step }
 import ./office { Hours, Office }
-import ./summary { Summary }
+import ./summary { Earlier, Sizes, Summary }
 
-fn analyze(chunks: [Text], top: Size) -> Expected {
+fn analyze(chunks: [Text], top: Size, follows: Bool) -> Expected {
   week = [true, true, true, true, true, false, false]
   calendar = Calendar(Office(Hours { opens: 0, closes: 23 * 60 + 50 }, week, []), Zone.new_utc())
   var ledger = Ledger()
-  for batch in chunks.chunks(3) { ledger.join(batch.map(chunk => Summary.of(chunk, calendar))) }
+  sizes = Sizes { window: 128, warm_up: 0, round: 100 }
+  for batch in chunks.chunks(3) {
+    // Each chunk guesses which tickets are new, and one that may be wrong is summarized again.
+    earlier: Earlier = if follows { :at_least(ledger.highest) } else { :unordered }
+    joined = ledger.join(batch.map(chunk => Summary.of(chunk, calendar, earlier, sizes)))
+    for chunk in batch[joined..] {
+      expect ledger.join([Summary.of(chunk, calendar, :highest(ledger.highest), sizes)]) == 1
+    }
+  }
 
   limits = Limits { minutes: model.limits }
   Findings { counts, teams, routes, loops, handoffs, late, .. } = Findings.of(
@@ -47,9 +55,10 @@ test "any history, cut anywhere, gives the model's findings" (
   steps: List<Step>,
   cuts: u64,
   top: Few,
+  follows: Bool,
 ) {
   entries = model.entries_of(steps)
-  found = analyze(cut(entries, cuts), 2 * top)
+  found = analyze(cut(entries, cuts), 2 * top, follows)
   expect found == model.analyze(entries, 2 * top)
   expect found.teams.sum(team => team.minutes) == found.counts.worked
 }
@@ -71,10 +80,49 @@ test "a busy log that crosses a weekend gives the model's findings" {
   }
 
   expected = model.analyze(entries, 1000)
-  for cuts in [u64(0), 1] { expect analyze(cut(entries, cuts), 1000) == expected }
+  for cuts in [u64(0), 1] {
+    expect analyze(cut(entries, cuts), 1000, follows: true) == expected
+  }
 }
 
-test "an empty log has no findings" { expect analyze([""], 10) == model.analyze([], 10) }
+// Most events here are a young ticket's, and the rest reach back past the window.
+test "a log whose numbers rise gives the model's findings" {
+  (team_count, gap) = each((5, 1), (400, 1000))
+  var rng = random.new(2), entries = List<Entry>(), opened = 0
+  for k in 0..5000 {
+    is_new = k == 0 or rng.below(8) == 0
+    opened += Int(is_new)
+    age = if is_new {
+      0
+    } else {
+      rng.below(min(opened, if rng.below(10) == 0 { opened } else { 4 }))
+    }
+
+    entries.push(Entry {
+      minute: k / 200 + (if k < 4000 { 0 } else { 2 * 24 * 60 }),
+      ticket: (opened - age) * gap,
+      kind: if is_new {
+        :open
+      } else if rng.below(2) == 0 {
+        :assign
+      } else {
+        Kind.all[rng.below(7)]
+      },
+      team: "Team {rng.below(team_count)}",
+      priority: rng.below(4),
+    })
+  }
+
+  expected = model.analyze(entries, 1000)
+  for size in [100, 1700, 5000] {
+    chunks = entries.chunks(size).map(chunk => chunk.map(entry => entry.line()).join(""))
+    expect analyze(chunks, 1000, follows: true) == expected
+  }
+}
+
+test "an empty log has no findings" {
+  expect analyze([""], 10, follows: true) == model.analyze([], 10)
+}
 
 test "a loop is a team that comes twice" (path: List<Few>) {
   teams = path.map(team => Team(team))

@@ -1,17 +1,25 @@
 // Takes the chunks' summaries in the log's order, and has every shard join its part of them.
 import parallel
+import ./archive { Shelf }
 import ./calendar { Calendar, Second }
-import ./census { Census, Latest, Question }
+import ./census { Census, Latest, Outcome, Question }
+import ./clock { Minute }
 import ./pairs { PairSums }
 import ./scanner { BadLine, Outline }
 import ./shard { Shard }
-import ./summary { Summary, shard_count }
+import ./summary { Part, Summary, shard_count }
 import ./tallies { Sheet }
 import ./teams { Teams }
 
-// `period` has the times of the first event and the last.
+// A thread counts this many shelves at a time.
+const shelves_per_share = 32
+
+// `period` has the times of the first event and the last. No ticket so far is above `highest`.
 pub type Ledger {
   shards: List<Shard>,
+  shelves: List<Shelf> = [],
+  stay_minutes: PairSums = PairSums(),
+  pub readonly highest: Int = -1,
   lines: Int = 0,
   events: Int = 0,
   period: (Second, Second)? = none,
@@ -34,12 +42,30 @@ pub data Totals {
 
 pub fn Ledger.new() -> Ledger { Ledger { shards: List.filled_by(shard_count, _ => Shard()) } }
 
-// Joins the next chunks. It fails with the first bad line, numbered from the start of the log.
-pub fn Ledger.join(edit self, summaries: [Summary]) {
-  for summary in summaries { @accept(summary.outline) }
+// Joins the next chunks, and returns how many. It stops at one that may have taken an old ticket
+// for a new one. It fails with the first bad line, numbered from the start of the log.
+pub fn Ledger.join(edit self, take summaries: List<Summary>) -> Size {
+  var rounds = List<List<Part>>(), joined = 0
+  for summary in take summaries {
+    if summary.shelves.first() is some(shelf) and shelf.lowest <= @highest { break }
+
+    @accept(summary.outline)
+    @highest = max(@highest, summary.highest)
+    @stay_minutes.absorb(summary.stay_minutes)
+    @shelves.append(take summary.shelves)
+    rounds.append(take summary.rounds)
+    joined += 1
+  }
+
+  // A shelved ticket has no pieces from before it was shelved, so it's no harm that the shards can
+  // see the shelves of later chunks.
+  shelves = @shelves[..]
   @shards.parallel_each((k, edit shard) => {
-    for summary in summaries { shard.join(summary.parts[k]) }
+    for parts in rounds { shard.join(parts[k], shelves) }
   })
+
+  for edit shard in @shards { shard.withdraw_from(edit @shelves) }
+  joined
 }
 
 // Checks that a chunk follows on from the one before.
@@ -59,27 +85,32 @@ fn Ledger.accept(edit self, outline: Outline) {
 // Ends the log at its last event, and counts the tickets.
 pub fn Ledger.finish(take self, calendar: Calendar, question: Question) -> Totals {
   end = calendar.working_minute(if @period is some((_, last)) { last } else { 0 })
-  bin_count = if question.counts_routes {
-    tallies.bins_for(@shards.sum(shard => shard.size()))
-  } else {
-    1
+  tickets = @shards.sum(shard => shard.size()) + @shelves.sum(shelf => shelf.size())
+  bin_count = if question.counts_routes { tallies.bins_for(tickets) } else { 1 }
+  var totals = Totals {
+    events: @events,
+    period: @period,
+    team_names: Teams.names(),
+    bin_count,
+    stay_minutes: take @stay_minutes,
   }
 
-  var totals = Totals { events: @events, period: @period, team_names: Teams.names(), bin_count }
-  for shard in @shards {
+  var shares = List<Share>()
+  for shard in take @shards {
     totals.left_out += shard.left_out
     totals.stay_minutes.absorb(shard.stay_minutes)
+    shares.push(:shard(shard))
   }
 
+  while not @shelves.is_empty() {
+    shares.push(:shelves(@shelves.split_off(max(@shelves.size - shelves_per_share, 0))))
+  }
+
+  // Each share is dropped as soon as it's counted, so that its memory can hold the outcomes.
   outcomes = parallel.map_parts(
-    edit @shards,
-    List.filled_by(shard_count + 1, k => k),
-    (_, edit own) => {
-      shard = replace(edit own[0], Shard())
-      var census = Census(question, end, shard.size(), bin_count)
-      shard.count_into(edit census)
-      census.finish()
-    },
+    edit shares,
+    List.filled_by(shares.size + 1, k => k),
+    (_, edit own) => replace(edit own[0], :shelves([])).count(question, end, bin_count),
   )
 
   for outcome in take outcomes {
@@ -91,4 +122,21 @@ pub fn Ledger.finish(take self, calendar: Calendar, question: Question) -> Total
   }
 
   totals
+}
+
+type Share = shard(Shard) | shelves(List<Shelf>)
+
+fn Share.count(self, question: Question, end: Minute, bin_count: Size) -> Outcome {
+  match self {
+    :shard(shard) => {
+      var census = Census(question, end, shard.size(), bin_count)
+      shard.count_into(edit census)
+      census.finish()
+    }
+    :shelves(shelves) => {
+      var census = Census(question, end, shelves.sum(shelf => shelf.size()), bin_count)
+      for shelf in shelves { shelf.count_into(edit census) }
+      census.finish()
+    }
+  }
 }

@@ -1,10 +1,17 @@
 import ./deadlines { Limits }
 import ./helpers { always_open, log_of }
+import ./summary { Earlier }
 
 // Each chunk is a list of events.
 fn totals_of(chunks: [List<Str>]) -> Totals {
   var ledger = Ledger()
-  ledger.join(chunks.map(events => Summary.of(log_of(events), always_open())))
+  follows = each(false, true)
+  for events in chunks {
+    earlier: Earlier = if follows { :highest(ledger.highest) } else { :unordered }
+    joined = ledger.join([Summary.of(log_of(events), always_open(), earlier)])
+    expect joined == 1
+  }
+
   limits = Limits { minutes: [10, 20, 30, 40] }
   ledger.finish(always_open(), Question { limits, late_count: 10, counts_routes: true })
 }
@@ -52,4 +59,12 @@ test "time can't go back across a cut, and lines are numbered across cuts" {
     line: 3,
     problem: :ticket,
   }
+}
+
+test "a chunk that took a second open for a new ticket isn't joined, nor any after it" {
+  summaries = [
+    "00:01,5,wait,,", "00:02,6,open,Desk,P1", "00:03,5,open,Desk,P1", "00:04,7,open,Desk,P1",
+  ].map(event => Summary.of(log_of([event]), always_open(), :highest(-1)))
+  var ledger = Ledger()
+  expect ledger.join(summaries) == 2 and ledger.events == 2
 }

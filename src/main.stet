@@ -8,7 +8,7 @@ import ./findings { Findings }
 import ./ledger { Totals }
 import ./listing
 import ./options { Options }
-import ./reading
+import ./reading { ChunkBytes }
 import ./report
 import ./sample
 import ./scanner { BadLine }
@@ -30,7 +30,7 @@ fn analyze(log: Path?, options: Options, late_count: Size, counts_routes: Bool) 
   if options.threads is some(threads) { cores.at_most(threads) }
   cores.use_huge_pages()
   calendar = options.calendar()
-  chunk_bytes = min(options.chunk_bytes, system.no_limit)
+  chunk_bytes = options.chunk_bytes.map(bytes => ChunkBytes(min(bytes, system.no_limit)))
   question = Question { limits: options.limits.limits, late_count, counts_routes }
   reading.read_log(log, chunk_bytes, calendar).finish(calendar, question)
 }

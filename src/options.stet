@@ -15,9 +15,9 @@ pub data Options {
   zone: ZoneName = "UTC",    // the desk's time zone, such as Europe/Berlin
   // working time allowed for P1 to P4, in h or m
   limits: LimitList = LimitList { limits: Limits { minutes: [4 * 60, 8 * 60, 24 * 60, 40 * 60] } },
-  top: Size?,                       // rows to list: by default 10 for report, and all for late
-  threads: Positive?,               // use at most this many cores
-  chunk_bytes: Positive = 8 << 20,  // how much of the log a thread takes at a time
+  top: Size?,              // rows to list: by default 10 for report, and all for late
+  threads: Positive?,      // use at most this many cores
+  chunk_bytes: Positive?,  // how much of the log a thread takes at a time
 }
 
 pub Options is cli.Cli {

@@ -7,22 +7,25 @@ import system
 import ./calendar { Calendar }
 import ./ledger { Ledger }
 import ./scanner { Scanner }
-import ./summary { Summarizer, Summary }
+import ./summary { Earlier, Sizes, Summarizer, Summary }
+
+// A chunk's size where a longer one would be no quicker.
+const short_chunk_bytes = 8 << 20
 
 // With fewer, cores would often stand idle at the end of a batch.
 const chunks_per_core = 8
 
 // A block this size is still in the core's cache when it's scanned.
-const block_bytes = 128 << 10
+const block_bytes = 256 << 10
+
+pub type ChunkBytes = Size where it > 0
 
 // Reads standard input if there's no path.
-pub fn read_log(path: Path?, chunk_bytes: Size, calendar: Calendar) -> Ledger {
-  require chunk_bytes > 0
-
+pub fn read_log(path: Path?, chunk_bytes: ChunkBytes?, calendar: Calendar) -> Ledger {
   if open_plain_file(path) is some(file) {
-    read_file(file, chunk_bytes, calendar)
+    read_file(file, chunk_bytes, calendar, Sizes {})
   } else {
-    read_stream(io.reader_or_stdin(path), chunk_bytes, calendar)
+    read_stream(io.reader_or_stdin(path), chunk_bytes else short_chunk_bytes, calendar)
   }
 }
 
@@ -33,26 +36,47 @@ fn open_plain_file(path: Path?) -> io.File? {
 }
 
 // Each core reads its own chunks. Whatever is appended to the file meanwhile is ignored.
-fn read_file(file: io.File, chunk_bytes: Size, calendar: Calendar) -> Ledger {
-  require chunk_bytes > 0
-
+//
+// The tickets that are open at a cut take the slow way, so by default each core gets one long
+// chunk. If it turns out that the tickets' numbers don't rise, the rest is read in short ones.
+fn read_file(file: io.File, chunk_bytes: ChunkBytes?, calendar: Calendar, sizes: Sizes) -> Ledger {
   size = file.size()
-  var ledger = Ledger(), at = 0
+  var step = chunk_bytes else max(size.ceil_div(cores.count()), short_chunk_bytes)
+  var ledger = Ledger(), at = 0, numbers_rise = true
   while at < size {
-    var chunks = List<(Int, Int)>()
-    while at < size and chunks.size < chunks_per_core * cores.count() {
-      end = line_start(file, min(at + chunk_bytes, size), size)
-      chunks.push((at, end))
-      at = end
+    var chunks = List<Chunk>(), from = at
+    while from < size and chunks.size < chunks_per_core * cores.count() {
+      to = line_start(file, min(from + step, size), size)
+      earlier: Earlier = if not numbers_rise {
+        :unordered
+      } else if from == at {
+        :highest(ledger.highest)
+      } else {
+        :at_least(ledger.highest)
+      }
+
+      chunks.push(Chunk { from, to, earlier })
+      from = to
     }
 
-    ledger.join(
-      cores.map(chunks, ((from, to)) => read_chunk(file, from, to, block_bytes, calendar))
-    )
+    var summaries = List<Summary>(), ends = List<Int>()
+    for (summary, end) in cores.map(
+      chunks,
+      chunk => read_chunk(file, chunk, block_bytes, calendar, sizes),
+    ) {
+      summaries.push(summary)
+      ends.push(end)
+      if end < chunks[ends.size - 1].to { break }
+    }
+
+    at = ends[ledger.join(summaries) - 1]
+    if at < from { (numbers_rise, step) = (false, min(step, short_chunk_bytes)) }
   }
 
   ledger
 }
+
+data Chunk { from: Int, to: Int, earlier: Earlier }
 
 // Returns the first offset from `from` on at which a line starts, or else `size`.
 fn line_start(file: io.File, from: Int, size: Int) -> Int {
@@ -67,20 +91,27 @@ fn line_start(file: io.File, from: Int, size: Int) -> Int {
   size
 }
 
-// Scans the whole lines of each block. The next block starts at the line that was cut off.
-fn read_chunk(file: io.File, from: Int, to: Int, block_size: Size, calendar: Calendar) -> Summary {
-  var scanner = Scanner(), summarizer = Summarizer()
-  var buffer = List.filled(min(block_size, to - from), u8(0)), at = from
-  while at < to {
-    count = min(buffer.size, to - at)
+// Scans the whole lines of each block. The next block starts at the line that was cut off. It stops
+// early at a bad line or when it's swamped with strays, so it also returns where it got to.
+fn read_chunk(
+  file: io.File,
+  chunk: Chunk,
+  block_size: Size,
+  calendar: Calendar,
+  sizes: Sizes,
+) -> (Summary, Int) {
+  var scanner = Scanner(), summarizer = Summarizer(chunk.earlier, sizes)
+  var buffer = List.filled(min(block_size, chunk.to - chunk.from), u8(0)), at = chunk.from
+  while at < chunk.to and scanner.outline.bad_line is none and not summarizer.is_swamped() {
+    count = min(buffer.size, chunk.to - at)
     read_fully(file, at, edit buffer[..count])
-    whole = if at + count == to { count } else { (buffer.find_last('\n') else -1) + 1 }
+    whole = if at + count == chunk.to { count } else { (buffer.find_last('\n') else -1) + 1 }
     scanner.scan(buffer[..whole], calendar, events => summarizer.add(events))
     at += whole
     if whole == 0 { buffer.grow_by(buffer.size, 0) }
   }
 
-  summarizer.finish(scanner.outline)
+  (summarizer.finish(scanner.outline), at)
 }
 
 // Fails if the file has shrunk, as when a log is rotated.
@@ -121,7 +152,7 @@ fn read_stream(take reader: io.Reader, chunk_bytes: Size, calendar: Calendar) ->
       (edit batch, take summary) => batch.push(summary),
     )
     stream = rest
-    ledger.join(batch)
+    _ = ledger.join(batch)
   }
 
   ledger

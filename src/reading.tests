@@ -1,5 +1,9 @@
 import system { FakeDisk }
+import ./census { Question }
+import ./deadlines { Limits }
+import ./findings { Findings }
 import ./helpers { always_open, log_of }
+import ./sample
 
 with Fs, Disk, FileInfo, FileControl = FakeDisk.new()
 
@@ -11,9 +15,10 @@ fn file_of(contents: [u8]) -> io.File {
 test "blocks of any size give the same summary, even if a line is longer than one" {
   log = log_of(["00:01,1,open,Desk,P1", "00:02,1,assign,{"Long".repeat(30)},", "00:05,1,close,,"])
     .trim_end()
+  chunk = Chunk { from: 0, to: log.size, earlier: each(Earlier.unordered, Earlier.highest(-1)) }
   block_size = each(1..=200)
-  expect read_chunk(file_of(log), 0, log.size, block_size, always_open())
-    == Summary.of(log, always_open())
+  expect read_chunk(file_of(log), chunk, block_size, always_open(), Sizes {})
+    == (Summary.of(log, always_open(), chunk.earlier), log.size)
 }
 
 test "a cut moves forward to the start of a line" {
@@ -23,8 +28,62 @@ test "a cut moves forward to the start of a line" {
 
 test "a file that has shrunk isn't taken for a whole log" {
   log = log_of(["00:01,1,open,Desk,P1"])
-  expect read_chunk(file_of(log), 0, log.size + 1, 1000, always_open()) fails io.Error {
+  chunk = Chunk { from: 0, to: log.size + 1, earlier: :unordered }
+  expect read_chunk(file_of(log), chunk, 1000, always_open(), Sizes {}) fails io.Error {
     reason: :changed,
     ..,
   }
+}
+
+fn findings_of(take ledger: Ledger) -> Findings {
+  question = Question {
+    limits: Limits { minutes: [0, 9, 90, 900] },
+    late_count: 999,
+    counts_routes: true,
+  }
+
+  Findings.of(ledger.finish(always_open(), question), 999)
+}
+
+// A made-up log, with each ticket's number changed.
+fn renumbered(number: fn(Int) -> Int) -> Text {
+  var text = List<u8>()
+  sample.write(sample.Plan { tickets: 400, years: 1 }, piece => text.extend(piece))
+  text.utf8_lossy()
+    .lines()[1..]
+    .map(line => {
+      (digits, rest) = line[21..].cut(',')
+      "{line[..21]}{number(digits.to_int() else panic("not a ticket"))},{rest else ""}\n"
+    })
+    .join("")
+}
+
+fn any_numbering() -> Text {
+  match each(0..5) {
+    0 => renumbered(n => n)
+    1 => renumbered(n => n * 1_000_003)
+    2 => renumbered(n => n ^ 3)    // a little out of order
+    3 => renumbered(n => n % 150)  // used again
+    else => renumbered(n => if n == 1100 { Int.max_value() } else { n })
+  }
+}
+
+const small = Sizes { window: 128, warm_up: 0, round: 50, strays: 100 }
+
+test "a file gives the same findings whether or not its numbers rise as guessed" {
+  log = any_numbering()
+  var plain = Ledger()
+  _ = plain.join([Summary.of(log, always_open())])
+  expected = findings_of(plain)
+  for chunk_bytes in [ChunkBytes(2000), 30_000, 1_000_000] {
+    expect findings_of(read_file(file_of(log), chunk_bytes, always_open(), small)) == expected
+  }
+}
+
+test "a chunk that's swamped with strays stops at the end of a line" {
+  log = renumbered(n => 5000 - n)
+  chunk = Chunk { from: 0, to: log.size, earlier: :highest(-1) }
+  (summary, end) = read_chunk(file_of(log), chunk, 1000, always_open(), small)
+  expect 0 < end < log.size / 2 and log[end - 1] == '\n'
+  expect summary.outline.lines == log[..end].count("\n")
 }

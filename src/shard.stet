@@ -1,5 +1,6 @@
 // The second phase: a shard joins its tickets' pieces in the log's order. Every piece of a ticket
 // comes to the same shard, so shards share nothing and need no locks.
+import ./archive { Place, Shelf }
 import ./census { Census, Ticket }
 import ./clock { Clock }
 import ./index { Index }
@@ -20,10 +21,12 @@ type History {
   is_whole: Bool,
 }
 
-// A closed ticket is kept too, since it may be reopened years later.
+// A closed ticket is kept too, since it may be reopened years later. `withdrawn` says where on the
+// shelves its tickets came from.
 pub type Shard {
   pub readonly left_out: Int = 0,
   pub readonly stay_minutes: PairSums = PairSums(),
+  withdrawn: List<Place> = [],
   tickets: List<History> = [],
   by_number: Index = Index(),
   routes: Routes = Routes(),
@@ -33,9 +36,9 @@ pub fn Shard.new() -> Shard { Shard {} }
 
 pub fn Shard.size(self) -> Size { @tickets.size }
 
-// Joins the next chunk's part.
-pub fn Shard.join(edit self, part: Part) {
-  positions = @find_tickets(part.pieces)
+// Joins the next part. A ticket that's new to the shard may have begun on the shelves.
+pub fn Shard.join(edit self, part: Part, shelves: [Shelf]) {
+  positions = @find_tickets(part.pieces, shelves)
 
   for assignment in part.assignments {
     edit ticket = @tickets[positions[assignment.piece]]
@@ -58,7 +61,7 @@ pub fn Shard.join(edit self, part: Part) {
 }
 
 // Returns the position of each piece's ticket, and adds those that are new.
-fn Shard.find_tickets(edit self, pieces: [Piece]) -> List<u32> {
+fn Shard.find_tickets(edit self, pieces: [Piece], shelves: [Shelf]) -> List<u32> {
   List.filled_by(pieces.size, k => {
     pieces.prefetch(k + 2 * prefetch_distance)
     if pieces.get(k + prefetch_distance) is some(later) {
@@ -74,17 +77,29 @@ fn Shard.find_tickets(edit self, pieces: [Piece]) -> List<u32> {
       index.hash(u64(piece.ticket)),
       at => @tickets[at].number == piece.ticket,
     )
-    if position == @tickets.size {
-      @left_out += Int(not piece.starts_with_open)
-      @tickets.push(History {
-        number: piece.ticket,
-        clock: Clock.unopened(piece.span.first),
-        is_whole: piece.starts_with_open,
-      })
-    }
-
+    if position == @tickets.size { @add_ticket(piece, shelves) }
     position
   })
+}
+
+fn Shard.add_ticket(edit self, piece: Piece, shelves: [Shelf]) {
+  if archive.find(shelves, piece.ticket, edit @routes) is some((ticket, place)) {
+    Ticket { number, clock, route, credited, priority } = ticket
+    @tickets.push(History { number, clock, route, credited, priority, is_whole: true })
+    @withdrawn.push(place)
+  } else {
+    @left_out += Int(not piece.starts_with_open)
+    @tickets.push(History {
+      number: piece.ticket,
+      clock: Clock.unopened(piece.span.first),
+      is_whole: piece.starts_with_open,
+    })
+  }
+}
+
+// Takes the tickets that it has taken over since the last call off the shelves.
+pub fn Shard.withdraw_from(edit self, edit shelves: [Shelf]) {
+  for place in @withdrawn.take() { archive.withdraw(edit shelves, place) }
 }
 
 pub fn Shard.count_into(self, edit census: Census) {

@@ -1,12 +1,18 @@
 // The first phase: a thread reads one chunk of the log, knowing nothing of the others, and sums up
-// its piece of each ticket's history.
+// its piece of each ticket's history. A ticket that begins in the chunk is followed by a window,
+// and ends up on a shelf. The window's strays are summed up as spans, which fit any earlier
+// history.
+import system
+import ./archive { Shelf }
 import ./calendar { Calendar }
 import ./clock { Lanes, Minute, Span }
 import ./events { Change, Events }
 import ./index { Index }
 import ./lines { Priority }
+import ./pairs { PairSums }
 import ./scanner { Outline, Scanner }
 import ./teams { Team, no_team }
+import ./window { Capacity, Window }
 
 const shard_bits = 6
 pub const shard_count = 1 << shard_bits
@@ -26,35 +32,116 @@ pub data Assignment { piece: u32, team: Team, worked: Lanes }
 // A chunk's pieces for one shard, and their assignments in the log's order.
 pub data Part { pieces: List<Piece>, assignments: List<Assignment> }
 
-// `parts` has an item for each shard.
-pub data Summary { outline: Outline, parts: List<Part> }
+// Each of the `rounds` has a part for each shard. A ticket's pieces there come after all that's on
+// the shelves about it. `highest` is the highest number that the chunk has or was told of.
+pub data Summary {
+  outline: Outline,
+  shelves: List<Shelf>,
+  stay_minutes: PairSums,
+  highest: Int,
+  rounds: List<List<Part>>,
+}
+
+// These change only the speed and the memory. Tests make them small.
+pub data Sizes {
+  // How many tickets the window holds. That's a month's at a large desk.
+  window: Capacity = 1 << 19,
+  // How many events it takes to get a good idea of the highest number so far.
+  warm_up: Size = 2048,
+  // How many strays are summed up at a time.
+  round: Size = 1 << 17,
+  // How many strays it's worth holding until the join, when they're more than a quarter of the
+  // events.
+  strays: Size = 1 << 21,
+}
+
+// What a thread knows about the tickets before its chunk. With `at_least`, it has to guess which
+// tickets are new, and the join checks that. With `unordered`, it takes none for new.
+pub type Earlier = highest(Int) | at_least(Int) | unordered
 
 // Summarizes a chunk that's in memory. It has to consist of whole lines.
-pub fn Summary.of(chunk: [u8], calendar: Calendar) -> Summary {
-  var scanner = Scanner(), summarizer = Summarizer()
+pub fn Summary.of(
+  chunk: [u8],
+  calendar: Calendar,
+  earlier: Earlier = :unordered,
+  sizes: Sizes = Sizes {},
+) -> Summary {
+  var scanner = Scanner(), summarizer = Summarizer(earlier, sizes)
   scanner.scan(chunk, calendar, events => summarizer.add(events))
   summarizer.finish(scanner.outline)
 }
 
-// Takes a chunk's events in order, and sorts them into shards by ticket.
-pub type Summarizer { shards: List<List<Event>> }
-
-pub fn Summarizer.new() -> Summarizer {
-  Summarizer { shards: List.filled_by(shard_count, _ => List<Event>()) }
+// Takes a chunk's events in order. `pending` has the strays since the last round, by shard.
+pub type Summarizer {
+  sizes: Sizes,
+  window: Window,
+  warm_up: Size,
+  pending: List<List<Event>>,
+  rounds: List<List<Part>> = [],
+  events: Size = 0,
+  pub readonly strays: Size = 0,
+  next_round: Size,
 }
 
-pub fn Summarizer.add(edit self, events: Events) {
-  for k, ticket in events.tickets {
-    @shards[shard_of(ticket)].push(Event {
-      ticket,
-      at: events.minutes[k],
-      change: events.changes[k],
-    })
+pub fn Summarizer.new(earlier: Earlier, sizes: Sizes) -> Summarizer {
+  (highest, warm_up) = match earlier {
+    :highest(number) => (number, 0)
+    :at_least(number) => (number, sizes.warm_up)
+    :unordered => (Int.max_value(), system.no_limit)
+  }
+
+  Summarizer {
+    sizes,
+    window: Window(highest, sizes.window),
+    warm_up,
+    pending: List.filled_by(shard_count, _ => List<Event>()),
+    next_round: sizes.round,
   }
 }
 
-pub fn Summarizer.finish(self, outline: Outline) -> Summary {
-  Summary { outline, parts: @shards.map(events => summarize(events)) }
+pub fn Summarizer.add(edit self, events: Events) {
+  edit pending = @pending
+  var strays = 0
+  if @events < @warm_up {
+    @window.pass_over(events)
+    for k in 0..events.tickets.size { add_stray(edit pending, events, k) }
+    strays = events.tickets.size
+  } else {
+    @window.follow(events, k => {
+      add_stray(edit pending, events, k)
+      strays += 1
+    })
+  }
+
+  @events += events.tickets.size
+  @strays += strays
+  if @strays >= @next_round { @end_round() }
+}
+
+inline fn add_stray(edit pending: [List<Event>], events: Events, k: Size) {
+  ticket = events.tickets[k]
+  pending[shard_of(ticket)].push(Event { ticket, at: events.minutes[k], change: events.changes[k] })
+}
+
+fn Summarizer.end_round(edit self) {
+  @rounds.push(@pending.map(events => summarize(events)))
+  for edit events in @pending { events.clear() }
+  @next_round = @strays + @sizes.round
+}
+
+// Says that so few tickets are being followed that a long chunk's summary would be huge.
+pub fn Summarizer.is_swamped(self) -> Bool { @strays > @sizes.strays + @events / 4 }
+
+pub fn Summarizer.finish(take self, outline: Outline) -> Summary {
+  @end_round()
+  followed = @window.finish()
+  Summary {
+    outline,
+    shelves: take followed.shelves,
+    stay_minutes: take followed.stay_minutes,
+    highest: followed.highest,
+    rounds: take @rounds,
+  }
 }
 
 // One shard's share of a chunk is small enough for all of this to stay in the nearest cache.

@@ -3,7 +3,8 @@ import ./teams { Teams }
 
 fn only_part(events: [Str]) -> Part {
   summary = Summary.of(log_of(events), always_open())
-  [part] = summary.parts.filter(part => not part.pieces.is_empty()) else panic("expected one shard")
+  [part] = summary.rounds.flatten().filter(part => not part.pieces.is_empty())
+    else panic("expected one shard")
   part
 }
 
