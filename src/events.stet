@@ -11,3 +11,7 @@ pub const batch_size = 256
 
 pub data Events { tickets: [Int], minutes: [Minute], changes: [Change] }
   where minutes.size == tickets.size and changes.size == tickets.size
+
+pub inline fn Events.slice(self, from: Size, to: Size) -> Events {
+  Events { tickets: @tickets[from..to], minutes: @minutes[from..to], changes: @changes[from..to] }
+}

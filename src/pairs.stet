@@ -20,6 +20,10 @@ pub inline fn PairSums.add(edit self, pair: (Team, Team), amount: Int) {
   }
 }
 
+pub inline fn PairSums.prefetch(self, pair: (Team, Team)) {
+  @small.prefetch(Int(pair.0) * row_size + Int(pair.1))
+}
+
 fn PairSums.add_new(edit self, from: Team, to: Team, amount: Int) {
   if from < row_size and to < row_size {
     @small.grow_to((Int(from) + 1) * row_size, 0)

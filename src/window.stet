@@ -8,13 +8,13 @@ import masks
 import ./archive { Shelf }
 import ./census { Ticket }
 import ./clock { Meter, Minute, Status }
-import ./events { Events }
+import ./events { Events, batch_size }
 import ./lines { Priority }
 import ./pairs { PairSums }
 import ./routes { Route, Routes, no_route }
 import ./teams { Team, no_team }
 
-// Events are taken in groups, with a bit of a mask for each.
+// Opens are looked for in groups of events, with a bit of a mask for each.
 const group_size = 64
 
 // The window gives up this fraction of its tickets at a time.
@@ -48,6 +48,16 @@ data Entry { present: u32 = 0, first: u32 = 0 }
 // The ticket at `position` went to `team`, when its clock had counted `worked`.
 data Assignment { position: u32, team: Team, worked: u32 }
 
+// Each event writes an item, but only an assignment keeps it.
+type Assignments {
+  items: [Assignment; batch_size] =
+    [Assignment { position: 0, team: no_team, worked: 0 }; batch_size],
+  size: Size = 0,
+}
+
+// One of a batch's events, and where its ticket probably is in the ring.
+data Visit { position: u32 = 0, event: u32 = 0 }
+
 // `ring` has the tickets from the `shelved`th to be opened up to the `opened`th. `directory` wraps
 // around too, so an entry may have been written over, and is only a guess. The sizes of both are
 // powers of two. `highest` is the highest number of any event so far.
@@ -62,6 +72,8 @@ pub type Window {
   routes: Routes = Routes(),
   stay_minutes: PairSums = PairSums(),
   shelves: List<Shelf> = [],
+  visits: [Visit; batch_size] = [Visit {}; batch_size],
+  assignments: Assignments = Assignments {},
 }
 
 // What's been followed, as of the last event. `stay_minutes` has all of the tickets' worked time.
@@ -78,30 +90,53 @@ pub fn Window.pass_over(edit self, events: Events) {
 }
 
 // Follows the events that it can, and calls `stray` with the position of each other one, in order.
-pub simd fn Window.follow(edit self, events: Events, stray: fn(Size)) {
-  var assignments = [Assignment { position: 0, team: no_team, worked: 0 }; group_size]
-  for first in 0..events.tickets.size by group_size {
-    end = min(first + group_size, events.tickets.size)
-    group = Events {
-      tickets: events.tickets[first..end],
-      minutes: events.minutes[first..end],
-      changes: events.changes[first..end],
+pub fn Window.follow(edit self, events: Events, stray: fn(Size)) {
+  step = min(batch_size, @capacity / 2)
+  for first in 0..events.tickets.size by step {
+    end = min(first + step, events.tickets.size)
+    batch = events.slice(first, end)
+    while @opened - @shelved + (end - first) > @ring.size { @make_room() }
+
+    // The kinds of event come in no order, so each has a loop of its own in place of a branch. And
+    // all the tickets are on their way from memory before the first is needed.
+    for ticket in batch.tickets { @directory.prefetch(entry_of(ticket, @directory.size)) }
+    var visit_count: Size = 0
+    for group in 0..end - first by group_size {
+      group_events = batch.slice(group, min(group + group_size, end - first))
+      others = @open_tickets(group_events)
+      visit_count = @locate(group_events.tickets, group, others, visit_count)
     }
 
-    if @opened - @shelved + group_size > @ring.size { @make_room() }
+    var visit: Size = 0
+    loop {
+      visit = run_clocks(edit @ring, batch, @visits[..visit_count], visit, edit @assignments)
+      if visit == visit_count { break }
 
-    // The kinds of event come in no order, so each has a loop of its own in place of a branch.
-    others = (u64.max_value() >> (group_size - (end - first))) ^ @open_tickets(group)
-    count = @run_clocks(group, others, edit assignments, k => stray(first + k))
-    @hand_off(assignments[..count])
+      edit missed = @visits[visit]
+      if search(@ring, @shelved, @opened, batch.tickets[missed.event]) is some(position) {
+        missed.position = u32(position)
+      } else {
+        stray(first + missed.event)
+        visit += 1
+      }
+    }
+
+    @hand_off()
     @now = events.minutes[end - 1]
   }
 }
 
-// Adds the tickets that begin in this group, and returns a mask of the events that open them.
-inline fn Window.open_tickets(edit self, group: Events) -> u64 {
-  var highest = @highest, opened = @opened, above: u64 = 0, opens: u64 = 0
-  for k, ticket in group.tickets { above |= u64(ticket > highest) <<% (k & 63) }
+// Adds the tickets that begin in a group of events, and returns a mask of the other events.
+simd fn Window.open_tickets(edit self, group: Events) -> u64 {
+  require 0 < group.tickets.size <= group_size
+
+  var highest = @highest, opened = @opened, above: u64 = 0
+  var others = u64.max_value() >> (group_size - group.tickets.size)
+  if group.tickets.size == group_size {
+    above = masks.bitmask_x64(k => group.tickets[k] > highest)
+  } else {
+    for k, ticket in group.tickets { above |= u64(ticket > highest) << k }
+  }
 
   edit ring = @ring[..]
   edit directory = @directory[..]
@@ -127,68 +162,90 @@ inline fn Window.open_tickets(edit self, group: Events) -> u64 {
     enter(edit directory, number, newest, position)
     newest = number
     opened += 1
-    opens |= u64(1) << k
+    others ^= u64(1) << k
   }
 
   (@highest, @opened) = (highest, opened)
-  opens
+  others
+}
+
+// Adds a visit for each of a group's events that's in the mask, and returns how many there are now.
+// The group starts at the batch's event `first`.
+simd fn Window.locate(
+  edit self,
+  tickets: [Int],
+  first: Size,
+  mask: u64,
+  visit_count: Size,
+) -> Size {
+  require first <= batch_size - group_size
+
+  (ring, directory) = (@ring[..], @directory[..])
+  var left = mask, count = visit_count
+  while left != 0 {
+    k = masks.first_set_bit(left)
+    left = masks.clear_first_set_bit(left)
+    position = guess(directory, tickets[k], ring.size)
+    ring.prefetch(position)
+    @visits[count] = Visit { position: u32.wrap(position), event: u32(first + k) }
+    count += 1
+  }
+
+  count
+}
+
+inline fn entry_of(number: Int, directory_size: Size) -> Int {
+  (number >> 5) & (directory_size - 1)
 }
 
 // `before` is the number of the ticket that was entered last.
 inline fn enter(edit directory: [Entry], number: Int, before: Int, position: Int) {
-  edit entry = directory[(number >> 5) & (directory.size - 1)]
-  is_first = number >> 5 != before >> 5
+  edit entry = directory[entry_of(number, directory.size)]
+  kept = 0 -% u32(number >> 5 == before >> 5)
   entry = Entry {
-    present: (if is_first { 0 } else { entry.present }) | (u32(1) << (number & 31)),
-    first: if is_first { u32(position) } else { entry.first },
+    present: (entry.present & kept) | (u32(1) << (number & 31)),
+    first: (entry.first & kept) | (u32(position) & ~kept),
   }
 }
 
 inline fn guess(directory: [Entry], number: Int, ring_size: Size) -> Int {
-  entry = directory[(number >> 5) & (directory.size - 1)]
+  entry = directory[entry_of(number, directory.size)]
   earlier = entry.present & ((u32(1) << (number & 31)) - 1)
   (Int(entry.first) + earlier.count_ones()) & (ring_size - 1)
 }
 
-// Applies the events in the mask, apart from their handoffs. It returns how many of those it has
-// put in `assignments`.
-inline fn Window.run_clocks(
-  edit self,
-  group: Events,
-  mask: u64,
-  edit assignments: [Assignment; group_size],
-  stray: fn(Size),
+// Applies the visits' events from `from` on, and puts their handoffs aside. It returns the first
+// visit whose position is wrong, or their number.
+simd fn run_clocks(
+  edit ring: [Live],
+  batch: Events,
+  visits: [Visit],
+  from: Size,
+  edit assignments: Assignments,
 ) -> Size {
-  edit ring = @ring[..]
-  directory = @directory[..]
-  var left = mask, count: Size = 0
-  while left != 0 {
-    k = masks.first_set_bit(left)
-    left = masks.clear_first_set_bit(left)
-    number = group.tickets[k]
-    var position = guess(directory, number, ring.size)
-    if ring[position].number != number {
-      position = search(ring, @shelved, @opened, number) else {
-        stray(k)
-        continue
-      }
-    }
-
+  var count = assignments.size, at = from
+  while at < visits.size {
+    Visit { position, event } = visits[at]
     edit live = ring[position]
-    (change, now) = (group.changes[k], group.minutes[k])
-    live.meter = live.meter.after(live.status, change.kind, now)
-    live.status = clock.next_status(live.status, change.kind)
-    live.priority = change.priority else live.priority
-    assignments[count] = Assignment {
-      position: u32(position),
+    if live.number != batch.tickets[event] { break }
+
+    (change, now) = (batch.changes[event], batch.minutes[event])
+    meter = live.meter.after(live.status, change.kind, now)
+    status = clock.next_status(live.status, change.kind)
+    (live.meter, live.status) = (meter, status)
+    if change.priority is some(priority) { live.priority = priority }
+    assignments.items[count] = Assignment {
+      position,
       team: change.team,
-      worked: live.meter.worked_at(live.status, now),
+      worked: meter.worked_at(status, now),
     }
 
     count += Int(change.team != no_team)
+    at += 1
   }
 
-  count
+  assignments.size = count
+  at
 }
 
 // Finds a ticket by its number alone, as the ring is in order.
@@ -206,7 +263,12 @@ fn search(ring: [Live], shelved: Size, opened: Size, number: Int) -> Int? {
   if ring[low & mask].number == number { low & mask } else { none }
 }
 
-inline fn Window.hand_off(edit self, assignments: [Assignment]) {
+simd fn Window.hand_off(edit self) {
+  assignments = @assignments.items[..replace(edit @assignments.size, 0)]
+  for assignment in assignments {
+    @stay_minutes.prefetch(routes.short_handoff(@ring[assignment.position].route))
+  }
+
   for assignment in assignments {
     edit live = @ring[assignment.position]
     handoff = @routes.last_handoff(live.route)
@@ -235,6 +297,7 @@ fn Window.shelf_size(self) -> Size { max(@capacity / shelves_per_window, group_s
 // unless they're so wide that it would outgrow the ring by much.
 fn Window.fit_directory(edit self) {
   mask = @ring.size - 1
+  if @opened == @shelved { return }
   span = @ring[(@opened - 1) & mask].number - @ring[@shelved & mask].number
   wanted = min(span / (@opened - @shelved) + 1, 256) * @ring.size / 32
   if @directory.size >= wanted { return }

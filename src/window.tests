@@ -46,7 +46,7 @@ test "only a ticket that opens above all before it is followed" {
 test "a ticket is found whatever the gaps, until it's shelved" (seed: Int) {
   var rng = random.new(seed), log = List<Event>(), numbers = List<Int>(), number = 0
   gap_bits = rng.below(50)
-  for _ in 0..1000 {
+  for _ in 0..2000 {
     number += if seed % 4 == 0 {
       1 << gap_bits
     } else {
@@ -58,10 +58,10 @@ test "a ticket is found whatever the gaps, until it's shelved" (seed: Int) {
     log.push(event(numbers[max(numbers.size - 1 - rng.below(380), 0)], 0, :wait))
   }
 
-  var window = Window(-1, 512)
+  var window = Window(-1, 1024)
   expect window.follow_all(log).is_empty()
   expect window.follow_all([event(numbers[0], 0, :close), event(number, 0, :close)]) == [0]
-  expect window.finish().shelves.sum(shelf => shelf.size()) == 1000
+  expect window.finish().shelves.sum(shelf => shelf.size()) == 2000
 }
 
 test "the directory finds nearly every ticket by itself" {
