@@ -106,46 +106,24 @@ pub inline fn Clock.through(self, span: Span) -> Clock {
   }
 }
 
-// A clock that needn't know the time of its last event. While a count is running, the meter has it
-// less the time, modulo 2^32. So starting a count subtracts the time, and stopping it adds the
-// time.
-pub data Meter { worked: u32 = 0, waited: u32 = 0 }
+// A clock that needn't know the time of its last event. It has the minutes worked in its low half
+// and those waited in its high half, except that a count which is running is less the time, modulo
+// 2^64. So starting a count subtracts the time, and stopping it adds the time.
+pub type Meter = u64
 
-// What an event adds to a meter for each minute of its time: 1, 0 or -1.
-const meter_steps: [[Meter; 4]; 7] = tabulate_meter_steps()
+// What a minute adds to the counts.
+inline fn pace(status: Status) -> u64 { u64(status == :working) + (u64(status == :waiting) << 32) }
 
-fn tabulate_meter_steps() -> [[Meter; 4]; 7] {
-  var rows = [[Meter {}; 4]; 7]
-  for kind in Kind.all {
-    for status in Status.all {
-      next = status_after(status, kind)
-      rows[Int(kind)][Int(status)] = Meter {
-        worked: u32(status == :working) -% u32(next == :working),
-        waited: u32(status == :waiting) -% u32(next == :waiting),
-      }
-    }
-  }
+// What a change of status adds to a meter for each minute of its time.
+pub fn meter_step(from: Status, to: Status) -> u64 { pace(from) -% pace(to) }
 
-  rows
+pub inline fn meter_after(meter: Meter, step: u64, now: Minute) -> Meter {
+  meter +% step *% u64(now)
 }
 
-// `status` is the ticket's before the event.
-pub inline fn Meter.after(self, status: Status, kind: Kind, now: Minute) -> Meter {
-  step = meter_steps[Int(kind)][Int(status)]
-  Meter { worked: @worked +% step.worked *% now, waited: @waited +% step.waited *% now }
-}
-
-pub inline fn Meter.worked_at(self, status: Status, now: Minute) -> u32 {
-  @worked +% now * u32(status == :working)
-}
-
-pub inline fn Meter.read(self, status: Status, now: Minute) -> Clock {
-  Clock {
-    status,
-    now,
-    worked: @worked_at(status, now),
-    waited: @waited +% now * u32(status == :waiting),
-  }
+pub inline fn Clock.of_meter(meter: Meter, status: Status, now: Minute) -> Clock {
+  counts = meter +% pace(status) *% u64(now)
+  Clock { status, now, worked: u32.wrap(counts), waited: u32(counts >> 32) }
 }
 
 // An event, and whether the log is cut into chunks just before it.

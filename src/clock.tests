@@ -50,12 +50,13 @@ test "a meter keeps the same time as a clock, early or late in the calendar" (
   history: List<(Kind, u16)>,
   is_late: Bool,
 ) {
-  var clock = Clock.unopened(if is_late { 4_000_000_000 } else { 0 }), meter = Meter {}
+  var clock = Clock.unopened(if is_late { 4_000_000_000 } else { 0 }), meter: Meter = 0
   for (kind, gap) in history {
     now = clock.now + u32(gap)
-    expect meter.read(clock.status, now) == clock.at(now)
-    meter = meter.after(clock.status, kind, now)
-    clock = Clock { ..clock.at(now), status: status_after(clock.status, kind) }
-    expect meter.read(clock.status, now) == clock
+    expect Clock.of_meter(meter, clock.status, now) == clock.at(now)
+    status = status_after(clock.status, kind)
+    meter = meter_after(meter, meter_step(clock.status, status), now)
+    clock = Clock { ..clock.at(now), status }
+    expect Clock.of_meter(meter, clock.status, now) == clock
   }
 }

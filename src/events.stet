@@ -3,11 +3,42 @@ import ./clock { Kind, Minute }
 import ./lines { Priority }
 import ./teams { Team }
 
+// For each kind of event, there's one effect that sets each priority and one that sets none.
+const effects_per_kind = Priority.all.size + 1
+pub const effect_count = Kind.all.size * effects_per_kind
+
+// A kind and a priority as one number, for looking them up together.
+pub type Effect = u32 where it < effect_count
+
+pub inline fn kind_of(effect: Effect) -> Kind { Kind.all[Int(effect) / effects_per_kind] }
+
+pub inline fn priority_of(effect: Effect) -> Priority? {
+  Priority.all.get(Int(effect) % effects_per_kind)
+}
+
 // An action whose team has been numbered. It's `no_team` if the action names none.
-pub data Change { team: Team, kind: Kind, priority: Priority? }
+pub data Change { team: Team, effect: Effect }
+
+pub fn Change.new(kind: Kind, team: Team, priority: Priority?) -> Change {
+  claim result.team == team
+    and kind_of(result.effect) == kind
+    and priority_of(result.effect) == priority
+
+  place = if priority is some(given) { Int(given) } else { Priority.all.size }
+  Change { team, effect: Effect(Int(kind) * effects_per_kind + place) }
+}
+
+pub inline fn Change.is_open(self) -> Bool {
+  claim result == (kind_of(@effect) == :open)
+
+  @effect < effects_per_kind
+}
+
+pub inline fn Change.kind(self) -> Kind { kind_of(@effect) }
+pub inline fn Change.priority(self) -> Priority? { priority_of(@effect) }
 
 // The most events that are passed on at once. They and their text fit in the nearest cache.
-pub const batch_size = 256
+pub const batch_size = 1024
 
 pub data Events { tickets: [Int], minutes: [Minute], changes: [Change] }
   where minutes.size == tickets.size and changes.size == tickets.size

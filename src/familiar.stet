@@ -24,7 +24,6 @@ const room = batch_size + 2 * lanes
 
 // The text of an action up to and including its LF, and then zeros.
 type Key = [u64; key_bytes / 8]
-type Known { key: Key, change: Change }
 
 // The eight bytes `:MM:SSZ,` with the first on top, so that a later time is a larger number.
 type Stamp = u64
@@ -44,7 +43,7 @@ pub type Batch {
   digits: [u8; row_digits * room] = [0; row_digits * room],
 }
 
-const no_change = Change { team: no_team, kind: :assign, priority: none }
+const no_change = Change(:assign, no_team, none)
 
 pub fn Batch.new() -> Batch { Batch {} }
 
@@ -62,18 +61,20 @@ pub simd fn Batch.find_lines(edit self, text: [u8]) -> LineNumber {
   var count: Size = 0
   for at in 0..text.size - 63 by 64 {
     var newlines = masks.bitmask_x64(k => text[at + k] == '\n')
-    found = newlines.count_ones()
-    if count + max(found, 2) > batch_size { break }
+    if count > batch_size - 64 { break }
 
     // Lines are rarely so short that there are more than two. Storing both saves a branch.
+    found = newlines.count_ones()
     for k in 1..=2 {
       @starts[count + k] = at + newlines.trailing_zeros() + 1
       newlines = masks.clear_first_set_bit(newlines)
     }
 
-    for k in 3..=found {
-      @starts[count + k] = at + newlines.trailing_zeros() + 1
+    var line = count + 3
+    while newlines != 0 {
+      @starts[line] = at + newlines.trailing_zeros() + 1
       newlines = masks.clear_first_set_bit(newlines)
+      line += 1
     }
 
     count += found
@@ -87,17 +88,19 @@ pub simd fn Batch.find_lines(edit self, text: [u8]) -> LineNumber {
 
 // `hour_text` is the start of a time such as 2024-03-04T09, in two words that overlap. `hour` is
 // when that hour began, and `minutes` has the working time of each of its minutes. `slots` is a
-// hash table of positions in `known`, whose first item stands for an empty slot and matches no
+// hash table of positions in `keys`, whose first item stands for an empty slot and matches no
 // line.
 pub type Familiar {
   hour: Second? = none,
   hour_text: [u64; 2] = [0, 0],
   minutes: [Minute; 60] = [0; 60],
+  is_steady: Bool = true,
   last_stamp: Stamp = 0,
   digits: Digits = 1,
-  known: List<Known> = [Known { key: [0; key_bytes / 8], change: no_change }],
+  keys: List<Key> = [[0; key_bytes / 8]],
+  changes: List<Change> = [no_change],
   slots: [u16; slot_count] = [0; slot_count],
-}
+} where changes.size == keys.size
 
 pub fn Familiar.new() -> Familiar { Familiar {} }
 
@@ -108,23 +111,21 @@ pub fn Familiar.learn(edit self, line: [u8], at: Second, change: Change, calenda
     @hour = hour
     @hour_text = [line.load_le64(0), line.load_le64(stamp_column - 8)]
     @minutes = calendar.working_minutes_of(hour)
+    @is_steady = @minutes[59] - @minutes[0] is 0 | 59
   }
 
   @last_stamp = line.load_be64(stamp_column)
 
   text = line[ticket_column + line[ticket_column..].find_or_end(',') + 1..]
-  if text.size >= key_bytes or @known.size >= slot_count / 4 { return }
+  if text.size >= key_bytes or @keys.size >= slot_count / 4 { return }
   var padded = [u8('\n'); key_bytes]
   padded[..text.size].copy_from(text)
-  key = key_of(padded, text.size + 1)
-  var slot = slot_of(key)
-  while @slots[slot] != 0 {
-    if @known[@slots[slot]].key == key { return }
-    slot = (slot + 1) % slot_count
-  }
+  slot = @search(padded, text.size + 1)
+  if @slots[slot] != 0 { return }
 
-  @slots[slot] = u16(@known.size)
-  @known.push(Known { key, change })
+  @slots[slot] = u16(@keys.size)
+  @keys.push(key_of(padded, text.size + 1))
+  @changes.push(change)
 }
 
 // Returns the time of the last line that was learned or read.
@@ -168,7 +169,9 @@ simd fn Familiar.gather(
   to: LineNumber,
   edit batch: Batch,
 ) -> LineNumber {
-  (hour_text, known) = (@hour_text, @known[..])
+  require from <= to
+
+  (hour_text, keys, changes) = (@hour_text, @keys[..], @changes[..])
   comma = ticket_column + @digits
   var digit_mask = [u8(0); row_digits]
   for k in 0..row_digits {
@@ -186,14 +189,6 @@ simd fn Familiar.gather(
 
     if line[comma] != ',' or not (1 <= action_size <= key_bytes) { return k }
 
-    key = key_of(line[comma + 1..], action_size)
-    var slot = slot_of(key)
-    while not is_same(known[@slots[slot]].key, key) {
-      if @slots[slot] == 0 { return k }
-      slot = (slot + 1) % slot_count
-    }
-
-    batch.changes[k] = known[@slots[slot]].change
     batch.stamps[k + 1] = line.load_be64(stamp_column)
     var row = [u8(0); row_digits]
     for j in 0..row_digits {
@@ -201,9 +196,31 @@ simd fn Familiar.gather(
     }
 
     for j in 0..row_digits { batch.digits[row_digits * k + j] = row[j] }
+
+    key = key_of(line[comma + 1..], action_size)
+    var position = @slots[slot_of(key)]
+    if not is_same(keys[position], key) {
+      position = @slots[@search(line[comma + 1..], action_size)]
+      if position == 0 { return k }
+    }
+
+    batch.changes[k] = changes[position]
   }
 
   to
+}
+
+// Returns the slot that has an action, or else the empty one where it belongs.
+inline fn Familiar.search(self, text: [u8], size: Size) -> Int {
+  require text.size >= key_bytes, size <= key_bytes
+
+  key = key_of(text, size)
+  var slot = slot_of(key)
+  while @slots[slot] != 0 and not is_same(@keys[@slots[slot]], key) {
+    slot = (slot + 1) & (slot_count - 1)
+  }
+
+  slot
 }
 
 const zero_stamp: Stamp = ":00:00Z,".bytes.load_be64(0)
@@ -225,6 +242,10 @@ simd fn Familiar.parse(
   for k in 1..=lanes { batch.stamps[to + k] = last_stamp }
   for k in 0..row_digits * lanes { batch.digits[row_digits * to + k] = 0 }
 
+  // In an hour that the desk opens or closes in, the working time is looked up afterward.
+  first_minute = if @is_steady { @minutes[0] } else { 0 }
+  pace = if @is_steady { @minutes[1] - @minutes[0] } else { 1 }
+
   var bad_digits = [u32(0); 2 * lanes], bad_stamps = [u64(0); lanes]
   for first in from..to by lanes {
     tickets = parse_tickets(batch.digits[row_digits * first..], edit bad_digits)
@@ -236,7 +257,7 @@ simd fn Familiar.parse(
       values = stamp ^ zero_stamp
       bad_stamps[k] |= values | (values +% stamp_headroom)
       bad_stamps[k] |= if stamp < batch.stamps[first + k] { 0x80 } else { 0 }
-      minutes[k] = u32(two_digits(values >> 40))
+      minutes[k] = first_minute +% pace *% u32(two_digits(values >> 40))
     }
 
     for k in 0..lanes { batch.minutes[first + k] = minutes[k] }
@@ -254,7 +275,10 @@ simd fn Familiar.parse(
     }
   }
 
-  for edit minute in batch.minutes[from..to] { minute = @minutes[minute] }
+  if not @is_steady {
+    for edit minute in batch.minutes[from..to] { minute = @minutes[minute] }
+  }
+
   @last_stamp = last_stamp
   true
 }
@@ -310,10 +334,7 @@ inline fn slot_of(key: Key) -> Int {
 }
 
 inline fn is_same(a: Key, b: Key) -> Bool {
-  var differing: u8 = 0
-  for k in 0..key_bytes / 8 {
-    differing |= if a[k] != b[k] { u8(1) << k } else { 0 }
-  }
-
-  differing == 0
+  var difference: u64 = 0
+  for k in 0..key_bytes / 8 { difference |= a[k] ^ b[k] }
+  difference == 0
 }

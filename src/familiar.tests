@@ -1,6 +1,6 @@
 import ./helpers { always_open }
 
-fn assign_to(team: Int) -> Change { Change { team: u32(team), kind: :assign, priority: none } }
+fn assign_to(team: Int) -> Change { Change(:assign, u32(team), none) }
 
 // Returns the line's event if it's recognized.
 fn Familiar.recognize(edit self, line: [u8]) -> (Int, Minute, Change)? {
@@ -26,9 +26,7 @@ test "actions that want the same slot are told apart" {
   lines = List.filled_by(2000, k => "1970-01-01T00:00:00Z,7,assign,Team {k * k},")
   var familiar = Familiar()
   for k, line in lines { familiar.learn(line, 0, assign_to(k), calendar) }
-  expect familiar.known[1..].any(
-    known => familiar.known[familiar.slots[slot_of(known.key)]] != known
-  )
+  expect familiar.keys[1..].any(key => familiar.keys[familiar.slots[slot_of(key)]] != key)
   for k, line in lines { expect familiar.recognize(line) == (7, 0, assign_to(k)) }
 }
 

@@ -1,5 +1,6 @@
 // A sum for each pair of teams, such as the minutes of the stays that began with that handoff. A
 // ticket's first stay is counted as a handoff from `no_team`.
+import ./routes { Route }
 import ./teams { Team }
 
 const row_size = 256
@@ -20,9 +21,8 @@ pub inline fn PairSums.add(edit self, pair: (Team, Team), amount: Int) {
   }
 }
 
-pub inline fn PairSums.prefetch(self, pair: (Team, Team)) {
-  @small.prefetch(Int(pair.0) * row_size + Int(pair.1))
-}
+// Sends for the sum of a short route's last handoff, whose two bytes are its cell.
+pub inline fn PairSums.prefetch_short(self, route: Route) { @small.prefetch(u16.wrap(route)) }
 
 fn PairSums.add_new(edit self, from: Team, to: Team, amount: Int) {
   if from < row_size and to < row_size {

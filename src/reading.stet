@@ -16,7 +16,7 @@ const short_chunk_bytes = 8 << 20
 const chunks_per_core = 8
 
 // A block this size is still in the core's cache when it's scanned.
-const block_bytes = 256 << 10
+const block_bytes = 128 << 10
 
 pub type ChunkBytes = Size where it > 0
 

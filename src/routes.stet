@@ -24,10 +24,6 @@ pub inline fn short_team(route: Route, back: Int) -> Team {
   Team(u8.wrap(route >> (8 * back)))
 }
 
-pub inline fn short_handoff(route: Route) -> (Team, Team) {
-  (short_team(route, 1), short_team(route, 0))
-}
-
 // Keeps the long routes of some tickets. Each belongs to one ticket, and changes in place.
 pub type Routes { long: List<List<Team>> = [], unused: List<Route> = [] }
 
@@ -35,7 +31,7 @@ pub fn Routes.new() -> Routes { Routes {} }
 
 // Returns a route's last team but one, and its last. Where there's none, that's `no_team`.
 pub inline fn Routes.last_handoff(self, route: Route) -> (Team, Team) {
-  if is_short(route) { return short_handoff(route) }
+  if is_short(route) { return (short_team(route, 1), short_team(route, 0)) }
 
   teams = @long[Int(route - first_long)]
   (teams.get(teams.size - 2) else no_team, teams[teams.size - 1])

@@ -103,7 +103,7 @@ fn Scanner.change_of(edit self, text: [u8]) -> Change {
 
   action = lines.parse_action(text)
   team = if action.team is some(name) { Teams.number(name) } else { no_team }
-  change = Change { team, kind: action.kind, priority: action.priority }
+  change = Change(action.kind, team, action.priority)
   @changes.put(text, change)
   change
 }

@@ -1,11 +1,14 @@
 import random
+import zone { Zone }
 import ./clock { Minute }
-import ./helpers { always_open, log_of }
+import ./helpers { log_of }
+import ./office { Hours, Office }
 
 data Scanned { outline: Outline, events: List<(Int, Minute, Change)> }
 
 fn scan_pieces(pieces: [[u8]]) -> Scanned {
-  calendar = always_open()
+  // The desk is open for all of a day's first hour, part of the second and none of the third.
+  calendar = Calendar(Office(Hours { opens: 0, closes: 100 }, [true; 7], []), Zone.new_utc())
   var scanner = Scanner(), all = List<(Int, Minute, Change)>()
   for text in pieces {
     scanner.scan(
@@ -26,8 +29,8 @@ test "events are passed on in order" {
   found = scanned(
     lines.header + "\n" + log_of(["00:01,7,wait,,", "00:02,8,open,Desk,P2", "00:05,7,wait,,"])
   )
-  wait = Change { team: no_team, kind: :wait, priority: none }
-  open = Change { team: Teams.number("Desk"), kind: :open, priority: :p2 }
+  wait = Change(:wait, no_team, none)
+  open = Change(:open, Teams.number("Desk"), :p2)
   expect found.events == [(7, 1, wait), (8, 2, open), (7, 5, wait)]
   expect found.outline == Outline { lines: 4, events: 3, first: (2, 60), last: 300 }
 }

@@ -158,13 +158,13 @@ fn summarize(events: [Event]) -> Part {
         ticket: event.ticket,
         span: Span.empty(event.at),
         priority: none,
-        starts_with_open: change.kind == :open,
+        starts_with_open: change.kind() == :open,
       })
     }
 
     edit piece = pieces[position]
-    piece.span.add(change.kind, event.at)
-    piece.priority = change.priority else piece.priority
+    piece.span.add(change.kind(), event.at)
+    piece.priority = change.priority() else piece.priority
     if change.team != no_team {
       assignments.push(Assignment { piece: position, team: change.team, worked: piece.span.worked })
     }

@@ -7,12 +7,11 @@
 import masks
 import ./archive { Shelf }
 import ./census { Ticket }
-import ./clock { Meter, Minute, Status }
-import ./events { Events, batch_size }
-import ./lines { Priority }
+import ./clock { Clock, Meter, Minute }
+import ./events { Change, Events, batch_size }
 import ./pairs { PairSums }
 import ./routes { Route, Routes, no_route }
-import ./teams { Team, no_team }
+import ./states { State }
 
 // Opens are looked for in groups of events, with a bit of a mask for each.
 const group_size = 64
@@ -22,41 +21,30 @@ const shelves_per_window = 32
 
 pub type Capacity = Int where 2 * group_size <= it <= 1 << 30 and it.is_power_of_two()
 
-// A ticket in the window. It's half a cache line.
-data Live {
-  number: Int,
-  route: Route,
-  meter: Meter,
-  credited: u32,
-  status: Status,
-  priority: Priority,
-}
+// How many events ahead a ticket is sent for, as it's seldom in the core's own cache.
+const prefetch_distance = 80
 
-const vacant = Live {
-  number: -1,
-  route: no_route,
-  meter: Meter {},
-  credited: 0,
-  status: :closed,
-  priority: :p1,
-}
+// A ticket in the window. It's half a cache line.
+data Live { number: Int, route: Route, meter: Meter, credited: u32, state: State }
+
+const vacant = Live { number: -1, route: no_route, meter: 0, credited: 0, state: states.unopened }
 
 // For 32 numbers in a row, a bit for each that's a ticket, and the position of the first. The
 // others come right after it, so counting bits finds any of them.
 data Entry { present: u32 = 0, first: u32 = 0 }
 
-// The ticket at `position` went to `team`, when its clock had counted `worked`.
-data Assignment { position: u32, team: Team, worked: u32 }
+type EventNumber = u32 where it < batch_size
 
-// Each event writes an item, but only an assignment keeps it.
-type Assignments {
-  items: [Assignment; batch_size] =
-    [Assignment { position: 0, team: no_team, worked: 0 }; batch_size],
-  size: Size = 0,
+// A batch's event gave its ticket to a team, when its clock had counted `worked`.
+data Assignment { event: EventNumber = 0, worked: u32 = 0 }
+
+// `positions` says where each event's ticket probably is in the ring. Every event writes the next
+// assignment, but only one that assigns counts it.
+type Scratch {
+  positions: [u32; batch_size + prefetch_distance] = [0; batch_size + prefetch_distance],
+  assignments: [Assignment; batch_size] = [Assignment {}; batch_size],
+  assignment_count: Size = 0,
 }
-
-// One of a batch's events, and where its ticket probably is in the ring.
-data Visit { position: u32 = 0, event: u32 = 0 }
 
 // `ring` has the tickets from the `shelved`th to be opened up to the `opened`th. `directory` wraps
 // around too, so an entry may have been written over, and is only a guess. The sizes of both are
@@ -72,8 +60,7 @@ pub type Window {
   routes: Routes = Routes(),
   stay_minutes: PairSums = PairSums(),
   shelves: List<Shelf> = [],
-  visits: [Visit; batch_size] = [Visit {}; batch_size],
-  assignments: Assignments = Assignments {},
+  scratch: Scratch = Scratch {},
 }
 
 // What's been followed, as of the last event. `stay_minutes` has all of the tickets' worked time.
@@ -97,101 +84,87 @@ pub fn Window.follow(edit self, events: Events, stray: fn(Size)) {
     batch = events.slice(first, end)
     while @opened - @shelved + (end - first) > @ring.size { @make_room() }
 
-    // The kinds of event come in no order, so each has a loop of its own in place of a branch. And
-    // all the tickets are on their way from memory before the first is needed.
-    for ticket in batch.tickets { @directory.prefetch(entry_of(ticket, @directory.size)) }
-    var visit_count: Size = 0
-    for group in 0..end - first by group_size {
-      group_events = batch.slice(group, min(group + group_size, end - first))
-      others = @open_tickets(group_events)
-      visit_count = @locate(group_events.tickets, group, others, visit_count)
-    }
-
-    var visit: Size = 0
+    // The kinds of event come in no order, so each job has a loop of its own in place of a branch.
+    @add_tickets(batch)
+    @locate(batch.tickets)
+    var k: Size = 0
     loop {
-      visit = run_clocks(edit @ring, batch, @visits[..visit_count], visit, edit @assignments)
-      if visit == visit_count { break }
+      k = run_clocks(edit @ring, batch, k, edit @scratch)
+      if k == end - first { break }
 
-      edit missed = @visits[visit]
-      if search(@ring, @shelved, @opened, batch.tickets[missed.event]) is some(position) {
-        missed.position = u32(position)
+      if search(@ring, @shelved, @opened, batch.tickets[k]) is some(position) {
+        @scratch.positions[k] = u32(position)
       } else {
-        stray(first + missed.event)
-        visit += 1
+        stray(first + k)
+        k += 1
       }
     }
 
-    @hand_off()
+    @hand_off(batch.changes)
     @now = events.minutes[end - 1]
   }
 }
 
-// Adds the tickets that begin in a group of events, and returns a mask of the other events.
-simd fn Window.open_tickets(edit self, group: Events) -> u64 {
-  require 0 < group.tickets.size <= group_size
-
-  var highest = @highest, opened = @opened, above: u64 = 0
-  var others = u64.max_value() >> (group_size - group.tickets.size)
-  if group.tickets.size == group_size {
-    above = masks.bitmask_x64(k => group.tickets[k] > highest)
-  } else {
-    for k, ticket in group.tickets { above |= u64(ticket > highest) << k }
-  }
-
+// Makes a place for each ticket that begins in the batch. Its `open` is then applied like any
+// event.
+simd fn Window.add_tickets(edit self, batch: Events) {
   edit ring = @ring[..]
   edit directory = @directory[..]
+  var highest = @highest, opened: Int = @opened
   var newest = ring[(opened - 1) & (ring.size - 1)].number
-  while above != 0 {
-    k = masks.first_set_bit(above)
-    above = masks.clear_first_set_bit(above)
-    (number, change) = (group.tickets[k], group.changes[k])
-    if number <= highest { continue }
-    highest = number
-    if change.kind != :open { continue }
+  for first in 0..batch.tickets.size by group_size {
+    var above = find_above(batch.tickets[first..], highest)
+    while above != 0 {
+      k = first + masks.first_set_bit(above)
+      above = masks.clear_first_set_bit(above)
+      number = batch.tickets[k]
+      if number <= highest { continue }
+      highest = number
+      if not batch.changes[k].is_open() { continue }
 
-    position = opened & (ring.size - 1)
-    ring[position] = Live {
-      number,
-      route: @routes.extend(no_route, change.team),
-      meter: Meter {}.after(:closed, :open, group.minutes[k]),
-      credited: 0,
-      status: :working,
-      priority: change.priority else panic("opening a ticket gives it a priority"),
+      position = opened & (ring.size - 1)
+      ring[position] = Live {
+        ..vacant,
+        number,
+        route: @routes.extend(no_route, batch.changes[k].team),
+      }
+
+      enter(edit directory, number, newest, position)
+      newest = number
+      opened += 1
     }
-
-    enter(edit directory, number, newest, position)
-    newest = number
-    opened += 1
-    others ^= u64(1) << k
   }
 
   (@highest, @opened) = (highest, opened)
-  others
 }
 
-// Adds a visit for each of a group's events that's in the mask, and returns how many there are now.
-// The group starts at the batch's event `first`.
-simd fn Window.locate(
-  edit self,
-  tickets: [Int],
-  first: Size,
-  mask: u64,
-  visit_count: Size,
-) -> Size {
-  require first <= batch_size - group_size
+// Returns a mask of those in the first group of tickets that are above `highest`.
+inline fn find_above(tickets: [Int], highest: Int) -> u64 {
+  if tickets.size >= group_size { return masks.bitmask_x64(k => tickets[k] > highest) }
+
+  var above: u64 = 0
+  for k, ticket in tickets { above |= u64(ticket > highest) << k }
+  above
+}
+
+// Guesses where each ticket is, and sends for the first few.
+simd fn Window.locate(edit self, tickets: [Int]) {
+  require tickets.size <= batch_size
 
   (ring, directory) = (@ring[..], @directory[..])
-  var left = mask, count = visit_count
-  while left != 0 {
-    k = masks.first_set_bit(left)
-    left = masks.clear_first_set_bit(left)
-    position = guess(directory, tickets[k], ring.size)
-    ring.prefetch(position)
-    @visits[count] = Visit { position: u32.wrap(position), event: u32(first + k) }
-    count += 1
+  edit positions = @scratch.positions[..tickets.size]
+  mask = ring.size - 1
+  oldest = ring[@shelved & mask].number
+  if @opened > @shelved and ring[(@opened - 1) & mask].number - oldest == @opened - 1 - @shelved {
+    // There are no gaps between the numbers.
+    shift = u32.wrap(@shelved) -% u32.wrap(oldest)
+    for k, ticket in tickets { positions[k] = (u32.wrap(ticket) +% shift) & u32(mask) }
+  } else {
+    for ticket in tickets { directory.prefetch(entry_of(ticket, directory.size)) }
+    for k, ticket in tickets { positions[k] = u32.wrap(guess(directory, ticket, ring.size)) }
   }
 
-  count
+  for position in positions.first_items(prefetch_distance) { ring.prefetch(position) }
 }
 
 inline fn entry_of(number: Int, directory_size: Size) -> Int {
@@ -214,38 +187,34 @@ inline fn guess(directory: [Entry], number: Int, ring_size: Size) -> Int {
   (Int(entry.first) + earlier.count_ones()) & (ring_size - 1)
 }
 
-// Applies the visits' events from `from` on, and puts their handoffs aside. It returns the first
-// visit whose position is wrong, or their number.
-simd fn run_clocks(
-  edit ring: [Live],
-  batch: Events,
-  visits: [Visit],
-  from: Size,
-  edit assignments: Assignments,
-) -> Size {
-  var count = assignments.size, at = from
-  while at < visits.size {
-    Visit { position, event } = visits[at]
-    edit live = ring[position]
-    if live.number != batch.tickets[event] { break }
+// Applies the batch's events from `from` on, and puts their handoffs aside. It returns the first
+// event whose position is wrong, or their number.
+simd fn run_clocks(edit ring: [Live], batch: Events, from: Size, edit scratch: Scratch) -> Size {
+  require from <= batch.tickets.size <= batch_size, scratch.assignment_count <= from
 
-    (change, now) = (batch.changes[event], batch.minutes[event])
-    meter = live.meter.after(live.status, change.kind, now)
-    status = clock.next_status(live.status, change.kind)
-    (live.meter, live.status) = (meter, status)
-    if change.priority is some(priority) { live.priority = priority }
-    assignments.items[count] = Assignment {
-      position,
-      team: change.team,
-      worked: meter.worked_at(status, now),
+  var count = scratch.assignment_count, k = from
+  while k < batch.tickets.size {
+    invariant count <= k
+
+    ring.prefetch(scratch.positions[k + prefetch_distance])
+    edit live = ring[scratch.positions[k]]
+    if live.number != batch.tickets[k] { break }
+
+    now = batch.minutes[k]
+    transition = states.transition(live.state, batch.changes[k].effect)
+    meter = clock.meter_after(live.meter, transition.step, now)
+    (live.meter, live.state) = (meter, transition.state)
+    scratch.assignments[count] = Assignment {
+      event: u32(k),
+      worked: u32.wrap(meter) +% (now & transition.working),
     }
 
-    count += Int(change.team != no_team)
-    at += 1
+    count += Int(transition.assigns)
+    k += 1
   }
 
-  assignments.size = count
-  at
+  scratch.assignment_count = count
+  k
 }
 
 // Finds a ticket by its number alone, as the ring is in order.
@@ -263,20 +232,22 @@ fn search(ring: [Live], shelved: Size, opened: Size, number: Int) -> Int? {
   if ring[low & mask].number == number { low & mask } else { none }
 }
 
-simd fn Window.hand_off(edit self) {
-  assignments = @assignments.items[..replace(edit @assignments.size, 0)]
+simd fn Window.hand_off(edit self, changes: [Change]) {
+  edit ring = @ring[..]
+  assignments = @scratch.assignments[..replace(edit @scratch.assignment_count, 0)]
   for assignment in assignments {
-    @stay_minutes.prefetch(routes.short_handoff(@ring[assignment.position].route))
+    @stay_minutes.prefetch_short(ring[@scratch.positions[assignment.event]].route)
   }
 
   for assignment in assignments {
-    edit live = @ring[assignment.position]
+    edit live = ring[@scratch.positions[assignment.event]]
+    team = changes[assignment.event].team
     handoff = @routes.last_handoff(live.route)
-    if handoff.1 == assignment.team { continue }
+    if handoff.1 == team { continue }
 
     @stay_minutes.add(handoff, assignment.worked - live.credited)
     live.credited = assignment.worked
-    live.route = @routes.extend(live.route, assignment.team)
+    live.route = @routes.extend(live.route, team)
   }
 }
 
@@ -318,10 +289,16 @@ simd fn Window.shelve(edit self, count: Size) {
   edit stay_minutes = @stay_minutes
   @shelves.push(Shelf.pack(count, oldest[0].number, now, edit @routes, (k, book) => {
     edit live = oldest[k]
-    clock = live.meter.read(live.status, now)
-    stay_minutes.add(book.last_handoff(live.route), clock.worked - live.credited)
+    time = Clock.of_meter(live.meter, states.status_in(live.state), now)
+    stay_minutes.add(book.last_handoff(live.route), time.worked - live.credited)
     number = replace(edit live.number, vacant.number)
-    Ticket { number, clock, route: live.route, credited: clock.worked, priority: live.priority }
+    Ticket {
+      number,
+      clock: time,
+      route: live.route,
+      credited: time.worked,
+      priority: states.priority_in(live.state),
+    }
   }))
 
   @shelved += count

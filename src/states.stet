@@ -1,0 +1,52 @@
+// A ticket's status and priority as one small number, so that one lookup says all that an event
+// does.
+import ./clock { Status }
+import ./events { Effect, effect_count }
+import ./lines { Priority }
+
+// The state of a ticket whose team is known, and whose `open` is about to be applied.
+pub const unopened = Status.all.size * Priority.all.size
+
+pub type State = u8 where it <= unopened
+
+pub inline fn state_of(status: Status, priority: Priority) -> State {
+  claim result != unopened and status_in(result) == status and priority_in(result) == priority
+
+  State(Int(status) * Priority.all.size + Int(priority))
+}
+
+pub inline fn status_in(state: State) -> Status {
+  Status.all.get(Int(state) / Priority.all.size) else :closed
+}
+
+pub inline fn priority_in(state: State) -> Priority { Priority.all[Int(state) % Priority.all.size] }
+
+// `step` is for the ticket's meter. `working` has every bit set if the ticket is being worked on
+// afterward, and otherwise none. `assigns` says that it may be going to another team.
+pub data Transition { step: u64, working: u32, state: State, assigns: Bool }
+
+pub inline fn transition(state: State, effect: Effect) -> read Transition {
+  transitions[effect][state]
+}
+
+// A row is padded to a power of two.
+const transitions: [[Transition; 16]; effect_count] = tabulate_transitions()
+
+fn tabulate_transitions() -> [[Transition; 16]; effect_count] {
+  var rows = [[Transition { step: 0, working: 0, state: 0, assigns: false }; 16]; effect_count]
+  for effect in 0..effect_count {
+    kind = events.kind_of(Effect(effect))
+    for state in 0..=unopened {
+      from = status_in(State(state))
+      to = clock.next_status(from, kind)
+      rows[effect][state] = Transition {
+        step: clock.meter_step(from, to),
+        working: if to == :working { u32.max_value() } else { 0 },
+        state: state_of(to, events.priority_of(Effect(effect)) else priority_in(State(state))),
+        assigns: state != unopened and kind is :open | :assign,
+      }
+    }
+  }
+
+  rows
+}
