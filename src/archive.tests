@@ -1,4 +1,6 @@
 import random { Rng }
+import ./clock { Status }
+import ./lines { Priority }
 
 const now = u32.max_value()
 
@@ -36,48 +38,60 @@ fn any_tickets(seed: Int, count: Size) -> List<Spelled> {
 
 fn shelf_of(all: [Spelled]) -> Shelf {
   var book = Routes()
-  tickets = all.map(spelled => {
+  items = all.map(spelled => {
     var route = no_route
     for team in spelled.teams { route = book.extend(route, team) }
     Spelled { number, clock, priority, .. } = spelled
-    Ticket { number, clock, route, credited: clock.worked, priority }
+    Item {
+      number,
+      route,
+      worked: clock.worked,
+      waited: clock.waited,
+      state: states.state_of(clock.status, priority),
+    }
   })
 
-  Shelf.pack(all.size, all[0].number, now, edit book, (k, _) => tickets[k])
+  Shelf.pack(items, now, edit book)
+}
+
+fn archive_of(all: [Spelled], shelf_size: Size) -> Archive {
+  var archive = Archive()
+  archive.add(all.chunks(shelf_size).map(tickets => shelf_of(tickets)))
+  archive
+}
+
+fn Archive.look_up(self, numbers: [Int]) -> List<(Spelled, Place)> {
+  var book = Routes(), found = List<(Ticket, Place)>()
+  @find(numbers, edit book, (k, ticket, place) => {
+    expect ticket.number == numbers[k]
+    found.push((ticket, place))
+  })
+
+  found.map(((ticket, place)) => (spell(ticket, book), place))
 }
 
 test "tickets of every size are found again, and the numbers between them aren't" (seed: Int) {
   all = any_tickets(seed, 100)
-  shelves = all.chunks(70).map(some_tickets => shelf_of(some_tickets))
-  var book = Routes()
-  for k, spelled in all {
-    (ticket, _) = find(shelves, spelled.number, edit book) else panic("it's missing")
-    expect spell(ticket, book) == spelled
-    if k == 0 or all[k - 1].number < spelled.number - 1 {
-      expect find(shelves, spelled.number - 1, edit book) is none
-    }
+  numbers = Set.of(all.flat_map(spelled => [spelled.number - 1, spelled.number])).keys()
+  for shelf_size in [1, 3, 70] {
+    expect archive_of(all, shelf_size).look_up(numbers).map(found => found.0) == all
   }
 }
 
 test "every ticket is visited unless it was withdrawn" (seed: Int, taken: u64) {
   all = any_tickets(seed, 64)
-  var shelves = [shelf_of(all)], book = Routes(), left = List<Spelled>()
-  for k, spelled in all {
-    (_, place) = find(shelves, spelled.number, edit book) else panic("it's missing")
-    if (taken >> k) & 1 == 1 { withdraw(edit shelves, place) } else { left.push(spelled) }
+  var archive = archive_of(all, 64), left = List<Spelled>()
+  for k, (spelled, place) in archive.look_up(all.map(spelled => spelled.number)) {
+    if (taken >> k) & 1 == 1 { archive.withdraw(place) } else { left.push(spelled) }
   }
 
   var visited = List<Spelled>()
-  shelves[0].for_each((ticket, its_book) => visited.push(spell(ticket, its_book)))
+  archive.shelves[0].for_each((item, book) => visited.push(spell(item.ticket(now), book)))
   expect visited == left
 }
 
 test "the lowest number and the highest can be neighbors" {
   all = any_tickets(1, 100)
   ends = [Spelled { ..all[0], number: 0 }, all[99]]
-  var book = Routes()
-  for spelled in ends {
-    expect find([shelf_of(ends)], spelled.number, edit book).map(found => found.0.number)
-      == spelled.number
-  }
+  expect archive_of(ends, 2).look_up([0, 1, Int.max_value()]).map(found => found.0) == ends[..]
 }

@@ -26,11 +26,13 @@ pub data Outcome {
   latest: Latest,
 }
 
+// A ticket that's less than `least_over` late can't be among the `worst`.
 pub type Census {
   question: Question,
   end: Minute,
   sheet: Sheet,
   worst: Best<LateTicket>,
+  least_over: u32 = 1,
   late_routes: Routes = Routes(),
   stay_minutes: PairSums = PairSums(),
   still_open: Int = 0,
@@ -45,24 +47,30 @@ pub fn Census.new(question: Question, end: Minute, tickets: Size, bin_count: Siz
 }
 
 // Runs an open ticket's clock on to the end, and counts it. Its route comes from `book`.
-pub inline fn Census.count(edit self, ticket: Ticket, book: Routes) {
+pub fn Census.count(edit self, ticket: Ticket, book: Routes) {
   clock = ticket.clock.at(@end)
-  overrun = @question.limits.overrun(ticket.priority, clock)
-  if @question.counts_routes {
-    @still_open += Int(clock.status != :closed)
-    @waited += clock.waited
-    if clock.worked != ticket.credited {
-      @stay_minutes.add(book.last_handoff(ticket.route), clock.worked - ticket.credited)
-    }
+  @still_open += Int(clock.status != :closed)
+  if @question.counts_routes and clock.worked != ticket.credited {
+    @stay_minutes.add(book.last_handoff(ticket.route), clock.worked - ticket.credited)
+  }
 
+  @count_settled(Ticket { ..ticket, clock }, book)
+}
+
+// Counts a ticket whose clock won't run any more, and whose teams have been credited.
+pub inline fn Census.count_settled(edit self, ticket: Ticket, book: Routes) {
+  clock = ticket.clock
+  over = @question.limits.overrun(ticket.priority, clock) else 0
+  if @question.counts_routes {
+    @waited += clock.waited
     if routes.is_short(ticket.route) {
-      @sheet.add_short(ticket.route, clock.worked, overrun is not none)
+      @sheet.add_short(ticket.route, clock.worked, over > 0)
     } else {
-      @sheet.add_long(book.teams(ticket.route), clock.worked, overrun is not none)
+      @sheet.add_long(book.teams(ticket.route), clock.worked, over > 0)
     }
   }
 
-  over = overrun else return
+  if over < @least_over { return }
   var late = LateTicket {
     number: ticket.number,
     route: ticket.route,
@@ -73,9 +81,9 @@ pub inline fn Census.count(edit self, ticket: Ticket, book: Routes) {
     priority: ticket.priority,
   }
 
-  if @worst.bar() is some(bar) and not is_later(late, bar) { return }
   if not routes.is_short(late.route) { late.route = @late_routes.keep_long(book.teams(late.route)) }
   @worst.offer(late, is_later)
+  if @worst.bar() is some(bar) { @least_over = bar.over }
 }
 
 pub fn Census.finish(take self) -> Outcome {

@@ -1,6 +1,6 @@
 // Takes the chunks' summaries in the log's order, and has every shard join its part of them.
 import parallel
-import ./archive { Shelf }
+import ./archive { Archive, Shelf }
 import ./calendar { Calendar, Second }
 import ./census { Census, Latest, Outcome, Question }
 import ./clock { Minute }
@@ -12,12 +12,12 @@ import ./tallies { Sheet }
 import ./teams { Teams }
 
 // A thread counts this many shelves at a time.
-const shelves_per_share = 32
+const shelves_per_share = 128
 
 // `period` has the times of the first event and the last. No ticket so far is above `highest`.
 pub type Ledger {
   shards: List<Shard>,
-  shelves: List<Shelf> = [],
+  archive: Archive = Archive(),
   stay_minutes: PairSums = PairSums(),
   pub readonly highest: Int = -1,
   lines: Int = 0,
@@ -52,19 +52,19 @@ pub fn Ledger.join(edit self, take summaries: List<Summary>) -> Size {
     @accept(summary.outline)
     @highest = max(@highest, summary.highest)
     @stay_minutes.absorb(summary.stay_minutes)
-    @shelves.append(take summary.shelves)
+    @archive.add(take summary.shelves)
     rounds.append(take summary.rounds)
     joined += 1
   }
 
   // A shelved ticket has no pieces from before it was shelved, so it's no harm that the shards can
   // see the shelves of later chunks.
-  shelves = @shelves[..]
+  archive = @archive
   @shards.parallel_each((k, edit shard) => {
-    for parts in rounds { shard.join(parts[k], shelves) }
+    for parts in rounds { shard.join(parts[k], archive) }
   })
 
-  for edit shard in @shards { shard.withdraw_from(edit @shelves) }
+  for edit shard in @shards { shard.withdraw_from(edit @archive) }
   joined
 }
 
@@ -85,7 +85,8 @@ fn Ledger.accept(edit self, outline: Outline) {
 // Ends the log at its last event, and counts the tickets.
 pub fn Ledger.finish(take self, calendar: Calendar, question: Question) -> Totals {
   end = calendar.working_minute(if @period is some((_, last)) { last } else { 0 })
-  tickets = @shards.sum(shard => shard.size()) + @shelves.sum(shelf => shelf.size())
+  var shelves = @archive.into_shelves()
+  tickets = @shards.sum(shard => shard.size()) + shelves.sum(shelf => shelf.size())
   bin_count = if question.counts_routes { tallies.bins_for(tickets) } else { 1 }
   var totals = Totals {
     events: @events,
@@ -102,8 +103,8 @@ pub fn Ledger.finish(take self, calendar: Calendar, question: Question) -> Total
     shares.push(:shard(shard))
   }
 
-  while not @shelves.is_empty() {
-    shares.push(:shelves(@shelves.split_off(max(@shelves.size - shelves_per_share, 0))))
+  while not shelves.is_empty() {
+    shares.push(:shelves(shelves.split_off(max(shelves.size - shelves_per_share, 0))))
   }
 
   // Each share is dropped as soon as it's counted, so that its memory can hold the outcomes.

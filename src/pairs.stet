@@ -1,6 +1,6 @@
 // A sum for each pair of teams, such as the minutes of the stays that began with that handoff. A
 // ticket's first stay is counted as a handoff from `no_team`.
-import ./routes { Route }
+import ./routes { Route, Routes }
 import ./teams { Team }
 
 const row_size = 256
@@ -21,8 +21,31 @@ pub inline fn PairSums.add(edit self, pair: (Team, Team), amount: Int) {
   }
 }
 
-// Sends for the sum of a short route's last handoff, whose two bytes are its cell.
-pub inline fn PairSums.prefetch_short(self, route: Route) { @small.prefetch(u16.wrap(route)) }
+// Minutes for a cell of the grid, which are still to be added.
+pub data Credit { cell: u16 = 0, minutes: u32 = 0 }
+
+// Gets ready to add minutes for a route's last handoff. Adding in a loop of its own is quicker,
+// since the cells have been sent for by then. A long route's minutes are added at once.
+pub inline fn PairSums.prepare(edit self, route: Route, book: Routes, minutes: u32) -> Credit {
+  if not routes.is_short(route) {
+    @add(book.last_handoff(route), minutes)
+    return Credit {}
+  }
+
+  // A short route's last two bytes are its cell.
+  @small.prefetch(u16.wrap(route))
+  Credit { cell: u16.wrap(route), minutes }
+}
+
+pub inline fn PairSums.add_all(edit self, credits: [Credit]) {
+  for credit in credits {
+    if credit.cell < @small.size {
+      @small[credit.cell] += credit.minutes
+    } else {
+      @add_new(credit.cell >> 8, credit.cell & 0xff, credit.minutes)
+    }
+  }
+}
 
 fn PairSums.add_new(edit self, from: Team, to: Team, amount: Int) {
   if from < row_size and to < row_size {

@@ -1,6 +1,6 @@
 // The second phase: a shard joins its tickets' pieces in the log's order. Every piece of a ticket
 // comes to the same shard, so shards share nothing and need no locks.
-import ./archive { Place, Shelf }
+import ./archive { Archive, Place }
 import ./census { Census, Ticket }
 import ./clock { Clock }
 import ./index { Index }
@@ -37,8 +37,10 @@ pub fn Shard.new() -> Shard { Shard {} }
 pub fn Shard.size(self) -> Size { @tickets.size }
 
 // Joins the next part. A ticket that's new to the shard may have begun on the shelves.
-pub fn Shard.join(edit self, part: Part, shelves: [Shelf]) {
-  positions = @find_tickets(part.pieces, shelves)
+pub fn Shard.join(edit self, part: Part, archive: Archive) {
+  known = @tickets.size
+  positions = @find_tickets(part.pieces)
+  @take_over(known, archive)
 
   for assignment in part.assignments {
     edit ticket = @tickets[positions[assignment.piece]]
@@ -61,7 +63,7 @@ pub fn Shard.join(edit self, part: Part, shelves: [Shelf]) {
 }
 
 // Returns the position of each piece's ticket, and adds those that are new.
-fn Shard.find_tickets(edit self, pieces: [Piece], shelves: [Shelf]) -> List<u32> {
+fn Shard.find_tickets(edit self, pieces: [Piece]) -> List<u32> {
   List.filled_by(pieces.size, k => {
     pieces.prefetch(k + 2 * prefetch_distance)
     if pieces.get(k + prefetch_distance) is some(later) {
@@ -77,29 +79,34 @@ fn Shard.find_tickets(edit self, pieces: [Piece], shelves: [Shelf]) -> List<u32>
       index.hash(u64(piece.ticket)),
       at => @tickets[at].number == piece.ticket,
     )
-    if position == @tickets.size { @add_ticket(piece, shelves) }
+    if position == @tickets.size {
+      @tickets.push(History {
+        number: piece.ticket,
+        clock: Clock.unopened(piece.span.first),
+        is_whole: piece.starts_with_open,
+      })
+    }
+
     position
   })
 }
 
-fn Shard.add_ticket(edit self, piece: Piece, shelves: [Shelf]) {
-  if archive.find(shelves, piece.ticket, edit @routes) is some((ticket, place)) {
+// Gives the tickets from `first` on what the archive has of their histories.
+fn Shard.take_over(edit self, first: Size, archive: Archive) {
+  edit added = @tickets[first..]
+  edit withdrawn = @withdrawn
+  archive.find(added.map(history => history.number), edit @routes, (k, ticket, place) => {
     Ticket { number, clock, route, credited, priority } = ticket
-    @tickets.push(History { number, clock, route, credited, priority, is_whole: true })
-    @withdrawn.push(place)
-  } else {
-    @left_out += Int(not piece.starts_with_open)
-    @tickets.push(History {
-      number: piece.ticket,
-      clock: Clock.unopened(piece.span.first),
-      is_whole: piece.starts_with_open,
-    })
-  }
+    added[k] = History { number, clock, route, credited, priority, is_whole: true }
+    withdrawn.push(place)
+  })
+
+  @left_out += added.count(history => not history.is_whole)
 }
 
 // Takes the tickets that it has taken over since the last call off the shelves.
-pub fn Shard.withdraw_from(edit self, edit shelves: [Shelf]) {
-  for place in @withdrawn.take() { archive.withdraw(edit shelves, place) }
+pub fn Shard.withdraw_from(edit self, edit archive: Archive) {
+  for place in @withdrawn.take() { archive.withdraw(place) }
 }
 
 pub fn Shard.count_into(self, edit census: Census) {

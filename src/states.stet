@@ -7,7 +7,11 @@ import ./lines { Priority }
 // The state of a ticket whose team is known, and whose `open` is about to be applied.
 pub const unopened = Status.all.size * Priority.all.size
 
-pub type State = u8 where it <= unopened
+// The states from this one on are closed.
+pub const first_closed = Int(Status.closed) * Priority.all.size
+
+// A state fits in four bits, with a few values to spare.
+pub type State = u8 where it < 16
 
 pub inline fn state_of(status: Status, priority: Priority) -> State {
   claim result != unopened and status_in(result) == status and priority_in(result) == priority

@@ -5,11 +5,10 @@
 //
 // Any other event is a *stray*, which the window hands back.
 import masks
-import ./archive { Shelf }
-import ./census { Ticket }
+import ./archive { Item, Shelf }
 import ./clock { Clock, Meter, Minute }
 import ./events { Change, Events, batch_size }
-import ./pairs { PairSums }
+import ./pairs { Credit, PairSums }
 import ./routes { Route, Routes, no_route }
 import ./states { State }
 
@@ -17,7 +16,7 @@ import ./states { State }
 const group_size = 64
 
 // The window gives up this fraction of its tickets at a time.
-const shelves_per_window = 32
+const shelves_per_window = 128
 
 pub type Capacity = Int where 2 * group_size <= it <= 1 << 30 and it.is_power_of_two()
 
@@ -33,17 +32,14 @@ const vacant = Live { number: -1, route: no_route, meter: 0, credited: 0, state:
 // others come right after it, so counting bits finds any of them.
 data Entry { present: u32 = 0, first: u32 = 0 }
 
-type EventNumber = u32 where it < batch_size
-
-// A batch's event gave its ticket to a team, when its clock had counted `worked`.
-data Assignment { event: EventNumber = 0, worked: u32 = 0 }
-
-// `positions` says where each event's ticket probably is in the ring. Every event writes the next
-// assignment, but only one that assigns counts it.
+// For each event of a batch: where its ticket probably is in the ring, whether it may be a handoff,
+// and the minutes that the ticket had been worked on. Stores here go to places that are known
+// early, so that the processor needn't hold up the next event's loads for them.
 type Scratch {
   positions: [u32; batch_size + prefetch_distance] = [0; batch_size + prefetch_distance],
-  assignments: [Assignment; batch_size] = [Assignment {}; batch_size],
-  assignment_count: Size = 0,
+  assigns: [Bool; batch_size] = [false; batch_size],
+  worked: [u32; batch_size] = [0; batch_size],
+  credits: [Credit; batch_size] = [Credit {}; batch_size],
 }
 
 // `ring` has the tickets from the `shelved`th to be opened up to the `opened`th. `directory` wraps
@@ -61,6 +57,7 @@ pub type Window {
   stay_minutes: PairSums = PairSums(),
   shelves: List<Shelf> = [],
   scratch: Scratch = Scratch {},
+  leaving: List<Item> = [],
 }
 
 // What's been followed, as of the last event. `stay_minutes` has all of the tickets' worked time.
@@ -95,6 +92,7 @@ pub fn Window.follow(edit self, events: Events, stray: fn(Size)) {
       if search(@ring, @shelved, @opened, batch.tickets[k]) is some(position) {
         @scratch.positions[k] = u32(position)
       } else {
+        @scratch.assigns[k] = false
         stray(first + k)
         k += 1
       }
@@ -187,15 +185,13 @@ inline fn guess(directory: [Entry], number: Int, ring_size: Size) -> Int {
   (Int(entry.first) + earlier.count_ones()) & (ring_size - 1)
 }
 
-// Applies the batch's events from `from` on, and puts their handoffs aside. It returns the first
+// Applies the batch's events from `from` on, apart from their handoffs. It returns the first
 // event whose position is wrong, or their number.
 simd fn run_clocks(edit ring: [Live], batch: Events, from: Size, edit scratch: Scratch) -> Size {
-  require from <= batch.tickets.size <= batch_size, scratch.assignment_count <= from
+  require from <= batch.tickets.size <= batch_size
 
-  var count = scratch.assignment_count, k = from
+  var k = from
   while k < batch.tickets.size {
-    invariant count <= k
-
     ring.prefetch(scratch.positions[k + prefetch_distance])
     edit live = ring[scratch.positions[k]]
     if live.number != batch.tickets[k] { break }
@@ -204,16 +200,11 @@ simd fn run_clocks(edit ring: [Live], batch: Events, from: Size, edit scratch: S
     transition = states.transition(live.state, batch.changes[k].effect)
     meter = clock.meter_after(live.meter, transition.step, now)
     (live.meter, live.state) = (meter, transition.state)
-    scratch.assignments[count] = Assignment {
-      event: u32(k),
-      worked: u32.wrap(meter) +% (now & transition.working),
-    }
-
-    count += Int(transition.assigns)
+    scratch.worked[k] = u32.wrap(meter) +% (now & transition.working)
+    scratch.assigns[k] = transition.assigns
     k += 1
   }
 
-  scratch.assignment_count = count
   k
 }
 
@@ -233,22 +224,28 @@ fn search(ring: [Live], shelved: Size, opened: Size, number: Int) -> Int? {
 }
 
 simd fn Window.hand_off(edit self, changes: [Change]) {
+  require changes.size <= batch_size
+
   edit ring = @ring[..]
-  assignments = @scratch.assignments[..replace(edit @scratch.assignment_count, 0)]
-  for assignment in assignments {
-    @stay_minutes.prefetch_short(ring[@scratch.positions[assignment.event]].route)
+  var count: Size = 0
+  for first in 0..changes.size by group_size {
+    var assigns = masks.bitmask_x64(k => @scratch.assigns[first + k])
+    assigns &= u64.max_value() >> max(first + group_size - changes.size, 0)
+    while assigns != 0 {
+      k = first + masks.first_set_bit(assigns)
+      assigns = masks.clear_first_set_bit(assigns)
+      edit live = ring[@scratch.positions[k]]
+      (team, worked) = (changes[k].team, @scratch.worked[k])
+      if @routes.last_handoff(live.route).1 == team { continue }
+
+      @scratch.credits[count] = @stay_minutes.prepare(live.route, @routes, worked - live.credited)
+      count += 1
+      live.credited = worked
+      live.route = @routes.extend(live.route, team)
+    }
   }
 
-  for assignment in assignments {
-    edit live = ring[@scratch.positions[assignment.event]]
-    team = changes[assignment.event].team
-    handoff = @routes.last_handoff(live.route)
-    if handoff.1 == team { continue }
-
-    @stay_minutes.add(handoff, assignment.worked - live.credited)
-    live.credited = assignment.worked
-    live.route = @routes.extend(live.route, team)
-  }
+  @stay_minutes.add_all(@scratch.credits[..count])
 }
 
 // The ring grows to its capacity before it first wraps around, so no ticket changes its position.
@@ -284,23 +281,25 @@ fn Window.fit_directory(edit self) {
 
 // Moves the oldest tickets to a new shelf. A shelf's size divides the ring's, so they don't wrap.
 simd fn Window.shelve(edit self, count: Size) {
+  @leaving.grow_to(count, Item {})
   (now, first) = (@now, @shelved & (@ring.size - 1))
-  edit oldest = @ring[first..first + count]
-  edit stay_minutes = @stay_minutes
-  @shelves.push(Shelf.pack(count, oldest[0].number, now, edit @routes, (k, book) => {
-    edit live = oldest[k]
-    time = Clock.of_meter(live.meter, states.status_in(live.state), now)
-    stay_minutes.add(book.last_handoff(live.route), time.worked - live.credited)
-    number = replace(edit live.number, vacant.number)
-    Ticket {
-      number,
-      clock: time,
-      route: live.route,
-      credited: time.worked,
-      priority: states.priority_in(live.state),
+  for start in 0..count by batch_size {
+    size = min(batch_size, count - start)
+    edit oldest = @ring[first + start..][..size]
+    edit items = @leaving[start..][..size]
+    for k in 0..size {
+      oldest.prefetch(k + prefetch_distance)
+      Live { number, route, meter, credited, state } = oldest[k]
+      oldest[k].number = vacant.number
+      Clock { worked, waited, .. } = Clock.of_meter(meter, states.status_in(state), now)
+      @scratch.credits[k] = @stay_minutes.prepare(route, @routes, worked - credited)
+      items[k] = Item { number, route, worked, waited, state }
     }
-  }))
 
+    @stay_minutes.add_all(@scratch.credits[..size])
+  }
+
+  @shelves.push(Shelf.pack(@leaving[..count], now, edit @routes))
   @shelved += count
 }
 

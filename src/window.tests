@@ -1,4 +1,5 @@
 import random
+import ./archive { Archive }
 import ./clock { Clock, Kind }
 import ./lines { Priority }
 import ./teams { Team, no_team }
@@ -36,8 +37,10 @@ test "only a ticket that opens above all before it is followed" {
   var book = Routes()
   followed = window.finish()
   expect followed.highest == 14 and followed.shelves.map(shelf => shelf.size()) == [2]
-  expect archive.find(followed.shelves, 12, edit book).map(found => found.0.clock)
-    == Clock { status: :waiting, now: 8, worked: 4, waited: 3 }
+  var archive = Archive(), clocks = List<Clock>()
+  archive.add(followed.shelves)
+  archive.find([12], edit book, (_, ticket, _) => clocks.push(ticket.clock))
+  expect clocks == [Clock { status: :waiting, now: 8, worked: 4, waited: 3 }]
 }
 
 test "a ticket is found whatever the gaps, until it's shelved" (seed: Int) {
