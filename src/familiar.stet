@@ -128,6 +128,9 @@ pub fn Familiar.learn(edit self, line: [u8], at: Second, change: Change, calenda
   @changes.push(change)
 }
 
+// Leaves the next line to the plain parser, which doesn't compare it with the last.
+pub fn Familiar.forget_time(edit self) { @hour = none }
+
 // Returns the time of the last line that was learned or read.
 pub fn Familiar.last_time(self) -> Second {
   hour = @hour else panic("no line has been learned")

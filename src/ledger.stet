@@ -68,8 +68,8 @@ pub fn Ledger.join(edit self, take summaries: List<Summary>) -> Size {
   joined
 }
 
-// Checks that a chunk follows on from the one before.
-fn Ledger.accept(edit self, outline: Outline) {
+// Checks that some lines follow on from those before, and counts them.
+pub fn Ledger.accept(edit self, outline: Outline) {
   if outline.first is some((line, first)) {
     (start, last) = @period else (first, first)
     if first < last { fail BadLine { line: @lines + line, problem: :out_of_order } }

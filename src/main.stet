@@ -8,10 +8,11 @@ import ./findings { Findings }
 import ./ledger { Totals }
 import ./listing
 import ./options { Options }
-import ./reading { ChunkBytes }
+import ./reading
 import ./report
 import ./sample
 import ./scanner { BadLine }
+import ./summary { ChunkBytes }
 
 const default_rows = 10
 

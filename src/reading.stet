@@ -2,12 +2,11 @@
 // starts the next. So memory grows with the number of tickets, and not with the size of the log.
 import cores
 import io
-import streams
-import system
 import ./calendar { Calendar }
 import ./ledger { Ledger }
 import ./scanner { Scanner }
-import ./summary { Earlier, Sizes, Summarizer, Summary }
+import ./streaming
+import ./summary { ChunkBytes, Earlier, Sizes, Summarizer, Summary }
 
 // A chunk's size where a longer one would be no quicker.
 const short_chunk_bytes = 8 << 20
@@ -18,14 +17,12 @@ const chunks_per_core = 8
 // A block this size is still in the core's cache when it's scanned.
 const block_bytes = 128 << 10
 
-pub type ChunkBytes = Size where it > 0
-
 // Reads standard input if there's no path.
 pub fn read_log(path: Path?, chunk_bytes: ChunkBytes?, calendar: Calendar) -> Ledger {
   if open_plain_file(path) is some(file) {
     read_file(file, chunk_bytes, calendar, Sizes {})
   } else {
-    read_stream(io.reader_or_stdin(path), chunk_bytes else short_chunk_bytes, calendar)
+    streaming.read(io.reader_or_stdin(path), chunk_bytes, calendar, Sizes {})
   }
 }
 
@@ -117,43 +114,4 @@ fn read_chunk(
 // Fails if the file has shrunk, as when a log is rotated.
 fn read_fully(file: io.File, at: Int, edit into: [u8]) {
   if file.read_at(at, edit into) < into.size { fail file.error(:changed) }
-}
-
-// `left` is how many more chunks the current batch has room for.
-type Stream { reader: io.Reader, lines: streams.LineReader, left: Int = 0 }
-
-fn Stream.next_chunk(edit self) -> List<u8>? {
-  if @left == 0 { return none }
-  has_more = @lines.next(() => @reader.next()) catch streams.LineTooLong(_) {
-    panic("lines have no limit")
-  }
-
-  if not has_more { return none }
-
-  @left -= 1
-  @lines.take_line_with_ending()
-}
-
-fn read_stream(take reader: io.Reader, chunk_bytes: Size, calendar: Calendar) -> Ledger {
-  var ledger = Ledger()
-  var stream = Stream {
-    reader,
-    lines: streams.LineReader.new_batching(system.no_limit, chunk_bytes),
-  }
-
-  while stream.left == 0 {
-    stream.left = chunks_per_core * cores.count()
-    (batch, rest) = cores.fold_stream(
-      stream,
-      Stream.next_chunk,
-      :in_order,
-      List<Summary>(),
-      chunk => Summary.of(chunk, calendar),
-      (edit batch, take summary) => batch.push(summary),
-    )
-    stream = rest
-    _ = ledger.join(batch)
-  }
-
-  ledger
 }

@@ -70,13 +70,15 @@ fn any_numbering() -> Text {
 
 const small = Sizes { window: 128, warm_up: 0, round: 50, strays: 100 }
 
-test "a file gives the same findings whether or not its numbers rise as guessed" {
+test "a file or a stream gives the same findings whether or not its numbers rise as guessed" {
   log = any_numbering()
   var plain = Ledger()
   _ = plain.join([Summary.of(log, always_open())])
   expected = findings_of(plain)
   for chunk_bytes in [ChunkBytes(2000), 30_000, 1_000_000] {
     expect findings_of(read_file(file_of(log), chunk_bytes, always_open(), small)) == expected
+    streamed = streaming.read(io.reader("log"), chunk_bytes, always_open(), small)
+    expect findings_of(streamed) == expected
   }
 }
 
@@ -86,4 +88,15 @@ test "a chunk that's swamped with strays stops at the end of a line" {
   (summary, end) = read_chunk(file_of(log), chunk, 1000, always_open(), small)
   expect 0 < end < log.size / 2 and log[end - 1] == '\n'
   expect summary.outline.lines == log[..end].count("\n")
+}
+
+test "a stream's last line needs no LF, and a line may be longer than many reads" {
+  name = "x".repeat(150_000)
+  io.save(
+    "log",
+    log_of(["00:01,1,open,Desk,P1", "00:02,1,assign,{name},", "00:05,1,close,,"]).trim_end(),
+  )
+  chunk_bytes = each(ChunkBytes(1), 5000, 1_000_000)
+  found = findings_of(streaming.read(io.reader("log"), chunk_bytes, always_open(), small))
+  expect found.teams.map(team => (team.name, team.minutes)) == [(name, 3), ("Desk", 1)]
 }

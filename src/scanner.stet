@@ -35,6 +35,12 @@ pub fn Scanner.new() -> Scanner {
   }
 }
 
+// Begins another chunk, and keeps the actions that it has learned.
+pub fn Scanner.restart(edit self) {
+  @outline = Outline {}
+  @familiar.forget_time()
+}
+
 // Takes the chunk's next lines, which have to be whole. It reads nothing after a bad one.
 pub fn Scanner.scan(edit self, text: [u8], calendar: Calendar, add: fn(Events)) {
   var at = 0

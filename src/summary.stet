@@ -42,6 +42,8 @@ pub data Summary {
   rounds: List<List<Part>>,
 }
 
+pub type ChunkBytes = Size where it > 0
+
 // These change only the speed and the memory. Tests make them small.
 pub data Sizes {
   // How many tickets the window holds. That's a month's at a large desk.

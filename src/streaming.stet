@@ -1,0 +1,123 @@
+// Reads a log that can only be read in order, such as a pipe. The cores take turns to read a piece,
+// and then parse it. A long chunk can't be held in memory for a core of its own, so the pieces'
+// events are passed in order to one summarizer, whose work is much quicker than the pipe.
+import cores
+import io
+import system
+import ./calendar { Calendar }
+import ./clock { Minute }
+import ./events { Change, Events, batch_size }
+import ./ledger { Ledger }
+import ./scanner { Outline, Scanner }
+import ./summary { ChunkBytes, Sizes, Summarizer }
+
+// A piece this size is still in the cache of the core that read it when that parses it.
+const max_piece_bytes = 512 << 10
+
+pub fn read(
+  take reader: io.Reader,
+  chunk_bytes: ChunkBytes?,
+  calendar: Calendar,
+  sizes: Sizes,
+) -> Ledger {
+  cut_after = chunk_bytes else system.no_limit
+  with Spares = SparePieces {} {
+    (joiner, _) = cores.fold_stream(
+      Source { reader, piece_bytes: min(cut_after, max_piece_bytes) },
+      Source.next_piece,
+      :in_order,
+      Joiner { ledger: Ledger(), summarizer: Summarizer(:highest(-1), sizes), sizes, cut_after },
+      (take piece) => piece.parsed(calendar),
+      (edit joiner, take piece) => {
+        joiner.add(piece)
+        Spares.give_back(piece)
+      },
+    )
+
+    joiner.finish()
+  }
+}
+
+// Some whole lines, and then their events.
+type Piece {
+  scanner: Scanner = Scanner(),
+  text: List<u8> = [],
+  tickets: List<Int> = [],
+  minutes: List<Minute> = [],
+  changes: List<Change> = [],
+}
+
+fn Piece.parsed(take self, calendar: Calendar) -> Piece {
+  @tickets.clear()
+  @minutes.clear()
+  @changes.clear()
+  @scanner.restart()
+  @scanner.scan(@text, calendar, events => {
+    @tickets.extend(events.tickets)
+    @minutes.extend(events.minutes)
+    @changes.extend(events.changes)
+  })
+
+  self
+}
+
+// Pieces are used again, for their memory and for the actions that their scanners have learned.
+type SparePieces { pieces: List<Piece> = [] }
+
+fn SparePieces.borrow(edit self) -> Piece { @pieces.pop() else Piece {} }
+fn SparePieces.give_back(edit self, take piece: Piece) { @pieces.push(piece) }
+
+locked port Spares = SparePieces { borrow, give_back }
+
+type Source { reader: io.Reader, piece_bytes: Size, has_ended: Bool = false }
+
+// Reads on to the first end of a line that makes the piece large enough.
+fn Source.next_piece(edit self) -> Piece? {
+  var piece = Spares.borrow()
+  piece.text.clear()
+  while not @has_ended {
+    @has_ended = @reader.fill(1) == 0
+    arrived = @reader.buffered()
+    from = (@piece_bytes - piece.text.size - 1).clamp(0, arrived.size)
+    newline = arrived[from..].find('\n')
+    size = if newline is some(at) { from + at + 1 } else { arrived.size }
+    piece.text.extend(arrived[..size])
+    @reader.skip(size)
+    if newline is not none { break }
+  }
+
+  if piece.text.is_empty() { none } else { piece }
+}
+
+// `bytes` is the size of the chunk that's being summarized.
+type Joiner {
+  ledger: Ledger,
+  summarizer: Summarizer,
+  sizes: Sizes,
+  cut_after: Size,
+  bytes: Size = 0,
+}
+
+fn Joiner.add(edit self, piece: Piece) {
+  @ledger.accept(piece.scanner.outline)
+  events = Events { tickets: piece.tickets, minutes: piece.minutes, changes: piece.changes }
+  for from in 0..events.tickets.size by batch_size {
+    @summarizer.add(events.slice(from, min(from + batch_size, events.tickets.size)))
+  }
+
+  @bytes += piece.text.size
+  if @bytes >= @cut_after or @summarizer.strays > @sizes.strays { @cut() }
+}
+
+// Each chunk is told the highest number before it, so it can always be joined.
+fn Joiner.cut(edit self) {
+  summary = replace(edit @summarizer, Summarizer(:unordered, @sizes)).finish(Outline {})
+  if @ledger.join([summary]) != 1 { panic("the chunk took an old ticket for a new one") }
+  @summarizer = Summarizer(:highest(@ledger.highest), @sizes)
+  @bytes = 0
+}
+
+fn Joiner.finish(take self) -> Ledger {
+  @cut()
+  take @ledger
+}
