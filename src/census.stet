@@ -2,10 +2,10 @@
 import ./clock { Clock, Minute }
 import ./deadlines { LateTicket, Limits, is_later }
 import ./lines { Priority }
-import ./pairs { PairSums }
 import ./ranking { Best }
 import ./routes { Route, Routes }
 import ./tallies { Sheet }
+import ./teams { Team }
 
 // What a command wants to know. It gets the `late_count` tickets that were latest.
 pub data Question { limits: Limits, late_count: Size, counts_routes: Bool }
@@ -17,11 +17,12 @@ pub data Ticket { number: Int, clock: Clock, route: Route, credited: u32, priori
 // Late tickets, with the latest first, and the long routes among theirs.
 pub data Latest { tickets: List<LateTicket>, routes: Routes }
 
-// What one thread found. `stay_minutes` has just the time that hadn't been credited before.
+// What one thread found. `stay_minutes` has just the time that hadn't been credited before, which
+// is too little for a grid.
 pub data Outcome {
   still_open: Int,
   waited: Int,
-  stay_minutes: PairSums,
+  stay_minutes: Map<(Team, Team), Int>,
   sheet: Sheet,
   latest: Latest,
 }
@@ -34,7 +35,7 @@ pub type Census {
   worst: Best<LateTicket>,
   least_over: u32 = 1,
   late_routes: Routes = Routes(),
-  stay_minutes: PairSums = PairSums(),
+  stay_minutes: Map<(Team, Team), Int> = Map(),
   still_open: Int = 0,
   waited: Int = 0,
 }
@@ -51,7 +52,8 @@ pub fn Census.count(edit self, ticket: Ticket, book: Routes) {
   clock = ticket.clock.at(@end)
   @still_open += Int(clock.status != :closed)
   if @question.counts_routes and clock.worked != ticket.credited {
-    @stay_minutes.add(book.last_handoff(ticket.route), clock.worked - ticket.credited)
+    @stay_minutes.get_or_insert(book.last_handoff(ticket.route), 0) += clock.worked
+      - ticket.credited
   }
 
   @count_settled(Ticket { ..ticket, clock }, book)

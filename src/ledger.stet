@@ -12,7 +12,7 @@ import ./tallies { Sheet }
 import ./teams { Teams }
 
 // A thread counts this many shelves at a time.
-const shelves_per_share = 128
+const shelves_per_share = 64
 
 // `period` has the times of the first event and the last. No ticket so far is above `highest`.
 pub type Ledger {
@@ -117,7 +117,7 @@ pub fn Ledger.finish(take self, calendar: Calendar, question: Question) -> Total
   for outcome in take outcomes {
     totals.still_open += outcome.still_open
     totals.waited += outcome.waited
-    totals.stay_minutes.absorb(outcome.stay_minutes)
+    for pair, minutes in outcome.stay_minutes { totals.stay_minutes.add(pair, minutes) }
     totals.sheets.push(take outcome.sheet)
     totals.latest.push(take outcome.latest)
   }

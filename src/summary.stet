@@ -14,7 +14,7 @@ import ./scanner { Outline, Scanner }
 import ./teams { Team, no_team }
 import ./window { Capacity, Window }
 
-const shard_bits = 6
+const shard_bits = 5
 pub const shard_count = 1 << shard_bits
 
 inline fn shard_of(ticket: Int) -> Int { Int(index.hash(u64(ticket)) >> (64 - shard_bits)) }
@@ -46,12 +46,12 @@ pub type ChunkBytes = Size where it > 0
 
 // These change only the speed and the memory. Tests make them small.
 pub data Sizes {
-  // How many tickets the window holds. That's a month's at a large desk.
-  window: Capacity = 1 << 19,
+  // How many tickets the window holds. That's two months' at a large desk.
+  window: Capacity = 1 << 20,
   // How many events it takes to get a good idea of the highest number so far.
   warm_up: Size = 2048,
   // How many strays are summed up at a time.
-  round: Size = 1 << 17,
+  round: Size = 1 << 16,
   // How many strays it's worth holding until the join, when they're more than a quarter of the
   // events.
   strays: Size = 1 << 21,
@@ -172,5 +172,6 @@ fn summarize(events: [Event]) -> Part {
     }
   }
 
-  Part { pieces, assignments }
+  // Parts are kept until the join, so they leave the spare room behind.
+  Part { pieces: copy pieces[..], assignments: copy assignments[..] }
 }

@@ -251,7 +251,7 @@ simd fn Window.hand_off(edit self, changes: [Change]) {
 // The ring grows to its capacity before it first wraps around, so no ticket changes its position.
 fn Window.make_room(edit self) {
   if @ring.size < @capacity {
-    @ring.grow_to(min(4 * @ring.size, @capacity), vacant)
+    @ring.grow_to(2 * @ring.size, vacant)
   } else {
     @shelve(@shelf_size())
   }
