@@ -14,6 +14,8 @@ import ./summary { ChunkBytes, Sizes, Summarizer }
 // A piece this size is still in the cache of the core that read it when that parses it.
 const max_piece_bytes = 512 << 10
 
+const pieces_per_fold = 256
+
 pub fn read(
   take reader: io.Reader,
   chunk_bytes: ChunkBytes?,
@@ -21,21 +23,35 @@ pub fn read(
   sizes: Sizes,
 ) -> Ledger {
   cut_after = chunk_bytes else system.no_limit
-  with Spares = SparePieces {} {
-    (joiner, _) = cores.fold_stream(
-      Source { reader, piece_bytes: min(cut_after, max_piece_bytes) },
-      Source.next_piece,
-      :in_order,
-      Joiner { ledger: Ledger(), summarizer: Summarizer(:highest(-1), sizes), sizes, cut_after },
-      (take piece) => piece.parsed(calendar),
-      (edit joiner, take piece) => {
-        joiner.add(piece)
-        Spares.give_back(piece)
-      },
-    )
-
-    joiner.finish()
+  var source = Source { reader, piece_bytes: min(cut_after, max_piece_bytes) }
+  var joiner = Joiner {
+    ledger: Ledger(),
+    summarizer: Summarizer(:highest(-1), sizes),
+    sizes,
+    cut_after,
   }
+
+  with Spares = SparePieces {} {
+    while not source.has_ended {
+      source.pieces_left = pieces_per_fold
+      (joiner, source) = cores.fold_stream(
+        source,
+        Source.next_piece,
+        :in_order,
+        joiner,
+        (take piece) => piece.parsed(calendar),
+        (edit own, take piece) => {
+          own.add(piece)
+          Spares.give_back(piece)
+        },
+      )
+
+      // A join can only use all the cores between folds.
+      if joiner.summarizer.strays > sizes.strays { joiner.cut() }
+    }
+  }
+
+  joiner.finish()
 }
 
 // Some whole lines, and then their events.
@@ -69,10 +85,13 @@ fn SparePieces.give_back(edit self, take piece: Piece) { @pieces.push(piece) }
 
 locked port Spares = SparePieces { borrow, give_back }
 
-type Source { reader: io.Reader, piece_bytes: Size, has_ended: Bool = false }
+type Source { reader: io.Reader, piece_bytes: Size, pieces_left: Size = 0, has_ended: Bool = false }
 
 // Reads on to the first end of a line that makes the piece large enough.
 fn Source.next_piece(edit self) -> Piece? {
+  if @pieces_left == 0 { return none }
+  @pieces_left -= 1
+
   var piece = Spares.borrow()
   piece.text.clear()
   while not @has_ended {
@@ -106,7 +125,7 @@ fn Joiner.add(edit self, piece: Piece) {
   }
 
   @bytes += piece.text.size
-  if @bytes >= @cut_after or @summarizer.strays > @sizes.strays { @cut() }
+  if @bytes >= @cut_after { @cut() }
 }
 
 // Each chunk is told the highest number before it, so it can always be joined.
