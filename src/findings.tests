@@ -7,19 +7,19 @@ import ./deadlines { Limits }
 import ./ledger { Ledger }
 import ./model { Entry, Expected, Few, Step }
 import ./office { Hours, Office }
-import ./summary { Earlier, Sizes, Summary }
+import ./summary { Earlier, Setup, Summary }
 
 fn analyze(chunks: [Text], top: Size, follows: Bool) -> Expected {
   week = [true, true, true, true, true, false, false]
   calendar = Calendar(Office(Hours { opens: 0, closes: 23 * 60 + 50 }, week, []), Zone.new_utc())
   var ledger = Ledger()
-  sizes = Sizes { window: 128, warm_up: 0, round: 100 }
+  setup = Setup { window: 128, warm_up: 0, round: 100 }
   for batch in chunks.chunks(3) {
     // Each chunk guesses which tickets are new, and one that may be wrong is summarized again.
     earlier: Earlier = if follows { :at_least(ledger.highest) } else { :unordered }
-    joined = ledger.join(batch.map(chunk => Summary.of(chunk, calendar, earlier, sizes)))
+    joined = ledger.join(batch.map(chunk => Summary.of(chunk, calendar, earlier, setup)))
     for chunk in batch[joined..] {
-      expect ledger.join([Summary.of(chunk, calendar, :highest(ledger.highest), sizes)]) == 1
+      expect ledger.join([Summary.of(chunk, calendar, :highest(ledger.highest), setup)]) == 1
     }
   }
 

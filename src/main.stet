@@ -12,7 +12,7 @@ import ./reading
 import ./report
 import ./sample
 import ./scanner { BadLine }
-import ./summary { ChunkBytes }
+import ./summary { ChunkBytes, Setup }
 
 const default_rows = 10
 
@@ -33,7 +33,8 @@ fn analyze(log: Path?, options: Options, late_count: Size, counts_routes: Bool) 
   calendar = options.calendar()
   chunk_bytes = options.chunk_bytes.map(bytes => ChunkBytes(min(bytes, system.no_limit)))
   question = Question { limits: options.limits.limits, late_count, counts_routes }
-  reading.read_log(log, chunk_bytes, calendar).finish(calendar, question)
+  reading.read_log(log, chunk_bytes, calendar, Setup { credits_teams: counts_routes })
+    .finish(calendar, question)
 }
 
 fn run(command: Command) {

@@ -6,7 +6,7 @@ import ./calendar { Calendar }
 import ./ledger { Ledger }
 import ./scanner { Scanner }
 import ./streaming
-import ./summary { ChunkBytes, Earlier, Sizes, Summarizer, Summary }
+import ./summary { ChunkBytes, Earlier, Setup, Summarizer, Summary }
 
 // A chunk's size where a longer one would be no quicker.
 const short_chunk_bytes = 8 << 20
@@ -18,11 +18,11 @@ const chunks_per_core = 8
 const block_bytes = 128 << 10
 
 // Reads standard input if there's no path.
-pub fn read_log(path: Path?, chunk_bytes: ChunkBytes?, calendar: Calendar) -> Ledger {
+pub fn read_log(path: Path?, chunk_bytes: ChunkBytes?, calendar: Calendar, setup: Setup) -> Ledger {
   if open_plain_file(path) is some(file) {
-    read_file(file, chunk_bytes, calendar, Sizes {})
+    read_file(file, chunk_bytes, calendar, setup)
   } else {
-    streaming.read(io.reader_or_stdin(path), chunk_bytes, calendar, Sizes {})
+    streaming.read(io.reader_or_stdin(path), chunk_bytes, calendar, setup)
   }
 }
 
@@ -36,7 +36,7 @@ fn open_plain_file(path: Path?) -> io.File? {
 //
 // The tickets that are open at a cut take the slow way, so by default each core gets one long
 // chunk. If it turns out that the tickets' numbers don't rise, the rest is read in short ones.
-fn read_file(file: io.File, chunk_bytes: ChunkBytes?, calendar: Calendar, sizes: Sizes) -> Ledger {
+fn read_file(file: io.File, chunk_bytes: ChunkBytes?, calendar: Calendar, setup: Setup) -> Ledger {
   size = file.size()
   var step = chunk_bytes else max(size.ceil_div(cores.count()), short_chunk_bytes)
   var ledger = Ledger(), at = 0, numbers_rise = true
@@ -59,7 +59,7 @@ fn read_file(file: io.File, chunk_bytes: ChunkBytes?, calendar: Calendar, sizes:
     var summaries = List<Summary>(), ends = List<Int>()
     for (summary, end) in cores.map(
       chunks,
-      chunk => read_chunk(file, chunk, block_bytes, calendar, sizes),
+      chunk => read_chunk(file, chunk, block_bytes, calendar, setup),
     ) {
       summaries.push(summary)
       ends.push(end)
@@ -95,9 +95,9 @@ fn read_chunk(
   chunk: Chunk,
   block_size: Size,
   calendar: Calendar,
-  sizes: Sizes,
+  setup: Setup,
 ) -> (Summary, Int) {
-  var scanner = Scanner(), summarizer = Summarizer(chunk.earlier, sizes)
+  var scanner = Scanner(), summarizer = Summarizer(chunk.earlier, setup)
   var buffer = List.filled(min(block_size, chunk.to - chunk.from), u8(0)), at = chunk.from
   while at < chunk.to and scanner.outline.bad_line is none and not summarizer.is_swamped() {
     count = min(buffer.size, chunk.to - at)

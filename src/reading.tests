@@ -17,7 +17,7 @@ test "blocks of any size give the same summary, even if a line is longer than on
     .trim_end()
   chunk = Chunk { from: 0, to: log.size, earlier: each(Earlier.unordered, Earlier.highest(-1)) }
   block_size = each(1..=200)
-  expect read_chunk(file_of(log), chunk, block_size, always_open(), Sizes {})
+  expect read_chunk(file_of(log), chunk, block_size, always_open(), Setup {})
     == (Summary.of(log, always_open(), chunk.earlier), log.size)
 }
 
@@ -29,19 +29,16 @@ test "a cut moves forward to the start of a line" {
 test "a file that has shrunk isn't taken for a whole log" {
   log = log_of(["00:01,1,open,Desk,P1"])
   chunk = Chunk { from: 0, to: log.size + 1, earlier: :unordered }
-  expect read_chunk(file_of(log), chunk, 1000, always_open(), Sizes {}) fails io.Error {
+  expect read_chunk(file_of(log), chunk, 1000, always_open(), Setup {}) fails io.Error {
     reason: :changed,
     ..,
   }
 }
 
-fn findings_of(take ledger: Ledger) -> Findings {
-  question = Question {
-    limits: Limits { minutes: [0, 9, 90, 900] },
-    late_count: 999,
-    counts_routes: true,
-  }
+const limits = Limits { minutes: [0, 9, 90, 900] }
 
+fn findings_of(take ledger: Ledger) -> Findings {
+  question = Question { limits, late_count: 999, counts_routes: true }
   Findings.of(ledger.finish(always_open(), question), 999)
 }
 
@@ -68,7 +65,7 @@ fn any_numbering() -> Text {
   }
 }
 
-const small = Sizes { window: 128, warm_up: 0, round: 50, strays: 100 }
+const small = Setup { window: 128, warm_up: 0, round: 50, strays: 100 }
 
 test "a file or a stream gives the same findings whether or not its numbers rise as guessed" {
   log = any_numbering()
@@ -99,4 +96,12 @@ test "a stream's last line needs no LF, and a line may be longer than many reads
   chunk_bytes = each(ChunkBytes(1), 5000, 1_000_000)
   found = findings_of(streaming.read(io.reader("log"), chunk_bytes, always_open(), small))
   expect found.teams.map(team => (team.name, team.minutes)) == [(name, 3), ("Desk", 1)]
+}
+
+test "the late tickets are the same if no teams are credited and no routes are counted" {
+  log = any_numbering()
+  question = Question { limits, late_count: 999, counts_routes: false }
+  quick = read_file(file_of(log), 30_000, always_open(), Setup { ..small, credits_teams: false })
+  expect Findings.of(quick.finish(always_open(), question), 999).late
+    == findings_of(read_file(file_of(log), 30_000, always_open(), small)).late
 }

@@ -9,7 +9,7 @@ import ./clock { Minute }
 import ./events { Change, Events, batch_size }
 import ./ledger { Ledger }
 import ./scanner { Outline, Scanner }
-import ./summary { ChunkBytes, Sizes, Summarizer }
+import ./summary { ChunkBytes, Setup, Summarizer }
 
 // A piece this size is still in the cache of the core that read it when that parses it.
 const max_piece_bytes = 512 << 10
@@ -20,14 +20,14 @@ pub fn read(
   take reader: io.Reader,
   chunk_bytes: ChunkBytes?,
   calendar: Calendar,
-  sizes: Sizes,
+  setup: Setup,
 ) -> Ledger {
   cut_after = chunk_bytes else system.no_limit
   var source = Source { reader, piece_bytes: min(cut_after, max_piece_bytes) }
   var joiner = Joiner {
     ledger: Ledger(),
-    summarizer: Summarizer(:highest(-1), sizes),
-    sizes,
+    summarizer: Summarizer(:highest(-1), setup),
+    setup,
     cut_after,
   }
 
@@ -47,7 +47,7 @@ pub fn read(
       )
 
       // A join can only use all the cores between folds.
-      if joiner.summarizer.strays > sizes.strays { joiner.cut() }
+      if joiner.summarizer.strays > setup.strays { joiner.cut() }
     }
   }
 
@@ -112,7 +112,7 @@ fn Source.next_piece(edit self) -> Piece? {
 type Joiner {
   ledger: Ledger,
   summarizer: Summarizer,
-  sizes: Sizes,
+  setup: Setup,
   cut_after: Size,
   bytes: Size = 0,
 }
@@ -130,9 +130,9 @@ fn Joiner.add(edit self, piece: Piece) {
 
 // Each chunk is told the highest number before it, so it can always be joined.
 fn Joiner.cut(edit self) {
-  summary = replace(edit @summarizer, Summarizer(:unordered, @sizes)).finish(Outline {})
+  summary = replace(edit @summarizer, Summarizer(:unordered, @setup)).finish(Outline {})
   if @ledger.join([summary]) != 1 { panic("the chunk took an old ticket for a new one") }
-  @summarizer = Summarizer(:highest(@ledger.highest), @sizes)
+  @summarizer = Summarizer(:highest(@ledger.highest), @setup)
   @bytes = 0
 }
 

@@ -44,8 +44,10 @@ pub data Summary {
 
 pub type ChunkBytes = Size where it > 0
 
-// These change only the speed and the memory. Tests make them small.
-pub data Sizes {
+// The sizes change only the speed and the memory. Tests make them small.
+pub data Setup {
+  // Without this the teams' minutes are incomplete, which is quicker if nothing asks for them.
+  credits_teams: Bool = true,
   // How many tickets the window holds. That's two months' at a large desk.
   window: Capacity = 1 << 20,
   // How many events it takes to get a good idea of the highest number so far.
@@ -66,16 +68,16 @@ pub fn Summary.of(
   chunk: [u8],
   calendar: Calendar,
   earlier: Earlier = :unordered,
-  sizes: Sizes = Sizes {},
+  setup: Setup = Setup {},
 ) -> Summary {
-  var scanner = Scanner(), summarizer = Summarizer(earlier, sizes)
+  var scanner = Scanner(), summarizer = Summarizer(earlier, setup)
   scanner.scan(chunk, calendar, events => summarizer.add(events))
   summarizer.finish(scanner.outline)
 }
 
 // Takes a chunk's events in order. `pending` has the strays since the last round, by shard.
 pub type Summarizer {
-  sizes: Sizes,
+  setup: Setup,
   window: Window,
   warm_up: Size,
   pending: List<List<Event>>,
@@ -85,19 +87,19 @@ pub type Summarizer {
   next_round: Size,
 }
 
-pub fn Summarizer.new(earlier: Earlier, sizes: Sizes) -> Summarizer {
+pub fn Summarizer.new(earlier: Earlier, setup: Setup) -> Summarizer {
   (highest, warm_up) = match earlier {
     :highest(number) => (number, 0)
-    :at_least(number) => (number, sizes.warm_up)
+    :at_least(number) => (number, setup.warm_up)
     :unordered => (Int.max_value(), system.no_limit)
   }
 
   Summarizer {
-    sizes,
-    window: Window(highest, sizes.window),
+    setup,
+    window: Window(highest, setup.window, setup.credits_teams),
     warm_up,
     pending: List.filled_by(shard_count, _ => List<Event>()),
-    next_round: sizes.round,
+    next_round: setup.round,
   }
 }
 
@@ -128,11 +130,11 @@ inline fn add_stray(edit pending: [List<Event>], events: Events, k: Size) {
 fn Summarizer.end_round(edit self) {
   @rounds.push(@pending.map(events => summarize(events)))
   for edit events in @pending { events.clear() }
-  @next_round = @strays + @sizes.round
+  @next_round = @strays + @setup.round
 }
 
 // Says that so few tickets are being followed that a long chunk's summary would be huge.
-pub fn Summarizer.is_swamped(self) -> Bool { @strays > @sizes.strays + @events / 4 }
+pub fn Summarizer.is_swamped(self) -> Bool { @strays > @setup.strays + @events / 4 }
 
 pub fn Summarizer.finish(take self, outline: Outline) -> Summary {
   @end_round()

@@ -48,6 +48,7 @@ type Scratch {
 pub type Window {
   pub readonly highest: Int,
   capacity: Capacity,
+  credits_teams: Bool,
   ring: List<Live>,
   directory: List<Entry>,
   opened: Size = 0,
@@ -64,8 +65,14 @@ pub type Window {
 pub data Followed { shelves: List<Shelf>, stay_minutes: PairSums, highest: Int }
 
 // It follows only tickets above `highest`.
-pub fn Window.new(highest: Int, capacity: Capacity) -> Window {
-  Window { highest, capacity, ring: List.filled(2 * group_size, vacant), directory: [Entry {}] }
+pub fn Window.new(highest: Int, capacity: Capacity, credits_teams: Bool = true) -> Window {
+  Window {
+    highest,
+    capacity,
+    credits_teams,
+    ring: List.filled(2 * group_size, vacant),
+    directory: [Entry {}],
+  }
 }
 
 // Takes note of events that it isn't to follow. No ticket that's in the window may be among them.
@@ -238,9 +245,12 @@ simd fn Window.hand_off(edit self, changes: [Change]) {
       (team, worked) = (changes[k].team, @scratch.worked[k])
       if @routes.last_handoff(live.route).1 == team { continue }
 
-      @scratch.credits[count] = @stay_minutes.prepare(live.route, @routes, worked - live.credited)
-      count += 1
-      live.credited = worked
+      if @credits_teams {
+        @scratch.credits[count] = @stay_minutes.prepare(live.route, @routes, worked - live.credited)
+        count += 1
+        live.credited = worked
+      }
+
       live.route = @routes.extend(live.route, team)
     }
   }
@@ -292,11 +302,14 @@ simd fn Window.shelve(edit self, count: Size) {
       Live { number, route, meter, credited, state } = oldest[k]
       oldest[k].number = vacant.number
       Clock { worked, waited, .. } = Clock.of_meter(meter, states.status_in(state), now)
-      @scratch.credits[k] = @stay_minutes.prepare(route, @routes, worked - credited)
+      if @credits_teams {
+        @scratch.credits[k] = @stay_minutes.prepare(route, @routes, worked - credited)
+      }
+
       items[k] = Item { number, route, worked, waited, state }
     }
 
-    @stay_minutes.add_all(@scratch.credits[..size])
+    if @credits_teams { @stay_minutes.add_all(@scratch.credits[..size]) }
   }
 
   @shelves.push(Shelf.pack(@leaving[..count], now, edit @routes))
