@@ -110,51 +110,46 @@ inline fn Layout.of(items: [Item]) -> Layout {
   }
 }
 
-// Makes room for the route, which the rest of the shelf doesn't count on.
+// Writes the route's size in bytes and then its teams, and returns where they end. It makes room
+// for them, which the rest of the shelf doesn't count on.
 fn pack_long(teams: [Team], edit bytes: List<u8>, at: Size) -> Size {
-  var packed = List<u8>()
-  leb128.put(edit packed, u64(teams.size))
+  var packed = List<u8>(), size = List<u8>()
   for team in teams { leb128.put(edit packed, team) }
-  bytes.grow_by(packed.size, 0)
-  bytes[at..at + packed.size].copy_from(packed)
-  at + packed.size
+  leb128.put(edit size, u64(packed.size))
+  bytes.grow_by(size.size + packed.size, 0)
+  bytes[at..][..size.size].copy_from(size)
+  bytes[at + size.size..][..packed.size].copy_from(packed)
+  at + size.size + packed.size
 }
 
-// Returns the teams, and where they end.
-fn unpack_long(bytes: [u8], start: Size) -> (List<Team>, Size) {
-  var at: Int = start
-  count = leb128.read(bytes, edit at) else panic("a long route was packed here")
-  teams = List.filled_by(
-    Int(count),
-    _ => Team(leb128.read(bytes, edit at) else panic("so were its teams")),
-  )
-  (teams, at)
+// Returns the bytes of the teams of the long route at `mark`, and moves the mark past them.
+inline fn pass_long(bytes: [u8], edit mark: Mark) -> [u8] {
+  var at: Int = mark.at
+  size = Int(leb128.read(bytes, edit at) else panic("a long route was packed here"))
+  mark.at = at + size
+  bytes[at..at + size]
+}
+
+fn unpack_long(packed: [u8]) -> List<Team> {
+  var teams = List<Team>(), at = 0
+  teams.reserve(packed.size)
+  while leb128.read(packed, edit at) is some(team) { teams.push(Team(team)) }
+  teams
 }
 
 const low_bytes: List<u64> =
   List.filled_by(16, size => if size < 8 { (u64(1) << (8 * size)) - 1 } else { u64.max_value() })
 
-// Reads the ticket at `mark`, and moves the mark on to the next. A long route is put in `book`.
-inline fn unpack(
-  bytes: [u8],
-  layout: Layout,
-  code: Code,
-  edit mark: Mark,
-  edit book: Routes,
-) -> Item {
+// Reads the ticket at `mark`, and moves the mark past it. If its route is long, it has `no_route`
+// here, and the mark stops at the route.
+inline fn unpack(bytes: [u8], layout: Layout, code: Code, edit mark: Mark) -> Item {
   Layout { skip_size, times_size, worked_bits } = layout
   fields = bytes[mark.at..mark.at + reach]
   route_size = Int(code >> 4)
   number = mark.previous + 1 + Int(fields.load_le64(0) & low_bytes[skip_size])
   times = fields.load_le64(skip_size) & low_bytes[times_size]
-  var route: Route = fields.load_le64(skip_size + times_size) & low_bytes[route_size]
+  route = fields.load_le64(skip_size + times_size) & low_bytes[route_size]
   mark = Mark { at: mark.at + skip_size + times_size + route_size, previous: number }
-  if route_size == 0 {
-    (teams, end) = unpack_long(bytes, mark.at)
-    route = book.keep_long(teams)
-    mark.at = end
-  }
-
   Item {
     number,
     route,
@@ -179,9 +174,14 @@ inline fn Shelf.for_each(self, visit: fn(Item, Routes)) {
   (bytes, layout) = (@bytes[..], @layout)
   var mark = Mark { at: 0, previous: @lowest - 1 }, book = Routes()
   for code in @codes {
-    item = unpack(bytes, layout, code, edit mark, edit book)
+    var item = unpack(bytes, layout, code, edit mark)
+    is_long = item.route == no_route
+    if is_long {
+      item.route = book.keep_long(unpack_long(pass_long(bytes, edit mark)))
+    }
+
     if item.state != withdrawn { visit(item, book) }
-    if code >> 4 == 0 { _ = book.remove_long(item.route) }
+    if is_long { _ = book.remove_long(item.route) }
   }
 }
 
@@ -279,9 +279,14 @@ fn Shelf.find_mark(self, number: Int, guess: Size) -> Size {
 fn Shelf.find(self, number: Int, from_mark: Size, edit book: Routes) -> (Item, Size)? {
   var mark = copy @marks[from_mark]
   for position in from_mark * tickets_per_mark..@codes.size {
-    item = unpack(@bytes, @layout, @codes[position], edit mark, edit book)
+    var item = unpack(@bytes, @layout, @codes[position], edit mark)
+    if item.route == no_route {
+      // A route can be huge, so it's only unpacked for the ticket that's wanted.
+      packed = pass_long(@bytes, edit mark)
+      if item.number == number { item.route = book.keep_long(unpack_long(packed)) }
+    }
+
     if item.number == number { return (item, position) }
-    if not routes.is_short(item.route) { _ = book.remove_long(item.route) }
     if item.number > number { break }
   }
 

@@ -37,3 +37,11 @@ awk 'BEGIN {
 "$PROGRAM" report log --hours 00:00-24:00 --days mon-sun --zone Europe/Berlin > out
 expect_text out '70,389,487h59m  70,389,527h59m'
 expect_text out '> (399,994 more) > Team 199998 > Team 199999'
+
+# Looking in the archive for tickets that aren't there doesn't unpack that route each time.
+awk 'BEGIN {
+  print "9999-12-31T23:59:59Z,1000000,open,Desk,P1"
+  for (k = 2; k < 300000; k++) print "9999-12-31T23:59:59Z," k ",close,,"
+}' >> log
+"$PROGRAM" report log --threads 1 --chunk-bytes 100000000 > out
+expect_text out '299,998'
