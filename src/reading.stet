@@ -1,4 +1,4 @@
-// Cuts a log into chunks, has the cores summarize a batch of them, and joins that batch before it
+// Cuts a file into chunks, has the cores summarize a batch of them, and joins that batch before it
 // starts the next. So memory grows with the number of tickets, and not with the size of the log.
 import cores
 import io
@@ -13,9 +13,6 @@ const short_chunk_bytes = 8 << 20
 
 // With fewer, cores would often stand idle at the end of a batch.
 const chunks_per_core = 8
-
-// A block this size is still in the core's cache when it's scanned.
-const block_bytes = 128 << 10
 
 // Reads standard input if there's no path.
 pub fn read_log(path: Path?, chunk_bytes: ChunkBytes?, calendar: Calendar, setup: Setup) -> Ledger {
@@ -57,10 +54,7 @@ fn read_file(file: io.File, chunk_bytes: ChunkBytes?, calendar: Calendar, setup:
     }
 
     var summaries = List<Summary>(), ends = List<Int>()
-    for (summary, end) in cores.map(
-      chunks,
-      chunk => read_chunk(file, chunk, block_bytes, calendar, setup),
-    ) {
+    for (summary, end) in cores.map(chunks, chunk => read_chunk(file, chunk, calendar, setup)) {
       summaries.push(summary)
       ends.push(end)
       if end < chunks[ends.size - 1].to { break }
@@ -90,15 +84,9 @@ fn line_start(file: io.File, from: Int, size: Int) -> Int {
 
 // Scans the whole lines of each block. The next block starts at the line that was cut off. It stops
 // early at a bad line or when it's swamped with strays, so it also returns where it got to.
-fn read_chunk(
-  file: io.File,
-  chunk: Chunk,
-  block_size: Size,
-  calendar: Calendar,
-  setup: Setup,
-) -> (Summary, Int) {
+fn read_chunk(file: io.File, chunk: Chunk, calendar: Calendar, setup: Setup) -> (Summary, Int) {
   var scanner = Scanner(), summarizer = Summarizer(chunk.earlier, setup)
-  var buffer = List.filled(min(block_size, chunk.to - chunk.from), u8(0)), at = chunk.from
+  var buffer = List.filled(min(setup.block_bytes, chunk.to - chunk.from), u8(0)), at = chunk.from
   while at < chunk.to and scanner.outline.bad_line is none and not summarizer.is_swamped() {
     count = min(buffer.size, chunk.to - at)
     read_fully(file, at, edit buffer[..count])

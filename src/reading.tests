@@ -16,8 +16,8 @@ test "blocks of any size give the same summary, even if a line is longer than on
   log = log_of(["00:01,1,open,Desk,P1", "00:02,1,assign,{"Long".repeat(30)},", "00:05,1,close,,"])
     .trim_end()
   chunk = Chunk { from: 0, to: log.size, earlier: each(Earlier.unordered, Earlier.highest(-1)) }
-  block_size = each(1..=200)
-  expect read_chunk(file_of(log), chunk, block_size, always_open(), Setup {})
+  block_bytes = each(1..=200)
+  expect read_chunk(file_of(log), chunk, always_open(), Setup { block_bytes })
     == (Summary.of(log, always_open(), chunk.earlier), log.size)
 }
 
@@ -29,7 +29,7 @@ test "a cut moves forward to the start of a line" {
 test "a file that has shrunk isn't taken for a whole log" {
   log = log_of(["00:01,1,open,Desk,P1"])
   chunk = Chunk { from: 0, to: log.size + 1, earlier: :unordered }
-  expect read_chunk(file_of(log), chunk, 1000, always_open(), Setup {}) fails io.Error {
+  expect read_chunk(file_of(log), chunk, always_open(), Setup {}) fails io.Error {
     reason: :changed,
     ..,
   }
@@ -56,16 +56,17 @@ fn renumbered(number: fn(Int) -> Int) -> Text {
 }
 
 fn any_numbering() -> Text {
-  match each(0..5) {
+  match each(0..6) {
     0 => renumbered(n => n)
     1 => renumbered(n => n * 1_000_003)
-    2 => renumbered(n => n ^ 3)    // a little out of order
-    3 => renumbered(n => n % 150)  // used again
+    2 => renumbered(n => n ^ 3)                                // a little out of order
+    3 => renumbered(n => n % 150)                              // used again
+    4 => renumbered(n => if n < 1100 { n } else { 3000 - n })  // rising, and then falling
     else => renumbered(n => if n == 1100 { Int.max_value() } else { n })
   }
 }
 
-const small = Setup { window: 128, warm_up: 0, round: 50, strays: 100 }
+const small = Setup { block_bytes: 1000, window: 128, warm_up: 0, round: 50, strays: 100 }
 
 test "a file or a stream gives the same findings whether or not its numbers rise as guessed" {
   log = any_numbering()
@@ -82,7 +83,7 @@ test "a file or a stream gives the same findings whether or not its numbers rise
 test "a chunk that's swamped with strays stops at the end of a line" {
   log = renumbered(n => 5000 - n)
   chunk = Chunk { from: 0, to: log.size, earlier: :highest(-1) }
-  (summary, end) = read_chunk(file_of(log), chunk, 1000, always_open(), small)
+  (summary, end) = read_chunk(file_of(log), chunk, always_open(), small)
   expect 0 < end < log.size / 2 and log[end - 1] == '\n'
   expect summary.outline.lines == log[..end].count("\n")
 }

@@ -22,6 +22,15 @@ expect_text numbers "$(($(wc -l < log) - 1)) events"
 expect_text numbers " opened ${TICKETS:-500000}"
 expect_text numbers " late $(($(wc -l < late.out) - 1)) "
 
+# Numbers that fall, or have gaps, take other paths, and change nothing but the late tickets' numbers.
+sed '/^Tickets that missed/,$d' report.out > expected
+for number in '2000000000 - $2' '1000000000 + 17 * $2 + $2 % 13'; do
+  awk -F, -v OFS=, "NR > 1 { \$2 = sprintf(\"%.0f\", $number) } 1" log > renumbered
+  "$PROGRAM" report renumbered | sed '/^Tickets that missed/,$d' | cmp - expected
+  cat renumbered | "$PROGRAM" report | sed '/^Tickets that missed/,$d' | cmp - expected
+  rm renumbered
+done
+
 # A bad line at the very end has its number counted across all the chunks.
 echo '2020-01-06T00:00:00Z,1,close,,' >> log
 if "$PROGRAM" report log > out 2> err; then echo "an unsorted log was accepted"; exit 1; fi
