@@ -22,14 +22,8 @@ pub inline fn hash(key: u64) -> u64 {
   (mixed ^ (mixed >> 32)) *% factor
 }
 
-// Returns the position of the item with this hash that `is_match` accepts.
-pub inline fn Index.find(self, hash: u64, is_match: fn(u32) -> Bool) -> u32? {
-  slot = @slots[@search(tag_of(hash), is_match)]
-  if slot == empty { none } else { position_in(slot) }
-}
-
-// Like `find`, but if there's no such item it returns the next unused position, and the caller has
-// to push the item onto its list.
+// Returns the position of the item with this hash that `is_match` accepts. If there's none it
+// returns the next unused position, and the caller has to push the item onto its list.
 pub inline fn Index.find_or_add(edit self, hash: u64, is_match: fn(u32) -> Bool) -> u32 {
   tag = tag_of(hash)
   at = @search(tag, is_match)

@@ -20,10 +20,9 @@ test "keys with one hash are told apart, past the last slot and as the table gro
   }
 }
 
-test "finding and guessing add nothing" {
+test "guessing adds nothing" {
   var index = Index(100)
-  expect index.guess(hash(1)) == -1 and index.find(hash(1), _ => true) is none
+  expect index.guess(hash(1)) == -1
   expect index.find_or_add(hash(1), _ => true) == 0
-  expect index.guess(hash(1)) == 0 and index.find(hash(1), _ => true) == 0
-  expect index.find(hash(1), _ => false) is none
+  expect index.guess(hash(1)) == 0
 }
