@@ -126,6 +126,22 @@ pub inline fn Clock.of_meter(meter: Meter, status: Status, now: Minute) -> Clock
   Clock { status, now, worked: u32.wrap(counts), waited: u32(counts >> 32) }
 }
 
+// A meter that shows a clock's counts still does after time has passed and the status has changed.
+pub proof fn a_meter_keeps_time(meter: Meter, clock: Clock, later: Minute, status: Status) {
+  require clock.now <= later, shows(meter, clock)
+  claim Clock.of_meter(meter, clock.status, later) == clock.at(later)
+  claim shows(meter_after(meter, meter_step(clock.status, status), later), Clock {
+    ..clock.at(later),
+    status,
+  })
+}
+
+pub proof fn a_meter_starts_at_zero(now: Minute) { claim shows(0, Clock.unopened(now)) }
+
+spec fn shows(meter: Meter, clock: Clock) -> Bool {
+  meter +% pace(clock.status) *% u64(clock.now) == u64(clock.worked) + u64(clock.waited) * (1 << 32)
+}
+
 // An event, and whether the log is cut into chunks just before it.
 pub data Step { kind: Kind, at: Minute, follows_cut: Bool }
 
