@@ -10,6 +10,8 @@
   that the ticket spent closed is no part of its life.
 - **What about a ticket that began before the log did?** Its times can't be known, so a ticket whose
   first event isn't `open` is left out of every total, and the report says how many there were.
+- **Must a pipe be summed up by several threads?** Taken as no. That would mean holding long chunks
+  of it in memory, so the threads share its parsing, and one at a time sums it up.
 
 ## Rules that must always hold
 1. Each working minute of a ticket's life belongs to exactly one team, or to waiting on the customer.

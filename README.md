@@ -22,7 +22,7 @@ up a log. With no file, or with `-`, the log is read from standard input.
 | `--zone` | `UTC` | The time zone of those hours and days, with its clock changes |
 | `--limits` | `4h,8h,24h,40h` | The working time allowed for P1 to P4, in `h` or `m` |
 | `--top` | 10, or all for `late` | How many routes, handoffs and late tickets to list |
-| `--threads`, `--chunk-bytes` | every core, 8 MiB | These change only the speed and the memory used. |
+| `--threads`, `--chunk-bytes` | every core, and a chunk for each | These change only the speed and the memory used. |
 
 It exits with 1 for a bad line, which it names, and with 2 for a bad option or a failed read or write.
 
@@ -58,35 +58,62 @@ name has no commas, quotes, control characters or spaces around it. Unused colum
 NOTES.md has the finer points.
 
 ## How it works
-1. Each thread takes a chunk of the log, sorts its events into 64 shards by ticket (src/scanner.stet),
-   and sums up its piece of each history (src/summary.stet). It can't know whether a ticket was being
-   worked on, waiting or closed at the cut, so it works out all three (src/clock.stet).
-2. Each shard joins its pieces in order, picks the answer that applies, and follows the handoffs
-   through a tree of routes (src/shard.stet).
-3. The shards' trees are merged and ranked (src/ledger.stet, src/findings.stet).
+1. Each thread takes a long chunk of the log, parses it (src/scanner.stet, src/familiar.stet), and
+   sums up its piece of each history (src/summary.stet).
+   - A ticket that opens with a number above all before it begins in this chunk. The thread follows it
+     event by event in a window of the latest million (src/window.stet), and then packs it into about
+     eight bytes (src/archive.stet).
+   - For any other ticket, the thread can't know whether it was being worked on, waiting or closed at
+     the cut, so it works out all three (src/clock.stet).
+2. The join checks that each thread was right about which tickets were new (src/ledger.stet). Then 32
+   shards join the other pieces in order, each to what the archive has of its ticket, and pick the
+   answer that applies (src/shard.stet).
+3. All threads count the tickets and their routes (src/census.stet, src/tallies.stet), which are then
+   ranked (src/findings.stet) or listed (src/listing.stet).
 
-A sample of 304 million events and 52 million tickets (12.9 GB, already in the file cache) took 7 to
-10 seconds and 3.7 GB of memory on four virtual cores, and about 13 seconds from a pipe. Memory grows
-with the number of tickets and of different routes.
+From a pipe, the threads share the parsing, and take turns to sum up one long chunk
+(src/streaming.stet).
+
+## Speed
+These are for five years of 35 million tickets and about 200 million events, in the file cache, on
+four virtual cores, with `--zone Europe/Berlin` and 50 holidays. Output went to /dev/null, except from
+the pipe. The machine's times varied by a quarter or more from one minute to the next.
+
+| Log | `report` | `late` | From a pipe | Memory |
+|-|-|-|-|-|
+| `sample --tickets 35000000` (8.6 GB) | 1.2 s | 1.3 s | 3.3 to 4 s | 0.35 to 0.45 GB |
+| 200 teams with long names, and ten-digit numbers with gaps (10.1 GB) | 1.4 s | 1.4 s | 3.8 to 5.4 s | 0.5 to 0.55 GB |
+
+Just reading those pipes takes 2.5 to 3.5 seconds. Memory grows with the number of tickets.
+
+Some logs give the same answers but take three to five times as long: those whose ticket numbers don't
+rise as tickets open (one huge number early on is enough), and those with more than 254 teams or with
+names of over 55 bytes. The first two kinds also take several times the memory.
 
 ## What's proved, and what's tested
 Proved:
-- While time passes, each minute of an open ticket is counted exactly once, as worked or as waiting
-  on the customer, and no minute of a closed one is counted.
-- For any history in time order, cut anywhere, joining the pieces gives the same status, worked time
-  and waiting time as following the events one by one.
+- While time passes on a ticket's clock, each minute of an open ticket is counted exactly once, as
+  worked or as waiting on the customer, and no minute of a closed one is counted.
+- The window keeps a clock in a shorter form, a meter. It starts at zero, and after any lapse of time
+  and change of status it reads the same as the clock would. That a reading is in range is checked on
+  every call.
+- For any history in time order, cut anywhere, joining the three-way pieces gives the same status,
+  worked time and waiting time as following the events one by one.
 - Given a ticket's clock and priority, it's late exactly when its worked time exceeds its limit, and
   no wait on the customer can make it late.
 - On the desk's wall clock, a minute counts exactly when it's in opening hours on a working day that
   isn't a holiday.
 
 Only tested:
+- The rest of the window and the archive, which most tickets go through: telling which tickets are
+  new, finding them, applying each event to its meter, and packing and unpacking them.
 - Sharing the worked time among teams, routes, loops, handoffs, rankings, and getting each piece to
-  its ticket in order. These are compared with a plain model that goes minute by minute, on generated
-  logs with generated cuts.
-- That the whole output is the same for any chunk size and number of threads. test/large.sh tries
-  3 million events, and `slow/huge.sh tmp/ticket-paths` tries 300 million.
+  its ticket in order. All of this is compared with a plain model that goes minute by minute, on
+  generated logs with generated cuts.
+- That the whole output is the same for any chunk size and number of threads, and from a pipe.
+  test/large.sh tries 3 million events, and `slow/huge.sh tmp/ticket-paths` tries 300 million.
 - What each event does to a ticket's status, time zones, parsing, refusing bad lines, and the layout.
-  The parser's fast path is compared with the plain one on damaged lines.
+  The parser's fast path, which also counts working minutes an hour at a time, is compared with the
+  plain one on damaged and generated lines.
 
 Overflow and indexes that aren't proved safe are checked at run time.

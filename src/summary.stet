@@ -1,4 +1,4 @@
-// The first phase: a thread reads one chunk of the log, knowing nothing of the others, and sums up
+// The first phase: a thread reads one chunk of the log, knowing little of the others, and sums up
 // its piece of each ticket's history. A ticket that begins in the chunk is followed by a window,
 // and ends up on a shelf. The window's strays are summed up as spans, which fit any earlier
 // history.
