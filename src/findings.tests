@@ -5,11 +5,11 @@ import ./census { Question }
 import ./clock { Kind }
 import ./deadlines { Limits }
 import ./ledger { Ledger }
-import ./model { Entry, Expected, Few, Step }
+import ./model { Entry, Few, Step }
 import ./office { Hours, Office }
 import ./summary { Earlier, Setup, Summary }
 
-fn analyze(chunks: [Text], top: Size, follows: Bool) -> Expected {
+fn analyze(chunks: [Text], top: Size, follows: Bool) -> Findings {
   week = [true, true, true, true, true, false, false]
   calendar = Calendar(Office(Hours { opens: 0, closes: 23 * 60 + 50 }, week, []), Zone.new_utc())
   var ledger = Ledger()
@@ -23,21 +23,9 @@ fn analyze(chunks: [Text], top: Size, follows: Bool) -> Expected {
     }
   }
 
-  limits = Limits { minutes: model.limits }
-  Findings { counts, teams, routes, loops, handoffs, late, .. } = Findings.of(
-    ledger.finish(calendar, Question { limits, late_count: top, counts_routes: true }),
-    top,
-  )
-  Expected {
-    counts,
-    teams,
-    routes,
-    loops,
-    handoffs,
-    late: late.map(
-      row => (row.ticket.number, Int(row.ticket.over), Int(row.ticket.waited), row.teams)
-    ),
-  }
+  limits = Limits { minutes: model.friday_night().limits }
+  question = Question { limits, late_count: top, counts_routes: true }
+  Findings.of(ledger.finish(calendar, question), top)
 }
 
 // Bit k of `cuts` cuts the log before every 64th line from line k on.
@@ -45,7 +33,7 @@ fn cut(entries: [Entry], cuts: u64) -> List<Text> {
   var chunks: List<Text> = [""]
   for k, entry in entries {
     if (cuts >> (k % 64)) & 1 == 1 { chunks.push("") }
-    chunks[chunks.size - 1].add(entry.line())
+    chunks[chunks.size - 1].add(entry.line(model.friday_night()))
   }
 
   chunks
@@ -59,7 +47,7 @@ test "any history, cut anywhere, gives the model's findings" (
 ) {
   entries = model.entries_of(steps)
   found = analyze(cut(entries, cuts), 2 * top, follows)
-  expect found == model.analyze(entries, 2 * top)
+  expect found == model.analyze(entries, model.friday_night(), 2 * top)
   expect found.teams.sum(team => team.minutes) == found.counts.worked
 }
 
@@ -79,7 +67,7 @@ test "a busy log that crosses a weekend gives the model's findings" {
     })
   }
 
-  expected = model.analyze(entries, 1000)
+  expected = model.analyze(entries, model.friday_night(), 1000)
   for cuts in [u64(0), 1] {
     expect analyze(cut(entries, cuts), 1000, follows: true) == expected
   }
@@ -113,15 +101,16 @@ test "a log whose numbers rise gives the model's findings" {
     })
   }
 
-  expected = model.analyze(entries, 1000)
+  expected = model.analyze(entries, model.friday_night(), 1000)
   for size in [100, 1700, 5000] {
-    chunks = entries.chunks(size).map(chunk => chunk.map(entry => entry.line()).join(""))
+    chunks = entries.chunks(size)
+      .map(chunk => chunk.map(entry => entry.line(model.friday_night())).join(""))
     expect analyze(chunks, 1000, follows: true) == expected
   }
 }
 
 test "an empty log has no findings" {
-  expect analyze([""], 10, follows: true) == model.analyze([], 10)
+  expect analyze([""], 10, follows: true) == model.analyze([], model.friday_night(), 10)
 }
 
 test "a loop is a team that comes twice" (path: List<Few>) {

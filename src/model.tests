@@ -1,28 +1,55 @@
 // A slow and obvious version of the whole analysis, written from README.md. It follows one ticket
 // at a time through every minute of the log, and calls none of the program's code.
 import time
+import tzdata
 import zone
 import ./clock { Kind }
-import ./findings { Counts, HandoffRow, RouteRow, TeamRow }
+import ./deadlines { LateTicket }
+import ./findings { Counts, Findings, HandoffRow, LateRow, RouteRow, TeamRow }
+import ./lines { Priority }
 
-// The log starts ten minutes before the weekend, on Friday 2024-03-01.
-const start_seconds = 1_709_336_400
-
-// The desk is open from midnight to 23:50, Monday to Friday.
-fn is_working(minute: Int) -> Bool {
-  moment = Moment.from_seconds(start_seconds + 60 * minute)
-  wall = time.time_of_day(moment)
-  time.date(moment).weekday() <= 5 and wall.hour * 60 + wall.minute < 23 * 60 + 50
+// What the options say, and the second at which the log's minute 0 begins. `opens` and `closes` are
+// in minutes after midnight, and the week starts on Monday.
+pub data Desk {
+  start: Int,
+  zone: Text,
+  opens: Int,
+  closes: Int,
+  week: [Bool; 7],
+  holidays: List<time.Date>,
+  limits: [u32; 4],
 }
 
-pub const limits: [u32; 4] = [0, 3, 8, 20]
+// Its log starts ten minutes before the weekend, on Friday 2024-03-01.
+pub fn friday_night() -> Desk {
+  Desk {
+    start: 1_709_336_400,
+    zone: "UTC",
+    opens: 0,
+    closes: 23 * 60 + 50,
+    week: [true, true, true, true, true, false, false],
+    holidays: [],
+    limits: [0, 3, 8, 20],
+  }
+}
+
+// Looks at the desk's wall clock in each minute before `end`.
+pub fn Desk.working_minutes(self, end: Size) -> List<Int> {
+  desk_zone = tzdata.load(@zone) else panic("no such zone")
+  List.filled_by(end, minute => minute).filter(minute => {
+    wall = desk_zone.to_local(Moment.from_seconds(@start + 60 * minute))
+    @week[wall.date.weekday() - 1]
+      and not @holidays.has(wall.date)
+      and @opens <= wall.time.hour * 60 + wall.time.minute < @closes
+  })
+}
 
 pub type Few = Int where 0 <= it < 4
 
 // With so few tickets and teams, random histories are long and full of loops.
 pub data Step { gap: Few, ticket: Few, kind: Kind, team: Few, priority: Few }
 
-pub data Entry { minute: Int, ticket: Int, kind: Kind, team: Text, priority: Int }
+pub data Entry { minute: Int, second: Int = 0, ticket: Int, kind: Kind, team: Text, priority: Int }
 
 // Most tickets are opened first, or few would count. The weekend comes after 20 minutes, and
 // passes in one gap.
@@ -52,10 +79,12 @@ pub fn entries_of(steps: [Step]) -> List<Entry> {
   entries
 }
 
-pub fn Entry.line(self) -> Text {
+fn Entry.time(self, desk: Desk) -> Int { desk.start + 60 * @minute + @second }
+
+pub fn Entry.line(self, desk: Desk) -> Text {
   team = if @kind is :open | :assign { @team[..] } else { "" }
   priority = if @kind is :open | :priority { "P{@priority + 1}" } else { "" }
-  "{zone.format("%FT%TZ", Moment.from_seconds(start_seconds + 60 * @minute))},{@ticket},{@kind.name},{team},{priority}\n"
+  "{zone.format("%FT%TZ", Moment.from_seconds(@time(desk)))},{@ticket},{@kind.name},{team},{priority}\n"
 }
 
 // `stays` has each team that the ticket went to, with its minutes there.
@@ -63,6 +92,7 @@ data History {
   ticket: Int,
   stays: List<(Text, Int)> = [],
   priority: Int = 0,
+  limit: Int = 0,
   waited: Int = 0,
   is_open: Bool = false,
   is_waiting: Bool = false,
@@ -70,7 +100,7 @@ data History {
 
 fn History.teams(self) -> List<Text> { @stays.map(stay => stay.0) }
 fn History.worked(self) -> Int { @stays.sum(stay => stay.1) }
-fn History.over(self) -> Int { @worked() - limits[@priority] }
+fn History.over(self) -> Int { @worked() - @limit }
 fn has_loop(teams: [Text]) -> Bool { Set.of(teams).size < teams.size }
 
 fn History.apply(edit self, entry: Entry) {
@@ -85,8 +115,8 @@ fn History.apply(edit self, entry: Entry) {
   if entry.kind == :wait and @is_open { @is_waiting = true }
 }
 
-fn follow(ticket: Int, entries: [Entry], working_minutes: [Int]) -> History {
-  var history = History { ticket }, left = entries.filter(entry => entry.ticket == ticket)
+fn follow(take left: List<Entry>, desk: Desk, working_minutes: [Int]) -> History {
+  var history = History { ticket: left[0].ticket }
   for minute in working_minutes {
     while left.first() is some(next) and next.minute <= minute { history.apply(left.remove(0)) }
     if history.is_waiting {
@@ -97,27 +127,29 @@ fn follow(ticket: Int, entries: [Entry], working_minutes: [Int]) -> History {
   }
 
   for entry in left { history.apply(entry) }
+  history.limit = desk.limits[history.priority]
   history
 }
 
-// A late ticket is its number, its minutes over, its minutes waited and its route.
-pub data Expected {
-  counts: Counts,
-  teams: List<TeamRow>,
-  routes: List<RouteRow>,
-  loops: List<RouteRow>,
-  handoffs: List<HandoffRow>,
-  late: List<(Int, Int, Int, List<Text>)>,
+fn History.late_row(self) -> LateRow {
+  ticket = LateTicket {
+    number: @ticket,
+    route: 0,
+    over: u32(@over()),
+    worked: u32(@worked()),
+    waited: u32(@waited),
+    status: if @is_waiting { :waiting } else if @is_open { :working } else { :closed },
+    priority: Priority.all[@priority],
+  }
+
+  LateRow { ticket, teams: @teams() }
 }
 
-pub fn analyze(entries: [Entry], top: Size) -> Expected {
-  working_minutes = List
-    .filled_by(entries.last()?.minute else 0, minute => minute)
-    .filter(minute => is_working(minute))
-  tickets = Set.of(entries.map(entry => entry.ticket)).keys()
-  histories = tickets
-    .filter(ticket => entries.first_where(entry => entry.ticket == ticket)?.kind == :open)
-    .map(ticket => follow(ticket, entries, working_minutes))
+pub fn analyze(entries: [Entry], desk: Desk, top: Size) -> Findings {
+  working_minutes = desk.working_minutes(entries.last()?.minute else 0)
+  tickets = entries.group_by(entry => entry.ticket).values()
+  histories =
+    tickets.filter(own => own[0].kind == :open).map(own => follow(own, desk, working_minutes))
 
   var teams = Map<Text, TeamRow>()
   var routes = Map<List<Text>, RouteRow>()
@@ -147,7 +179,8 @@ pub fn analyze(entries: [Entry], top: Size) -> Expected {
     .sorted_by(history => (-history.over(), history.ticket))
   ranked =
     routes.values().sorted_by(row => (-row.tickets, -row.minutes, row.teams.size, row.teams[..]))
-  Expected {
+  Findings {
+    period: entries.last().map(last => (entries[0].time(desk), last.time(desk))),
     counts: Counts {
       events: entries.size,
       tickets: histories.size,
@@ -164,7 +197,6 @@ pub fn analyze(entries: [Entry], top: Size) -> Expected {
     handoffs: handoffs.values()
       .sorted_by(row => (-row.minutes, -row.count, row.from[..], row.to[..]))
       .first_items(top),
-    late: late.first_items(top)
-      .map(history => (history.ticket, history.over(), history.waited, history.teams())),
+    late: late.first_items(top).map(history => history.late_row()),
   }
 }
