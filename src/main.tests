@@ -1,5 +1,8 @@
 // These tests run the real main on a simulated machine.
+import random
 import server/scenarios { CommandResult, run_command, start_command, write_file }
+import ./made_up { Numbering, Scene }
+import ./model
 
 const example: [u8] = embed "../example.csv"
 
@@ -115,5 +118,29 @@ test "a reader that goes away ends the tool with 141" with scenarios {
     process = start_command("report log")
     process.close_output()
     expect process.wait_for_exit(1m) == 141
+  })
+}
+
+test "both commands print what the model finds, for any desk's options" (
+  seed: Int,
+  scene: Scene,
+  numbering: Numbering,
+) with scenarios {
+  set_time_limit(120s)
+  var rng = random.new(seed)
+  desk = made_up.any_desk(edit rng, scene)
+  entries = made_up.any_entries(edit rng, numbering, 500)
+  (log, top) = (made_up.log_of(entries, desk), 1 + rng.below(200))
+  expected = model.analyze(entries, desk, top)
+  with_tool(() => {
+    write_file("made-up", log)
+    flags = "{desk.options()} --top {top}"
+    for (command, stdout) in [
+      ("report", report.text(expected)),
+      ("late", model.csv(expected.late)),
+    ] {
+      expect run_command("{command} made-up {flags}") == CommandResult { stdout }
+      expect run_command("{command} {flags}", input: log) == CommandResult { stdout }
+    }
   })
 }

@@ -33,6 +33,15 @@ pub fn friday_night() -> Desk {
   }
 }
 
+pub fn Desk.options(self) -> Text {
+  hours = [@opens, @closes][..].map(at => "{at / 60}:{(at % 60).zero_pad(2)}").join("-")
+  names = ["mon", "tue", "wed", "thu", "fri", "sat", "sun"]
+  days = List.filled_by(7, k => k).filter(k => @week[k]).map(k => names[k]).join(",")
+  limits = @limits.map(limit => "{limit}m").join(",")
+  holidays = @holidays.map(day => " --holiday {day}").join("")
+  "--zone {@zone} --hours {hours} --days {days} --limits {limits}{holidays}"
+}
+
 // Looks at the desk's wall clock in each minute before `end`.
 pub fn Desk.working_minutes(self, end: Size) -> List<Int> {
   desk_zone = tzdata.load(@zone) else panic("no such zone")
@@ -199,4 +208,16 @@ pub fn analyze(entries: [Entry], desk: Desk, top: Size) -> Findings {
       .first_items(top),
     late: late.first_items(top).map(history => history.late_row()),
   }
+}
+
+// What `late` prints.
+pub fn csv(late: [LateRow]) -> Text {
+  var text = "ticket,priority,status,over_minutes,worked_minutes,waited_minutes,route\n"
+  for row in late {
+    LateTicket { number, priority, status, over, worked, waited, .. } = row.ticket
+    route = row.teams.join(" > ")
+    text.add("{number},P{Int(priority) + 1},{status.name},{over},{worked},{waited},{route}\n")
+  }
+
+  text
 }

@@ -1,9 +1,14 @@
+import random { Rng }
 import system { FakeDisk }
 import ./census { Question }
 import ./deadlines { Limits }
 import ./findings { Findings }
 import ./helpers { always_open, log_of }
+import ./lines { Problem }
+import ./made_up { Numbering, Scene }
+import ./model
 import ./sample
+import ./scanner { BadLine }
 
 with Fs, Disk, FileInfo, FileControl = FakeDisk.new()
 
@@ -105,4 +110,80 @@ test "the late tickets are the same if no teams are credited and no routes are c
   quick = read_file(file_of(log), 30_000, always_open(), Setup { ..small, credits_teams: false })
   expect Findings.of(quick.finish(always_open(), question), 999).late
     == findings_of(read_file(file_of(log), 30_000, always_open(), small)).late
+}
+
+// Reads a log from a file or as a stream, with chunks and the rest of any size.
+fn read_somehow(edit rng: Rng, log: Str, is_stream: Bool, calendar: Calendar) -> Ledger {
+  chunk_bytes = [none, ChunkBytes(200 + rng.below(3000)), ChunkBytes(1 + rng.below(log.size))]
+  chunk = chunk_bytes[rng.below(3)]
+  setup = Setup {
+    block_bytes: 1 + rng.below(20_000),
+    piece_bytes: 1 + rng.below([300, 20_000][rng.below(2)]),
+    window: [128, 256, 1024][rng.below(3)],
+    warm_up: [0, 0, 100][rng.below(3)],
+    round: 1 + rng.below(500),
+    strays: rng.below(1000),
+  }
+
+  file = file_of(log)
+  if is_stream {
+    streaming.read(io.reader("log"), chunk, calendar, setup)
+  } else {
+    read_file(file, chunk, calendar, setup)
+  }
+}
+
+fn expect_the_models_findings(seed: Int, scene: Scene, numbering: Numbering) {
+  var rng = random.new(seed)
+  desk = made_up.any_desk(edit rng, scene)
+  entries = made_up.any_entries(edit rng, numbering, 2000)
+  (log, calendar) = (made_up.log_of(entries, desk), made_up.calendar_of(desk))
+  top = [1, 3, 9999][rng.below(3)]
+  expected = model.analyze(entries, desk, top)
+  question = Question {
+    limits: Limits { minutes: desk.limits },
+    late_count: top,
+    counts_routes: true,
+  }
+
+  for is_stream in [false, true] {
+    ledger = read_somehow(edit rng, log, is_stream, calendar)
+    expect Findings.of(ledger.finish(calendar, question), top) == expected
+  }
+}
+
+test "a file or a stream gives the model's findings, in each scene and with each numbering" {
+  set_time_limit(120s)
+  (scene, numbering) = (each(Scene.all), each(Numbering.all))
+  expect_the_models_findings(10 * Int(scene) + Int(numbering), scene, numbering)
+}
+
+test "and so it does for any desk and log" (seed: Int, scene: Scene, numbering: Numbering) {
+  set_time_limit(120s)
+  expect_the_models_findings(seed, scene, numbering)
+}
+
+test "the first bad line is named, wherever it is and however the log is read" (
+  seed: Int,
+  numbering: Numbering,
+  is_stream: Bool,
+  is_early: Bool,
+) {
+  set_time_limit(120s)
+  var rng = random.new(seed)
+  desk = model.friday_night()
+  entries = made_up.any_entries(edit rng, numbering, 1500)
+  var lines = entries.map(entry => entry.line(desk))
+  bad = 1 + rng.below(lines.size - 1)
+  lines[bad + rng.below(lines.size - bad)] = "another bad line\n"
+  lines[bad] = if is_early {
+    before = entries[bad - 1]
+    model.Entry { ..before, second: before.second - 1 }.line(desk)
+  } else {
+    entries[bad].line(desk).replace("Z,", "Z,x")
+  }
+
+  problem = if is_early { Problem.out_of_order } else { Problem.ticket }
+  expect read_somehow(edit rng, lines.join(""), is_stream, always_open()) fails BadLine(found)
+    and found == BadLine { line: bad + 1, problem }
 }

@@ -11,9 +11,6 @@ import ./ledger { Ledger }
 import ./scanner { Outline, Scanner }
 import ./summary { ChunkBytes, Setup, Summarizer }
 
-// A piece this size is still in the cache of the core that read it when that parses it.
-const max_piece_bytes = 512 << 10
-
 const pieces_per_fold = 256
 
 pub fn read(
@@ -23,7 +20,7 @@ pub fn read(
   setup: Setup,
 ) -> Ledger {
   cut_after = chunk_bytes else system.no_limit
-  var source = Source { reader, piece_bytes: min(cut_after, max_piece_bytes) }
+  var source = Source { reader, piece_bytes: min(cut_after, setup.piece_bytes) }
   var joiner = Joiner {
     ledger: Ledger(),
     summarizer: Summarizer(:highest(-1), setup),
