@@ -5,7 +5,7 @@ import ./census { Question }
 import ./clock { Kind }
 import ./deadlines { Limits }
 import ./ledger { Ledger }
-import ./model { Entry, Few, Step }
+import /test/model { Entry, Few, Step }
 import ./office { Hours, Office }
 import ./summary { Earlier, Setup, Summary }
 

@@ -5,7 +5,7 @@ import time
 import tzdata
 import ./calendar { Calendar }
 import ./clock { Kind }
-import ./model { Desk, Entry }
+import /test/model { Desk, Entry }
 import ./office { Hours, Office }
 
 // A log lasts this long at most.

@@ -2,7 +2,7 @@
 import random
 import server/scenarios { CommandResult, run_command, start_command, write_file }
 import ./made_up { Numbering, Scene }
-import ./model
+import /test/model
 
 const example: [u8] = embed "../example.csv"
 

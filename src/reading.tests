@@ -6,7 +6,7 @@ import ./findings { Findings }
 import ./helpers { always_open, log_of }
 import ./lines { Problem }
 import ./made_up { Numbering, Scene }
-import ./model
+import /test/model
 import ./sample
 import ./scanner { BadLine }
 

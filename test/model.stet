@@ -3,10 +3,10 @@
 import time
 import tzdata
 import zone
-import ./clock { Kind }
-import ./deadlines { LateTicket }
-import ./findings { Counts, Findings, HandoffRow, LateRow, RouteRow, TeamRow }
-import ./lines { Priority }
+import /src/clock { Kind }
+import /src/deadlines { LateTicket }
+import /src/findings { Counts, Findings, HandoffRow, LateRow, RouteRow, TeamRow }
+import /src/lines { Priority }
 
 // What the options say, and the second at which the log's minute 0 begins. `opens` and `closes` are
 // in minutes after midnight, and the week starts on Monday.
@@ -88,7 +88,7 @@ pub fn entries_of(steps: [Step]) -> List<Entry> {
   entries
 }
 
-fn Entry.time(self, desk: Desk) -> Int { desk.start + 60 * @minute + @second }
+pub fn Entry.time(self, desk: Desk) -> Int { desk.start + 60 * @minute + @second }
 
 pub fn Entry.line(self, desk: Desk) -> Text {
   team = if @kind is :open | :assign { @team[..] } else { "" }
@@ -97,11 +97,11 @@ pub fn Entry.line(self, desk: Desk) -> Text {
 }
 
 // `stays` has each team that the ticket went to, with its minutes there.
-data History {
+pub data History {
   ticket: Int,
   stays: List<(Text, Int)> = [],
   priority: Int = 0,
-  limit: Int = 0,
+  limit: u32 = 0,
   waited: Int = 0,
   is_open: Bool = false,
   is_waiting: Bool = false,
@@ -112,31 +112,36 @@ fn History.worked(self) -> Int { @stays.sum(stay => stay.1) }
 fn History.over(self) -> Int { @worked() - @limit }
 fn has_loop(teams: [Text]) -> Bool { Set.of(teams).size < teams.size }
 
-fn History.apply(edit self, entry: Entry) {
+pub fn History.apply(edit self, entry: Entry, desk: Desk) {
   if entry.kind is :open | :assign and @teams().last() != entry.team {
     @stays.push((entry.team, 0))
   }
 
-  if entry.kind is :open | :priority { @priority = entry.priority }
+  if entry.kind is :open | :priority {
+    (@priority, @limit) = (entry.priority, desk.limits[entry.priority])
+  }
+
   if entry.kind is :open | :reopen { @is_open = true }
   if entry.kind == :close { @is_open = false }
   if entry.kind is :close | :resume { @is_waiting = false }
   if entry.kind == :wait and @is_open { @is_waiting = true }
 }
 
+pub fn History.spend(edit self, minutes: Int) {
+  if @is_waiting { @waited += minutes } else if @is_open { @stays[@stays.size - 1].1 += minutes }
+}
+
 fn follow(take left: List<Entry>, desk: Desk, working_minutes: [Int]) -> History {
   var history = History { ticket: left[0].ticket }
   for minute in working_minutes {
-    while left.first() is some(next) and next.minute <= minute { history.apply(left.remove(0)) }
-    if history.is_waiting {
-      history.waited += 1
-    } else if history.is_open {
-      history.stays[history.stays.size - 1].1 += 1
+    while left.first() is some(next) and next.minute <= minute {
+      history.apply(left.remove(0), desk)
     }
+
+    history.spend(1)
   }
 
-  for entry in left { history.apply(entry) }
-  history.limit = desk.limits[history.priority]
+  for entry in left { history.apply(entry, desk) }
   history
 }
 
@@ -154,12 +159,30 @@ fn History.late_row(self) -> LateRow {
   LateRow { ticket, teams: @teams() }
 }
 
+pub fn late_rows(histories: [History], top: Size) -> List<LateRow> {
+  histories
+    .filter(history => history.over() > 0)
+    .sorted_by(history => (-history.over(), history.ticket))
+    .first_items(top)
+    .map(history => history.late_row())
+}
+
 pub fn analyze(entries: [Entry], desk: Desk, top: Size) -> Findings {
   working_minutes = desk.working_minutes(entries.last()?.minute else 0)
   tickets = entries.group_by(entry => entry.ticket).values()
   histories =
     tickets.filter(own => own[0].kind == :open).map(own => follow(own, desk, working_minutes))
+  period = entries.last().map(last => (entries[0].time(desk), last.time(desk)))
+  findings_of(histories, entries.size, tickets.size - histories.size, period, top)
+}
 
+pub fn findings_of(
+  histories: [History],
+  events: Int,
+  left_out: Int,
+  period: (Int, Int)?,
+  top: Size,
+) -> Findings {
   var teams = Map<Text, TeamRow>()
   var routes = Map<List<Text>, RouteRow>()
   var handoffs = Map<(Text, Text), HandoffRow>()
@@ -183,20 +206,17 @@ pub fn analyze(entries: [Entry], desk: Desk, top: Size) -> Findings {
     }
   }
 
-  late = histories
-    .filter(history => history.over() > 0)
-    .sorted_by(history => (-history.over(), history.ticket))
   ranked =
     routes.values().sorted_by(row => (-row.tickets, -row.minutes, row.teams.size, row.teams[..]))
   Findings {
-    period: entries.last().map(last => (entries[0].time(desk), last.time(desk))),
+    period,
     counts: Counts {
-      events: entries.size,
+      events,
       tickets: histories.size,
-      left_out: tickets.size - histories.size,
+      left_out,
       still_open: histories.count(history => history.is_open),
       looped: histories.count(history => has_loop(history.teams())),
-      late: late.size,
+      late: histories.count(history => history.over() > 0),
       worked: histories.sum(history => history.worked()),
       waited: histories.sum(history => history.waited),
     },
@@ -206,7 +226,7 @@ pub fn analyze(entries: [Entry], desk: Desk, top: Size) -> Findings {
     handoffs: handoffs.values()
       .sorted_by(row => (-row.minutes, -row.count, row.from[..], row.to[..]))
       .first_items(top),
-    late: late.first_items(top).map(history => history.late_row()),
+    late: late_rows(histories, top),
   }
 }
 
