@@ -4,6 +4,9 @@ import time
 
 pub const minutes_per_day = 24 * 60
 
+// A minute on the wall clock, within two million years of 1970.
+pub type WallMinute = Int where -(1 << 40) <= it <= 1 << 40
+
 // The part of a working day during which the desk is open, in minutes after midnight.
 pub data Hours { opens: Int, closes: Int } where 0 <= opens < closes <= minutes_per_day
 
@@ -35,7 +38,9 @@ pub fn Office.new(hours: Hours, week: Week, holidays: [time.Date]) -> Office {
 
 // Returns a running count of working minutes. Only the difference between two counts means
 // anything: it's the number of working minutes from one time up to the other.
-pub fn Office.minutes_before(self, minute: Int) -> Int {
+pub fn Office.minutes_before(self, minute: WallMinute) -> Int {
+  claim never panics
+
   day = minute.floor_div(minutes_per_day)
   length = @hours.closes - @hours.opens
   since_opening = minute.floor_mod(minutes_per_day) - @hours.opens
@@ -68,7 +73,7 @@ fn Office.holidays_before(self, day: Int) -> Int {
 // Returns 0 for Monday. Day 0 was a Thursday.
 fn weekday(day: Int) -> Int { (day + 3).floor_mod(7) }
 
-spec fn Office.is_open(self, minute: Int) -> Bool {
+pub spec fn Office.is_open(self, minute: Int) -> Bool {
   day = minute.floor_div(minutes_per_day)
   @week[(day + 3).floor_mod(7)]
     and not @holidays.has(day)
@@ -76,8 +81,8 @@ spec fn Office.is_open(self, minute: Int) -> Bool {
 }
 
 // The count goes up by one for each minute that the desk is open, and stands still otherwise.
-pub proof fn counts_open_minutes(office: Office, minute: Int) {
-  require minute < Int.max_value()
+pub proof fn counts_open_minutes(office: Office, minute: WallMinute) {
+  require minute < 1 << 40
   claim office.minutes_before(minute + 1)
     == office.minutes_before(minute) + (if office.is_open(minute) { 1 } else { 0 })
 
