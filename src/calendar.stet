@@ -63,7 +63,6 @@ pub fn Calendar.new(take office: Office, zone: Zone) -> Calendar {
   var eras = List<Era>(), next: Moment? = Moment.epoch()
   while next is some(change) {
     invariant if eras.is_empty() { next == Moment.epoch() } else { eras[0].from == 0 }
-    invariant if next is some(moment) { moment >= Moment.epoch() }
     invariant if eras.last() is some(era) { era.from <= start_of(next) or next is none }
     invariant are_right(eras, office, zone, start_of(next))
 
@@ -73,10 +72,7 @@ pub fn Calendar.new(take office: Office, zone: Zone) -> Calendar {
     era = Era { from, offset, correction: worked - office.minutes_before(from + offset) }
     next = zone.next_change(change)
     spec end = start_of(next)
-    prove every minute in from..min(end, last_minute + 1) { offset_in(zone, minute) == offset }
-    prove if from <= last_minute { worked == count_working(office, zone, from) }
     proof if from <= last_minute { an_era_keeps_count(era, office, zone, min(end, last_minute)) }
-    prove era.is_right(office, zone, end)
     eras.push(era)
   }
 
@@ -96,8 +92,6 @@ pub fn Calendar.working_minute(self, at: Second) -> Minute {
 pub proof fn time_goes_forward(calendar: Calendar, earlier: Second, later: Second) {
   require earlier <= later
   claim 0 <= calendar.counted(later) - calendar.counted(earlier) <= later / 60 - earlier / 60
-
-  range_list_join(0, earlier / 60, later / 60)
 }
 
 // Returns the working time of each minute in the hour that starts at `hour`. Most hours are worked
@@ -106,12 +100,6 @@ pub fn Calendar.working_minutes_of(self, hour: Second) -> [Minute; 60] {
   claim every k in 0..60 { result[k] == @counted(hour + 60 * k) }
 
   (first, last) = (@working_minute(hour), @working_minute(hour + 59 * 60))
-  prove every k in 0..60 {
-    0 <= @counted(hour + 60 * k) - first <= k and 0 <= last - @counted(hour + 60 * k) <= 59 - k
-  } by {
-    time_goes_forward(self, hour, hour + 60 * k)
-    time_goes_forward(self, hour + 60 * k, hour + 59 * 60)
-  }
 
   var minutes = [first; 60]
   if last - first == 59 {

@@ -4,7 +4,7 @@
 //
 // This never refuses a line. It leaves any that it doesn't recognize to the plain parser.
 import masks
-import ./calendar { Calendar, Second }
+import ./calendar { Calendar, Second, time_goes_forward }
 import ./clock { Minute }
 import ./events { Change, Events, batch_size }
 import ./teams { no_team }
@@ -101,17 +101,47 @@ pub type Familiar {
   changes: List<Change> = [no_change],
   slots: [u16; slot_count] = [0; slot_count],
 } where changes.size == keys.size
+  claim if @is_steady { is_even(@minutes) }
+
+// Says that all of an hour's minutes are worked, or none.
+spec fn is_even(minutes: [Minute; 60]) -> Bool {
+  (every k in 0..60 { minutes[k] == minutes[0] })
+    or (every k in 0..60 { minutes[k] == minutes[0] + k })
+}
+
+spec fn Familiar.agrees_with(self, calendar: Calendar) -> Bool {
+  if @hour is some(hour) {
+    every k in 0..60 { @minutes[k] == calendar.counted(hour + 60 * k) }
+  } else {
+    true
+  }
+}
+
+// Says that the line at `start` has two digits for its minute, and that minute's working time.
+spec fn Familiar.dates(self, text: [u8], start: Int, working: Minute) -> Bool {
+  0 <= start
+    and start + 15 < text.size
+    and text[start + 14] is '0'..='5'
+    and text[start + 15] is '0'..='9'
+    and working == @minutes[10 * (text[start + 14] - '0') + (text[start + 15] - '0')]
+}
 
 pub fn Familiar.new() -> Familiar { Familiar {} }
 
 // Remembers a line that the plain parser has read as an event. `line` is without its LF.
 pub fn Familiar.learn(edit self, line: [u8], at: Second, change: Change, calendar: Calendar) {
+  claim @hour == at - at % 3600
+  claim if (old self).agrees_with(calendar) { @agrees_with(calendar) }
+
   hour = at - at % 3600
   if @hour != hour {
     @hour = hour
     @hour_text = [line.load_le64(0), line.load_le64(stamp_column - 8)]
     @minutes = calendar.working_minutes_of(hour)
     @is_steady = @minutes[59] - @minutes[0] is 0 | 59
+    prove every k in 0..60 {
+      0 <= @minutes[k] - @minutes[0] <= k and 0 <= @minutes[59] - @minutes[k] <= 59 - k
+    }
   }
 
   @last_stamp = line.load_be64(stamp_column)
@@ -146,12 +176,19 @@ pub fn Familiar.read(
   to: LineNumber,
   edit batch: Batch,
 ) -> LineNumber {
+  claim @hour == old @hour and @minutes == old @minutes
+  claim every k in from..result { @dates(text, batch.starts[k], batch.minutes[k]) }
+
   if @hour is none { return from }
 
   var line = from
   loop {
+    invariant every k in from..line { @dates(text, batch.starts[k], batch.minutes[k]) }
+
     end = @gather(text, line, to, edit batch)
     if end > line and not @parse(text, line, end, edit batch) { return line }
+    prove every k in line..end { @dates(text, batch.starts[k], batch.minutes[k]) }
+
     line = end
     if line == to or not @fit_digits(text[batch.starts[line]..]) { return line }
   }
@@ -173,6 +210,13 @@ simd fn Familiar.gather(
   edit batch: Batch,
 ) -> LineNumber {
   require from <= to
+  claim from <= result <= to
+    and batch.minutes == old batch.minutes
+    and batch.starts == old batch.starts
+  claim every k in from..result {
+    batch.starts[k] + reach <= text.size
+      and batch.stamps[k + 1] == text.load_be64(batch.starts[k] + stamp_column)
+  }
 
   (hour_text, keys, changes) = (@hour_text, @keys[..], @changes[..])
   comma = ticket_column + @digits
@@ -232,6 +276,23 @@ const zero_stamp: Stamp = ":00:00Z,".bytes.load_be64(0)
 // large.
 const stamp_headroom: u64 = 0x7f7a_767f_7a76_7f7f
 
+const top_bits: u64 = 0x8080_8080_8080_8080
+
+spec fn are_clear(words: [u64; lanes]) -> Bool {
+  every k in 0..lanes { words[k] & top_bits == 0 }
+}
+
+spec fn is_stamp(stamp: Stamp) -> Bool {
+  values = stamp ^ zero_stamp
+  (values | (values +% stamp_headroom)) & top_bits == 0
+}
+
+spec fn minute_in(stamp: Stamp) -> Int {
+  claim 0 <= result <= 165 and (result < 60 or not is_stamp(stamp)) by bits
+
+  two_digits((stamp ^ zero_stamp) >> 40)
+}
+
 // Parses what was gathered. It returns false only if one of the lines is a bad one.
 simd fn Familiar.parse(
   edit self,
@@ -240,6 +301,15 @@ simd fn Familiar.parse(
   to: LineNumber,
   edit batch: Batch,
 ) -> Bool {
+  claim @hour == old @hour and @minutes == old @minutes and batch.starts == old batch.starts
+  claim every k in 0..from { batch.minutes[k] == (old batch.minutes)[k] }
+  claim if result {
+    every k in from..to {
+      is_stamp((old batch.stamps)[k + 1])
+        and batch.minutes[k] == @minutes[minute_in((old batch.stamps)[k + 1])]
+    }
+  }
+
   batch.stamps[from] = @last_stamp
   last_stamp = batch.stamps[to]
   for k in 1..=lanes { batch.stamps[to + k] = last_stamp }
@@ -251,15 +321,29 @@ simd fn Familiar.parse(
 
   var bad_digits = [u32(0); 2 * lanes], bad_stamps = [u64(0); lanes]
   for first in from..to by lanes {
+    invariant every k in from..first {
+      batch.minutes[k] == first_minute +% pace *% u32(minute_in(batch.stamps[k + 1]))
+    }
+
     tickets = parse_tickets(batch.digits[row_digits * first..], edit bad_digits)
     for k in 0..lanes { batch.tickets[first + k] = tickets[k] }
 
     var minutes = [u32(0); lanes]
     for k in 0..lanes {
+      invariant every j in 0..k {
+        minutes[j] == first_minute +% pace *% u32(minute_in(batch.stamps[first + j + 1]))
+      }
+
+      invariant if are_clear(bad_stamps) {
+        every j in from..first + k { is_stamp(batch.stamps[j + 1]) }
+      }
+
+      spec before = bad_stamps
       stamp = batch.stamps[first + k + 1]
       values = stamp ^ zero_stamp
       bad_stamps[k] |= values | (values +% stamp_headroom)
       bad_stamps[k] |= if stamp < batch.stamps[first + k] { 0x80 } else { 0 }
+      prove if bad_stamps[k] & top_bits == 0 { is_stamp(stamp) and before[k] & top_bits == 0 }
       minutes[k] = first_minute +% pace *% u32(two_digits(values >> 40))
     }
 
@@ -268,8 +352,25 @@ simd fn Familiar.parse(
 
   var bad: u64 = 0
   for k in 0..2 * lanes { bad |= u64(bad_digits[k]) }
-  for k in 0..lanes { bad |= bad_stamps[k] }
-  if bad & 0x8080_8080_8080_8080 != 0 { return false }
+  for k in 0..lanes {
+    invariant if bad & top_bits == 0 {
+      every j in 0..k { bad_stamps[j] & top_bits == 0 }
+    }
+
+    bad |= bad_stamps[k]
+  }
+
+  if bad & top_bits != 0 { return false }
+
+  prove every k in from..to { is_stamp(batch.stamps[k + 1]) }
+  prove every k in from..to {
+    batch.minutes[k]
+      == if @is_steady {
+        @minutes[minute_in(batch.stamps[k + 1])]
+      } else {
+        minute_in(batch.stamps[k + 1])
+      }
+  }
 
   if @digits > row_digits {
     for k in from..to {
