@@ -12,7 +12,7 @@ pub type Status = working | waiting | closed
 pub type Kind = open | assign | priority | wait | resume | close | reopen
 
 // An event that makes no sense where it comes, such as a reply to a closed ticket, changes nothing.
-table status_after(status: Status, kind: Kind) -> Status {
+pub table status_after(status: Status, kind: Kind) -> Status {
   :closed  | :open or :reopen => :working
   :closed  | _                => :closed
   _        | :close           => :closed
@@ -121,6 +121,22 @@ pub inline fn meter_after(meter: Meter, step: u64, now: Minute) -> Meter {
   meter +% step *% u64(now)
 }
 
+// Reads just the minutes worked. `working` has every bit set if that count is running.
+pub inline fn worked_on(meter: Meter, working: u32, now: Minute) -> u32 {
+  claim every clock: Clock {
+    if shows(meter, clock) and clock.now == now and working == working_mask(clock.status) {
+      result == clock.worked
+    }
+  }
+
+  prove working != u32.max_value() or now & working == now by bits
+  u32.wrap(meter) +% (now & working)
+}
+
+pub fn working_mask(status: Status) -> u32 {
+  if status == :working { u32.max_value() } else { 0 }
+}
+
 pub inline fn Clock.of_meter(meter: Meter, status: Status, now: Minute) -> Clock {
   counts = meter +% pace(status) *% u64(now)
   Clock { status, now, worked: u32.wrap(counts), waited: u32(counts >> 32) }
@@ -138,7 +154,7 @@ pub proof fn a_meter_keeps_time(meter: Meter, clock: Clock, later: Minute, statu
 
 pub proof fn a_meter_starts_at_zero(now: Minute) { claim shows(0, Clock.unopened(now)) }
 
-spec fn shows(meter: Meter, clock: Clock) -> Bool {
+pub spec fn shows(meter: Meter, clock: Clock) -> Bool {
   meter +% pace(clock.status) *% u64(clock.now) == u64(clock.worked) + u64(clock.waited) * (1 << 32)
 }
 

@@ -1,7 +1,7 @@
 // The log's events once they're parsed, a column for each field.
 import ./clock { Kind, Minute }
 import ./lines { Priority }
-import ./teams { Team }
+import ./teams { Team, no_team }
 
 // For each kind of event, there's one effect that sets each priority and one that sets none.
 const effects_per_kind = Priority.all.size + 1
@@ -18,6 +18,8 @@ pub inline fn priority_of(effect: Effect) -> Priority? {
 
 // An action whose team has been numbered. It's `no_team` if the action names none.
 pub data Change { team: Team, effect: Effect }
+  where (team != no_team) == (kind_of(effect) is :open | :assign),
+    (priority_of(effect) is not none) == (kind_of(effect) is :open | :priority)
 
 pub fn Change.new(kind: Kind, team: Team, priority: Priority?) -> Change {
   claim result.team == team
@@ -37,10 +39,14 @@ pub inline fn Change.is_open(self) -> Bool {
 pub inline fn Change.kind(self) -> Kind { kind_of(@effect) }
 pub inline fn Change.priority(self) -> Priority? { priority_of(@effect) }
 
+pub type TicketNumber = Int where it >= 0
+
+pub data Event { ticket: TicketNumber, at: Minute, change: Change }
+
 // The most events that are passed on at once. They and their text fit in the nearest cache.
 pub const batch_size = 1024
 
-pub data Events { tickets: [Int], minutes: [Minute], changes: [Change] }
+pub data Events { tickets: [TicketNumber], minutes: [Minute], changes: [Change] }
   where minutes.size == tickets.size and changes.size == tickets.size
 
 pub inline fn Events.slice(self, from: Size, to: Size) -> Events {

@@ -6,7 +6,7 @@
 import masks
 import ./calendar { Calendar, Second, time_goes_forward }
 import ./clock { Minute }
-import ./events { Change, Events, batch_size }
+import ./events { Change, Events, TicketNumber, batch_size }
 import ./teams { no_team }
 
 // A line is read with loads that may reach this far from its start, whatever its length.
@@ -36,14 +36,14 @@ pub type LineNumber = Int where 0 <= it <= batch_size
 // `stamps[k + 1]` and the kth row of `digits` hold its text until that's parsed.
 pub type Batch {
   pub readonly starts: [Size; room] = [0; room],
-  tickets: [Int; room] = [0; room],
+  tickets: [TicketNumber; room] = [0; room],
   minutes: [Minute; room] = [0; room],
   changes: [Change; room] = [no_change; room],
   stamps: [Stamp; room] = [0; room],
   digits: [u8; row_digits * room] = [0; row_digits * room],
 }
 
-const no_change = Change(:assign, no_team, none)
+const no_change = Change(:wait, no_team, none)
 
 pub fn Batch.new() -> Batch { Batch {} }
 
@@ -391,7 +391,7 @@ inline fn two_digits(values: u64) -> Int { 10 * Int((values >> 8) & 15) + Int(va
 
 // Reads rows of digits, by adding up neighbors, then pairs, fours and eights. If a byte is over 9,
 // it sets the top bit of some byte in `bad`.
-inline fn parse_tickets(rows: [u8], edit bad: [u32; 2 * lanes]) -> [Int; lanes] {
+inline fn parse_tickets(rows: [u8], edit bad: [u32; 2 * lanes]) -> [TicketNumber; lanes] {
   require rows.size >= row_digits * lanes
 
   var eights = [u64(0); 2 * lanes]
@@ -409,7 +409,7 @@ inline fn parse_tickets(rows: [u8], edit bad: [u32; 2 * lanes]) -> [Int; lanes] 
     }
   }
 
-  var tickets = [0; lanes]
+  var tickets = [TicketNumber(0); lanes]
   for k in 0..lanes {
     tickets[k] = Int(u32.wrap(eights[2 * k])) * 100_000_000 + Int(u32.wrap(eights[2 * k + 1]))
   }

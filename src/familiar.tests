@@ -1,6 +1,6 @@
 import ./helpers { always_open }
 
-fn assign_to(team: Int) -> Change { Change(:assign, u32(team), none) }
+fn assign_to(team: Int) -> Change { Change(:assign, u32(team + 1), none) }
 
 // Returns the line's event if it's recognized.
 fn Familiar.recognize(edit self, line: [u8]) -> (Int, Minute, Change)? {

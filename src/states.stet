@@ -30,6 +30,8 @@ pub inline fn priority_in(state: State) -> Priority { Priority.all[Int(state) % 
 pub data Transition { step: u64, working: u32, state: State, assigns: Bool }
 
 pub inline fn transition(state: State, effect: Effect) -> read Transition {
+  claim if state <= unopened { result == work_out(state, effect) }
+
   transitions[effect][state]
 }
 
@@ -39,18 +41,19 @@ const transitions: [[Transition; 16]; effect_count] = tabulate_transitions()
 fn tabulate_transitions() -> [[Transition; 16]; effect_count] {
   var rows = [[Transition { step: 0, working: 0, state: 0, assigns: false }; 16]; effect_count]
   for effect in 0..effect_count {
-    kind = events.kind_of(Effect(effect))
-    for state in 0..=unopened {
-      from = status_in(State(state))
-      to = clock.next_status(from, kind)
-      rows[effect][state] = Transition {
-        step: clock.meter_step(from, to),
-        working: if to == :working { u32.max_value() } else { 0 },
-        state: state_of(to, events.priority_of(Effect(effect)) else priority_in(State(state))),
-        assigns: state != unopened and kind is :open | :assign,
-      }
-    }
+    for state in 0..=unopened { rows[effect][state] = work_out(State(state), Effect(effect)) }
   }
 
   rows
+}
+
+pub fn work_out(state: State, effect: Effect) -> Transition {
+  (from, kind) = (status_in(state), events.kind_of(effect))
+  to = clock.next_status(from, kind)
+  Transition {
+    step: clock.meter_step(from, to),
+    working: clock.working_mask(to),
+    state: state_of(to, events.priority_of(effect) else priority_in(state)),
+    assigns: state != unopened and kind is :open | :assign,
+  }
 }

@@ -6,7 +6,7 @@ import io
 import system
 import ./calendar { Calendar }
 import ./clock { Minute }
-import ./events { Change, Events, batch_size }
+import ./events { Change, Events, TicketNumber, batch_size }
 import ./ledger { Ledger }
 import ./scanner { Outline, Scanner }
 import ./summary { ChunkBytes, Setup, Summarizer }
@@ -55,7 +55,7 @@ pub fn read(
 type Piece {
   scanner: Scanner = Scanner(),
   text: List<u8> = [],
-  tickets: List<Int> = [],
+  tickets: List<TicketNumber> = [],
   minutes: List<Minute> = [],
   changes: List<Change> = [],
 }

@@ -5,8 +5,8 @@
 import system
 import ./archive { Shelf }
 import ./calendar { Calendar }
-import ./clock { Lanes, Minute, Span }
-import ./events { Change, Events }
+import ./clock { Lanes, Span }
+import ./events { Event, Events }
 import ./index { Index }
 import ./lines { Priority }
 import ./pairs { PairSums }
@@ -18,8 +18,6 @@ const shard_bits = 5
 pub const shard_count = 1 << shard_bits
 
 inline fn shard_of(ticket: Int) -> Int { Int(index.hash(u64(ticket)) >> (64 - shard_bits)) }
-
-data Event { ticket: Int, at: Minute, change: Change }
 
 // All that one chunk says about one ticket, apart from its handoffs. `priority` is the last one
 // that the chunk gave it.

@@ -5,6 +5,9 @@ pub type Team = u32
 
 pub const no_team: Team = 0
 
+// The team that a ticket came from, or `no_team` if it's new, and the one that it went to.
+pub type Handoff = (Team, Team)
+
 // A team's number is the position of its name. No team has the empty name that comes first.
 pub type Roster { numbers: Map<Text, Team> = Map.of_pairs([("", no_team)]) }
 

@@ -7,10 +7,12 @@
 import masks
 import ./archive { Item, Shelf }
 import ./clock { Clock, Meter, Minute }
-import ./events { Change, Events, batch_size }
+import ./events { Change, Event, Events, TicketNumber, batch_size }
+import ./history { Life }
 import ./pairs { Credit, PairSums }
 import ./routes { Route, Routes, no_route }
 import ./states { State }
+import ./teams { no_team }
 
 // Opens are looked for in groups of events, with a bit of a mask for each.
 const group_size = 64
@@ -203,16 +205,39 @@ simd fn run_clocks(edit ring: [Live], batch: Events, from: Size, edit scratch: S
     edit live = ring[scratch.positions[k]]
     if live.number != batch.tickets[k] { break }
 
-    now = batch.minutes[k]
-    transition = states.transition(live.state, batch.changes[k].effect)
-    meter = clock.meter_after(live.meter, transition.step, now)
-    (live.meter, live.state) = (meter, transition.state)
-    scratch.worked[k] = u32.wrap(meter) +% (now & transition.working)
-    scratch.assigns[k] = transition.assigns
+    (scratch.worked[k], scratch.assigns[k]) = live.run_clock(batch.changes[k], batch.minutes[k])
     k += 1
   }
 
   k
+}
+
+// Returns the minutes that the ticket has been worked on, and whether it may be handed off.
+inline fn Live.run_clock(edit self, change: Change, now: Minute) -> (u32, Bool) {
+  claim self == Live { ..old self, meter: @meter, state: @state }
+  claim every life: Life {
+    if (old self).keeps_time(life)
+        and life.clock.now <= now
+        and (life.priority is not none or change.is_open()) {
+      @keeps_time(life.after(Event { ticket: life.number, at: now, change }))
+        and result.0 == life.at(now).clock.worked
+        and result.1 == (life.priority is not none and change.team != no_team)
+    }
+  }
+
+  transition = states.transition(@state, change.effect)
+  meter = clock.meter_after(@meter, transition.step, now)
+  (@meter, @state) = (meter, transition.state)
+  (clock.worked_on(meter, transition.working, now), transition.assigns)
+}
+
+spec fn Live.keeps_time(self, life: Life) -> Bool {
+  clock.shows(@meter, life.clock)
+    and if life.priority is some(priority) {
+      @state == states.state_of(life.clock.status, priority)
+    } else {
+      @state == states.unopened and life.clock.status == :closed
+    }
 }
 
 // Finds a ticket by its number alone, as the ring is in order.

@@ -4,8 +4,6 @@ import ./clock { Clock, Kind }
 import ./lines { Priority }
 import ./teams { Team, no_team }
 
-data Event { ticket: Int, at: Minute, change: Change }
-
 fn event(ticket: Int, at: Minute, kind: Kind, team: Team = 1) -> Event {
   priority = if kind is :open | :priority { Priority.all[at % 4] } else { none }
   change = Change(kind, if kind is :open | :assign { team } else { no_team }, priority)
