@@ -1,11 +1,13 @@
 // The last phase: once the log has ended, each thread counts a share of the tickets.
 import ./clock { Clock, Minute }
 import ./deadlines { LateTicket, Limits, is_later }
+import ./history { last_handoff_of }
 import ./lines { Priority }
 import ./ranking { Best }
 import ./routes { Route, Routes }
 import ./tallies { Sheet }
-import ./teams { Team }
+import ./teams { Handoff, Team }
+import ./pairs
 
 // What a command wants to know. It gets the `late_count` tickets that were latest.
 pub data Question { limits: Limits, late_count: Size, counts_routes: Bool }
@@ -49,6 +51,19 @@ pub fn Census.new(question: Question, end: Minute, tickets: Size, bin_count: Siz
 
 // Runs an open ticket's clock on to the end, and counts it. Its route comes from `book`.
 pub fn Census.count(edit self, ticket: Ticket, book: Routes) {
+  // The time that's still to be credited goes to the team that has the ticket, and to no other.
+  claim every pair: Handoff {
+    if @question.counts_routes {
+      (@stay_minutes.get(pair) else 0)
+          == ((old @stay_minutes).get(pair) else 0) + pairs.share(
+            ticket.clock.at(@end).worked - ticket.credited,
+            last_handoff_of(book.spelled(ticket.route)),
+            pair,
+          )
+        and @waited == old @waited + ticket.clock.at(@end).waited
+    }
+  }
+
   clock = ticket.clock.at(@end)
   @still_open += Int(clock.status != :closed)
   if @question.counts_routes and clock.worked != ticket.credited {

@@ -1,6 +1,7 @@
 // A route is the teams that a ticket went to, in order. Nearly every route is short, and is held in
 // one word, with a byte for each team and the last team lowest. So a handoff is just a shift.
-import ./teams { Team, no_team }
+import ./history { last_handoff_of }
+import ./teams { Handoff, Team, no_team }
 
 pub type Route = u64
 
@@ -26,11 +27,44 @@ pub inline fn short_team(route: Route, back: Int) -> Team {
 
 // Keeps the long routes of some tickets. Each belongs to one ticket, and changes in place.
 pub type Routes { long: List<List<Team>> = [], unused: List<Route> = [] }
+  // No place is given to two tickets.
+  claim every route in @unused {
+    not is_short(route) and route - first_long < @long.size and @long[route - first_long].is_empty()
+  }
+  claim every j in 0..@unused.size {
+    every i in 0..j { @unused[i] != @unused[j] }
+  }
+
+// The teams that a route stands for. A long one that's been given up has none.
+pub spec fn Routes.spelled(self, route: Route) -> [Team] {
+  if is_short(route) { return spelled_short(route) }
+  if route - first_long < @long.size { @long[route - first_long] } else { [] }
+}
+
+pub spec fn spelled_short(route: Route) -> [Team] {
+  claim result.size == short_length(route)
+  claim every k in 0..result.size { result[k] == short_team(route, result.size - 1 - k) }
+
+  range_list(0, short_length(route)).map(k => short_team(route, short_length(route) - 1 - k))
+}
+
+pub spec fn Routes.has(self, route: Route) -> Bool {
+  is_short(route) or not @spelled(route).is_empty()
+}
+
+// Says that a route has been left alone, and that `made` isn't the same long one.
+pub spec fn Routes.kept(self, before: Routes, route: Route, made: Route) -> Bool {
+  is_short(route)
+    or not before.has(route)
+    or (@spelled(route) == before.spelled(route) and route != made)
+}
 
 pub fn Routes.new() -> Routes { Routes {} }
 
 // Returns a route's last team but one, and its last. Where there's none, that's `no_team`.
-pub inline fn Routes.last_handoff(self, route: Route) -> (Team, Team) {
+pub inline fn Routes.last_handoff(self, route: Route) -> Handoff {
+  claim result == last_handoff_of(@spelled(route))
+
   if is_short(route) { return (short_team(route, 1), short_team(route, 0)) }
 
   teams = @long[Int(route - first_long)]
@@ -40,8 +74,11 @@ pub inline fn Routes.last_handoff(self, route: Route) -> (Team, Team) {
 // Returns the route that goes on from `route` to `team`. A long `route` is used up.
 pub inline fn Routes.extend(edit self, route: Route, team: Team) -> Route {
   require team != no_team
+  claim @spelled(result) == (old self).spelled(route) + [team]
+  claim every other: Route { other == route or @kept(old self, other, result) }
 
-  if route >> 56 == 0 and team < small_teams {
+  if route < first_long >> 8 and team < small_teams {
+    proof a_shift_adds_a_team(route, team)
     (route << 8) | u64(team)
   } else {
     @extend_long(route, team)
@@ -49,13 +86,34 @@ pub inline fn Routes.extend(edit self, route: Route, team: Team) -> Route {
 }
 
 fn Routes.extend_long(edit self, route: Route, team: Team) -> Route {
-  long = if is_short(route) { @keep_long(@teams(route)) } else { route }
-  @long[Int(long - first_long)].push(team)
-  long
+  claim @spelled(result) == (old self).spelled(route) + [team]
+  claim every other: Route { other == route or @kept(old self, other, result) }
+
+  if is_short(route) { return @keep_long(@teams(route) + [team]) }
+
+  edit teams = @long[Int(route - first_long)]
+  if teams.is_empty() { panic("a route that's been given up isn't used") }
+  teams.push(team)
+  route
+}
+
+proof fn a_shift_adds_a_team(route: Route, team: Team) {
+  require route < first_long >> 8, 0 < team < small_teams
+
+  spec longer = (route << 8) | u64(team)
+  claim is_short(longer) and spelled_short(longer) == spelled_short(route) + [team]
+
+  prove short_length(longer) == short_length(route) + 1 by bits
+  prove short_team(longer, 0) == team by bits
+  prove every back in 0..7 { short_team(longer, back + 1) == short_team(route, back) } by bits
 }
 
 // Takes over the teams of a route that isn't short, such as one from another `Routes`.
 pub fn Routes.keep_long(edit self, take teams: List<Team>) -> Route {
+  require not teams.is_empty()
+  claim not is_short(result) and @spelled(result) == old teams
+  claim every other: Route { @kept(old self, other, result) }
+
   route = @unused.pop() else first_long + u64(@long.size)
   @long.grow_to(Int(route - first_long) + 1, [])
   @long[Int(route - first_long)] = teams
@@ -64,11 +122,20 @@ pub fn Routes.keep_long(edit self, take teams: List<Team>) -> Route {
 
 // Gives up a route that isn't short, and returns its teams.
 pub fn Routes.remove_long(edit self, route: Route) -> List<Team> {
+  claim result == (old self).spelled(route) and not result.is_empty()
+  claim every other: Route {
+    other == route or @spelled(other) == (old self).spelled(other)
+  }
+
+  teams = @long[Int(route - first_long)].take()
+  if teams.is_empty() { panic("a route is only given up once") }
   @unused.push(route)
-  @long[Int(route - first_long)].take()
+  teams
 }
 
 pub fn Routes.teams(self, route: Route) -> List<Team> {
+  claim result == @spelled(route)
+
   if not is_short(route) { return @long[Int(route - first_long)] }
 
   length = short_length(route)
