@@ -1,11 +1,14 @@
 // Tickets that are unlikely to have more events, packed into about eight bytes each, in order of
 // their numbers. Most are closed, but any of them may be reopened years later.
+part proofs/shelf_bytes
+
 import leb128
 import ./census { Census, Ticket }
 import ./clock { Clock, Minute }
+import ./history { Standing }
 import ./routes { Route, Routes, no_route }
 import ./states { State }
-import ./teams { Team }
+import ./teams { Handoff, Team }
 
 // A ticket before it's packed.
 pub data Item {
@@ -14,6 +17,17 @@ pub data Item {
   worked: u32 = 0,
   waited: u32 = 0,
   state: State = 0,
+}
+
+pub spec fn Item.standing(self, teams: [Team]) -> Standing {
+  Standing {
+    number: @number,
+    status: states.status_in(@state),
+    worked: @worked,
+    waited: @waited,
+    priority: states.priority_in(@state),
+    teams,
+  }
 }
 
 // A ticket's code has its state or `withdrawn` in the low four bits, and the size of its route in
@@ -39,13 +53,38 @@ data Layout { skip_size: FieldSize, times_size: FieldSize, worked_bits: Bits }
 
 // Some tickets whose clocks all stand at `now`, and whose teams have been credited up to then.
 pub type Shelf {
-  now: Minute,
+  pub readonly now: Minute,
   pub readonly lowest: Int,
-  highest: Int,
+  pub readonly highest: Int,
   layout: Layout,
   codes: List<Code>,
   marks: List<Mark>,
   bytes: List<u8>,
+  pub readonly tickets: ProofOnly<List<Standing>>,
+  bounds: ProofOnly<List<Mark>>,
+}
+  claim @codes.size == @tickets.size and @tickets.size > 0
+  claim holds_all(@bytes, @layout, @codes, @bounds, @tickets)
+  claim @bounds[0].at == 0 and @bounds[0].previous == @lowest - 1
+  claim @lowest == @tickets[0].number and @highest == @tickets[@tickets.size - 1].number
+  claim every k, ticket in @tickets {
+    @bounds[k + 1].previous == ticket.number and not ticket.teams.is_empty()
+  }
+  claim every j in 0..@tickets.size {
+    every i in 0..j { @tickets[i].number < @tickets[j].number }
+  }
+  claim @marks.size == @codes.size.ceil_div(tickets_per_mark)
+  claim every k, mark in @marks { mark == @bounds[k * tickets_per_mark] }
+
+pub Shelf is Equal {
+  fn equals(self, other: Shelf) -> Bool {
+    (@now, @lowest, @layout, @codes[..], @bytes[..])
+      == (other.now, other.lowest, other.layout, other.codes[..], other.bytes[..])
+  }
+}
+
+pub spec fn Shelf.is_withdrawn(self, position: Int) -> Bool {
+  0 <= position < @codes.size and @codes[position] & 15 == withdrawn
 }
 
 pub fn Shelf.size(self) -> Size { @codes.size }
@@ -53,50 +92,147 @@ pub fn Shelf.size(self) -> Size { @codes.size }
 // The items have to be in order. It takes their long routes out of `book`.
 pub simd fn Shelf.pack(items: [Item], now: Minute, edit book: Routes) -> Shelf {
   require items.size > 0
+  claim result.now == now and result.tickets.size == items.size
+  claim every k, item in items {
+    result.tickets[k] == item.standing((old book).spelled(item.route))
+      and result.is_withdrawn(k) == (item.state == withdrawn)
+  }
+
+  claim every route: Route {
+    book.spelled(route) == (old book).spelled(route) or any item in items { item.route == route }
+  }
 
   layout = Layout.of(items)
-  Layout { skip_size, times_size, worked_bits } = layout
-  room = items.size * (skip_size + times_size + 8) + reach
+  room = items.size * (layout.skip_size + layout.times_size + 8) + reach
   var codes = List.filled(items.size, Code(0))
   var marks = List<Mark>()
   var bytes = List.filled(room, u8(0))
-  var at: Size = 0, previous = items[0].number - 1
+  var mark = Mark { at: 0, previous: items[0].number - 1 }
+  spec tickets = items.map(item => item.standing(book.spelled(item.route)))
+  spec var bounds = [mark][..]
   marks.reserve_exact(items.size.ceil_div(tickets_per_mark))
   for k, item in items {
-    if k % tickets_per_mark == 0 { marks.push(Mark { at, previous }) }
-
-    edit fields = bytes[at..at + reach]
-    fields.store_le64(0, u64(item.number - 1 - previous))
-    fields.store_le64(skip_size, u64(item.worked) | (u64(item.waited) << worked_bits))
-    fields.store_le64(skip_size + times_size, item.route)
-    at += skip_size + times_size
-    previous = item.number
-    if routes.is_short(item.route) {
-      route_size = routes.short_length(item.route)
-      codes[k] = item.state | Code(route_size << 4)
-      at += route_size
-    } else {
-      codes[k] = item.state
-      at = pack_long(book.remove_long(item.route), edit bytes, at)
+    invariant holds_all(bytes, layout, codes, bounds, tickets[..k])
+    invariant bounds[0].at == 0 and bounds[0].previous == items[0].number - 1 and bounds[k] == mark
+    invariant every j in 0..k {
+      bounds[j + 1].at <= mark.at
+        and bounds[j + 1].previous == items[j].number
+        and codes[j] & 15 == items[j].state
+        and not tickets[j].teams.is_empty()
     }
+
+    invariant every j in 0..k {
+      items[j].number <= mark.previous and every i in 0..j { items[i].number < items[j].number }
+    }
+
+    invariant marks.size == k.ceil_div(tickets_per_mark)
+    invariant every j in 0..marks.size { marks[j] == bounds[j * tickets_per_mark] }
+    invariant every route: Route {
+      book.spelled(route) == (old book).spelled(route)
+        or (book.spelled(route).is_empty() and any j in 0..k { items[j].route == route })
+    }
+
+    if k % tickets_per_mark == 0 { marks.push(mark) }
+    spec before = bytes
+    codes[k] = pack_one(item, layout, edit book, edit bytes, edit mark)
+    prove every j in 0..k {
+      holds(bytes, layout, codes[j], bounds[j], bounds[j + 1], tickets[j])
+    } by {
+      later_bytes_are_no_matter(
+        before,
+        bytes,
+        layout,
+        codes[j],
+        bounds[j],
+        bounds[j + 1],
+        tickets[j],
+      )
+    }
+
+    spec bounds = bounds + [mark]
+  }
+
+  kept = copy bytes[..mark.at + reach]
+  prove every k in 0..items.size {
+    holds(kept, layout, codes[k], bounds[k], bounds[k + 1], tickets[k])
+  } by {
+    later_bytes_are_no_matter(bytes, kept, layout, codes[k], bounds[k], bounds[k + 1], tickets[k])
   }
 
   Shelf {
     now,
     lowest: items[0].number,
-    highest: previous,
+    highest: mark.previous,
     layout,
     codes,
     marks,
-    bytes: copy bytes[..at + reach],
+    bytes: kept,
+    tickets: proof_only(tickets),
+    bounds: proof_only(bounds),
+  }
+}
+
+// Writes a ticket at `mark`, moves the mark past it, and returns its code.
+inline fn pack_one(
+  item: Item,
+  layout: Layout,
+  edit book: Routes,
+  edit bytes: List<u8>,
+  edit mark: Mark,
+) -> Code {
+  require item.route != no_route
+  proved require layout.fits(item.number - 1 - mark.previous, item.worked, item.waited)
+  spec teams = (old book).spelled(item.route)
+  claim holds(bytes, layout, result, old mark, mark, item.standing(teams))
+  claim result & 15 == item.state and not teams.is_empty()
+  claim old mark.previous < mark.previous
+    and mark.previous == item.number
+    and old mark.at <= mark.at
+    and mark.at <= bytes.size
+  claim every k in 0..old mark.at { bytes[k] == (old bytes)[k] }
+  claim every route: Route {
+    book.spelled(route) == (old book).spelled(route)
+      or (route == item.route and book.spelled(route).is_empty())
+  }
+
+  Layout { skip_size, times_size, worked_bits } = layout
+  route_at = mark.at + skip_size + times_size
+  edit fields = bytes[mark.at..mark.at + reach]
+  fields.store_le64(0, u64(item.number - 1 - mark.previous))
+  fields.store_le64(skip_size, u64(item.worked) | (u64(item.waited) << worked_bits))
+  fields.store_le64(skip_size + times_size, item.route)
+  prove has_numbers(bytes, layout, mark, item.standing(teams))
+  if routes.is_short(item.route) {
+    route_size = routes.short_length(item.route)
+    prove has_field(bytes, route_at, route_size, item.route)
+    mark = Mark { at: route_at + route_size, previous: item.number }
+    item.state | Code(route_size << 4)
+  } else {
+    mark = Mark {
+      at: pack_long(book.remove_long(item.route), edit bytes, route_at),
+      previous: item.number,
+    }
+
+    item.state
   }
 }
 
 inline fn Layout.of(items: [Item]) -> Layout {
   require items.size > 0
+  claim every k, item in items {
+    result.fits(
+      if k == 0 { 0 } else { item.number - 1 - items[k - 1].number },
+      item.worked,
+      item.waited,
+    )
+  }
 
   var skips: u64 = 0, worked: u32 = 0, waited: u32 = 0, previous = items[0].number - 1
-  for item in items {
+  for k, item in items {
+    invariant previous == if k == 0 { items[0].number - 1 } else { items[k - 1].number }
+    invariant every j in 1..k { 0 <= items[j].number - 1 - items[j - 1].number <= skips }
+    invariant every j in 0..k { items[j].worked <= worked and items[j].waited <= waited }
+
     skips |= u64(item.number - 1 - previous)
     worked |= item.worked
     waited |= item.waited
@@ -113,6 +249,9 @@ inline fn Layout.of(items: [Item]) -> Layout {
 // Writes the route's size in bytes and then its teams, and returns where they end. It makes room
 // for them, which the rest of the shelf doesn't count on.
 fn pack_long(teams: [Team], edit bytes: List<u8>, at: Size) -> Size {
+  claim appears_at(bytes, long_bytes(teams), at) and result == at + long_bytes(teams).size
+  claim every k in 0..min(at, old bytes.size) { bytes[k] == (old bytes)[k] }
+
   var packed = List<u8>(), size = List<u8>()
   for team in teams { leb128.put(edit packed, team) }
   leb128.put(edit size, u64(packed.size))
@@ -123,18 +262,34 @@ fn pack_long(teams: [Team], edit bytes: List<u8>, at: Size) -> Size {
 }
 
 // Returns the bytes of the teams of the long route at `mark`, and moves the mark past them.
-inline fn pass_long(bytes: [u8], edit mark: Mark) -> [u8] {
+inline fn pass_long(bytes: [u8], edit mark: Mark, teams: ProofOnly<List<Team>>) -> [u8] {
+  proved require appears_at(bytes, long_bytes(teams), mark.at)
+  claim result == team_bytes(teams)
+  claim mark.at == old mark.at + long_bytes(teams).size and mark.previous == old mark.previous
+
   var at: Int = mark.at
   size = Int(leb128.read(bytes, edit at) else panic("a long route was packed here"))
   mark.at = at + size
   bytes[at..at + size]
 }
 
-fn unpack_long(packed: [u8]) -> List<Team> {
+fn unpack_long(packed: [u8], expected: ProofOnly<List<Team>>) -> List<Team> {
+  proved require packed == team_bytes(expected)
+  claim result == expected
+
   var teams = List<Team>(), at = 0
   teams.reserve(packed.size)
-  while leb128.read(packed, edit at) is some(team) { teams.push(Team(team)) }
-  teams
+  loop {
+    invariant teams == expected[..teams.size] and packed[at..] == team_bytes(expected[teams.size..])
+
+    proof if teams.size < expected.size {
+      prove packed[at..]
+        == leb128.encoding(expected[teams.size]) + team_bytes(expected[teams.size + 1..])
+    }
+
+    team = leb128.read(packed, edit at) else return teams
+    teams.push(Team(team))
+  }
 }
 
 const low_bytes: List<u64> =
@@ -142,13 +297,51 @@ const low_bytes: List<u64> =
 
 // Reads the ticket at `mark`, and moves the mark past it. If its route is long, it has `no_route`
 // here, and the mark stops at the route.
-inline fn unpack(bytes: [u8], layout: Layout, code: Code, edit mark: Mark) -> Item {
+inline fn unpack(
+  bytes: [u8],
+  layout: Layout,
+  code: Code,
+  edit mark: Mark,
+  end: ProofOnly<Mark>,
+  ticket: ProofOnly<Standing>,
+) -> Item {
+  proved require holds(bytes, layout, code, mark, end, ticket)
+  claim result.state == code & 15
+    and result.number == ticket.number
+    and mark.previous == end.previous
+  claim result.state == withdrawn or result.standing(ticket.teams) == ticket
+  claim if result.route == no_route {
+    appears_at(bytes, long_bytes(ticket.teams), mark.at)
+      and end.at == mark.at + long_bytes(ticket.teams).size
+  } else {
+    routes.is_short(result.route)
+      and routes.spelled_short(result.route) == ticket.teams
+      and mark == end
+  }
+
   Layout { skip_size, times_size, worked_bits } = layout
   fields = bytes[mark.at..mark.at + reach]
   route_size = Int(code >> 4)
   number = mark.previous + 1 + Int(fields.load_le64(0) & low_bytes[skip_size])
   times = fields.load_le64(skip_size) & low_bytes[times_size]
   route = fields.load_le64(skip_size + times_size) & low_bytes[route_size]
+  proof {
+    a_field_reads_back(bytes, mark.at, skip_size, u64(ticket.number - 1 - mark.previous))
+    a_field_reads_back(
+      bytes,
+      mark.at + skip_size,
+      times_size,
+      layout.times(ticket.worked, ticket.waited),
+    )
+    the_times_read_back(layout, ticket.worked, ticket.waited)
+  }
+
+  prove every packed: Route {
+    if has_field(bytes, mark.at + skip_size + times_size, route_size, packed) { route == packed }
+  } by {
+    a_field_reads_back(bytes, mark.at + skip_size + times_size, route_size, packed)
+  }
+
   mark = Mark { at: mark.at + skip_size + times_size + route_size, previous: number }
   Item {
     number,
@@ -169,30 +362,79 @@ inline fn Item.ticket(self, now: Minute) -> Ticket {
   }
 }
 
-// Visits the tickets that are still here, each with the book that has its route.
-inline fn Shelf.for_each(self, visit: fn(Item, Routes)) {
-  (bytes, layout) = (@bytes[..], @layout)
-  var mark = Mark { at: 0, previous: @lowest - 1 }, book = Routes()
-  for code in @codes {
-    var item = unpack(bytes, layout, code, edit mark)
-    is_long = item.route == no_route
-    if is_long {
-      item.route = book.keep_long(unpack_long(pass_long(bytes, edit mark)))
-    }
+// Reads the ticket at `mark`, and moves the mark past it. A long route is put in `book`.
+inline fn Shelf.read(self, position: Size, edit mark: Mark, edit book: Routes) -> Item {
+  proved require position < @tickets.size and mark == @bounds[position]
+  claim mark == @bounds[position + 1] and (result.state == withdrawn) == @is_withdrawn(position)
+  claim @is_withdrawn(position) or result.standing(book.spelled(result.route)) == @tickets[position]
 
-    if item.state != withdrawn { visit(item, book) }
-    if is_long { _ = book.remove_long(item.route) }
+  spec ticket = @tickets[position]
+  var item = unpack(
+    @bytes,
+    @layout,
+    @codes[position],
+    edit mark,
+    proof_only(@bounds[position + 1]),
+    proof_only(ticket),
+  )
+  if item.route == no_route {
+    packed = pass_long(@bytes, edit mark, proof_only(ticket.teams))
+    item.route = book.keep_long(unpack_long(packed, proof_only(ticket.teams)))
   }
+
+  item
+}
+
+// Adds up something about the tickets before `end` that haven't been withdrawn.
+spec fn Shelf.total(self, end: Int, amount: fn(Standing) -> Int) -> Int {
+  if not (0 < end <= @tickets.size) { return 0 }
+  @total(end - 1, amount) + (if @is_withdrawn(end - 1) { 0 } else { amount(@tickets[end - 1]) })
 }
 
 pub simd fn Shelf.count_into(self, edit census: Census) {
-  @for_each((item, book) => {
-    if item.state >= states.first_closed {
-      census.count_settled(item.ticket(@now), book)
-    } else {
-      census.count(item.ticket(@now), book)
+  spec before = old census
+  spec rest = before.end - @now
+  spec all = @tickets.size
+
+  // Each ticket that's still here is counted once, and its time since it was shelved goes to the
+  // customer or to the team that has it.
+  claim census.still_open
+    == before.still_open + @total(all, ticket => Int(ticket.status != :closed))
+  claim if before.question.counts_routes {
+    census.waited == before.waited + @total(all, ticket => ticket.waited_after(rest))
+  }
+
+  claim every pair: Handoff {
+    if before.question.counts_routes {
+      census.minutes(pair)
+        == before.minutes(pair) + @total(all, ticket => ticket.share_of(rest, pair))
     }
-  })
+  }
+
+  var mark = Mark { at: 0, previous: @lowest - 1 }, book = Routes()
+  for k in 0..@codes.size {
+    invariant census.still_open
+      == before.still_open + @total(k, ticket => Int(ticket.status != :closed))
+    invariant if before.question.counts_routes {
+      census.waited == before.waited + @total(k, ticket => ticket.waited_after(rest))
+    }
+
+    invariant every pair: Handoff {
+      if before.question.counts_routes {
+        census.minutes(pair)
+          == before.minutes(pair) + @total(k, ticket => ticket.share_of(rest, pair))
+      }
+    }
+
+    item = @read(k, edit mark, edit book)
+    if item.state < states.first_closed {
+      census.count(item.ticket(@now), book)
+    } else if item.state != withdrawn {
+      census.count_settled(item.ticket(@now), book)
+    }
+
+    if not routes.is_short(item.route) { _ = book.remove_long(item.route) }
+  }
 }
 
 // Shelves in order. `lowest` repeats each one's lowest number, so that a search stays in the cache.
@@ -277,13 +519,35 @@ fn Shelf.find_mark(self, number: Int, guess: Size) -> Size {
 }
 
 fn Shelf.find(self, number: Int, from_mark: Size, edit book: Routes) -> (Item, Size)? {
+  claim if result is some((item, position)) {
+    position < @tickets.size
+      and item.number == number
+      and @tickets[position].number == number
+      and book.spelled(item.route) == @tickets[position].teams
+      and (@is_withdrawn(position) or item.standing(book.spelled(item.route)) == @tickets[position])
+  } else {
+    every k in from_mark * tickets_per_mark..@tickets.size { @tickets[k].number != number }
+  }
+
   var mark = copy @marks[from_mark]
   for position in from_mark * tickets_per_mark..@codes.size {
-    var item = unpack(@bytes, @layout, @codes[position], edit mark)
+    invariant mark == @bounds[position]
+
+    spec ticket = @tickets[position]
+    var item = unpack(
+      @bytes,
+      @layout,
+      @codes[position],
+      edit mark,
+      proof_only(@bounds[position + 1]),
+      proof_only(ticket),
+    )
     if item.route == no_route {
       // A route can be huge, so it's only unpacked for the ticket that's wanted.
-      packed = pass_long(@bytes, edit mark)
-      if item.number == number { item.route = book.keep_long(unpack_long(packed)) }
+      packed = pass_long(@bytes, edit mark, proof_only(ticket.teams))
+      if item.number == number {
+        item.route = book.keep_long(unpack_long(packed, proof_only(ticket.teams)))
+      }
     }
 
     if item.number == number { return (item, position) }

@@ -86,7 +86,13 @@ test "every ticket is visited unless it was withdrawn" (seed: Int, taken: u64) {
   }
 
   var visited = List<Spelled>()
-  archive.shelves[0].for_each((item, book) => visited.push(spell(item.ticket(now), book)))
+  shelf = archive.shelves[0]
+  var mark = Mark { at: 0, previous: shelf.lowest - 1 }, book = Routes()
+  for k in 0..shelf.size() {
+    item = shelf.read(k, edit mark, edit book)
+    if item.state != withdrawn { visited.push(spell(item.ticket(now), book)) }
+  }
+
   expect visited == left
 }
 

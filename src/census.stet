@@ -31,16 +31,18 @@ pub data Outcome {
 
 // A ticket that's less than `least_over` late can't be among the `worst`.
 pub type Census {
-  question: Question,
-  end: Minute,
+  pub readonly question: Question,
+  pub readonly end: Minute,
   sheet: Sheet,
   worst: Best<LateTicket>,
   least_over: u32 = 1,
   late_routes: Routes = Routes(),
   stay_minutes: Map<(Team, Team), Int> = Map(),
-  still_open: Int = 0,
-  waited: Int = 0,
+  pub readonly still_open: Int = 0,
+  pub readonly waited: Int = 0,
 }
+
+pub spec fn Census.minutes(self, pair: Handoff) -> Int { @stay_minutes.get(pair) else 0 }
 
 // `end` is the time of the log's last event.
 pub fn Census.new(question: Question, end: Minute, tickets: Size, bin_count: Size) -> Census {
@@ -51,16 +53,16 @@ pub fn Census.new(question: Question, end: Minute, tickets: Size, bin_count: Siz
 
 // Runs an open ticket's clock on to the end, and counts it. Its route comes from `book`.
 pub fn Census.count(edit self, ticket: Ticket, book: Routes) {
+  spec last = ticket.clock.at(old @end)
+  spec handoff = last_handoff_of(book.spelled(ticket.route))
+  claim @still_open == old @still_open + Int(last.status != :closed)
+  claim if @question.counts_routes { @waited == old @waited + last.waited }
+
   // The time that's still to be credited goes to the team that has the ticket, and to no other.
   claim every pair: Handoff {
     if @question.counts_routes {
-      (@stay_minutes.get(pair) else 0)
-          == ((old @stay_minutes).get(pair) else 0) + pairs.share(
-            ticket.clock.at(@end).worked - ticket.credited,
-            last_handoff_of(book.spelled(ticket.route)),
-            pair,
-          )
-        and @waited == old @waited + ticket.clock.at(@end).waited
+      @minutes(pair) - (old self).minutes(pair)
+        == pairs.share(last.worked - ticket.credited, handoff, pair)
     }
   }
 
@@ -76,6 +78,9 @@ pub fn Census.count(edit self, ticket: Ticket, book: Routes) {
 
 // Counts a ticket whose clock won't run any more, and whose teams have been credited.
 pub inline fn Census.count_settled(edit self, ticket: Ticket, book: Routes) {
+  claim every pair: Handoff { @minutes(pair) == (old self).minutes(pair) }
+  claim @waited == old @waited + (if @question.counts_routes { ticket.clock.waited } else { 0 })
+
   clock = ticket.clock
   over = @question.limits.overrun(ticket.priority, clock) else 0
   if @question.counts_routes {

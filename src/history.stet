@@ -1,6 +1,6 @@
 // The rules for one ticket, an event at a time, with no chunks, meters or shelves. None of this
 // runs. The claims in the other modules say that they keep to it.
-import ./clock { Clock, Minute }
+import ./clock { Clock, Minute, Status }
 import ./events { Event, TicketNumber }
 import ./lines { Priority }
 import ./teams { Handoff, Team, no_team }
@@ -16,6 +16,25 @@ pub spec data Life {
   teams: List<Team>,
   stay: Int,
   ended: List<Stay>,
+}
+
+// What's left of a ticket once its teams have been credited.
+pub spec data Standing {
+  number: Int,
+  status: Status,
+  worked: u32,
+  waited: u32,
+  priority: Priority,
+  teams: List<Team>,
+}
+
+pub spec fn Standing.waited_after(self, minutes: Int) -> Int {
+  @waited + (if @status == :waiting { minutes } else { 0 })
+}
+
+// How many of the next minutes belong to the stays that a handoff began.
+pub spec fn Standing.share_of(self, minutes: Int, handoff: Handoff) -> Int {
+  if @status == :working and last_handoff_of(@teams) == handoff { minutes } else { 0 }
 }
 
 // Before its first event.

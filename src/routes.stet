@@ -122,7 +122,7 @@ pub fn Routes.keep_long(edit self, take teams: List<Team>) -> Route {
 
 // Gives up a route that isn't short, and returns its teams.
 pub fn Routes.remove_long(edit self, route: Route) -> List<Team> {
-  claim result == (old self).spelled(route) and not result.is_empty()
+  claim result == (old self).spelled(route) and not result.is_empty() and @spelled(route).is_empty()
   claim every other: Route {
     other == route or @spelled(other) == (old self).spelled(other)
   }
