@@ -338,8 +338,6 @@ inline fn unpack(
 
   prove every packed: Route {
     if has_field(bytes, mark.at + skip_size + times_size, route_size, packed) { route == packed }
-  } by {
-    a_field_reads_back(bytes, mark.at + skip_size + times_size, route_size, packed)
   }
 
   mark = Mark { at: mark.at + skip_size + times_size + route_size, previous: number }
@@ -438,60 +436,188 @@ pub simd fn Shelf.count_into(self, edit census: Census) {
 }
 
 // Shelves in order. `lowest` repeats each one's lowest number, so that a search stays in the cache.
-pub type Archive { shelves: List<Shelf> = [], lowest: List<Int> = [] }
+pub type Archive { pub readonly shelves: List<Shelf> = [], lowest: List<Int> = [] }
+  claim @lowest.size == @shelves.size and every k, shelf in @shelves { @lowest[k] == shelf.lowest }
 
-pub fn Archive.new() -> Archive { Archive {} }
+  // No ticket is on two shelves.
+  claim are_in_order(@shelves)
+
+pub spec fn are_in_order(shelves: [Shelf]) -> Bool {
+  every j in 0..shelves.size {
+    every i in 0..j { shelves[i].highest < shelves[j].lowest }
+  }
+}
+
+pub spec fn Shelf.has(self, number: Int) -> Bool {
+  any ticket in @tickets { ticket.number == number }
+}
+
+pub spec fn Archive.has(self, number: Int) -> Bool {
+  any shelf in @shelves { shelf.has(number) }
+}
+
+pub proof fn tickets_lie_between_the_ends(shelf: Shelf) {
+  claim shelf.lowest <= shelf.highest
+  claim every ticket in shelf.tickets { shelf.lowest <= ticket.number <= shelf.highest }
+}
+
+pub fn Archive.new() -> Archive {
+  claim result.shelves.is_empty()
+
+  Archive {}
+}
 
 pub fn Archive.add(edit self, take shelves: List<Shelf>) {
-  for shelf in shelves { @lowest.push(shelf.lowest) }
-  @shelves.append(shelves)
+  claim identical(@shelves, old @shelves + old shelves)
+
+  for shelf in take shelves {
+    if @shelves.last() is some(last) and last.highest >= shelf.lowest {
+      panic("shelves come in order")
+    }
+
+    @lowest.push(shelf.lowest)
+    @shelves.push(shelf)
+  }
 }
 
 pub fn Archive.into_shelves(take self) -> List<Shelf> { take @shelves }
 
 pub data Place { shelf: Size, position: Size }
 
+// The ticket for the number at position `asked`. If its route is long, it has `no_route`, and
+// `long` has the teams.
+pub data Found { asked: Size, place: Place, ticket: Ticket, long: List<Team> }
+
+pub spec fn Found.teams(self) -> [Team] {
+  if @ticket.route == no_route { @long } else { routes.spelled_short(@ticket.route) }
+}
+
+// Says that a ticket is just as it was packed, and has no time that's still to be credited.
+pub spec fn Found.is_from(self, shelf: Shelf) -> Bool {
+  Ticket { number, clock, route, credited, priority } = @ticket
+  @place.position < shelf.tickets.size
+    and shelf.tickets[@place.position] == Standing {
+      number,
+      status: clock.status,
+      worked: clock.worked,
+      waited: clock.waited,
+      priority,
+      teams: @teams(),
+    }
+    and clock.now == shelf.now
+    and credited == clock.worked
+    and routes.is_short(route)
+    and not @teams().is_empty()
+}
+
+pub spec fn Archive.answers(self, numbers: [Int], found: Found) -> Bool {
+  numbers.get(found.asked) == found.ticket.number
+    and found.place.shelf < @shelves.size
+    and found.is_from(@shelves[found.place.shelf])
+}
+
 // A search that has got as far as a shelf, and then a mark.
 data Search { asked: Size, number: Int, shelf: Size, mark: Size = 0 }
 
-// Calls `found` with the position of each number that's here. A long route is put in `book`.
-//
 // Each step of a search misses the cache, so a group of searches takes each step together.
-pub fn Archive.find(self, numbers: [Int], edit book: Routes, found: fn(Size, Ticket, Place)) {
-  highest = (@shelves.last() else return).highest
-  var searches = List<Search>()
-  for first in 0..numbers.size by 64 {
-    searches.clear()
-    for asked in first..min(first + 64, numbers.size) {
-      number = numbers[asked]
-      if not (@lowest[0] <= number <= highest) { continue }
-      shelf = last_at_most(@lowest, number)
-      @shelves.prefetch(shelf)
-      searches.push(Search { asked, number, shelf })
+pub fn Archive.find(self, numbers: [Int]) -> List<Found> {
+  claim every found in result { @answers(numbers, found) }
+  claim every k, number in numbers {
+    not @has(number) or any found in result { found.asked == k }
+  }
+
+  var all = List<Found>(), searches = List<Search>(), first: Size = 0
+  while first < numbers.size {
+    invariant every found in all { @answers(numbers, found) }
+    invariant first <= numbers.size and every k in 0..first {
+      not @has(numbers[k]) or any found in all { found.asked == k }
     }
 
-    searches.retain(search => search.number <= @shelves[search.shelf].highest)
-    for edit search in searches {
-      search.mark = @shelves[search.shelf].guess_mark(search.number)
-    }
-
-    for edit search in searches {
-      search.mark = @shelves[search.shelf].find_mark(search.number, search.mark)
-    }
-
-    for search in searches {
-      shelf = @shelves[search.shelf]
-      if shelf.find(search.number, search.mark, edit book) is some((item, position)) {
-        found(search.asked, item.ticket(shelf.now), Place { shelf: search.shelf, position })
+    end = min(first + 64, numbers.size)
+    @find_shelves(numbers, first, end, edit searches)
+    @find_marks(edit searches)
+    for done, search in searches {
+      invariant every k in 0..first {
+        not @has(numbers[k]) or any found in all { found.asked == k }
       }
+
+      invariant every j in 0..done {
+        not @shelves[searches[j].shelf].has(searches[j].number)
+          or any found in all { found.asked == searches[j].asked }
+      }
+
+      if @shelves[search.shelf].find(search) is some(found) { all.push(found) }
     }
+
+    first = end
+  }
+
+  all
+}
+
+// Starts a search for each number that's between some shelf's ends.
+fn Archive.find_shelves(self, numbers: [Int], first: Size, end: Size, edit searches: List<Search>) {
+  require end <= numbers.size
+  claim every search in searches {
+    numbers.get(search.asked) == search.number and search.shelf < @shelves.size
+  }
+
+  claim every k in first..end {
+    not @has(numbers[k])
+      or any search in searches { search.asked == k and @shelves[search.shelf].has(numbers[k]) }
+  }
+
+  searches.clear()
+  highest = (@shelves.last() else return).highest
+  for asked in first..end {
+    invariant every search in searches {
+      numbers.get(search.asked) == search.number and search.shelf < @shelves.size
+    }
+
+    invariant every k in first..asked {
+      not @has(numbers[k])
+        or any search in searches { search.asked == k and @shelves[search.shelf].has(numbers[k]) }
+    }
+
+    number = numbers[asked]
+    if not (@lowest[0] <= number <= highest) { continue }
+    shelf = last_at_most(@lowest, number)
+    @shelves.prefetch(shelf)
+    searches.push(Search { asked, number, shelf })
+  }
+
+  searches.retain(search => search.number <= @shelves[search.shelf].highest)
+}
+
+fn Archive.find_marks(self, edit searches: [Search]) {
+  claim every k, search in searches {
+    search == Search { ..(old searches)[k], mark: search.mark }
+      and search.shelf < @shelves.size
+      and @shelves[search.shelf].starts_before(search.mark, search.number)
+  }
+
+  for edit search in searches {
+    search.mark = @shelves[search.shelf].guess_mark(search.number)
+  }
+
+  for edit search in searches {
+    search.mark = @shelves[search.shelf].find_mark(search.number, search.mark)
   }
 }
 
 // This is `partition_point` without its branches, which would be mispredicted.
 inline fn last_at_most(sorted: [Int], number: Int) -> Size {
+  proved require sorted.size > 0 and sorted[0] <= number
+  proved require every j in 0..sorted.size {
+    every i in 0..j { sorted[i] <= sorted[j] }
+  }
+
+  claim result < sorted.size and every k, item in sorted { (k <= result) == (item <= number) }
+
   var low: Size = 0, count = sorted.size
   while count > 1 {
+    invariant every k in low + count..sorted.size { sorted[k] > number }
+
     half = count / 2
     low += half * Int(sorted[low + half] <= number)
     count -= half
@@ -508,8 +634,14 @@ fn Shelf.guess_mark(self, number: Int) -> Size {
   guess
 }
 
+spec fn Shelf.starts_before(self, mark: Size, number: Int) -> Bool {
+  mark < @marks.size and @marks[mark].previous < number
+}
+
 // Returns the last mark that comes before a number.
 fn Shelf.find_mark(self, number: Int, guess: Size) -> Size {
+  claim @starts_before(result, number)
+
   var mark = guess
   while @marks[mark].previous >= number { mark -= 1 }
   while mark + 1 < @marks.size and @marks[mark + 1].previous < number { mark += 1 }
@@ -518,40 +650,38 @@ fn Shelf.find_mark(self, number: Int, guess: Size) -> Size {
   mark
 }
 
-fn Shelf.find(self, number: Int, from_mark: Size, edit book: Routes) -> (Item, Size)? {
-  claim if result is some((item, position)) {
-    position < @tickets.size
-      and item.number == number
-      and @tickets[position].number == number
-      and book.spelled(item.route) == @tickets[position].teams
-      and (@is_withdrawn(position) or item.standing(book.spelled(item.route)) == @tickets[position])
+fn Shelf.find(self, search: Search) -> Found? {
+  proved require @starts_before(search.mark, search.number)
+  claim if result is some(found) {
+    found.is_from(self)
+      and found.ticket.number == search.number
+      and found.asked == search.asked
+      and found.place.shelf == search.shelf
   } else {
-    every k in from_mark * tickets_per_mark..@tickets.size { @tickets[k].number != number }
+    not @has(search.number)
   }
 
-  var mark = copy @marks[from_mark]
-  for position in from_mark * tickets_per_mark..@codes.size {
+  var mark = copy @marks[search.mark]
+  for position in search.mark * tickets_per_mark..@codes.size {
     invariant mark == @bounds[position]
+    invariant every k in 0..position { @tickets[k].number < search.number }
 
-    spec ticket = @tickets[position]
-    var item = unpack(
-      @bytes,
-      @layout,
-      @codes[position],
-      edit mark,
-      proof_only(@bounds[position + 1]),
-      proof_only(ticket),
-    )
+    spec (ticket, end) = (@tickets[position], @bounds[position + 1])
+    item = unpack(@bytes, @layout, @codes[position], edit mark, proof_only(end), proof_only(ticket))
+
+    // A route can be huge, so it's only unpacked for the ticket that's wanted.
+    var long = List<Team>()
     if item.route == no_route {
-      // A route can be huge, so it's only unpacked for the ticket that's wanted.
       packed = pass_long(@bytes, edit mark, proof_only(ticket.teams))
-      if item.number == number {
-        item.route = book.keep_long(unpack_long(packed, proof_only(ticket.teams)))
-      }
+      if item.number == search.number { long = unpack_long(packed, proof_only(ticket.teams)) }
     }
 
-    if item.number == number { return (item, position) }
-    if item.number > number { break }
+    if item.number < search.number { continue }
+    if item.number > search.number { break }
+    if item.state == withdrawn { panic("a ticket is only taken over once") }
+
+    place = Place { shelf: search.shelf, position }
+    return Found { asked: search.asked, place, ticket: item.ticket(@now), long }
   }
 
   none
@@ -559,5 +689,18 @@ fn Shelf.find(self, number: Int, from_mark: Size, edit book: Routes) -> (Item, S
 
 // Leaves a ticket out of the count, since something else has taken it over.
 pub fn Archive.withdraw(edit self, place: Place) {
+  claim @shelves.size == old @shelves.size
+  claim every k, shelf in @shelves {
+    spec was = (old @shelves)[k]
+    shelf.tickets == was.tickets
+      and shelf.now == was.now
+      and shelf.lowest == was.lowest
+      and shelf.highest == was.highest
+      and every position in 0..shelf.tickets.size {
+        shelf.is_withdrawn(position)
+          == (was.is_withdrawn(position) or (k == place.shelf and position == place.position))
+      }
+  }
+
   @shelves[place.shelf].codes[place.position] |= withdrawn
 }

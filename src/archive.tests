@@ -61,13 +61,13 @@ fn archive_of(all: [Spelled], shelf_size: Size) -> Archive {
 }
 
 fn Archive.look_up(self, numbers: [Int]) -> List<(Spelled, Place)> {
-  var book = Routes(), found = List<(Ticket, Place)>()
-  @find(numbers, edit book, (k, ticket, place) => {
-    expect ticket.number == numbers[k]
-    found.push((ticket, place))
+  var book = Routes()
+  @find(numbers).map(found => {
+    var ticket = copy found.ticket
+    expect ticket.number == numbers[found.asked]
+    if ticket.route == no_route { ticket.route = book.keep_long(found.long) }
+    (spell(ticket, book), found.place)
   })
-
-  found.map(((ticket, place)) => (spell(ticket, book), place))
 }
 
 test "tickets of every size are found again, and the numbers between them aren't" (seed: Int) {

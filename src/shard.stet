@@ -94,12 +94,17 @@ fn Shard.find_tickets(edit self, pieces: [Piece]) -> List<u32> {
 // Gives the tickets from `first` on what the archive has of their histories.
 fn Shard.take_over(edit self, first: Size, archive: Archive) {
   edit added = @tickets[first..]
-  edit withdrawn = @withdrawn
-  archive.find(added.map(history => history.number), edit @routes, (k, ticket, place) => {
-    Ticket { number, clock, route, credited, priority } = ticket
-    added[k] = History { number, clock, route, credited, priority, is_whole: true }
-    withdrawn.push(place)
-  })
+  for found in archive.find(added.map(history => history.number)) {
+    Ticket { number, clock, credited, priority, .. } = found.ticket
+    route = if found.ticket.route == no_route {
+      @routes.keep_long(found.long)
+    } else {
+      found.ticket.route
+    }
+
+    added[found.asked] = History { number, clock, route, credited, priority, is_whole: true }
+    @withdrawn.push(found.place)
+  }
 
   @left_out += added.count(history => not history.is_whole)
 }

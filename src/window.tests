@@ -32,12 +32,11 @@ test "only a ticket that opens above all before it is followed" {
     event(11, 8, :close),
   ]) == [0, 2, 3, 4, 8]
 
-  var book = Routes()
   followed = window.finish()
   expect followed.highest == 14 and followed.shelves.map(shelf => shelf.size()) == [2]
-  var archive = Archive(), clocks = List<Clock>()
+  var archive = Archive()
   archive.add(followed.shelves)
-  archive.find([12], edit book, (_, ticket, _) => clocks.push(ticket.clock))
+  clocks = archive.find([12]).map(found => found.ticket.clock)
   expect clocks == [Clock { status: :waiting, now: 8, worked: 4, waited: 3 }]
 }
 
