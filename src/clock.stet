@@ -71,6 +71,11 @@ pub data Span { first: Minute, last: Minute, status: [Status; 3], worked: Lanes,
 
 pub type Lanes = [u32; 3]
 
+// No lane has counted more minutes than have passed.
+pub spec fn Span.is_possible(self) -> Bool {
+  every lane in 0..3 { @worked[lane] + @waited[lane] <= @last - @first }
+}
+
 pub inline fn Span.empty(at: Minute) -> Span {
   Span {
     first: at,
@@ -81,8 +86,21 @@ pub inline fn Span.empty(at: Minute) -> Span {
   }
 }
 
+// Says that this is the span `before` with one more event.
+pub spec fn Span.adds(self, before: Span, kind: Kind, at: Minute) -> Bool {
+  elapsed = at - before.last
+  @first == before.first and @last == at and elapsed >= 0 and every lane in 0..3 {
+    @status[lane] == status_after(before.status[lane], kind)
+      and @worked[lane]
+        == before.worked[lane] + (if before.status[lane] == :working { elapsed } else { 0 })
+      and @waited[lane]
+        == before.waited[lane] + (if before.status[lane] == :waiting { elapsed } else { 0 })
+  }
+}
+
 pub inline fn Span.add(edit self, kind: Kind, at: Minute) {
   require @last <= at
+  claim @adds(old self, kind, at)
 
   elapsed = at - @last
   @last = at

@@ -2,11 +2,14 @@
 // its piece of each ticket's history. A ticket that begins in the chunk is followed by a window,
 // and ends up on a shelf. The window's strays are summed up as spans, which fit any earlier
 // history.
+part proofs/pieces
+
 import system
 import ./archive { Shelf }
 import ./calendar { Calendar }
-import ./clock { Lanes, Span }
-import ./events { Event, Events }
+import ./clock { Clock, Lanes, Span }
+import ./events { Event, Events, TicketNumber }
+import ./history { Life, Stays, first_of }
 import ./index { Index }
 import ./lines { Priority }
 import ./pairs { PairSums }
@@ -21,14 +24,65 @@ inline fn shard_of(ticket: Int) -> Int { Int(index.hash(u64(ticket)) >> (64 - sh
 
 // All that one chunk says about one ticket, apart from its handoffs. `priority` is the last one
 // that the chunk gave it.
-pub data Piece { ticket: Int, span: Span, priority: Priority?, starts_with_open: Bool }
+pub data Piece { ticket: TicketNumber, span: Span, priority: Priority?, starts_with_open: Bool }
 
 // The ticket of the piece at position `piece` went to a team, when its span had
 // counted `worked`. Only the join can tell whether that team had it already.
 pub data Assignment { piece: u32, team: Team, worked: Lanes }
 
 // A chunk's pieces for one shard, and their assignments in the log's order.
-pub data Part { pieces: List<Piece>, assignments: List<Assignment> }
+pub type Part { pub readonly pieces: List<Piece>, pub readonly assignments: List<Assignment> }
+  claim fit_together(@pieces, @assignments)
+
+pub spec fn fit_together(pieces: [Piece], assignments: [Assignment]) -> Bool {
+  (every j, piece in pieces {
+    piece.span.is_possible() and every i in 0..j { pieces[i].ticket != piece.ticket }
+  })
+    and every assignment in assignments {
+      assignment.piece < pieces.size and assignment.team != no_team
+    }
+}
+
+// Says that each ticket has a piece, which does what its events would to any earlier history.
+pub spec fn sums_up(pieces: [Piece], assignments: [Assignment], log: [Event]) -> Bool {
+  (every event in log {
+    any piece in pieces { piece.ticket == event.ticket }
+  }) and (every k, piece in pieces { piece.stands_for(k, assignments, log) })
+}
+
+pub spec fn Piece.stands_for(self, position: Int, assignments: [Assignment], log: [Event]) -> Bool {
+  first_of(log, @ticket) is some(first)
+    and @starts_with_open == first.change.is_open()
+    and @span.first == first.at
+    and @span.is_possible()
+    and every life: Life {
+      if life.number == @ticket and life.clock.now <= @span.first {
+        life.through(log) == @carries(life, position, assignments)
+      }
+    }
+}
+
+// What the join makes of an earlier history and the piece at `position`.
+pub spec fn Piece.carries(self, life: Life, position: Int, assignments: [Assignment]) -> Life {
+  require @span.is_possible(), life.clock.now <= @span.first
+
+  Life {
+    number: life.number,
+    clock: life.clock.through(@span),
+    priority: @priority else life.priority,
+    stays: assigned(life.stays, life.clock.at(@span.first), position, assignments),
+  }
+}
+
+// Applies one piece's assignments to a ticket whose clock showed `start` as the piece began.
+pub spec fn assigned(stays: Stays, start: Clock, piece: Int, assignments: [Assignment]) -> Stays {
+  claim if every assignment in assignments { assignment.piece != piece } { result == stays }
+
+  last = assignments.last() else return stays
+  before = assigned(stays, start, piece, assignments[..assignments.size - 1])
+  if last.piece != piece { return before }
+  before.given_to(last.team, start.worked +% last.worked[Int(start.status)])
+}
 
 // Each of the `rounds` has a part for each shard. A ticket's pieces there come after all that's on
 // the shelves about it. `highest` is the highest number that the chunk has or was told of.
@@ -152,10 +206,17 @@ pub fn Summarizer.finish(take self, outline: Outline) -> Summary {
 
 // One shard's share of a chunk is small enough for all of this to stay in the nearest cache.
 fn summarize(events: [Event]) -> Part {
+  claim sums_up(result.pieces, result.assignments, events)
+
   var pieces = List<Piece>(), assignments = List<Assignment>(), seen = Index(2 * events.size)
   pieces.reserve(events.size / 2)
   assignments.reserve(events.size / 2)
-  for event in events {
+  for done, event in events {
+    invariant fit_together(pieces, assignments) and sums_up(pieces, assignments, events[..done])
+    invariant seen.hashes.size == pieces.size
+    invariant every k, piece in pieces { seen.hashes[k] == index.hash(u64(piece.ticket)) }
+
+    spec (pieces_before, assignments_before) = (pieces, assignments)
     change = event.change
     position =
       seen.find_or_add(index.hash(u64(event.ticket)), at => pieces[at].ticket == event.ticket)
@@ -173,6 +234,23 @@ fn summarize(events: [Event]) -> Part {
     piece.priority = change.priority() else piece.priority
     if change.team != no_team {
       assignments.push(Assignment { piece: position, team: change.team, worked: piece.span.worked })
+    }
+
+    prove every k, other in pieces { other.stands_for(k, assignments, events[..done + 1]) } by {
+      prove events[..done + 1] == events[..done] + [event]
+      if k != position {
+        other_events_are_no_matter(other, k, assignments_before, assignments, events[..done], event)
+      } else {
+        a_piece_takes_an_event(
+          pieces_before.get(k),
+          other,
+          position,
+          assignments_before,
+          assignments,
+          events[..done],
+          event,
+        )
+      }
     }
   }
 
