@@ -53,6 +53,10 @@ pub spec fn Stays.given_to(self, team: Team, worked: u32) -> Stays {
   Stays { teams: @teams + [team], began: worked, ended: @ended + [stay] }
 }
 
+// A stay is forgotten once it has been credited.
+pub spec fn Stays.credited(self) -> Stays { Stays { ..self, ended: [] } }
+pub spec fn Life.credited(self) -> Life { Life { ..self, stays: @stays.credited() } }
+
 // Lets time pass with no event.
 pub spec fn Life.at(self, now: Minute) -> Life {
   Life { ..self, clock: @clock.at(max(now, @clock.now)) }

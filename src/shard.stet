@@ -1,24 +1,35 @@
 // The second phase: a shard joins its tickets' pieces in the log's order. Every piece of a ticket
 // comes to the same shard, so shards share nothing and need no locks.
-import ./archive { Archive, Place }
+part proofs/joining
+
+import ./archive { Archive, Found, Place }
 import ./census { Census, Ticket }
 import ./clock { Clock }
+import ./events { TicketNumber }
+import ./history { Life, Standing, Stays }
 import ./index { Index }
 import ./lines { Priority }
 import ./pairs { PairSums }
 import ./routes { Route, Routes, no_route }
-import ./summary { Part, Piece }
+import ./summary { Assignment, Part, Piece, assigned }
+import ./teams { Handoff, Team, no_team }
 
 const prefetch_distance = 24
 
 // A ticket as far as it's known. It isn't whole if its history began before the log did.
 type History {
-  number: Int,
+  number: TicketNumber,
   clock: Clock,
   route: Route = no_route,
   credited: u32 = 0,
   priority: Priority? = none,
   is_whole: Bool,
+}
+
+// Its ended stays have been credited, and so are left out.
+spec fn History.life(self, book: Routes) -> Life {
+  stays = Stays { teams: book.spelled(@route), began: @credited }
+  Life { number: @number, clock: @clock, priority: @priority, stays }
 }
 
 // A closed ticket is kept too, since it may be reopened years later. `withdrawn` says where on the
@@ -31,6 +42,35 @@ pub type Shard {
   by_number: Index = Index(),
   routes: Routes = Routes(),
 }
+  claim are_indexed(@tickets, @by_number) and have_own_routes(@tickets, @routes)
+
+// No ticket has two histories.
+spec fn are_indexed(tickets: [History], by_number: Index) -> Bool {
+  by_number.hashes.size == tickets.size and every j, ticket in tickets {
+    by_number.hashes[j] == index.hash(u64(ticket.number))
+      and every i in 0..j { tickets[i].number != ticket.number }
+  }
+}
+
+spec fn have_own_routes(tickets: [History], book: Routes) -> Bool {
+  every j, ticket in tickets {
+    book.has(ticket.route) and every i in 0..j {
+      routes.is_short(ticket.route) or tickets[i].route != ticket.route
+    }
+  }
+}
+
+spec fn Shard.life(self, position: Int) -> Life {
+  require 0 <= position < @tickets.size
+
+  @tickets[position].life(@routes)
+}
+
+spec fn Shard.are_positions(self, positions: [u32], pieces: [Piece]) -> Bool {
+  positions.size == pieces.size and every k, position in positions {
+    position < @tickets.size and @tickets[position].number == pieces[k].ticket
+  }
+}
 
 pub fn Shard.new() -> Shard { Shard {} }
 
@@ -38,33 +78,168 @@ pub fn Shard.size(self) -> Size { @tickets.size }
 
 // Joins the next part. A ticket that's new to the shard may have begun on the shelves.
 pub fn Shard.join(edit self, part: Part, archive: Archive) {
-  known = @tickets.size
-  positions = @find_tickets(part.pieces)
-  @take_over(known, archive)
+  positions = @gather(part.pieces, archive)
+  @carry_on(part, positions)
+}
 
-  for assignment in part.assignments {
+// Returns the position of each piece's ticket, and adds those that are new.
+fn Shard.gather(edit self, pieces: [Piece], archive: Archive) -> List<u32> {
+  spec before = old self
+  claim @are_positions(result, pieces) and identical(@stay_minutes, before.stay_minutes)
+  claim @tickets.size >= before.tickets.size
+    and every k, ticket in before.tickets { @tickets[k] == ticket and @life(k) == before.life(k) }
+
+  // A new ticket is as the archive has it. If it isn't there, its history starts with its piece.
+  claim every k in before.tickets.size..@tickets.size {
+    if archive.has(@tickets[k].number) {
+      @tickets[k].is_from(archive, @routes)
+    } else {
+      any piece in pieces { @tickets[k] == History.new(piece) }
+    }
+  }
+
+  known = @tickets.size
+  positions = @find_tickets(pieces)
+  @take_over(known, archive)
+  positions
+}
+
+fn History.new(piece: Piece) -> History {
+  History {
+    number: piece.ticket,
+    clock: Clock.unopened(piece.span.first),
+    is_whole: piece.starts_with_open,
+  }
+}
+
+spec fn History.is_from(self, archive: Archive, book: Routes) -> Bool {
+  @is_whole
+    and @credited == @clock.worked
+    and @priority is some(priority)
+    and any shelf in archive.shelves {
+      shelf.now == @clock.now and shelf.tickets.has(Standing {
+        number: @number,
+        status: @clock.status,
+        worked: @clock.worked,
+        waited: @clock.waited,
+        priority,
+        teams: book.spelled(@route),
+      })
+    }
+}
+
+fn Shard.carry_on(edit self, part: Part, positions: [u32]) {
+  spec before = old self
+  proved require before.are_positions(positions, part.pieces)
+  claim @tickets.size == before.tickets.size and every k, ticket in @tickets {
+    ticket.is_whole == before.tickets[k].is_whole
+      and (positions.has(u32(k)) or @life(k) == before.life(k))
+  }
+
+  // Each ticket ends up as its piece says, which is as its events would have left it.
+  claim every k, piece in part.pieces {
+    spec was = before.life(positions[k])
+    was.clock.now <= piece.span.first
+      and (not before.tickets[positions[k]].is_whole
+        or @life(positions[k]) == piece.carries(was, k, part.assignments).credited())
+  }
+
+  // The stays that end are credited, each to the handoff that began it, and nothing else is.
+  claim every pair: Handoff {
+    @stay_minutes.of(pair)
+      == before.stay_minutes.of(pair)
+        + before.ended_minutes(part, positions, part.assignments, pair)
+  }
+
+  for done, assignment in part.assignments {
+    invariant @tickets.size == before.tickets.size and have_own_routes(@tickets, @routes)
+    invariant every k, ticket in @tickets {
+      ticket == History { ..before.tickets[k], route: ticket.route, credited: ticket.credited }
+        and (positions.has(u32(k)) or ticket.life(@routes) == before.life(k))
+    }
+
+    invariant every k in 0..positions.size {
+      spec ticket = @tickets[positions[k]]
+      not ticket.is_whole
+        or ticket.life(@routes).stays
+          == before.stays_after(part, positions, k, part.assignments[..done]).credited()
+    }
+
+    invariant every pair: Handoff {
+      @stay_minutes.of(pair)
+        == before.stay_minutes.of(pair)
+          + before.ended_minutes(part, positions, part.assignments[..done], pair)
+    }
+
+    proof one_more_assignment(before, part, positions, done)
     edit ticket = @tickets[positions[assignment.piece]]
-    handoff = @routes.last_handoff(ticket.route)
-    if not ticket.is_whole or handoff.1 == assignment.team { continue }
+    if not ticket.is_whole { continue }
 
     start = ticket.clock.at(part.pieces[assignment.piece].span.first)
     worked = start.worked + assignment.worked[Int(start.status)]
-    @stay_minutes.add(handoff, worked - ticket.credited)
-    ticket.credited = worked
-    ticket.route = @routes.extend(ticket.route, assignment.team)
+    ticket.give_to(assignment.team, worked, edit @routes, edit @stay_minutes)
   }
 
   // The clocks move last, as the assignments needed each ticket's status at the cut.
+  spec given = @tickets
   for k, piece in part.pieces {
+    invariant @tickets.size == given.size and every j, ticket in @tickets {
+      ticket == History { ..given[j], clock: ticket.clock, priority: ticket.priority }
+        and (positions[..k].has(u32(j)) or ticket == given[j])
+    }
+
+    invariant every j in 0..k {
+      spec (was, ticket) = (given[positions[j]], @tickets[positions[j]])
+      was.clock.now <= part.pieces[j].span.first
+        and ticket.clock == was.clock.through(part.pieces[j].span)
+        and ticket.priority == (part.pieces[j].priority else was.priority)
+    }
+
     edit ticket = @tickets[positions[k]]
     ticket.clock = ticket.clock.through(piece.span)
     ticket.priority = piece.priority else ticket.priority
   }
 }
 
-// Returns the position of each piece's ticket, and adds those that are new.
+inline fn History.give_to(
+  edit self,
+  team: Team,
+  worked: u32,
+  edit book: Routes,
+  edit sums: PairSums,
+) {
+  spec stays = (old self).life(old book).stays.given_to(team, worked)
+  proved require team != no_team and book.has(@route)
+  claim self == History { ..old self, route: @route, credited: @credited } and book.has(@route)
+  claim @life(book).stays == stays.credited()
+  claim every pair: Handoff {
+    sums.of(pair) == (old sums).of(pair) + stays.ended_minutes(pair)
+  }
+
+  claim every other: Route { other == old @route or book.kept(old book, other, @route) }
+
+  handoff = book.last_handoff(@route)
+  if handoff.1 == team { return }
+
+  sums.add(handoff, worked - @credited)
+  @credited = worked
+  @route = book.extend(@route, team)
+}
+
 fn Shard.find_tickets(edit self, pieces: [Piece]) -> List<u32> {
-  List.filled_by(pieces.size, k => {
+  spec known = old @tickets.size
+  claim @are_positions(result, pieces) and (old @tickets).is_prefix_of(@tickets)
+  claim every k in known..@tickets.size {
+    any piece in pieces { @tickets[k] == History.new(piece) }
+  }
+
+  var positions = List<u32>()
+  positions.reserve(pieces.size)
+  for k, piece in pieces {
+    invariant positions.size == k and every j, position in positions {
+      position < @tickets.size and @tickets[position].number == pieces[j].ticket
+    }
+
     pieces.prefetch(k + 2 * prefetch_distance)
     if pieces.get(k + prefetch_distance) is some(later) {
       @by_number.prefetch(index.hash(u64(later.ticket)))
@@ -74,39 +249,54 @@ fn Shard.find_tickets(edit self, pieces: [Piece]) -> List<u32> {
       @tickets.prefetch(@by_number.guess(index.hash(u64(soon.ticket))))
     }
 
-    piece = pieces[k]
     position = @by_number.find_or_add(
       index.hash(u64(piece.ticket)),
       at => @tickets[at].number == piece.ticket,
     )
-    if position == @tickets.size {
-      @tickets.push(History {
-        number: piece.ticket,
-        clock: Clock.unopened(piece.span.first),
-        is_whole: piece.starts_with_open,
-      })
-    }
+    if position == @tickets.size { @tickets.push(History(piece)) }
+    positions.push(position)
+  }
 
-    position
-  })
+  positions
 }
 
 // Gives the tickets from `first` on what the archive has of their histories.
 fn Shard.take_over(edit self, first: Size, archive: Archive) {
-  edit added = @tickets[first..]
-  for found in archive.find(added.map(history => history.number)) {
-    Ticket { number, clock, credited, priority, .. } = found.ticket
+  spec before = old self
+  claim @tickets.size == before.tickets.size and every k, ticket in @tickets {
+    ticket.number == before.tickets[k].number
+      and if k >= first and archive.has(ticket.number) {
+        ticket.is_from(archive, @routes)
+      } else {
+        ticket == before.tickets[k] and @life(k) == before.life(k)
+      }
+  }
+
+  all = archive.find(@tickets[first..].map(history => history.number))
+  for done, found in all {
+    invariant have_own_routes(@tickets, @routes)
+    invariant @tickets.size == before.tickets.size and every k, ticket in @tickets {
+      ticket.number == before.tickets[k].number
+        and if (any j in 0..done { first + all[j].asked == k }) {
+          ticket.is_from(archive, @routes)
+        } else {
+          ticket == before.tickets[k] and ticket.life(@routes) == before.life(k)
+        }
+    }
+
+    Ticket { clock, credited, priority, .. } = found.ticket
     route = if found.ticket.route == no_route {
       @routes.keep_long(found.long)
     } else {
       found.ticket.route
     }
 
-    added[found.asked] = History { number, clock, route, credited, priority, is_whole: true }
+    edit ticket = @tickets[first + found.asked]
+    ticket = History { number: ticket.number, clock, route, credited, priority, is_whole: true }
     @withdrawn.push(found.place)
   }
 
-  @left_out += added.count(history => not history.is_whole)
+  @left_out += @tickets[first..].count(history => not history.is_whole)
 }
 
 // Takes the tickets that it has taken over since the last call off the shelves.
