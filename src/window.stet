@@ -4,6 +4,8 @@
 // on.
 //
 // Any other event is a *stray*, which the window hands back.
+part proofs/ring
+
 import masks
 import ./archive { Item, Shelf }
 import ./clock { Clock, Meter, Minute }
@@ -62,12 +64,15 @@ pub type Window {
   scratch: Scratch = Scratch {},
   leaving: List<Item> = [],
 }
+  claim is_laid_out(@ring, @shelved, @opened, @highest)
 
 // What's been followed, as of the last event. `stay_minutes` has all of the tickets' worked time.
 pub data Followed { shelves: List<Shelf>, stay_minutes: PairSums, highest: Int }
 
 // It follows only tickets above `highest`.
 pub fn Window.new(highest: Int, capacity: Capacity, credits_teams: Bool = true) -> Window {
+  claim result.highest == highest
+
   Window {
     highest,
     capacity,
@@ -77,59 +82,145 @@ pub fn Window.new(highest: Int, capacity: Capacity, credits_teams: Bool = true) 
   }
 }
 
+pub spec fn highest_of(before: Int, tickets: [TicketNumber]) -> Int {
+  claim result >= before and every ticket in tickets { ticket <= result }
+  claim result == before or any ticket in tickets { ticket == result }
+
+  last = tickets.last() else return before
+  max(highest_of(before, tickets[..tickets.size - 1]), last)
+}
+
 // Takes note of events that it isn't to follow. No ticket that's in the window may be among them.
 pub fn Window.pass_over(edit self, events: Events) {
+  claim @highest == highest_of(old @highest, events.tickets)
+
   for ticket in events.tickets { @highest = max(@highest, ticket) }
 }
 
 // Follows the events that it can, and calls `stray` with the position of each other one, in order.
 pub fn Window.follow(edit self, events: Events, stray: fn(Size)) {
+  claim @highest == highest_of(old @highest, events.tickets)
+
   step = min(batch_size, @capacity / 2)
-  for first in 0..events.tickets.size by step {
+  var first: Size = 0
+  while first < events.tickets.size {
     end = min(first + step, events.tickets.size)
-    batch = events.slice(first, end)
     while @opened - @shelved + (end - first) > @ring.size { @make_room() }
+    for k in @follow_batch(events.slice(first, end)) { stray(first + k) }
+    first = end
+  }
+}
 
-    // The kinds of event come in no order, so each job has a loop of its own in place of a branch.
-    @add_tickets(batch)
-    @locate(batch.tickets)
-    var k: Size = 0
-    loop {
-      k = run_clocks(edit @ring, batch, k, edit @scratch)
-      if k == end - first { break }
+spec fn has_ticket(ring: [Live], number: Int) -> Bool {
+  any live in ring { live.number == number }
+}
 
-      if search(@ring, @shelved, @opened, batch.tickets[k]) is some(position) {
-        @scratch.positions[k] = u32(position)
-      } else {
-        @scratch.assigns[k] = false
-        stray(first + k)
-        k += 1
-      }
+// Returns the positions of the strays.
+fn Window.follow_batch(edit self, batch: Events) -> List<Size> {
+  require 0 < batch.tickets.size <= batch_size
+  proved require @opened - @shelved + batch.tickets.size <= @ring.size
+  claim @highest == highest_of(old @highest, batch.tickets)
+    and took_new(old @ring, @ring, old @highest, batch, batch.tickets.size)
+
+  // An event is handed back exactly when its ticket isn't in the window.
+  claim result.is_sorted() and every k, ticket in batch.tickets {
+    result.count_of(k) == Int(not has_ticket(@ring, ticket))
+  }
+
+  // The kinds of event come in no order, so each job has a loop of its own in place of a branch.
+  @add_tickets(batch)
+  @locate(batch.tickets)
+  spec start = @ring
+  var strays = List<Size>(), k: Size = 0
+  loop {
+    invariant strays.is_sorted() and every stray in strays { stray < k }
+    invariant every j in 0..batch.tickets.size {
+      strays.count_of(j) == Int(j < k and not has_ticket(start, batch.tickets[j]))
     }
 
-    @hand_off(batch.changes)
-    @now = events.minutes[end - 1]
+    k = run_clocks(edit @ring, batch, k, edit @scratch)
+    if k == batch.tickets.size { break }
+
+    if search(@ring, @shelved, @opened, batch.tickets[k]) is some(position) {
+      @scratch.positions[k] = u32(position)
+    } else {
+      @scratch.assigns[k] = false
+      strays.push(k)
+      k += 1
+    }
   }
+
+  @now = batch.minutes[k - 1]
+  @hand_off(batch.changes)
+  strays
+}
+
+// Says that an event opens a ticket whose number is above all before it.
+spec fn is_new(batch: Events, k: Int, highest: Int) -> Bool {
+  0 <= k < batch.tickets.size
+    and batch.changes[k].is_open()
+    and batch.tickets[k] > highest
+    and every j in 0..k { batch.tickets[j] < batch.tickets[k] }
+}
+
+// Says that the ring gained just the new tickets among the batch's first events, and lost none.
+spec fn took_new(before: [Live], after: [Live], highest: Int, batch: Events, end: Int) -> Bool {
+  after.size == before.size
+    and (every position, live in after {
+      live.number == before[position].number
+        or (before[position].number < 0 and any k in 0..end {
+          is_new(batch, k, highest) and batch.tickets[k] == live.number
+        })
+    })
+    and every k in 0..end {
+      not is_new(batch, k, highest) or has_ticket(after, batch.tickets[k])
+    }
 }
 
 // Makes a place for each ticket that begins in the batch. Its `open` is then applied like any
 // event.
 simd fn Window.add_tickets(edit self, batch: Events) {
+  proved require @opened - @shelved + batch.tickets.size <= @ring.size
+  claim @highest == highest_of(old @highest, batch.tickets)
+    and took_new(old @ring, @ring, old @highest, batch, batch.tickets.size)
+
   edit ring = @ring[..]
   edit directory = @directory[..]
-  var highest = @highest, opened: Int = @opened
+  var highest = @highest, opened: Int = @opened, first: Size = 0
   var newest = ring[(opened - 1) & (ring.size - 1)].number
-  for first in 0..batch.tickets.size by group_size {
+  spec var done = 0
+  while first < batch.tickets.size {
+    invariant done == min(first, batch.tickets.size) and @opened <= opened <= @opened + done
+    invariant highest == highest_of(@highest, batch.tickets[..done])
+    invariant is_laid_out(ring, @shelved, opened, highest)
+      and took_new(old @ring, ring, @highest, batch, done)
+
     var above = find_above(batch.tickets[first..], highest)
+    spec (end, bar) = (min(first + group_size, batch.tickets.size), highest)
     while above != 0 {
+      invariant first <= done <= end and @opened <= opened <= @opened + done and bar <= highest
+      invariant every j in 0..64 {
+        has_bit(above, j) == (done <= first + j < end and batch.tickets[first + j] > bar)
+      }
+
+      invariant highest == highest_of(@highest, batch.tickets[..done])
+      invariant is_laid_out(ring, @shelved, opened, highest)
+        and took_new(old @ring, ring, @highest, batch, done)
+
       k = first + masks.first_set_bit(above)
+      prove every j in done..k { batch.tickets[j] <= highest }
+
+      prove every j in done..k { not is_new(batch, j, @highest) }
       above = masks.clear_first_set_bit(above)
+      spec done = k + 1
       number = batch.tickets[k]
+      prove is_new(batch, k, @highest) == (number > highest and batch.changes[k].is_open())
       if number <= highest { continue }
       highest = number
       if not batch.changes[k].is_open() { continue }
 
       position = opened & (ring.size - 1)
+      proof positions_go_round(@shelved, opened, ring.size)
       ring[position] = Live {
         ..vacant,
         number,
@@ -140,6 +231,9 @@ simd fn Window.add_tickets(edit self, batch: Events) {
       newest = number
       opened += 1
     }
+
+    spec done = end
+    first += group_size
   }
 
   (@highest, @opened) = (highest, opened)
@@ -147,6 +241,10 @@ simd fn Window.add_tickets(edit self, batch: Events) {
 
 // Returns a mask of those in the first group of tickets that are above `highest`.
 inline fn find_above(tickets: [Int], highest: Int) -> u64 {
+  claim every k in 0..64 {
+    has_bit(result, k) == (k < tickets.size and tickets[k] > highest)
+  }
+
   if tickets.size >= group_size { return masks.bitmask_x64(k => tickets[k] > highest) }
 
   var above: u64 = 0
@@ -198,6 +296,8 @@ inline fn guess(directory: [Entry], number: Int, ring_size: Size) -> Int {
 // event whose position is wrong, or their number.
 simd fn run_clocks(edit ring: [Live], batch: Events, from: Size, edit scratch: Scratch) -> Size {
   require from <= batch.tickets.size <= batch_size
+  claim from <= result <= batch.tickets.size and have_same_numbers(ring, old ring)
+  claim every k in from..result { has_ticket(ring, batch.tickets[k]) }
 
   var k = from
   while k < batch.tickets.size {
@@ -241,13 +341,26 @@ spec fn Live.keeps_time(self, life: Life) -> Bool {
 }
 
 // Finds a ticket by its number alone, as the ring is in order.
-fn search(ring: [Live], shelved: Size, opened: Size, number: Int) -> Int? {
+fn search(ring: [Live], shelved: Size, opened: Size, number: TicketNumber) -> Int? {
+  proved require is_laid_out(ring, shelved, opened, Int.max_value())
+  claim if result is some(position) {
+    0 <= position < ring.size and ring[position].number == number
+  } else {
+    not has_ticket(ring, number)
+  }
+
   mask = ring.size - 1
   if opened == shelved or number < ring[shelved & mask].number { return none }
 
   var low = shelved, count = opened - shelved
   while count > 1 {
+    invariant shelved <= low and count > 0 and low + count <= opened
+    invariant every position, live in ring {
+      live.number != number or low <= shelved + turn_of(position, shelved, ring.size) < low + count
+    }
+
     half = count / 2
+    proof positions_go_round(shelved, low + half, ring.size)
     low += if ring[(low + half) & mask].number <= number { half } else { 0 }
     count -= half
   }
@@ -257,6 +370,7 @@ fn search(ring: [Live], shelved: Size, opened: Size, number: Int) -> Int? {
 
 simd fn Window.hand_off(edit self, changes: [Change]) {
   require changes.size <= batch_size
+  claim have_same_numbers(@ring, old @ring)
 
   edit ring = @ring[..]
   var count: Size = 0
@@ -285,7 +399,7 @@ simd fn Window.hand_off(edit self, changes: [Change]) {
 
 // The ring grows to its capacity before it first wraps around, so no ticket changes its position.
 fn Window.make_room(edit self) {
-  if @ring.size < @capacity {
+  if @shelved == 0 and @ring.size < @capacity {
     @ring.grow_to(2 * @ring.size, vacant)
   } else {
     @shelve(@shelf_size())
@@ -316,16 +430,24 @@ fn Window.fit_directory(edit self) {
 
 // Moves the oldest tickets to a new shelf. A shelf's size divides the ring's, so they don't wrap.
 simd fn Window.shelve(edit self, count: Size) {
+  require count <= @opened - @shelved
+
   @leaving.grow_to(count, Item {})
   (now, first) = (@now, @shelved & (@ring.size - 1))
-  for start in 0..count by batch_size {
+  var start: Size = 0
+  while start < count {
+    invariant start <= count
+      and first + start <= @ring.size
+      and is_vacated(old @ring, @ring, first, first + start)
+
     size = min(batch_size, count - start)
-    edit oldest = @ring[first + start..][..size]
+    edit ring = @ring[..]
     edit items = @leaving[start..][..size]
     for k in 0..size {
-      oldest.prefetch(k + prefetch_distance)
-      Live { number, route, meter, credited, state } = oldest[k]
-      oldest[k].number = vacant.number
+      position = first + start + k
+      ring.prefetch(position + prefetch_distance)
+      Live { number, route, meter, credited, state } = ring[position]
+      ring[position].number = vacant.number
       Clock { worked, waited, .. } = Clock.of_meter(meter, states.status_in(state), now)
       if @credits_teams {
         @scratch.credits[k] = @stay_minutes.prepare(route, @routes, worked - credited)
@@ -335,6 +457,7 @@ simd fn Window.shelve(edit self, count: Size) {
     }
 
     if @credits_teams { @stay_minutes.add_all(@scratch.credits[..size]) }
+    start += size
   }
 
   @shelves.push(Shelf.pack(@leaving[..count], now, edit @routes))
@@ -342,6 +465,8 @@ simd fn Window.shelve(edit self, count: Size) {
 }
 
 pub fn Window.finish(take self) -> Followed {
+  claim result.highest == old @highest
+
   while @shelved < @opened { @shelve(min(@shelf_size(), @opened - @shelved)) }
   Followed { shelves: take @shelves, stay_minutes: take @stay_minutes, highest: @highest }
 }
