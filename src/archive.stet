@@ -468,7 +468,7 @@ pub fn Archive.new() -> Archive {
 }
 
 pub fn Archive.add(edit self, take shelves: List<Shelf>) {
-  claim identical(@shelves, old @shelves + old shelves)
+  claim identical(@shelves, old @shelves + old shelves) and are_in_order(old shelves)
 
   for shelf in take shelves {
     if @shelves.last() is some(last) and last.highest >= shelf.lowest {

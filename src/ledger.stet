@@ -9,7 +9,7 @@ import ./scanner { BadLine, Outline }
 import ./shard { Shard }
 import ./summary { Part, Summary, shard_count }
 import ./tallies { Sheet }
-import ./teams { Teams }
+import ./teams { Handoff, Teams }
 
 // A thread counts this many shelves at a time.
 const shelves_per_share = 64
@@ -45,8 +45,41 @@ pub fn Ledger.new() -> Ledger { Ledger { shards: List.filled_by(shard_count, _ =
 // Joins the next chunks, and returns how many. It stops at one that may have taken an old ticket
 // for a new one. It fails with the first bad line, numbered from the start of the log.
 pub fn Ledger.join(edit self, take summaries: List<Summary>) -> Size {
+  spec given = old summaries
+  claim if succeeds {
+    result <= given.size and @highest == highest_after(old @highest, given[..result])
+  }
+
+  // No ticket on a joined chunk's shelves has the number of an event in an earlier chunk.
+  claim if succeeds {
+    every k in 0..result {
+      every shelf in given[k].shelves {
+        every ticket in shelf.tickets { ticket.number > highest_after(old @highest, given[..k]) }
+      }
+    }
+  }
+
+  // It stops only where that wouldn't be so.
+  claim if succeeds and result < given.size {
+    any shelf in given[result].shelves { shelf.tickets[0].number <= @highest }
+  }
+
+  claim if succeeds {
+    every pair: Handoff {
+      @stay_minutes.of(pair)
+        == (old @stay_minutes).of(pair)
+          + given[..result].sum(summary => summary.stay_minutes.of(pair))
+    }
+  }
+
+  claim if succeeds {
+    every summary in given[..result] { summary.outline.bad_line is none }
+  }
+
   var rounds = List<List<Part>>(), joined = 0
-  for summary in take summaries {
+  for k, summary in take summaries {
+    invariant joined == k and @highest == highest_after(old @highest, given[..k])
+
     if summary.shelves.first() is some(shelf) and shelf.lowest <= @highest { break }
 
     @accept(summary.outline)
@@ -60,16 +93,27 @@ pub fn Ledger.join(edit self, take summaries: List<Summary>) -> Size {
   // A shelved ticket has no pieces from before it was shelved, so it's no harm that the shards can
   // see the shelves of later chunks.
   archive = @archive
-  @shards.parallel_each((k, edit shard) => {
-    for parts in rounds { shard.join(parts[k], archive) }
+  @shards.parallel_each((own, edit shard) => {
+    for parts in rounds { shard.join(parts[own], archive) }
   })
 
   for edit shard in @shards { shard.withdraw_from(edit @archive) }
   joined
 }
 
+spec fn highest_after(before: Int, summaries: [Summary]) -> Int {
+  claim result >= before and every summary in summaries { summary.highest <= result }
+
+  last = summaries.last() else return before
+  max(highest_after(before, summaries[..summaries.size - 1]), last.highest)
+}
+
 // Checks that some lines follow on from those before, and counts them.
 pub fn Ledger.accept(edit self, outline: Outline) {
+  spec goes_back =
+    outline.first is some((_, first)) and old @period is some((_, last)) and first < last
+  claim fails == (goes_back or outline.bad_line is not none)
+
   if outline.first is some((line, first)) {
     (start, last) = @period else (first, first)
     if first < last { fail BadLine { line: @lines + line, problem: :out_of_order } }

@@ -159,7 +159,12 @@ pub fn Summarizer.new(earlier: Earlier, setup: Setup) -> Summarizer {
   }
 }
 
+pub spec fn Summarizer.highest(self) -> Int { @window.highest }
+
 pub fn Summarizer.add(edit self, events: Events) {
+  // The join relies on this to tell whether a later chunk was right about its new tickets.
+  claim @highest() == window.highest_of((old self).highest(), events.tickets)
+
   edit pending = @pending
   var strays = 0
   if @events < @warm_up {
@@ -193,6 +198,8 @@ fn Summarizer.end_round(edit self) {
 pub fn Summarizer.is_swamped(self) -> Bool { @strays > @setup.strays + @events / 4 }
 
 pub fn Summarizer.finish(take self, outline: Outline) -> Summary {
+  claim result.highest == (old self).highest()
+
   @end_round()
   followed = @window.finish()
   Summary {

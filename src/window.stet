@@ -208,7 +208,6 @@ simd fn Window.add_tickets(edit self, batch: Events) {
         and took_new(old @ring, ring, @highest, batch, done)
 
       k = first + masks.first_set_bit(above)
-      prove every j in done..k { batch.tickets[j] <= highest }
 
       prove every j in done..k { not is_new(batch, j, @highest) }
       above = masks.clear_first_set_bit(above)
