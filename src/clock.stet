@@ -170,6 +170,22 @@ pub proof fn a_meter_keeps_time(meter: Meter, clock: Clock, later: Minute, statu
   })
 }
 
+// The clock that a meter shows, if it shows one.
+pub spec fn reading(meter: Meter, status: Status, now: Minute) -> Clock {
+  counts = meter +% pace(status) *% u64(now)
+  (worked, waited) = (u32.wrap(counts), u32.wrap(counts >> 32))
+  if worked + waited <= now {
+    Clock { status, now, worked, waited }
+  } else {
+    Clock { status, now, worked: 0, waited: 0 }
+  }
+}
+
+pub proof fn a_meter_runs_by_itself(meter: Meter, clock: Clock, later: Minute) {
+  require clock.now <= later, shows(meter, clock)
+  claim reading(meter, clock.status, later) == clock.at(later) and shows(meter, clock.at(later))
+}
+
 pub proof fn a_meter_starts_at_zero(now: Minute) { claim shows(0, Clock.unopened(now)) }
 
 pub spec fn shows(meter: Meter, clock: Clock) -> Bool {

@@ -49,6 +49,16 @@ pub const batch_size = 1024
 pub data Events { tickets: [TicketNumber], minutes: [Minute], changes: [Change] }
   where minutes.size == tickets.size and changes.size == tickets.size
 
+pub spec fn Events.list(self) -> [Event] {
+  claim result.size == @tickets.size
+  claim every k, event in result {
+    event == Event { ticket: @tickets[k], at: @minutes[k], change: @changes[k] }
+  }
+
+  range_list(0, @tickets.size)
+    .map(k => Event { ticket: @tickets[k], at: @minutes[k], change: @changes[k] })
+}
+
 pub inline fn Events.slice(self, from: Size, to: Size) -> Events {
   Events { tickets: @tickets[from..to], minutes: @minutes[from..to], changes: @changes[from..to] }
 }

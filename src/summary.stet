@@ -142,6 +142,7 @@ pub type Summarizer {
   pub readonly strays: Size = 0,
   next_round: Size,
 }
+  claim @window.is_settled()
 
 pub fn Summarizer.new(earlier: Earlier, setup: Setup) -> Summarizer {
   (highest, warm_up) = match earlier {

@@ -4,17 +4,17 @@
 // on.
 //
 // Any other event is a *stray*, which the window hands back.
-part proofs/ring
+part proofs/following, proofs/ring
 
 import masks
 import ./archive { Item, Shelf }
 import ./clock { Clock, Meter, Minute }
 import ./events { Change, Event, Events, TicketNumber, batch_size }
-import ./history { Life }
+import ./history { Life, Stays, first_of }
 import ./pairs { Credit, PairSums }
 import ./routes { Route, Routes, no_route }
 import ./states { State }
-import ./teams { no_team }
+import ./teams { Handoff, Team, no_team }
 
 // Opens are looked for in groups of events, with a bit of a mask for each.
 const group_size = 64
@@ -65,13 +65,54 @@ pub type Window {
   leaving: List<Item> = [],
 }
   claim is_laid_out(@ring, @shelved, @opened, @highest)
+  claim every live in @ring { live.number < 0 or live.is_readable(@now) }
+  claim have_own_routes(@ring, @routes)
+
+// What the window knows of a ticket. Its ended stays have been credited, and so are left out.
+spec fn Live.life(self, now: Minute, book: Routes) -> Life {
+  Life {
+    number: max(@number, 0),
+    clock: clock.reading(@meter, states.status_in(@state), now),
+    priority: if @state == states.unopened { none } else { states.priority_in(@state) },
+    stays: Stays { teams: book.spelled(@route), began: @credited },
+  }
+}
+
+spec fn Live.is_readable(self, now: Minute) -> Bool {
+  @state <= states.unopened
+    and clock.shows(@meter, clock.reading(@meter, states.status_in(@state), now))
+}
+
+spec fn Window.life(self, position: Int) -> Life {
+  require 0 <= position < @ring.size
+
+  @ring[position].life(@now, @routes)
+}
+
+spec fn Live.has_stays(self, stays: Stays, book: Routes, credits_teams: Bool) -> Bool {
+  book.spelled(@route) == stays.teams and (not credits_teams or @credited == stays.began)
+}
+
+spec fn have_own_routes(ring: [Live], book: Routes) -> Bool {
+  every position, live in ring {
+    live.number < 0
+      or (not book.spelled(live.route).is_empty() and every other in 0..position {
+        routes.is_short(live.route) or ring[other].number < 0 or ring[other].route != live.route
+      })
+  }
+}
+
+// Holds between batches, when every ticket's `open` has been applied.
+pub spec fn Window.is_settled(self) -> Bool {
+  every live in @ring { live.number < 0 or live.state != states.unopened }
+}
 
 // What's been followed, as of the last event. `stay_minutes` has all of the tickets' worked time.
 pub data Followed { shelves: List<Shelf>, stay_minutes: PairSums, highest: Int }
 
 // It follows only tickets above `highest`.
 pub fn Window.new(highest: Int, capacity: Capacity, credits_teams: Bool = true) -> Window {
-  claim result.highest == highest
+  claim result.highest == highest and result.is_settled()
 
   Window {
     highest,
@@ -93,13 +134,15 @@ pub spec fn highest_of(before: Int, tickets: [TicketNumber]) -> Int {
 // Takes note of events that it isn't to follow. No ticket that's in the window may be among them.
 pub fn Window.pass_over(edit self, events: Events) {
   claim @highest == highest_of(old @highest, events.tickets)
+  claim @is_settled() == (old self).is_settled()
 
   for ticket in events.tickets { @highest = max(@highest, ticket) }
 }
 
 // Follows the events that it can, and calls `stray` with the position of each other one, in order.
 pub fn Window.follow(edit self, events: Events, stray: fn(Size)) {
-  claim @highest == highest_of(old @highest, events.tickets)
+  proved require @is_settled()
+  claim @highest == highest_of(old @highest, events.tickets) and @is_settled()
 
   step = min(batch_size, @capacity / 2)
   var first: Size = 0
@@ -118,6 +161,8 @@ spec fn has_ticket(ring: [Live], number: Int) -> Bool {
 // Returns the positions of the strays.
 fn Window.follow_batch(edit self, batch: Events) -> List<Size> {
   require 0 < batch.tickets.size <= batch_size
+  require @now <= batch.minutes[0] and batch.minutes.is_sorted()
+  proved require @is_settled()
   proved require @opened - @shelved + batch.tickets.size <= @ring.size
   claim @highest == highest_of(old @highest, batch.tickets)
     and took_new(old @ring, @ring, old @highest, batch, batch.tickets.size)
@@ -127,23 +172,46 @@ fn Window.follow_batch(edit self, batch: Events) -> List<Size> {
     result.count_of(k) == Int(not has_ticket(@ring, ticket))
   }
 
+  // Every ticket in the window is as the rules say that it is after the batch. The stays that ended
+  // are credited, each to the handoff that began it, and nothing else is.
+  claim @is_settled() and @now == batch.minutes[batch.minutes.size - 1]
+  claim every position, live in @ring {
+    spec life = (old self).run(@ring, batch).life(position, batch.tickets.size).at(@now)
+    live.number < 0
+      or (@life(position).clock == life.clock
+        and @life(position).priority == life.priority
+        and live.has_stays(life.stays, @routes, @credits_teams))
+  }
+
+  claim every pair: Handoff {
+    spec run = (old self).run(@ring, batch)
+    not @credits_teams
+      or @stay_minutes.of(pair)
+        == (old @stay_minutes).of(pair) + range_list(0, @ring.size)
+          .sum(position => run.life(position, batch.tickets.size).stays.ended_minutes(pair))
+  }
+
   // The kinds of event come in no order, so each job has a loop of its own in place of a branch.
   @add_tickets(batch)
   @locate(batch.tickets)
   spec start = @ring
+  spec run = (old self).run(@ring, batch)
+  proof a_run_starts(old self, self, batch)
   var strays = List<Size>(), k: Size = 0
   loop {
+    invariant k <= batch.tickets.size and run.times(@ring, k) and only_clocks_differ(@ring, start)
     invariant strays.is_sorted() and every stray in strays { stray < k }
     invariant every j in 0..batch.tickets.size {
       strays.count_of(j) == Int(j < k and not has_ticket(start, batch.tickets[j]))
     }
 
-    k = run_clocks(edit @ring, batch, k, edit @scratch)
+    k = run_clocks(edit @ring, batch, k, edit @scratch, proof_only(run))
     if k == batch.tickets.size { break }
 
     if search(@ring, @shelved, @opened, batch.tickets[k]) is some(position) {
       @scratch.positions[k] = u32(position)
     } else {
+      proof a_stray_changes_nothing(run, k)
       @scratch.assigns[k] = false
       strays.push(k)
       k += 1
@@ -151,7 +219,10 @@ fn Window.follow_batch(edit self, batch: Events) -> List<Size> {
   }
 
   @now = batch.minutes[k - 1]
-  @hand_off(batch.changes)
+  proof a_run_ends(run, @ring, @now)
+  @hand_off(batch.changes, proof_only(run))
+  prove (old self).run(@ring, batch) == run
+  proof the_ended_stays_are_the_rules(run)
   strays
 }
 
@@ -177,12 +248,36 @@ spec fn took_new(before: [Live], after: [Live], highest: Int, batch: Events, end
     }
 }
 
+// Says that each new ticket has the team of its first event, and that the others are as they were.
+spec fn are_placed(
+  before: [Live],
+  old_book: Routes,
+  ring: [Live],
+  book: Routes,
+  batch: Events,
+  end: Int,
+) -> Bool {
+  ring.size == before.size and every position, live in ring {
+    live.number < 0
+      or if before[position].number >= 0 {
+        live == before[position] and book.spelled(live.route) == old_book.spelled(live.route)
+      } else {
+        live == Live { ..vacant, number: live.number, route: live.route } and any k in 0..end {
+          is_new(batch, k, -1)
+            and batch.tickets[k] == live.number
+            and book.spelled(live.route) == [batch.changes[k].team]
+        }
+      }
+  }
+}
+
 // Makes a place for each ticket that begins in the batch. Its `open` is then applied like any
 // event.
 simd fn Window.add_tickets(edit self, batch: Events) {
   proved require @opened - @shelved + batch.tickets.size <= @ring.size
   claim @highest == highest_of(old @highest, batch.tickets)
     and took_new(old @ring, @ring, old @highest, batch, batch.tickets.size)
+  claim are_placed(old @ring, old @routes, @ring, @routes, batch, batch.tickets.size)
 
   edit ring = @ring[..]
   edit directory = @directory[..]
@@ -194,6 +289,9 @@ simd fn Window.add_tickets(edit self, batch: Events) {
     invariant highest == highest_of(@highest, batch.tickets[..done])
     invariant is_laid_out(ring, @shelved, opened, highest)
       and took_new(old @ring, ring, @highest, batch, done)
+
+    invariant have_own_routes(ring, @routes)
+      and are_placed(old @ring, old @routes, ring, @routes, batch, done)
 
     var above = find_above(batch.tickets[first..], highest)
     spec (end, bar) = (min(first + group_size, batch.tickets.size), highest)
@@ -207,8 +305,10 @@ simd fn Window.add_tickets(edit self, batch: Events) {
       invariant is_laid_out(ring, @shelved, opened, highest)
         and took_new(old @ring, ring, @highest, batch, done)
 
-      k = first + masks.first_set_bit(above)
+      invariant have_own_routes(ring, @routes)
+        and are_placed(old @ring, old @routes, ring, @routes, batch, done)
 
+      k = first + masks.first_set_bit(above)
       prove every j in done..k { not is_new(batch, j, @highest) }
       above = masks.clear_first_set_bit(above)
       spec done = k + 1
@@ -293,9 +393,20 @@ inline fn guess(directory: [Entry], number: Int, ring_size: Size) -> Int {
 
 // Applies the batch's events from `from` on, apart from their handoffs. It returns the first
 // event whose position is wrong, or their number.
-simd fn run_clocks(edit ring: [Live], batch: Events, from: Size, edit scratch: Scratch) -> Size {
+simd fn run_clocks(
+  edit ring: [Live],
+  batch: Events,
+  from: Size,
+  edit scratch: Scratch,
+  run: ProofOnly<Run>,
+) -> Size {
   require from <= batch.tickets.size <= batch_size
-  claim from <= result <= batch.tickets.size and have_same_numbers(ring, old ring)
+  proved require run.is_possible() and run.log == batch.list() and run.times(ring, from)
+  proved require every k in 0..from { run.is_noted(k, scratch) }
+  claim from <= result <= batch.tickets.size
+    and only_clocks_differ(ring, old ring)
+    and run.times(ring, result)
+  claim every k in 0..result { run.is_noted(k, scratch) }
   claim every k in from..result { has_ticket(ring, batch.tickets[k]) }
 
   var k = from
@@ -304,6 +415,7 @@ simd fn run_clocks(edit ring: [Live], batch: Events, from: Size, edit scratch: S
     edit live = ring[scratch.positions[k]]
     if live.number != batch.tickets[k] { break }
 
+    proof a_ticket_takes_its_event(run, k, scratch.positions[k])
     (scratch.worked[k], scratch.assigns[k]) = live.run_clock(batch.changes[k], batch.minutes[k])
     k += 1
   }
@@ -367,37 +479,115 @@ fn search(ring: [Live], shelved: Size, opened: Size, number: TicketNumber) -> In
   if ring[low & mask].number == number { low & mask } else { none }
 }
 
-simd fn Window.hand_off(edit self, changes: [Change]) {
+simd fn Window.hand_off(edit self, changes: [Change], run: ProofOnly<Run>) {
   require changes.size <= batch_size
-  claim have_same_numbers(@ring, old @ring)
-
-  edit ring = @ring[..]
-  var count: Size = 0
-  for first in 0..changes.size by group_size {
-    var assigns = masks.bitmask_x64(k => @scratch.assigns[first + k])
-    assigns &= u64.max_value() >> max(first + group_size - changes.size, 0)
-    while assigns != 0 {
-      k = first + masks.first_set_bit(assigns)
-      assigns = masks.clear_first_set_bit(assigns)
-      edit live = ring[@scratch.positions[k]]
-      (team, worked) = (changes[k].team, @scratch.worked[k])
-      if @routes.last_handoff(live.route).1 == team { continue }
-
-      if @credits_teams {
-        @scratch.credits[count] = @stay_minutes.prepare(live.route, @routes, worked - live.credited)
-        count += 1
-        live.credited = worked
-      }
-
-      live.route = @routes.extend(live.route, team)
-    }
+  proved require run.log.size == changes.size
+    and every k, change in changes { run.log[k].change == change and run.is_noted(k, @scratch) }
+  proved require run.numbers(@ring) and run.routes(@ring, @routes, @credits_teams, 0)
+  claim only_stays_differ(@ring, old @ring)
+    and run.routes(@ring, @routes, @credits_teams, changes.size)
+  claim every pair: Handoff {
+    not @credits_teams
+      or @stay_minutes.of(pair) - (old @stay_minutes).of(pair)
+        == run.ended_minutes(changes.size, pair) - run.ended_minutes(0, pair)
   }
 
-  @stay_minutes.add_all(@scratch.credits[..count])
+  edit ring = @ring[..]
+  var count: Size = 0, first: Size = 0
+  spec var done = 0
+  while first < changes.size {
+    invariant done == min(first, changes.size) and count <= done
+    invariant only_stays_differ(ring, old @ring)
+      and have_own_routes(ring, @routes)
+      and run.routes(ring, @routes, @credits_teams, done)
+    invariant not @credits_teams
+      or run.is_credited(old @stay_minutes, @stay_minutes, @scratch.credits[..count], done)
+
+    var assigns = masks.bitmask_x64(k => @scratch.assigns[first + k])
+    assigns &= u64.max_value() >> max(first + group_size - changes.size, 0)
+    spec end = min(first + group_size, changes.size)
+    while assigns != 0 {
+      invariant first <= done <= end and count <= done
+      invariant every j in 0..64 {
+        has_bit(assigns, j) == (done <= first + j < end and @scratch.assigns[first + j])
+      }
+
+      invariant only_stays_differ(ring, old @ring)
+        and have_own_routes(ring, @routes)
+        and run.routes(ring, @routes, @credits_teams, done)
+      invariant not @credits_teams
+        or run.is_credited(old @stay_minutes, @stay_minutes, @scratch.credits[..count], done)
+
+      k = first + masks.first_set_bit(assigns)
+      prove every j in done..k { not @scratch.assigns[j] } by {
+        prove not has_bit(assigns, j - first)
+      }
+
+      proof other_events_end_no_stays(run, old @scratch, done, k)
+      proof a_handoff_ends_one_stay(run, old @scratch, k)
+      assigns = masks.clear_first_set_bit(assigns)
+      spec credits_before = @scratch.credits[..count]
+      @scratch.credits[count] = ring[@scratch.positions[k]].give_to(
+        changes[k].team,
+        @scratch.worked[k],
+        @credits_teams,
+        edit @routes,
+        edit @stay_minutes,
+      )
+      prove @scratch.credits[..count + 1] == credits_before + [@scratch.credits[count]]
+      count += 1
+      spec done = k + 1
+    }
+
+    prove every j in done..end { not @scratch.assigns[j] } by {
+      prove not has_bit(assigns, j - first)
+    }
+
+    proof other_events_end_no_stays(run, old @scratch, done, end)
+    spec done = end
+    first += group_size
+  }
+
+  if @credits_teams { @stay_minutes.add_all(@scratch.credits[..count]) }
+}
+
+// Returns the credit for the stay that this ends, if it's still to be added.
+inline fn Live.give_to(
+  edit self,
+  team: Team,
+  worked: u32,
+  credits_teams: Bool,
+  edit book: Routes,
+  edit sums: PairSums,
+) -> Credit {
+  spec stays =
+    Stays { teams: (old book).spelled(old @route), began: old @credited }.given_to(team, worked)
+  proved require team != no_team and book.has(@route)
+  claim self == Live { ..old self, route: @route, credited: @credited }
+    and @has_stays(stays, book, credits_teams)
+  claim every pair: Handoff {
+    not credits_teams
+      or sums.of(pair) + result.of(pair) == (old sums).of(pair) + stays.ended_minutes(pair)
+  }
+
+  claim every other: Route { other == old @route or book.kept(old book, other, @route) }
+
+  var credit = Credit {}
+  if book.last_handoff(@route).1 == team { return credit }
+
+  if credits_teams {
+    credit = sums.prepare(@route, book, worked - @credited)
+    @credited = worked
+  }
+
+  @route = book.extend(@route, team)
+  credit
 }
 
 // The ring grows to its capacity before it first wraps around, so no ticket changes its position.
 fn Window.make_room(edit self) {
+  claim not (old self).is_settled() or @is_settled()
+
   if @shelved == 0 and @ring.size < @capacity {
     @ring.grow_to(2 * @ring.size, vacant)
   } else {
@@ -430,6 +620,7 @@ fn Window.fit_directory(edit self) {
 // Moves the oldest tickets to a new shelf. A shelf's size divides the ring's, so they don't wrap.
 simd fn Window.shelve(edit self, count: Size) {
   require count <= @opened - @shelved
+  claim not (old self).is_settled() or @is_settled()
 
   @leaving.grow_to(count, Item {})
   (now, first) = (@now, @shelved & (@ring.size - 1))
@@ -438,6 +629,9 @@ simd fn Window.shelve(edit self, count: Size) {
     invariant start <= count
       and first + start <= @ring.size
       and is_vacated(old @ring, @ring, first, first + start)
+
+    invariant @leaving.size >= count
+      and every k in 0..start { @leaving[k].route == (old @ring)[first + k].route }
 
     size = min(batch_size, count - start)
     edit ring = @ring[..]

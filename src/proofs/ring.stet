@@ -37,9 +37,16 @@ proof fn positions_go_round(shelved: Int, nth: Int, size: Int) {
   claim position_of(nth, size) == if unwrapped < size { unwrapped } else { unwrapped - size }
 }
 
-spec fn have_same_numbers(ring: [Live], before: [Live]) -> Bool {
-  ring.size == before.size
-    and every position, live in ring { live.number == before[position].number }
+spec fn only_clocks_differ(ring: [Live], before: [Live]) -> Bool {
+  ring.size == before.size and every position, live in ring {
+    live == Live { ..before[position], meter: live.meter, state: live.state }
+  }
+}
+
+spec fn only_stays_differ(ring: [Live], before: [Live]) -> Bool {
+  ring.size == before.size and every position, live in ring {
+    live == Live { ..before[position], route: live.route, credited: live.credited }
+  }
 }
 
 spec fn is_vacated(before: [Live], after: [Live], from: Int, to: Int) -> Bool {
