@@ -4,13 +4,13 @@
 // on.
 //
 // Any other event is a *stray*, which the window hands back.
-part proofs/following, proofs/ring
+part proofs/following, proofs/ring, proofs/shelving
 
 import masks
 import ./archive { Item, Shelf }
 import ./clock { Clock, Meter, Minute }
 import ./events { Change, Event, Events, TicketNumber, batch_size }
-import ./history { Life, Stays, first_of }
+import ./history { Life, Standing, Stays, first_of }
 import ./pairs { Credit, PairSums }
 import ./routes { Route, Routes, no_route }
 import ./states { State }
@@ -586,15 +586,21 @@ inline fn Live.give_to(
 
 // The ring grows to its capacity before it first wraps around, so no ticket changes its position.
 fn Window.make_room(edit self) {
-  claim not (old self).is_settled() or @is_settled()
+  claim @has_only_shelved(old self)
 
   if @shelved == 0 and @ring.size < @capacity {
     @ring.grow_to(2 * @ring.size, vacant)
+    prove every pair: Handoff { @minutes(pair) == (old self).minutes(pair) } by {
+      vacant_places_are_owed_nothing(self, old @ring.size, @ring.size, pair)
+      what_is_owed_goes_with_the_tickets(old self, self, 0, 0, old @ring.size, pair)
+    }
   } else {
     @shelve(@shelf_size())
   }
 
+  spec before = self
   @fit_directory()
+  prove every pair: Handoff { @minutes(pair) == before.minutes(pair) }
 }
 
 fn Window.shelf_size(self) -> Size { max(@capacity / shelves_per_window, group_size) }
@@ -620,30 +626,50 @@ fn Window.fit_directory(edit self) {
 // Moves the oldest tickets to a new shelf. A shelf's size divides the ring's, so they don't wrap.
 simd fn Window.shelve(edit self, count: Size) {
   require count <= @opened - @shelved
-  claim not (old self).is_settled() or @is_settled()
+  claim @has_only_shelved(old self)
 
   @leaving.grow_to(count, Item {})
   (now, first) = (@now, @shelved & (@ring.size - 1))
+  spec before = old self
+  proof positions_go_round(@shelved, @shelved, @ring.size)
   var start: Size = 0
   while start < count {
     invariant start <= count
       and first + start <= @ring.size
-      and is_vacated(old @ring, @ring, first, first + start)
-
+      and is_vacated(before.ring, @ring, first, first + start)
     invariant @leaving.size >= count
-      and every k in 0..start { @leaving[k].route == (old @ring)[first + k].route }
+      and every k in 0..start { before.leaves_as(first + k, @leaving[k]) }
+    invariant every pair: Handoff {
+      not @credits_teams
+        or @stay_minutes.of(pair)
+          == before.stay_minutes.of(pair) + before.owed_between(first, first + start, pair)
+    }
 
     size = min(batch_size, count - start)
     edit ring = @ring[..]
     edit items = @leaving[start..][..size]
     for k in 0..size {
+      invariant first + start + k <= ring.size
+        and is_vacated(before.ring, ring, first, first + start + k)
+      invariant every j in 0..k { before.leaves_as(first + start + j, items[j]) }
+      invariant every pair: Handoff {
+        not @credits_teams
+          or @stay_minutes.of(pair) + @scratch.credits[..k].sum(credit => credit.of(pair))
+            == before.stay_minutes.of(pair) + before.owed_between(first, first + start + k, pair)
+      }
+
       position = first + start + k
       ring.prefetch(position + prefetch_distance)
       Live { number, route, meter, credited, state } = ring[position]
+      prove number >= 0
       ring[position].number = vacant.number
       Clock { worked, waited, .. } = Clock.of_meter(meter, states.status_in(state), now)
+      prove worked == before.life(position).clock.worked
+        and waited == before.life(position).clock.waited
       if @credits_teams {
+        spec credits_before = @scratch.credits[..k]
         @scratch.credits[k] = @stay_minutes.prepare(route, @routes, worked - credited)
+        prove @scratch.credits[..k + 1] == credits_before + [@scratch.credits[k]]
       }
 
       items[k] = Item { number, route, worked, waited, state }
@@ -653,13 +679,53 @@ simd fn Window.shelve(edit self, count: Size) {
     start += size
   }
 
-  @shelves.push(Shelf.pack(@leaving[..count], now, edit @routes))
+  shelf = Shelf.pack(@leaving[..count], now, edit @routes)
+  prove every k in 0..count {
+    shelf.tickets[k] == before.standing(first + k) and not shelf.is_withdrawn(k)
+  }
+
+  prove every live in @ring {
+    live.number < 0 or @routes.spelled(live.route) == before.routes.spelled(live.route)
+  }
+
+  @shelves.push(shelf)
+  proof positions_go_round(@shelved, @shelved + count, @ring.size)
   @shelved += count
+  prove every position in first..first + count {
+    is_on(@shelves, before.standing(position), now)
+  } by {
+    prove @shelves[@shelves.size - 1].tickets[position - first] == before.standing(position)
+  }
+
+  prove every pair: Handoff { not @credits_teams or @minutes(pair) == before.minutes(pair) } by {
+    what_is_owed_goes_with_the_tickets(before, self, first, first + count, @ring.size, pair)
+  }
 }
 
 pub fn Window.finish(take self) -> Followed {
-  claim result.highest == old @highest
+  spec before = old self
+  claim result.highest == before.highest
 
-  while @shelved < @opened { @shelve(min(@shelf_size(), @opened - @shelved)) }
+  // Every ticket ends up on a shelf as it stood, and every worked minute is credited.
+  claim every position, live in before.ring {
+    live.number < 0 or is_on(result.shelves, before.standing(position), before.now)
+  }
+
+  claim every pair: Handoff {
+    not before.credits_teams or result.stay_minutes.of(pair) == before.minutes(pair)
+  }
+
+  while @shelved < @opened {
+    invariant @has_only_shelved(before)
+
+    spec last = self
+    @shelve(min(@shelf_size(), @opened - @shelved))
+    proof shelving_adds_up(before, last, self)
+  }
+
+  prove every pair: Handoff { @minutes(pair) == @stay_minutes.of(pair) } by {
+    vacant_places_are_owed_nothing(self, 0, @ring.size, pair)
+  }
+
   Followed { shelves: take @shelves, stay_minutes: take @stay_minutes, highest: @highest }
 }
