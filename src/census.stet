@@ -29,13 +29,15 @@ pub data Outcome {
   latest: Latest,
 }
 
+type Overrun = u32 where it > 0
+
 // A ticket that's less than `least_over` late can't be among the `worst`.
 pub type Census {
   pub readonly question: Question,
   pub readonly end: Minute,
   sheet: Sheet,
   worst: Best<LateTicket>,
-  least_over: u32 = 1,
+  least_over: Overrun = 1,
   late_routes: Routes = Routes(),
   stay_minutes: Map<(Team, Team), Int> = Map(),
   pub readonly still_open: Int = 0,
@@ -80,6 +82,22 @@ pub fn Census.count(edit self, ticket: Ticket, book: Routes) {
 pub inline fn Census.count_settled(edit self, ticket: Ticket, book: Routes) {
   claim every pair: Handoff { @minutes(pair) == (old self).minutes(pair) }
   claim @waited == old @waited + (if @question.counts_routes { ticket.clock.waited } else { 0 })
+
+  // A ticket is counted as late exactly when it's over its limit, and only then can it be listed.
+  spec limit = (old @question).limits.minutes[Int(ticket.priority)]
+  claim before Sheet.add_short(_, _, worked, is_late) {
+    worked == ticket.clock.worked and is_late == (worked > limit)
+  }
+
+  claim before Sheet.add_long(_, _, worked, is_late) {
+    worked == ticket.clock.worked and is_late == (worked > limit)
+  }
+
+  claim Sheet.add_short.calls.size + Sheet.add_long.calls.size <= 1
+  claim if succeeds and @question.counts_routes { Sheet.add_short called or Sheet.add_long called }
+  claim before Best<LateTicket>.offer(_, late, _) {
+    late.number == ticket.number and late.over > 0 and limit + late.over == ticket.clock.worked
+  }
 
   clock = ticket.clock
   over = @question.limits.overrun(ticket.priority, clock) else 0

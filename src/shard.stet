@@ -305,6 +305,27 @@ pub fn Shard.withdraw_from(edit self, edit archive: Archive) {
 }
 
 pub fn Shard.count_into(self, edit census: Census) {
+  spec before = old census
+
+  // Each whole ticket's last stay runs to the end, and goes to the team that has it.
+  claim every pair: Handoff {
+    not before.question.counts_routes
+      or census.minutes(pair)
+        == before.minutes(pair) + @tickets.sum(ticket => if ticket.is_whole {
+          ticket.life(@routes).at(before.end).minutes(pair)
+        } else {
+          0
+        })
+  }
+
+  claim not before.question.counts_routes
+    or census.waited
+      == before.waited + @tickets.sum(ticket => if ticket.is_whole {
+        ticket.life(@routes).at(before.end).clock.waited
+      } else {
+        0
+      })
+
   for history in @tickets {
     if not history.is_whole { continue }
     History { number, clock, route, credited, .. } = history
