@@ -124,3 +124,25 @@ test "a loop is a team that comes twice" (path: List<Few>) {
   expect returns == 2 * (teams.size - Set.of(teams).size)
   expect survey.looped == if returns > 0 { 2 } else { 0 }
 }
+
+// Only a log with millions of tickets has enough bins for a second survey.
+test "two surveys add up to one of all their routes" (
+  paths: List<(List<Few>, u8, Bool)>,
+  top: Few,
+) {
+  names: List<Text> = ["", "A", "B", "C", "D"]
+  var whole = Survey(5, top), halves = [Survey(5, top), Survey(5, top)]
+  for k, (path, tickets, half) in paths {
+    teams = path.map(team => Team(team + 1))
+    tally = Tally { tickets: 1 + Int(tickets), worked: k, late: tickets }
+    whole.add(teams, tally, names)
+    halves[Int(half)].add(teams, tally, names)
+  }
+
+  var joined = copy halves[0]
+  joined.absorb(halves[1])
+  expect (joined.all, joined.looped) == (whole.all, whole.looped)
+  expect joined.stays == whole.stays and joined.returns == whole.returns
+  expect joined.routes.into_sorted(is_commoner) == whole.routes.into_sorted(is_commoner)
+  expect joined.loops.into_sorted(is_commoner) == whole.loops.into_sorted(is_commoner)
+}

@@ -68,3 +68,13 @@ test "a chunk that took a second open for a new ticket isn't joined, nor any aft
   var ledger = Ledger()
   expect ledger.join(summaries) == 2 and ledger.events == 2
 }
+
+test "every shelf is counted, when there are more than one share holds" {
+  count = shelves_per_share + each(0, 1, shelves_per_share + 1)
+  events = List.filled_by(count, k => "00:00,{k},open,Desk,P1")
+  var chunks = List<List<Str>>()
+  for event in events { chunks.push([event]) }
+  chunks.push(["00:03,0,priority,,P2"])
+  totals = totals_of(chunks)
+  expect totals.still_open == count and totals.stays() == [("", "Desk", 3 * count)]
+}

@@ -187,3 +187,18 @@ test "the first bad line is named, wherever it is and however the log is read" (
   expect read_somehow(edit rng, lines.join(""), is_stream, always_open()) fails BadLine(found)
     and found == BadLine { line: bad + 1, problem }
 }
+
+// A stream's scanners are used again, and mustn't go by the time that they saw last.
+test "a line that's a second early is refused wherever it falls among the cuts" {
+  early = each(1..50)
+  lines = List.filled_by(50, k => {
+    second = if k == early { k - 1 } else { k + 1 }
+    "1970-01-01T00:00:{second.zero_pad(2)}Z,1,wait,,\n"
+  })
+
+  (log, bad) = (lines.join(""), BadLine { line: early + 1, problem: :out_of_order })
+  bytes = ChunkBytes(each(1, 7) * lines[0].size)
+  expect read_file(file_of(log), bytes, always_open(), small) fails BadLine(found) and found == bad
+  expect streaming.read(io.reader("log"), bytes, always_open(), small) fails BadLine(streamed)
+    and streamed == bad
+}

@@ -85,3 +85,14 @@ test "the fast path agrees with the plain parser on a long log of mixed lines" (
 
   expect_same_as_plain(text)
 }
+
+test "after a restart, the first line is noted even if it's like the last one" {
+  text = "2024-03-04T09:00:10Z,1,wait,,\n".repeat(10)
+  calendar = helpers.always_open()
+  var scanner = Scanner()
+  scanner.scan(text, calendar, _ => {})
+  first = copy scanner.outline
+  scanner.restart()
+  scanner.scan(text, calendar, _ => {})
+  expect scanner.outline == first
+}
