@@ -161,7 +161,7 @@ spec fn has_ticket(ring: [Live], number: Int) -> Bool {
 // Returns the positions of the strays.
 fn Window.follow_batch(edit self, batch: Events) -> List<Size> {
   require 0 < batch.tickets.size <= batch_size
-  require @now <= batch.minutes[0] and batch.minutes.is_sorted()
+  require @now <= batch.minutes[0] and never_fall(batch.minutes)
   proved require @is_settled()
   proved require @opened - @shelved + batch.tickets.size <= @ring.size
   claim @highest == highest_of(old @highest, batch.tickets)
@@ -224,6 +224,15 @@ fn Window.follow_batch(edit self, batch: Events) -> List<Size> {
   prove (old self).run(@ring, batch) == run
   proof the_ended_stays_are_the_rules(run)
   strays
+}
+
+// This is `is_sorted` without its early exit, so that it can use vectors.
+simd fn never_fall(minutes: [Minute]) -> Bool {
+  claim result == minutes.is_sorted()
+
+  var falls: u32 = 0
+  for k in 1..minutes.size { falls |= u32(minutes[k] < minutes[k - 1]) }
+  falls == 0
 }
 
 // Says that an event opens a ticket whose number is above all before it.
