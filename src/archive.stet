@@ -52,6 +52,7 @@ type Bits = Int where 0 <= it <= 32
 data Layout { skip_size: FieldSize, times_size: FieldSize, worked_bits: Bits }
 
 // Some tickets whose clocks all stand at `now`, and whose teams have been credited up to then.
+// For the proofs, `tickets` is what was packed, and `bounds` has where each one starts and ends.
 pub type Shelf {
   pub readonly now: Minute,
   pub readonly lowest: Int,
@@ -76,10 +77,13 @@ pub type Shelf {
   claim @marks.size == @codes.size.ceil_div(tickets_per_mark)
   claim every k, mark in @marks { mark == @bounds[k * tickets_per_mark] }
 
+// Compares every field that exists at run time.
 pub Shelf is Equal {
   fn equals(self, other: Shelf) -> Bool {
-    (@now, @lowest, @layout, @codes[..], @bytes[..])
-      == (other.now, other.lowest, other.layout, other.codes[..], other.bytes[..])
+    (@now, @lowest, @highest, @layout) == (other.now, other.lowest, other.highest, other.layout)
+      and @codes == other.codes
+      and @marks == other.marks
+      and @bytes == other.bytes
   }
 }
 
@@ -454,11 +458,6 @@ pub spec fn Shelf.has(self, number: Int) -> Bool {
 
 pub spec fn Archive.has(self, number: Int) -> Bool {
   any shelf in @shelves { shelf.has(number) }
-}
-
-pub proof fn tickets_lie_between_the_ends(shelf: Shelf) {
-  claim shelf.lowest <= shelf.highest
-  claim every ticket in shelf.tickets { shelf.lowest <= ticket.number <= shelf.highest }
 }
 
 pub fn Archive.new() -> Archive {

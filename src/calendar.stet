@@ -39,6 +39,7 @@ pub spec fn count_working(office: Office, zone: Zone, minute: Int) -> Int {
 
 pub spec fn Calendar.counted(self, at: Int) -> Int { count_working(@office, @zone, at / 60) }
 
+// Says that the era counts rightly from its start up to and including `end`.
 spec fn Era.is_right(self, office: Office, zone: Zone, end: Int) -> Bool {
   every minute in max(@from, 0)..min(end, last_minute) + 1 {
     office.minutes_before(minute + @offset) + @correction == count_working(office, zone, minute)

@@ -4,7 +4,8 @@
 const empty: u64 = 0
 
 // A slot has 32 bits of a hash above the item's position plus one. So the table grows without
-// reading any item, and a search rarely reads one that it isn't looking for.
+// reading any item, and a search rarely reads one that it isn't looking for. For the
+// proofs, `hashes` has each item's hash.
 pub type Index { slots: List<u64>, size: u32, pub readonly hashes: ProofOnly<List<u64>> }
   where slots.size > 0
   claim @hashes.size == @size and are_reachable(@slots)

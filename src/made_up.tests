@@ -1,5 +1,4 @@
 // Makes up desks and their logs, for comparing the program with the model.
-import arrays
 import random { Rng }
 import time
 import tzdata
@@ -55,7 +54,7 @@ pub fn any_desk(edit rng: Rng, scene: Scene) -> Desk {
       rng.below(3),
       _ => time.Date.from_day_number(first_day - 1 + rng.below(days + 1)),
     ),
-    limits: arrays.map([10, 100, 500, 3000], most => u32(rng.below(most))),
+    limits: [u32(rng.below(10)), u32(rng.below(100)), u32(rng.below(500)), u32(rng.below(3000))],
   }
 }
 

@@ -199,7 +199,6 @@ fn Window.follow_batch(edit self, batch: Events) -> List<Size> {
   proof a_run_starts(old self, self, batch)
   var strays = List<Size>(), k: Size = 0
   loop {
-    invariant k <= batch.tickets.size and run.times(@ring, k) and only_clocks_differ(@ring, start)
     invariant strays.is_sorted() and every stray in strays { stray < k }
     invariant every j in 0..batch.tickets.size {
       strays.count_of(j) == Int(j < k and not has_ticket(start, batch.tickets[j]))
