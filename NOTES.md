@@ -28,6 +28,8 @@
 - A second `open` acts as `reopen`, `assign` and `priority` together.
 - Team names are compared byte for byte, so `desk` and `Desk` are two teams.
 - An hour that the clocks skip isn't worked, and one that they repeat is worked twice.
+- A minute is worked if the wall clock shows opening hours as that minute begins in UTC. That only
+  matters where a zone's offset had odd seconds, as Liberia's did until 1972.
 - Routes are ranked by tickets, then more time, then fewer teams, then names. Handoffs are ranked by
   time, then count, then names. Late tickets are ranked by minutes over, then lower number.
 - The report leaves out an empty table, and the middle of a route of more than eight teams. `late`

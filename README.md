@@ -91,29 +91,48 @@ rise as tickets open (one huge number early on is enough), and those with more t
 names of over 55 bytes. The first two kinds also take several times the memory.
 
 ## What's proved, and what's tested
-Proved:
-- While time passes on a ticket's clock, each minute of an open ticket is counted exactly once, as
-  worked or as waiting on the customer, and no minute of a closed one is counted.
-- The window keeps a clock in a shorter form, a meter. It starts at zero, and after any lapse of time
-  and change of status it reads the same as the clock would. That a reading is in range is checked on
-  every call.
-- For any history in time order, cut anywhere, joining the three-way pieces gives the same status,
-  worked time and waiting time as following the events one by one.
-- Given a ticket's clock and priority, it's late exactly when its worked time exceeds its limit, and
-  no wait on the customer can make it late.
-- On the desk's wall clock, a minute counts exactly when it's in opening hours on a working day that
-  isn't a holiday.
+src/history.stet states the rules for one ticket, an event at a time, with no chunks. Each stage that
+handles tickets is proved to keep to them. There's no one proof from the log's text to the output:
+what joins the stages is only tested. The proofs are about runs that don't panic.
 
-Only tested:
-- The rest of the window and the archive, which most tickets go through: telling which tickets are
-  new, finding them, applying each event to its meter, and packing and unpacking them.
-- Sharing the worked time among teams, routes, loops, handoffs, rankings, and getting each piece to
-  its ticket in order. All of this is compared with a plain model that goes minute by minute, on
-  generated logs with generated cuts.
-- That the whole output is the same for any chunk size and number of threads, and from a pipe.
-  test/large.sh tries 3 million events, and `slow/huge.sh tmp/ticket-paths` tries 300 million.
-- What each event does to a ticket's status, time zones, parsing, refusing bad lines, and the layout.
-  The parser's fast path, which also counts working minutes an hour at a time, is compared with the
-  plain one on damaged and generated lines.
+Proved of the rules:
+- Each minute of an open ticket is counted exactly once, as worked or as waiting on the customer, and
+  no minute of a closed one is counted.
+- A worked minute goes to the stay of the team that has the ticket, and no event moves it to another.
+  A ticket's stays add up to its worked time.
+- A ticket is late exactly when its worked time exceeds its limit, and no wait can make it late.
 
-Overflow and indexes that aren't proved safe are checked at run time.
+Proved of the code, stage by stage:
+
+| Stage | What's proved | Where the proof stops |
+|-|-|-|
+| Working time | It counts exactly the minutes in which the desk's wall clock shows opening hours on a working day that isn't a holiday, in any zone. So it never goes back at a clock change. | The zones' data is the library's. |
+| Parser's fast path | It gives a line the working time of that line's minute, in the hour that it last learned. | That the line is in that hour, and its other columns, are only tested. |
+| Window | It takes for new exactly the tickets that open above all before them, and hands back exactly the events whose tickets it doesn't hold. After a batch, each ticket's clock, priority and route are as the rules say. Each stay that ended is credited once, to the handoff that began it. | The claim is about one batch. Cutting events into batches is only tested. |
+| Shelves | A ticket leaves the window only for a shelf, as it stood, and its last stay so far is credited. It reads back as it was packed. The archive finds every ticket that it has, and no other. | |
+| Pieces | A ticket's piece does just what its events would to any earlier history: its clock, priority, route and stays. So a cut changes none of them. | Getting each event and piece to its shard, in order, is only tested. |
+| Join | A chunk reports a number that's at least as high as any of its events'. A later chunk is joined only if its new tickets are above those, and is held back only if one isn't. | Reading a held chunk again is only tested. |
+| Shards | A ticket has one history in its shard, which starts from its shelf if it's on one. It goes on as each piece says, and each stay that ends is credited once, to the handoff that began it. | Withdrawing it from its shelf, and counting those left out, are only tested. |
+| Census | An open ticket's time up to the log's end goes to the team that has it, or to the customer. Given its clock and priority, a ticket is tallied as late exactly when it's over its limit, and only then offered for the list. | Passing on that clock and priority, adding up the threads' results, and that the list leaves out no late ticket, are only tested. |
+
+`late` doesn't credit the teams, so what's said of credits is about `report`.
+
+Checked at run time, by a panic, and relied on by those proofs: that the window's events are in time
+order, that shelves come in rising order, that no ticket is taken off a shelf twice, that no long
+route is used after it's given up, and any overflow or index that isn't proved safe.
+
+Also only tested:
+- What each event does to a ticket's status. The rules and the code share one table for that.
+- Parsing, and refusing the first bad line. The fast path is compared with the plain one on damaged
+  and generated lines.
+- Counting routes, loops and handoffs, the rankings, and the layout.
+
+The tests compare the findings with a plain model, test/model.stet, which goes minute by minute:
+- from files and pipes, with chunks of any size, and through both commands. The made-up desks have
+  any hours, days and holidays, in seven zones, around odd clock changes and at both ends of time.
+  Their tickets are numbered in six ways.
+- on the built program, with 2.2 million tickets over three years, which is more than two windows hold
+  (test/millions.stet). There the model skips from one event to the next.
+
+test/large.sh checks that the output is the same for several chunk sizes and numbers of threads, on 3
+million events, and `slow/huge.sh tmp/ticket-paths` does so on 300 million.
