@@ -54,6 +54,12 @@ test "a team's name has to be safe to print" {
   expect parse_action(concat(["assign,", [0xff], ","])) fails :team
 }
 
+test "a team's name can't be padded with any kind of space, but may have one inside it" {
+  space = each("\u{a0}", "\u{2003}", "\u{202f}", "\u{3000}")
+  expect parse_action("assign,{each("Desk{space}", "{space}Desk", "{space}")},") fails :team
+  expect parse_action("assign,Help{space}Desk,").team == "Help{space}Desk"
+}
+
 test "every time reads back as it's written" (at: Second) {
   expect parse_time(format_time(at)) == at
 }
