@@ -1,5 +1,6 @@
 // The log's format: `time,ticket,event,team,priority` on each line.
 import time
+import unicode
 import zone
 import ./calendar { Second }
 import ./clock { Kind }
@@ -77,7 +78,7 @@ pub fn parse_action(text: [u8]) -> Action {
 fn parse_team(text: [u8]) -> Text {
   name = text.utf8() else fail Problem.team
   if name.is_empty()
-      or name.trim() != name
+      or unicode.trim(name) != name
       or name.chars.any(c => c == '"' or c.is_unsafe_to_print()) {
     fail Problem.team
   }
