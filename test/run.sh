@@ -40,6 +40,12 @@ echo '2024-03-04T13:00:00Z,1,clo' >> log
 expect_exit 1 "$PROGRAM" report log
 expect_text err 'line 4: expected five columns'
 
+# Some file systems give a file's size as 0, whatever is in it. This one isn't a log.
+if [ -r /proc/version ]; then
+  expect_exit 1 "$PROGRAM" report /proc/version
+  expect_text err 'line 1: expected'
+fi
+
 expect_exit 2 "$PROGRAM" report missing
 expect_text err 'no such file or folder'
 
