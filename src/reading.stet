@@ -16,11 +16,15 @@ const chunks_per_core = 8
 
 // Reads standard input if there's no path.
 pub fn read_log(path: Path?, chunk_bytes: ChunkBytes?, calendar: Calendar, setup: Setup) -> Ledger {
-  if open_plain_file(path) is some(file) {
-    read_file(file, chunk_bytes, calendar, setup)
-  } else {
-    streaming.read(io.reader_or_stdin(path), chunk_bytes, calendar, setup)
+  file = open_plain_file(path)
+    else return streaming.read(io.reader_or_stdin(path), chunk_bytes, calendar, setup)
+
+  // Some file systems give every file's size as 0, so only reading to the end can tell.
+  if file.size() == 0 {
+    return streaming.read(file.into_reader(), chunk_bytes, calendar, setup)
   }
+
+  read_file(file, chunk_bytes, calendar, setup)
 }
 
 // Returns none for input that can only be read in order, such as a pipe.
