@@ -40,6 +40,16 @@ test "a file that has shrunk isn't taken for a whole log" {
   }
 }
 
+test "a file whose lines end with CR alone is refused without reading most of it" {
+  line = log_of(["00:01,1,wait,,"])
+  file = file_of(line + line.replace("\n", "\r").repeat(1_000_000))
+  chunk_bytes = each(ChunkBytes(100), 8 << 20, 1 << 30)
+  expect read_file(file, chunk_bytes, always_open(), Setup {}) fails BadLine { line: 2, .. }
+  bytes_read =
+    Disk.read_at_yielding.calls.sum(call => if call.result is :ok(count) { count } else { 0 })
+  expect 0 < bytes_read < file.size() / 4
+}
+
 const limits = Limits { minutes: [0, 9, 90, 900] }
 
 fn findings_of(take ledger: Ledger) -> Findings {

@@ -37,6 +37,13 @@ if "$PROGRAM" report log > out 2> err; then echo "an unsorted log was accepted";
 expect_text err "line $(($(wc -l < log))): this event is earlier"
 test ! -s out
 
+# Lines that end with CR alone are one endless line, which is refused long before its end.
+tr '\n' '\r' < log | {
+  if "$PROGRAM" report --threads 2 > out 2> err; then echo "an endless line was accepted"; exit 1; fi
+  expect_text err 'line 1: '
+  test -n "$(head -c 1)" || { echo "all of an endless line was read"; exit 1; }
+}
+
 # One ticket goes twice round 200,000 teams, and stays open to the end of time.
 awk 'BEGIN {
   print "1970-01-01T00:00:00Z,1,open,Desk,P1"
