@@ -7,6 +7,9 @@ import ./clock { Kind }
 
 pub const header = "time,ticket,event,team,priority"
 
+// Not counting its LF. No more of a line than this has to be held to judge it.
+pub const max_line_bytes = 1 << 20
+
 pub type Priority = p1 | p2 | p3 | p4
 
 pub fn Priority.label(self) -> Text { "P{Int(self) + 1}" }

@@ -4,6 +4,7 @@ import cores
 import io
 import ./calendar { Calendar }
 import ./ledger { Ledger }
+import ./lines { max_line_bytes }
 import ./scanner { Scanner }
 import ./streaming
 import ./summary { ChunkBytes, Earlier, Setup, Summarizer, Summary }
@@ -89,6 +90,9 @@ fn line_start(file: io.File, from: Int, size: Int) -> Int {
 // Scans the whole lines of each block. The next block starts at the line that was cut off. It stops
 // early at a bad line or when it's swamped with strays, so it also returns where it got to.
 fn read_chunk(file: io.File, chunk: Chunk, calendar: Calendar, setup: Setup) -> (Summary, Int) {
+  // Whatever is in the file, little of it is held at a time.
+  claim before read_fully(_, _, into) { into.size <= max(setup.block_bytes, 2 * max_line_bytes) }
+
   var scanner = Scanner(), summarizer = Summarizer(chunk.earlier, setup)
   var buffer = List.filled(min(setup.block_bytes, chunk.to - chunk.from), u8(0)), at = chunk.from
   while at < chunk.to and scanner.outline.bad_line is none and not summarizer.is_swamped() {

@@ -8,6 +8,7 @@ import ./calendar { Calendar }
 import ./clock { Minute }
 import ./events { Change, Events, TicketNumber, batch_size }
 import ./ledger { Ledger }
+import ./lines { max_line_bytes }
 import ./scanner { Outline, Scanner }
 import ./summary { ChunkBytes, Setup, Summarizer }
 
@@ -86,6 +87,9 @@ type Source { reader: io.Reader, piece_bytes: Size, pieces_left: Size = 0, has_e
 
 // Reads on to the first end of a line that makes the piece large enough.
 fn Source.next_piece(edit self) -> Piece? {
+  // Whatever is in the stream, little of it is held at a time.
+  claim if succeeds and result is some(piece) { piece.text.size <= @piece_bytes + max_line_bytes }
+
   if @pieces_left == 0 { return none }
   @pieces_left -= 1
 
