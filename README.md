@@ -35,7 +35,8 @@ One event on each line, in time order. Blank lines and the header are skipped wh
     2024-03-04T12:00:00Z,101,wait,,
 
 Times are in UTC, from 1970 on, in exactly that form. A ticket is a whole number below 2^63. A team's
-name has no commas, quotes, control characters or spaces around it. Unused columns are empty.
+name has no commas, quotes, control characters or spaces around it. Unused columns are empty. A line
+has at most 1 MiB before its LF.
 
 | Event | Columns | What it does |
 |-|-|-|

@@ -21,6 +21,7 @@ pub data Action { kind: Kind, team: Text?, priority: Priority? }
 pub data Line { at: Second, ticket: Int, action: [u8] }
 
 pub table Problem     | message: LogLine {
+  too_long            | "expected a line of at most 1 MiB, which ends with LF or CR LF"
   columns             | "expected five columns: time,ticket,event,team,priority"
   time                | "expected a time from 1970 on, such as 2024-03-04T09:00:00Z"
   ticket              | "expected a ticket number, from 0 to 9223372036854775807"
@@ -35,6 +36,11 @@ pub table Problem     | message: LogLine {
 // Takes a line without its LF, and returns none if it's blank or a header. A header may come
 // anywhere, so that exports can be put end to end.
 pub fn parse_line(raw: [u8]) -> Line? {
+  // The readers rely on this when they pass on just the start of a line that's too long.
+  claim if raw.size > max_line_bytes { fails }
+
+  if raw.size > max_line_bytes { fail Problem.too_long }
+
   line = raw.strip_suffix("\r") else raw
   if line.is_empty() or (line.strip_prefix("\u{feff}") else line) == header.bytes { return none }
 

@@ -74,10 +74,11 @@ fn read_file(file: io.File, chunk_bytes: ChunkBytes?, calendar: Calendar, setup:
 
 data Chunk { from: Int, to: Int, earlier: Earlier }
 
-// Returns the first offset from `from` on at which a line starts, or else `size`.
+// Returns the first offset from `from` on at which a line starts, or else `size`. It gives up
+// on a line that's too long, as nothing after that will be read.
 fn line_start(file: io.File, from: Int, size: Int) -> Int {
   var at = from - 1, buffer = [u8(0); 512]
-  while at < size {
+  while at < size and at - from < max_line_bytes {
     count = min(buffer.size, size - at)
     read_fully(file, at, edit buffer[..count])
     if buffer[..count].find('\n') is some(newline) { return at + newline + 1 }
@@ -99,9 +100,15 @@ fn read_chunk(file: io.File, chunk: Chunk, calendar: Calendar, setup: Setup) -> 
     count = min(buffer.size, chunk.to - at)
     read_fully(file, at, edit buffer[..count])
     whole = if at + count == chunk.to { count } else { (buffer.find_last('\n') else -1) + 1 }
-    scanner.scan(buffer[..whole], calendar, events => summarizer.add(events))
-    at += whole
-    if whole == 0 { buffer.grow_by(buffer.size, 0) }
+    if whole == 0 and buffer.size <= max_line_bytes {
+      buffer.grow_by(buffer.size, 0)
+      continue
+    }
+
+    // A block with no whole line has enough of one for the scanner to refuse it.
+    end = if whole == 0 { count } else { whole }
+    scanner.scan(buffer[..end], calendar, events => summarizer.add(events))
+    at += end
   }
 
   (summarizer.finish(scanner.outline), at)

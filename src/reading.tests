@@ -50,6 +50,30 @@ test "a file whose lines end with CR alone is refused without reading most of it
   expect 0 < bytes_read < file.size() / 4
 }
 
+test "the longest line is read and a longer one refused, wherever the cuts fall" {
+  set_time_limit(120s)
+  first = log_of(["00:01,1,open,Desk,P1"])
+  extra = each(0, 1, 2, 2 * max_line_bytes)
+  name = "x".repeat(max_line_bytes + extra - "1970-01-01T00:02:00Z,1,assign,,".size)
+  log = first + log_of(["00:02,1,assign,{name},", "00:05,1,close,,"])
+  (file, is_stream) = (file_of(log), each(false, true))
+  bytes = ChunkBytes(each(first.size, first.size + 1, first.size + 2, log.size))
+  if extra == 0 {
+    found = findings_of(read_either(file, is_stream, bytes))
+    expect found.teams.map(team => (team.name, team.minutes)) == [(name, 3), ("Desk", 1)]
+  } else {
+    expect read_either(file, is_stream, bytes) fails BadLine { line: 2, problem: :too_long }
+  }
+}
+
+fn read_either(take file: io.File, is_stream: Bool, chunk_bytes: ChunkBytes) -> Ledger {
+  if is_stream {
+    streaming.read(file.into_reader(), chunk_bytes, always_open(), Setup {})
+  } else {
+    read_file(file, chunk_bytes, always_open(), Setup {})
+  }
+}
+
 const limits = Limits { minutes: [0, 9, 90, 900] }
 
 fn findings_of(take ledger: Ledger) -> Findings {

@@ -41,7 +41,8 @@ pub fn Scanner.restart(edit self) {
   @familiar.forget_time()
 }
 
-// Takes the chunk's next lines, which have to be whole. It reads nothing after a bad one.
+// Takes the chunk's next lines, which have to be whole unless they're too long. It reads nothing
+// after a bad one.
 pub fn Scanner.scan(edit self, text: [u8], calendar: Calendar, add: fn(Events)) {
   var at = 0
   while at < text.size and @outline.bad_line is none {

@@ -85,7 +85,8 @@ locked port Spares = SparePieces { borrow, give_back }
 
 type Source { reader: io.Reader, piece_bytes: Size, pieces_left: Size = 0, has_ended: Bool = false }
 
-// Reads on to the first end of a line that makes the piece large enough.
+// Reads on to the first end of a line that makes the piece large enough, or else until it has
+// enough of a line for the scanner to refuse it.
 fn Source.next_piece(edit self) -> Piece? {
   // Whatever is in the stream, little of it is held at a time.
   claim if succeeds and result is some(piece) { piece.text.size <= @piece_bytes + max_line_bytes }
@@ -95,9 +96,10 @@ fn Source.next_piece(edit self) -> Piece? {
 
   var piece = Spares.borrow()
   piece.text.clear()
-  while not @has_ended {
+  most_bytes = @piece_bytes + max_line_bytes
+  while not @has_ended and piece.text.size < most_bytes {
     @has_ended = @reader.fill(1) == 0
-    arrived = @reader.buffered()
+    arrived = @reader.buffered().first_items(most_bytes - piece.text.size)
     from = (@piece_bytes - piece.text.size - 1).clamp(0, arrived.size)
     newline = arrived[from..].find('\n')
     size = if newline is some(at) { from + at + 1 } else { arrived.size }
