@@ -114,7 +114,7 @@ Proved of the code, stage by stage:
 | Pieces | A ticket's piece does just what its events would to any earlier history: its clock, priority, route and stays. So a cut changes none of them. | Getting each event and piece to its shard, in order, is only tested. |
 | Join | A chunk reports a number that's at least as high as any of its events'. A later chunk is joined only if its new tickets are above those, and is held back only if one isn't. | Reading a held chunk again is only tested. |
 | Shards | A ticket has one history in its shard, which starts from its shelf if it's on one. It goes on as each piece says, and each stay that ends is credited once, to the handoff that began it. | Withdrawing it from its shelf, and counting those left out, are only tested. |
-| Census | An open ticket's time up to the log's end goes to the team that has it, or to the customer. Given its clock and priority, a ticket is tallied as late exactly when it's over its limit, and only then offered for the list. | Passing on that clock and priority, adding up the threads' results, and that the list leaves out no late ticket, are only tested. |
+| Census | An open ticket's time up to the log's end goes to the team that has it, or to the customer. A ticket is tallied as late exactly when it's over its limit at the log's end. Just those are offered for the list, and one is passed over only if it's less late than the last on a full list. | Handing the census each ticket's clock and priority, keeping and sorting the list, and adding up the threads' results, are only tested. |
 
 `late` doesn't credit the teams, so what's said of credits is about `report`.
 

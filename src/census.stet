@@ -43,6 +43,7 @@ pub type Census {
   pub readonly still_open: Int = 0,
   pub readonly waited: Int = 0,
 }
+  claim @least_over == if @worst.bar() is some(bar) { bar.over } else { 1 }
 
 pub spec fn Census.minutes(self, pair: Handoff) -> Int { @stay_minutes.get(pair) else 0 }
 
@@ -67,6 +68,10 @@ pub fn Census.count(edit self, ticket: Ticket, book: Routes) {
         == pairs.share(last.worked - ticket.credited, handoff, pair)
     }
   }
+
+  // It's judged by its own priority, and by its clock as the log ends.
+  claim before Census.count_settled(_, settled, _) { settled == Ticket { ..ticket, clock: last } }
+  claim if succeeds { Census.count_settled called }
 
   clock = ticket.clock.at(@end)
   @still_open += Int(clock.status != :closed)
@@ -97,6 +102,12 @@ pub inline fn Census.count_settled(edit self, ticket: Ticket, book: Routes) {
   claim if succeeds and @question.counts_routes { Sheet.add_short called or Sheet.add_long called }
   claim before Best<LateTicket>.offer(_, late, _) {
     late.number == ticket.number and late.over > 0 and limit + late.over == ticket.clock.worked
+  }
+
+  // A late ticket is passed over only if it's less late than the last one on a full list.
+  spec is_outdone = (old @worst).bar() is some(bar) and ticket.clock.worked - limit < bar.over
+  claim if succeeds and ticket.clock.worked > limit and not is_outdone {
+    Best<LateTicket>.offer called
   }
 
   clock = ticket.clock
