@@ -113,7 +113,7 @@ Proved of the code, stage by stage:
 | Shelves | A ticket leaves the window only for a shelf, as it stood, and its last stay so far is credited. It reads back as it was packed. The archive finds every ticket that it has, and no other. | |
 | Pieces | A ticket's piece does just what its events would to any earlier history: its clock, priority, route and stays. So a cut changes none of them. | Getting each event and piece to its shard, in order, is only tested. |
 | Join | A chunk reports a number that's at least as high as any of its events'. A later chunk is joined only if its new tickets are above those, and is held back only if one isn't. | Reading a held chunk again is only tested. |
-| Shards | A ticket has one history in its shard, which starts from its shelf if it's on one. It goes on as each piece says, and each stay that ends is credited once, to the handoff that began it. | Withdrawing it from its shelf, and counting those left out, are only tested. |
+| Shards | A ticket has one history in its shard, which starts from its shelf if it's on one, and otherwise from nothing. If it's on none and doesn't begin with `open`, it's counted once as left out. Any other goes on as each piece says, and each stay that ends is credited once, to the handoff that began it. | Putting the shelves in the archive, and withdrawing a ticket from its shelf, are only tested. |
 | Census | An open ticket's time up to the log's end goes to the team that has it, or to the customer. A ticket is tallied as late exactly when it's over its limit at the log's end. Just those are offered for the list, and one is passed over only if it's less late than the last on a full list. | Handing the census each ticket's clock and priority, keeping and sorting the list, and adding up the threads' results, are only tested. |
 
 `late` doesn't credit the teams, so what's said of credits is about `report`.

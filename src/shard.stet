@@ -98,6 +98,10 @@ fn Shard.gather(edit self, pieces: [Piece], archive: Archive) -> List<u32> {
     }
   }
 
+  // A ticket that isn't whole is counted as left out, once.
+  claim @left_out
+    == before.left_out + @tickets[before.tickets.size..].count(ticket => not ticket.is_whole)
+
   known = @tickets.size
   positions = @find_tickets(pieces)
   @take_over(known, archive)
@@ -105,6 +109,10 @@ fn Shard.gather(edit self, pieces: [Piece], archive: Archive) -> List<u32> {
 }
 
 fn History.new(piece: Piece) -> History {
+  // It starts from nothing, as the rules say, and counts exactly if its first event is `open`.
+  claim every book: Routes { result.life(book) == Life(piece.ticket).at(piece.span.first) }
+  claim result.is_whole == piece.starts_with_open
+
   History {
     number: piece.ticket,
     clock: Clock.unopened(piece.span.first),
@@ -271,6 +279,8 @@ fn Shard.take_over(edit self, first: Size, archive: Archive) {
         ticket == before.tickets[k] and @life(k) == before.life(k)
       }
   }
+
+  claim @left_out == before.left_out + @tickets[first..].count(ticket => not ticket.is_whole)
 
   all = archive.find(@tickets[first..].map(history => history.number))
   for done, found in all {
