@@ -98,7 +98,9 @@ what joins the stages is only tested. The proofs are about runs that don't panic
 
 Proved of the rules:
 - Each minute of an open ticket is counted exactly once, as worked or as waiting on the customer, and
-  no minute of a closed one is counted.
+  no minute of a closed one is counted, or of one that hasn't been opened.
+- Only `wait` and `close` stop a ticket's clock. A wait ends only with `resume` or `close`, and a
+  closed ticket starts again only with `open` or `reopen`. Each of those always does so.
 - A worked minute goes to the stay of the team that has the ticket, and no event moves it to another.
   A ticket's stays add up to its worked time.
 - A ticket is late exactly when its worked time exceeds its limit, and no wait can make it late.
@@ -123,7 +125,7 @@ order, that shelves come in rising order, that no ticket is taken off a shelf tw
 route is used after it's given up, and any overflow or index that isn't proved safe.
 
 Also only tested:
-- What each event does to a ticket's status. The rules and the code share one table for that.
+- Reading the options, and passing them to the stages.
 - Parsing, and refusing the first bad line. The fast path is compared with the plain one on damaged
   and generated lines.
 - Counting routes, loops and handoffs, the rankings, and the layout.

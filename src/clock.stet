@@ -22,6 +22,34 @@ pub table status_after(status: Status, kind: Kind) -> Status {
   :waiting | _                => :waiting
 }
 
+// A team is never charged for a pause: only the customer's answer or reopening starts a clock.
+claim every status: Status, kind: Kind {
+  if status != :working and status_after(status, kind) == :working {
+    if status == :waiting { kind == :resume } else { kind is :open | :reopen }
+  }
+}
+
+// Nor can it hide time, as by a handoff: only waiting or closing stops a clock.
+claim every kind: Kind {
+  (status_after(:working, kind) != :working) == (kind is :wait | :close)
+}
+
+// The customer is charged only from a `wait` on an open ticket, up to a `resume` or a `close`.
+claim every status: Status, kind: Kind {
+  (status_after(status, kind) == :waiting)
+    == if status == :waiting {
+      kind is not :resume | :close
+    } else {
+      status == :working and kind == :wait
+    }
+}
+
+// An open ticket is closed by `close` alone, and a closed one can always be opened.
+claim every status: Status, kind: Kind {
+  (status_after(status, kind) == :closed)
+    == if status == :closed { kind is not :open | :reopen } else { kind == :close }
+}
+
 // The order of the events is hard to predict, so a lookup beats the table's branches.
 const transitions: [[Status; 3]; 7] = tabulate_transitions()
 

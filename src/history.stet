@@ -99,6 +99,10 @@ pub spec fn Life.minutes(self, handoff: Handoff) -> Int {
     + (if @stays.handoff() == handoff { @clock.worked - @stays.began } else { 0 })
 }
 
+pub proof fn no_minute_counts_before_the_first_event(number: TicketNumber, now: Minute) {
+  claim Life(number).at(now).clock.worked == 0 and Life(number).at(now).clock.waited == 0
+}
+
 // A minute goes to the team that has the ticket if it's being worked on, and to no other, ever.
 pub proof fn a_minute_goes_to_the_team_that_has_it(life: Life, now: Minute, handoff: Handoff) {
   require life.clock.now <= now
