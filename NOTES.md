@@ -2,14 +2,24 @@
 
 ## Open questions about the spec
 - **What does the log look like?** The spec gives no format, so README.md defines one.
+- **Should seconds count toward a limit?** Taken as no, since the spec shares out whole minutes. Each
+  start or stop of a clock can then be up to 59 seconds out. A ticket worked from 09:00:59 to 11:00:00
+  and from 12:00:59 to 14:01:00 counts as 4h01m and misses a 4h limit, though a stopwatch shows
+  3h59m02s. More often, one that's seconds over is on time. Counting seconds would need wider clocks.
 - **What does a handoff cost?** Taken as the unpaused working time that the ticket then spends with
   the team that receives it, until its next handoff.
 - **Which limit applies after a change of priority?** The last priority's, to the ticket's whole
-  life. So raising an old ticket's priority can make it late at once.
+  life. So raising an old ticket's priority can make it late at once, even after it's closed, and
+  lowering it can take a ticket off the late list.
 - **Does reopening a ticket restart its clock?** No. It goes on from where it stopped, and the time
   that the ticket spent closed is no part of its life.
 - **What about a ticket that began before the log did?** Its times can't be known, so a ticket whose
   first event isn't `open` is left out of every total, and the report says how many there were.
+  That includes one whose `open` is listed after another of its events in the same second. `late`
+  doesn't mention them, though it could warn on standard error.
+- **May a team's name hold ` > `, or begin with `=`?** Taken as yes, and it's printed as it is. So the
+  team `IT > Desk` reads like a handoff, though it's counted as one team, and a spreadsheet may take a
+  route in `late`'s CSV for a formula. Refusing such names would refuse the whole log.
 - **Must a pipe be summed up by several threads?** Taken as no. That would mean holding long chunks
   of it in memory, so the threads share its parsing, and one at a time sums it up.
 
@@ -26,7 +36,8 @@
 - `wait`, `resume` and `close` do nothing to a closed ticket, and `reopen` does nothing to an open one.
 - `assign` and `priority` take effect on a closed or waiting ticket too, and leave it closed or waiting.
 - A second `open` acts as `reopen`, `assign` and `priority` together.
-- Team names are compared byte for byte, so `desk` and `Desk` are two teams.
+- Team names are compared byte for byte, so `desk` and `Desk` are two teams. So are two names that
+  differ only by a character with no width, such as U+200B, which Unicode doesn't count as a space.
 - An hour that the clocks skip isn't worked, and one that they repeat is worked twice.
 - A minute is worked if the wall clock shows opening hours as that minute begins in UTC. That only
   matters where a zone's offset had odd seconds, as Liberia's did until 1972.
@@ -34,5 +45,6 @@
   time, then count, then names. Late tickets are ranked by minutes over, then lower number.
 - The report leaves out an empty table, and the middle of a route of more than eight teams. `late`
   always prints the whole route.
-- A file is read up to the size that it had at the start. If it shrinks meanwhile, the run fails.
+- A file is read up to the size that it had at the start, or to its end if that was given as 0. If it
+  shrinks meanwhile, the run fails.
 - Lines may end with CR LF, the last needs no newline, and a header may have a byte-order mark.

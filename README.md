@@ -25,6 +25,8 @@ up a log. With no file, or with `-`, the log is read from standard input.
 | `--threads`, `--chunk-bytes` | every core, and a chunk for each | These change only the speed and the memory used. |
 
 It exits with 1 for a bad line, which it names, and with 2 for a bad option or a failed read or write.
+If its reader stops early, as `head` does, it exits with 141. The time zones' rules are built in, so a
+country's new ones need a new build.
 
 ## The log
 One event on each line, in time order. Blank lines and the header are skipped wherever they come.
@@ -89,7 +91,8 @@ Just reading those pipes takes 2.5 to 3.5 seconds. Memory grows with the number 
 
 Some logs give the same answers but take three to five times as long: those whose ticket numbers don't
 rise as tickets open (one huge number early on is enough), and those with more than 254 teams or with
-names of over 55 bytes. The first two kinds also take several times the memory.
+names of over 55 bytes. The first two kinds also take several times the memory. With thousands of
+teams that all hand tickets to each other, `report` takes up to 15 times as long.
 
 ## What's proved, and what's tested
 src/history.stet states the rules for one ticket, an event at a time, with no chunks. Each stage that
@@ -119,6 +122,9 @@ Proved of the code, stage by stage:
 | Census | An open ticket's time up to the log's end goes to the team that has it, or to the customer. A ticket is tallied as late exactly when it's over its limit at the log's end. Just those are offered for the list, and one is passed over only if it's less late than the last on a full list. | Handing the census each ticket's clock and priority, keeping and sorting the list, and adding up the threads' results, are only tested. |
 
 `late` doesn't credit the teams, so what's said of credits is about `report`.
+
+Also proved: the plain parser refuses a line of over 1 MiB, and the log is read in blocks or pieces of
+at most 2 MiB, whatever is in it.
 
 Checked at run time, by a panic, and relied on by those proofs: that the window's events are in time
 order, that shelves come in rising order, that no ticket is taken off a shelf twice, that no long

@@ -5,7 +5,7 @@ import random { Rng }
 import ./lines
 
 pub data Plan {
-  tickets: Size = 10_000,  // how many tickets to open, with about 7 events each
+  tickets: Size = 10_000,  // how many tickets to open, with about 6 events each
   years: Years = 5,        // how long the log lasts
   seed: Int = 1,           // the same seed gives the same log
 }
