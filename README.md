@@ -123,8 +123,8 @@ Proved of the code, stage by stage:
 
 `late` doesn't credit the teams, so what's said of credits is about `report`.
 
-Also proved: the plain parser refuses a line of over 1 MiB, and the log is read in blocks or pieces of
-at most 2 MiB, whatever is in it.
+Also proved: the plain parser refuses a line of over 1 MiB. However long a line is, no block or piece
+that's read grows more than 2 MiB past its usual size.
 
 Checked at run time, by a panic, and relied on by those proofs: that the window's events are in time
 order, that shelves come in rising order, that no ticket is taken off a shelf twice, that no long
