@@ -6,6 +6,8 @@ import /test/model
 
 const example: [u8] = embed "../example.csv"
 
+const late_header = "ticket,priority,status,over_minutes,worked_minutes,waited_minutes,route\n"
+
 // These numbers were worked out by hand.
 const example_report = """
   15 events, from 2024-03-01T09:00:00Z to 2024-03-05T15:00:00Z
@@ -87,19 +89,63 @@ test "the first bad line is named, whatever the size of a chunk, and nothing is 
 
 test "late lists every late ticket, with the latest first" with scenarios {
   with_tool(() => {
-    header = "ticket,priority,status,over_minutes,worked_minutes,waited_minutes,route\n"
     first = "101,P2,closed,645,705,300,Desk > Network > Servers > Network\n"
     second = "103,P1,closed,1,180,0,Desk > Network\n"
     expect run_command("late log --limits 179m,1h,110m,0m")
-      == CommandResult { stdout: header + first + second }
+      == CommandResult { stdout: late_header + first + second }
     expect run_command("late log --limits 179m,1h,110m,0m --top 1")
-      == CommandResult { stdout: header + first }
+      == CommandResult { stdout: late_header + first }
     expect run_command("late log --holiday 2024-03-04") == CommandResult {
-      stdout: header + "101,P2,closed,45,525,0,Desk > Network > Servers > Network\n",
+      stdout: late_header + "101,P2,closed,45,525,0,Desk > Network > Servers > Network\n",
     }
 
     expect run_command("late log --zone America/Los_Angeles --days sat --hours 00:00-01:00")
-      == CommandResult { stdout: header }
+      == CommandResult { stdout: late_header }
+  })
+}
+
+test "late says how many tickets it left out" with scenarios {
+  log = """
+    time,ticket,event,team,priority
+    2024-03-04T09:00:00Z,7,assign,Network,
+    2024-03-04T09:00:00Z,20,open,Desk,P1
+    2024-03-04T09:30:00Z,8,resume,,
+    2024-03-04T10:00:00Z,7,close,,
+    2024-03-04T11:00:00Z,7,open,Desk,P1
+    2024-03-04T14:00:00Z,20,close,,
+    2024-03-05T16:00:00Z,7,close,,
+
+    """
+  with_tool(() => {
+    write_file("log.csv", log)
+    expect run_command("late log.csv") == CommandResult {
+      stdout: late_header + "20,P1,closed,60,300,0,Desk\n",
+      stderr: "ticket-paths: tickets left out, as they don't begin with open: 2\n",
+    }
+  })
+}
+
+test "it says so even if it lists no ticket, but not if it refuses the log" with scenarios {
+  log = """
+    time,ticket,event,team,priority
+    2024-03-04T09:00:00Z,1,assign,Network,
+    2024-03-04T09:00:00Z,1,open,Desk,P1
+    2024-03-05T16:00:00Z,1,close,,
+
+    """
+  with_tool(() => {
+    for command in ["late", "late --top 0"] {
+      expect run_command(command, input: log) == CommandResult {
+        stdout: late_header,
+        stderr: "ticket-paths: tickets left out, as they don't begin with open: 1\n",
+      }
+    }
+
+    expect run_command("late", input: log + "2024-03-05T15:00:00Z,2,open,Desk,P1\n")
+      == CommandResult {
+        exit_code: 1,
+        stderr: "ticket-paths: line 5: this event is earlier than the one before it\n",
+      }
   })
 }
 
