@@ -38,6 +38,16 @@ fn analyze(log: Path?, options: Options, late_count: Size, counts_routes: Bool) 
 }
 
 fn run(command: Command) {
+  // Before `late` prints anything, it has said how many tickets it left out, if it left any.
+  claim before io.with_stdout(_) {
+    command is not :late(_, _) or any analyze(_, _, _, _) returned totals {
+      totals.left_out <= 0 or any io.print_error(line) returned _ {
+        line
+          == "ticket-paths: tickets left out, as they don't begin with open: {totals.left_out.with_commas()}"
+      }
+    }
+  }
+
   match command {
     :report(log, options) => {
       rows = options.top else default_rows

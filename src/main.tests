@@ -177,16 +177,17 @@ test "both commands print what the model finds, for any desk's options" (
   desk = made_up.any_desk(edit rng, scene)
   entries = made_up.any_entries(edit rng, numbering, 500)
   (log, top) = (made_up.log_of(entries, desk), 1 + rng.below(200))
+  cuts = if rng.below(2) == 0 { "" } else { " --chunk-bytes {500 + rng.below(log.size)}" }
   expected = model.analyze(entries, desk, top)
   with_tool(() => {
     write_file("made-up", log)
-    flags = "{desk.options()} --top {top}"
-    for (command, stdout) in [
-      ("report", report.text(expected)),
-      ("late", model.csv(expected.late)),
+    flags = "{desk.options()} --top {top}{cuts}"
+    for (command, stdout, stderr) in [
+      ("report", report.text(expected), ""),
+      ("late", model.csv(expected.late), model.warning(expected.counts)),
     ] {
-      expect run_command("{command} made-up {flags}") == CommandResult { stdout }
-      expect run_command("{command} {flags}", input: log) == CommandResult { stdout }
+      expect run_command("{command} made-up {flags}") == CommandResult { stdout, stderr }
+      expect run_command("{command} {flags}", input: log) == CommandResult { stdout, stderr }
     }
   })
 }

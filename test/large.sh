@@ -7,6 +7,9 @@ expect_text() {
   grep -qF -- "$2" "$1" || { echo "expected '$2' in $1, but got: $(head -c 2000 "$1")"; exit 1; }
 }
 
+# A development build adds notes of its own to standard error.
+without_notes() { sed '/^note: /d'; }
+
 # However the log is cut, read or shared among threads, the output is the same.
 "$PROGRAM" sample --tickets "${TICKETS:-500000}" > log
 for command in report late; do
@@ -21,6 +24,19 @@ tr -d , < report.out | tr -s ' ' > numbers
 expect_text numbers "$(($(wc -l < log) - 1)) events"
 expect_text numbers " opened ${TICKETS:-500000}"
 expect_text numbers " late $(($(wc -l < late.out) - 1)) "
+
+# Without its `open` a ticket is left out. `late` gives the report's count of those ahead of
+# its list, even to a reader that stops early.
+grep -v '7,open,' log > partial
+count=$("$PROGRAM" report partial | sed -n 's/^  left out, .* //p')
+echo "$count" | tr -d , > found
+cut -d, -f2 partial | awk '/7$/ && !seen[$0]++ { n++ } END { print n }' | cmp - found
+echo "ticket-paths: tickets left out, as they don't begin with open: $count" > warning
+for options in '--top 0' '--threads 1' '--threads 3 --chunk-bytes 65537'; do
+  "$PROGRAM" late partial $options 2>&1 | without_notes | head -n 1 | cmp - warning
+  cat partial | "$PROGRAM" late $options 2>&1 > /dev/null | without_notes | cmp - warning
+done
+rm partial
 
 # Numbers that fall, or have gaps, take other paths, and change nothing but the late tickets' numbers.
 sed '/^Tickets that missed/,$d' report.out > expected

@@ -54,7 +54,7 @@ fn next_entry(edit rng: Rng, tickets: Size) -> (Size, Entry) {
   (nth, entry)
 }
 
-// Writes the log, and returns what `report` and `late` should print for it.
+// Writes the log, and returns what `report` and `late` should print for it, on both streams.
 fn make_log(desk: Desk) -> (Text, Text) {
   working_minutes = desk.working_minutes(log_minutes)
   var rng = random.new(1), tickets = List<Ticket>(), events = 0, now: Size = 0, last = 0
@@ -86,16 +86,24 @@ fn make_log(desk: Desk) -> (Text, Text) {
 
   left_out = ticket_count - histories.size
   findings = model.findings_of(histories, events, left_out, (desk.start, last), top)
-  (report.text(findings), model.csv(model.late_rows(histories, histories.size)))
+  late = model.csv(model.late_rows(histories, histories.size))
+  (report.text(findings), model.warning(findings.counts) + late)
+}
+
+// A development build adds notes of its own to standard error, while it reads the log.
+fn without_notes(output: Str) -> Text {
+  var rest = output
+  while rest.starts_with("note: ") and rest.cut('\n').1 is some(next) { rest = next }
+  rest
 }
 
 fn main() -> u8 {
   desk = berlin()
   (expected_report, expected_late) = make_log(desk)
   for (command, expected) in [("report --top {top}", expected_report), ("late", expected_late)] {
-    run = "\"$PROGRAM\" {command} {desk.options()}"
+    run = "\"$PROGRAM\" {command} {desk.options()} 2>&1"
     for line in ["{run} log", "{run} log --threads 1", "cat log | {run}"] {
-      found = exec.output(exec.any_command(["sh", "-c", line]), timeout: 5m)
+      found = without_notes(exec.output(exec.any_command(["sh", "-c", line]), timeout: 5m))
       if found == expected { continue }
 
       (expected_lines, found_lines) = (expected.lines(), found.lines())

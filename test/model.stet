@@ -241,3 +241,10 @@ pub fn csv(late: [LateRow]) -> Text {
 
   text
 }
+
+// What `late` writes to standard error.
+pub fn warning(counts: Counts) -> Text {
+  if counts.left_out == 0 { return "" }
+
+  "ticket-paths: tickets left out, as they don't begin with open: {counts.left_out.with_commas()}\n"
+}
