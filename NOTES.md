@@ -15,8 +15,7 @@
   that the ticket spent closed is no part of its life.
 - **What about a ticket that began before the log did?** Its times can't be known, so a ticket whose
   first event isn't `open` is left out of every total, and the report says how many there were.
-  That includes one whose `open` is listed after another of its events in the same second. `late`
-  doesn't mention them, though it could warn on standard error.
+  That includes one whose `open` is listed after another of its events in the same second.
 - **May a team's name hold ` > `, or begin with `=`?** Taken as yes, and it's printed as it is. So the
   team `IT > Desk` reads like a handoff, though it's counted as one team, and a spreadsheet may take a
   route in `late`'s CSV for a formula. Refusing such names would refuse the whole log.
@@ -29,6 +28,8 @@
 3. Nights, days off and time spent waiting on the customer never count against a team.
 4. Chunk boundaries never change a total, and nor does the number of threads.
 5. A damaged or unsorted log is refused at its first bad line. It never yields a report.
+6. `late` never leaves a ticket out of its reckoning without saying so, and its count is the same as
+   `report`'s, however the log is cut or read.
 
 ## Other rules
 - Seconds only order the events. A minute belongs to whoever has the ticket after that minute's last
@@ -45,6 +46,7 @@
   time, then count, then names. Late tickets are ranked by minutes over, then lower number.
 - The report leaves out an empty table, and the middle of a route of more than eight teams. `late`
   always prints the whole route.
+- If `late` can't write its line on the tickets left out, it still prints the list, and exits with 2.
 - A file is read up to the size that it had at the start, or to its end if that was given as 0. If it
   shrinks meanwhile, the run fails.
 - Lines may end with CR LF, the last needs no newline, and a header may have a byte-order mark.

@@ -14,6 +14,12 @@ deadlines.
 `report` prints tables, `late` lists the late tickets as CSV with the worst first, and `sample` makes
 up a log. With no file, or with `-`, the log is read from standard input.
 
+A ticket whose first event isn't `open` is left out, as its times can't be known. `report` counts
+those in its first table. If there are any, `late` writes the same count to standard error before its
+list, whatever `--top` is, and still exits with 0:
+
+    ticket-paths: tickets left out, as they don't begin with open: 985
+
 | Option | Default | Meaning |
 |-|-|-|
 | `--hours` | `09:00-17:00` | When the desk is open, within one day. `00:00-24:00` is all day. |

@@ -3,6 +3,7 @@ import cli
 import cores
 import io
 import system
+import unix { Stderr }
 import ./census { Question }
 import ./findings { Findings }
 import ./ledger { Totals }
@@ -37,15 +38,30 @@ fn analyze(log: Path?, options: Options, late_count: Size, counts_routes: Bool) 
     .finish(calendar, question)
 }
 
+// `io.print_error` wouldn't tell if the line was lost.
+fn warn_of_left_out(count: Int) -> Stderr.write {
+  if count == 0 { return :done }
+
+  Stderr.write(
+    "ticket-paths: tickets left out, as they don't begin with open: {count.with_commas()}\n"
+  )
+}
+
 fn run(command: Command) {
   // Before `late` prints anything, it has said how many tickets it left out, if it left any.
   claim before io.with_stdout(_) {
     command is not :late(_, _) or any analyze(_, _, _, _) returned totals {
-      totals.left_out <= 0 or any io.print_error(line) returned _ {
-        line
-          == "ticket-paths: tickets left out, as they don't begin with open: {totals.left_out.with_commas()}"
-      }
+      totals.left_out == 0
+        or any Stderr.write(line) returned _ {
+          line
+            == "ticket-paths: tickets left out, as they don't begin with open: {totals.left_out.with_commas()}\n".bytes
+        }
     }
+  }
+
+  // If that line is lost, the run doesn't pass for a good one.
+  claim if succeeds {
+    every Stderr.write(_) returned outcome { outcome is :done }
   }
 
   match command {
@@ -59,10 +75,13 @@ fn run(command: Command) {
     :late(log, options) => {
       rows = options.top else system.no_limit
       totals = analyze(log?.path(), options, rows, counts_routes: false)
+      warned = warn_of_left_out(totals.left_out)
       io.with_stdout(add => {
         add(listing.header)
         listing.print(totals.latest, totals.team_names, rows)
       })
+
+      if warned is :failed(reason) { fail io.Error { path: "standard error", reason } }
     }
   }
 }

@@ -36,6 +36,15 @@ expect_exit 0 "$PROGRAM" report pipe
 wait
 diff expected out
 
+# If `late` can't say that it left a ticket out, it still prints its list, but fails.
+if [ -w /dev/full ]; then
+  expect_exit 0 sh -c '"$PROGRAM" late log 2> /dev/full'
+  mv out expected
+  echo '2024-03-04T13:00:00Z,2,close,,' | cat log - > partial
+  expect_exit 2 sh -c '"$PROGRAM" late partial 2> /dev/full'
+  diff expected out
+fi
+
 echo '2024-03-04T13:00:00Z,1,clo' >> log
 expect_exit 1 "$PROGRAM" report log
 expect_text err 'line 4: expected five columns'
