@@ -11,3 +11,24 @@ pub fn always_open() -> Calendar {
 pub fn log_of(events: [Str]) -> Text {
   events.map(event => "1970-01-01T{event[..5]}:00Z{event[5..]}\n").join("")
 }
+
+// A team's name is drawn as a few of these, so that it's often on the edge of needing quotes.
+pub table Scrap | text: Str {
+  letter        | "A"
+  long_word     | "Telecommunications and Networks"
+  accent        | "é"
+  space         | " "
+  arrow         | ">"
+  handoff       | " > "
+  equals        | "="
+  plus          | "+"
+  minus         | "-"
+  at            | "@"
+}
+
+pub data Name { first: Scrap, rest: [Scrap?; 3] }
+
+pub fn Name.text(self) -> Text {
+  text = @first.text + @rest[..].filter_map(scrap => scrap?.text).join("")
+  if text.is_blank() { "Desk" } else { text.trim() }
+}

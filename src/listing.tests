@@ -1,4 +1,6 @@
+import csv
 import system { FakeStdout }
+import ./helpers { Name }
 import ./routes { no_route }
 
 with Stdout, Console = FakeStdout.new()
@@ -54,6 +56,49 @@ test "the shares' rows are merged, however they're cut into pages" (
   print(shares, names, top, 1 + page_rows % 20)
   expect Stdout.write.calls.map(call => call.args.data).flatten()
     == plain.sorted().first_items(top).map(row => row.2).join("").bytes
+}
+
+// Reads a route as a person would: a > outside quotes is a handoff.
+fn read_route(route: Str) -> List<Text> {
+  var teams: List<Text> = [""], is_in_quotes = false
+  for c in route.chars {
+    if c == '>' and not is_in_quotes { teams.push("") } else { teams[teams.size - 1].push_char(c) }
+    if c == '"' { is_in_quotes = not is_in_quotes }
+  }
+
+  teams.map(team => Text(team.trim().trim_chars("\"")))
+}
+
+test "whatever the names, a line has seven fields, none is a formula, and its route reads back" (
+  drawn: [Name; 4],
+  paths: List<(Few, List<Few>)>,
+) {
+  team_names: List<Text> = [""] + drawn[..].map(name => name.text())
+  var share = Latest { tickets: [], routes: Routes() }, expected = List<List<Text>>()
+  for number, (first, rest) in paths {
+    teams = ([first] + rest).map(team => Team(team + 1))
+    var route = no_route
+    for team in teams { route = share.routes.extend(route, team) }
+    share.tickets.push(LateTicket {
+      number,
+      route,
+      over: 1,
+      worked: 1,
+      waited: 0,
+      status: :closed,
+      priority: :p1,
+    })
+
+    expected.push(teams.map(team => team_names[team]))
+  }
+
+  print([share], team_names, paths.size)
+  rows = csv.rows(Stdout.write.calls.map(call => call.args.data).flatten().utf8_lossy(), ',')
+  for fields in rows {
+    expect fields.size == 7 and not fields.any(field => "=+-@".has(field[0]))
+  }
+
+  expect rows.map(fields => read_route(fields[6])) == expected
 }
 
 fn written(number: u64) -> List<u8> {

@@ -92,7 +92,7 @@ pub fn any_entries(edit rng: Rng, numbering: Numbering, count: Size) -> List<Ent
       } else {
         Kind.all[rng.below(7)]
       },
-      team: "Team {rng.below(team_count)}",
+      team: model.team_name(rng.below(team_count)),
       priority: rng.below(4),
     })
   }

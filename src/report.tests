@@ -1,3 +1,7 @@
+import ./deadlines { LateTicket }
+import ./helpers { Name }
+import /test/model
+
 fn letters(count: Size) -> List<Text> { List.filled_by(count, k => "{Char(u8(65 + k))}") }
 
 expect hours(0) == "0h00m" and hours(60_005) == "1,000h05m"
@@ -29,4 +33,34 @@ test "a table with no rows is left out" {
       left out, as they don't begin with open  1
 
     """
+}
+
+// Has the name in every place that holds one, in routes that are shown whole and shortened.
+fn findings_about(name: Str) -> Findings {
+  paths = [1, 8, 9][..].map(size => List.filled(size, Text(name)))
+  routes = paths.map(teams => RouteRow { teams, tickets: 1, late: 1, minutes: 1 })
+  ticket = LateTicket {
+    number: 1,
+    route: 0,
+    over: 1,
+    worked: 1,
+    waited: 0,
+    status: :closed,
+    priority: :p1,
+  }
+
+  Findings {
+    period: (0, 0),
+    counts: Counts { tickets: 3, worked: 3 },
+    teams: [TeamRow { name, stays: 1 }],
+    routes,
+    loops: routes,
+    handoffs: [HandoffRow { from: name, to: name, count: 1 }],
+    late: paths.map(teams => LateRow { ticket, teams }),
+  }
+}
+
+test "every table prints a name as the model does" (name: Name) {
+  expect text(findings_about(name.text()))
+    == text(findings_about("NAME")).replace("NAME", model.printed(name.text()))
 }

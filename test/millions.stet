@@ -47,7 +47,7 @@ fn next_entry(edit rng: Rng, tickets: Size) -> (Size, Entry) {
     second: seconds % 60,
     ticket: nth + nth / 1000 * 77,
     kind: if is_new and rng.below(1000) > 0 { :open } else { later_kind },
-    team: "Team {rng.below(if rng.below(100) == 0 { 300 } else { 8 })}",
+    team: model.team_name(rng.below(if rng.below(100) == 0 { 300 } else { 8 })),
     priority: rng.below(4),
   }
 

@@ -58,6 +58,15 @@ pub type Few = Int where 0 <= it < 4
 // With so few tickets and teams, random histories are long and full of loops.
 pub data Step { gap: Few, ticket: Few, kind: Kind, team: Few, priority: Few }
 
+// A made-up team's name. Some need quotes, though never the first two.
+pub fn team_name(nth: Size) -> Text {
+  match nth % 12 {
+    2 => "Team > {nth}"
+    4 => "{["=", "+", "-", "@"][nth / 12 % 4]}{nth}"
+    else => "Team {nth}"
+  }
+}
+
 pub data Entry { minute: Int, second: Int = 0, ticket: Int, kind: Kind, team: Text, priority: Int }
 
 // Most tickets are opened first, or few would count. The weekend comes after 20 minutes, and
@@ -230,12 +239,19 @@ pub fn findings_of(
   }
 }
 
+// How either command prints a team's name.
+pub fn printed(name: Str) -> Text {
+  can_mislead = name.contains(">") or ["=", "+", "-", "@"].any(sign => name.starts_with(sign))
+  if can_mislead { "\"{name}\"" } else { name }
+}
+
 // What `late` prints.
 pub fn csv(late: [LateRow]) -> Text {
   var text = "ticket,priority,status,over_minutes,worked_minutes,waited_minutes,route\n"
   for row in late {
     LateTicket { number, priority, status, over, worked, waited, .. } = row.ticket
-    route = row.teams.join(" > ")
+    var route = row.teams.map(name => printed(name)).join(" > ")
+    if route.has('"') { route = "\"{route.replace("\"", "\"\"")}\"" }
     text.add("{number},P{Int(priority) + 1},{status.name},{over},{worked},{waited},{route}\n")
   }
 
