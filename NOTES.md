@@ -16,9 +16,6 @@
 - **What about a ticket that began before the log did?** Its times can't be known, so a ticket whose
   first event isn't `open` is left out of every total, and the report says how many there were.
   That includes one whose `open` is listed after another of its events in the same second.
-- **May a team's name hold ` > `, or begin with `=`?** Taken as yes, and it's printed as it is. So the
-  team `IT > Desk` reads like a handoff, though it's counted as one team, and a spreadsheet may take a
-  route in `late`'s CSV for a formula. Refusing such names would refuse the whole log.
 - **Must a pipe be summed up by several threads?** Taken as no. That would mean holding long chunks
   of it in memory, so the threads share its parsing, and one at a time sums it up.
 
@@ -30,6 +27,8 @@
 5. A damaged or unsorted log is refused at its first bad line. It never yields a report.
 6. `late` never leaves a ticket out of its reckoning without saying so, and its count is the same as
    `report`'s, however the log is cut or read.
+7. Two different routes never print alike in `late`, and a CSV reader always finds seven fields on
+   each line, none of which begins with `=`, `+`, `-` or `@`.
 
 ## Other rules
 - Seconds only order the events. A minute belongs to whoever has the ticket after that minute's last
@@ -43,7 +42,8 @@
 - A minute is worked if the wall clock shows opening hours as that minute begins in UTC. That only
   matters where a zone's offset had odd seconds, as Liberia's did until 1972.
 - Routes are ranked by tickets, then more time, then fewer teams, then names. Handoffs are ranked by
-  time, then count, then names. Late tickets are ranked by minutes over, then lower number.
+  time, then count, then names. Late tickets are ranked by minutes over, then lower number. Names
+  are ranked as the log has them, without any quotes that they're printed in.
 - The report leaves out an empty table, and the middle of a route of more than eight teams. `late`
   always prints the whole route.
 - If `late` can't write its line on the tickets left out, it still prints the list, and exits with 2.

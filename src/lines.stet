@@ -82,8 +82,8 @@ pub fn parse_action(text: [u8]) -> Action {
   }
 }
 
-// Names are printed as they are, in tables and in CSV. One that's quoted or padded is refused, as
-// it would otherwise count as a second team.
+// Names are printed without escapes, in tables and in CSV. One that's quoted or padded is refused,
+// as it would otherwise count as a second team.
 fn parse_team(text: [u8]) -> Text {
   name = text.utf8() else fail Problem.team
   if name.is_empty()

@@ -6,7 +6,7 @@ import ./clock { Status }
 import ./deadlines { LateTicket, is_later }
 import ./lines { Priority }
 import ./routes { Routes }
-import ./teams { Team }
+import ./teams { Team, printed }
 
 pub const header = "ticket,priority,status,over_minutes,worked_minutes,waited_minutes,route\n"
 
@@ -114,21 +114,22 @@ const numbers_bytes = 160
 
 const separator = " > "
 
-// Team k's name and a separator are in `text` from `starts[k]` up to `starts[k + 1]`. Nothing needs
-// quotes, since a name can't have a comma or a quote in it.
-type Spelling { text: List<u8>, starts: List<Size>, usual_row_bytes: Size }
+// Team k's name and a separator are in `text` from `starts[k]` up to `starts[k + 1]`. The quotes
+// that a name is printed in are doubled, as CSV wants. A name can't have a comma in it.
+type Spelling { text: List<u8>, starts: List<Size>, has_quotes: Bool, usual_row_bytes: Size }
 
 fn Spelling.new(names: [Text]) -> Spelling {
   var text = List<u8>(), starts: List<Size> = [0]
   for name in names {
-    text.extend(name)
+    text.extend(printed(name).replace(`"`, `""`))
     text.extend(separator)
     starts.push(text.size)
   }
 
   usual_row_bytes = 40 + 4 * min(text.size / starts.size, block_bytes)
+  has_quotes = text.has('"')
   text.grow_by(block_bytes, 0)
-  Spelling { text, starts, usual_row_bytes }
+  Spelling { text, starts, has_quotes, usual_row_bytes }
 }
 
 // Text such as ",P2,closed," for each priority and status, with its size in the last byte.
@@ -158,6 +159,7 @@ inline fn Writer.add_row(edit self, ticket: LateTicket, book: Routes, spelling: 
   }
 
   @size += at
+  route_start = @size
   if routes.is_short(ticket.route) {
     for back in reverse 0..routes.short_length(ticket.route) {
       @add_team(routes.short_team(ticket.route, back), spelling)
@@ -166,8 +168,18 @@ inline fn Writer.add_row(edit self, ticket: LateTicket, book: Routes, spelling: 
     for team in book.teams(ticket.route) { @add_team(team, spelling) }
   }
 
-  @size -= separator.size - 1
-  @bytes[@size - 1] = '\n'
+  // The last separator leaves room for two quotes and the LF.
+  @size -= separator.size
+  if spelling.has_quotes and @bytes[route_start..@size].has('"') { @quote_from(route_start) }
+  @bytes[@size] = '\n'
+  @size += 1
+}
+
+fn Writer.quote_from(edit self, start: Size) {
+  @bytes.copy_items(start, start + 1, @size - start)
+  @bytes[start] = '"'
+  @bytes[@size + 1] = '"'
+  @size += 2
 }
 
 inline fn Writer.add_team(edit self, team: Team, spelling: Spelling) {

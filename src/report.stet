@@ -2,6 +2,7 @@
 import unicode { Align }
 import ./findings { Counts, Findings, HandoffRow, LateRow, RouteRow, TeamRow }
 import ./lines
+import ./teams { printed }
 
 // A longer route is shown without its middle.
 const max_teams_shown = 8
@@ -48,7 +49,7 @@ fn time_table(teams: [TeamRow], counts: Counts) -> Text {
       percent(team.minutes, life),
       team.stays.with_commas(),
       average(team.minutes, team.stays),
-      team.name,
+      printed(team.name),
     ])
   }
 
@@ -76,7 +77,7 @@ fn handoff_table(handoffs: [HandoffRow]) -> Text {
       handoff.count.with_commas(),
       percent(handoff.returns, handoff.count),
       average(handoff.minutes, handoff.count),
-      "{handoff.from} > {handoff.to}",
+      whole_route([handoff.from, handoff.to]),
     ]),
   )
 }
@@ -112,12 +113,14 @@ fn section(title: Str, rows: [List<Text>], alignments: [Align]) -> Text {
   text
 }
 
+fn whole_route(teams: [Text]) -> Text { teams.map(name => printed(name)).join(" > ") }
+
 fn short_route(teams: [Text]) -> Text {
-  if teams.size <= max_teams_shown { return teams.join(" > ") }
+  if teams.size <= max_teams_shown { return whole_route(teams) }
 
   (start, end) = (teams.first_items(max_teams_shown - 3), teams.last_items(2))
   hidden = teams.size - start.size - end.size
-  "{start.join(" > ")} > ({hidden.with_commas()} more) > {end.join(" > ")}"
+  "{whole_route(start)} > ({hidden.with_commas()} more) > {whole_route(end)}"
 }
 
 fn hours(minutes: Int) -> Text {

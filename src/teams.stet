@@ -17,6 +17,13 @@ pub fn Roster.number(edit self, name: Str) -> Team {
 
 pub fn Roster.names(self) -> List<Text> { @numbers.keys() }
 
+// How a name is printed: in quotes if it could pass for a handoff or a spreadsheet's formula. No
+// name has a quote of its own. Rankings go by the name itself, so this is the last thing done to
+// it.
+pub fn printed(name: Str) -> Text {
+  if name.has('>') or name.get(0) is some('=' | '+' | '-' | '@') { "\"{name}\"" } else { name }
+}
+
 pub locked port Teams = Roster { number, names }
 
 default Teams = Roster {}
