@@ -295,6 +295,48 @@ test "names are quoted in loops, and at both ends of a shortened route" with sce
   })
 }
 
+test "shares of 90.55%, 6.25%, 3.05% and 0.15% all round up" with scenarios {
+  log = """
+    time,ticket,event,team,priority
+    2024-03-04T00:00:00Z,1,open,Desk,P4
+    2024-03-04T01:01:00Z,1,assign,Network,
+    2024-03-04T03:06:00Z,1,assign,Servers,
+    2024-03-05T09:17:00Z,1,wait,,
+    2024-03-05T09:20:00Z,1,close,,
+
+    """
+  stdout = """
+    5 events, from 2024-03-04T00:00:00Z to 2024-03-05T09:20:00Z
+
+    Tickets
+      opened               1
+      still open           0  0.0%
+      came back to a team  0  0.0%
+      late                 0  0.0%
+
+    Where the working time went
+        time   share  stays  average  with
+      30h11m   90.6%      1   30h11m  Servers
+       2h05m    6.3%      1    2h05m  Network
+       1h01m    3.1%      1    1h01m  Desk
+       0h03m    0.2%                  (the customer)
+      33h20m  100.0%                  (total)
+
+    Commonest routes
+      tickets   share  late  average  route
+            1  100.0%  0.0%   33h17m  Desk > Network > Servers
+
+    Costliest handoffs
+        time  handoffs  returns  average  handoff
+      30h11m         1     0.0%   30h11m  Network > Servers
+       2h05m         1     0.0%    2h05m  Desk > Network
+
+    """
+  with_tool(() => {
+    expect run_command("report --hours 00:00-24:00", input: log) == CommandResult { stdout }
+  })
+}
+
 test "an empty log, a missing one and a bad option" with scenarios {
   with_tool(() => {
     write_file("empty", "")
