@@ -130,5 +130,14 @@ fn hours(minutes: Int) -> Text {
 fn average(minutes: Int, count: Int) -> Text { hours((minutes + count / 2) / count) }
 
 fn percent(part: Int, whole: Int) -> Text {
+  require 0 <= part <= whole
+
+  // It prints the tenth of a percent that's nearest the exact share, or the higher of two.
+  claim every tenths in 0..=1000 {
+    if whole > 0 and (2 * tenths - 1) * whole <= 2000 * part < (2 * tenths + 1) * whole {
+      result == "{tenths / 10}.{tenths % 10}%"
+    }
+  }
+
   if whole == 0 { "-" } else { "{(100.0 * F64(part) / F64(whole)).to_fixed(1)}%" }
 }
