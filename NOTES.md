@@ -29,6 +29,7 @@
    `report`'s, however the log is cut or read.
 7. Two different routes never print alike in `late`, and a CSV reader always finds seven fields on
    each line, none of which begins with `=`, `+`, `-` or `@`.
+8. No percentage is more than half a tenth from the exact share, and a half always goes up.
 
 ## Other rules
 - Seconds only order the events. A minute belongs to whoever has the ticket after that minute's last

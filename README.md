@@ -63,6 +63,7 @@ has at most 1 MiB before its LF.
 - A handoff's **time** is that of the stay which it begins. It's a **return** if the receiving team
   had the ticket before, and a route with a return has a **loop**.
 - A ticket is **late** if its unpaused time is more than the limit for its last priority.
+- A percentage is the exact share to the nearest tenth, with a half rounded up.
 - A name is printed in double quotes if it holds `>`, or begins with `=`, `+`, `-` or `@`, so that it
   can't pass for a handoff or a spreadsheet's formula: `"IT > Desk" > Network`. In `late`, such a route
   is a quoted CSV field, with its own quotes doubled: `"""IT > Desk"" > Network"`.

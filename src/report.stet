@@ -139,5 +139,8 @@ fn percent(part: Int, whole: Int) -> Text {
     }
   }
 
-  if whole == 0 { "-" } else { "{(100.0 * F64(part) / F64(whole)).to_fixed(1)}%" }
+  if whole == 0 { return "-" }
+
+  rounded = part.mul_div(1000, whole, :half_up) else never
+  "{rounded / 10}.{rounded % 10}%"
 }
