@@ -1,23 +1,7 @@
 # Notes
 
 ## Open questions about the spec
-- **What does the log look like?** The spec gives no format, so README.md defines one.
-- **Should seconds count toward a limit?** Taken as no, since the spec shares out whole minutes. Each
-  start or stop of a clock can then be up to 59 seconds out. A ticket worked from 09:00:59 to 11:00:00
-  and from 12:00:59 to 14:01:00 counts as 4h01m and misses a 4h limit, though a stopwatch shows
-  3h59m02s. More often, one that's seconds over is on time. Counting seconds would need wider clocks.
-- **What does a handoff cost?** Taken as the unpaused working time that the ticket then spends with
-  the team that receives it, until its next handoff.
-- **Which limit applies after a change of priority?** The last priority's, to the ticket's whole
-  life. So raising an old ticket's priority can make it late at once, even after it's closed, and
-  lowering it can take a ticket off the late list.
-- **Does reopening a ticket restart its clock?** No. It goes on from where it stopped, and the time
-  that the ticket spent closed is no part of its life.
-- **What about a ticket that began before the log did?** Its times can't be known, so a ticket whose
-  first event isn't `open` is left out of every total, and the report says how many there were.
-  That includes one whose `open` is listed after another of its events in the same second.
-- **Must a pipe be summed up by several threads?** Taken as no. That would mean holding long chunks
-  of it in memory, so the threads share its parsing, and one at a time sums it up.
+None.
 
 ## Rules that must always hold
 1. Each working minute of a ticket's life belongs to exactly one team, or to waiting on the customer.
@@ -32,8 +16,16 @@
 8. No percentage is more than half a tenth from the exact share, and a half always goes up.
 
 ## Other rules
-- Seconds only order the events. A minute belongs to whoever has the ticket after that minute's last
-  event, and events in the same second happen in the log's order.
+- The log's format is the one in README.md, since the spec gives none.
+- Time is counted in whole minutes, and seconds only order the events. A minute belongs to whoever has
+  the ticket after that minute's last event, and events in the same second happen in the log's order.
+- A handoff costs the unpaused working time that the ticket then spends with the team that receives
+  it, until its next handoff.
+- The last priority sets the limit for a ticket's whole life, even if it's given after closing.
+- A reopened ticket's clock goes on from where it stopped. The time that it spent closed is no part of
+  its life.
+- A ticket whose first event isn't `open` is left out of every total. That includes one whose `open`
+  is listed after another of its events in the same second.
 - `wait`, `resume` and `close` do nothing to a closed ticket, and `reopen` does nothing to an open one.
 - `assign` and `priority` take effect on a closed or waiting ticket too, and leave it closed or waiting.
 - A second `open` acts as `reopen`, `assign` and `priority` together.
@@ -50,4 +42,6 @@
 - If `late` can't write its line on the tickets left out, it still prints the list, and exits with 2.
 - A file is read up to the size that it had at the start, or to its end if that was given as 0. If it
   shrinks meanwhile, the run fails.
+- A pipe is summed up by one thread at a time, so that no long chunk of it is held in memory. The
+  threads share its parsing.
 - Lines may end with CR LF, the last needs no newline, and a header may have a byte-order mark.

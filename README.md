@@ -58,11 +58,16 @@ has at most 1 MiB before its LF.
 
 ## What the numbers mean
 - All times are working time. A ticket that's still open is counted up to the log's last event.
+- Time is counted in whole minutes, and seconds only order the events. So each start or stop of a
+  clock can be up to 59 seconds out. A ticket worked from 09:00:59 to 11:00:00 and from 12:00:59 to
+  14:01:00 counts as 4h01m, though a stopwatch shows 3h59m02s.
 - A **stay** is one team's turn with a ticket, and its time leaves out waits on the customer.
 - A **route** is the teams that a ticket went to, in order. Its average is its tickets' unpaused time.
 - A handoff's **time** is that of the stay which it begins. It's a **return** if the receiving team
   had the ticket before, and a route with a return has a **loop**.
-- A ticket is **late** if its unpaused time is more than the limit for its last priority.
+- A ticket is **late** if its unpaused time is more than the limit for its last priority. That
+  holds even if the priority is given after closing, which is taken as a correction of the record. So
+  a change of priority can make an old ticket late, or take it off the list.
 - A percentage is the exact share to the nearest tenth, with a half rounded up.
 - A name is printed in double quotes if it holds `>`, or begins with `=`, `+`, `-` or `@`, so that it
   can't pass for a handoff or a spreadsheet's formula: `"IT > Desk" > Network`. In `late`, such a route
@@ -133,23 +138,33 @@ Proved of the code, stage by stage:
 
 `late` doesn't credit the teams, so what's said of credits is about `report`.
 
-Also proved: the plain parser refuses a line of over 1 MiB. However long a line is, no block or piece
-that's read grows more than 2 MiB past its usual size.
+Also proved:
+- The plain parser refuses a line of over 1 MiB. However long a line is, no block or piece that's read
+  grows more than 2 MiB past its usual size.
+- If the totals count any ticket as left out, `late` writes that count to standard error before it
+  starts its list, and fails if that line is lost. Adding up the shards' counts, and that `report`
+  finds the same number, are only tested.
+- A percentage is printed as the nearest tenth to the exact share, with a half rounded up. Which two
+  numbers it's the share of is only tested.
 
 Checked at run time, by a panic, and relied on by those proofs: that the window's events are in time
 order, that shelves come in rising order, that no ticket is taken off a shelf twice, that no long
-route is used after it's given up, and any overflow or index that isn't proved safe.
+route is used after it's given up, that no share is below nothing or above its whole, and any overflow
+or index that isn't proved safe.
 
 Also only tested:
 - Reading the options, and passing them to the stages.
 - Parsing, and refusing the first bad line. The fast path is compared with the plain one on damaged
   and generated lines.
 - Counting routes, loops and handoffs, the rankings, and the layout.
+- Quoting names. With generated names, each of `late`'s lines is read as CSV, and its route has to
+  read back as its teams.
+- That `late` writes nothing to standard error if no ticket is left out.
 
 The tests compare the findings with a plain model, test/model.stet, which goes minute by minute:
 - from files and pipes, with chunks of any size, and through both commands. The made-up desks have
   any hours, days and holidays, in seven zones, around odd clock changes and at both ends of time.
-  Their tickets are numbered in six ways.
+  Their tickets are numbered in six ways, and some of their teams' names need quotes.
 - on the built program, with 2.2 million tickets over three years, which is more than two windows hold
   (test/millions.stet). There the model skips from one event to the next.
 
