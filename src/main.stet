@@ -49,7 +49,7 @@ fn warn_of_left_out(count: Int) -> Stderr.write {
 
 fn run(command: Command) {
   // Before `late` prints anything, it has said how many tickets it left out, if it left any.
-  claim before io.with_stdout(_) {
+  claim before Stdout.write(_) {
     command is not :late(_, _) or any analyze(_, _, _, _) returned totals {
       totals.left_out == 0
         or any Stderr.write(line) returned _ {
