@@ -9,11 +9,17 @@ None.
 3. Nights, days off and time spent waiting on the customer never count against a team.
 4. Chunk boundaries never change a total, and nor does the number of threads.
 5. A damaged or unsorted log is refused at its first bad line. It never yields a report.
-6. `late` never leaves a ticket out of its reckoning without saying so, and its count is the same as
-   `report`'s, however the log is cut or read.
+6. `late` never leaves out a ticket that doesn't begin with `open` without saying so. Its count of
+   those is the whole log's, and the same as `report`'s, however the log is cut or read. It passes over
+   no other late ticket unless the options ask it to.
 7. Two different routes never print alike in `late`, and a CSV reader always finds seven fields on
    each line, none of which begins with `=`, `+`, `-` or `@`.
 8. No percentage is more than half a tenth from the exact share, and a half always goes up.
+9. Choosing never changes a ticket: `late` prints exactly those lines of its full list whose tickets
+   are chosen, in the same order.
+10. Periods that cover the log without overlapping add up exactly to the whole, and so do the four
+    priorities: in tickets, late tickets, and each team's, handoff's and the customer's minutes.
+11. How the log is cut or read never changes which tickets are chosen.
 
 ## Other rules
 - The log's format is the one in README.md, since the spec gives none.
@@ -34,6 +40,15 @@ None.
 - An hour that the clocks skip isn't worked, and one that they repeat is worked twice.
 - A minute is worked if the wall clock shows opening hours as that minute begins in UTC. That only
   matters where a zone's offset had odd seconds, as Liberia's did until 1972.
+- A ticket's date is what the wall clock shows in the very second of its first `open`. Where the clocks
+  go back past midnight, a ticket that's opened later can have the earlier date.
+- `report`'s line on the tickets chosen appears whenever one of the four options is given, even if
+  that chooses them all. Its priorities and teams come once each, in rising order.
+- Choosing no tickets isn't an error. An empty log prints as it does without the options, unless
+  there's a `--team`, which no line of it names.
+- `--team` takes the next argument as the name, even if it begins with `-`. Of several unknown teams,
+  the error names the first given. A name that only left-out tickets have isn't unknown.
+- A bad line refuses the log even if it's outside the period, and comes ahead of an unknown team.
 - Routes are ranked by tickets, then more time, then fewer teams, then names. Handoffs are ranked by
   time, then count, then names. Late tickets are ranked by minutes over, then lower number. Names
   are ranked as the log has them, without any quotes that they're printed in.
