@@ -9,6 +9,7 @@ import ./history { Standing }
 import ./routes { Route, Routes, no_route }
 import ./states { State }
 import ./teams { Handoff, Team }
+import ./timesheet { Note, Timesheet }
 
 // A ticket before it's packed.
 pub data Item {
@@ -51,12 +52,14 @@ type Bits = Int where 0 <= it <= 32
 // The same for a whole shelf. The times share a field, with the minutes worked in its low bits.
 data Layout { skip_size: FieldSize, times_size: FieldSize, worked_bits: Bits }
 
-// Some tickets whose clocks all stand at `now`, and whose teams have been credited up to then.
-// For the proofs, `tickets` is what was packed, and `bounds` has where each one starts and ends.
+// Some tickets whose clocks all stand at `now`, and whose teams have been credited up to then,
+// unless their stays are kept in `timesheet`. For the proofs, `tickets` is what was packed, and
+// `bounds` has where each one starts and ends.
 pub type Shelf {
   pub readonly now: Minute,
   pub readonly lowest: Int,
   pub readonly highest: Int,
+  pub readonly timesheet: Timesheet,
   layout: Layout,
   codes: List<Code>,
   marks: List<Mark>,
@@ -81,6 +84,7 @@ pub type Shelf {
 pub Shelf is Equal {
   fn equals(self, other: Shelf) -> Bool {
     (@now, @lowest, @highest, @layout) == (other.now, other.lowest, other.highest, other.layout)
+      and @timesheet == other.timesheet
       and @codes == other.codes
       and @marks == other.marks
       and @bytes == other.bytes
@@ -94,7 +98,7 @@ pub spec fn Shelf.is_withdrawn(self, position: Int) -> Bool {
 pub fn Shelf.size(self) -> Size { @codes.size }
 
 // The items have to be in order. It takes their long routes out of `book`.
-pub simd fn Shelf.pack(items: [Item], now: Minute, edit book: Routes) -> Shelf {
+pub simd fn Shelf.pack(items: [Item], now: Minute, edit book: Routes, notes: [Note] = []) -> Shelf {
   require items.size > 0
   claim result.now == now and result.tickets.size == items.size
   claim every k, item in items {
@@ -167,6 +171,7 @@ pub simd fn Shelf.pack(items: [Item], now: Minute, edit book: Routes) -> Shelf {
     now,
     lowest: items[0].number,
     highest: mark.previous,
+    timesheet: Timesheet(notes, items.size),
     layout,
     codes,
     marks,

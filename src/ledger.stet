@@ -40,7 +40,9 @@ pub data Totals {
   latest: List<Latest> = [],
 }
 
-pub fn Ledger.new() -> Ledger { Ledger { shards: List.filled_by(shard_count, _ => Shard()) } }
+pub fn Ledger.new(keeps_stays: Bool = false) -> Ledger {
+  Ledger { shards: List.filled_by(shard_count, _ => Shard(keeps_stays)) }
+}
 
 // Joins the next chunks, and returns how many. It stops at one that may have taken an old ticket
 // for a new one. It fails with the first bad line, numbered from the start of the log.

@@ -71,6 +71,12 @@ pub inline fn Routes.last_handoff(self, route: Route) -> Handoff {
   (teams.get(teams.size - 2) else no_team, teams[teams.size - 1])
 }
 
+// Says whether giving a ticket to a team would end another team's stay.
+pub inline fn Routes.is_handoff(self, route: Route, team: Team) -> Bool {
+  holder = @last_handoff(route).1
+  holder != no_team and holder != team
+}
+
 // Returns the route that goes on from `route` to `team`. A long `route` is used up.
 pub inline fn Routes.extend(edit self, route: Route, team: Team) -> Route {
   require team != no_team

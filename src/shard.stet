@@ -13,6 +13,7 @@ import ./pairs { PairSums }
 import ./routes { Route, Routes, no_route }
 import ./summary { Assignment, Part, Piece, assigned }
 import ./teams { Handoff, Team, no_team }
+import ./timesheet { Note }
 
 const prefetch_distance = 24
 
@@ -33,10 +34,13 @@ spec fn History.life(self, book: Routes) -> Life {
 }
 
 // A closed ticket is kept too, since it may be reopened years later. `withdrawn` says where on the
-// shelves its tickets came from.
+// shelves its tickets came from. If it keeps stays, `notes` has its tickets' handoffs, including
+// those that were on a shelf.
 pub type Shard {
   pub readonly left_out: Int = 0,
   pub readonly stay_minutes: PairSums = PairSums(),
+  keeps_stays: Bool,
+  notes: List<Note> = [],
   withdrawn: List<Place> = [],
   tickets: List<History> = [],
   by_number: Index = Index(),
@@ -72,7 +76,7 @@ spec fn Shard.are_positions(self, positions: [u32], pieces: [Piece]) -> Bool {
   }
 }
 
-pub fn Shard.new() -> Shard { Shard {} }
+pub fn Shard.new(keeps_stays: Bool) -> Shard { Shard { keeps_stays } }
 
 pub fn Shard.size(self) -> Size { @tickets.size }
 
@@ -185,6 +189,10 @@ fn Shard.carry_on(edit self, part: Part, positions: [u32]) {
 
     start = ticket.clock.at(part.pieces[assignment.piece].span.first)
     worked = start.worked + assignment.worked[Int(start.status)]
+    if @keeps_stays and @routes.is_handoff(ticket.route, assignment.team) {
+      @notes.push(Note { position: positions[assignment.piece], worked })
+    }
+
     ticket.give_to(assignment.team, worked, edit @routes, edit @stay_minutes)
   }
 
@@ -304,6 +312,9 @@ fn Shard.take_over(edit self, first: Size, archive: Archive) {
     edit ticket = @tickets[first + found.asked]
     ticket = History { number: ticket.number, clock, route, credited, priority, is_whole: true }
     @withdrawn.push(found.place)
+    for worked in archive.shelves[found.place.shelf].timesheet.handoffs(found.place.position) {
+      @notes.push(Note { position: u32(first + found.asked), worked })
+    }
   }
 
   @left_out += @tickets[first..].count(history => not history.is_whole)

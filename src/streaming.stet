@@ -23,7 +23,7 @@ pub fn read(
   cut_after = chunk_bytes else system.no_limit
   var source = Source { reader, piece_bytes: min(cut_after, setup.piece_bytes) }
   var joiner = Joiner {
-    ledger: Ledger(),
+    ledger: Ledger(setup.keeps_stays),
     summarizer: Summarizer(:highest(-1), setup),
     setup,
     cut_after,

@@ -100,6 +100,8 @@ pub type ChunkBytes = Size where it > 0
 pub data Setup {
   // Without this the teams' minutes are incomplete, which is quicker if nothing asks for them.
   credits_teams: Bool = true,
+  // Keeps the times of each ticket's handoffs, so that just some tickets' stays can be credited.
+  keeps_stays: Bool = false,
   // How much of a file is read at a time. This much is still in the cache when it's scanned.
   block_bytes: Size = 128 << 10,
   // How much of a pipe is read at a time. This much is still in the cache when it's parsed.
@@ -153,7 +155,7 @@ pub fn Summarizer.new(earlier: Earlier, setup: Setup) -> Summarizer {
 
   Summarizer {
     setup,
-    window: Window(highest, setup.window, setup.credits_teams),
+    window: Window(highest, setup.window, setup.credits_teams, setup.keeps_stays),
     warm_up,
     pending: List.filled_by(shard_count, _ => List<Event>()),
     next_round: setup.round,

@@ -15,6 +15,7 @@ import ./pairs { Credit, PairSums }
 import ./routes { Route, Routes, no_route }
 import ./states { State }
 import ./teams { Handoff, Team, no_team }
+import ./timesheet { Note }
 
 // Opens are looked for in groups of events, with a bit of a mask for each.
 const group_size = 64
@@ -48,11 +49,13 @@ type Scratch {
 
 // `ring` has the tickets from the `shelved`th to be opened up to the `opened`th. `directory` wraps
 // around too, so an entry may have been written over, and is only a guess. The sizes of both are
-// powers of two. `highest` is the highest number of any event so far.
+// powers of two. `highest` is the highest number of any event so far. If it keeps stays, `notes`
+// has the handoffs in each stretch of the ring that will make a shelf.
 pub type Window {
   pub readonly highest: Int,
   capacity: Capacity,
   credits_teams: Bool,
+  keeps_stays: Bool,
   ring: List<Live>,
   directory: List<Entry>,
   opened: Size = 0,
@@ -63,6 +66,7 @@ pub type Window {
   shelves: List<Shelf> = [],
   scratch: Scratch = Scratch {},
   leaving: List<Item> = [],
+  notes: List<List<Note>> = [],
 }
   claim is_laid_out(@ring, @shelved, @opened, @highest)
   claim every live in @ring { live.number < 0 or live.is_readable(@now) }
@@ -111,13 +115,19 @@ pub spec fn Window.is_settled(self) -> Bool {
 pub data Followed { shelves: List<Shelf>, stay_minutes: PairSums, highest: Int }
 
 // It follows only tickets above `highest`.
-pub fn Window.new(highest: Int, capacity: Capacity, credits_teams: Bool = true) -> Window {
+pub fn Window.new(
+  highest: Int,
+  capacity: Capacity,
+  credits_teams: Bool = true,
+  keeps_stays: Bool = false,
+) -> Window {
   claim result.highest == highest and result.is_settled()
 
   Window {
     highest,
     capacity,
     credits_teams,
+    keeps_stays,
     ring: List.filled(2 * group_size, vacant),
     directory: [Entry {}],
   }
@@ -500,6 +510,7 @@ simd fn Window.hand_off(edit self, changes: [Change], run: ProofOnly<Run>) {
         == run.ended_minutes(changes.size, pair) - run.ended_minutes(0, pair)
   }
 
+  shelf_size = @shelf_size()
   edit ring = @ring[..]
   var count: Size = 0, first: Size = 0
   spec var done = 0
@@ -534,8 +545,13 @@ simd fn Window.hand_off(edit self, changes: [Change], run: ProofOnly<Run>) {
       proof other_events_end_no_stays(run, old @scratch, done, k)
       proof a_handoff_ends_one_stay(run, old @scratch, k)
       assigns = masks.clear_first_set_bit(assigns)
+      position = @scratch.positions[k]
+      if @keeps_stays and @routes.is_handoff(ring[position].route, changes[k].team) {
+        note_handoff(edit @notes, shelf_size, position, @scratch.worked[k])
+      }
+
       spec credits_before = @scratch.credits[..count]
-      @scratch.credits[count] = ring[@scratch.positions[k]].give_to(
+      @scratch.credits[count] = ring[position].give_to(
         changes[k].team,
         @scratch.worked[k],
         @credits_teams,
@@ -557,6 +573,12 @@ simd fn Window.hand_off(edit self, changes: [Change], run: ProofOnly<Run>) {
   }
 
   if @credits_teams { @stay_minutes.add_all(@scratch.credits[..count]) }
+}
+
+fn note_handoff(edit notes: List<List<Note>>, shelf_size: Size, position: u32, worked: u32) {
+  stretch = Int(position) / shelf_size
+  notes.grow_to(stretch + 1, [])
+  notes[stretch].push(Note { position: position % u32(shelf_size), worked })
 }
 
 // Returns the credit for the stay that this ends, if it's still to be added.
@@ -638,6 +660,7 @@ simd fn Window.shelve(edit self, count: Size) {
 
   @leaving.grow_to(count, Item {})
   (now, first) = (@now, @shelved & (@ring.size - 1))
+  stretch = first / @shelf_size()
   spec before = old self
   proof positions_go_round(@shelved, @shelved, @ring.size)
   var start: Size = 0
@@ -687,7 +710,8 @@ simd fn Window.shelve(edit self, count: Size) {
     start += size
   }
 
-  shelf = Shelf.pack(@leaving[..count], now, edit @routes)
+  notes = if edit @notes.get(stretch) is some(noted) { noted.take() } else { List<Note>() }
+  shelf = Shelf.pack(@leaving[..count], now, edit @routes, notes)
   prove every k in 0..count {
     shelf.tickets[k] == before.standing(first + k) and not shelf.is_withdrawn(k)
   }

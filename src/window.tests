@@ -71,3 +71,20 @@ test "the directory finds nearly every ticket by itself" {
     }
   }
 }
+
+test "each ticket's handoffs go with it to its shelf, as the ring goes round" {
+  var window = Window(-1, 128, credits_teams: false, keeps_stays: true), log = List<Event>()
+  for number in 0..300 {
+    at = Minute(10 * number)
+    log.push(event(number, at, :open, team: 1))
+    log.push(event(number, at + 1, :assign, team: 1))
+    for k in 0..number % 4 {
+      log.push(event(number, at + 2 + u32(k), :assign, team: 2 + u32(k)))
+    }
+  }
+
+  expect window.follow_all(log).is_empty()
+  kept = window.finish().shelves
+    .flat_map(shelf => List.filled_by(shelf.size(), k => copy shelf.timesheet.handoffs(k)))
+  expect kept == List.filled_by(300, number => List.filled_by(number % 4, k => 2 + u32(k)))
+}
