@@ -434,10 +434,12 @@ pub simd fn Shelf.count_into(self, edit census: Census) {
     }
 
     item = @read(k, edit mark, edit book)
-    if item.state < states.first_closed {
-      census.count(item.ticket(@now), book)
-    } else if item.state != withdrawn {
-      census.count_settled(item.ticket(@now), book)
+    if item.state != withdrawn and census.choose(item.ticket(@now), book, @timesheet, k) {
+      if item.state < states.first_closed {
+        census.count(item.ticket(@now), book)
+      } else {
+        census.count_settled(item.ticket(@now), book)
+      }
     }
 
     if not routes.is_short(item.route) { _ = book.remove_long(item.route) }

@@ -1,16 +1,19 @@
 // The last phase: once the log has ended, each thread counts a share of the tickets.
+import ./choice { Sieve }
 import ./clock { Clock, Minute }
 import ./deadlines { LateTicket, Limits, is_later }
 import ./history { last_handoff_of }
 import ./lines { Priority }
+import ./pairs { PairSums }
 import ./ranking { Best }
 import ./routes { Route, Routes }
 import ./tallies { Sheet }
-import ./teams { Handoff, Team }
-import ./pairs
+import ./teams { Handoff, Team, no_team }
+import ./timesheet { Timesheet }
 
-// What a command wants to know. It gets the `late_count` tickets that were latest.
-pub data Question { limits: Limits, late_count: Size, counts_routes: Bool }
+// What a command wants to know. It gets the `late_count` tickets that were latest. With a `sieve`,
+// it's only about the tickets that pass, and routes can only be counted if the stays were kept.
+pub data Question { limits: Limits, late_count: Size, counts_routes: Bool, sieve: Sieve? = none }
 
 // `credited` is how much of the clock's worked time has been given to teams so far. The rest
 // belongs to the route's last team.
@@ -20,11 +23,14 @@ pub data Ticket { number: Int, clock: Clock, route: Route, credited: u32, priori
 pub data Latest { tickets: List<LateTicket>, routes: Routes }
 
 // What one thread found. `stay_minutes` has just the time that hadn't been credited before, which
-// is too little for a grid.
+// is too little for a grid. `kept_minutes` has the rest of the time of the tickets that were
+// chosen.
 pub data Outcome {
+  not_chosen: Int,
   still_open: Int,
   waited: Int,
   stay_minutes: Map<(Team, Team), Int>,
+  kept_minutes: PairSums,
   sheet: Sheet,
   latest: Latest,
 }
@@ -40,6 +46,8 @@ pub type Census {
   least_over: Overrun = 1,
   late_routes: Routes = Routes(),
   stay_minutes: Map<(Team, Team), Int> = Map(),
+  pub readonly kept_minutes: PairSums = PairSums(),
+  pub readonly not_chosen: Int = 0,
   pub readonly still_open: Int = 0,
   pub readonly waited: Int = 0,
 }
@@ -52,6 +60,40 @@ pub fn Census.new(question: Question, end: Minute, tickets: Size, bin_count: Siz
   require bin_count > 0
 
   Census { question, end, sheet: Sheet(tickets, bin_count), worst: Best(question.late_count) }
+}
+
+// Returns whether a ticket is to be counted. If it's been chosen, its stays so far are credited
+// from its `position` in the timesheet.
+pub inline fn Census.choose(
+  edit self,
+  ticket: Ticket,
+  book: Routes,
+  timesheet: Timesheet,
+  position: Size,
+) -> Bool {
+  sieve = @question.sieve else return true
+  if not sieve.passes(ticket.priority, ticket.route, book) {
+    @not_chosen += 1
+    return false
+  }
+
+  if @question.counts_routes {
+    credit_stays(edit @kept_minutes, ticket, book, timesheet.handoffs(position))
+  }
+
+  true
+}
+
+// Shares out a ticket's `credited` time. Each of the `handoffs` is when a stay ended.
+fn credit_stays(edit sums: PairSums, ticket: Ticket, book: Routes, handoffs: [u32]) {
+  require book.length(ticket.route) == handoffs.size + 1
+
+  var from = no_team, began: u32 = 0
+  for k in 0..handoffs.size + 1 {
+    (team, ended) = (book.team(ticket.route, k), handoffs.get(k) else ticket.credited)
+    sums.add((from, team), ended - began)
+    (from, began) = (team, ended)
+  }
 }
 
 // Runs an open ticket's clock on to the end, and counts it. Its route comes from `book`.
@@ -140,9 +182,11 @@ pub inline fn Census.count_settled(edit self, ticket: Ticket, book: Routes) {
 pub fn Census.finish(take self) -> Outcome {
   @sheet.close()
   Outcome {
+    not_chosen: @not_chosen,
     still_open: @still_open,
     waited: @waited,
     stay_minutes: take @stay_minutes,
+    kept_minutes: take @kept_minutes,
     sheet: take @sheet,
     latest: Latest {
       tickets: @worst.into_sorted_by(deadlines.sort_latest_first),

@@ -25,10 +25,12 @@ pub data RouteRow { teams: List<Text>, tickets: Int, late: Int, minutes: Int }
 // out.
 pub data LateRow { ticket: LateTicket, teams: List<Text> }
 
+// Apart from `events`, `left_out` and `not_chosen`, these are of the chosen tickets alone.
 pub data Counts {
   events: Int = 0,
   tickets: Int = 0,
   left_out: Int = 0,
+  not_chosen: Int = 0,
   still_open: Int = 0,
   looped: Int = 0,
   late: Int = 0,
@@ -68,6 +70,7 @@ pub fn Findings.of(totals: Totals, top: Size) -> Findings {
       events: totals.events,
       tickets: survey.all.tickets,
       left_out: totals.left_out,
+      not_chosen: totals.not_chosen,
       still_open: totals.still_open,
       looped: survey.looped,
       late: survey.all.late,

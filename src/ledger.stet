@@ -33,6 +33,7 @@ pub data Totals {
   team_names: List<Text>,
   bin_count: Size,
   left_out: Int = 0,
+  not_chosen: Int = 0,
   still_open: Int = 0,
   waited: Int = 0,
   stay_minutes: PairSums = PairSums(),
@@ -149,6 +150,9 @@ pub fn Ledger.finish(take self, calendar: Calendar, question: Question) -> Total
     shares.push(:shard(shard))
   }
 
+  // What's been credited so far is of all the tickets, chosen or not.
+  if question.sieve is not none { totals.stay_minutes = PairSums() }
+
   while not shelves.is_empty() {
     shares.push(:shelves(shelves.split_off(max(shelves.size - shelves_per_share, 0))))
   }
@@ -161,9 +165,11 @@ pub fn Ledger.finish(take self, calendar: Calendar, question: Question) -> Total
   )
 
   for outcome in take outcomes {
+    totals.not_chosen += outcome.not_chosen
     totals.still_open += outcome.still_open
     totals.waited += outcome.waited
     for pair, minutes in outcome.stay_minutes { totals.stay_minutes.add(pair, minutes) }
+    totals.stay_minutes.absorb(outcome.kept_minutes)
     totals.sheets.push(take outcome.sheet)
     totals.latest.push(take outcome.latest)
   }

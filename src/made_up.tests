@@ -3,7 +3,9 @@ import random { Rng }
 import time
 import tzdata
 import ./calendar { Calendar }
+import ./choice { Choice }
 import ./clock { Kind }
+import ./lines { Priority }
 import /test/model { Desk, Entry }
 import ./office { Hours, Office }
 
@@ -98,6 +100,15 @@ pub fn any_entries(edit rng: Rng, numbering: Numbering, count: Size) -> List<Ent
   }
 
   entries
+}
+
+// Each kind of option is given about half the time, and its values may repeat.
+pub fn any_choice(edit rng: Rng, entries: [Entry]) -> Choice {
+  named = entries.filter(entry => entry.kind is :open | :assign)
+  Choice {
+    priorities: List.filled_by(one_of(edit rng, [0, 0, 1, 3]), _ => Priority.all[rng.below(4)]),
+    teams: List.filled_by(one_of(edit rng, [0, 0, 1, 9]), _ => named[rng.below(named.size)].team),
+  }
 }
 
 pub fn log_of(entries: [Entry], desk: Desk) -> Text {

@@ -1,14 +1,16 @@
 import random { Rng }
 import system { FakeDisk }
 import ./census { Question }
+import ./choice { Choice }
 import ./deadlines { Limits }
 import ./findings { Findings }
 import ./helpers { always_open, log_of }
 import ./lines { Problem }
 import ./made_up { Numbering, Scene }
-import /test/model
+import /test/model { Desk }
 import ./sample
 import ./scanner { BadLine }
+import ./teams { Teams }
 
 with Fs, Disk, FileInfo, FileControl = FakeDisk.new()
 
@@ -147,10 +149,17 @@ test "the late tickets are the same if no teams are credited and no routes are c
 }
 
 // Reads a log from a file or as a stream, with chunks and the rest of any size.
-fn read_somehow(edit rng: Rng, log: Str, is_stream: Bool, calendar: Calendar) -> Ledger {
+fn read_somehow(
+  edit rng: Rng,
+  log: Str,
+  is_stream: Bool,
+  calendar: Calendar,
+  base: Setup = Setup {},
+) -> Ledger {
   chunk_bytes = [none, ChunkBytes(200 + rng.below(3000)), ChunkBytes(1 + rng.below(log.size))]
   chunk = chunk_bytes[rng.below(3)]
   setup = Setup {
+    ..base,
     block_bytes: 1 + rng.below(20_000),
     piece_bytes: 1 + rng.below([300, 20_000][rng.below(2)]),
     window: [128, 256, 1024][rng.below(3)],
@@ -195,6 +204,42 @@ test "a file or a stream gives the model's findings, in each scene and with each
 test "and so it does for any desk and log" (seed: Int, scene: Scene, numbering: Numbering) {
   set_time_limit(120s)
   expect_the_models_findings(seed, scene, numbering)
+}
+
+fn chosen_findings(
+  edit rng: Rng,
+  log: Str,
+  desk: Desk,
+  choice: Choice,
+  is_stream: Bool,
+) -> Findings {
+  calendar = made_up.calendar_of(desk)
+  setup = Setup { credits_teams: false, keeps_stays: true }
+  ledger = read_somehow(edit rng, log, is_stream, calendar, setup)
+  question = Question {
+    limits: Limits { minutes: desk.limits },
+    late_count: 9999,
+    counts_routes: true,
+    sieve: choice.sieve(Teams.names()),
+  }
+
+  Findings.of(ledger.finish(calendar, question), 9999)
+}
+
+test "the chosen tickets give the model's findings, however the log is cut or read" (
+  seed: Int,
+  scene: Scene,
+  numbering: Numbering,
+) {
+  set_time_limit(120s)
+  var rng = random.new(seed)
+  desk = made_up.any_desk(edit rng, scene)
+  entries = made_up.any_entries(edit rng, numbering, 2000)
+  (log, choice) = (made_up.log_of(entries, desk), made_up.any_choice(edit rng, entries))
+  expected = model.analyze(entries, desk, 9999, choice)
+  for is_stream in [false, true] {
+    expect chosen_findings(edit rng, log, desk, choice, is_stream) == expected
+  }
 }
 
 test "the first bad line is named, wherever it is and however the log is read" (

@@ -147,3 +147,13 @@ pub fn Routes.teams(self, route: Route) -> List<Team> {
   length = short_length(route)
   List.filled_by(length, k => short_team(route, length - 1 - k))
 }
+
+pub inline fn Routes.length(self, route: Route) -> Size {
+  if is_short(route) { short_length(route) } else { @long[Int(route - first_long)].size }
+}
+
+// Returns a route's kth team, without copying the others.
+pub inline fn Routes.team(self, route: Route, k: Size) -> Team {
+  if is_short(route) { return short_team(route, short_length(route) - 1 - k) }
+  @long[Int(route - first_long)][k]
+}

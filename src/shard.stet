@@ -13,7 +13,7 @@ import ./pairs { PairSums }
 import ./routes { Route, Routes, no_route }
 import ./summary { Assignment, Part, Piece, assigned }
 import ./teams { Handoff, Team, no_team }
-import ./timesheet { Note }
+import ./timesheet { Note, Timesheet }
 
 const prefetch_distance = 24
 
@@ -347,10 +347,12 @@ pub fn Shard.count_into(self, edit census: Census) {
         0
       })
 
-  for history in @tickets {
+  timesheet = Timesheet(@notes, @tickets.size)
+  for position, history in @tickets {
     if not history.is_whole { continue }
     History { number, clock, route, credited, .. } = history
     priority = history.priority else panic("opening a ticket gives it a priority")
-    census.count(Ticket { number, clock, route, credited, priority }, @routes)
+    ticket = Ticket { number, clock, route, credited, priority }
+    if census.choose(ticket, @routes, timesheet, position) { census.count(ticket, @routes) }
   }
 }

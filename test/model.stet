@@ -3,6 +3,7 @@
 import time
 import tzdata
 import zone
+import /src/choice { Choice }
 import /src/clock { Kind }
 import /src/deadlines { LateTicket }
 import /src/findings { Counts, Findings, HandoffRow, LateRow, RouteRow, TeamRow }
@@ -154,6 +155,11 @@ fn follow(take left: List<Entry>, desk: Desk, working_minutes: [Int]) -> History
   history
 }
 
+pub fn History.is_chosen(self, choice: Choice) -> Bool {
+  (choice.priorities.is_empty() or choice.priorities.has(Priority.all[@priority]))
+    and (choice.teams.is_empty() or @teams().any(team => choice.teams.has(team)))
+}
+
 fn History.late_row(self) -> LateRow {
   ticket = LateTicket {
     number: @ticket,
@@ -176,22 +182,24 @@ pub fn late_rows(histories: [History], top: Size) -> List<LateRow> {
     .map(history => history.late_row())
 }
 
-pub fn analyze(entries: [Entry], desk: Desk, top: Size) -> Findings {
+pub fn analyze(entries: [Entry], desk: Desk, top: Size, choice: Choice = Choice {}) -> Findings {
   working_minutes = desk.working_minutes(entries.last()?.minute else 0)
   tickets = entries.group_by(entry => entry.ticket).values()
   histories =
     tickets.filter(own => own[0].kind == :open).map(own => follow(own, desk, working_minutes))
   period = entries.last().map(last => (entries[0].time(desk), last.time(desk)))
-  findings_of(histories, entries.size, tickets.size - histories.size, period, top)
+  findings_of(histories, entries.size, tickets.size - histories.size, period, top, choice)
 }
 
 pub fn findings_of(
-  histories: [History],
+  all: [History],
   events: Int,
   left_out: Int,
   period: (Int, Int)?,
   top: Size,
+  choice: Choice = Choice {},
 ) -> Findings {
+  histories = all.filter(history => history.is_chosen(choice))
   var teams = Map<Text, TeamRow>()
   var routes = Map<List<Text>, RouteRow>()
   var handoffs = Map<(Text, Text), HandoffRow>()
@@ -223,6 +231,7 @@ pub fn findings_of(
       events,
       tickets: histories.size,
       left_out,
+      not_chosen: all.size - histories.size,
       still_open: histories.count(history => history.is_open),
       looped: histories.count(history => has_loop(history.teams())),
       late: histories.count(history => history.over() > 0),
