@@ -5,6 +5,7 @@ import io
 import system
 import unix { Stderr }
 import ./census { Question }
+import ./choice { UnknownTeam }
 import ./findings { Findings }
 import ./ledger { Totals }
 import ./listing
@@ -14,6 +15,7 @@ import ./report
 import ./sample
 import ./scanner { BadLine }
 import ./summary { ChunkBytes, Setup }
+import ./teams { Teams }
 
 const default_rows = 10
 
@@ -33,9 +35,20 @@ fn analyze(log: Path?, options: Options, late_count: Size, counts_routes: Bool) 
   cores.use_huge_pages()
   calendar = options.calendar()
   chunk_bytes = options.chunk_bytes.map(bytes => ChunkBytes(min(bytes, system.no_limit)))
-  question = Question { limits: options.limits.limits, late_count, counts_routes }
-  reading.read_log(log, chunk_bytes, calendar, Setup { credits_teams: counts_routes })
-    .finish(calendar, question)
+  choice = options.choice()
+  setup = Setup {
+    credits_teams: counts_routes and choice is none,
+    keeps_stays: counts_routes and choice is not none,
+  }
+
+  ledger = reading.read_log(log, chunk_bytes, calendar, setup)
+  sieve = if choice is some(given) { given.sieve(Teams.names()) } else { none }
+  ledger.finish(calendar, Question {
+    limits: options.limits.limits,
+    late_count,
+    counts_routes,
+    sieve,
+  })
 }
 
 // `io.print_error` wouldn't tell if the line was lost.
@@ -67,9 +80,8 @@ fn run(command: Command) {
   match command {
     :report(log, options) => {
       rows = options.top else default_rows
-      text =
-        report.text(Findings.of(analyze(log?.path(), options, rows, counts_routes: true), rows))
-      io.with_stdout(add => add(text))
+      found = Findings.of(analyze(log?.path(), options, rows, counts_routes: true), rows)
+      io.with_stdout(add => add(report.text(found, options.choice())))
     }
     :sample(plan) => io.with_stdout(add => sample.write(plan, add))
     :late(log, options) => {
@@ -91,6 +103,8 @@ fn main() -> u8 {
   run(command) catch failure {
     return match failure {
       BadLine(bad) => io.report(1, "ticket-paths: line {bad.line}: {bad.problem.message}")
+      UnknownTeam(team) =>
+        io.report(2, "ticket-paths: no line of the log names the team {team.name}")
       io.Error(e) => io.report(2, "ticket-paths: {e}")
     }
   }

@@ -1,6 +1,8 @@
 // These tests run the real main on a simulated machine.
 import random
+import shlex
 import server/scenarios { CommandResult, run_command, start_command, write_file }
+import ./choice { Choice }
 import ./made_up { Numbering, Scene }
 import /test/model
 
@@ -372,6 +374,192 @@ test "both commands print what the model finds, for any desk's options" (
     flags = "{desk.options()} --top {top}{cuts}"
     for (command, stdout, stderr) in [
       ("report", report.text(expected), ""),
+      ("late", model.csv(expected.late), model.warning(expected.counts)),
+    ] {
+      expect run_command("{command} made-up {flags}") == CommandResult { stdout, stderr }
+      expect run_command("{command} {flags}", input: log) == CommandResult { stdout, stderr }
+    }
+  })
+}
+
+test "a ticket is chosen by its last priority, even one given after closing" with scenarios {
+  log = """
+    time,ticket,event,team,priority
+    2024-03-04T09:00:00Z,1,open,Desk,P1
+    2024-03-04T09:00:00Z,2,open,Desk,P4
+    2024-03-04T09:00:00Z,3,open,Desk,P2
+    2024-03-04T09:30:00Z,1,assign,Storage,
+    2024-03-04T10:00:00Z,2,assign,Network,
+    2024-03-04T11:00:00Z,3,close,,
+    2024-03-04T12:00:00Z,1,priority,,P3
+    2024-03-04T14:00:00Z,2,close,,
+    2024-03-04T15:00:00Z,1,close,,
+    2024-03-05T09:00:00Z,2,priority,,P1
+
+    """
+  stdout = """
+    10 events, from 2024-03-04T09:00:00Z to 2024-03-05T09:00:00Z
+    Tickets chosen: 2 of 3, priority P1 or P2
+
+    Tickets
+      opened               2
+      still open           0   0.0%
+      came back to a team  0   0.0%
+      late                 1  50.0%
+
+    Where the working time went
+       time   share  stays  average  with
+      4h00m   57.1%      1    4h00m  Network
+      3h00m   42.9%      2    1h30m  Desk
+      0h00m    0.0%                  (the customer)
+      7h00m  100.0%                  (total)
+
+    Commonest routes
+      tickets  share    late  average  route
+            1  50.0%  100.0%    5h00m  Desk > Network
+            1  50.0%    0.0%    2h00m  Desk
+
+    Costliest handoffs
+       time  handoffs  returns  average  handoff
+      4h00m         1     0.0%    4h00m  Desk > Network
+
+    Tickets that missed their deadlines by most
+      ticket  priority  status   over  worked  waited  route
+           2        P1  closed  1h00m   5h00m   0h00m  Desk > Network
+
+    """
+  with_tool(() => {
+    expect run_command("report --priority P2 --priority P1 --priority P2", input: log)
+      == CommandResult { stdout }
+  })
+}
+
+test "a ticket is chosen by any team in its route, even for no minutes" with scenarios {
+  log = """
+    time,ticket,event,team,priority
+    2024-03-04T09:00:00Z,1,open,Desk,P1
+    2024-03-04T09:00:00Z,2,open,IT,P1
+    2024-03-04T09:00:00Z,3,open,Desk,P2
+    2024-03-04T10:00:00Z,1,assign,IT > Desk,
+    2024-03-04T10:00:20Z,1,assign,Desk,
+    2024-03-04T10:30:00Z,2,assign,Desk,
+    2024-03-04T11:00:00Z,3,assign,Storage,
+    2024-03-04T13:00:00Z,3,close,,
+    2024-03-04T14:00:00Z,1,close,,
+    2024-03-04T16:00:00Z,3,assign,Network,
+
+    """
+  stdout = """
+    10 events, from 2024-03-04T09:00:00Z to 2024-03-04T16:00:00Z
+    Tickets chosen: 2 of 3, team "IT > Desk" or Network
+
+    Tickets
+      opened               2
+      still open           0   0.0%
+      came back to a team  1  50.0%
+      late                 1  50.0%
+
+    Where the working time went
+       time   share  stays  average  with
+      7h00m   77.8%      3    2h20m  Desk
+      2h00m   22.2%      1    2h00m  Storage
+      0h00m    0.0%      1    0h00m  "IT > Desk"
+      0h00m    0.0%      1    0h00m  Network
+      0h00m    0.0%                  (the customer)
+      9h00m  100.0%                  (total)
+
+    Commonest routes
+      tickets  share    late  average  route
+            1  50.0%  100.0%    5h00m  Desk > "IT > Desk" > Desk
+            1  50.0%    0.0%    4h00m  Desk > Storage > Network
+
+    Commonest routes with a loop
+      tickets  share    late  average  route
+            1  50.0%  100.0%    5h00m  Desk > "IT > Desk" > Desk
+
+    Costliest handoffs
+       time  handoffs  returns  average  handoff
+      4h00m         1   100.0%    4h00m  "IT > Desk" > Desk
+      2h00m         1     0.0%    2h00m  Desk > Storage
+      0h00m         1     0.0%    0h00m  Desk > "IT > Desk"
+      0h00m         1     0.0%    0h00m  Storage > Network
+
+    Tickets that missed their deadlines by most
+      ticket  priority  status   over  worked  waited  route
+           1        P1  closed  1h00m   5h00m   0h00m  Desk > "IT > Desk" > Desk
+
+    """
+  with_tool(() => {
+    write_file("log.csv", log)
+    expect run_command("report log.csv --team Network --team 'IT > Desk' --chunk-bytes 100")
+      == CommandResult { stdout }
+  })
+}
+
+const five_and_one_left_out = """
+  time,ticket,event,team,priority
+  2024-03-01T09:00:00Z,9,assign,Telephony,
+  2024-03-01T09:00:00Z,10,open,Network,P1
+  2024-03-04T09:00:00Z,11,open,Desk,P1
+  2024-03-04T09:10:00Z,12,open,Network,P2
+  2024-03-04T10:00:00Z,13,open,Desk,P1
+  2024-03-04T11:00:00Z,14,open,Network,P1
+  2024-03-04T12:00:00Z,13,assign,Network,
+  2024-03-04T13:00:00Z,13,assign,Desk,
+  2024-03-06T17:00:00Z,11,close,,
+
+  """
+
+test "an unknown team is refused, with no word of the tickets left out" with scenarios {
+  stderr = "ticket-paths: no line of the log names the team network\n"
+  with_tool(() => {
+    write_file("log.csv", five_and_one_left_out)
+    expect run_command("late log.csv --team Desk --team network")
+      == CommandResult { exit_code: 2, stderr }
+  })
+}
+
+test "an empty log prints as ever, but names no team" with scenarios {
+  with_tool(() => {
+    expect run_command("report --priority P1")
+      == CommandResult { stdout: "The log has no events.\n" }
+    expect run_command("late --priority P1") == CommandResult { stdout: late_header }
+    for command in ["report", "late"] {
+      expect run_command("{command} --team Desk --team Apps") == CommandResult {
+        exit_code: 2,
+        stderr: "ticket-paths: no line of the log names the team Desk\n",
+      }
+    }
+  })
+}
+
+test "any name that a log can have can be chosen" with scenarios {
+  name = each("-x", "--top", "-", "@home", "a=b c", "é", "\u{10feff}")
+  log = example.replace("Servers", name)
+  with_tool(() => {
+    expect run_command(shlex.join(["late", "--team", name]), input: log)
+      == run_command("late", input: log)
+  })
+}
+
+test "both commands print what the model finds, for any choice" (
+  seed: Int,
+  scene: Scene,
+  numbering: Numbering,
+) with scenarios {
+  set_time_limit(120s)
+  var rng = random.new(seed)
+  desk = made_up.any_desk(edit rng, scene)
+  entries = made_up.any_entries(edit rng, numbering, 500)
+  (log, top) = (made_up.log_of(entries, desk), 1 + rng.below(50))
+  choice = made_up.any_choice(edit rng, entries)
+  cuts = if rng.below(2) == 0 { "" } else { " --chunk-bytes {500 + rng.below(log.size)}" }
+  expected = model.analyze(entries, desk, top, choice)
+  with_tool(() => {
+    write_file("made-up", log)
+    flags = "{desk.options()} --top {top}{cuts} {shlex.join(model.arguments(choice))}"
+    for (command, stdout, stderr) in [
+      ("report", report.text(expected, if choice == Choice {} { none } else { choice }), ""),
       ("late", model.csv(expected.late), model.warning(expected.counts)),
     ] {
       expect run_command("{command} made-up {flags}") == CommandResult { stdout, stderr }

@@ -1,9 +1,12 @@
 // The command line of an analysis.
 import cli
+import system
 import time
 import tzdata
 import ./calendar { Calendar }
+import ./choice { Choice }
 import ./deadlines { Limits }
+import ./lines { Priority }
 import ./office { Hours, Office, Week }
 
 pub data Options {
@@ -15,9 +18,11 @@ pub data Options {
   zone: ZoneName = "UTC",    // the desk's time zone, such as Europe/Berlin
   // working time allowed for P1 to P4, in h or m
   limits: LimitList = LimitList { limits: Limits { minutes: [4 * 60, 8 * 60, 24 * 60, 40 * 60] } },
-  top: Size?,              // rows to list: by default 10 for report, and all for late
-  threads: Positive?,      // use at most this many cores
-  chunk_bytes: Positive?,  // how much of the log a thread takes at a time
+  priority: List<PriorityLabel>,  // choose tickets whose last priority is this one
+  team: List<cli.AnyText>,        // choose tickets that went to this team
+  top: Size?,                     // rows to list: by default 10 for report, and all for late
+  threads: Positive?,             // use at most this many cores
+  chunk_bytes: Positive?,         // how much of the log a thread takes at a time
 }
 
 pub Options is cli.Cli {
@@ -26,6 +31,8 @@ pub Options is cli.Cli {
   holiday as "--holiday DATE"
   zone as "--zone NAME"
   limits as "--limits LIST"
+  priority as "--priority PRIORITY"
+  team as "--team NAME"
 }
 
 pub type Positive = Int where it > 0
@@ -34,6 +41,33 @@ pub type ZoneName = Text where tzdata.tzif(it) is not none, "isn't a known time 
 pub fn Options.calendar(self) -> Calendar {
   desk_zone = tzdata.load(@zone) else panic("the zone's name was checked")
   Calendar(Office(@hours.hours, @days.week, @holiday), desk_zone)
+}
+
+// Returns none if no option chooses tickets.
+pub fn Options.choice(self) -> Choice? {
+  choice = Choice {
+    priorities: @priority.map(label => label.priority),
+    teams: @team.map(name => as_typed(name.text())),
+  }
+
+  if choice == Choice {} { none } else { choice }
+}
+
+// An argument comes with some rare characters escaped, which a log may have in a name.
+fn as_typed(argument: Str) -> Text { system.raw_name_bytes(argument).into_text() else argument }
+
+pub data PriorityLabel { priority: Priority }
+
+pub PriorityLabel is Shown {
+  fn text(self) -> Text { @priority.label() }
+}
+
+pub PriorityLabel is FromText {
+  misfit = "must be P1, P2, P3 or P4"
+
+  fn read(text: Str) -> PriorityLabel? {
+    PriorityLabel { priority: try Priority.all.first_where(priority => priority.label() == text) }
+  }
 }
 
 pub data OpeningHours { hours: Hours }

@@ -27,6 +27,9 @@ test "other bad values are refused" {
     "--threads 0",
     "--chunk-bytes 0",
     "--top -1",
+    "--priority P5",
+    "--priority p1",
+    "--priority P1,P2",
   )
   expect parse(line) fails cli.Error { .. }
 }

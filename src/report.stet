@@ -1,16 +1,18 @@
 // Lays out the findings, as tables for a person to read.
 import unicode { Align }
+import ./choice { Choice }
 import ./findings { Counts, Findings, HandoffRow, LateRow, RouteRow, TeamRow }
-import ./lines
+import ./lines { Priority }
 import ./teams { printed }
 
 // A longer route is shown without its middle.
 const max_teams_shown = 8
 
-pub fn text(findings: Findings) -> Text {
+pub fn text(findings: Findings, choice: Choice? = none) -> Text {
   (first, last) = findings.period else return "The log has no events.\n"
   [
     "{findings.counts.events.with_noun("event")}, from {lines.format_time(first)} to {lines.format_time(last)}\n",
+    if choice is some(given) { choice_line(given, findings.counts) } else { "" },
     overview(findings.counts),
     time_table(findings.teams, findings.counts),
     route_table("Commonest routes", findings.routes, findings.counts),
@@ -18,6 +20,19 @@ pub fn text(findings: Findings) -> Text {
     handoff_table(findings.handoffs),
     late_table(findings.late),
   ].join("")
+}
+
+fn choice_line(choice: Choice, counts: Counts) -> Text {
+  all = counts.tickets + counts.not_chosen
+  var line = "Tickets chosen: {counts.tickets.with_commas()} of {all.with_commas()}"
+  labels = Priority.all
+    .filter(priority => choice.priorities.has(priority))
+    .map(priority => priority.label())
+  if not labels.is_empty() { line.add(", priority {labels.join(" or ")}") }
+
+  names = Set.of(choice.teams).keys().sorted().map(name => printed(name))
+  if not names.is_empty() { line.add(", team {names.join(" or ")}") }
+  line + "\n"
 }
 
 fn overview(counts: Counts) -> Text {

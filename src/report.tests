@@ -64,3 +64,9 @@ test "every table prints a name as the model does" (name: Name) {
   expect text(findings_about(name.text()))
     == text(findings_about("NAME")).replace("NAME", model.printed(name.text()))
 }
+
+test "priorities and teams come once each, ranked by their names without quotes" {
+  choice = Choice { priorities: [:p4, :p1, :p4], teams: ["Z > A", "b", "B", "=1", "b"] }
+  expect choice_line(choice, Counts { tickets: 1204, not_chosen: 198_796, left_out: 7 })
+    == `Tickets chosen: 1,204 of 200,000, priority P1 or P4, team "=1" or B or "Z > A" or b` + "\n"
+}

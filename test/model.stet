@@ -43,6 +43,14 @@ pub fn Desk.options(self) -> Text {
   "--zone {@zone} --hours {hours} --days {days} --limits {limits}{holidays}"
 }
 
+// The arguments that ask for a choice.
+pub fn arguments(choice: Choice) -> List<Text> {
+  var words = List<Text>()
+  for priority in choice.priorities { words.append(["--priority", "P{Int(priority) + 1}"]) }
+  for team in choice.teams { words.append(["--team", team]) }
+  words
+}
+
 // Looks at the desk's wall clock in each minute before `end`.
 pub fn Desk.working_minutes(self, end: Size) -> List<Int> {
   desk_zone = tzdata.load(@zone) else panic("no such zone")
