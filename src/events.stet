@@ -8,7 +8,7 @@ const effects_per_kind = Priority.all.size + 1
 pub const effect_count = Kind.all.size * effects_per_kind
 
 // A kind and a priority as one number, for looking them up together.
-pub type Effect = u32 where it < effect_count
+pub type Effect = u16 where it < effect_count
 
 pub inline fn kind_of(effect: Effect) -> Kind { Kind.all[Int(effect) / effects_per_kind] }
 
@@ -16,8 +16,9 @@ pub inline fn priority_of(effect: Effect) -> Priority? {
   Priority.all.get(Int(effect) % effects_per_kind)
 }
 
-// An action whose team has been numbered. It's `no_team` if the action names none.
-pub data Change { team: Team, effect: Effect }
+// An action whose team has been numbered. It's `no_team` if the action names none. Its
+// event is in the period unless there's one to choose tickets by, and its date is outside that.
+pub data Change { team: Team, effect: Effect, is_in_period: Bool = true }
   where (team != no_team) == (kind_of(effect) is :open | :assign),
     (priority_of(effect) is not none) == (kind_of(effect) is :open | :priority)
 

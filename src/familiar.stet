@@ -55,6 +55,10 @@ pub fn Batch.set(edit self, line: LineNumber, ticket: Int, minute: Minute, chang
   (@tickets[line], @minutes[line], @changes[line]) = (ticket, minute, change)
 }
 
+pub fn Batch.put_outside_period(edit self, from: LineNumber, to: LineNumber) {
+  for edit change in @changes[from..to] { change.is_in_period = false }
+}
+
 // Finds some lines at the start of `text`, and returns how many. That's at least one, and the last
 // of them may end just past the text, as if an LF were there.
 pub simd fn Batch.find_lines(edit self, text: [u8]) -> LineNumber {

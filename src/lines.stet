@@ -51,6 +51,11 @@ pub fn parse_line(raw: [u8]) -> Line? {
   Line { at, ticket, action }
 }
 
+// Returns the time of the line at the start of `text`, which has been accepted as an event.
+pub fn time_of(text: [u8]) -> Second {
+  parse_time(text.cut(',').0) else panic("the line was accepted")
+}
+
 // `time.parse` accepts many other forms, and this accepts just one.
 fn parse_time(text: [u8]) -> Second? {
   if text.size != 20 or text[10] != 'T' or text[13] != ':' or text[16] != ':' or text[19] != 'Z' {

@@ -3,6 +3,7 @@ import ./calendar { Calendar, Second }
 import ./events { Change, Events }
 import ./familiar { Batch, Familiar, LineNumber }
 import ./lines { Problem }
+import ./period { Period }
 import ./teams { Teams, no_team }
 
 // Lines are numbered from 1. A scanner counts from the start of its chunk.
@@ -43,18 +44,43 @@ pub fn Scanner.restart(edit self) {
 
 // Takes the chunk's next lines, which have to be whole unless they're too long. It reads nothing
 // after a bad one.
-pub fn Scanner.scan(edit self, text: [u8], calendar: Calendar, add: fn(Events)) {
+pub fn Scanner.scan(
+  edit self,
+  text: [u8],
+  calendar: Calendar,
+  add: fn(Events),
+  period: Period? = none,
+) {
   var at = 0
   while at < text.size and @outline.bad_line is none {
     count = @batch.find_lines(text[at..])
     var line: LineNumber = 0
     while line < count and @outline.bad_line is none {
       end = @scan_events(text[at..], line, count, calendar)
+      if period is some(given) { @mark_dates(text[at..], line, end, given) }
       if end > line { add(@batch.events(line, end)) }
       line = min(end + 1, count)
     }
 
     at += @batch.starts[count]
+  }
+}
+
+// Marks those of the events just read that are outside the period. Their working time can't tell,
+// as it stands still at night. Usually they're all of one day, and only the first is looked at.
+fn Scanner.mark_dates(edit self, text: [u8], from: LineNumber, to: LineNumber, period: Period) {
+  var line = from
+  while line < to {
+    at = lines.time_of(text[@batch.starts[line]..])
+    turn = period.next_turn(at)
+    end = if @outline.last < turn {
+      to
+    } else {
+      line + @batch.starts[line..to].partition_point(start => lines.time_of(text[start..]) < turn)
+    }
+
+    if not period.has(at) { @batch.put_outside_period(line, end) }
+    line = end
   }
 }
 

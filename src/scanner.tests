@@ -1,4 +1,6 @@
 import random
+import time
+import tzdata
 import zone { Zone }
 import ./clock { Minute }
 import ./helpers { log_of }
@@ -95,4 +97,28 @@ test "after a restart, the first line is noted even if it's like the last one" {
   scanner.restart()
   scanner.scan(text, calendar, _ => {})
   expect scanner.outline == first
+}
+
+// In St. John's, the clocks went back from 00:01 on the 7th to 23:01 on the 6th.
+test "each event is marked by its own date, wherever midnight falls among the lines" (seed: Int) {
+  var rng = random.new(seed), at = 1_289_096_900, times = List<Int>(), text = ""
+  for _ in 0..1500 {
+    at += rng.below(7)
+    times.push(at)
+    text.add("{lines.format_time(at)},1,open,Desk,P1\n")
+    if rng.below(300) == 0 { text.add("\n") }
+  }
+
+  st_johns = tzdata.load("America/St_Johns") else panic("no such zone")
+  day = time.Date.parse(each("2010-11-06", "2010-11-07"))
+  var scanner = Scanner(), marks = List<Bool>()
+  scanner.scan(
+    text,
+    helpers.always_open(),
+    events => marks.append(events.changes.map(change => change.is_in_period)),
+    Period { from: day, to: day, zone: st_johns },
+  )
+
+  expect marks == times.map(second => st_johns.to_local(Moment.from_seconds(second)).date == day)
+  expect marks.has(true) and marks.has(false)
 }
