@@ -18,6 +18,7 @@ pub data Item {
   worked: u32 = 0,
   waited: u32 = 0,
   state: State = 0,
+  opened_in_period: Bool = true,
 }
 
 pub spec fn Item.standing(self, teams: [Team]) -> Standing {
@@ -28,6 +29,7 @@ pub spec fn Item.standing(self, teams: [Team]) -> Standing {
     waited: @waited,
     priority: states.priority_in(@state),
     teams,
+    opened_in_period: @opened_in_period,
   }
 }
 
@@ -53,8 +55,9 @@ type Bits = Int where 0 <= it <= 32
 data Layout { skip_size: FieldSize, times_size: FieldSize, worked_bits: Bits }
 
 // Some tickets whose clocks all stand at `now`, and whose teams have been credited up to then,
-// unless their stays are kept in `timesheet`. For the proofs, `tickets` is what was packed, and
-// `bounds` has where each one starts and ends.
+// unless their stays are kept in `timesheet`. `in_period` says which were opened in the period, and
+// is empty if all were. For the proofs, `tickets` is what was packed, and `bounds` has where each
+// one starts and ends.
 pub type Shelf {
   pub readonly now: Minute,
   pub readonly lowest: Int,
@@ -62,6 +65,7 @@ pub type Shelf {
   pub readonly timesheet: Timesheet,
   layout: Layout,
   codes: List<Code>,
+  in_period: List<Bool>,
   marks: List<Mark>,
   bytes: List<u8>,
   pub readonly tickets: ProofOnly<List<Standing>>,
@@ -77,6 +81,10 @@ pub type Shelf {
   claim every j in 0..@tickets.size {
     every i in 0..j { @tickets[i].number < @tickets[j].number }
   }
+  claim @in_period.is_empty() or @in_period.size == @tickets.size
+  claim every k, ticket in @tickets {
+    ticket.opened_in_period == (@in_period.is_empty() or @in_period[k])
+  }
   claim @marks.size == @codes.size.ceil_div(tickets_per_mark)
   claim every k, mark in @marks { mark == @bounds[k * tickets_per_mark] }
 
@@ -86,6 +94,7 @@ pub Shelf is Equal {
     (@now, @lowest, @highest, @layout) == (other.now, other.lowest, other.highest, other.layout)
       and @timesheet == other.timesheet
       and @codes == other.codes
+      and @in_period == other.in_period
       and @marks == other.marks
       and @bytes == other.bytes
   }
@@ -96,6 +105,10 @@ pub spec fn Shelf.is_withdrawn(self, position: Int) -> Bool {
 }
 
 pub fn Shelf.size(self) -> Size { @codes.size }
+
+inline fn Shelf.opened_in_period(self, position: Size) -> Bool {
+  @in_period.is_empty() or @in_period[position]
+}
 
 // The items have to be in order. It takes their long routes out of `book`.
 pub simd fn Shelf.pack(items: [Item], now: Minute, edit book: Routes, notes: [Note] = []) -> Shelf {
@@ -174,6 +187,11 @@ pub simd fn Shelf.pack(items: [Item], now: Minute, edit book: Routes, notes: [No
     timesheet: Timesheet(notes, items.size),
     layout,
     codes,
+    in_period: if items.all(item => item.opened_in_period) {
+      []
+    } else {
+      items.map(item => item.opened_in_period)
+    },
     marks,
     bytes: kept,
     tickets: proof_only(tickets),
@@ -310,11 +328,13 @@ inline fn unpack(
   bytes: [u8],
   layout: Layout,
   code: Code,
+  opened_in_period: Bool,
   edit mark: Mark,
   end: ProofOnly<Mark>,
   ticket: ProofOnly<Standing>,
 ) -> Item {
   proved require holds(bytes, layout, code, mark, end, ticket)
+  proved require opened_in_period == ticket.opened_in_period
   claim result.state == code & 15
     and result.number == ticket.number
     and mark.previous == end.previous
@@ -356,6 +376,7 @@ inline fn unpack(
     worked: u32.wrap(times & ((u64(1) << worked_bits) - 1)),
     waited: u32.wrap(times >> worked_bits),
     state: code & 15,
+    opened_in_period,
   }
 }
 
@@ -366,6 +387,7 @@ inline fn Item.ticket(self, now: Minute) -> Ticket {
     route: @route,
     credited: @worked,
     priority: states.priority_in(@state),
+    opened_in_period: @opened_in_period,
   }
 }
 
@@ -380,6 +402,7 @@ inline fn Shelf.read(self, position: Size, edit mark: Mark, edit book: Routes) -
     @bytes,
     @layout,
     @codes[position],
+    @opened_in_period(position),
     edit mark,
     proof_only(@bounds[position + 1]),
     proof_only(ticket),
@@ -500,7 +523,7 @@ pub spec fn Found.teams(self) -> [Team] {
 
 // Says that a ticket is just as it was packed, and has no time that's still to be credited.
 pub spec fn Found.is_from(self, shelf: Shelf) -> Bool {
-  Ticket { number, clock, route, credited, priority } = @ticket
+  Ticket { number, clock, route, credited, priority, opened_in_period } = @ticket
   @place.position < shelf.tickets.size
     and shelf.tickets[@place.position] == Standing {
       number,
@@ -509,6 +532,7 @@ pub spec fn Found.is_from(self, shelf: Shelf) -> Bool {
       waited: clock.waited,
       priority,
       teams: @teams(),
+      opened_in_period,
     }
     and clock.now == shelf.now
     and credited == clock.worked
@@ -673,7 +697,15 @@ fn Shelf.find(self, search: Search) -> Found? {
     invariant every k in 0..position { @tickets[k].number < search.number }
 
     spec (ticket, end) = (@tickets[position], @bounds[position + 1])
-    item = unpack(@bytes, @layout, @codes[position], edit mark, proof_only(end), proof_only(ticket))
+    item = unpack(
+      @bytes,
+      @layout,
+      @codes[position],
+      @opened_in_period(position),
+      edit mark,
+      proof_only(end),
+      proof_only(ticket),
+    )
 
     // A route can be huge, so it's only unpacked for the ticket that's wanted.
     var long = List<Team>()

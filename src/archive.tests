@@ -5,7 +5,13 @@ import ./lines { Priority }
 const now = u32.max_value()
 
 // A ticket, with its route spelled out.
-data Spelled { number: Int, clock: Clock, priority: Priority, teams: List<Team> }
+data Spelled {
+  number: Int,
+  clock: Clock,
+  priority: Priority,
+  teams: List<Team>,
+  opened_in_period: Bool,
+}
 
 fn spell(ticket: Ticket, book: Routes) -> Spelled {
   expect ticket.credited == ticket.clock.worked
@@ -14,6 +20,7 @@ fn spell(ticket: Ticket, book: Routes) -> Spelled {
     clock: ticket.clock,
     priority: ticket.priority,
     teams: book.teams(ticket.route),
+    opened_in_period: ticket.opened_in_period,
   }
 }
 
@@ -32,6 +39,7 @@ fn any_tickets(seed: Int, count: Size) -> List<Spelled> {
       clock: Clock { status: Status.all[rng.below(3)], now, worked, waited },
       priority: Priority.all[rng.below(4)],
       teams: List.filled_by(1 + rng.below(10), _ => Team(1 + any_number(edit rng, team_bits))),
+      opened_in_period: rng.below(4) > 0,
     }
   })
 }
@@ -48,6 +56,7 @@ fn shelf_of(all: [Spelled]) -> Shelf {
       worked: clock.worked,
       waited: clock.waited,
       state: states.state_of(clock.status, priority),
+      opened_in_period: spelled.opened_in_period,
     }
   })
 

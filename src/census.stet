@@ -12,12 +12,20 @@ import ./teams { Handoff, Team, no_team }
 import ./timesheet { Timesheet }
 
 // What a command wants to know. It gets the `late_count` tickets that were latest. With a `sieve`,
-// it's only about the tickets that pass, and routes can only be counted if the stays were kept.
+// it's only about the tickets that were opened in the period and pass, and routes can only be
+// counted if the stays were kept.
 pub data Question { limits: Limits, late_count: Size, counts_routes: Bool, sieve: Sieve? = none }
 
 // `credited` is how much of the clock's worked time has been given to teams so far. The rest
 // belongs to the route's last team.
-pub data Ticket { number: Int, clock: Clock, route: Route, credited: u32, priority: Priority }
+pub data Ticket {
+  number: Int,
+  clock: Clock,
+  route: Route,
+  credited: u32,
+  priority: Priority,
+  opened_in_period: Bool = true,
+}
 
 // Late tickets, with the latest first, and the long routes among theirs.
 pub data Latest { tickets: List<LateTicket>, routes: Routes }
@@ -72,7 +80,7 @@ pub inline fn Census.choose(
   position: Size,
 ) -> Bool {
   sieve = @question.sieve else return true
-  if not sieve.passes(ticket.priority, ticket.route, book) {
+  if not (ticket.opened_in_period and sieve.passes(ticket.priority, ticket.route, book)) {
     @not_chosen += 1
     return false
   }

@@ -1,13 +1,27 @@
 // Which tickets a command is asked about. A ticket is judged once, when the log has ended.
+import time
+import zone { Zone }
 import ./lines { Priority }
+import ./period { Period }
 import ./routes { Route, Routes }
 
 // The options as they were given. An empty list rules out no ticket.
-pub data Choice { priorities: List<Priority> = [], teams: List<Text> = [] }
+pub data Choice {
+  from: time.Date? = none,
+  to: time.Date? = none,
+  priorities: List<Priority> = [],
+  teams: List<Text> = [],
+}
+
+// Returns none if no date is given.
+pub fn Choice.period(self, zone: Zone) -> Period? {
+  if @from is none and @to is none { none } else { Period { from: @from, to: @to, zone } }
+}
 
 pub data UnknownTeam { name: Text }
 
-// A choice whose teams have been numbered. Each Bool says whether that priority or team is wanted.
+// A choice apart from its period, with its teams numbered. Each Bool says whether that priority or
+// team is wanted.
 pub data Sieve { priorities: [Bool; 4], teams: List<Bool>? }
 
 // A Team is a position in `names`, whose empty name stands for no team.

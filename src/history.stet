@@ -21,6 +21,7 @@ pub spec data Standing {
   waited: u32,
   priority: Priority,
   teams: List<Team>,
+  opened_in_period: Bool,
 }
 
 pub spec fn Standing.waited_after(self, minutes: Int) -> Int {

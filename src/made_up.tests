@@ -19,6 +19,7 @@ pub table Scene | zone: Str             | date: Str {
   half_hour     | "Australia/Lord_Howe" | "2024-04-05"
   skipped_day   | "Pacific/Apia"        | "2011-12-28"
   odd_seconds   | "Africa/Monrovia"     | "1972-01-05"
+  repeated_date | "America/St_Johns"    | "2010-11-05"
   first_days    | "America/St_Johns"    | "1970-01-01"
   last_days     | "Asia/Kathmandu"      | "9999-12-25"
 }
@@ -103,9 +104,13 @@ pub fn any_entries(edit rng: Rng, numbering: Numbering, count: Size) -> List<Ent
 }
 
 // Each kind of option is given about half the time, and its values may repeat.
-pub fn any_choice(edit rng: Rng, entries: [Entry]) -> Choice {
+pub fn any_choice(edit rng: Rng, entries: [Entry], desk: Desk) -> Choice {
   named = entries.filter(entry => entry.kind is :open | :assign)
+  from = desk.start / (24 * 3600) - 1 + rng.below(days)
+  to = from + rng.below(3)
   Choice {
+    from: if rng.below(2) == 0 { time.Date.from_day_number(from) } else { none },
+    to: if rng.below(2) == 0 { time.Date.from_day_number(to) } else { none },
     priorities: List.filled_by(one_of(edit rng, [0, 0, 1, 3]), _ => Priority.all[rng.below(4)]),
     teams: List.filled_by(one_of(edit rng, [0, 0, 1, 9]), _ => named[rng.below(named.size)].team),
   }

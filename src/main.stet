@@ -39,6 +39,7 @@ fn analyze(log: Path?, options: Options, late_count: Size, counts_routes: Bool) 
   setup = Setup {
     credits_teams: counts_routes and choice is none,
     keeps_stays: counts_routes and choice is not none,
+    period: choice?.period(options.desk_zone()),
   }
 
   ledger = reading.read_log(log, chunk_bytes, calendar, setup)

@@ -552,7 +552,7 @@ test "both commands print what the model finds, for any choice" (
   desk = made_up.any_desk(edit rng, scene)
   entries = made_up.any_entries(edit rng, numbering, 500)
   (log, top) = (made_up.log_of(entries, desk), 1 + rng.below(50))
-  choice = made_up.any_choice(edit rng, entries)
+  choice = made_up.any_choice(edit rng, entries, desk)
   cuts = if rng.below(2) == 0 { "" } else { " --chunk-bytes {500 + rng.below(log.size)}" }
   expected = model.analyze(entries, desk, top, choice)
   with_tool(() => {
@@ -565,5 +565,156 @@ test "both commands print what the model finds, for any choice" (
       expect run_command("{command} made-up {flags}") == CommandResult { stdout, stderr }
       expect run_command("{command} {flags}", input: log) == CommandResult { stdout, stderr }
     }
+  })
+}
+
+test "a ticket is chosen by its first open, and counts whole" with scenarios {
+  log = """
+    time,ticket,event,team,priority
+    2024-02-29T09:00:00Z,1,open,Desk,P1
+    2024-02-29T10:00:00Z,1,close,,
+    2024-03-01T09:00:00Z,2,open,Desk,P2
+    2024-03-01T09:30:00Z,1,open,Network,P1
+    2024-03-01T10:00:00Z,2,assign,Network,
+    2024-03-01T16:00:00Z,3,open,Desk,P3
+    2024-03-04T09:00:00Z,4,open,Storage,P1
+    2024-03-04T10:00:00Z,3,wait,,
+    2024-03-04T11:00:00Z,2,assign,Desk,
+    2024-03-04T12:00:00Z,2,close,,
+    2024-03-04T15:00:00Z,1,close,,
+
+    """
+  stdout = """
+    11 events, from 2024-02-29T09:00:00Z to 2024-03-04T15:00:00Z
+    Tickets chosen: 2 of 4, opened from 2024-03-01 to 2024-03-01
+
+    Tickets
+      opened               2
+      still open           1  50.0%
+      came back to a team  1  50.0%
+      late                 1  50.0%
+
+    Where the working time went
+        time   share  stays  average  with
+       9h00m   50.0%      1    9h00m  Network
+       4h00m   22.2%      3    1h20m  Desk
+       5h00m   27.8%                  (the customer)
+      18h00m  100.0%                  (total)
+
+    Commonest routes
+      tickets  share    late  average  route
+            1  50.0%  100.0%   11h00m  Desk > Network > Desk
+            1  50.0%    0.0%    2h00m  Desk
+
+    Commonest routes with a loop
+      tickets  share    late  average  route
+            1  50.0%  100.0%   11h00m  Desk > Network > Desk
+
+    Costliest handoffs
+       time  handoffs  returns  average  handoff
+      9h00m         1     0.0%    9h00m  Desk > Network
+      1h00m         1   100.0%    1h00m  Network > Desk
+
+    Tickets that missed their deadlines by most
+      ticket  priority  status   over  worked  waited  route
+           2        P2  closed  3h00m  11h00m   0h00m  Desk > Network > Desk
+
+    """
+  with_tool(() => {
+    write_file("log.csv", log)
+    expect run_command("report log.csv --from 2024-03-01 --to 2024-03-01")
+      == CommandResult { stdout }
+  })
+}
+
+test "the date is the wall clock's, even while the desk is closed" with scenarios {
+  log = """
+    time,ticket,event,team,priority
+    2024-03-30T22:59:59Z,40,open,Desk,P1
+    2024-03-30T23:00:00Z,41,open,Desk,P1
+    2024-03-31T21:59:59Z,7,open,Desk,P1
+    2024-03-31T22:00:00Z,42,open,Desk,P1
+    2024-04-01T12:00:00Z,41,close,,
+    2024-04-01T13:00:00Z,40,close,,
+
+    """
+  stdout = """
+    ticket,priority,status,over_minutes,worked_minutes,waited_minutes,route
+    7,P1,working,120,360,0,Desk
+    41,P1,closed,60,300,0,Desk
+
+    """
+  with_tool(() => {
+    write_file("log.csv", log)
+    expect run_command(
+      "late log.csv --from 2024-03-31 --to 2024-03-31 --zone Europe/Berlin --chunk-bytes 40"
+    ) == CommandResult { stdout }
+  })
+}
+
+test "a ticket has to pass every option, and --top comes after choosing" with scenarios {
+  stdout = """
+    ticket,priority,status,over_minutes,worked_minutes,waited_minutes,route
+    13,P1,working,1140,1380,0,Desk > Network > Desk
+
+    """
+  stderr = "ticket-paths: tickets left out, as they don't begin with open: 1\n"
+  with_tool(() => {
+    write_file("log.csv", five_and_one_left_out)
+    expect run_command("late log.csv --from 2024-03-02 --priority P1 --team Network --top 1")
+      == CommandResult { stdout, stderr }
+  })
+}
+
+test "choosing no tickets is no error, nor is a team that only a left-out ticket has"
+    with scenarios {
+  stdout = """
+    9 events, from 2024-03-01T09:00:00Z to 2024-03-06T17:00:00Z
+    Tickets chosen: 0 of 5, opened to 2024-03-03, priority P1, team Telephony
+
+    Tickets
+      opened                                   0
+      still open                               0  -
+      came back to a team                      0  -
+      late                                     0  -
+      left out, as they don't begin with open  1
+
+    """
+  with_tool(() => {
+    write_file("log.csv", five_and_one_left_out)
+    expect run_command("report log.csv --to 2024-03-03 --priority P1 --team Telephony")
+      == CommandResult { stdout }
+  })
+}
+
+test "a bad line outside the period refuses the log, ahead of an unknown team" with scenarios {
+  log = """
+    time,ticket,event,team,priority
+    2024-02-29T09:00:00Z,1,open,Desk,P1
+    2024-02-29T10:00:00Z,1,close,,
+    2024-03-01T09:00:00Z,2,open,Desk,P2
+    2024-03-01T09:30:00Z,1,open,Network,P1
+    2024-03-01T10:00:00Z,2,assign,Network,
+    2024-03-01T16:00:00Z,3,open,Desk,P3
+    2024-03-04T09:00:00Z,4,open,Storage,P1
+    2024-03-04T10:00:00Z,3,wait,,
+    2024-03-04T11:00:00Z,2,assign,Desk,
+    2024-03-04T12:00:00Z,2,close,,
+    2024-03-04T15:00:00Z,1,close,,
+    2024-03-04T14:00:00Z,4,close,,
+
+    """
+  stderr = "ticket-paths: line 13: this event is earlier than the one before it\n"
+  with_tool(() => {
+    write_file("log.csv", log)
+    expect run_command("report log.csv --to 2024-02-29 --team Nobody")
+      == CommandResult { exit_code: 1, stderr }
+  })
+}
+
+test "a period that ends before it begins is refused" with scenarios {
+  with_tool(() => {
+    expect run_command("late log --from 2024-03-02 --to 2024-03-01")
+      == CommandResult { exit_code: 2, stderr: "ticket-paths: --from is after --to (see --help)\n" }
   })
 }

@@ -3,6 +3,7 @@ import cli
 import system
 import time
 import tzdata
+import zone { Zone }
 import ./calendar { Calendar }
 import ./choice { Choice }
 import ./deadlines { Limits }
@@ -18,12 +19,14 @@ pub data Options {
   zone: ZoneName = "UTC",    // the desk's time zone, such as Europe/Berlin
   // working time allowed for P1 to P4, in h or m
   limits: LimitList = LimitList { limits: Limits { minutes: [4 * 60, 8 * 60, 24 * 60, 40 * 60] } },
+  from: time.Date?,               // choose tickets opened on this day or later
+  to: time.Date?,                 // choose tickets opened on this day or earlier
   priority: List<PriorityLabel>,  // choose tickets whose last priority is this one
   team: List<cli.AnyText>,        // choose tickets that went to this team
   top: Size?,                     // rows to list: by default 10 for report, and all for late
   threads: Positive?,             // use at most this many cores
   chunk_bytes: Positive?,         // how much of the log a thread takes at a time
-}
+} where not (from is some(first) and to is some(last) and first > last), "--from is after --to"
 
 pub Options is cli.Cli {
   hours as "--hours FROM-TO"
@@ -31,6 +34,8 @@ pub Options is cli.Cli {
   holiday as "--holiday DATE"
   zone as "--zone NAME"
   limits as "--limits LIST"
+  from as "--from DATE"
+  to as "--to DATE"
   priority as "--priority PRIORITY"
   team as "--team NAME"
 }
@@ -38,14 +43,19 @@ pub Options is cli.Cli {
 pub type Positive = Int where it > 0
 pub type ZoneName = Text where tzdata.tzif(it) is not none, "isn't a known time zone"
 
+pub fn Options.desk_zone(self) -> Zone {
+  tzdata.load(@zone) else panic("the zone's name was checked")
+}
+
 pub fn Options.calendar(self) -> Calendar {
-  desk_zone = tzdata.load(@zone) else panic("the zone's name was checked")
-  Calendar(Office(@hours.hours, @days.week, @holiday), desk_zone)
+  Calendar(Office(@hours.hours, @days.week, @holiday), @desk_zone())
 }
 
 // Returns none if no option chooses tickets.
 pub fn Options.choice(self) -> Choice? {
   choice = Choice {
+    from: @from,
+    to: @to,
     priorities: @priority.map(label => label.priority),
     teams: @team.map(name => as_typed(name.text())),
   }

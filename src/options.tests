@@ -27,6 +27,9 @@ test "other bad values are refused" {
     "--threads 0",
     "--chunk-bytes 0",
     "--top -1",
+    "--from 2023-02-29",
+    "--to 2023-3-1",
+    "--from 2023-03-02 --to 2023-03-01",
     "--priority P5",
     "--priority p1",
     "--priority P1,P2",

@@ -107,7 +107,7 @@ fn read_chunk(file: io.File, chunk: Chunk, calendar: Calendar, setup: Setup) -> 
 
     // A block with no whole line has enough of one for the scanner to refuse it.
     end = if whole == 0 { count } else { whole }
-    scanner.scan(buffer[..end], calendar, events => summarizer.add(events))
+    scanner.scan(buffer[..end], calendar, events => summarizer.add(events), setup.period)
     at += end
   }
 

@@ -1,5 +1,6 @@
 import random { Rng }
 import system { FakeDisk }
+import tzdata
 import ./census { Question }
 import ./choice { Choice }
 import ./deadlines { Limits }
@@ -214,7 +215,8 @@ fn chosen_findings(
   is_stream: Bool,
 ) -> Findings {
   calendar = made_up.calendar_of(desk)
-  setup = Setup { credits_teams: false, keeps_stays: true }
+  period = choice.period(tzdata.load(desk.zone) else panic("no such zone"))
+  setup = Setup { credits_teams: false, keeps_stays: true, period }
   ledger = read_somehow(edit rng, log, is_stream, calendar, setup)
   question = Question {
     limits: Limits { minutes: desk.limits },
@@ -235,7 +237,7 @@ test "the chosen tickets give the model's findings, however the log is cut or re
   var rng = random.new(seed)
   desk = made_up.any_desk(edit rng, scene)
   entries = made_up.any_entries(edit rng, numbering, 2000)
-  (log, choice) = (made_up.log_of(entries, desk), made_up.any_choice(edit rng, entries))
+  (log, choice) = (made_up.log_of(entries, desk), made_up.any_choice(edit rng, entries, desk))
   expected = model.analyze(entries, desk, 9999, choice)
   for is_stream in [false, true] {
     expect chosen_findings(edit rng, log, desk, choice, is_stream) == expected

@@ -25,6 +25,10 @@ pub fn text(findings: Findings, choice: Choice? = none) -> Text {
 fn choice_line(choice: Choice, counts: Counts) -> Text {
   all = counts.tickets + counts.not_chosen
   var line = "Tickets chosen: {counts.tickets.with_commas()} of {all.with_commas()}"
+  if choice.from is not none or choice.to is not none { line.add(", opened") }
+  if choice.from is some(first) { line.add(" from {first}") }
+  if choice.to is some(last) { line.add(" to {last}") }
+
   labels = Priority.all
     .filter(priority => choice.priorities.has(priority))
     .map(priority => priority.label())

@@ -25,6 +25,7 @@ type History {
   credited: u32 = 0,
   priority: Priority? = none,
   is_whole: Bool,
+  opened_in_period: Bool,
 }
 
 // Its ended stays have been credited, and so are left out.
@@ -116,11 +117,13 @@ fn History.new(piece: Piece) -> History {
   // It starts from nothing, as the rules say, and counts exactly if its first event is `open`.
   claim every book: Routes { result.life(book) == Life(piece.ticket).at(piece.span.first) }
   claim result.is_whole == piece.starts_with_open
+  claim result.opened_in_period == piece.starts_in_period
 
   History {
     number: piece.ticket,
     clock: Clock.unopened(piece.span.first),
     is_whole: piece.starts_with_open,
+    opened_in_period: piece.starts_in_period,
   }
 }
 
@@ -136,6 +139,7 @@ spec fn History.is_from(self, archive: Archive, book: Routes) -> Bool {
         waited: @clock.waited,
         priority,
         teams: book.spelled(@route),
+        opened_in_period: @opened_in_period,
       })
     }
 }
@@ -145,6 +149,7 @@ fn Shard.carry_on(edit self, part: Part, positions: [u32]) {
   proved require before.are_positions(positions, part.pieces)
   claim @tickets.size == before.tickets.size and every k, ticket in @tickets {
     ticket.is_whole == before.tickets[k].is_whole
+      and ticket.opened_in_period == before.tickets[k].opened_in_period
       and (positions.has(u32(k)) or @life(k) == before.life(k))
   }
 
@@ -189,7 +194,9 @@ fn Shard.carry_on(edit self, part: Part, positions: [u32]) {
 
     start = ticket.clock.at(part.pieces[assignment.piece].span.first)
     worked = start.worked + assignment.worked[Int(start.status)]
-    if @keeps_stays and @routes.is_handoff(ticket.route, assignment.team) {
+    if @keeps_stays
+        and ticket.opened_in_period
+        and @routes.is_handoff(ticket.route, assignment.team) {
       @notes.push(Note { position: positions[assignment.piece], worked })
     }
 
@@ -302,7 +309,7 @@ fn Shard.take_over(edit self, first: Size, archive: Archive) {
         }
     }
 
-    Ticket { clock, credited, priority, .. } = found.ticket
+    Ticket { clock, credited, priority, opened_in_period, .. } = found.ticket
     route = if found.ticket.route == no_route {
       @routes.keep_long(found.long)
     } else {
@@ -310,7 +317,16 @@ fn Shard.take_over(edit self, first: Size, archive: Archive) {
     }
 
     edit ticket = @tickets[first + found.asked]
-    ticket = History { number: ticket.number, clock, route, credited, priority, is_whole: true }
+    ticket = History {
+      number: ticket.number,
+      clock,
+      route,
+      credited,
+      priority,
+      is_whole: true,
+      opened_in_period,
+    }
+
     @withdrawn.push(found.place)
     for worked in archive.shelves[found.place.shelf].timesheet.handoffs(found.place.position) {
       @notes.push(Note { position: u32(first + found.asked), worked })
@@ -350,9 +366,9 @@ pub fn Shard.count_into(self, edit census: Census) {
   timesheet = Timesheet(@notes, @tickets.size)
   for position, history in @tickets {
     if not history.is_whole { continue }
-    History { number, clock, route, credited, .. } = history
+    History { number, clock, route, credited, opened_in_period, .. } = history
     priority = history.priority else panic("opening a ticket gives it a priority")
-    ticket = Ticket { number, clock, route, credited, priority }
+    ticket = Ticket { number, clock, route, credited, priority, opened_in_period }
     if census.choose(ticket, @routes, timesheet, position) { census.count(ticket, @routes) }
   }
 }

@@ -9,6 +9,7 @@ import ./clock { Minute }
 import ./events { Change, Events, TicketNumber, batch_size }
 import ./ledger { Ledger }
 import ./lines { max_line_bytes }
+import ./period { Period }
 import ./scanner { Outline, Scanner }
 import ./summary { ChunkBytes, Setup, Summarizer }
 
@@ -37,7 +38,7 @@ pub fn read(
         Source.next_piece,
         :in_order,
         joiner,
-        (take piece) => piece.parsed(calendar),
+        (take piece) => piece.parsed(calendar, setup.period),
         (edit own, take piece) => {
           own.add(piece)
           Spares.give_back(piece)
@@ -61,7 +62,7 @@ type Piece {
   changes: List<Change> = [],
 }
 
-fn Piece.parsed(take self, calendar: Calendar) -> Piece {
+fn Piece.parsed(take self, calendar: Calendar, period: Period?) -> Piece {
   @tickets.clear()
   @minutes.clear()
   @changes.clear()
@@ -70,7 +71,7 @@ fn Piece.parsed(take self, calendar: Calendar) -> Piece {
     @tickets.extend(events.tickets)
     @minutes.extend(events.minutes)
     @changes.extend(events.changes)
-  })
+  }, period)
 
   self
 }

@@ -13,6 +13,7 @@ import ./history { Life, Stays, first_of }
 import ./index { Index }
 import ./lines { Priority }
 import ./pairs { PairSums }
+import ./period { Period }
 import ./scanner { Outline, Scanner }
 import ./teams { Team, no_team }
 import ./window { Capacity, Window }
@@ -24,7 +25,13 @@ inline fn shard_of(ticket: Int) -> Int { Int(index.hash(u64(ticket)) >> (64 - sh
 
 // All that one chunk says about one ticket, apart from its handoffs. `priority` is the last one
 // that the chunk gave it.
-pub data Piece { ticket: TicketNumber, span: Span, priority: Priority?, starts_with_open: Bool }
+pub data Piece {
+  ticket: TicketNumber,
+  span: Span,
+  priority: Priority?,
+  starts_with_open: Bool,
+  starts_in_period: Bool,
+}
 
 // The ticket of the piece at position `piece` went to a team, when its span had
 // counted `worked`. Only the join can tell whether that team had it already.
@@ -53,6 +60,7 @@ pub spec fn sums_up(pieces: [Piece], assignments: [Assignment], log: [Event]) ->
 pub spec fn Piece.stands_for(self, position: Int, assignments: [Assignment], log: [Event]) -> Bool {
   first_of(log, @ticket) is some(first)
     and @starts_with_open == first.change.is_open()
+    and @starts_in_period == first.change.is_in_period
     and @span.first == first.at
     and @span.is_possible()
     and every life: Life {
@@ -102,6 +110,8 @@ pub data Setup {
   credits_teams: Bool = true,
   // Keeps the times of each ticket's handoffs, so that just some tickets' stays can be credited.
   keeps_stays: Bool = false,
+  // If there's one, each ticket remembers whether it was opened in it.
+  period: Period? = none,
   // How much of a file is read at a time. This much is still in the cache when it's scanned.
   block_bytes: Size = 128 << 10,
   // How much of a pipe is read at a time. This much is still in the cache when it's parsed.
@@ -129,7 +139,7 @@ pub fn Summary.of(
   setup: Setup = Setup {},
 ) -> Summary {
   var scanner = Scanner(), summarizer = Summarizer(earlier, setup)
-  scanner.scan(chunk, calendar, events => summarizer.add(events))
+  scanner.scan(chunk, calendar, events => summarizer.add(events), setup.period)
   summarizer.finish(scanner.outline)
 }
 
@@ -236,6 +246,7 @@ fn summarize(events: [Event]) -> Part {
         span: Span.empty(event.at),
         priority: none,
         starts_with_open: change.kind() == :open,
+        starts_in_period: change.is_in_period,
       })
     }
 

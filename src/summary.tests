@@ -20,7 +20,8 @@ test "a piece from the middle of a history has an answer for each status" {
     waited: [0, 3, 0],
   }
 
-  expect part.pieces == [Piece { ticket: 7, span, priority: :p1, starts_with_open: false }]
+  expect part.pieces
+    == [Piece { ticket: 7, span, priority: :p1, starts_with_open: false, starts_in_period: true }]
   expect part.assignments
     == [Assignment { piece: 0, team: Teams.number("Network"), worked: [10, 7, 0] }]
 }

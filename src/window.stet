@@ -29,9 +29,23 @@ pub type Capacity = Int where 2 * group_size <= it <= 1 << 30 and it.is_power_of
 const prefetch_distance = 80
 
 // A ticket in the window. It's half a cache line.
-data Live { number: Int, route: Route, meter: Meter, credited: u32, state: State }
+data Live {
+  number: Int,
+  route: Route,
+  meter: Meter,
+  credited: u32,
+  state: State,
+  opened_in_period: Bool,
+}
 
-const vacant = Live { number: -1, route: no_route, meter: 0, credited: 0, state: states.unopened }
+const vacant = Live {
+  number: -1,
+  route: no_route,
+  meter: 0,
+  credited: 0,
+  state: states.unopened,
+  opened_in_period: true,
+}
 
 // For 32 numbers in a row, a bit for each that's a ticket, and the position of the first. The
 // others come right after it, so counting bits finds any of them.
@@ -266,7 +280,8 @@ spec fn took_new(before: [Live], after: [Live], highest: Int, batch: Events, end
     }
 }
 
-// Says that each new ticket has the team of its first event, and that the others are as they were.
+// Says that each new ticket has the team and date of its first event, and that the others are as
+// they were.
 spec fn are_placed(
   before: [Live],
   old_book: Routes,
@@ -280,11 +295,18 @@ spec fn are_placed(
       or if before[position].number >= 0 {
         live == before[position] and book.spelled(live.route) == old_book.spelled(live.route)
       } else {
-        live == Live { ..vacant, number: live.number, route: live.route } and any k in 0..end {
-          is_new(batch, k, -1)
-            and batch.tickets[k] == live.number
-            and book.spelled(live.route) == [batch.changes[k].team]
+        live == Live {
+          ..vacant,
+          number: live.number,
+          route: live.route,
+          opened_in_period: live.opened_in_period,
         }
+          and any k in 0..end {
+            is_new(batch, k, -1)
+              and batch.tickets[k] == live.number
+              and live.opened_in_period == batch.changes[k].is_in_period
+              and book.spelled(live.route) == [batch.changes[k].team]
+          }
       }
   }
 }
@@ -342,6 +364,7 @@ simd fn Window.add_tickets(edit self, batch: Events) {
         ..vacant,
         number,
         route: @routes.extend(no_route, batch.changes[k].team),
+        opened_in_period: batch.changes[k].is_in_period,
       }
 
       enter(edit directory, number, newest, position)
@@ -546,7 +569,9 @@ simd fn Window.hand_off(edit self, changes: [Change], run: ProofOnly<Run>) {
       proof a_handoff_ends_one_stay(run, old @scratch, k)
       assigns = masks.clear_first_set_bit(assigns)
       position = @scratch.positions[k]
-      if @keeps_stays and @routes.is_handoff(ring[position].route, changes[k].team) {
+      if @keeps_stays
+          and ring[position].opened_in_period
+          and @routes.is_handoff(ring[position].route, changes[k].team) {
         note_handoff(edit @notes, shelf_size, position, @scratch.worked[k])
       }
 
@@ -691,7 +716,7 @@ simd fn Window.shelve(edit self, count: Size) {
 
       position = first + start + k
       ring.prefetch(position + prefetch_distance)
-      Live { number, route, meter, credited, state } = ring[position]
+      Live { number, route, meter, credited, state, opened_in_period } = ring[position]
       prove number >= 0
       ring[position].number = vacant.number
       Clock { worked, waited, .. } = Clock.of_meter(meter, states.status_in(state), now)
@@ -703,7 +728,7 @@ simd fn Window.shelve(edit self, count: Size) {
         prove @scratch.credits[..k + 1] == credits_before + [@scratch.credits[k]]
       }
 
-      items[k] = Item { number, route, worked, waited, state }
+      items[k] = Item { number, route, worked, waited, state, opened_in_period }
     }
 
     if @credits_teams { @stay_minutes.add_all(@scratch.credits[..size]) }

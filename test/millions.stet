@@ -85,7 +85,7 @@ fn make_log(desk: Desk) -> (Text, Text) {
   }
 
   left_out = ticket_count - histories.size
-  findings = model.findings_of(histories, events, left_out, (desk.start, last), top)
+  findings = model.findings_of(histories, events, left_out, 0, (desk.start, last), top)
   late = model.csv(model.late_rows(histories, histories.size))
   (report.text(findings), model.warning(findings.counts) + late)
 }

@@ -46,6 +46,8 @@ pub fn Desk.options(self) -> Text {
 // The arguments that ask for a choice.
 pub fn arguments(choice: Choice) -> List<Text> {
   var words = List<Text>()
+  if choice.from is some(first) { words.append(["--from", "{first}"]) }
+  if choice.to is some(last) { words.append(["--to", "{last}"]) }
   for priority in choice.priorities { words.append(["--priority", "P{Int(priority) + 1}"]) }
   for team in choice.teams { words.append(["--team", team]) }
   words
@@ -114,9 +116,11 @@ pub fn Entry.line(self, desk: Desk) -> Text {
   "{zone.format("%FT%TZ", Moment.from_seconds(@time(desk)))},{@ticket},{@kind.name},{team},{priority}\n"
 }
 
-// `stays` has each team that the ticket went to, with its minutes there.
+// `stays` has each team that the ticket went to, with its minutes there. `opened` is the second of
+// its first `open`.
 pub data History {
   ticket: Int,
+  opened: Int? = none,
   stays: List<(Text, Int)> = [],
   priority: Int = 0,
   limit: u32 = 0,
@@ -139,6 +143,7 @@ pub fn History.apply(edit self, entry: Entry, desk: Desk) {
     (@priority, @limit) = (entry.priority, desk.limits[entry.priority])
   }
 
+  if entry.kind == :open and @opened is none { @opened = entry.time(desk) }
   if entry.kind is :open | :reopen { @is_open = true }
   if entry.kind == :close { @is_open = false }
   if entry.kind is :close | :resume { @is_waiting = false }
@@ -163,8 +168,16 @@ fn follow(take left: List<Entry>, desk: Desk, working_minutes: [Int]) -> History
   history
 }
 
-pub fn History.is_chosen(self, choice: Choice) -> Bool {
-  (choice.priorities.is_empty() or choice.priorities.has(Priority.all[@priority]))
+pub fn chosen(histories: [History], desk: Desk, choice: Choice) -> List<History> {
+  desk_zone = tzdata.load(desk.zone) else panic("no such zone")
+  histories.filter(history => history.is_chosen(choice, desk_zone))
+}
+
+fn History.is_chosen(self, choice: Choice, desk_zone: zone.Zone) -> Bool {
+  date = desk_zone.to_local(Moment.from_seconds(@opened else panic("it was left out"))).date
+  (choice.from else date) <= date
+    and date <= (choice.to else date)
+    and (choice.priorities.is_empty() or choice.priorities.has(Priority.all[@priority]))
     and (choice.teams.is_empty() or @teams().any(team => choice.teams.has(team)))
 }
 
@@ -196,18 +209,25 @@ pub fn analyze(entries: [Entry], desk: Desk, top: Size, choice: Choice = Choice 
   histories =
     tickets.filter(own => own[0].kind == :open).map(own => follow(own, desk, working_minutes))
   period = entries.last().map(last => (entries[0].time(desk), last.time(desk)))
-  findings_of(histories, entries.size, tickets.size - histories.size, period, top, choice)
+  picked = chosen(histories, desk, choice)
+  findings_of(
+    picked,
+    entries.size,
+    tickets.size - histories.size,
+    histories.size - picked.size,
+    period,
+    top,
+  )
 }
 
 pub fn findings_of(
-  all: [History],
+  histories: [History],
   events: Int,
   left_out: Int,
+  not_chosen: Int,
   period: (Int, Int)?,
   top: Size,
-  choice: Choice = Choice {},
 ) -> Findings {
-  histories = all.filter(history => history.is_chosen(choice))
   var teams = Map<Text, TeamRow>()
   var routes = Map<List<Text>, RouteRow>()
   var handoffs = Map<(Text, Text), HandoffRow>()
@@ -239,7 +259,7 @@ pub fn findings_of(
       events,
       tickets: histories.size,
       left_out,
-      not_chosen: all.size - histories.size,
+      not_chosen,
       still_open: histories.count(history => history.is_open),
       looped: histories.count(history => has_loop(history.teams())),
       late: histories.count(history => history.over() > 0),

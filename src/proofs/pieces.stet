@@ -30,6 +30,7 @@ proof fn a_piece_takes_an_event(
     span: Span.empty(event.at),
     priority: none,
     starts_with_open: event.change.is_open(),
+    starts_in_period: event.change.is_in_period,
   }
 
   require if was is some(earlier) {

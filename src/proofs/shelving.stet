@@ -12,6 +12,7 @@ spec fn Window.standing(self, position: Int) -> Standing {
     waited: life.clock.waited,
     priority: states.priority_in(live.state),
     teams: life.stays.teams,
+    opened_in_period: live.opened_in_period,
   }
 }
 
