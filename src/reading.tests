@@ -1,12 +1,13 @@
 import random { Rng }
 import system { FakeDisk }
+import time
 import tzdata
 import ./census { Question }
 import ./choice { Choice }
 import ./deadlines { Limits }
 import ./findings { Findings }
 import ./helpers { always_open, log_of }
-import ./lines { Problem }
+import ./lines { Priority, Problem }
 import ./made_up { Numbering, Scene }
 import /test/model { Desk }
 import ./sample
@@ -241,6 +242,64 @@ test "the chosen tickets give the model's findings, however the log is cut or re
   expected = model.analyze(entries, desk, 9999, choice)
   for is_stream in [false, true] {
     expect chosen_findings(edit rng, log, desk, choice, is_stream) == expected
+  }
+}
+
+// The numbers that have to add up over the parts of a log, by name.
+fn sums_of(parts: [Findings]) -> Map<Text, Int> {
+  var sums = Map<Text, Int>()
+  for found in parts {
+    sums.get_or_insert("tickets", 0) += found.counts.tickets
+    sums.get_or_insert("late", 0) += found.counts.late
+    sums.get_or_insert("customer", 0) += found.counts.waited
+    for row in found.teams { sums.get_or_insert("with {row.name}", 0) += row.minutes }
+    for row in found.handoffs {
+      sums.get_or_insert("from {row.from}, {row.to}", 0) += row.minutes
+    }
+  }
+
+  sums
+}
+
+test "periods that cover the log add up to the whole, and so do the priorities" (
+  seed: Int,
+  scene: Scene,
+  numbering: Numbering,
+) {
+  set_time_limit(120s)
+  var rng = random.new(seed)
+  desk = made_up.any_desk(edit rng, scene)
+  log = made_up.log_of(made_up.any_entries(edit rng, numbering, 1200), desk)
+  calendar = made_up.calendar_of(desk)
+  question = Question {
+    limits: Limits { minutes: desk.limits },
+    late_count: 9999,
+    counts_routes: true,
+  }
+
+  whole =
+    Findings.of(read_file(file_of(log), none, calendar, small).finish(calendar, question), 9999)
+
+  first = desk.start / (24 * 3600) - 1 + rng.below(3)
+  days = List.filled_by(4, k => time.Date.from_day_number(first + k))
+  periods = [
+    Choice { to: days[0] },
+    Choice { from: days[1], to: days[2] },
+    Choice { from: days[3] },
+  ]
+  for choices in [
+    periods[..],
+    Priority.all.map(priority => Choice { priorities: [priority] })[..],
+  ] {
+    parts = choices.map(choice => chosen_findings(edit rng, log, desk, choice, rng.below(2) == 0))
+    expect sums_of(parts) == sums_of([whole])
+
+    // Each late ticket is in just one part, as it is in the full list and in that order.
+    expect parts.sum(found => found.late.size) == whole.late.size
+    for found in parts {
+      numbers = Set.of(found.late.map(row => row.ticket.number))
+      expect found.late == whole.late.filter(row => numbers.has(row.ticket.number))
+    }
   }
 }
 

@@ -25,6 +25,25 @@ expect_text numbers "$(($(wc -l < log) - 1)) events"
 expect_text numbers " opened ${TICKETS:-500000}"
 expect_text numbers " late $(($(wc -l < late.out) - 1)) "
 
+# Choosing changes no ticket, however the log is cut or read. The sample opens each ticket just once,
+# and numbers them in order.
+first=$(grep -m 1 '^2021-03-01.*,open,' log | cut -d, -f2)
+next=$(grep -m 1 '^2023-04-01.*,open,' log | cut -d, -f2)
+choice='--from 2021-03-01 --to 2023-03-31 --priority P1 --priority P3 --team Network --team Email'
+awk -F, "NR == 1 || (\$1 >= $first && \$1 < $next && \$2 ~ /P[13]/ && \$7 ~ /Network|Email/)" \
+  late.out > chosen.late
+"$PROGRAM" report log $choice > chosen.report
+tr -d , < chosen.report | tr -s ' ' > numbers
+expect_text numbers " late $(($(wc -l < chosen.late) - 1)) "
+for command in report late; do
+  "$PROGRAM" $command log $choice --threads 1 | cmp - "chosen.$command"
+  "$PROGRAM" $command log $choice --threads 3 --chunk-bytes 65537 | cmp - "chosen.$command"
+  cat log | "$PROGRAM" $command $choice | cmp - "chosen.$command"
+done
+
+# Choosing every ticket only adds a line.
+"$PROGRAM" report log --from 1970-01-01 | sed 2d | cmp - report.out
+
 # Without its `open` a ticket is left out. `late` gives the report's count of those ahead of
 # its list, even to a reader that stops early.
 grep -v '7,open,' log > partial
@@ -40,10 +59,12 @@ rm partial
 
 # Numbers that fall, or have gaps, take other paths, and change nothing but the late tickets' numbers.
 sed '/^Tickets that missed/,$d' report.out > expected
+sed '/^Tickets that missed/,$d' chosen.report > chosen.expected
 for number in '2000000000 - $2' '1000000000 + 17 * $2 + $2 % 13'; do
   awk -F, -v OFS=, "NR > 1 { \$2 = sprintf(\"%.0f\", $number) } 1" log > renumbered
   "$PROGRAM" report renumbered | sed '/^Tickets that missed/,$d' | cmp - expected
   cat renumbered | "$PROGRAM" report | sed '/^Tickets that missed/,$d' | cmp - expected
+  "$PROGRAM" report renumbered $choice | sed '/^Tickets that missed/,$d' | cmp - chosen.expected
   rm renumbered
 done
 
@@ -69,6 +90,8 @@ awk 'BEGIN {
 "$PROGRAM" report log --hours 00:00-24:00 --days mon-sun --zone Europe/Berlin > out
 expect_text out '70,389,487h59m  70,389,527h59m'
 expect_text out '> (399,994 more) > Team 199998 > Team 199999'
+"$PROGRAM" report log --hours 00:00-24:00 --days mon-sun --zone Europe/Berlin --team 'Team 199999' |
+  sed 2d | cmp - out
 
 # Looking in the archive for tickets that aren't there doesn't unpack that route each time.
 awk 'BEGIN {

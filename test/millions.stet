@@ -4,7 +4,9 @@
 import exec
 import io
 import random { Rng }
+import shlex
 import time
+import /src/choice { Choice }
 import /src/clock { Kind }
 import /src/report
 import ./model { Desk, Entry, History }
@@ -54,8 +56,18 @@ fn next_entry(edit rng: Rng, tickets: Size) -> (Size, Entry) {
   (nth, entry)
 }
 
-// Writes the log, and returns what `report` and `late` should print for it, on both streams.
-fn make_log(desk: Desk) -> (Text, Text) {
+// Most of its tickets are shelved before the log ends, and many are then taken off their shelves.
+fn review() -> Choice {
+  Choice {
+    from: time.Date.parse("2021-03-28"),
+    to: time.Date.parse("2023-10-29"),
+    priorities: [:p1, :p3],
+    teams: [1, 2, 299][..].map(nth => model.team_name(nth)),
+  }
+}
+
+// Writes the log, and returns some commands with what each should print for it, on both streams.
+fn make_log(desk: Desk) -> List<(Text, Text)> {
   working_minutes = desk.working_minutes(log_minutes)
   var rng = random.new(1), tickets = List<Ticket>(), events = 0, now: Size = 0, last = 0
   io.save_with(
@@ -85,9 +97,18 @@ fn make_log(desk: Desk) -> (Text, Text) {
   }
 
   left_out = ticket_count - histories.size
-  findings = model.findings_of(histories, events, left_out, 0, (desk.start, last), top)
-  late = model.csv(model.late_rows(histories, histories.size))
-  (report.text(findings), model.warning(findings.counts) + late)
+  var cases = List<(Text, Text)>()
+  for choice in [none, review()] {
+    chosen = model.chosen(histories, desk, choice else Choice {})
+    not_chosen = histories.size - chosen.size
+    findings = model.findings_of(chosen, events, left_out, not_chosen, (desk.start, last), top)
+    late = model.csv(model.late_rows(chosen, chosen.size))
+    flags = shlex.join(model.arguments(choice else Choice {}))
+    cases.push(("report --top {top} {flags}", report.text(findings, choice)))
+    cases.push(("late {flags}", model.warning(findings.counts) + late))
+  }
+
+  cases
 }
 
 // A development build adds notes of its own to standard error, while it reads the log.
@@ -99,8 +120,7 @@ fn without_notes(output: Str) -> Text {
 
 fn main() -> u8 {
   desk = berlin()
-  (expected_report, expected_late) = make_log(desk)
-  for (command, expected) in [("report --top {top}", expected_report), ("late", expected_late)] {
+  for (command, expected) in make_log(desk) {
     run = "\"$PROGRAM\" {command} {desk.options()} 2>&1"
     for line in ["{run} log", "{run} log --threads 1", "cat log | {run}"] {
       found = without_notes(exec.output(exec.any_command(["sh", "-c", line]), timeout: 5m))
