@@ -3,7 +3,7 @@
 part proofs/shelf_bytes
 
 import leb128
-import ./census { Census, Ticket }
+import ./census { Census, Question, Ticket }
 import ./clock { Clock, Minute }
 import ./history { Standing }
 import ./routes { Route, Routes, no_route }
@@ -415,10 +415,14 @@ inline fn Shelf.read(self, position: Size, edit mark: Mark, edit book: Routes) -
   item
 }
 
-// Adds up something about the tickets before `end` that haven't been withdrawn.
-spec fn Shelf.total(self, end: Int, amount: fn(Standing) -> Int) -> Int {
+// Adds up something about the chosen tickets before `end` that haven't been withdrawn.
+spec fn Shelf.total(self, question: Question, end: Int, amount: fn(Standing) -> Int) -> Int {
   if not (0 < end <= @tickets.size) { return 0 }
-  @total(end - 1, amount) + (if @is_withdrawn(end - 1) { 0 } else { amount(@tickets[end - 1]) })
+
+  ticket = @tickets[end - 1]
+  counts = not @is_withdrawn(end - 1)
+    and question.chooses(ticket.opened_in_period, ticket.priority, ticket.teams)
+  @total(question, end - 1, amount) + (if counts { amount(ticket) } else { 0 })
 }
 
 pub simd fn Shelf.count_into(self, edit census: Census) {
@@ -426,33 +430,37 @@ pub simd fn Shelf.count_into(self, edit census: Census) {
   spec rest = before.end - @now
   spec all = @tickets.size
 
-  // Each ticket that's still here is counted once, and its time since it was shelved goes to the
-  // customer or to the team that has it.
+  // Each chosen ticket that's still here is counted once, and its time since it was shelved goes to
+  // the customer or to the team that has it. No other is counted.
   claim census.still_open
-    == before.still_open + @total(all, ticket => Int(ticket.status != :closed))
+    == before.still_open + @total(before.question, all, ticket => Int(ticket.status != :closed))
   claim if before.question.counts_routes {
-    census.waited == before.waited + @total(all, ticket => ticket.waited_after(rest))
+    census.waited
+      == before.waited + @total(before.question, all, ticket => ticket.waited_after(rest))
   }
 
   claim every pair: Handoff {
     if before.question.counts_routes {
       census.minutes(pair)
-        == before.minutes(pair) + @total(all, ticket => ticket.share_of(rest, pair))
+        == before.minutes(pair)
+          + @total(before.question, all, ticket => ticket.share_of(rest, pair))
     }
   }
 
   var mark = Mark { at: 0, previous: @lowest - 1 }, book = Routes()
   for k in 0..@codes.size {
     invariant census.still_open
-      == before.still_open + @total(k, ticket => Int(ticket.status != :closed))
+      == before.still_open + @total(before.question, k, ticket => Int(ticket.status != :closed))
     invariant if before.question.counts_routes {
-      census.waited == before.waited + @total(k, ticket => ticket.waited_after(rest))
+      census.waited
+        == before.waited + @total(before.question, k, ticket => ticket.waited_after(rest))
     }
 
     invariant every pair: Handoff {
       if before.question.counts_routes {
         census.minutes(pair)
-          == before.minutes(pair) + @total(k, ticket => ticket.share_of(rest, pair))
+          == before.minutes(pair)
+            + @total(before.question, k, ticket => ticket.share_of(rest, pair))
       }
     }
 

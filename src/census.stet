@@ -16,6 +16,15 @@ import ./timesheet { Timesheet }
 // counted if the stays were kept.
 pub data Question { limits: Limits, late_count: Size, counts_routes: Bool, sieve: Sieve? = none }
 
+pub spec fn Question.chooses(
+  self,
+  opened_in_period: Bool,
+  priority: Priority,
+  teams: [Team],
+) -> Bool {
+  if @sieve is some(sieve) { opened_in_period and sieve.admits(priority, teams) } else { true }
+}
+
 // `credited` is how much of the clock's worked time has been given to teams so far. The rest
 // belongs to the route's last team.
 pub data Ticket {
@@ -79,6 +88,22 @@ pub inline fn Census.choose(
   timesheet: Timesheet,
   position: Size,
 ) -> Bool {
+  claim result
+    == @question.chooses(ticket.opened_in_period, ticket.priority, book.spelled(ticket.route))
+
+  // Any other ticket counts for nothing, except as one that wasn't chosen.
+  claim result or identical(self, Census { ..old self, not_chosen: @not_chosen })
+  claim @not_chosen == old @not_chosen + Int(not result)
+  claim identical(self, Census { ..old self, not_chosen: @not_chosen, kept_minutes: @kept_minutes })
+  claim if succeeds and result and @question.sieve is not none and @question.counts_routes {
+    credit_stays called
+  }
+
+  claim credit_stays.calls.size <= 1
+  claim before credit_stays(_, credited, _, handoffs) {
+    credited == ticket and handoffs == timesheet.handoffs(position)
+  }
+
   sieve = @question.sieve else return true
   if not (ticket.opened_in_period and sieve.passes(ticket.priority, ticket.route, book)) {
     @not_chosen += 1
@@ -92,12 +117,34 @@ pub inline fn Census.choose(
   true
 }
 
+// The minutes that one handoff began, among a route's first stays. They ended at the times `ends`.
+spec fn minutes_of(teams: [Team], ends: [u32], stays: Int, pair: Handoff) -> Int {
+  if not (0 < stays <= min(teams.size, ends.size)) { return 0 }
+
+  minutes = ends[stays - 1] - (if stays > 1 { ends[stays - 2] } else { 0 })
+  minutes_of(teams, ends, stays - 1, pair)
+    + pairs.share(minutes, last_handoff_of(teams[..stays]), pair)
+}
+
 // Shares out a ticket's `credited` time. Each of the `handoffs` is when a stay ended.
 fn credit_stays(edit sums: PairSums, ticket: Ticket, book: Routes, handoffs: [u32]) {
   require book.length(ticket.route) == handoffs.size + 1
 
+  // Each stay is credited once, to the handoff that began it, and nothing else is.
+  spec teams = book.spelled(ticket.route)
+  spec ends = handoffs + [ticket.credited]
+  claim every pair: Handoff {
+    sums.of(pair) == (old sums).of(pair) + minutes_of(teams, ends, teams.size, pair)
+  }
+
   var from = no_team, began: u32 = 0
   for k in 0..handoffs.size + 1 {
+    invariant from == (if k == 0 { no_team } else { teams[k - 1] })
+      and began == (if k == 0 { 0 } else { ends[k - 1] })
+    invariant every pair: Handoff {
+      sums.of(pair) == (old sums).of(pair) + minutes_of(teams, ends, k, pair)
+    }
+
     (team, ended) = (book.team(ticket.route, k), handoffs.get(k) else ticket.credited)
     sums.add((from, team), ended - began)
     (from, began) = (team, ended)

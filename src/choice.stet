@@ -4,6 +4,7 @@ import zone { Zone }
 import ./lines { Priority }
 import ./period { Period }
 import ./routes { Route, Routes }
+import ./teams { Team }
 
 // The options as they were given. An empty list rules out no ticket.
 pub data Choice {
@@ -24,19 +25,49 @@ pub data UnknownTeam { name: Text }
 // team is wanted.
 pub data Sieve { priorities: [Bool; 4], teams: List<Bool>? }
 
+pub spec fn Sieve.admits(self, priority: Priority, teams: [Team]) -> Bool {
+  @priorities[Int(priority)]
+    and if @teams is some(wanted) {
+      any team in teams { team < wanted.size and wanted[team] }
+    } else {
+      true
+    }
+}
+
 // A Team is a position in `names`, whose empty name stands for no team.
 pub fn Choice.sieve(self, names: [Text]) -> Sieve {
+  claim fails == any name in @teams { name.is_empty() or not names.has(name) }
+
+  // A ticket has to pass each kind of option that's given, with any one of its values.
+  claim if succeeds {
+    every priority: Priority, teams: List<Team> {
+      result.admits(priority, teams)
+        == ((@priorities.is_empty() or @priorities.has(priority))
+          and (@teams.is_empty()
+            or any team in teams { team < names.size and @teams.has(names[team]) }))
+    }
+  }
+
   if @teams.first_where(name => name.is_empty() or not names.has(name)) is some(name) {
     fail UnknownTeam { name }
   }
 
   var priorities = [@priorities.is_empty(); 4]
-  for priority in @priorities { priorities[Int(priority)] = true }
+  for done, priority in @priorities {
+    invariant every other: Priority {
+      priorities[Int(other)] == (@priorities.is_empty() or @priorities[..done].has(other))
+    }
+
+    priorities[Int(priority)] = true
+  }
+
   teams = if @teams.is_empty() { none } else { names.map(name => @teams.has(name)) }
   Sieve { priorities, teams }
 }
 
 pub inline fn Sieve.passes(self, priority: Priority, route: Route, book: Routes) -> Bool {
+  claim result == @admits(priority, book.spelled(route))
+
   if not @priorities[Int(priority)] { return false }
 
   wanted = @teams else return true

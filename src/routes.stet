@@ -149,11 +149,15 @@ pub fn Routes.teams(self, route: Route) -> List<Team> {
 }
 
 pub inline fn Routes.length(self, route: Route) -> Size {
+  claim result == @spelled(route).size
+
   if is_short(route) { short_length(route) } else { @long[Int(route - first_long)].size }
 }
 
 // Returns a route's kth team, without copying the others.
 pub inline fn Routes.team(self, route: Route, k: Size) -> Team {
+  claim k < @spelled(route).size and result == @spelled(route)[k]
+
   if is_short(route) { return short_team(route, short_length(route) - 1 - k) }
   @long[Int(route - first_long)][k]
 }

@@ -3,7 +3,7 @@
 part proofs/joining
 
 import ./archive { Archive, Found, Place }
-import ./census { Census, Ticket }
+import ./census { Census, Question, Ticket }
 import ./clock { Clock }
 import ./events { TicketNumber }
 import ./history { Life, Standing, Stays }
@@ -341,23 +341,30 @@ pub fn Shard.withdraw_from(edit self, edit archive: Archive) {
   for place in @withdrawn.take() { archive.withdraw(place) }
 }
 
+spec fn History.counts(self, question: Question, book: Routes) -> Bool {
+  @is_whole
+    and @priority is some(priority)
+    and question.chooses(@opened_in_period, priority, book.spelled(@route))
+}
+
 pub fn Shard.count_into(self, edit census: Census) {
   spec before = old census
 
-  // Each whole ticket's last stay runs to the end, and goes to the team that has it.
+  // Each whole ticket that's chosen has its last stay run to the end, for the team that has it.
   claim every pair: Handoff {
     not before.question.counts_routes
       or census.minutes(pair)
-        == before.minutes(pair) + @tickets.sum(ticket => if ticket.is_whole {
-          ticket.life(@routes).at(before.end).minutes(pair)
-        } else {
-          0
-        })
+        == before.minutes(pair)
+          + @tickets.sum(ticket => if ticket.counts(before.question, @routes) {
+            ticket.life(@routes).at(before.end).minutes(pair)
+          } else {
+            0
+          })
   }
 
   claim not before.question.counts_routes
     or census.waited
-      == before.waited + @tickets.sum(ticket => if ticket.is_whole {
+      == before.waited + @tickets.sum(ticket => if ticket.counts(before.question, @routes) {
         ticket.life(@routes).at(before.end).clock.waited
       } else {
         0

@@ -191,6 +191,20 @@ fn Window.follow_batch(edit self, batch: Events) -> List<Size> {
   claim @highest == highest_of(old @highest, batch.tickets)
     and took_new(old @ring, @ring, old @highest, batch, batch.tickets.size)
 
+  // Whether a ticket was opened in the period is settled by its first event.
+  claim every position, live in @ring {
+    live.number < 0
+      or if (old @ring)[position].number >= 0 {
+        live.opened_in_period == (old @ring)[position].opened_in_period
+      } else {
+        any k in 0..batch.tickets.size {
+          is_new(batch, k, -1)
+            and batch.tickets[k] == live.number
+            and live.opened_in_period == batch.changes[k].is_in_period
+        }
+      }
+  }
+
   // An event is handed back exactly when its ticket isn't in the window.
   claim result.is_sorted() and every k, ticket in batch.tickets {
     result.count_of(k) == Int(not has_ticket(@ring, ticket))
