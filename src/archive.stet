@@ -702,6 +702,8 @@ fn Shelf.find(self, search: Search) -> Found? {
   var mark = copy @marks[search.mark]
   for position in search.mark * tickets_per_mark..@codes.size {
     invariant mark == @bounds[position]
+
+    // The ticket hasn't been passed, so it isn't on this shelf if a higher number comes next.
     invariant every k in 0..position { @tickets[k].number < search.number }
 
     spec (ticket, end) = (@tickets[position], @bounds[position + 1])
