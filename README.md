@@ -27,12 +27,47 @@ list, whatever `--top` is, and still exits with 0:
 | `--holiday` | | A day off. Repeat it for each one. |
 | `--zone` | `UTC` | The time zone of those hours and days, with its clock changes |
 | `--limits` | `4h,8h,24h,40h` | The working time allowed for P1 to P4, in `h` or `m` |
+| `--from`, `--to` | | Choose the tickets opened in that period, both days included. Either may stand alone. |
+| `--priority` | | Choose the tickets whose last priority is this one. Repeat it for any of several. |
+| `--team` | | Choose the tickets that went to this team. Repeat it for any of several. |
 | `--top` | 10, or all for `late` | How many routes, handoffs and late tickets to list |
 | `--threads`, `--chunk-bytes` | every core, and a chunk for each | These change only the speed and the memory used. |
 
-It exits with 1 for a bad line, which it names, and with 2 for a bad option or a failed read or write.
-If its reader stops early, as `head` does, it exits with 141. The time zones' rules are built in, so a
-country's new ones need a new build.
+It exits with 1 for a bad line, which it names, and with 2 for a bad option, a `--team` that no line
+of the log names, or a failed read or write. If its reader stops early, as `head` does, it exits with
+141. The time zones' rules are built in, so a country's new ones need a new build.
+
+## A monthly review
+Give it the whole log, and choose the month. A log that's cut by hand loses what happened to that
+month's tickets afterward.
+
+    tmp/ticket-paths sample --tickets 200000 > tmp/log.csv
+    march='--from 2023-03-01 --to 2023-03-31'
+    tmp/ticket-paths report tmp/log.csv $march
+    tmp/ticket-paths report tmp/log.csv $march --priority P1 --priority P2
+    tmp/ticket-paths late tmp/log.csv $march --team Network > tmp/network.csv
+
+The first of those reports begins:
+
+    1,158,996 events, from 2020-01-06T00:00:00Z to 2025-01-03T23:46:51Z
+    Tickets chosen: 3,397 of 200,000, opened from 2023-03-01 to 2023-03-31
+
+    Tickets
+      opened               3,397
+      still open               0   0.0%
+      came back to a team    479  14.1%
+      late                   577  17.0%
+
+- A ticket has to pass every kind of option that's given.
+- Its date is the one on the desk's wall clock, in `--zone`, at its first `open`, even outside working
+  hours. Neither `reopen` nor a second `open` moves it.
+- A team counts wherever it is in the route, even for no minutes. Give its name as the log has it,
+  without the quotes that it may be printed in.
+- A chosen ticket counts whole: with every team that had it, and after `--to` as well. If it's still
+  open, it's counted up to the whole log's last event.
+- Any other ticket counts for nothing, and `--top` applies after choosing. But `report`'s first line
+  and the count of tickets left out are still of the whole log, and the second line's "of" is all the
+  tickets that aren't left out.
 
 ## The log
 One event on each line, in time order. Blank lines and the header are skipped wherever they come.
@@ -89,6 +124,10 @@ NOTES.md has the finer points.
 3. All threads count the tickets and their routes (src/census.stet, src/tallies.stet), which are then
    ranked (src/findings.stet) or listed (src/listing.stet).
 
+Tickets are chosen in that last step (src/choice.stet), since any later event may change a priority or
+a route. Until then, each remembers whether it was opened in the period (src/period.stet), and `report`
+keeps the times of its handoffs (src/timesheet.stet). So the log is still read just once.
+
 From a pipe, the threads share the parsing, and take turns to sum up one long chunk
 (src/streaming.stet).
 
@@ -103,6 +142,19 @@ the pipe. The machine's times varied by a quarter or more from one minute to the
 | 200 teams with long names, and ten-digit numbers with gaps (10.1 GB) | 1.4 s | 1.4 s | 3.8 to 5.4 s | 0.5 to 0.55 GB |
 
 Just reading those pipes takes 2.5 to 3.5 seconds. Memory grows with the number of tickets.
+
+Choosing tickets adds little time. These are for the first of those logs, on a day when the machine
+was less than half as fast, so compare them with their own first row.
+
+| Options | `report` | `late` | `report` from a pipe | `report`'s memory |
+|-|-|-|-|-|
+| None | 2.9 s | 3.2 s | 7.5 s | 0.35 to 0.45 GB |
+| `--from 2023-03-01 --to 2023-03-31` | 2.9 s | 2.7 s | 7.7 s | 0.4 to 0.5 GB |
+| `--priority P1` | 3.0 s | 3.0 s | 8.2 s | 0.8 to 0.9 GB |
+| `--team Network` | 3.9 s | 3.2 s | 8.5 s | 0.8 to 0.9 GB |
+| `--from 2020-01-01`, which chooses every ticket | 4.0 s | 3.4 s | 8.5 s | 0.8 to 0.9 GB |
+
+The extra memory is for the handoffs of the tickets in the period, which `late` doesn't keep.
 
 Some logs give the same answers but take three to five times as long: those whose ticket numbers don't
 rise as tickets open (one huge number early on is enough), and those with more than 254 teams or with
@@ -134,9 +186,23 @@ Proved of the code, stage by stage:
 | Pieces | A ticket's piece does just what its events would to any earlier history: its clock, priority, route and stays. So a cut changes none of them. | Getting each event and piece to its shard, in order, is only tested. |
 | Join | A chunk reports a number that's at least as high as any of its events'. A later chunk is joined only if its new tickets are above those, and is held back only if one isn't. | Reading a held chunk again is only tested. |
 | Shards | A ticket has one history in its shard, which starts from its shelf if it's on one, and otherwise from nothing. If it's on none and doesn't begin with `open`, it's counted once as left out. Any other goes on as each piece says, and each stay that ends is credited once, to the handoff that began it. | Putting the shelves in the archive, and withdrawing a ticket from its shelf, are only tested. |
-| Census | An open ticket's time up to the log's end goes to the team that has it, or to the customer. A ticket is tallied as late exactly when it's over its limit at the log's end. Just those are offered for the list, and one is passed over only if it's less late than the last on a full list. | Handing the census each ticket's clock and priority, keeping and sorting the list, and adding up the threads' results, are only tested. |
+| Census | This is about the chosen tickets, which with no options are all of them. An open ticket's time up to the log's end goes to the team that has it, or to the customer. A ticket is tallied as late exactly when it's over its limit at the log's end. Just those are offered for the list, and one is passed over only if it's less late than the last on a full list. | Handing the census each ticket's clock and priority, keeping and sorting the list, and adding up the threads' results, are only tested. |
 
-`late` doesn't credit the teams, so what's said of credits is about `report`.
+`late` doesn't credit the teams, so what's said of credits is about `report`. When tickets are
+chosen, the credits of the stages before the census aren't used.
+
+Proved of choosing:
+- A second is in the period exactly when the wall clock then shows one of its days, in any zone. Where
+  one period ends and the next begins, no second is in both or in neither. Marking each event by its
+  line's time is only tested.
+- A ticket takes the mark of its first event, and keeps it in the window, on a shelf and in its shard.
+- A ticket is chosen exactly when it has that mark, one of the priorities and one of the teams, as far
+  as each is asked for. The census counts none of any other ticket's minutes, for a team or for the
+  customer. That it doesn't tally or list one either is only tested.
+- Given the times of a chosen ticket's handoffs, each of its stays is credited once, to the handoff that
+  began it. Keeping those times until the log ends is only tested.
+- A choice is refused exactly when one of its teams isn't among the log's names. Collecting those
+  names, and which team the error names, are only tested.
 
 Also proved:
 - The plain parser refuses a line of over 1 MiB. However long a line is, no block or piece that's read
@@ -149,8 +215,8 @@ Also proved:
 
 Checked at run time, by a panic, and relied on by those proofs: that the window's events are in time
 order, that shelves come in rising order, that no ticket is taken off a shelf twice, that no long
-route is used after it's given up, that no share is below nothing or above its whole, and any overflow
-or index that isn't proved safe.
+route is used after it's given up, that a chosen ticket has a time for each of its handoffs, that no
+share is below nothing or above its whole, and any overflow or index that isn't proved safe.
 
 Also only tested:
 - Reading the options, and passing them to the stages.
@@ -159,9 +225,12 @@ Also only tested:
 - Counting routes, loops and handoffs, the rankings, and the layout.
 - Quoting names. With generated names, each of `late`'s lines is read as CSV, and its route has to
   read back as its teams.
+- That periods and priorities add up to the whole, that a chosen ticket is listed just as it is in the
+  full list, and that cuts don't change which are chosen.
 - That `late` writes nothing to standard error if no ticket is left out.
 
-The tests compare the findings with a plain model, test/model.stet, which goes minute by minute:
+The tests compare the findings with a plain model, test/model.stet, which goes minute by minute. They
+do so with and without a choice of tickets:
 - from files and pipes, with chunks of any size, and through both commands. The made-up desks have
   any hours, days and holidays, in seven zones, around odd clock changes and at both ends of time.
   Their tickets are numbered in six ways, and some of their teams' names need quotes.
