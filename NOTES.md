@@ -4,7 +4,8 @@
 None.
 
 ## Rules that must always hold
-1. Each working minute of a ticket's life belongs to exactly one team, or to waiting on the customer.
+1. Each working minute of a ticket's life belongs to exactly one team, which may be a supplier, or to
+   waiting on the customer.
 2. A ticket is late only when its unpaused working time exceeds its limit, and then it always is.
 3. Nights, days off and time spent waiting on the customer never count against a team.
 4. Chunk boundaries never change a total, and nor does the number of threads.
@@ -20,13 +21,23 @@ None.
 10. Periods that cover the log without overlapping add up exactly to the whole, and so do the four
     priorities: in tickets, late tickets, and each team's, handoff's and the customer's minutes.
 11. How the log is cut or read never changes which tickets are chosen.
+12. Time with a supplier never makes a ticket late.
+13. A ticket that never went to a supplier has just the line in `late`'s full list that it has without
+    `--supplier`, or none if it has none.
 
 ## Other rules
 - The log's format is the one in README.md, since the spec gives none.
 - Time is counted in whole minutes, and seconds only order the events. A minute belongs to whoever has
   the ticket after that minute's last event, and events in the same second happen in the log's order.
-- A handoff costs the unpaused working time that the ticket then spends with the team that receives
-  it, until its next handoff.
+- A handoff costs the working time that the ticket then spends with the team that receives it, until
+  its next handoff, less any waits on the customer. That holds for a supplier too.
+- A supplier's pause and a wait on the customer are independent. `resume`, `reopen` and a handoff to
+  another supplier don't end the first, and a handoff doesn't end the second. A minute in both is the
+  customer's, and is counted once in `waited`. A closed ticket's time with a supplier counts for nothing.
+- `--supplier` changes nothing in "Where the working time went", where the customer's row is still the
+  customer's alone, or in "Costliest handoffs".
+- `--top` cuts a ranking after the suppliers' time is taken out. So a ticket that never went to a
+  supplier can move up into the rows that are shown.
 - The last priority sets the limit for a ticket's whole life, even if it's given after closing.
 - A reopened ticket's clock goes on from where it stopped. The time that it spent closed is no part of
   its life.
@@ -45,13 +56,14 @@ None.
 - `report`'s line on the tickets chosen appears whenever one of the four options is given, even if
   that chooses them all. Its priorities and teams come once each, in rising order.
 - Choosing no tickets isn't an error. An empty log prints as it does without the options, unless
-  there's a `--team`, which no line of it names.
-- `--team` takes the next argument as the name, even if it begins with `-`. Of several unknown teams,
-  the error names the first given. A name that only left-out tickets have isn't unknown.
+  there's a `--team` or a `--supplier`, which no line of it names.
+- `--team` and `--supplier` take the next argument as the name, even if it begins with `-`, and may
+  name the same team. The error names the first unknown `--team`, or if there's none, the first unknown
+  `--supplier`, in the same words. A name that only left-out tickets have isn't unknown.
 - A bad line refuses the log even if it's outside the period, and comes ahead of an unknown team.
-- Routes are ranked by tickets, then more time, then fewer teams, then names. Handoffs are ranked by
-  time, then count, then names. Late tickets are ranked by minutes over, then lower number. Names
-  are ranked as the log has them, without any quotes that they're printed in.
+- Routes are ranked by tickets, then more unpaused time, then fewer teams, then names. Handoffs are
+  ranked by time, then count, then names. Late tickets are ranked by minutes over, then lower number.
+  Names are ranked as the log has them, without any quotes that they're printed in.
 - The report leaves out an empty table, and the middle of a route of more than eight teams. `late`
   always prints the whole route.
 - If `late` can't write its line on the tickets left out, it still prints the list, and exits with 2.
