@@ -7,14 +7,21 @@ import ./lines { Priority }
 import ./pairs { PairSums }
 import ./ranking { Best }
 import ./routes { Route, Routes }
+import ./suppliers { Suppliers }
 import ./tallies { Sheet }
 import ./teams { Handoff, Team, no_team }
 import ./timesheet { Timesheet }
 
 // What a command wants to know. It gets the `late_count` tickets that were latest. With a `sieve`,
 // it's only about the tickets that were opened in the period and pass, and routes can only be
-// counted if the stays were kept.
-pub data Question { limits: Limits, late_count: Size, counts_routes: Bool, sieve: Sieve? = none }
+// counted if the stays were kept. With `suppliers`, the stays have to be kept in any case.
+pub data Question {
+  limits: Limits,
+  late_count: Size,
+  counts_routes: Bool,
+  sieve: Sieve? = none,
+  suppliers: Suppliers? = none,
+}
 
 pub spec fn Question.chooses(
   self,
@@ -46,6 +53,7 @@ pub data Outcome {
   not_chosen: Int,
   still_open: Int,
   waited: Int,
+  with_suppliers: Int,
   stay_minutes: Map<(Team, Team), Int>,
   kept_minutes: PairSums,
   sheet: Sheet,
@@ -67,6 +75,7 @@ pub type Census {
   pub readonly not_chosen: Int = 0,
   pub readonly still_open: Int = 0,
   pub readonly waited: Int = 0,
+  pub readonly with_suppliers: Int = 0,
 }
   claim @least_over == if @worst.bar() is some(bar) { bar.over } else { 1 }
 
@@ -151,8 +160,9 @@ fn credit_stays(edit sums: PairSums, ticket: Ticket, book: Routes, handoffs: [u3
   }
 }
 
-// Runs an open ticket's clock on to the end, and counts it. Its route comes from `book`.
-pub fn Census.count(edit self, ticket: Ticket, book: Routes) {
+// Runs an open ticket's clock on to the end, and counts it. Its route comes from `book`, and
+// `handoffs` has their times if they were kept.
+pub fn Census.count(edit self, ticket: Ticket, book: Routes, handoffs: [u32]) {
   spec last = ticket.clock.at(old @end)
   spec handoff = last_handoff_of(book.spelled(ticket.route))
   claim @still_open == old @still_open + Int(last.status != :closed)
@@ -167,7 +177,10 @@ pub fn Census.count(edit self, ticket: Ticket, book: Routes) {
   }
 
   // It's judged by its own priority, and by its clock as the log ends.
-  claim before Census.count_settled(_, settled, _) { settled == Ticket { ..ticket, clock: last } }
+  claim before Census.count_settled(_, settled, _, _) {
+    settled == Ticket { ..ticket, clock: last }
+  }
+
   claim if succeeds { Census.count_settled called }
 
   clock = ticket.clock.at(@end)
@@ -177,11 +190,11 @@ pub fn Census.count(edit self, ticket: Ticket, book: Routes) {
       - ticket.credited
   }
 
-  @count_settled(Ticket { ..ticket, clock }, book)
+  @count_settled(Ticket { ..ticket, clock }, book, handoffs)
 }
 
 // Counts a ticket whose clock won't run any more, and whose teams have been credited.
-pub inline fn Census.count_settled(edit self, ticket: Ticket, book: Routes) {
+pub inline fn Census.count_settled(edit self, ticket: Ticket, book: Routes, handoffs: [u32]) {
   claim every pair: Handoff { @minutes(pair) == (old self).minutes(pair) }
   claim @waited == old @waited + (if @question.counts_routes { ticket.clock.waited } else { 0 })
 
@@ -207,10 +220,16 @@ pub inline fn Census.count_settled(edit self, ticket: Ticket, book: Routes) {
     Best<LateTicket>.offer called
   }
 
-  clock = ticket.clock
+  clock = if @question.suppliers is some(suppliers) {
+    suppliers.pause(ticket.clock, ticket.route, book, handoffs)
+  } else {
+    ticket.clock
+  }
+
   over = @question.limits.overrun(ticket.priority, clock) else 0
   if @question.counts_routes {
-    @waited += clock.waited
+    @waited += ticket.clock.waited
+    @with_suppliers += ticket.clock.worked - clock.worked
     if routes.is_short(ticket.route) {
       @sheet.add_short(ticket.route, clock.worked, over > 0)
     } else {
@@ -240,6 +259,7 @@ pub fn Census.finish(take self) -> Outcome {
     not_chosen: @not_chosen,
     still_open: @still_open,
     waited: @waited,
+    with_suppliers: @with_suppliers,
     stay_minutes: take @stay_minutes,
     kept_minutes: take @kept_minutes,
     sheet: take @sheet,

@@ -11,7 +11,7 @@ test "the latest of many tickets are listed, with ties, in whatever order they c
   for number in numbers {
     worked = u32(45 + rng.below(spread))
     clock = Clock { status: :closed, now: 1000, worked, waited: 0 }
-    census.count(Ticket { number, clock, route: 1, credited: worked, priority: :p1 }, Routes())
+    census.count(Ticket { number, clock, route: 1, credited: worked, priority: :p1 }, Routes(), [])
     if worked > 50 { late.push((number, Int(worked) - 50)) }
   }
 

@@ -21,6 +21,15 @@ pub fn Choice.period(self, zone: Zone) -> Period? {
 
 pub data UnknownTeam { name: Text }
 
+// Says whether each of the log's `names` is among those given. The empty name stands for no team.
+pub fn mark_teams(given: [Text], names: [Text]) -> List<Bool> {
+  if given.first_where(name => name.is_empty() or not names.has(name)) is some(name) {
+    fail UnknownTeam { name }
+  }
+
+  names.map(name => given.has(name))
+}
+
 // A choice apart from its period, with its teams numbered. Each Bool says whether that priority or
 // team is wanted.
 pub data Sieve { priorities: [Bool; 4], teams: List<Bool>? }
@@ -48,10 +57,6 @@ pub fn Choice.sieve(self, names: [Text]) -> Sieve {
     }
   }
 
-  if @teams.first_where(name => name.is_empty() or not names.has(name)) is some(name) {
-    fail UnknownTeam { name }
-  }
-
   var priorities = [@priorities.is_empty(); 4]
   for done, priority in @priorities {
     invariant every other: Priority {
@@ -61,7 +66,7 @@ pub fn Choice.sieve(self, names: [Text]) -> Sieve {
     priorities[Int(priority)] = true
   }
 
-  teams = if @teams.is_empty() { none } else { names.map(name => @teams.has(name)) }
+  teams = if @teams.is_empty() { none } else { mark_teams(@teams, names) }
   Sieve { priorities, teams }
 }
 

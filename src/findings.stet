@@ -1,5 +1,5 @@
-// Turns a log's totals into the rows of the report. All times are in unpaused working minutes,
-// apart from `waited`. Every ranking has a last tie-breaker, so its order depends only on the log.
+// Turns a log's totals into the rows of the report. All times are in working minutes. Every
+// ranking has a last tie-breaker, so its order depends only on the log.
 import parallel
 import ./calendar { Second }
 import ./deadlines { LateTicket, is_later }
@@ -12,20 +12,23 @@ import ./teams { Team, no_team }
 
 const bins_per_job = 16
 
-// A stay lasts from when a team gets a ticket until it hands it off.
+// A stay lasts from when a team gets a ticket until it hands it off. Its minutes leave out waits on
+// the customer, and no others, so a supplier has its own.
 pub data TeamRow { name: Text, stays: Int = 0, minutes: Int = 0 }
 
 // `minutes` is the time of the stays that these handoffs began. `returns` counts the handoffs to a
 // team that had had the ticket before.
 pub data HandoffRow { from: Text, to: Text, count: Int = 0, returns: Int = 0, minutes: Int = 0 }
 
+// `minutes` is the tickets' unpaused time.
 pub data RouteRow { teams: List<Text>, tickets: Int, late: Int, minutes: Int }
 
 // `ticket.route` would mean nothing outside the totals, so it's cleared and its teams are spelled
 // out.
 pub data LateRow { ticket: LateTicket, teams: List<Text> }
 
-// Apart from `events`, `left_out` and `not_chosen`, these are of the chosen tickets alone.
+// Apart from `events`, `left_out` and `not_chosen`, these are of the chosen tickets alone. Each
+// minute of theirs is in just one of the last three, and `waited` is the customer's.
 pub data Counts {
   events: Int = 0,
   tickets: Int = 0,
@@ -35,6 +38,7 @@ pub data Counts {
   looped: Int = 0,
   late: Int = 0,
   worked: Int = 0,
+  with_suppliers: Int = 0,
   waited: Int = 0,
 }
 
@@ -75,6 +79,7 @@ pub fn Findings.of(totals: Totals, top: Size) -> Findings {
       looped: survey.looped,
       late: survey.all.late,
       worked: survey.all.worked,
+      with_suppliers: totals.with_suppliers,
       waited: totals.waited,
     },
     teams: busiest_teams(totals, survey),

@@ -36,6 +36,7 @@ pub data Totals {
   not_chosen: Int = 0,
   still_open: Int = 0,
   waited: Int = 0,
+  with_suppliers: Int = 0,
   stay_minutes: PairSums = PairSums(),
   sheets: List<Sheet> = [],
   latest: List<Latest> = [],
@@ -168,6 +169,7 @@ pub fn Ledger.finish(take self, calendar: Calendar, question: Question) -> Total
     totals.not_chosen += outcome.not_chosen
     totals.still_open += outcome.still_open
     totals.waited += outcome.waited
+    totals.with_suppliers += outcome.with_suppliers
     for pair, minutes in outcome.stay_minutes { totals.stay_minutes.add(pair, minutes) }
     totals.stay_minutes.absorb(outcome.kept_minutes)
     totals.sheets.push(take outcome.sheet)

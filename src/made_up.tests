@@ -116,6 +116,12 @@ pub fn any_choice(edit rng: Rng, entries: [Entry], desk: Desk) -> Choice {
   }
 }
 
+// From one team to most of them, and some may repeat.
+pub fn any_suppliers(edit rng: Rng, entries: [Entry]) -> List<Text> {
+  named = entries.filter(entry => entry.kind is :open | :assign)
+  List.filled_by(one_of(edit rng, [1, 2, named.size / 4]), _ => named[rng.below(named.size)].team)
+}
+
 pub fn log_of(entries: [Entry], desk: Desk) -> Text {
   entries.map(entry => entry.line(desk)).join("")
 }

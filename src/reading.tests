@@ -12,6 +12,7 @@ import ./made_up { Numbering, Scene }
 import /test/model { Desk }
 import ./sample
 import ./scanner { BadLine }
+import ./suppliers { Suppliers }
 import ./teams { Teams }
 
 with Fs, Disk, FileInfo, FileControl = FakeDisk.new()
@@ -224,6 +225,11 @@ fn chosen_findings(
     late_count: 9999,
     counts_routes: true,
     sieve: choice.sieve(Teams.names()),
+    suppliers: if desk.suppliers.is_empty() {
+      none
+    } else {
+      Suppliers.named(desk.suppliers, Teams.names())
+    },
   }
 
   Findings.of(ledger.finish(calendar, question), 9999)
@@ -240,6 +246,24 @@ test "the chosen tickets give the model's findings, however the log is cut or re
   entries = made_up.any_entries(edit rng, numbering, 2000)
   (log, choice) = (made_up.log_of(entries, desk), made_up.any_choice(edit rng, entries, desk))
   expected = model.analyze(entries, desk, 9999, choice)
+  for is_stream in [false, true] {
+    expect chosen_findings(edit rng, log, desk, choice, is_stream) == expected
+  }
+}
+
+test "suppliers give the model's findings, with or without a choice, however the log is cut or read" (
+  seed: Int,
+  scene: Scene,
+  numbering: Numbering,
+  chooses: Bool,
+) {
+  set_time_limit(120s)
+  var rng = random.new(seed)
+  entries = made_up.any_entries(edit rng, numbering, 2000)
+  suppliers = made_up.any_suppliers(edit rng, entries)
+  desk = Desk { ..made_up.any_desk(edit rng, scene), suppliers }
+  choice = if chooses { made_up.any_choice(edit rng, entries, desk) } else { Choice {} }
+  (log, expected) = (made_up.log_of(entries, desk), model.analyze(entries, desk, 9999, choice))
   for is_stream in [false, true] {
     expect chosen_findings(edit rng, log, desk, choice, is_stream) == expected
   }

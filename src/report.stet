@@ -60,7 +60,7 @@ fn overview(counts: Counts) -> Text {
 fn time_table(teams: [TeamRow], counts: Counts) -> Text {
   if teams.is_empty() { return "" }
 
-  life = counts.worked + counts.waited
+  life = counts.worked + counts.with_suppliers + counts.waited
   var rows: List<List<Text>> = [["time", "share", "stays", "average", "with"]]
   for team in teams {
     rows.push([

@@ -376,6 +376,8 @@ pub fn Shard.count_into(self, edit census: Census) {
     History { number, clock, route, credited, opened_in_period, .. } = history
     priority = history.priority else panic("opening a ticket gives it a priority")
     ticket = Ticket { number, clock, route, credited, priority, opened_in_period }
-    if census.choose(ticket, @routes, timesheet, position) { census.count(ticket, @routes) }
+    if census.choose(ticket, @routes, timesheet, position) {
+      census.count(ticket, @routes, timesheet.handoffs(position))
+    }
   }
 }

@@ -1,6 +1,7 @@
 // When tickets are chosen, no team can be credited until the log has ended, as any later event may
 // change a ticket's priority or its route. So the time of each handoff is kept until then. The
-// route says which teams it was between.
+// route says which teams it was between. Those times also tell how long a ticket was with
+// suppliers.
 
 // The ticket at a position was handed off when it had been worked on for this long.
 pub data Note { position: u32, worked: u32 }

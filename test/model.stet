@@ -19,6 +19,7 @@ pub data Desk {
   week: [Bool; 7],
   holidays: List<time.Date>,
   limits: [u32; 4],
+  suppliers: List<Text> = [],
 }
 
 // Its log starts ten minutes before the weekend, on Friday 2024-03-01.
@@ -117,26 +118,29 @@ pub fn Entry.line(self, desk: Desk) -> Text {
 }
 
 // `stays` has each team that the ticket went to, with its minutes there. `opened` is the second of
-// its first `open`.
+// its first `open`. `worked` has the minutes in which its clock ran, and `waited` the customer's.
 pub data History {
   ticket: Int,
   opened: Int? = none,
   stays: List<(Text, Int)> = [],
   priority: Int = 0,
   limit: u32 = 0,
+  worked: Int = 0,
+  with_suppliers: Int = 0,
   waited: Int = 0,
   is_open: Bool = false,
   is_waiting: Bool = false,
+  is_with_supplier: Bool = false,
 }
 
 fn History.teams(self) -> List<Text> { @stays.map(stay => stay.0) }
-fn History.worked(self) -> Int { @stays.sum(stay => stay.1) }
-fn History.over(self) -> Int { @worked() - @limit }
+fn History.over(self) -> Int { @worked - @limit }
 fn has_loop(teams: [Text]) -> Bool { Set.of(teams).size < teams.size }
 
 pub fn History.apply(edit self, entry: Entry, desk: Desk) {
   if entry.kind is :open | :assign and @teams().last() != entry.team {
     @stays.push((entry.team, 0))
+    @is_with_supplier = desk.suppliers.has(entry.team)
   }
 
   if entry.kind is :open | :priority {
@@ -151,7 +155,12 @@ pub fn History.apply(edit self, entry: Entry, desk: Desk) {
 }
 
 pub fn History.spend(edit self, minutes: Int) {
-  if @is_waiting { @waited += minutes } else if @is_open { @stays[@stays.size - 1].1 += minutes }
+  if @is_waiting {
+    @waited += minutes
+  } else if @is_open {
+    @stays[@stays.size - 1].1 += minutes
+    if @is_with_supplier { @with_suppliers += minutes } else { @worked += minutes }
+  }
 }
 
 fn follow(take left: List<Entry>, desk: Desk, working_minutes: [Int]) -> History {
@@ -186,8 +195,8 @@ fn History.late_row(self) -> LateRow {
     number: @ticket,
     route: 0,
     over: u32(@over()),
-    worked: u32(@worked()),
-    waited: u32(@waited),
+    worked: u32(@worked),
+    waited: u32(@waited + @with_suppliers),
     status: if @is_waiting { :waiting } else if @is_open { :working } else { :closed },
     priority: Priority.all[@priority],
   }
@@ -237,7 +246,7 @@ pub fn findings_of(
       routes.get_or_insert(path, RouteRow { teams: path, tickets: 0, late: 0, minutes: 0 })
     route.tickets += 1
     route.late += Int(history.over() > 0)
-    route.minutes += history.worked()
+    route.minutes += history.worked
     for k, (name, minutes) in history.stays {
       edit team = teams.get_or_insert(name, TeamRow { name })
       team.stays += 1
@@ -263,7 +272,8 @@ pub fn findings_of(
       still_open: histories.count(history => history.is_open),
       looped: histories.count(history => has_loop(history.teams())),
       late: histories.count(history => history.over() > 0),
-      worked: histories.sum(history => history.worked()),
+      worked: histories.sum(history => history.worked),
+      with_suppliers: histories.sum(history => history.with_suppliers),
       waited: histories.sum(history => history.waited),
     },
     teams: teams.values().sorted_by(row => (-row.minutes, row.name[..])),
