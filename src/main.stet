@@ -15,6 +15,7 @@ import ./report
 import ./sample
 import ./scanner { BadLine }
 import ./summary { ChunkBytes, Setup }
+import ./suppliers { Suppliers }
 import ./teams { Teams }
 
 const default_rows = 10
@@ -36,19 +37,25 @@ fn analyze(log: Path?, options: Options, late_count: Size, counts_routes: Bool) 
   calendar = options.calendar()
   chunk_bytes = options.chunk_bytes.map(bytes => ChunkBytes(min(bytes, system.no_limit)))
   choice = options.choice()
+  supplier_names = options.supplier_names()
+  has_suppliers = not supplier_names.is_empty()
   setup = Setup {
     credits_teams: counts_routes and choice is none,
-    keeps_stays: counts_routes and choice is not none,
+    keeps_stays: has_suppliers or (counts_routes and choice is not none),
     period: choice?.period(options.desk_zone()),
   }
 
   ledger = reading.read_log(log, chunk_bytes, calendar, setup)
+
+  // The sieve is made first, so that an unknown `--team` is named ahead of an unknown supplier.
   sieve = if choice is some(given) { given.sieve(Teams.names()) } else { none }
+  suppliers = if has_suppliers { Suppliers.named(supplier_names, Teams.names()) } else { none }
   ledger.finish(calendar, Question {
     limits: options.limits.limits,
     late_count,
     counts_routes,
     sieve,
+    suppliers,
   })
 }
 

@@ -23,6 +23,7 @@ pub data Options {
   to: time.Date?,                 // choose tickets opened on this day or earlier
   priority: List<PriorityLabel>,  // choose tickets whose last priority is this one
   team: List<cli.AnyText>,        // choose tickets that went to this team
+  supplier: List<cli.AnyText>,    // pause a ticket's clock while this team has it
   top: Size?,                     // rows to list: by default 10 for report, and all for late
   threads: Positive?,             // use at most this many cores
   chunk_bytes: Positive?,         // how much of the log a thread takes at a time
@@ -38,6 +39,7 @@ pub Options is cli.Cli {
   to as "--to DATE"
   priority as "--priority PRIORITY"
   team as "--team NAME"
+  supplier as "--supplier NAME"
 }
 
 pub type Positive = Int where it > 0
@@ -62,6 +64,8 @@ pub fn Options.choice(self) -> Choice? {
 
   if choice == Choice {} { none } else { choice }
 }
+
+pub fn Options.supplier_names(self) -> List<Text> { @supplier.map(name => as_typed(name.text())) }
 
 // An argument comes with some rare characters escaped, which a log may have in a name.
 fn as_typed(argument: Str) -> Text { system.raw_name_bytes(argument).into_text() else argument }

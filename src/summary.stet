@@ -108,7 +108,8 @@ pub type ChunkBytes = Size where it > 0
 pub data Setup {
   // Without this the teams' minutes are incomplete, which is quicker if nothing asks for them.
   credits_teams: Bool = true,
-  // Keeps the times of each ticket's handoffs, so that just some tickets' stays can be credited.
+  // Keeps the times of each ticket's handoffs, so that just some tickets' stays can be credited,
+  // or so that suppliers' stays can be paused.
   keeps_stays: Bool = false,
   // If there's one, each ticket remembers whether it was opened in it.
   period: Period? = none,

@@ -1,5 +1,6 @@
 // A slow and obvious version of the whole analysis, written from README.md. It follows one ticket
 // at a time through every minute of the log, and calls none of the program's code.
+import shlex
 import time
 import tzdata
 import zone
@@ -41,7 +42,8 @@ pub fn Desk.options(self) -> Text {
   days = List.filled_by(7, k => k).filter(k => @week[k]).map(k => names[k]).join(",")
   limits = @limits.map(limit => "{limit}m").join(",")
   holidays = @holidays.map(day => " --holiday {day}").join("")
-  "--zone {@zone} --hours {hours} --days {days} --limits {limits}{holidays}"
+  suppliers = @suppliers.map(name => " " + shlex.join(["--supplier", name])).join("")
+  "--zone {@zone} --hours {hours} --days {days} --limits {limits}{holidays}{suppliers}"
 }
 
 // The arguments that ask for a choice.
