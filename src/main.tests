@@ -1,10 +1,10 @@
 // These tests run the real main on a simulated machine.
-import random
+import random { Rng }
 import shlex
 import server/scenarios { CommandResult, run_command, start_command, write_file }
 import ./choice { Choice }
 import ./made_up { Numbering, Scene }
-import /test/model
+import /test/model { Desk, Entry }
 
 const example: [u8] = embed "../example.csv"
 
@@ -542,17 +542,8 @@ test "any name that a log can have can be chosen" with scenarios {
   })
 }
 
-test "both commands print what the model finds, for any choice" (
-  seed: Int,
-  scene: Scene,
-  numbering: Numbering,
-) with scenarios {
-  set_time_limit(120s)
-  var rng = random.new(seed)
-  desk = made_up.any_desk(edit rng, scene)
-  entries = made_up.any_entries(edit rng, numbering, 500)
+fn expect_what_the_model_finds(edit rng: Rng, entries: [Entry], desk: Desk, choice: Choice) {
   (log, top) = (made_up.log_of(entries, desk), 1 + rng.below(50))
-  choice = made_up.any_choice(edit rng, entries, desk)
   cuts = if rng.below(2) == 0 { "" } else { " --chunk-bytes {500 + rng.below(log.size)}" }
   expected = model.analyze(entries, desk, top, choice)
   with_tool(() => {
@@ -566,6 +557,19 @@ test "both commands print what the model finds, for any choice" (
       expect run_command("{command} {flags}", input: log) == CommandResult { stdout, stderr }
     }
   })
+}
+
+test "both commands print what the model finds, for any choice" (
+  seed: Int,
+  scene: Scene,
+  numbering: Numbering,
+) with scenarios {
+  set_time_limit(120s)
+  var rng = random.new(seed)
+  desk = made_up.any_desk(edit rng, scene)
+  entries = made_up.any_entries(edit rng, numbering, 500)
+  choice = made_up.any_choice(edit rng, entries, desk)
+  expect_what_the_model_finds(edit rng, entries, desk, choice)
 }
 
 test "a ticket is chosen by its first open, and counts whole" with scenarios {
@@ -896,5 +900,84 @@ test "a supplier's name is taken or refused just as a team's is" with scenarios 
       expect refused.exit_code == exit_code
         and refused == run_command("late --team {name}", input: log)
     }
+  })
+}
+
+test "a wait on the customer and a supplier's pause neither end each other nor count twice"
+    with scenarios {
+  log = """
+    time,ticket,event,team,priority
+    2024-03-04T09:00:00Z,1,open,Acme,P1
+    2024-03-04T09:01:00Z,1,wait,,
+    2024-03-04T09:03:00Z,1,resume,,
+    2024-03-04T09:07:00Z,1,wait,,
+    2024-03-04T09:15:00Z,1,assign,Desk,
+    2024-03-04T09:31:00Z,1,resume,,
+    2024-03-04T14:31:00Z,1,open,Acme,P1
+    2024-03-04T15:00:00Z,1,wait,,
+
+    """
+  with_tool(() => {
+    expect run_command("late --supplier Acme", input: log)
+      == CommandResult { stdout: late_list(["1,P1,waiting,60,300,60,Acme > Desk > Acme"]) }
+  })
+}
+
+test "both commands print what the model finds, for any suppliers" (
+  seed: Int,
+  scene: Scene,
+  numbering: Numbering,
+  chooses: Bool,
+) with scenarios {
+  set_time_limit(120s)
+  var rng = random.new(seed)
+  entries = made_up.any_entries(edit rng, numbering, 500)
+  suppliers = made_up.any_suppliers(edit rng, entries)
+  desk = Desk { ..made_up.any_desk(edit rng, scene), suppliers }
+  choice = if chooses { made_up.any_choice(edit rng, entries, desk) } else { Choice {} }
+  expect_what_the_model_finds(edit rng, entries, desk, choice)
+}
+
+// Returns the fields of each line that `late` prints, by ticket.
+fn late_lines(entries: [Entry], desk: Desk) -> Map<Int, List<Text>> {
+  listed = run_command("late {desk.options()}", input: made_up.log_of(entries, desk))
+  expect listed.exit_code == 0
+  Map.of(listed.stdout.lines()[1..], line => {
+    fields = line.split(',').map(field => Text(field))
+    (number_in(fields[0]), fields)
+  })
+}
+
+fn number_in(field: Str) -> Int { field.to_int() else panic("not a number") }
+
+test "suppliers make no ticket later, and change no line of one that never went to them" (
+  seed: Int,
+  scene: Scene,
+  numbering: Numbering,
+) with scenarios {
+  set_time_limit(120s)
+  var rng = random.new(seed)
+  desk = made_up.any_desk(edit rng, scene)
+  entries = made_up.any_entries(edit rng, numbering, 500)
+  suppliers = made_up.any_suppliers(edit rng, entries)
+  went = Set.of(
+    entries
+      .filter(entry => entry.kind is :open | :assign and suppliers.has(entry.team))
+      .map(entry => entry.ticket)
+  )
+  with_tool(() => {
+    (plain, paused) = (late_lines(entries, desk), late_lines(entries, Desk { ..desk, suppliers }))
+    for ticket, fields in plain { expect went.has(ticket) or paused.get(ticket) == fields }
+    for ticket, fields in paused {
+      expect plain.get(ticket) is some(before)
+        and number_in(fields[3]) <= number_in(before[3])
+        and number_in(fields[4]) + number_in(fields[5])
+          == number_in(before[4]) + number_in(before[5])
+        and (fields[1], fields[2], fields[6]) == (before[1], before[2], before[6])
+    }
+
+    // Whatever the limits, a ticket that only suppliers had is on time.
+    everyone = entries.filter(entry => entry.kind is :open | :assign).map(entry => entry.team)
+    expect late_lines(entries, Desk { ..desk, limits: [0; 4], suppliers: everyone }).is_empty()
   })
 }

@@ -44,6 +44,28 @@ done
 # Choosing every ticket only adds a line.
 "$PROGRAM" report log --from 1970-01-01 | sed 2d | cmp - report.out
 
+# A supplier's time comes off the tickets that went to it, however the log is cut or read. It changes
+# no other ticket's line, and neither the teams' table nor the handoffs'.
+vendor='Vendor Management'
+for command in report late; do
+  "$PROGRAM" $command log --supplier "$vendor" > "paused.$command"
+  "$PROGRAM" $command log --supplier "$vendor" --threads 3 --chunk-bytes 65537 |
+    cmp - "paused.$command"
+  cat log | "$PROGRAM" $command --supplier "$vendor" | cmp - "paused.$command"
+done
+grep -v "$vendor" late.out > expected
+grep -v "$vendor" paused.late | cmp - expected
+team_tables() { sed -n '/^Where the working/,/^$/p; /^Costliest/,/^$/p' "$1"; }
+team_tables report.out > expected
+team_tables paused.report | cmp - expected
+tr -d , < paused.report | tr -s ' ' > numbers
+expect_text numbers " late $(($(wc -l < paused.late) - 1)) "
+
+# These are the owner's own figures.
+"$PROGRAM" sample --tickets 200000 > small
+test "$("$PROGRAM" late small | grep -c "$vendor")" = 6594
+test "$("$PROGRAM" late small --supplier "$vendor" | grep -c "$vendor")" = 1447
+
 # Without its `open` a ticket is left out. `late` gives the report's count of those ahead of
 # its list, even to a reader that stops early.
 grep -v '7,open,' log > partial
@@ -92,6 +114,8 @@ expect_text out '70,389,487h59m  70,389,527h59m'
 expect_text out '> (399,994 more) > Team 199998 > Team 199999'
 "$PROGRAM" report log --hours 00:00-24:00 --days mon-sun --zone Europe/Berlin --team 'Team 199999' |
   sed 2d | cmp - out
+"$PROGRAM" report log --hours 00:00-24:00 --days mon-sun --supplier 'Team 199999' > out
+expect_text out '1  100.0%  0.0%    0h00m  Desk > Team 0'
 
 # Looking in the archive for tickets that aren't there doesn't unpack that route each time.
 awk 'BEGIN {

@@ -118,8 +118,7 @@ fn without_notes(output: Str) -> Text {
   rest
 }
 
-fn main() -> u8 {
-  desk = berlin()
+fn agrees(desk: Desk) -> Bool {
   for (command, expected) in make_log(desk) {
     run = "\"$PROGRAM\" {command} {desk.options()} 2>&1"
     for line in ["{run} log", "{run} log --threads 1", "cat log | {run}"] {
@@ -132,9 +131,14 @@ fn main() -> u8 {
       Console.print("line {k + 1} from {line}")
       Console.print("expected: {expected_lines.get(k) else "no line"}")
       Console.print("found:    {found_lines.get(k) else "no line"}")
-      return 1
+      return false
     }
   }
 
-  0
+  true
+}
+
+fn main() -> u8 {
+  suppliers = [2, 3, 298][..].map(nth => model.team_name(nth))
+  if agrees(berlin()) and agrees(Desk { ..berlin(), suppliers }) { 0 } else { 1 }
 }
