@@ -32,6 +32,12 @@ pub spec fn Question.chooses(
   if @sieve is some(sieve) { opened_in_period and sieve.admits(priority, teams) } else { true }
 }
 
+// The minutes of a ticket that count against its limit.
+spec fn Question.unpaused(self, clock: Clock, teams: [Team], handoffs: [u32]) -> Int {
+  suppliers = @suppliers else return clock.worked
+  suppliers.own_minutes(teams, handoffs + [clock.worked], teams.size)
+}
+
 // `credited` is how much of the clock's worked time has been given to teams so far. The rest
 // belongs to the route's last team.
 pub data Ticket {
@@ -177,8 +183,8 @@ pub fn Census.count(edit self, ticket: Ticket, book: Routes, handoffs: [u32]) {
   }
 
   // It's judged by its own priority, and by its clock as the log ends.
-  claim before Census.count_settled(_, settled, _, _) {
-    settled == Ticket { ..ticket, clock: last }
+  claim before Census.count_settled(_, settled, _, times) {
+    settled == Ticket { ..ticket, clock: last } and times == handoffs
   }
 
   claim if succeeds { Census.count_settled called }
@@ -198,27 +204,42 @@ pub inline fn Census.count_settled(edit self, ticket: Ticket, book: Routes, hand
   claim every pair: Handoff { @minutes(pair) == (old self).minutes(pair) }
   claim @waited == old @waited + (if @question.counts_routes { ticket.clock.waited } else { 0 })
 
+  // Its worked time is split between the desk's own teams and the suppliers.
+  spec teams = book.spelled(ticket.route)
+  spec unpaused = (old @question).unpaused(ticket.clock, teams, handoffs)
+  spec paused = ticket.clock.worked - unpaused
+  claim if succeeds and @question.counts_routes { @with_suppliers == old @with_suppliers + paused }
+
+  // A ticket that never went to a supplier is judged and listed as if there were none.
+  claim if succeeds and @question.suppliers is some(suppliers) {
+    paused == 0 or (paused > 0 and any team in teams { suppliers.has(team) })
+  }
+
   // A ticket is counted as late exactly when it's over its limit, and only then can it be listed.
   spec limit = (old @question).limits.minutes[Int(ticket.priority)]
   claim before Sheet.add_short(_, _, worked, is_late) {
-    worked == ticket.clock.worked and is_late == (worked > limit)
+    worked == unpaused and is_late == (worked > limit)
   }
 
   claim before Sheet.add_long(_, _, worked, is_late) {
-    worked == ticket.clock.worked and is_late == (worked > limit)
+    worked == unpaused and is_late == (worked > limit)
   }
 
   claim Sheet.add_short.calls.size + Sheet.add_long.calls.size <= 1
   claim if succeeds and @question.counts_routes { Sheet.add_short called or Sheet.add_long called }
   claim before Best<LateTicket>.offer(_, late, _) {
-    late.number == ticket.number and late.over > 0 and limit + late.over == ticket.clock.worked
+    late.number == ticket.number
+      and late.over > 0
+      and limit + late.over == unpaused
+      and late.worked == unpaused
+      and late.waited == ticket.clock.waited + paused
+      and late.status == ticket.clock.status
+      and late.priority == ticket.priority
   }
 
   // A late ticket is passed over only if it's less late than the last one on a full list.
-  spec is_outdone = (old @worst).bar() is some(bar) and ticket.clock.worked - limit < bar.over
-  claim if succeeds and ticket.clock.worked > limit and not is_outdone {
-    Best<LateTicket>.offer called
-  }
+  spec is_outdone = (old @worst).bar() is some(bar) and unpaused - limit < bar.over
+  claim if succeeds and unpaused > limit and not is_outdone { Best<LateTicket>.offer called }
 
   clock = if @question.suppliers is some(suppliers) {
     suppliers.pause(ticket.clock, ticket.route, book, handoffs)

@@ -4,13 +4,38 @@
 import ./choice
 import ./clock { Clock }
 import ./routes { Route, Routes }
+import ./teams { Team }
 
 // Says whether each team is a supplier.
 pub data Suppliers { teams: List<Bool> }
 
+pub spec fn Suppliers.has(self, team: Team) -> Bool { team < @teams.size and @teams[team] }
+
 // A Team is a position in `names`.
 pub fn Suppliers.named(given: [Text], names: [Text]) -> Suppliers {
+  claim fails == any name in given { name.is_empty() or not names.has(name) }
+  claim if succeeds {
+    every team: Team {
+      result.has(team) == (team < names.size and given.has(names[team]))
+    }
+  }
+
   Suppliers { teams: choice.mark_teams(given, names) }
+}
+
+// The length of the kth of the stays that ended at the times `ends`.
+spec fn stay_length(ends: [u32], k: Int) -> Int {
+  if not (0 <= k < ends.size) { return 0 }
+
+  ends[k] - (if k > 0 { ends[k - 1] } else { 0 })
+}
+
+// The minutes that the desk's own teams had, among a route's first stays.
+pub spec fn Suppliers.own_minutes(self, teams: [Team], ends: [u32], stays: Int) -> Int {
+  if not (0 < stays <= teams.size) { return 0 }
+
+  @own_minutes(teams, ends, stays - 1)
+    + (if @has(teams[stays - 1]) { 0 } else { stay_length(ends, stays - 1) })
 }
 
 // Moves the suppliers' stays from a clock's worked time to its waited time. Each of the `handoffs`
@@ -18,8 +43,21 @@ pub fn Suppliers.named(given: [Text], names: [Text]) -> Suppliers {
 pub fn Suppliers.pause(self, clock: Clock, route: Route, book: Routes, handoffs: [u32]) -> Clock {
   require book.length(route) == handoffs.size + 1
 
+  spec teams = book.spelled(route)
+  spec ends = handoffs + [clock.worked]
+  claim result.worked == @own_minutes(teams, ends, teams.size)
+
+  // No minute is lost or counted twice, none is added to the worked time, and nothing else changes.
+  claim result.worked + result.waited == clock.worked + clock.waited
+  claim result.worked <= clock.worked and result.status == clock.status and result.now == clock.now
+  claim if every team in teams { not @has(team) } { result == clock }
+
   var paused: u32 = 0, began: u32 = 0
   for k in 0..handoffs.size + 1 {
+    invariant began == (if k == 0 { 0 } else { ends[k - 1] })
+    invariant began - paused == @own_minutes(teams, ends, k)
+    invariant paused == 0 or any team in teams { @has(team) }
+
     ended = handoffs.get(k) else clock.worked
     minutes = ended - began
     if @teams[book.team(route, k)] { paused += minutes }
@@ -27,6 +65,22 @@ pub fn Suppliers.pause(self, clock: Clock, route: Route, book: Routes, handoffs:
   }
 
   Clock { ..clock, worked: clock.worked - paused, waited: clock.waited + paused }
+}
+
+// However long the suppliers take, wherever they are in a route, its worked time is the same. So
+// they never make a ticket late.
+pub proof fn slow_suppliers_are_harmless(
+  suppliers: Suppliers,
+  teams: [Team],
+  quick: [u32],
+  slow: [u32],
+  stays: Int,
+) {
+  require every k, team in teams {
+    suppliers.has(team) or stay_length(quick, k) == stay_length(slow, k)
+  }
+
+  claim suppliers.own_minutes(teams, slow, stays) == suppliers.own_minutes(teams, quick, stays)
 }
 
 test "a supplier's stays are paused, whether first, last or between others" {
