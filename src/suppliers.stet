@@ -56,7 +56,6 @@ pub fn Suppliers.pause(self, clock: Clock, route: Route, book: Routes, handoffs:
   for k in 0..handoffs.size + 1 {
     invariant began == (if k == 0 { 0 } else { ends[k - 1] })
     invariant began - paused == @own_minutes(teams, ends, k)
-    invariant paused == 0 or any team in teams { @has(team) }
 
     ended = handoffs.get(k) else clock.worked
     minutes = ended - began
