@@ -30,12 +30,14 @@ list, whatever `--top` is, and still exits with 0:
 | `--from`, `--to` | | Choose the tickets opened in that period, both days included. Either may stand alone. |
 | `--priority` | | Choose the tickets whose last priority is this one. Repeat it for any of several. |
 | `--team` | | Choose the tickets that went to this team. Repeat it for any of several. |
+| `--supplier` | | Pause a ticket's clock while this team has it. Repeat it for each one. |
 | `--top` | 10, or all for `late` | How many routes, handoffs and late tickets to list |
 | `--threads`, `--chunk-bytes` | every core, and a chunk for each | These change only the speed and the memory used. |
 
-It exits with 1 for a bad line, which it names, and with 2 for a bad option, a `--team` that no line
-of the log names, or a failed read or write. If its reader stops early, as `head` does, it exits with
-141. The time zones' rules are built in, so a country's new ones need a new build.
+It exits with 1 for a bad line, which it names, and with 2 for a bad option, a `--team` or a
+`--supplier` that no line of the log names, or a failed read or write. If its reader stops early, as
+`head` does, it exits with 141. The time zones' rules are built in, so a country's new ones need a new
+build.
 
 ## A monthly review
 Give it the whole log, and choose the month. A log that's cut by hand loses what happened to that
@@ -69,6 +71,30 @@ The first of those reports begins:
   and the count of tickets left out are still of the whole log, and the second line's "of" is all the
   tickets that aren't left out.
 
+## Outside suppliers
+If your deadlines don't run while a supplier has a ticket, name each supplier as you would a `--team`.
+
+    tmp/ticket-paths sample --tickets 200000 > tmp/log.csv
+    tmp/ticket-paths report tmp/log.csv --supplier 'Vendor Management'
+    tmp/ticket-paths late tmp/log.csv --supplier 'Vendor Management' --team 'Vendor Management'
+
+That report has 29,133 late tickets in place of 34,280. The list has the 1,447 that went to Vendor
+Management and are late even without their time there, in place of 6,594.
+
+- Handing a ticket to a supplier, or opening it with one, pauses its clock until it's handed to one of
+  your own teams. A wait on the customer is a separate pause, and neither ends the other.
+- Those minutes move from the ticket's `worked` to its `waited`. Whether it's late and by how much, its
+  route's average and the rankings all follow. Ticket 101 of example.csv spent three hours with Servers,
+  so `late example.csv --supplier Servers` turns the first of these lines into the second:
+
+      101,P2,closed,225,705,300,Desk > Network > Servers > Network
+      101,P2,closed,45,525,480,Desk > Network > Servers > Network
+
+- Its status and route don't change, so a ticket that's open with a supplier can read `working`.
+- "Where the working time went" and "Costliest handoffs" don't change either, so they still show how
+  slow the suppliers are.
+- The option chooses no tickets, and works together with those that do.
+
 ## The log
 One event on each line, in time order. Blank lines and the header are skipped wherever they come.
 
@@ -97,6 +123,8 @@ has at most 1 MiB before its LF.
   clock can be up to 59 seconds out. A ticket worked from 09:00:59 to 11:00:00 and from 12:00:59 to
   14:01:00 counts as 4h01m, though a stopwatch shows 3h59m02s.
 - A **stay** is one team's turn with a ticket, and its time leaves out waits on the customer.
+- A ticket's **unpaused** time, shown as `worked`, is that of its stays, apart from those with a
+  `--supplier`. The rest of the time that it was open is shown as `waited`.
 - A **route** is the teams that a ticket went to, in order. Its average is its tickets' unpaused time.
 - A handoff's **time** is that of the stay which it begins. It's a **return** if the receiving team
   had the ticket before, and a route with a return has a **loop**.
@@ -128,6 +156,9 @@ Tickets are chosen in that last step (src/choice.stet), since any later event ma
 a route. Until then, each remembers whether it was opened in the period (src/period.stet), and `report`
 keeps the times of its handoffs (src/timesheet.stet). So the log is still read just once.
 
+Suppliers' time is taken out in that step too (src/suppliers.stet). Until then a supplier is a team like
+any other, and both commands keep the times of the handoffs.
+
 From a pipe, the threads share the parsing, and take turns to sum up one long chunk
 (src/streaming.stet).
 
@@ -154,7 +185,14 @@ was less than half as fast, so compare them with their own first row.
 | `--team Network` | 3.9 s | 3.2 s | 8.5 s | 0.8 to 0.9 GB |
 | `--from 2020-01-01`, which chooses every ticket | 4.0 s | 3.4 s | 8.5 s | 0.8 to 0.9 GB |
 
-The extra memory is for the handoffs of the tickets in the period, which `late` doesn't keep.
+The extra memory is for the handoffs of the tickets in the period, which `late` doesn't keep
+unless there's a `--supplier`. These are for the same log, on a fast day:
+
+| Options | `report` | `late` | `report` from a pipe | Either's memory |
+|-|-|-|-|-|
+| None | 0.9 s | 1.0 s | 2.8 s | 0.35 to 0.45 GB |
+| `--supplier 'Vendor Management'` | 1.2 s | 1.4 s | 3.3 s | 0.8 to 0.9 GB |
+| The same, for March 2023 | 0.9 s | 0.9 s | 3.0 s | 0.4 to 0.5 GB |
 
 Some logs give the same answers but take three to five times as long: those whose ticket numbers don't
 rise as tickets open (one huge number early on is enough), and those with more than 254 teams or with
@@ -162,9 +200,10 @@ names of over 55 bytes. The first two kinds also take several times the memory. 
 teams that all hand tickets to each other, `report` takes up to 15 times as long.
 
 ## What's proved, and what's tested
-src/history.stet states the rules for one ticket, an event at a time, with no chunks. Each stage that
-handles tickets is proved to keep to them. There's no one proof from the log's text to the output:
-what joins the stages is only tested. The proofs are about runs that don't panic.
+src/history.stet states the rules for one ticket, an event at a time, with no chunks, and with a
+supplier as a team like any other. Each stage that handles tickets is proved to keep to them. There's
+no one proof from the log's text to the output: what joins the stages is only tested. The proofs are
+about runs that don't panic.
 
 Proved of the rules:
 - Each minute of an open ticket is counted exactly once, as worked or as waiting on the customer, and
@@ -204,6 +243,15 @@ Proved of choosing:
 - A choice is refused exactly when one of its teams isn't among the log's names. Collecting those
   names, and which team the error names, are only tested.
 
+Proved of suppliers, given the times of a ticket's handoffs. Keeping those times until the log ends, and
+handing the census the right ticket's, are only tested.
+- A ticket is judged, tallied and offered for the list by exactly the minutes of its stays with your own
+  teams. So however long its suppliers take, they don't make it late.
+- The suppliers' minutes are added to its `waited`, and not to the customer's total. Its status stays.
+- A ticket that never went to a supplier is judged and offered with the times that it has without them.
+- The suppliers are exactly the teams that are named, and they're refused exactly when one isn't among
+  the log's names. Which name the error gives is only tested.
+
 Also proved:
 - The plain parser refuses a line of over 1 MiB. However long a line is, no block or piece that's read
   grows more than 2 MiB past its usual size.
@@ -215,8 +263,9 @@ Also proved:
 
 Checked at run time, by a panic, and relied on by those proofs: that the window's events are in time
 order, that shelves come in rising order, that no ticket is taken off a shelf twice, that no long
-route is used after it's given up, that a chosen ticket has a time for each of its handoffs, that no
-share is below nothing or above its whole, and any overflow or index that isn't proved safe.
+route is used after it's given up, that a ticket has a time for each of its handoffs where those are
+needed, that no share is below nothing or above its whole, and any overflow or index that isn't proved
+safe.
 
 Also only tested:
 - Reading the options, and passing them to the stages.
@@ -227,10 +276,12 @@ Also only tested:
   read back as its teams.
 - That periods and priorities add up to the whole, that a chosen ticket is listed just as it is in the
   full list, and that cuts don't change which are chosen.
+- That `--supplier` changes neither the printed line of a ticket that never went to one, nor the tables
+  of teams and handoffs.
 - That `late` writes nothing to standard error if no ticket is left out.
 
 The tests compare the findings with a plain model, test/model.stet, which goes minute by minute. They
-do so with and without a choice of tickets:
+do so with and without a choice of tickets, and with and without suppliers:
 - from files and pipes, with chunks of any size, and through both commands. The made-up desks have
   any hours, days and holidays, in seven zones, around odd clock changes and at both ends of time.
   Their tickets are numbered in six ways, and some of their teams' names need quotes.
