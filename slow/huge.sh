@@ -1,5 +1,5 @@
 #!/bin/sh
-# Runs test/large.sh on 300 million events, which takes 20 to 35 minutes and 28 GB in $TMPDIR.
+# Runs test/large.sh on 300 million events, which takes 15 to 35 minutes and 28 GB in $TMPDIR.
 # Usage: slow/huge.sh PROGRAM
 set -eu
 
