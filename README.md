@@ -200,12 +200,15 @@ names of over 55 bytes. The first two kinds also take several times the memory. 
 teams that all hand tickets to each other, `report` takes up to 15 times as long.
 
 ## What's proved, and what's tested
-src/history.stet states the rules for one ticket, an event at a time, with no chunks, and with a
-supplier as a team like any other. Each stage that handles tickets is proved to keep to them. There's
-no one proof from the log's text to the output: what joins the stages is only tested. The proofs are
-about runs that don't panic.
+The rules for timing and judging a ticket are proved, and so are the main steps that apply them. There's
+no one proof from the log's text to the output. These limits apply to all that follows:
+- What joins the stages is only tested. So it's tested, and not proved, that every ticket reaches the
+  final count just once, and that no late ticket is missing from the list or from the number printed.
+- The proofs are about whole minutes. So seconds spent waiting or with a supplier can still tip a ticket
+  over its limit, as "What the numbers mean" shows.
+- They're about runs that don't panic.
 
-Proved of the rules:
+Proved of the rules for one ticket (src/history.stet), in which a supplier is a team like any other:
 - Each minute of an open ticket is counted exactly once, as worked or as waiting on the customer, and
   no minute of a closed one is counted, or of one that hasn't been opened.
 - Only `wait` and `close` stop a ticket's clock. A wait ends only with `resume` or `close`, and a
@@ -214,7 +217,9 @@ Proved of the rules:
   A ticket's stays add up to its worked time.
 - A ticket is late exactly when its worked time exceeds its limit, and no wait can make it late.
 
-Proved of the code, stage by stage:
+Proved of the code, for each stage in "How it works". The *window* holds a thread's latest tickets, and
+the archive keeps older ones on *shelves*. A *piece* sums up some events of a ticket that isn't in the
+window, and the *census* is the final count. To *credit* a stay is to add its minutes to the totals.
 
 | Stage | What's proved | Where the proof stops |
 |-|-|-|
@@ -225,26 +230,26 @@ Proved of the code, stage by stage:
 | Pieces | A ticket's piece does just what its events would to any earlier history: its clock, priority, route and stays. So a cut changes none of them. | Getting each event and piece to its shard, in order, is only tested. |
 | Join | A chunk reports a number that's at least as high as any of its events'. A later chunk is joined only if its new tickets are above those, and is held back only if one isn't. | Reading a held chunk again is only tested. |
 | Shards | A ticket has one history in its shard, which starts from its shelf if it's on one, and otherwise from nothing. If it's on none and doesn't begin with `open`, it's counted once as left out. Any other goes on as each piece says, and each stay that ends is credited once, to the handoff that began it. | Putting the shelves in the archive, and withdrawing a ticket from its shelf, are only tested. |
-| Census | This is about the chosen tickets, which with no options are all of them. An open ticket's time up to the log's end goes to the team that has it, or to the customer. A ticket is tallied as late exactly when it's over its limit at the log's end. Just those are offered for the list, and one is passed over only if it's less late than the last on a full list. | Handing the census each ticket's clock and priority, keeping and sorting the list, and adding up the threads' results, are only tested. |
+| Census | This is about the chosen tickets, which with no options are all of them. An open ticket's time up to the log's end goes to the team that has it, or to the customer. A ticket is tallied as late exactly when it's over its limit at the log's end. Just those are offered for the list, and one is passed over only if it's less late than the last on a full list. | Finding the log's end, handing the census each ticket's clock and priority, keeping and sorting the list, and adding up the tallies, are only tested. |
 
-`late` doesn't credit the teams, so what's said of credits is about `report`. When tickets are
-chosen, the credits of the stages before the census aren't used.
+What's said of credits, tallies and the customer's total is about `report`, as `late` needs none of them.
 
 Proved of choosing:
 - A second is in the period exactly when the wall clock then shows one of its days, in any zone. Where
-  one period ends and the next begins, no second is in both or in neither. Marking each event by its
-  line's time is only tested.
-- A ticket takes the mark of its first event, and keeps it in the window, on a shelf and in its shard.
-- A ticket is chosen exactly when it has that mark, one of the priorities and one of the teams, as far
-  as each is asked for. The census counts none of any other ticket's minutes, for a team or for the
-  customer. That it doesn't tally or list one either is only tested.
+  one period ends and the next begins, no second is in both or in neither. Applying that to each line's
+  time is only tested.
+- A ticket is in the period if its first event is, and no later event changes that.
+- A ticket is chosen exactly when it's in the period, and has one of the priorities and one of the teams,
+  as far as each is asked for.
+- The census counts none of any other ticket's minutes, for a team or for the customer. It's only tested
+  that such a ticket isn't tallied or listed, and that what earlier stages credited is thrown away.
 - Given the times of a chosen ticket's handoffs, each of its stays is credited once, to the handoff that
   began it. Keeping those times until the log ends is only tested.
 - A choice is refused exactly when one of its teams isn't among the log's names. Collecting those
   names, and which team the error names, are only tested.
 
-Proved of suppliers, given the times of a ticket's handoffs. Keeping those times until the log ends, and
-handing the census the right ticket's, are only tested.
+Proved of suppliers, if the census is given the right times for a ticket's handoffs. That it's given
+them is only tested.
 - A ticket is judged, tallied and offered for the list by exactly the minutes of its stays with your own
   teams. So however long its suppliers take, they don't make it late.
 - The suppliers' minutes are added to its `waited`, and not to the customer's total. Its status stays.
