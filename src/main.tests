@@ -981,3 +981,67 @@ test "suppliers make no ticket later, and change no line of one that never went 
     expect late_lines(entries, Desk { ..desk, limits: [0; 4], suppliers: everyone }).is_empty()
   })
 }
+
+const late_in_new_york = """
+  time,ticket,event,team,priority
+  2024-07-01T13:00:00Z,1,open,Desk,P1
+  2024-07-01T17:30:00Z,1,close,,
+
+  """
+
+test "a second --hours is refused, and doesn't replace the first" with scenarios {
+  with_tool(() => {
+    write_file("log.csv", late_in_new_york)
+    expect run_command("late log.csv --hours 09:00-12:00 --hours 13:00-17:00") == CommandResult {
+      exit_code: 2,
+      stderr: "ticket-paths: --hours was given twice (see --help)\n",
+    }
+  })
+}
+
+// A good value for each option of each command.
+const good_values: Map<Text, Text> = Map.of_pairs([
+  ("--hours", "09:00-12:00"),
+  ("--days", "sat"),
+  ("--holiday", "2024-03-04"),
+  ("--zone", "UTC"),
+  ("--limits", "1h,2h,3h,4h"),
+  ("--from", "2024-03-01"),
+  ("--to", "2024-03-31"),
+  ("--priority", "P1"),
+  ("--team", "Desk"),
+  ("--supplier", "Servers"),
+  ("--top", "10"),
+  ("--threads", "1"),
+  ("--chunk-bytes", "100"),
+  ("--tickets", "5"),
+  ("--years", "5"),
+  ("--seed", "1"),
+])
+
+test "every option in a command's help is refused a second time, but for the four lists"
+    with scenarios {
+  command = each("report", "late", "sample")
+  with_tool(() => {
+    help = run_command("{command} --help").stdout
+    options = help.lines().filter_map(line => line.words().first()).filter(w => w.starts_with("--"))
+    expect not options.is_empty()
+    for option in options {
+      value = good_values.get(option) else panic("add a good value for {option}")
+      once = run_command("{command} {option} {value}", input: example)
+      expect once.exit_code == 0
+      expected = if option is "--holiday" | "--priority" | "--team" | "--supplier" {
+        once
+      } else {
+        CommandResult {
+          exit_code: 2,
+          stderr: "ticket-paths: {option} was given twice (see --help)\n",
+        }
+      }
+
+      for again in ["{option} {value}", "{option}={value}"] {
+        expect run_command("{command} {option} {value} {again}", input: example) == expected
+      }
+    }
+  })
+}
