@@ -24,6 +24,7 @@ None.
 12. Time with a supplier never makes a ticket late.
 13. A ticket that never went to a supplier has just the line in `late`'s full list that it has without
     `--supplier`, or none if it has none.
+14. No option that's given is silently overridden by another.
 
 ## Other rules
 - The log's format is the one in README.md, since the spec gives none.

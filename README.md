@@ -22,7 +22,7 @@ list, whatever `--top` is, and still exits with 0:
 
 | Option | Default | Meaning |
 |-|-|-|
-| `--hours` | `09:00-17:00` | When the desk is open, within one day. `00:00-24:00` is all day. |
+| `--hours` | `09:00-17:00` | When the desk is open. A day has just one span of hours, with no break. `00:00-24:00` is all day. |
 | `--days` | `mon-fri` | Working days, such as `sun-thu` or `mon,wed-sat` |
 | `--holiday` | | A day off. Repeat it for each one. |
 | `--zone` | `UTC` | The time zone of those hours and days, with its clock changes |
@@ -33,6 +33,9 @@ list, whatever `--top` is, and still exits with 0:
 | `--supplier` | | Pause a ticket's clock while this team has it. Repeat it for each one. |
 | `--top` | 10, or all for `late` | How many routes, handoffs and late tickets to list |
 | `--threads`, `--chunk-bytes` | every core, and a chunk for each | These change only the speed and the memory used. |
+
+Only `--holiday`, `--priority`, `--team` and `--supplier` can be repeated. Any other option that's given
+twice is a bad option, in every command, even with the same value.
 
 It exits with 1 for a bad line, which it names, and with 2 for a bad option, a `--team` or a
 `--supplier` that no line of the log names, or a failed read or write. If its reader stops early, as

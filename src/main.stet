@@ -107,7 +107,7 @@ fn run(command: Command) {
 }
 
 fn main() -> u8 {
-  command = cli.read<Command>("ticket-paths") catch e { return cli.report(e) }
+  command = cli.read<Command>("ticket-paths", reject_repeats: true) catch e { return cli.report(e) }
   run(command) catch failure {
     return match failure {
       BadLine(bad) => io.report(1, "ticket-paths: line {bad.line}: {bad.problem.message}")
