@@ -1045,3 +1045,17 @@ test "every option in a command's help is refused a second time, but for the fou
     }
   })
 }
+
+test "a zone's name that would hide late tickets is refused, and a place is asked for"
+    with scenarios {
+  stderr = "ticket-paths: --zone: that name is easily misread, so give a place, such as America/New_York, or UTC (see --help)\n"
+  with_tool(() => {
+    write_file("log.csv", late_in_new_york)
+    for command in ["late log.csv --zone EST", "report log.csv --zone Etc/GMT+1"] {
+      expect run_command(command) == CommandResult { exit_code: 2, stderr }
+    }
+
+    expect run_command("late log.csv --zone America/New_York").stdout
+      == late_list(["1,P1,closed,30,270,0,Desk"])
+  })
+}
