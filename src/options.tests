@@ -41,3 +41,34 @@ test "the calendar has the zone and the holidays" {
   calendar = parse("--zone Asia/Tokyo --holiday 1970-01-01 --holiday 1970-01-02").calendar()
   expect calendar.working_minute(4 * 86_400 + 3600) == 60
 }
+
+// The offset on the 15th of a month of 2024, in the zone that a name asks for, unless it's refused.
+fn offset_in(name: Str, month: Int) -> zone.Offset? {
+  options = parse("--zone {name}") catch _ { return none }
+  day = time.Date.parse("2024-{month.zero_pad(2)}-15") else panic("not a date")
+  options.desk_zone().offset_at(Moment.from_seconds(day.day_number() * 86_400))
+}
+
+test "a place's name for its winter time is refused, unless it moves on in summer too" {
+  var misleading = Set<Text>()
+  for place in tzdata.names() {
+    (some(winter), some(summer)) = (offset_in(place, 1), offset_in(place, 7)) else continue
+    if summer.dst and offset_in(winter.name, 7) is some(found) and found.seconds != summer.seconds {
+      misleading.add(winter.name)
+    }
+  }
+
+  // This is right for Hawaii, though not for the Aleutians.
+  expect misleading.keys() == ["HST"]
+}
+
+test "a zone's name that ends with +N or -N is refused, unless it's that far ahead of UTC" {
+  var misleading = List<Text>()
+  for name in tzdata.names() {
+    sign = name.find_last('+') else name.find_last('-') else continue
+    hours = name[sign..].to_int() else continue
+    if offset_in(name, 1) is some(found) and found.seconds != hours * 3600 { misleading.push(name) }
+  }
+
+  expect misleading == []
+}
