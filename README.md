@@ -37,6 +37,10 @@ list, whatever `--top` is, and still exits with 0:
 Only `--holiday`, `--priority`, `--team` and `--supplier` can be repeated. Any other option that's given
 twice is a bad option, in every command, even with the same value.
 
+Give `--zone` a place, such as `America/New_York`, or `UTC`. `EST`, `MST` and every name that holds
+`GMT` are bad options, as they don't mean what people take them for: `EST`, `MST` and `GMT` have no
+summer time, and `Etc/GMT+1` is an hour behind UTC.
+
 It exits with 1 for a bad line, which it names, and with 2 for a bad option, a `--team` or a
 `--supplier` that no line of the log names, or a failed read or write. If its reader stops early, as
 `head` does, it exits with 141. The time zones' rules are built in, so a country's new ones need a new

@@ -1055,6 +1055,11 @@ test "a zone's name that would hide late tickets is refused, and a place is aske
       expect run_command(command) == CommandResult { exit_code: 2, stderr }
     }
 
+    // Neither of these is in the database.
+    expect run_command("late log.csv --zone GMT+1") == CommandResult { exit_code: 2, stderr }
+    expect run_command("late log.csv --zone Mars/Olympus").stderr
+      == "ticket-paths: --zone: isn't a known time zone (see --help)\n"
+
     expect run_command("late log.csv --zone America/New_York").stdout
       == late_list(["1,P1,closed,30,270,0,Desk"])
   })

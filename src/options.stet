@@ -43,7 +43,13 @@ pub Options is cli.Cli {
 }
 
 pub type Positive = Int where it > 0
-pub type ZoneName = Text where tzdata.tzif(it) is not none, "isn't a known time zone"
+
+// EST, MST and GMT have no summer time, and Etc/GMT+1 is an hour behind UTC.
+pub type ClearName = Text
+  where it is not "EST" | "MST" and not it.contains("GMT"),
+    "that name is easily misread, so give a place, such as America/New_York, or UTC"
+
+pub type ZoneName = ClearName where tzdata.tzif(it) is not none, "isn't a known time zone"
 
 pub fn Options.desk_zone(self) -> Zone {
   tzdata.load(@zone) else panic("the zone's name was checked")

@@ -72,3 +72,9 @@ test "a zone's name that ends with +N or -N is refused, unless it's that far ahe
 
   expect misleading == []
 }
+
+test "no other name in the database is refused" {
+  for name in tzdata.names() {
+    expect (offset_in(name, 1) is none) == (name is "EST" | "MST" or name.contains("GMT"))
+  }
+}
