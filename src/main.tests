@@ -1064,3 +1064,37 @@ test "a zone's name that would hide late tickets is refused, and a place is aske
       == late_list(["1,P1,closed,30,270,0,Desk"])
   })
 }
+
+test "late first says which events it read, of the whole log" with scenarios {
+  log = """
+    time,ticket,event,team,priority
+    2024-06-28T15:00:07Z,9,close,,
+    2024-07-01T13:00:00Z,1,open,Desk,P1
+    2024-07-01T17:30:00Z,1,close,,
+    2042-07-01T13:31:00Z,2,open,Desk,P4
+
+    """
+  stderr = """
+    ticket-paths: 4 events, from 2024-06-28T15:00:07Z to 2042-07-01T13:31:00Z
+    ticket-paths: tickets left out, as they don't begin with open: 1
+
+    """
+  with_tool(() => {
+    write_file("log.csv", log)
+    desk = "--zone America/New_York --holiday 2024-07-04 --holiday 2024-07-05"
+    expect run_command("late log.csv {desk} --priority P1 --priority P1 --to 2024-07-01")
+      == CommandResult { stdout: late_list(["1,P1,closed,30,270,0,Desk"]), stderr }
+  })
+}
+
+test "late says so if it read no events, or just one" with scenarios {
+  with_tool(() => {
+    write_file("log.csv", "time,ticket,event,team,priority\n")
+    expect run_command("late log.csv")
+      == CommandResult { stdout: late_header, stderr: "ticket-paths: the log has no events\n" }
+    expect run_command("late", input: "2024-07-01T13:00:00Z,1,open,Desk,P1") == CommandResult {
+      stdout: late_header,
+      stderr: "ticket-paths: 1 event, from 2024-07-01T13:00:00Z to 2024-07-01T13:00:00Z\n",
+    }
+  })
+}
