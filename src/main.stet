@@ -8,6 +8,7 @@ import ./census { Question }
 import ./choice { UnknownTeam }
 import ./findings { Findings }
 import ./ledger { Totals }
+import ./lines
 import ./listing
 import ./options { Options }
 import ./reading
@@ -69,6 +70,20 @@ fn warn_of_left_out(count: Int) -> Stderr.write {
 }
 
 fn run(command: Command) {
+  // Before `late` prints anything, it has said which events it read.
+  claim before Stdout.write(_) {
+    command is not :late(_, _) or any analyze(_, _, _, _) returned totals {
+      any Stderr.write(line) returned _ {
+        if totals.period is some((first, last)) {
+          line
+            == "ticket-paths: {totals.events.with_noun("event")}, from {lines.format_time(first)} to {lines.format_time(last)}\n".bytes
+        } else {
+          line == "ticket-paths: the log has no events\n".bytes
+        }
+      }
+    }
+  }
+
   // Before `late` prints anything, it has said how many tickets it left out, if it left any.
   claim before Stdout.write(_) {
     command is not :late(_, _) or any analyze(_, _, _, _) returned totals {
