@@ -25,6 +25,8 @@ None.
 13. A ticket that never went to a supplier has just the line in `late`'s full list that it has without
     `--supplier`, or none if it has none.
 14. No option that's given is silently overridden by another.
+15. `late` never prints a list without first saying which events it read, just as `report` would, or
+    else exiting with 2.
 
 ## Other rules
 - The log's format is the one in README.md, since the spec gives none.
@@ -67,7 +69,8 @@ None.
   Names are ranked as the log has them, without any quotes that they're printed in.
 - The report leaves out an empty table, and the middle of a route of more than eight teams. `late`
   always prints the whole route.
-- If `late` can't write its line on the tickets left out, it still prints the list, and exits with 2.
+- If `late` can't write its line on the events that it read, or the one on the tickets left out, it
+  still prints the list, and exits with 2. If it refuses the log or a name, it writes neither.
 - A file is read up to the size that it had at the start, or to its end if that was given as 0. If it
   shrinks meanwhile, the run fails.
 - A pipe is summed up by one thread at a time, so that no long chunk of it is held in memory. The

@@ -14,9 +14,17 @@ deadlines.
 `report` prints tables, `late` lists the late tickets as CSV with the worst first, and `sample` makes
 up a log. With no file, or with `-`, the log is read from standard input.
 
+Before its list, even an empty one, `late` writes `report`'s first line to standard error. It's of the
+whole log, whatever the options, and with no events it's `ticket-paths: the log has no events`.
+
+    ticket-paths: 599,999 events, from 2020-01-06T00:00:00Z to 2022-08-10T06:36:32Z
+
+That line is worth reading, as the program can't tell a log that was cut short, or a wrong last date.
+The first hides late tickets, and the second can make every open ticket late.
+
 A ticket whose first event isn't `open` is left out, as its times can't be known. `report` counts
-those in its first table. If there are any, `late` writes the same count to standard error before its
-list, whatever `--top` is, and still exits with 0:
+those in its first table. If there are any, `late` next writes the same count to standard error,
+whatever `--top` is, and still exits with 0:
 
     ticket-paths: tickets left out, as they don't begin with open: 985
 
@@ -267,9 +275,10 @@ them is only tested.
 Also proved:
 - The plain parser refuses a line of over 1 MiB. However long a line is, no block or piece that's read
   grows more than 2 MiB past its usual size.
-- If the totals count any ticket as left out, `late` writes that count to standard error before it
-  starts its list, and fails if that line is lost. Adding up the shards' counts, and that `report`
-  finds the same number, are only tested.
+- Before it starts its list, `late` writes to standard error the totals' number of events and their
+  first and last times, or that there are none. If the totals count any ticket as left out, it writes
+  that count too. It fails if either line is lost. Adding up the totals, writing a time as text, the
+  order of the two lines, and that `report` says the same, are only tested.
 - A percentage is printed as the nearest tenth to the exact share, with a half rounded up. Which two
   numbers it's the share of is only tested.
 
@@ -290,7 +299,7 @@ Also only tested:
   full list, and that cuts don't change which are chosen.
 - That `--supplier` changes neither the printed line of a ticket that never went to one, nor the tables
   of teams and handoffs.
-- That `late` writes nothing to standard error if no ticket is left out.
+- That `late` writes just one line to standard error if no ticket is left out.
 
 The tests compare the findings with a plain model, test/model.stet, which goes minute by minute. They
 do so with and without a choice of tickets, and with and without suppliers:

@@ -60,7 +60,12 @@ fn analyze(log: Path?, options: Options, late_count: Size, counts_routes: Bool) 
   })
 }
 
-// `io.print_error` wouldn't tell if the line was lost.
+// This and the next don't use `io.print_error`, which wouldn't tell if a line was lost.
+fn say_what_was_read(totals: Totals) -> Stderr.write {
+  (first, last) = totals.period else return Stderr.write("ticket-paths: the log has no events\n")
+  Stderr.write("ticket-paths: {report.events_line(totals.events, first, last)}")
+}
+
 fn warn_of_left_out(count: Int) -> Stderr.write {
   if count == 0 { return :done }
 
@@ -95,7 +100,7 @@ fn run(command: Command) {
     }
   }
 
-  // If that line is lost, the run doesn't pass for a good one.
+  // If either line is lost, the run doesn't pass for a good one.
   claim if succeeds {
     every Stderr.write(_) returned outcome { outcome is :done }
   }
@@ -110,13 +115,16 @@ fn run(command: Command) {
     :late(log, options) => {
       rows = options.top else system.no_limit
       totals = analyze(log?.path(), options, rows, counts_routes: false)
+      said = say_what_was_read(totals)
       warned = warn_of_left_out(totals.left_out)
       io.with_stdout(add => {
         add(listing.header)
         listing.print(totals.latest, totals.team_names, rows)
       })
 
-      if warned is :failed(reason) { fail io.Error { path: "standard error", reason } }
+      if (said, warned) is (:failed(reason), _) | (_, :failed(reason)) {
+        fail io.Error { path: "standard error", reason }
+      }
     }
   }
 }

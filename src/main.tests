@@ -53,6 +53,12 @@ fn with_tool(scene: fn()) {
   scenarios.run(main, autostart: false, files: [("log", example)], scene)
 }
 
+// The line that `late` first writes to standard error, for a log of several events.
+fn events_read(log: [u8]) -> Text {
+  times = log.utf8_lossy().lines().filter(line => line[0].is_digit()).map(line => Text(line[..20]))
+  "ticket-paths: {times.size} events, from {times[0]} to {times[times.size - 1]}\n"
+}
+
 test "the example's report, from a file or a pipe, whatever the size of a chunk" with scenarios {
   with_tool(() => {
     for size in [1, 31, 32, 33, 70, 200, 4096, Int.max_value()] {
@@ -93,16 +99,18 @@ test "late lists every late ticket, with the latest first" with scenarios {
   with_tool(() => {
     first = "101,P2,closed,645,705,300,Desk > Network > Servers > Network\n"
     second = "103,P1,closed,1,180,0,Desk > Network\n"
+    stderr = events_read(example)
     expect run_command("late log --limits 179m,1h,110m,0m")
-      == CommandResult { stdout: late_header + first + second }
+      == CommandResult { stdout: late_header + first + second, stderr }
     expect run_command("late log --limits 179m,1h,110m,0m --top 1")
-      == CommandResult { stdout: late_header + first }
+      == CommandResult { stdout: late_header + first, stderr }
     expect run_command("late log --holiday 2024-03-04") == CommandResult {
       stdout: late_header + "101,P2,closed,45,525,0,Desk > Network > Servers > Network\n",
+      stderr,
     }
 
     expect run_command("late log --zone America/Los_Angeles --days sat --hours 00:00-01:00")
-      == CommandResult { stdout: late_header }
+      == CommandResult { stdout: late_header, stderr }
   })
 }
 
@@ -122,7 +130,8 @@ test "late says how many tickets it left out" with scenarios {
     write_file("log.csv", log)
     expect run_command("late log.csv") == CommandResult {
       stdout: late_header + "20,P1,closed,60,300,0,Desk\n",
-      stderr: "ticket-paths: tickets left out, as they don't begin with open: 2\n",
+      stderr: events_read(log)
+        + "ticket-paths: tickets left out, as they don't begin with open: 2\n",
     }
   })
 }
@@ -139,7 +148,8 @@ test "it says so even if it lists no ticket, but not if it refuses the log" with
     for command in ["late", "late --top 0"] {
       expect run_command(command, input: log) == CommandResult {
         stdout: late_header,
-        stderr: "ticket-paths: tickets left out, as they don't begin with open: 1\n",
+        stderr: events_read(log)
+          + "ticket-paths: tickets left out, as they don't begin with open: 1\n",
       }
     }
 
@@ -208,7 +218,8 @@ test "a name that holds > doesn't pass for a handoff" with scenarios {
   ]
   with_tool(() => {
     expect run_command("report", input: log) == CommandResult { stdout }
-    expect run_command("late", input: log) == CommandResult { stdout: late_list(rows) }
+    expect run_command("late", input: log)
+      == CommandResult { stdout: late_list(rows), stderr: events_read(log) }
   })
 }
 
@@ -237,7 +248,8 @@ test "a name doesn't pass for a formula, and no other is quoted" with scenarios 
     `7,P1,working,1,241,0,"Desk > ""@home"""`,
   ]
   with_tool(() => {
-    expect run_command("late", input: log) == CommandResult { stdout: late_list(rows) }
+    expect run_command("late", input: log)
+      == CommandResult { stdout: late_list(rows), stderr: events_read(log) }
   })
 }
 
@@ -374,7 +386,7 @@ test "both commands print what the model finds, for any desk's options" (
     flags = "{desk.options()} --top {top}{cuts}"
     for (command, stdout, stderr) in [
       ("report", report.text(expected), ""),
-      ("late", model.csv(expected.late), model.warning(expected.counts)),
+      ("late", model.csv(expected.late), model.preface(expected)),
     ] {
       expect run_command("{command} made-up {flags}") == CommandResult { stdout, stderr }
       expect run_command("{command} {flags}", input: log) == CommandResult { stdout, stderr }
@@ -523,7 +535,8 @@ test "an empty log prints as ever, but names no team" with scenarios {
   with_tool(() => {
     expect run_command("report --priority P1")
       == CommandResult { stdout: "The log has no events.\n" }
-    expect run_command("late --priority P1") == CommandResult { stdout: late_header }
+    expect run_command("late --priority P1")
+      == CommandResult { stdout: late_header, stderr: "ticket-paths: the log has no events\n" }
     for command in ["report", "late"] {
       expect run_command("{command} --team Desk --team Apps") == CommandResult {
         exit_code: 2,
@@ -551,7 +564,7 @@ fn expect_what_the_model_finds(edit rng: Rng, entries: [Entry], desk: Desk, choi
     flags = "{desk.options()} --top {top}{cuts} {shlex.join(model.arguments(choice))}"
     for (command, stdout, stderr) in [
       ("report", report.text(expected, if choice == Choice {} { none } else { choice }), ""),
-      ("late", model.csv(expected.late), model.warning(expected.counts)),
+      ("late", model.csv(expected.late), model.preface(expected)),
     ] {
       expect run_command("{command} made-up {flags}") == CommandResult { stdout, stderr }
       expect run_command("{command} {flags}", input: log) == CommandResult { stdout, stderr }
@@ -652,7 +665,7 @@ test "the date is the wall clock's, even while the desk is closed" with scenario
     write_file("log.csv", log)
     expect run_command(
       "late log.csv --from 2024-03-31 --to 2024-03-31 --zone Europe/Berlin --chunk-bytes 40"
-    ) == CommandResult { stdout }
+    ) == CommandResult { stdout, stderr: events_read(log) }
   })
 }
 
@@ -662,7 +675,8 @@ test "a ticket has to pass every option, and --top comes after choosing" with sc
     13,P1,working,1140,1380,0,Desk > Network > Desk
 
     """
-  stderr = "ticket-paths: tickets left out, as they don't begin with open: 1\n"
+  stderr = events_read(five_and_one_left_out)
+    + "ticket-paths: tickets left out, as they don't begin with open: 1\n"
   with_tool(() => {
     write_file("log.csv", five_and_one_left_out)
     expect run_command("late log.csv --from 2024-03-02 --priority P1 --team Network --top 1")
@@ -744,7 +758,8 @@ test "time with a supplier moves from worked to waited" with scenarios {
   rows = ["2,P1,closed,90,330,270,Desk > Acme > Network", "3,P1,closed,60,300,0,Network"]
   with_tool(() => {
     write_file("log.csv", two_went_to_acme)
-    expect run_command("late log.csv --supplier Acme") == CommandResult { stdout: late_list(rows) }
+    expect run_command("late log.csv --supplier Acme")
+      == CommandResult { stdout: late_list(rows), stderr: events_read(two_went_to_acme) }
   })
 }
 
@@ -814,7 +829,7 @@ test "opening with a supplier pauses the clock, and a second supplier keeps it p
   with_tool(() => {
     write_file("log.csv", log)
     expect run_command("late log.csv --supplier 'IT > Telco' --supplier Acme --supplier Acme")
-      == CommandResult { stdout: late_list(rows) }
+      == CommandResult { stdout: late_list(rows), stderr: events_read(log) }
   })
 }
 
@@ -838,7 +853,7 @@ test "a supplier's pause outlasts reopening, and changes no status" with scenari
   ]
   with_tool(() => {
     expect run_command("late --supplier Acme --chunk-bytes 50", input: log)
-      == CommandResult { stdout: late_list(rows) }
+      == CommandResult { stdout: late_list(rows), stderr: events_read(log) }
   })
 }
 
@@ -861,7 +876,7 @@ test "suppliers work together with choosing, and --top comes after both" with sc
   with_tool(() => {
     write_file("log.csv", log)
     expect run_command("late log.csv --supplier Acme --team Network --priority P1 --top 1")
-      == CommandResult { stdout: late_list(rows) }
+      == CommandResult { stdout: late_list(rows), stderr: events_read(log) }
   })
 }
 
@@ -918,8 +933,10 @@ test "a wait on the customer and a supplier's pause neither end each other nor c
 
     """
   with_tool(() => {
-    expect run_command("late --supplier Acme", input: log)
-      == CommandResult { stdout: late_list(["1,P1,waiting,60,300,60,Acme > Desk > Acme"]) }
+    expect run_command("late --supplier Acme", input: log) == CommandResult {
+      stdout: late_list(["1,P1,waiting,60,300,60,Acme > Desk > Acme"]),
+      stderr: events_read(log),
+    }
   })
 }
 

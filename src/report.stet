@@ -1,5 +1,6 @@
 // Lays out the findings, as tables for a person to read.
 import unicode { Align }
+import ./calendar { Second }
 import ./choice { Choice }
 import ./findings { Counts, Findings, HandoffRow, LateRow, RouteRow, TeamRow }
 import ./lines { Priority }
@@ -11,7 +12,7 @@ const max_teams_shown = 8
 pub fn text(findings: Findings, choice: Choice? = none) -> Text {
   (first, last) = findings.period else return "The log has no events.\n"
   [
-    "{findings.counts.events.with_noun("event")}, from {lines.format_time(first)} to {lines.format_time(last)}\n",
+    events_line(findings.counts.events, first, last),
     if choice is some(given) { choice_line(given, findings.counts) } else { "" },
     overview(findings.counts),
     time_table(findings.teams, findings.counts),
@@ -20,6 +21,11 @@ pub fn text(findings: Findings, choice: Choice? = none) -> Text {
     handoff_table(findings.handoffs),
     late_table(findings.late),
   ].join("")
+}
+
+// The report's first line, which `late` gives too.
+pub fn events_line(events: Int, first: Second, last: Second) -> Text {
+  "{events.with_noun("event")}, from {lines.format_time(first)} to {lines.format_time(last)}\n"
 }
 
 fn choice_line(choice: Choice, counts: Counts) -> Text {

@@ -66,15 +66,17 @@ expect_text numbers " late $(($(wc -l < paused.late) - 1)) "
 test "$("$PROGRAM" late small | grep -c "$vendor")" = 6594
 test "$("$PROGRAM" late small --supplier "$vendor" | grep -c "$vendor")" = 1447
 
-# Without its `open` a ticket is left out. `late` gives the report's count of those ahead of
-# its list, even to a reader that stops early.
+# Without its `open` a ticket is left out. `late` gives the report's first line and its count of
+# those ahead of its list, even to a reader that stops early.
 grep -v '7,open,' log > partial
-count=$("$PROGRAM" report partial | sed -n 's/^  left out, .* //p')
+"$PROGRAM" report partial > out
+count=$(sed -n 's/^  left out, .* //p' out)
 echo "$count" | tr -d , > found
 cut -d, -f2 partial | awk '/7$/ && !seen[$0]++ { n++ } END { print n }' | cmp - found
-echo "ticket-paths: tickets left out, as they don't begin with open: $count" > warning
+echo "ticket-paths: $(head -n 1 out)" > warning
+echo "ticket-paths: tickets left out, as they don't begin with open: $count" >> warning
 for options in '--top 0' '--threads 1' '--threads 3 --chunk-bytes 65537'; do
-  "$PROGRAM" late partial $options 2>&1 | without_notes | head -n 1 | cmp - warning
+  "$PROGRAM" late partial $options 2>&1 | without_notes | head -n 2 | cmp - warning
   cat partial | "$PROGRAM" late $options 2>&1 > /dev/null | without_notes | cmp - warning
 done
 rm partial

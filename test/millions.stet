@@ -105,7 +105,7 @@ fn make_log(desk: Desk) -> List<(Text, Text)> {
     late = model.csv(model.late_rows(chosen, chosen.size))
     flags = shlex.join(model.arguments(choice else Choice {}))
     cases.push(("report --top {top} {flags}", report.text(findings, choice)))
-    cases.push(("late {flags}", model.warning(findings.counts) + late))
+    cases.push(("late {flags}", model.preface(findings) + late))
   }
 
   cases

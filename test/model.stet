@@ -116,8 +116,10 @@ pub fn Entry.time(self, desk: Desk) -> Int { desk.start + 60 * @minute + @second
 pub fn Entry.line(self, desk: Desk) -> Text {
   team = if @kind is :open | :assign { @team[..] } else { "" }
   priority = if @kind is :open | :priority { "P{@priority + 1}" } else { "" }
-  "{zone.format("%FT%TZ", Moment.from_seconds(@time(desk)))},{@ticket},{@kind.name},{team},{priority}\n"
+  "{time_text(@time(desk))},{@ticket},{@kind.name},{team},{priority}\n"
 }
+
+fn time_text(second: Int) -> Text { zone.format("%FT%TZ", Moment.from_seconds(second)) }
 
 // `stays` has each team that the ticket went to, with its minutes there. `opened` is the second of
 // its first `open`. `worked` has the minutes in which its clock ran, and `waited` the customer's.
@@ -308,8 +310,15 @@ pub fn csv(late: [LateRow]) -> Text {
 }
 
 // What `late` writes to standard error.
-pub fn warning(counts: Counts) -> Text {
-  if counts.left_out == 0 { return "" }
+pub fn preface(findings: Findings) -> Text {
+  (first, last) = findings.period else return "ticket-paths: the log has no events\n"
+  Counts { events, left_out, .. } = findings.counts
+  var text = "ticket-paths: {events.with_commas()} {if events == 1 { "event" } else { "events" }}"
+  text.add(", from {time_text(first)} to {time_text(last)}\n")
+  if left_out > 0 {
+    text.add("ticket-paths: tickets left out, as they don't begin with open: ")
+    text.add("{left_out.with_commas()}\n")
+  }
 
-  "ticket-paths: tickets left out, as they don't begin with open: {counts.left_out.with_commas()}\n"
+  text
 }

@@ -36,10 +36,13 @@ expect_exit 0 "$PROGRAM" report pipe
 wait
 diff expected out
 
-# If `late` can't say that it left a ticket out, it still prints its list, but fails.
+# If `late` can't say what it read, or that it left a ticket out, it still prints its list, but fails.
+expect_exit 0 "$PROGRAM" late log
+expect_text err "ticket-paths: $(head -n 1 expected)"
+mv out expected
 if [ -w /dev/full ]; then
-  expect_exit 0 sh -c '"$PROGRAM" late log 2> /dev/full'
-  mv out expected
+  expect_exit 2 sh -c '"$PROGRAM" late log 2> /dev/full'
+  diff expected out
   echo '2024-03-04T13:00:00Z,2,close,,' | cat log - > partial
   expect_exit 2 sh -c '"$PROGRAM" late partial 2> /dev/full'
   diff expected out
