@@ -1115,3 +1115,30 @@ test "late says so if it read no events, or just one" with scenarios {
     }
   })
 }
+
+test "a direction mark is part of a name, in the log, in the options and in the list"
+    with scenarios {
+  (hebrew, arabic) = ("תמיכה", "دعم")
+  log = """
+    time,ticket,event,team,priority
+    2024-03-04T09:00:00Z,1,open,{hebrew}\u{200f},P1
+    2024-03-04T09:00:00Z,2,open,{hebrew},P1
+    2024-03-04T10:00:00Z,1,assign,Acme\u{200e},
+    2024-03-04T12:00:00Z,1,assign,Acme,
+    2024-03-04T14:00:00Z,1,assign,{arabic}\u{61c},
+    2024-03-04T16:00:00Z,1,close,,
+
+    """
+  route = "{hebrew}\u{200f} > Acme\u{200e} > Acme > {arabic}\u{61c}"
+  with_tool(() => {
+    write_file("log.csv", log)
+    flags = "--supplier Acme\u{200e} --team {hebrew}\u{200f}"
+    expect run_command("late log.csv {flags}") == CommandResult {
+      stdout: late_list(["1,P1,closed,60,300,120,{route}"]),
+      stderr: "ticket-paths: 6 events, from 2024-03-04T09:00:00Z to 2024-03-04T16:00:00Z\n",
+    }
+
+    printed = run_command("report log.csv {flags}").stdout
+    expect printed.contains(", team {hebrew}\u{200f}\n") and printed.ends_with("2h00m  {route}\n")
+  })
+}
