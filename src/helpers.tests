@@ -12,7 +12,8 @@ pub fn log_of(events: [Str]) -> Text {
   events.map(event => "1970-01-01T{event[..5]}:00Z{event[5..]}\n").join("")
 }
 
-// A team's name is drawn as a few of these, so that it's often on the edge of needing quotes.
+// A team's name is drawn as a few of these, so that it's often on the edge of needing quotes, or
+// has a character that can't be seen.
 pub table Scrap | text: Str {
   letter        | "A"
   long_word     | "Telecommunications and Networks"
@@ -24,6 +25,10 @@ pub table Scrap | text: Str {
   plus          | "+"
   minus         | "-"
   at            | "@"
+  no_width      | "\u{200b}"
+  left_to_right | "\u{200e}"
+  right_to_left | "\u{200f}"
+  arabic_mark   | "\u{61c}"
 }
 
 pub data Name { first: Scrap, rest: [Scrap?; 3] }

@@ -60,6 +60,35 @@ test "a team's name can't be padded with any kind of space, but may have one ins
   expect parse_action("assign,Help{space}Desk,").team == "Help{space}Desk"
 }
 
+// These two are README.md's lists.
+fn is_never_in_a_name(code: u32) -> Bool {
+  code is 0x22 | 0x2c | 0..=0x1f | 0x7f..=0x9f | 0x2028 | 0x2029 | 0x202a..=0x202e | 0x2066..=0x2069
+    | 0x10_fe80..=0x10_feff
+}
+
+fn is_a_space(code: u32) -> Bool {
+  code is 0x20 | 0xa0 | 0x1680 | 0x2000..=0x200a | 0x202f | 0x205f | 0x3000
+}
+
+fn is_taken_whole(name: Str) -> Bool {
+  action = parse_action("assign,{name},") catch _ { return false }
+  expect action.team == name
+  true
+}
+
+test "every character is taken in a name, byte for byte, unless README.md rules it out there" {
+  var wrong = List<Text>()
+  for code in u32(0)..=0x10_ffff {
+    c = Char.of(code) else continue
+    inside = not is_never_in_a_name(code)
+    at_an_end = inside and not is_a_space(code)
+    found = (is_taken_whole("{c}A"), is_taken_whole("A{c}B"), is_taken_whole("B{c}"))
+    if found != (at_an_end, inside, at_an_end) { wrong.push(code.hex(4)) }
+  }
+
+  expect wrong == []
+}
+
 test "every time reads back as it's written" (at: Second) {
   expect parse_time(format_time(at)) == at
 }
