@@ -50,7 +50,8 @@ None.
 - `assign` and `priority` take effect on a closed or waiting ticket too, and leave it closed or waiting.
 - A second `open` acts as `reopen`, `assign` and `priority` together.
 - Team names are compared byte for byte, so `desk` and `Desk` are two teams. So are two names that
-  differ only by a character with no width, such as U+200B, which Unicode doesn't count as a space.
+  differ only by a character with no width, such as U+200B or a direction mark. Unicode doesn't count
+  those as spaces, so a space next to one isn't at the name's start or end.
 - An hour that the clocks skip isn't worked, and one that they repeat is worked twice.
 - A minute is worked if the wall clock shows opening hours as that minute begins in UTC. That only
   matters where a zone's offset had odd seconds, as Liberia's did until 1972.
@@ -62,7 +63,8 @@ None.
   there's a `--team` or a `--supplier`, which no line of it names.
 - `--team` and `--supplier` take the next argument as the name, even if it begins with `-`, and may
   name the same team. The error names the first unknown `--team`, or if there's none, the first unknown
-  `--supplier`, in the same words. A name that only left-out tickets have isn't unknown.
+  `--supplier`, in the same words. A name that only left-out tickets have isn't unknown. That error
+  spells out a direction mark in what was typed, as in `"Desk\xe2\x80\x8f"`, since it may be the cause.
 - A bad line refuses the log even if it's outside the period, and comes ahead of an unknown team.
 - Routes are ranked by tickets, then more unpaused time, then fewer teams, then names. Handoffs are
   ranked by time, then count, then names. Late tickets are ranked by minutes over, then lower number.

@@ -118,9 +118,20 @@ One event on each line, in time order. Blank lines and the header are skipped wh
     2024-03-01T09:30:00Z,101,assign,Network,
     2024-03-04T12:00:00Z,101,wait,,
 
-Times are in UTC, from 1970 on, in exactly that form. A ticket is a whole number below 2^63. A team's
-name has no commas, quotes, control characters or spaces around it. Unused columns are empty. A line
-has at most 1 MiB before its LF.
+Times are in UTC, from 1970 on, in exactly that form. A ticket is a whole number below 2^63. Unused
+columns are empty. A line has at most 1 MiB before its LF.
+
+A team's name is refused if it's empty, if it isn't UTF-8, or if it has any of these:
+- a comma or a double quote (`"`)
+- a control character: U+0000 to U+001F, or U+007F to U+009F
+- a line or paragraph separator: U+2028 or U+2029
+- a direction embedding, override or isolate: U+202A to U+202E, or U+2066 to U+2069
+- one of the private characters U+10FE80 to U+10FEFF
+- a space as its first or last character: U+0020, U+00A0, U+1680, U+2000 to U+200A, U+202F, U+205F
+  or U+3000
+
+Any other name is accepted, and is compared and printed byte for byte. That includes one with U+200B,
+or with the direction marks U+200E, U+200F and U+061C, so `--team` and `--supplier` need those too.
 
 | Event | Columns | What it does |
 |-|-|-|
@@ -291,7 +302,7 @@ safe.
 Also only tested:
 - Reading the options, and passing them to the stages.
 - Parsing, and refusing the first bad line. The fast path is compared with the plain one on damaged
-  and generated lines.
+  and generated lines. Every character is tried at the start, middle and end of a name.
 - Counting routes, loops and handoffs, the rankings, and the layout.
 - Quoting names. With generated names, each of `late`'s lines is read as CSV, and its route has to
   read back as its teams.

@@ -93,12 +93,16 @@ fn parse_team(text: [u8]) -> Text {
   name = text.utf8() else fail Problem.team
   if name.is_empty()
       or unicode.trim(name) != name
-      or name.chars.any(c => c == '"' or c.is_unsafe_to_print()) {
+      or name.chars.any(c => c == '"' or (c.is_unsafe_to_print() and not is_direction_mark(c))) {
     fail Problem.team
   }
 
   name
 }
+
+// Hebrew and Arabic names often have one. Unlike the other direction controls, it opens no span
+// that could run on past the name.
+fn is_direction_mark(c: Char) -> Bool { c is '\u{200e}' | '\u{200f}' | '\u{61c}' }
 
 fn parse_priority(text: [u8]) -> Priority {
   Priority.all.first_where(priority => priority.label().bytes == text) else fail Problem.priority

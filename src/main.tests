@@ -1142,3 +1142,11 @@ test "a direction mark is part of a name, in the log, in the options and in the 
     expect printed.contains(", team {hebrew}\u{200f}\n") and printed.ends_with("2h00m  {route}\n")
   })
 }
+
+test "a name with a mark that the log's lacks is unknown, and the error shows the mark"
+    with scenarios {
+  stderr = `ticket-paths: no line of the log names the team "Desk\xe2\x80\x8f"` + "\n"
+  with_tool(() => {
+    expect run_command("late log --team Desk\u{200f}") == CommandResult { exit_code: 2, stderr }
+  })
+}

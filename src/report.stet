@@ -1,5 +1,4 @@
 // Lays out the findings, as tables for a person to read.
-import unicode { Align }
 import ./calendar { Second }
 import ./choice { Choice }
 import ./findings { Counts, Findings, HandoffRow, LateRow, RouteRow, TeamRow }
@@ -132,9 +131,27 @@ fn listing(title: Str, take heading: List<Text>, take rows: List<List<Text>>) ->
   section(title, rows, alignments)
 }
 
+type Align = left | right
+
+// The columns that have an alignment are in ASCII. Names come in one more, which is printed just as
+// it is: `unicode.format_table` would drop their direction marks.
 fn section(title: Str, rows: [List<Text>], alignments: [Align]) -> Text {
+  widths =
+    List.filled_by(alignments.size, k => rows.filter_map(row => row.get(k)?.size).max() else 0)
   var text = "\n{title}\n"
-  for line in unicode.format_table(rows, alignments).lines() { text.add("  {line}\n") }
+  for row in rows {
+    for k, cell in row {
+      text.add("  ")
+      match alignments.get(k) {
+        some(:left) => text.add(cell.pad_end(widths[k]))
+        some(:right) => text.add(cell.pad_start(widths[k]))
+        none => text.add(cell)
+      }
+    }
+
+    text.add("\n")
+  }
+
   text
 }
 

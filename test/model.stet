@@ -72,11 +72,13 @@ pub type Few = Int where 0 <= it < 4
 // With so few tickets and teams, random histories are long and full of loops.
 pub data Step { gap: Few, ticket: Few, kind: Kind, team: Few, priority: Few }
 
-// A made-up team's name. Some need quotes, though never the first two.
+// A made-up team's name. Some need quotes, though never the first two, and some differ from the one
+// before by just a direction mark.
 pub fn team_name(nth: Size) -> Text {
   match nth % 12 {
     2 => "Team > {nth}"
     4 => "{["=", "+", "-", "@"][nth / 12 % 4]}{nth}"
+    6 => "Team {nth - 1}{["\u{200f}", "\u{200e}", "\u{61c}"][nth / 12 % 3]}"
     else => "Team {nth}"
   }
 }
