@@ -1150,3 +1150,76 @@ test "a name with a mark that the log's lacks is unknown, and the error shows th
     expect run_command("late log --team Desk\u{200f}") == CommandResult { exit_code: 2, stderr }
   })
 }
+
+test "a name doesn't pass for the customer, or for two of the teams chosen" with scenarios {
+  log = """
+    time,ticket,event,team,priority
+    2024-03-04T09:00:00Z,1,open,(the customer),P1
+    2024-03-04T09:00:00Z,2,open,Major orders,P2
+    2024-03-04T10:00:00Z,2,close,,
+    2024-03-04T12:00:00Z,1,assign,Moves or Changes,
+    2024-03-04T14:00:00Z,1,wait,,
+    2024-03-04T16:00:00Z,1,close,,
+
+    """
+  stdout = """
+    6 events, from 2024-03-04T09:00:00Z to 2024-03-04T16:00:00Z
+    Tickets chosen: 2 of 2, team "(the customer)" or Major orders or "Moves or Changes"
+
+    Tickets
+      opened               2
+      still open           0   0.0%
+      came back to a team  0   0.0%
+      late                 1  50.0%
+
+    Where the working time went
+       time   share  stays  average  with
+      3h00m   37.5%      1    3h00m  "(the customer)"
+      2h00m   25.0%      1    2h00m  Moves or Changes
+      1h00m   12.5%      1    1h00m  Major orders
+      2h00m   25.0%                  (the customer)
+      8h00m  100.0%                  (total)
+
+    Commonest routes
+      tickets  share    late  average  route
+            1  50.0%  100.0%    5h00m  "(the customer)" > Moves or Changes
+            1  50.0%    0.0%    1h00m  Major orders
+
+    Costliest handoffs
+       time  handoffs  returns  average  handoff
+      2h00m         1     0.0%    2h00m  "(the customer)" > Moves or Changes
+
+    Tickets that missed their deadlines by most
+      ticket  priority  status   over  worked  waited  route
+           1        P1  closed  1h00m   5h00m   2h00m  "(the customer)" > Moves or Changes
+
+    """
+  with_tool(() => {
+    write_file("log.csv", log)
+    flags = "--team 'Moves or Changes' --team 'Major orders' --team '(the customer)'"
+    expect run_command("report log.csv {flags}") == CommandResult { stdout }
+  })
+}
+
+test "late quotes a name that begins with (, but not one that has it later, or has or"
+    with scenarios {
+  log = """
+    time,ticket,event,team,priority
+    2024-03-04T09:00:00Z,1,open,Desk (EU),P1
+    2024-03-04T09:00:00Z,2,open,Moves or Changes,P1
+    2024-03-04T10:00:00Z,1,assign,(2 more),
+    2024-03-04T14:00:00Z,1,close,,
+
+    """
+  rows = [
+    `1,P1,closed,60,300,0,"Desk (EU) > ""(2 more)"""`,
+    `2,P1,working,60,300,0,Moves or Changes`,
+  ]
+  with_tool(() => {
+    write_file("log.csv", log)
+    expect run_command("late log.csv") == CommandResult {
+      stdout: late_list(rows),
+      stderr: "ticket-paths: 4 events, from 2024-03-04T09:00:00Z to 2024-03-04T14:00:00Z\n",
+    }
+  })
+}
