@@ -1,3 +1,4 @@
+import unicode
 import zone { Zone }
 import ./calendar { Calendar }
 import ./office { Hours, Office }
@@ -25,6 +26,11 @@ pub table Scrap | text: Str {
   plus          | "+"
   minus         | "-"
   at            | "@"
+  bracket       | "("
+  word          | "or"
+  spaced_word   | " or "
+  capitals      | "OR"
+  hard_space    | "\u{a0}"
   no_width      | "\u{200b}"
   left_to_right | "\u{200e}"
   right_to_left | "\u{200f}"
@@ -35,5 +41,5 @@ pub data Name { first: Scrap, rest: [Scrap?; 3] }
 
 pub fn Name.text(self) -> Text {
   text = @first.text + @rest[..].filter_map(scrap => scrap?.text).join("")
-  if text.is_blank() { "Desk" } else { text.trim() }
+  if unicode.trim(text).is_empty() { "Desk" } else { unicode.trim(text) }
 }

@@ -70,3 +70,42 @@ test "priorities and teams come once each, ranked by their names without quotes"
   expect choice_line(choice, Counts { tickets: 1204, not_chosen: 198_796, left_out: 7 })
     == `Tickets chosen: 1,204 of 200,000, priority P1 or P4, team "=1" or B or "Z > A" or b` + "\n"
 }
+
+// Returns what's in brackets, with the brackets, leaving out whatever is in quotes.
+fn labels_in(report: Str) -> List<Text> {
+  var labels = List<Text>()
+  for k, part in report.split('"').list() {
+    if k % 2 == 1 { continue }
+    for rest in part.split('(').list()[1..] { labels.push("({rest.cut(')').0})") }
+  }
+
+  labels
+}
+
+test "a team that's named after any of the report's labels doesn't add another" {
+  labels = labels_in(text(findings_about("Desk")))
+  expect labels.has("(total)")
+  for label in labels { expect labels_in(text(findings_about(label))) == labels }
+}
+
+// Reads a list of teams as a person would: the word `or` outside quotes comes between two.
+fn read_teams(list: Str) -> List<Text> {
+  var teams: List<List<Text>> = [[]], is_in_quotes = false
+  for word in list.split(' ') {
+    if word == "or" and not is_in_quotes {
+      teams.push([])
+    } else {
+      teams[teams.size - 1].push(word)
+    }
+
+    if word.count("\"") == 1 { is_in_quotes = not is_in_quotes }
+  }
+
+  teams.map(words => Text(words.join(" ").trim_chars("\"")))
+}
+
+test "whatever the names, the teams chosen read back" (first: Name, rest: List<Name>) {
+  teams = ([first] + rest).map(name => name.text())
+  list = choice_line(Choice { teams }, Counts {}).trim_prefix("Tickets chosen: 0 of 0, team ")
+  expect read_teams(list.trim_suffix("\n")) == Set.of(teams).keys().sorted()
+}
