@@ -1,7 +1,9 @@
 # Notes
 
 ## Open questions about the spec
-None.
+- Should quoting look past characters that can't be seen? Today it goes by a name's exact bytes. So
+  U+200B or a direction mark followed by `(total)` isn't quoted, and nor is an `or` that's next to one of
+  those or to a no-break space. Such a name differs from a label or from two teams, but looks the same.
 
 ## Rules that must always hold
 1. Each working minute of a ticket's life belongs to exactly one team, which may be a supplier, or to
@@ -27,6 +29,7 @@ None.
 14. No option that's given is silently overridden by another.
 15. `late` never prints a list without first saying which events it read, just as `report` would, or
     else exiting with 2.
+16. No team's name prints as one of the report's own labels, or as two teams.
 
 ## Other rules
 - The log's format is the one in README.md, since the spec gives none.

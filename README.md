@@ -158,9 +158,12 @@ or with the direction marks U+200E, U+200F and U+061C, so `--team` and `--suppli
   holds even if the priority is given after closing, which is taken as a correction of the record. So
   a change of priority can make an old ticket late, or take it off the list.
 - A percentage is the exact share to the nearest tenth, with a half rounded up.
-- A name is printed in double quotes if it holds `>`, or begins with `=`, `+`, `-` or `@`, so that it
-  can't pass for a handoff or a spreadsheet's formula: `"IT > Desk" > Network`. In `late`, such a route
-  is a quoted CSV field, with its own quotes doubled: `"""IT > Desk"" > Network"`.
+- A name is printed in double quotes if it holds `>`, or begins with `=`, `+`, `-`, `@` or `(`, so that
+  it can't pass for a handoff, a spreadsheet's formula or a label such as `(total)`:
+  `"IT > Desk" > Network`. In `late`, such a route is a quoted CSV field, with its own quotes doubled:
+  `"""IT > Desk"" > Network"`.
+- In the `Tickets chosen` line alone, a name is also quoted if it has the word `or`, in lower case, with
+  a space (U+0020) or the name's start or end on each side: `team Desk or "Moves or Changes"`.
 
 NOTES.md has the finer points.
 
@@ -300,12 +303,14 @@ needed, that no share is below nothing or above its whole, and any overflow or i
 safe.
 
 Also only tested:
-- Reading the options, and passing them to the stages.
+- Reading the options, and passing them to the stages. Each option in the help is tried twice over, and
+  so is refused or taken as a list. Every name in the zones' data is tried as `--zone`.
 - Parsing, and refusing the first bad line. The fast path is compared with the plain one on damaged
   and generated lines. Every character is tried at the start, middle and end of a name.
 - Counting routes, loops and handoffs, the rankings, and the layout.
 - Quoting names. With generated names, each of `late`'s lines is read as CSV, and its route has to
-  read back as its teams.
+  read back as its teams. So does the `Tickets chosen` line. A team that's named after one of the
+  report's labels mustn't add another.
 - That periods and priorities add up to the whole, that a chosen ticket is listed just as it is in the
   full list, and that cuts don't change which are chosen.
 - That `--supplier` changes neither the printed line of a ticket that never went to one, nor the tables

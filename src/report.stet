@@ -3,7 +3,7 @@ import ./calendar { Second }
 import ./choice { Choice }
 import ./findings { Counts, Findings, HandoffRow, LateRow, RouteRow, TeamRow }
 import ./lines { Priority }
-import ./teams { printed }
+import ./teams { printed, printed_as_alternative }
 
 // A longer route is shown without its middle.
 const max_teams_shown = 8
@@ -39,7 +39,7 @@ fn choice_line(choice: Choice, counts: Counts) -> Text {
     .map(priority => priority.label())
   if not labels.is_empty() { line.add(", priority {labels.join(" or ")}") }
 
-  names = Set.of(choice.teams).keys().sorted().map(name => printed(name))
+  names = Set.of(choice.teams).keys().sorted().map(name => printed_as_alternative(name))
   if not names.is_empty() { line.add(", team {names.join(" or ")}") }
   line + "\n"
 }

@@ -109,3 +109,13 @@ test "whatever the names, the teams chosen read back" (first: Name, rest: List<N
   list = choice_line(Choice { teams }, Counts {}).trim_prefix("Tickets chosen: 0 of 0, team ")
   expect read_teams(list.trim_suffix("\n")) == Set.of(teams).keys().sorted()
 }
+
+test "the teams chosen are quoted for the word or, just once, and for nothing like it" {
+  for name in ["or", "or B", "A or", "A  or  B", "(A or B)", "A > B or C"] {
+    expect choice_line(Choice { teams: [name] }, Counts {}).ends_with(", team \"{name}\"\n")
+  }
+
+  for name in ["A OR B", "A Or B", "A/or B", "A or\u{a0}B", "for", "A orb", "A (or) B"] {
+    expect choice_line(Choice { teams: [name] }, Counts {}).ends_with(", team {name}\n")
+  }
+}

@@ -17,12 +17,23 @@ pub fn Roster.number(edit self, name: Str) -> Team {
 
 pub fn Roster.names(self) -> List<Text> { @numbers.keys() }
 
-// How a name is printed: in quotes if it could pass for a handoff or a spreadsheet's formula. No
-// name has a quote of its own. Rankings go by the name itself, so this is the last thing done to
-// it.
+// How a name is printed: in quotes if it could pass for a handoff, a spreadsheet's formula or one
+// of the report's labels. No name has a quote of its own. Rankings go by the name itself, so this
+// is the last thing done to it.
 pub fn printed(name: Str) -> Text {
-  if name.has('>') or name.get(0) is some('=' | '+' | '-' | '@') { "\"{name}\"" } else { name }
+  if name.has('>') or name.get(0) is some('=' | '+' | '-' | '@' | '(') {
+    quoted(name)
+  } else {
+    name
+  }
 }
+
+// How a name is printed in a list that's joined by "or".
+pub fn printed_as_alternative(name: Str) -> Text {
+  if name.split(' ').has("or") { quoted(name) } else { printed(name) }
+}
+
+fn quoted(name: Str) -> Text { "\"{name}\"" }
 
 pub locked port Teams = Roster { number, names }
 

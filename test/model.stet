@@ -77,7 +77,7 @@ pub data Step { gap: Few, ticket: Few, kind: Kind, team: Few, priority: Few }
 pub fn team_name(nth: Size) -> Text {
   match nth % 12 {
     2 => "Team > {nth}"
-    4 => "{["=", "+", "-", "@"][nth / 12 % 4]}{nth}"
+    4 => "{["=", "+", "-", "@", "("][nth / 12 % 5]}{nth}"
     6 => "Team {nth - 1}{["\u{200f}", "\u{200e}", "\u{61c}"][nth / 12 % 3]}"
     else => "Team {nth}"
   }
@@ -294,7 +294,7 @@ pub fn findings_of(
 
 // How either command prints a team's name.
 pub fn printed(name: Str) -> Text {
-  can_mislead = name.contains(">") or ["=", "+", "-", "@"].any(sign => name.starts_with(sign))
+  can_mislead = name.contains(">") or ["=", "+", "-", "@", "("].any(sign => name.starts_with(sign))
   if can_mislead { "\"{name}\"" } else { name }
 }
 
