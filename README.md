@@ -303,14 +303,14 @@ needed, that no share is below nothing or above its whole, and any overflow or i
 safe.
 
 Also only tested:
-- Reading the options, and passing them to the stages. Each option in the help is tried twice over, and
-  so is refused or taken as a list. Every name in the zones' data is tried as `--zone`.
+- Reading the options, and passing them to the stages. Each option in a command's help is given twice,
+  and every name in the zones' data is tried as `--zone`.
 - Parsing, and refusing the first bad line. The fast path is compared with the plain one on damaged
   and generated lines. Every character is tried at the start, middle and end of a name.
 - Counting routes, loops and handoffs, the rankings, and the layout.
 - Quoting names. With generated names, each of `late`'s lines is read as CSV, and its route has to
   read back as its teams. So does the `Tickets chosen` line. A team that's named after one of the
-  report's labels mustn't add another.
+  report's labels has to be told apart from it.
 - That periods and priorities add up to the whole, that a chosen ticket is listed just as it is in the
   full list, and that cuts don't change which are chosen.
 - That `--supplier` changes neither the printed line of a ticket that never went to one, nor the tables
