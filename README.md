@@ -19,9 +19,6 @@ whole log, whatever the options, and with no events it's `ticket-paths: the log 
 
     ticket-paths: 599,999 events, from 2020-01-06T00:00:00Z to 2022-08-10T06:36:32Z
 
-That line is worth reading, as the program can't tell a log that was cut short, or a wrong last date.
-The first hides late tickets, and the second can make every open ticket late.
-
 A ticket whose first event isn't `open` is left out, as its times can't be known. `report` counts
 those in its first table. If there are any, `late` next writes the same count to standard error,
 whatever `--top` is, and still exits with 0:
@@ -107,7 +104,7 @@ Management and are late even without their time there, in place of 6,594.
 
 - Its status and route don't change, so a ticket that's open with a supplier can read `working`.
 - "Where the working time went" and "Costliest handoffs" don't change either, so they still show how
-  slow the suppliers are.
+  slow the suppliers are, and the customer's row has none of their time.
 - The option chooses no tickets, and works together with those that do.
 
 ## The log
@@ -145,9 +142,6 @@ or with the direction marks U+200E, U+200F and U+061C, so `--team` and `--suppli
 
 ## What the numbers mean
 - All times are working time. A ticket that's still open is counted up to the log's last event.
-- Time is counted in whole minutes, and seconds only order the events. So each start or stop of a
-  clock can be up to 59 seconds out. A ticket worked from 09:00:59 to 11:00:00 and from 12:00:59 to
-  14:01:00 counts as 4h01m, though a stopwatch shows 3h59m02s.
 - A **stay** is one team's turn with a ticket, and its time leaves out waits on the customer.
 - A ticket's **unpaused** time, shown as `worked`, is that of its stays, apart from those with a
   `--supplier`. The rest of the time that it was open is shown as `waited`.
@@ -166,6 +160,28 @@ or with the direction marks U+200E, U+200F and U+061C, so `--team` and `--suppli
   a space (U+0020) or the name's start or end on each side: `team Desk or "Moves or Changes"`.
 
 NOTES.md has the finer points.
+
+## Limits to know
+The program gives no warning of any of these.
+- **Time is counted in whole minutes,** and seconds only order the events. So each start or stop of a
+  clock can be up to 59 seconds out. A ticket worked from 09:00:59 to 11:00:00 and from 12:00:59 to
+  14:01:00 counts as 4h01m, though a stopwatch shows 3h59m02s.
+- **A log that was cut short hides late tickets, and a wrong last date can make every open ticket
+  late.** So check the line that says which events were read.
+- **A pause that nobody ends keeps a ticket off the late list.** That happens if a `wait` has no
+  `resume`, or if a ticket is never assigned back from a supplier.
+- **A number that's used again joins two tickets** into one, which has the time of both.
+- **A supplier that's spelled in two ways is paused only under the spellings given.** Give `--supplier`
+  for each.
+- **Exports that overlap can invent a loop.** If a ticket goes from Desk to Network within a second that
+  both exports have, its route reads `Desk > Network > Desk > Network`.
+- **Two long routes can read alike in `report`,** which leaves out the middle of a route of more than
+  eight teams. `late` always prints the whole route.
+- **`late`'s list must be split at commas, and not at semicolons.** A name such as `A;=1+1;` isn't
+  quoted, so a spreadsheet that splits there would find a formula.
+- **Quoting goes by a name's exact bytes.** So an invisible character can make a name look like a label
+  or like two teams. U+200B followed by `(total)` isn't quoted, and nor is an `or` that's next to
+  U+200B, a direction mark or a no-break space.
 
 ## How it works
 1. Each thread takes a long chunk of the log, parses it (src/scanner.stet, src/familiar.stet), and
@@ -234,7 +250,7 @@ no one proof from the log's text to the output. These limits apply to all that f
 - What joins the stages is only tested. So it's tested, and not proved, that every ticket reaches the
   final count just once, and that no late ticket is missing from the list or from the number printed.
 - The proofs are about whole minutes. So seconds spent waiting or with a supplier can still tip a ticket
-  over its limit, as "What the numbers mean" shows.
+  over its limit, as "Limits to know" shows.
 - They're about runs that don't panic.
 
 Proved of the rules for one ticket (src/history.stet), in which a supplier is a team like any other:
