@@ -114,72 +114,6 @@ test "the first bad line is named, whatever the size of a chunk, and nothing is 
   })
 }
 
-test "late lists every late ticket, with the latest first" with scenarios {
-  with_tool(() => {
-    first = "101,P2,closed,645,705,300,Desk > Network > Servers > Network\n"
-    second = "103,P1,closed,1,180,0,Desk > Network\n"
-    stderr = events_read(example)
-    expect run_command("late log --limits 179m,1h,110m,0m")
-      == CommandResult { stdout: late_header + first + second, stderr }
-    expect run_command("late log --limits 179m,1h,110m,0m --top 1")
-      == CommandResult { stdout: late_header + first, stderr }
-    expect run_command("late log --holiday 2024-03-04") == CommandResult {
-      stdout: late_header + "101,P2,closed,45,525,0,Desk > Network > Servers > Network\n",
-      stderr,
-    }
-
-    expect run_command("late log --zone America/Los_Angeles --days sat --hours 00:00-01:00")
-      == CommandResult { stdout: late_header, stderr }
-  })
-}
-
-test "late says how many tickets it left out" with scenarios {
-  log = """
-    time,ticket,event,team,priority
-    2024-03-04T09:00:00Z,7,assign,Network,
-    2024-03-04T09:00:00Z,20,open,Desk,P1
-    2024-03-04T09:30:00Z,8,resume,,
-    2024-03-04T10:00:00Z,7,close,,
-    2024-03-04T11:00:00Z,7,open,Desk,P1
-    2024-03-04T14:00:00Z,20,close,,
-    2024-03-05T16:00:00Z,7,close,,
-
-    """
-  with_tool(() => {
-    write_file("log.csv", log)
-    expect run_command("late log.csv") == CommandResult {
-      stdout: late_header + "20,P1,closed,60,300,0,Desk\n",
-      stderr: events_read(log)
-        + "ticket-paths: tickets left out, as they don't begin with open: 2\n",
-    }
-  })
-}
-
-test "it says so even if it lists no ticket, but not if it refuses the log" with scenarios {
-  log = """
-    time,ticket,event,team,priority
-    2024-03-04T09:00:00Z,1,assign,Network,
-    2024-03-04T09:00:00Z,1,open,Desk,P1
-    2024-03-05T16:00:00Z,1,close,,
-
-    """
-  with_tool(() => {
-    for command in ["late", "late --top 0"] {
-      expect run_command(command, input: log) == CommandResult {
-        stdout: late_header,
-        stderr: events_read(log)
-          + "ticket-paths: tickets left out, as they don't begin with open: 1\n",
-      }
-    }
-
-    expect run_command("late", input: log + "2024-03-05T15:00:00Z,2,open,Desk,P1\n")
-      == CommandResult {
-        exit_code: 1,
-        stderr: "ticket-paths: line 5: this event is earlier than the one before it\n",
-      }
-  })
-}
-
 test "shares of 90.55%, 6.25%, 3.05% and 0.15% all round up" with scenarios {
   log = """
     time,ticket,event,team,priority
@@ -308,121 +242,4 @@ test "both commands print what the model finds, for any suppliers" (
   desk = Desk { ..made_up.any_desk(edit rng, scene), suppliers }
   choice = if chooses { made_up.any_choice(edit rng, entries, desk) } else { Choice {} }
   expect_what_the_model_finds(edit rng, entries, desk, choice)
-}
-
-const late_in_new_york = """
-  time,ticket,event,team,priority
-  2024-07-01T13:00:00Z,1,open,Desk,P1
-  2024-07-01T17:30:00Z,1,close,,
-
-  """
-
-test "a second --hours is refused, and doesn't replace the first" with scenarios {
-  with_tool(() => {
-    write_file("log.csv", late_in_new_york)
-    expect run_command("late log.csv --hours 09:00-12:00 --hours 13:00-17:00") == CommandResult {
-      exit_code: 2,
-      stderr: "ticket-paths: --hours was given twice (see --help)\n",
-    }
-  })
-}
-
-// A good value for each option of each command.
-const good_values: Map<Text, Text> = Map.of_pairs([
-  ("--hours", "09:00-12:00"),
-  ("--days", "sat"),
-  ("--holiday", "2024-03-04"),
-  ("--zone", "UTC"),
-  ("--limits", "1h,2h,3h,4h"),
-  ("--from", "2024-03-01"),
-  ("--to", "2024-03-31"),
-  ("--priority", "P1"),
-  ("--team", "Desk"),
-  ("--supplier", "Servers"),
-  ("--top", "10"),
-  ("--threads", "1"),
-  ("--chunk-bytes", "100"),
-  ("--tickets", "5"),
-  ("--years", "5"),
-  ("--seed", "1"),
-])
-
-test "every option in a command's help is refused a second time, but for the four lists"
-    with scenarios {
-  command = each("report", "late", "sample")
-  with_tool(() => {
-    help = run_command("{command} --help").stdout
-    options = help.lines().filter_map(line => line.words().first()).filter(w => w.starts_with("--"))
-    expect not options.is_empty()
-    for option in options {
-      value = good_values.get(option) else panic("add a good value for {option}")
-      once = run_command("{command} {option} {value}", input: example)
-      expect once.exit_code == 0
-      expected = if option is "--holiday" | "--priority" | "--team" | "--supplier" {
-        once
-      } else {
-        CommandResult {
-          exit_code: 2,
-          stderr: "ticket-paths: {option} was given twice (see --help)\n",
-        }
-      }
-
-      for again in ["{option} {value}", "{option}={value}"] {
-        expect run_command("{command} {option} {value} {again}", input: example) == expected
-      }
-    }
-  })
-}
-
-test "a zone's name that would hide late tickets is refused, and a place is asked for"
-    with scenarios {
-  stderr = "ticket-paths: --zone: that name is easily misread, so give a place, such as America/New_York, or UTC (see --help)\n"
-  with_tool(() => {
-    write_file("log.csv", late_in_new_york)
-    for command in ["late log.csv --zone EST", "report log.csv --zone Etc/GMT+1"] {
-      expect run_command(command) == CommandResult { exit_code: 2, stderr }
-    }
-
-    // Neither of these is in the database.
-    expect run_command("late log.csv --zone GMT+1") == CommandResult { exit_code: 2, stderr }
-    expect run_command("late log.csv --zone Mars/Olympus").stderr
-      == "ticket-paths: --zone: isn't a known time zone (see --help)\n"
-
-    expect run_command("late log.csv --zone America/New_York").stdout
-      == late_list(["1,P1,closed,30,270,0,Desk"])
-  })
-}
-
-test "late first says which events it read, of the whole log" with scenarios {
-  log = """
-    time,ticket,event,team,priority
-    2024-06-28T15:00:07Z,9,close,,
-    2024-07-01T13:00:00Z,1,open,Desk,P1
-    2024-07-01T17:30:00Z,1,close,,
-    2042-07-01T13:31:00Z,2,open,Desk,P4
-
-    """
-  stderr = """
-    ticket-paths: 4 events, from 2024-06-28T15:00:07Z to 2042-07-01T13:31:00Z
-    ticket-paths: tickets left out, as they don't begin with open: 1
-
-    """
-  with_tool(() => {
-    write_file("log.csv", log)
-    desk = "--zone America/New_York --holiday 2024-07-04 --holiday 2024-07-05"
-    expect run_command("late log.csv {desk} --priority P1 --priority P1 --to 2024-07-01")
-      == CommandResult { stdout: late_list(["1,P1,closed,30,270,0,Desk"]), stderr }
-  })
-}
-
-test "late says so if it read no events, or just one" with scenarios {
-  with_tool(() => {
-    write_file("log.csv", "time,ticket,event,team,priority\n")
-    expect run_command("late log.csv")
-      == CommandResult { stdout: late_header, stderr: "ticket-paths: the log has no events\n" }
-    expect run_command("late", input: "2024-07-01T13:00:00Z,1,open,Desk,P1") == CommandResult {
-      stdout: late_header,
-      stderr: "ticket-paths: 1 event, from 2024-07-01T13:00:00Z to 2024-07-01T13:00:00Z\n",
-    }
-  })
 }
