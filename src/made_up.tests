@@ -122,7 +122,25 @@ pub fn any_suppliers(edit rng: Rng, entries: [Entry]) -> List<Text> {
   List.filled_by(one_of(edit rng, [1, 2, named.size / 4]), _ => named[rng.below(named.size)].team)
 }
 
-pub fn log_of(entries: [Entry], desk: Desk) -> Text {
+// All that the model needs for one comparison.
+pub data Case { desk: Desk, entries: List<Entry>, choice: Choice }
+
+pub fn any_case(
+  edit rng: Rng,
+  scene: Scene,
+  numbering: Numbering,
+  event_count: Size,
+  chooses: Bool = false,
+  has_suppliers: Bool = false,
+) -> Case {
+  var desk = any_desk(edit rng, scene)
+  entries = any_entries(edit rng, numbering, event_count)
+  if has_suppliers { desk.suppliers = any_suppliers(edit rng, entries) }
+  choice = if chooses { any_choice(edit rng, entries, desk) } else { Choice {} }
+  Case { desk, entries, choice }
+}
+
+pub fn log_text(entries: [Entry], desk: Desk) -> Text {
   entries.map(entry => entry.line(desk)).join("")
 }
 

@@ -1,11 +1,6 @@
 // These tests run the real main on a simulated machine. The helpers at the top also serve the tests
 // in end_to_end/, which has a file for each subject.
-import random { Rng }
-import shlex
 import server/scenarios { CommandResult, run_command, start_command, write_file }
-import ./choice { Choice }
-import ./made_up { Numbering, Scene }
-import /test/model { Desk, Entry }
 
 pub const example: [u8] = embed "../example.csv"
 
@@ -172,74 +167,4 @@ test "a reader that goes away ends the tool with 141" with scenarios {
     process.close_output()
     expect process.wait_for_exit(1m) == 141
   })
-}
-
-test "both commands print what the model finds, for any desk's options" (
-  seed: Int,
-  scene: Scene,
-  numbering: Numbering,
-) with scenarios {
-  set_time_limit(120s)
-  var rng = random.new(seed)
-  desk = made_up.any_desk(edit rng, scene)
-  entries = made_up.any_entries(edit rng, numbering, 500)
-  (log, top) = (made_up.log_of(entries, desk), 1 + rng.below(200))
-  cuts = if rng.below(2) == 0 { "" } else { " --chunk-bytes {500 + rng.below(log.size)}" }
-  expected = model.analyze(entries, desk, top)
-  with_tool(() => {
-    write_file("made-up", log)
-    flags = "{desk.options()} --top {top}{cuts}"
-    for (command, stdout, stderr) in [
-      ("report", report.text(expected), ""),
-      ("late", model.csv(expected.late), model.preface(expected)),
-    ] {
-      expect run_command("{command} made-up {flags}") == CommandResult { stdout, stderr }
-      expect run_command("{command} {flags}", input: log) == CommandResult { stdout, stderr }
-    }
-  })
-}
-
-fn expect_what_the_model_finds(edit rng: Rng, entries: [Entry], desk: Desk, choice: Choice) {
-  (log, top) = (made_up.log_of(entries, desk), 1 + rng.below(50))
-  cuts = if rng.below(2) == 0 { "" } else { " --chunk-bytes {500 + rng.below(log.size)}" }
-  expected = model.analyze(entries, desk, top, choice)
-  with_tool(() => {
-    write_file("made-up", log)
-    flags = "{desk.options()} --top {top}{cuts} {shlex.join(model.arguments(choice))}"
-    for (command, stdout, stderr) in [
-      ("report", report.text(expected, if choice == Choice {} { none } else { choice }), ""),
-      ("late", model.csv(expected.late), model.preface(expected)),
-    ] {
-      expect run_command("{command} made-up {flags}") == CommandResult { stdout, stderr }
-      expect run_command("{command} {flags}", input: log) == CommandResult { stdout, stderr }
-    }
-  })
-}
-
-test "both commands print what the model finds, for any choice" (
-  seed: Int,
-  scene: Scene,
-  numbering: Numbering,
-) with scenarios {
-  set_time_limit(120s)
-  var rng = random.new(seed)
-  desk = made_up.any_desk(edit rng, scene)
-  entries = made_up.any_entries(edit rng, numbering, 500)
-  choice = made_up.any_choice(edit rng, entries, desk)
-  expect_what_the_model_finds(edit rng, entries, desk, choice)
-}
-
-test "both commands print what the model finds, for any suppliers" (
-  seed: Int,
-  scene: Scene,
-  numbering: Numbering,
-  chooses: Bool,
-) with scenarios {
-  set_time_limit(120s)
-  var rng = random.new(seed)
-  entries = made_up.any_entries(edit rng, numbering, 500)
-  suppliers = made_up.any_suppliers(edit rng, entries)
-  desk = Desk { ..made_up.any_desk(edit rng, scene), suppliers }
-  choice = if chooses { made_up.any_choice(edit rng, entries, desk) } else { Choice {} }
-  expect_what_the_model_finds(edit rng, entries, desk, choice)
 }

@@ -183,7 +183,7 @@ fn expect_the_models_findings(seed: Int, scene: Scene, numbering: Numbering) {
   var rng = random.new(seed)
   desk = made_up.any_desk(edit rng, scene)
   entries = made_up.any_entries(edit rng, numbering, 2000)
-  (log, calendar) = (made_up.log_of(entries, desk), made_up.calendar_of(desk))
+  (log, calendar) = (made_up.log_text(entries, desk), made_up.calendar_of(desk))
   top = [1, 3, 9999][rng.below(3)]
   expected = model.analyze(entries, desk, top)
   question = Question {
@@ -244,7 +244,7 @@ test "the chosen tickets give the model's findings, however the log is cut or re
   var rng = random.new(seed)
   desk = made_up.any_desk(edit rng, scene)
   entries = made_up.any_entries(edit rng, numbering, 2000)
-  (log, choice) = (made_up.log_of(entries, desk), made_up.any_choice(edit rng, entries, desk))
+  (log, choice) = (made_up.log_text(entries, desk), made_up.any_choice(edit rng, entries, desk))
   expected = model.analyze(entries, desk, 9999, choice)
   for is_stream in [false, true] {
     expect chosen_findings(edit rng, log, desk, choice, is_stream) == expected
@@ -263,7 +263,7 @@ test "suppliers give the model's findings, with or without a choice, however the
   suppliers = made_up.any_suppliers(edit rng, entries)
   desk = Desk { ..made_up.any_desk(edit rng, scene), suppliers }
   choice = if chooses { made_up.any_choice(edit rng, entries, desk) } else { Choice {} }
-  (log, expected) = (made_up.log_of(entries, desk), model.analyze(entries, desk, 9999, choice))
+  (log, expected) = (made_up.log_text(entries, desk), model.analyze(entries, desk, 9999, choice))
   for is_stream in [false, true] {
     expect chosen_findings(edit rng, log, desk, choice, is_stream) == expected
   }
@@ -293,7 +293,7 @@ test "periods that cover the log add up to the whole, and so do the priorities" 
   set_time_limit(120s)
   var rng = random.new(seed)
   desk = made_up.any_desk(edit rng, scene)
-  log = made_up.log_of(made_up.any_entries(edit rng, numbering, 1200), desk)
+  log = made_up.log_text(made_up.any_entries(edit rng, numbering, 1200), desk)
   calendar = made_up.calendar_of(desk)
   question = Question {
     limits: Limits { minutes: desk.limits },

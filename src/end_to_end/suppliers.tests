@@ -27,7 +27,7 @@ fn number_in(field: Str) -> Int { field.to_int() else panic("not a number") }
 
 // Returns the fields of each line that `late` prints, by ticket.
 fn late_lines(entries: [Entry], desk: Desk) -> Map<Int, List<Text>> {
-  listed = run_command("late {desk.options()}", input: made_up.log_of(entries, desk))
+  listed = run_command("late {desk.options()}", input: made_up.log_text(entries, desk))
   expect listed.exit_code == 0
   Map.of(listed.stdout.lines()[1..], line => {
     fields = line.split(',').map(field => Text(field))
