@@ -26,7 +26,8 @@ pub table Scene | zone: Str             | date: Str {
 
 pub type Numbering = rising | with_gaps | nearly_rising | reused | falling_later | one_huge
 
-fn Numbering.number(self, nth: Int) -> Int {
+// The number of the nth ticket to be opened, counting from 0.
+pub fn Numbering.number(self, nth: Int) -> Int {
   match self {
     :rising => nth
     :with_gaps => 1_000_003 * nth + nth % 7

@@ -86,34 +86,26 @@ fn findings_of(take ledger: Ledger) -> Findings {
   Findings.of(ledger.finish(always_open(), question), 999)
 }
 
-// A made-up log, with each ticket's number changed.
+// A sample log, in which the nth ticket to be opened has the number that `number` gives it.
 fn renumbered(number: fn(Int) -> Int) -> Text {
   var text = List<u8>()
   sample.write(sample.Plan { tickets: 400, years: 1 }, piece => text.extend(piece))
+  var order = Map<Text, Int>()
   text.utf8_lossy()
     .lines()[1..]
     .map(line => {
       (digits, rest) = line[21..].cut(',')
-      "{line[..21]}{number(digits.to_int() else panic("not a ticket"))},{rest else ""}\n"
+      nth = order.get_or_insert(digits, order.size)
+      "{line[..21]}{number(nth)},{rest else ""}\n"
     })
     .join("")
-}
-
-fn any_numbering() -> Text {
-  match each(0..6) {
-    0 => renumbered(n => n)
-    1 => renumbered(n => n * 1_000_003)
-    2 => renumbered(n => n ^ 3)                                // a little out of order
-    3 => renumbered(n => n % 150)                              // used again
-    4 => renumbered(n => if n < 1100 { n } else { 3000 - n })  // rising, and then falling
-    else => renumbered(n => if n == 1100 { Int.max_value() } else { n })
-  }
 }
 
 const small = Setup { block_bytes: 1000, window: 128, warm_up: 0, round: 50, strays: 100 }
 
 test "a file or a stream gives the same findings whether or not its numbers rise as guessed" {
-  log = any_numbering()
+  numbering = each(Numbering.all)
+  log = renumbered(nth => numbering.number(nth))
   var plain = Ledger()
   _ = plain.join([Summary.of(log, always_open())])
   expected = findings_of(plain)
@@ -125,7 +117,7 @@ test "a file or a stream gives the same findings whether or not its numbers rise
 }
 
 test "a chunk that's swamped with strays stops at the end of a line" {
-  log = renumbered(n => 5000 - n)
+  log = renumbered(nth => 5000 - nth)
   chunk = Chunk { from: 0, to: log.size, earlier: :highest(-1) }
   (summary, end) = read_chunk(file_of(log), chunk, always_open(), small)
   expect 0 < end < log.size / 2 and log[end - 1] == '\n'
@@ -144,7 +136,8 @@ test "a stream's last line needs no LF, and a line may be longer than many reads
 }
 
 test "the late tickets are the same if no teams are credited and no routes are counted" {
-  log = any_numbering()
+  numbering = each(Numbering.all)
+  log = renumbered(nth => numbering.number(nth))
   question = Question { limits, late_count: 999, counts_routes: false }
   quick = read_file(file_of(log), 30_000, always_open(), Setup { ..small, credits_teams: false })
   expect Findings.of(quick.finish(always_open(), question), 999).late
