@@ -73,7 +73,9 @@ pub fn Options.choice(self) -> Choice? {
 
 pub fn Options.supplier_names(self) -> List<Text> { @supplier.map(name => as_typed(name.text())) }
 
-// An argument comes with some rare characters escaped, which a log may have in a name.
+// In an argument, U+10FE80 to U+10FEFF stand for bytes that aren't UTF-8, so one that was really
+// typed comes escaped. This undoes that. A log can't have those characters, so such a name is
+// always unknown, and this changes only how the error spells it.
 fn as_typed(argument: Str) -> Text { system.raw_name_bytes(argument).into_text() else argument }
 
 pub data PriorityLabel { priority: Priority }

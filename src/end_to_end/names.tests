@@ -223,11 +223,25 @@ test "a name doesn't pass for the customer, or for two of the teams chosen" with
 }
 
 test "any name that a log can have can be chosen" with scenarios {
-  name = each("-x", "--top", "-", "@home", "a=b c", "é", "\u{10feff}")
+  name = each("-x", "--top", "-", "@home", "a=b c", "é", "\u{10fe7f}", "\u{10ff00}")
   log = example.replace("Servers", name)
   with_tool(() => {
-    expect run_command(shlex.join(["late", "--team", name]), input: log)
-      == run_command("late", input: log)
+    chosen = run_command(shlex.join(["late", "--team", name]), input: log)
+    expect chosen == run_command("late", input: log)
+    expect chosen.exit_code == 0 and chosen.stdout.contains("101,P2,closed,225,705,300,")
+  })
+}
+
+test "a name with one of the characters that stand for bytes is in no log, and so is unknown"
+    with scenarios {
+  (name, spelled) = each(("\u{10fe80}", `"\x{80}"`), ("\u{10feff}", `"\x{ff}"`))
+  with_tool(() => {
+    refused = run_command("late --team {name}", input: example.replace("Servers", name))
+    expect refused.exit_code == 1 and refused.stderr.contains("line 6: expected a team's name")
+    expect run_command("late log --team {name}") == CommandResult {
+      exit_code: 2,
+      stderr: "ticket-paths: no line of the log names the team {spelled}\n",
+    }
   })
 }
 
