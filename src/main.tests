@@ -94,6 +94,18 @@ test "CR LF, a byte-order mark and a missing last newline change nothing" with s
   })
 }
 
+test "nor do a blank line, a second header and zeros before a ticket's number" with scenarios {
+  header = "time,ticket,event,team,priority\r\n"
+  log = "\u{feff}{header}2024-03-04T09:00:00Z,007,open,Desk,P1\r\n\r\n"
+    + "{header}2024-03-04T14:00:00Z,7,close,,"
+  with_tool(() => {
+    expect run_command("late -", input: log) == CommandResult {
+      stdout: late_list(["7,P1,closed,60,300,0,Desk"]),
+      stderr: "ticket-paths: 2 events, from 2024-03-04T09:00:00Z to 2024-03-04T14:00:00Z\n",
+    }
+  })
+}
+
 test "the first bad line is named, whatever the size of a chunk, and nothing is reported"
     with scenarios {
   with_tool(() => {
@@ -106,6 +118,56 @@ test "the first bad line is named, whatever the size of a chunk, and nothing is 
       expect run_command("report --chunk-bytes {size}", input: damaged)
         == CommandResult { exit_code: 1, stderr }
     }
+  })
+}
+
+test "ties are ranked by time, then by name or number" with scenarios {
+  log = """
+    time,ticket,event,team,priority
+    2024-03-04T09:00:00Z,10,open,Apps,P1
+    2024-03-04T09:00:00Z,9,open,Desk,P1
+    2024-03-04T09:00:00Z,11,open,Storage,P4
+    2024-03-04T10:00:00Z,9,assign,Network,
+    2024-03-04T10:00:00Z,10,assign,Network,
+    2024-03-04T14:00:00Z,10,close,,
+    2024-03-04T14:00:00Z,9,close,,
+    2024-03-04T14:00:00Z,11,close,,
+
+    """
+  stdout = """
+    8 events, from 2024-03-04T09:00:00Z to 2024-03-04T14:00:00Z
+
+    Tickets
+      opened               3
+      still open           0   0.0%
+      came back to a team  0   0.0%
+      late                 2  66.7%
+
+    Where the working time went
+        time   share  stays  average  with
+       8h00m   53.3%      2    4h00m  Network
+       5h00m   33.3%      1    5h00m  Storage
+       1h00m    6.7%      1    1h00m  Apps
+       1h00m    6.7%      1    1h00m  Desk
+       0h00m    0.0%                  (the customer)
+      15h00m  100.0%                  (total)
+
+    Commonest routes
+      tickets  share  late  average  route
+            1  33.3%  0.0%    5h00m  Storage
+
+    Costliest handoffs
+       time  handoffs  returns  average  handoff
+      4h00m         1     0.0%    4h00m  Apps > Network
+
+    Tickets that missed their deadlines by most
+      ticket  priority  status   over  worked  waited  route
+           9        P1  closed  1h00m   5h00m   0h00m  Desk > Network
+
+    """
+  with_tool(() => {
+    write_file("log.csv", log)
+    expect run_command("report log.csv --top 1") == CommandResult { stdout }
   })
 }
 
@@ -153,8 +215,11 @@ test "shares of 90.55%, 6.25%, 3.05% and 0.15% all round up" with scenarios {
 
 test "an empty log, a missing one and a bad option" with scenarios {
   with_tool(() => {
-    write_file("empty", "")
-    expect run_command("report empty") == CommandResult { stdout: "The log has no events.\n" }
+    for contents in ["", "time,ticket,event,team,priority\n"] {
+      write_file("empty", contents)
+      expect run_command("report empty") == CommandResult { stdout: "The log has no events.\n" }
+    }
+
     expect run_command("report x")
       == CommandResult { exit_code: 2, stderr: "ticket-paths: \"x\": no such file or folder\n" }
     expect run_command("report log --hours 17:00-09:00").exit_code == 2

@@ -87,8 +87,9 @@ test "the date is the wall clock's, even while the desk is closed" with scenario
 }
 
 test "a period that ends before it begins is refused" with scenarios {
+  command = each("report", "late")
   with_tool(() => {
-    expect run_command("late log --from 2024-03-02 --to 2024-03-01")
+    expect run_command("{command} log --from 2024-03-02 --to 2024-03-01")
       == CommandResult { exit_code: 2, stderr: "ticket-paths: --from is after --to (see --help)\n" }
   })
 }
