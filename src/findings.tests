@@ -4,10 +4,11 @@ import ./calendar { Calendar }
 import ./census { Question }
 import ./clock { Kind }
 import ./deadlines { Limits }
+import ./helpers { summary_of }
 import ./ledger { Ledger }
 import /test/model { Entry, Few, Step }
 import ./office { Hours, Office }
-import ./summary { Earlier, Setup, Summary }
+import ./summary { Earlier, Setup }
 
 fn analyze(chunks: [Text], top: Size, follows: Bool) -> Findings {
   week = [true, true, true, true, true, false, false]
@@ -17,9 +18,9 @@ fn analyze(chunks: [Text], top: Size, follows: Bool) -> Findings {
   for batch in chunks.chunks(3) {
     // Each chunk guesses which tickets are new, and one that may be wrong is summarized again.
     earlier: Earlier = if follows { :at_least(ledger.highest) } else { :unordered }
-    joined = ledger.join(batch.map(chunk => Summary.of(chunk, calendar, earlier, setup)))
+    joined = ledger.join(batch.map(chunk => summary_of(chunk, calendar, earlier, setup)))
     for chunk in batch[joined..] {
-      expect ledger.join([Summary.of(chunk, calendar, :highest(ledger.highest), setup)]) == 1
+      expect ledger.join([summary_of(chunk, calendar, :highest(ledger.highest), setup)]) == 1
     }
   }
 

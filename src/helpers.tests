@@ -2,6 +2,8 @@ import unicode
 import zone { Zone }
 import ./calendar { Calendar }
 import ./office { Hours, Office }
+import ./scanner { Scanner }
+import ./summary { Earlier, Setup, Summarizer, Summary }
 
 // A calendar in which every minute is a working minute.
 pub fn always_open() -> Calendar {
@@ -11,6 +13,18 @@ pub fn always_open() -> Calendar {
 // Makes a log of lines such as "00:05,1,wait,,", on the first day of 1970.
 pub fn log_of(events: [Str]) -> Text {
   events.map(event => "1970-01-01T{event[..5]}:00Z{event[5..]}\n").join("")
+}
+
+// Summarizes a chunk that's in memory. It has to consist of whole lines.
+pub fn summary_of(
+  chunk: [u8],
+  calendar: Calendar,
+  earlier: Earlier = :unordered,
+  setup: Setup = Setup {},
+) -> Summary {
+  var scanner = Scanner(), summarizer = Summarizer(earlier, setup)
+  scanner.scan(chunk, calendar, events => summarizer.add(events), setup.period)
+  summarizer.finish(scanner.outline)
 }
 
 // A team's name is drawn as a few of these, so that it's often on the edge of needing quotes, or

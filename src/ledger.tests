@@ -1,5 +1,5 @@
 import ./deadlines { Limits }
-import ./helpers { always_open, log_of }
+import ./helpers { always_open, log_of, summary_of }
 import ./summary { Earlier }
 
 // Each chunk is a list of events.
@@ -8,7 +8,7 @@ fn totals_of(chunks: [List<Str>]) -> Totals {
   follows = each(false, true)
   for events in chunks {
     earlier: Earlier = if follows { :highest(ledger.highest) } else { :unordered }
-    joined = ledger.join([Summary.of(log_of(events), always_open(), earlier)])
+    joined = ledger.join([summary_of(log_of(events), always_open(), earlier)])
     expect joined == 1
   }
 
@@ -64,7 +64,7 @@ test "time can't go back across a cut, and lines are numbered across cuts" {
 test "a chunk that took a second open for a new ticket isn't joined, nor any after it" {
   summaries = [
     "00:01,5,wait,,", "00:02,6,open,Desk,P1", "00:03,5,open,Desk,P1", "00:04,7,open,Desk,P1",
-  ].map(event => Summary.of(log_of([event]), always_open(), :highest(-1)))
+  ].map(event => summary_of(log_of([event]), always_open(), :highest(-1)))
   var ledger = Ledger()
   expect ledger.join(summaries) == 2 and ledger.events == 2
 }

@@ -6,7 +6,7 @@ import ./census { Question }
 import ./choice { Choice }
 import ./deadlines { Limits }
 import ./findings { Findings }
-import ./helpers { always_open, log_of }
+import ./helpers { always_open, log_of, summary_of }
 import ./lines { Priority, Problem }
 import ./made_up { Numbering, Scene }
 import /test/model { Desk }
@@ -28,7 +28,7 @@ test "blocks of any size give the same summary, even if a line is longer than on
   chunk = Chunk { from: 0, to: log.size, earlier: each(Earlier.unordered, Earlier.highest(-1)) }
   block_bytes = each(1..=200)
   expect read_chunk(file_of(log), chunk, always_open(), Setup { block_bytes })
-    == (Summary.of(log, always_open(), chunk.earlier), log.size)
+    == (summary_of(log, always_open(), chunk.earlier), log.size)
 }
 
 test "a cut moves forward to the start of a line" {
@@ -107,7 +107,7 @@ test "a file or a stream gives the same findings whether or not its numbers rise
   numbering = each(Numbering.all)
   log = renumbered(nth => numbering.number(nth))
   var plain = Ledger()
-  _ = plain.join([Summary.of(log, always_open())])
+  _ = plain.join([summary_of(log, always_open())])
   expected = findings_of(plain)
   for chunk_bytes in [ChunkBytes(2000), 30_000, 1_000_000] {
     expect findings_of(read_file(file_of(log), chunk_bytes, always_open(), small)) == expected

@@ -1,5 +1,4 @@
-import ./helpers { always_open, log_of }
-import ./summary { Summary }
+import ./helpers { always_open, log_of, summary_of }
 
 test "a ticket's handoffs are all kept, wherever it leaves its shelf" {
   events: List<Str> = [
@@ -14,8 +13,8 @@ test "a ticket's handoffs are all kept, wherever it leaves its shelf" {
   cut = each(0..events.size)
   var archive = Archive(), shard = Shard(keeps_stays: true)
   setup = summary.Setup { keeps_stays: true }
-  archive.add(Summary.of(log_of(events[..cut]), always_open(), :highest(-1), setup).shelves)
-  for part in Summary.of(log_of(events[cut..]), always_open()).rounds.flatten() {
+  archive.add(summary_of(log_of(events[..cut]), always_open(), :highest(-1), setup).shelves)
+  for part in summary_of(log_of(events[cut..]), always_open()).rounds.flatten() {
     shard.join(part, archive)
   }
 

@@ -6,7 +6,6 @@ part proofs/pieces
 
 import system
 import ./archive { Shelf }
-import ./calendar { Calendar }
 import ./clock { Clock, Lanes, Span }
 import ./events { Event, Events, TicketNumber }
 import ./history { Life, Stays, first_of }
@@ -14,7 +13,7 @@ import ./index { Index }
 import ./lines { Priority }
 import ./pairs { PairSums }
 import ./period { Period }
-import ./scanner { Outline, Scanner }
+import ./scanner { Outline }
 import ./teams { Team, no_team }
 import ./window { Capacity, Window }
 
@@ -131,18 +130,6 @@ pub data Setup {
 // What a thread knows about the tickets before its chunk. With `at_least`, it has to guess which
 // tickets are new, and the join checks that. With `unordered`, it takes none for new.
 pub type Earlier = highest(Int) | at_least(Int) | unordered
-
-// Summarizes a chunk that's in memory. It has to consist of whole lines.
-pub fn Summary.of(
-  chunk: [u8],
-  calendar: Calendar,
-  earlier: Earlier = :unordered,
-  setup: Setup = Setup {},
-) -> Summary {
-  var scanner = Scanner(), summarizer = Summarizer(earlier, setup)
-  scanner.scan(chunk, calendar, events => summarizer.add(events), setup.period)
-  summarizer.finish(scanner.outline)
-}
 
 // Takes a chunk's events in order. `pending` has the strays since the last round, by shard.
 pub type Summarizer {
