@@ -7,6 +7,7 @@ import masks
 import ./calendar { Calendar, Second, time_goes_forward }
 import ./clock { Minute }
 import ./events { Change, Events, TicketNumber, batch_size }
+import ./index { golden_factor }
 import ./teams { no_team }
 
 // A line is read with loads that may reach this far from its start, whatever its length.
@@ -438,7 +439,7 @@ inline fn key_of(text: [u8], size: Size) -> Key {
 inline fn slot_of(key: Key) -> Int {
   var folded: u64 = 0
   for k in 0..key_bytes / 8 { folded = folded +% key[k].rotate_left(7 * k) }
-  Int((folded *% 0x9e37_79b9_7f4a_7c15) >> 49)
+  Int((folded *% golden_factor) >> 49)
 }
 
 inline fn is_same(a: Key, b: Key) -> Bool {

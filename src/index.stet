@@ -3,6 +3,11 @@
 
 const empty: u64 = 0
 
+// 2^64 divided by the golden ratio, as in Fibonacci hashing. Multiplying by it spreads keys that
+// differ by a regular step evenly over the product's high bits. It's odd, so no two products are
+// equal.
+pub const golden_factor: u64 = 0x9e37_79b9_7f4a_7c15
+
 // A slot has 32 bits of a hash above the item's position plus one. So the table grows without
 // reading any item, and a search rarely reads one that it isn't looking for. For the
 // proofs, `hashes` has each item's hash.
@@ -41,9 +46,8 @@ pub fn Index.new(min_slots: Size = 16) -> Index {
 
 // Mixes a key so that each of its bits affects both ends of the result.
 pub inline fn hash(key: u64) -> u64 {
-  factor = u64(0x9e37_79b9_7f4a_7c15)
-  mixed = (key *% factor) ^ key.mul_high(factor)
-  (mixed ^ (mixed >> 32)) *% factor
+  mixed = (key *% golden_factor) ^ key.mul_high(golden_factor)
+  (mixed ^ (mixed >> 32)) *% golden_factor
 }
 
 // Returns the position of the item with this hash that `is_match` accepts. If there's none it

@@ -1,7 +1,7 @@
 // Counts the tickets of each route. There can be millions of routes, most of them taken once, and
 // one table of them all would miss the cache at every step. So a small table counts the common
 // ones, and the rest are sorted into bins by hash, which are then added up one at a time.
-import ./index { Index }
+import ./index { Index, golden_factor }
 import ./routes { Route, no_route }
 import ./teams { Team }
 
@@ -52,7 +52,7 @@ inline fn Sheet.bin_of(self, route: Route) -> edit Bin {
 
 // A route keeps its slot once it has come twice.
 pub inline fn Sheet.add_short(edit self, route: Route, worked: u32, is_late: Bool) {
-  edit slot = @slots[place(route *% 0x9e37_79b9_7f4a_7c15, @slots.size)]
+  edit slot = @slots[place(route *% golden_factor, @slots.size)]
   if slot.route == route {
     slot.tally.add(tally_of(worked, is_late))
   } else if slot.tally.tickets > 1 {
@@ -78,9 +78,7 @@ fn Sheet.set_aside(edit self, sum: Sum) {
 
 pub fn Sheet.add_long(edit self, teams: [Team], worked: u32, is_late: Bool) {
   var hash: u64 = 0
-  for team in teams {
-    hash = (hash.rotate_left(23) ^ u64(team)) *% 0x9e37_79b9_7f4a_7c15
-  }
+  for team in teams { hash = (hash.rotate_left(23) ^ u64(team)) *% golden_factor }
 
   @bin_of(hash).long.get_or_insert(teams, Tally {}).add(tally_of(worked, is_late))
 }
