@@ -128,7 +128,9 @@ pub spec fn Span.adds(self, before: Span, kind: Kind, at: Minute) -> Bool {
 
 pub inline fn Span.add(edit self, kind: Kind, at: Minute) {
   require @last <= at
-  claim @adds(old self, kind, at)
+  proved require @is_possible()
+  claim @adds(old self, kind, at) and @is_possible()
+  claim never panics
 
   elapsed = at - @last
   @last = at
@@ -142,6 +144,10 @@ pub inline fn Span.add(edit self, kind: Kind, at: Minute) {
 
 // Carries the clock over the gap before the span, in the status that it has, and then through it.
 pub inline fn Clock.through(self, span: Span) -> Clock {
+  require @now <= span.first
+  proved require span.is_possible()
+  claim never panics
+
   start = @at(span.first)
   lane = Int(@status)
   Clock {
@@ -218,39 +224,4 @@ pub proof fn a_meter_starts_at_zero(now: Minute) { claim shows(0, Clock.unopened
 
 pub spec fn shows(meter: Meter, clock: Clock) -> Bool {
   meter +% pace(clock.status) *% u64(clock.now) == u64(clock.worked) + u64(clock.waited) * (1 << 32)
-}
-
-// An event, and whether the log is cut into chunks just before it.
-pub data Step { kind: Kind, at: Minute, follows_cut: Bool }
-
-// States the rule that cuts change nothing, for the prover. It runs any history that's in time
-// order both one event at a time, and as spans that are joined in order.
-pub fn cuts_change_nothing(start: Clock, steps: [Step]) -> Bool {
-  require every k in 0..steps.size {
-    steps[k].at >= if k == 0 { start.now } else { steps[k - 1].at }
-  }
-
-  claim result
-  claim never panics
-
-  var whole = start, joined = start, span = Span.empty(start.now)
-  for k, step in steps {
-    invariant whole.now == if k == 0 { start.now } else { steps[k - 1].at }
-    invariant joined.now <= span.first <= span.last
-    invariant every lane in 0..3 {
-      span.worked[lane] + span.waited[lane] <= span.last - span.first
-    }
-
-    invariant joined.through(span) == whole
-
-    whole = Clock { ..whole.at(step.at), status: status_after(whole.status, step.kind) }
-    if step.follows_cut {
-      joined = joined.through(span)
-      span = Span.empty(step.at)
-    }
-
-    span.add(step.kind, step.at)
-  }
-
-  joined.through(span) == whole
 }

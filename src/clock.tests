@@ -37,13 +37,15 @@ test "the longest life fits" {
 }
 
 test "any history can be cut anywhere" (history: List<(Kind, u16, Bool)>) {
-  var steps = List<Step>(), at: Minute = 0
+  var whole = Clock.unopened(0), chunks = List<List<(Kind, Minute)>>()
   for (kind, gap, follows_cut) in history {
-    at += gap
-    steps.push(Step { kind, at, follows_cut })
+    at = whole.now + u32(gap)
+    whole = Clock { ..whole.at(at), status: status_after(whole.status, kind) }
+    if follows_cut or chunks.is_empty() { chunks.push([]) }
+    chunks[chunks.size - 1].push((kind, at))
   }
 
-  expect cuts_change_nothing(Clock.unopened(0), steps)
+  expect clock_after(chunks) == whole
 }
 
 test "a meter keeps the same time as a clock, early or late in the calendar" (
