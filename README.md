@@ -303,8 +303,8 @@ them is only tested.
   the log's names. Which name the error gives is only tested.
 
 Also proved:
-- The plain parser refuses a line of over 1 MiB. However long a line is, no block or piece that's read
-  grows more than 2 MiB past its usual size.
+- The plain parser refuses a line of over 1 MiB. However long a line is, no block of a file or portion of
+  a pipe grows more than 2 MiB past its usual size.
 - Before it starts its list, `late` writes to standard error the totals' number of events and their
   first and last times, or that there are none. If the totals count any ticket as left out, it writes
   that count too. It fails if either line is lost. Adding up the totals, writing a time as text, the

@@ -9,9 +9,9 @@ pub type Second = Int where 0 <= it <= time.max_millis / 1000
 
 const last_minute = time.max_millis / 60_000
 
-// A period, starting at the UTC minute `from`, in which the wall clock is `offset` minutes ahead.
-// `correction` makes the count of working minutes go on smoothly from the era before, although the
-// wall clock has jumped.
+// A stretch of time, starting at the UTC minute `from`, in which the wall clock is `offset` minutes
+// ahead. `correction` makes the count of working minutes go on smoothly from the era before,
+// although the wall clock has jumped.
 type Era { from: Int, offset: Offset, correction: Int }
 type Offset = Int where -20_000 <= it <= 20_000
 

@@ -1,9 +1,8 @@
 // Turns a log's totals into the rows of the report. All times are in working minutes. Every
 // ranking has a last tie-breaker, so its order depends only on the log.
 import parallel
-import ./calendar { Second }
 import ./deadlines { LateTicket, is_later }
-import ./ledger { Totals }
+import ./ledger { Extent, Totals }
 import ./pairs { PairSums }
 import ./ranking { Best }
 import ./routes { no_route }
@@ -44,7 +43,7 @@ pub data Counts {
 
 // `teams` has every team that had a ticket. Each other list has just its top rows.
 pub data Findings {
-  period: (Second, Second)?,
+  extent: Extent?,
   counts: Counts,
   teams: List<TeamRow>,
   routes: List<RouteRow>,
@@ -69,7 +68,7 @@ pub fn Findings.of(totals: Totals, top: Size) -> Findings {
   )
 
   Findings {
-    period: totals.period,
+    extent: totals.extent,
     counts: Counts {
       events: totals.events,
       tickets: survey.all.tickets,

@@ -14,7 +14,10 @@ import ./teams { Handoff, Teams }
 // A thread counts this many shelves at a time.
 const shelves_per_share = 64
 
-// `period` has the times of the first event and the last. No ticket so far is above `highest`.
+// The times of a log's first event and its last.
+pub type Extent = (Second, Second)
+
+// No ticket so far is above `highest`.
 pub type Ledger {
   shards: List<Shard>,
   archive: Archive = Archive(),
@@ -22,14 +25,14 @@ pub type Ledger {
   pub readonly highest: Int = -1,
   lines: Int = 0,
   events: Int = 0,
-  period: (Second, Second)? = none,
+  extent: Extent? = none,
 }
 
 // A whole log, added up. A Team is a position in `team_names`. The last two lists have an item for
 // each share of the tickets.
 pub data Totals {
   events: Int,
-  period: (Second, Second)?,
+  extent: Extent?,
   team_names: List<Text>,
   bin_count: Size,
   left_out: Int = 0,
@@ -115,13 +118,13 @@ spec fn highest_after(before: Int, summaries: [Summary]) -> Int {
 // Checks that some lines follow on from those before, and counts them.
 pub fn Ledger.accept(edit self, outline: Outline) {
   spec goes_back =
-    outline.first is some((_, first)) and old @period is some((_, last)) and first < last
+    outline.first is some((_, first)) and old @extent is some((_, last)) and first < last
   claim fails == (goes_back or outline.bad_line is not none)
 
   if outline.first is some((line, first)) {
-    (start, last) = @period else (first, first)
+    (start, last) = @extent else (first, first)
     if first < last { fail BadLine { line: @lines + line, problem: :out_of_order } }
-    @period = (start, outline.last)
+    @extent = (start, outline.last)
   }
 
   if outline.bad_line is some(bad) { fail BadLine { ..bad, line: @lines + bad.line } }
@@ -132,13 +135,13 @@ pub fn Ledger.accept(edit self, outline: Outline) {
 
 // Ends the log at its last event, and counts the tickets.
 pub fn Ledger.finish(take self, calendar: Calendar, question: Question) -> Totals {
-  end = calendar.working_minute(if @period is some((_, last)) { last } else { 0 })
+  end = calendar.working_minute(if @extent is some((_, last)) { last } else { 0 })
   var shelves = @archive.into_shelves()
   tickets = @shards.sum(shard => shard.size()) + shelves.sum(shelf => shelf.size())
   bin_count = if question.counts_routes { tallies.bins_for(tickets) } else { 1 }
   var totals = Totals {
     events: @events,
-    period: @period,
+    extent: @extent,
     team_names: Teams.names(),
     bin_count,
     stay_minutes: take @stay_minutes,

@@ -62,7 +62,7 @@ fn analyze(log: Path?, options: Options, late_count: Size, counts_routes: Bool) 
 
 // This and the next don't use `io.print_error`, which wouldn't tell if a line was lost.
 fn say_what_was_read(totals: Totals) -> Stderr.write {
-  (first, last) = totals.period else return Stderr.write("ticket-paths: the log has no events\n")
+  (first, last) = totals.extent else return Stderr.write("ticket-paths: the log has no events\n")
   Stderr.write("ticket-paths: {report.events_line(totals.events, first, last)}")
 }
 
@@ -79,7 +79,7 @@ fn run(command: Command) {
   claim before Stdout.write(_) {
     command is not :late(_, _) or any analyze(_, _, _, _) returned totals {
       any Stderr.write(line) returned _ {
-        if totals.period is some((first, last)) {
+        if totals.extent is some((first, last)) {
           line
             == "ticket-paths: {totals.events.with_noun("event")}, from {lines.format_time(first)} to {lines.format_time(last)}\n".bytes
         } else {

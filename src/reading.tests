@@ -157,7 +157,7 @@ fn read_somehow(
   setup = Setup {
     ..base,
     block_bytes: 1 + rng.below(20_000),
-    piece_bytes: 1 + rng.below([300, 20_000][rng.below(2)]),
+    portion_bytes: 1 + rng.below([300, 20_000][rng.below(2)]),
     window: [128, 256, 1024][rng.below(3)],
     warm_up: [0, 0, 100][rng.below(3)],
     round: 1 + rng.below(500),

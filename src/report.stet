@@ -9,7 +9,7 @@ import ./teams { printed, printed_as_alternative }
 const max_teams_shown = 8
 
 pub fn text(findings: Findings, choice: Choice? = none) -> Text {
-  (first, last) = findings.period else return "The log has no events.\n"
+  (first, last) = findings.extent else return "The log has no events.\n"
   [
     events_line(findings.counts.events, first, last),
     if choice is some(given) { choice_line(given, findings.counts) } else { "" },
@@ -83,7 +83,7 @@ fn time_table(teams: [TeamRow], counts: Counts) -> Text {
 }
 
 fn route_table(title: Str, routes: [RouteRow], counts: Counts) -> Text {
-  listing(title, ["tickets", "share", "late", "average", "route"], routes.map(route => [
+  ranked_table(title, ["tickets", "share", "late", "average", "route"], routes.map(route => [
     route.tickets.with_commas(),
     percent(route.tickets, counts.tickets),
     percent(route.late, route.tickets),
@@ -93,7 +93,7 @@ fn route_table(title: Str, routes: [RouteRow], counts: Counts) -> Text {
 }
 
 fn handoff_table(handoffs: [HandoffRow]) -> Text {
-  listing(
+  ranked_table(
     "Costliest handoffs",
     ["time", "handoffs", "returns", "average", "handoff"],
     handoffs.map(handoff => [
@@ -107,7 +107,7 @@ fn handoff_table(handoffs: [HandoffRow]) -> Text {
 }
 
 fn late_table(late: [LateRow]) -> Text {
-  listing(
+  ranked_table(
     "Tickets that missed their deadlines by most",
     ["ticket", "priority", "status", "over", "worked", "waited", "route"],
     late.map(row => [
@@ -123,7 +123,7 @@ fn late_table(late: [LateRow]) -> Text {
 }
 
 // A table whose last column is a route. It's left out if it has no rows.
-fn listing(title: Str, take heading: List<Text>, take rows: List<List<Text>>) -> Text {
+fn ranked_table(title: Str, take heading: List<Text>, take rows: List<List<Text>>) -> Text {
   if rows.is_empty() { return "" }
 
   alignments = List.filled(heading.size - 1, Align.right)

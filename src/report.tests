@@ -13,7 +13,7 @@ expect short_route(letters(9)) == "A > B > C > D > E > (2 more) > H > I"
 test "a table with no rows is left out" {
   counts = Counts { events: 1, left_out: 1 }
   findings = Findings {
-    period: (0, 0),
+    extent: (0, 0),
     counts,
     teams: [],
     routes: [],
@@ -50,7 +50,7 @@ fn findings_about(name: Str) -> Findings {
   }
 
   Findings {
-    period: (0, 0),
+    extent: (0, 0),
     counts: Counts { tickets: 3, worked: 3 },
     teams: [TeamRow { name, stays: 1 }],
     routes,

@@ -1,6 +1,6 @@
-// Reads a log that can only be read in order, such as a pipe. The cores take turns to read a piece,
-// and then parse it. A long chunk can't be held in memory for a core of its own, so the pieces'
-// events are passed in order to one summarizer, whose work is much quicker than the pipe.
+// Reads a log that can only be read in order, such as a pipe. The cores take turns to read a
+// portion, and then parse it. A long chunk can't be held in memory for a core of its own, so the
+// portions' events are passed in order to one summarizer, whose work is much quicker than the pipe.
 import cores
 import io
 import system
@@ -13,7 +13,7 @@ import ./period { Period }
 import ./scanner { Outline, Scanner }
 import ./summary { ChunkBytes, Setup, Summarizer }
 
-const pieces_per_fold = 256
+const portions_per_fold = 256
 
 pub fn read(
   take reader: io.Reader,
@@ -22,7 +22,7 @@ pub fn read(
   setup: Setup,
 ) -> Ledger {
   cut_after = chunk_bytes else system.no_limit
-  var source = Source { reader, piece_bytes: min(cut_after, setup.piece_bytes) }
+  var source = Source { reader, portion_bytes: min(cut_after, setup.portion_bytes) }
   var joiner = Joiner {
     ledger: Ledger(setup.keeps_stays),
     summarizer: Summarizer(:highest(-1), setup),
@@ -30,18 +30,18 @@ pub fn read(
     cut_after,
   }
 
-  with Spares = SparePieces {} {
+  with Spares = SparePortions {} {
     while not source.has_ended {
-      source.pieces_left = pieces_per_fold
+      source.portions_left = portions_per_fold
       (joiner, source) = cores.fold_stream(
         source,
-        Source.next_piece,
+        Source.next_portion,
         :in_order,
         joiner,
-        (take piece) => piece.parsed(calendar, setup.period),
-        (edit own, take piece) => {
-          own.add(piece)
-          Spares.give_back(piece)
+        (take portion) => portion.parsed(calendar, setup.period),
+        (edit own, take portion) => {
+          own.add(portion)
+          Spares.give_back(portion)
         },
       )
 
@@ -53,8 +53,8 @@ pub fn read(
   joiner.finish()
 }
 
-// Some whole lines, and then their events.
-type Piece {
+// As much of the stream as is read at a time: some whole lines, and then their events.
+type Portion {
   scanner: Scanner = Scanner(),
   text: List<u8> = [],
   tickets: List<TicketNumber> = [],
@@ -62,7 +62,7 @@ type Piece {
   changes: List<Change> = [],
 }
 
-fn Piece.parsed(take self, calendar: Calendar, period: Period?) -> Piece {
+fn Portion.parsed(take self, calendar: Calendar, period: Period?) -> Portion {
   @tickets.clear()
   @minutes.clear()
   @changes.clear()
@@ -76,40 +76,47 @@ fn Piece.parsed(take self, calendar: Calendar, period: Period?) -> Piece {
   self
 }
 
-// Pieces are used again, for their memory and for the actions that their scanners have learned.
-type SparePieces { pieces: List<Piece> = [] }
+// Portions are used again, for their memory and for the actions that their scanners have learned.
+type SparePortions { portions: List<Portion> = [] }
 
-fn SparePieces.borrow(edit self) -> Piece { @pieces.pop() else Piece {} }
-fn SparePieces.give_back(edit self, take piece: Piece) { @pieces.push(piece) }
+fn SparePortions.borrow(edit self) -> Portion { @portions.pop() else Portion {} }
+fn SparePortions.give_back(edit self, take portion: Portion) { @portions.push(portion) }
 
-locked port Spares = SparePieces { borrow, give_back }
+locked port Spares = SparePortions { borrow, give_back }
 
-type Source { reader: io.Reader, piece_bytes: Size, pieces_left: Size = 0, has_ended: Bool = false }
+type Source {
+  reader: io.Reader,
+  portion_bytes: Size,
+  portions_left: Size = 0,
+  has_ended: Bool = false,
+}
 
-// Reads on to the first end of a line that makes the piece large enough, or else until it has
+// Reads on to the first end of a line that makes the portion large enough, or else until it has
 // enough of a line for the scanner to refuse it.
-fn Source.next_piece(edit self) -> Piece? {
+fn Source.next_portion(edit self) -> Portion? {
   // Whatever is in the stream, little of it is held at a time.
-  claim if succeeds and result is some(piece) { piece.text.size <= @piece_bytes + max_line_bytes }
+  claim if succeeds and result is some(portion) {
+    portion.text.size <= @portion_bytes + max_line_bytes
+  }
 
-  if @pieces_left == 0 { return none }
-  @pieces_left -= 1
+  if @portions_left == 0 { return none }
+  @portions_left -= 1
 
-  var piece = Spares.borrow()
-  piece.text.clear()
-  most_bytes = @piece_bytes + max_line_bytes
-  while not @has_ended and piece.text.size < most_bytes {
+  var portion = Spares.borrow()
+  portion.text.clear()
+  most_bytes = @portion_bytes + max_line_bytes
+  while not @has_ended and portion.text.size < most_bytes {
     @has_ended = @reader.fill(1) == 0
-    arrived = @reader.buffered().first_items(most_bytes - piece.text.size)
-    from = (@piece_bytes - piece.text.size - 1).clamp(0, arrived.size)
+    arrived = @reader.buffered().first_items(most_bytes - portion.text.size)
+    from = (@portion_bytes - portion.text.size - 1).clamp(0, arrived.size)
     newline = arrived[from..].find('\n')
     size = if newline is some(at) { from + at + 1 } else { arrived.size }
-    piece.text.extend(arrived[..size])
+    portion.text.extend(arrived[..size])
     @reader.skip(size)
     if newline is not none { break }
   }
 
-  if piece.text.is_empty() { none } else { piece }
+  if portion.text.is_empty() { none } else { portion }
 }
 
 // `bytes` is the size of the chunk that's being summarized.
@@ -121,14 +128,14 @@ type Joiner {
   bytes: Size = 0,
 }
 
-fn Joiner.add(edit self, piece: Piece) {
-  @ledger.accept(piece.scanner.outline)
-  events = Events { tickets: piece.tickets, minutes: piece.minutes, changes: piece.changes }
+fn Joiner.add(edit self, portion: Portion) {
+  @ledger.accept(portion.scanner.outline)
+  events = Events { tickets: portion.tickets, minutes: portion.minutes, changes: portion.changes }
   for from in 0..events.tickets.size by batch_size {
     @summarizer.add(events.slice(from, min(from + batch_size, events.tickets.size)))
   }
 
-  @bytes += piece.text.size
+  @bytes += portion.text.size
   if @bytes >= @cut_after { @cut() }
 }
 

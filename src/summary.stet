@@ -115,7 +115,7 @@ pub data Setup {
   // How much of a file is read at a time. This much is still in the cache when it's scanned.
   block_bytes: Size = 128 << 10,
   // How much of a pipe is read at a time. This much is still in the cache when it's parsed.
-  piece_bytes: Size = 512 << 10,
+  portion_bytes: Size = 512 << 10,
   // How many tickets the window holds. That's two months' at a large desk.
   window: Capacity = 1 << 20,
   // How many events it takes to get a good idea of the highest number so far.

@@ -223,14 +223,14 @@ pub fn analyze(entries: [Entry], desk: Desk, top: Size, choice: Choice = Choice 
   tickets = entries.group_by(entry => entry.ticket).values()
   histories =
     tickets.filter(own => own[0].kind == :open).map(own => follow(own, desk, working_minutes))
-  period = entries.last().map(last => (entries[0].time(desk), last.time(desk)))
+  extent = entries.last().map(last => (entries[0].time(desk), last.time(desk)))
   picked = chosen(histories, desk, choice)
   findings_of(
     picked,
     entries.size,
     tickets.size - histories.size,
     histories.size - picked.size,
-    period,
+    extent,
     top,
   )
 }
@@ -240,7 +240,7 @@ pub fn findings_of(
   events: Int,
   left_out: Int,
   not_chosen: Int,
-  period: (Int, Int)?,
+  extent: (Int, Int)?,
   top: Size,
 ) -> Findings {
   var teams = Map<Text, TeamRow>()
@@ -269,7 +269,7 @@ pub fn findings_of(
   ranked =
     routes.values().sorted_by(row => (-row.tickets, -row.minutes, row.teams.size, row.teams[..]))
   Findings {
-    period,
+    extent,
     counts: Counts {
       events,
       tickets: histories.size,
@@ -313,7 +313,7 @@ pub fn csv(late: [LateRow]) -> Text {
 
 // What `late` writes to standard error.
 pub fn preface(findings: Findings) -> Text {
-  (first, last) = findings.period else return "ticket-paths: the log has no events\n"
+  (first, last) = findings.extent else return "ticket-paths: the log has no events\n"
   Counts { events, left_out, .. } = findings.counts
   var text = "ticket-paths: {events.with_commas()} {if events == 1 { "event" } else { "events" }}"
   text.add(", from {time_text(first)} to {time_text(last)}\n")
