@@ -467,9 +467,9 @@ pub simd fn Shelf.count_into(self, edit census: Census) {
     item = @read(k, edit mark, edit book)
     if item.state != withdrawn and census.choose(item.ticket(@now), book, @timesheet, k) {
       if item.state < states.first_closed {
-        census.count(item.ticket(@now), book, @timesheet.handoffs(k))
+        census.count(item.ticket(@now), book, @timesheet.handoff_times(k))
       } else {
-        census.count_settled(item.ticket(@now), book, @timesheet.handoffs(k))
+        census.count_settled(item.ticket(@now), book, @timesheet.handoff_times(k))
       }
     }
 

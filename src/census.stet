@@ -33,9 +33,9 @@ pub spec fn Question.chooses(
 }
 
 // The minutes of a ticket that count against its limit.
-spec fn Question.unpaused(self, clock: Clock, teams: [Team], handoffs: [u32]) -> Int {
+spec fn Question.unpaused(self, clock: Clock, teams: [Team], handoff_times: [u32]) -> Int {
   suppliers = @suppliers else return clock.worked
-  suppliers.own_minutes(teams, handoffs + [clock.worked], teams.size)
+  suppliers.own_minutes(teams, handoff_times + [clock.worked], teams.size)
 }
 
 // `credited` is how much of the clock's worked time has been given to teams so far. The rest
@@ -115,8 +115,8 @@ pub inline fn Census.choose(
   }
 
   claim credit_stays.calls.size <= 1
-  claim before credit_stays(_, credited, _, handoffs) {
-    credited == ticket and handoffs == timesheet.handoffs(position)
+  claim before credit_stays(_, credited, _, handoff_times) {
+    credited == ticket and handoff_times == timesheet.handoff_times(position)
   }
 
   sieve = @question.sieve else return true
@@ -126,7 +126,7 @@ pub inline fn Census.choose(
   }
 
   if @question.counts_routes {
-    credit_stays(edit @kept_minutes, ticket, book, timesheet.handoffs(position))
+    credit_stays(edit @kept_minutes, ticket, book, timesheet.handoff_times(position))
   }
 
   true
@@ -141,34 +141,34 @@ spec fn minutes_of(teams: [Team], ends: [u32], stays: Int, pair: Handoff) -> Int
     + pairs.share(minutes, last_handoff_of(teams[..stays]), pair)
 }
 
-// Shares out a ticket's `credited` time. Each of the `handoffs` is when a stay ended.
-fn credit_stays(edit sums: PairSums, ticket: Ticket, book: Routes, handoffs: [u32]) {
-  require book.length(ticket.route) == handoffs.size + 1
+// Shares out a ticket's `credited` time. Each of the `handoff_times` is when a stay ended.
+fn credit_stays(edit sums: PairSums, ticket: Ticket, book: Routes, handoff_times: [u32]) {
+  require book.length(ticket.route) == handoff_times.size + 1
 
   // Each stay is credited once, to the handoff that began it, and nothing else is.
   spec teams = book.spelled(ticket.route)
-  spec ends = handoffs + [ticket.credited]
+  spec ends = handoff_times + [ticket.credited]
   claim every pair: Handoff {
     sums.of(pair) == (old sums).of(pair) + minutes_of(teams, ends, teams.size, pair)
   }
 
   var from = no_team, began: u32 = 0
-  for k in 0..handoffs.size + 1 {
+  for k in 0..handoff_times.size + 1 {
     invariant from == (if k == 0 { no_team } else { teams[k - 1] })
       and began == (if k == 0 { 0 } else { ends[k - 1] })
     invariant every pair: Handoff {
       sums.of(pair) == (old sums).of(pair) + minutes_of(teams, ends, k, pair)
     }
 
-    (team, ended) = (book.team(ticket.route, k), handoffs.get(k) else ticket.credited)
+    (team, ended) = (book.team(ticket.route, k), handoff_times.get(k) else ticket.credited)
     sums.add((from, team), ended - began)
     (from, began) = (team, ended)
   }
 }
 
 // Runs an open ticket's clock on to the end, and counts it. Its route comes from `book`, and
-// `handoffs` has their times if they were kept.
-pub fn Census.count(edit self, ticket: Ticket, book: Routes, handoffs: [u32]) {
+// `handoff_times` is empty unless a timesheet was kept.
+pub fn Census.count(edit self, ticket: Ticket, book: Routes, handoff_times: [u32]) {
   spec last = ticket.clock.at(old @end)
   spec handoff = last_handoff_of(book.spelled(ticket.route))
   claim @still_open == old @still_open + Int(last.status != :closed)
@@ -184,7 +184,7 @@ pub fn Census.count(edit self, ticket: Ticket, book: Routes, handoffs: [u32]) {
 
   // It's judged by its own priority, and by its clock as the log ends.
   claim before Census.count_settled(_, settled, _, times) {
-    settled == Ticket { ..ticket, clock: last } and times == handoffs
+    settled == Ticket { ..ticket, clock: last } and times == handoff_times
   }
 
   claim if succeeds { Census.count_settled called }
@@ -196,17 +196,17 @@ pub fn Census.count(edit self, ticket: Ticket, book: Routes, handoffs: [u32]) {
       - ticket.credited
   }
 
-  @count_settled(Ticket { ..ticket, clock }, book, handoffs)
+  @count_settled(Ticket { ..ticket, clock }, book, handoff_times)
 }
 
 // Counts a ticket whose clock won't run any more, and whose teams have been credited.
-pub inline fn Census.count_settled(edit self, ticket: Ticket, book: Routes, handoffs: [u32]) {
+pub inline fn Census.count_settled(edit self, ticket: Ticket, book: Routes, handoff_times: [u32]) {
   claim every pair: Handoff { @minutes(pair) == (old self).minutes(pair) }
   claim @waited == old @waited + (if @question.counts_routes { ticket.clock.waited } else { 0 })
 
   // Its worked time is split between the desk's own teams and the suppliers.
   spec teams = book.spelled(ticket.route)
-  spec unpaused = (old @question).unpaused(ticket.clock, teams, handoffs)
+  spec unpaused = (old @question).unpaused(ticket.clock, teams, handoff_times)
   spec paused = ticket.clock.worked - unpaused
   claim if succeeds and @question.counts_routes { @with_suppliers == old @with_suppliers + paused }
 
@@ -242,7 +242,7 @@ pub inline fn Census.count_settled(edit self, ticket: Ticket, book: Routes, hand
   claim if succeeds and unpaused > limit and not is_outdone { Best<LateTicket>.offer called }
 
   clock = if @question.suppliers is some(suppliers) {
-    suppliers.pause(ticket.clock, ticket.route, book, handoffs)
+    suppliers.pause(ticket.clock, ticket.route, book, handoff_times)
   } else {
     ticket.clock
   }

@@ -45,8 +45,8 @@ pub data Totals {
   latest: List<Latest> = [],
 }
 
-pub fn Ledger.new(keeps_stays: Bool = false) -> Ledger {
-  Ledger { shards: List.filled_by(shard_count, _ => Shard(keeps_stays)) }
+pub fn Ledger.new(keeps_timesheet: Bool = false) -> Ledger {
+  Ledger { shards: List.filled_by(shard_count, _ => Shard(keeps_timesheet)) }
 }
 
 // Joins the next chunks, and returns how many. It stops at one that may have taken an old ticket

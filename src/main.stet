@@ -42,7 +42,7 @@ fn analyze(log: Path?, options: Options, late_count: Size, counts_routes: Bool) 
   has_suppliers = not supplier_names.is_empty()
   setup = Setup {
     credits_teams: counts_routes and choice is none,
-    keeps_stays: has_suppliers or (counts_routes and choice is not none),
+    keeps_timesheet: has_suppliers or (counts_routes and choice is not none),
     period: choice?.period(options.desk_zone()),
   }
 

@@ -41,7 +41,7 @@ fn open_plain_file(path: Path?) -> io.File? {
 fn read_file(file: io.File, chunk_bytes: ChunkBytes?, calendar: Calendar, setup: Setup) -> Ledger {
   size = file.size()
   var step = chunk_bytes else max(size.ceil_div(cores.count()), short_chunk_bytes)
-  var ledger = Ledger(setup.keeps_stays), at = 0, numbers_rise = true
+  var ledger = Ledger(setup.keeps_timesheet), at = 0, numbers_rise = true
   while at < size {
     var chunks = List<Chunk>(), from = at
     while from < size and chunks.size < chunks_per_core * cores.count() {

@@ -211,7 +211,7 @@ fn chosen_findings(
 ) -> Findings {
   calendar = made_up.calendar_of(desk)
   period = choice.period(tzdata.load(desk.zone) else panic("no such zone"))
-  setup = Setup { credits_teams: false, keeps_stays: true, period }
+  setup = Setup { credits_teams: false, keeps_timesheet: true, period }
   ledger = read_somehow(edit rng, log, is_stream, calendar, setup)
   question = Question {
     limits: Limits { minutes: desk.limits },

@@ -35,12 +35,12 @@ spec fn History.life(self, book: Routes) -> Life {
 }
 
 // A closed ticket is kept too, since it may be reopened years later. `withdrawn` says where on the
-// shelves its tickets came from. If it keeps stays, `notes` has its tickets' handoffs, including
-// those that were on a shelf.
+// shelves its tickets came from. If it keeps a timesheet, `notes` has its tickets' handoff times,
+// including those that were on a shelf.
 pub type Shard {
   pub readonly left_out: Int = 0,
   pub readonly stay_minutes: PairSums = PairSums(),
-  keeps_stays: Bool,
+  keeps_timesheet: Bool,
   notes: List<Note> = [],
   withdrawn: List<Place> = [],
   tickets: List<History> = [],
@@ -77,7 +77,7 @@ spec fn Shard.are_positions(self, positions: [u32], pieces: [Piece]) -> Bool {
   }
 }
 
-pub fn Shard.new(keeps_stays: Bool) -> Shard { Shard { keeps_stays } }
+pub fn Shard.new(keeps_timesheet: Bool) -> Shard { Shard { keeps_timesheet } }
 
 pub fn Shard.size(self) -> Size { @tickets.size }
 
@@ -194,7 +194,7 @@ fn Shard.carry_on(edit self, part: Part, positions: [u32]) {
 
     start = ticket.clock.at(part.pieces[assignment.piece].span.first)
     worked = start.worked + assignment.worked[Int(start.status)]
-    if @keeps_stays
+    if @keeps_timesheet
         and ticket.opened_in_period
         and @routes.is_handoff(ticket.route, assignment.team) {
       @notes.push(Note { position: positions[assignment.piece], worked })
@@ -328,7 +328,7 @@ fn Shard.take_over(edit self, first: Size, archive: Archive) {
     }
 
     @withdrawn.push(found.place)
-    for worked in archive.shelves[found.place.shelf].timesheet.handoffs(found.place.position) {
+    for worked in archive.shelves[found.place.shelf].timesheet.handoff_times(found.place.position) {
       @notes.push(Note { position: u32(first + found.asked), worked })
     }
   }
@@ -377,7 +377,7 @@ pub fn Shard.count_into(self, edit census: Census) {
     priority = history.priority else panic("opening a ticket gives it a priority")
     ticket = Ticket { number, clock, route, credited, priority, opened_in_period }
     if census.choose(ticket, @routes, timesheet, position) {
-      census.count(ticket, @routes, timesheet.handoffs(position))
+      census.count(ticket, @routes, timesheet.handoff_times(position))
     }
   }
 }

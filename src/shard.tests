@@ -11,8 +11,8 @@ test "a ticket's handoffs are all kept, wherever it leaves its shelf" {
     "00:38,1,close,,",
   ]
   cut = each(0..events.size)
-  var archive = Archive(), shard = Shard(keeps_stays: true)
-  setup = summary.Setup { keeps_stays: true }
+  var archive = Archive(), shard = Shard(keeps_timesheet: true)
+  setup = summary.Setup { keeps_timesheet: true }
   archive.add(summary_of(log_of(events[..cut]), always_open(), :highest(-1), setup).shelves)
   for part in summary_of(log_of(events[cut..]), always_open()).rounds.flatten() {
     shard.join(part, archive)

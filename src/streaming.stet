@@ -24,7 +24,7 @@ pub fn read(
   cut_after = chunk_bytes else system.no_limit
   var source = Source { reader, portion_bytes: min(cut_after, setup.portion_bytes) }
   var joiner = Joiner {
-    ledger: Ledger(setup.keeps_stays),
+    ledger: Ledger(setup.keeps_timesheet),
     summarizer: Summarizer(:highest(-1), setup),
     setup,
     cut_after,

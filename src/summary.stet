@@ -109,7 +109,7 @@ pub data Setup {
   credits_teams: Bool = true,
   // Keeps the times of each ticket's handoffs, so that just some tickets' stays can be credited,
   // or so that suppliers' stays can be paused.
-  keeps_stays: Bool = false,
+  keeps_timesheet: Bool = false,
   // If there's one, each ticket remembers whether it was opened in it.
   period: Period? = none,
   // How much of a file is read at a time. This much is still in the cache when it's scanned.
@@ -153,7 +153,7 @@ pub fn Summarizer.new(earlier: Earlier, setup: Setup) -> Summarizer {
 
   Summarizer {
     setup,
-    window: Window(highest, setup.window, setup.credits_teams, setup.keeps_stays),
+    window: Window(highest, setup.window, setup.credits_teams, setup.keeps_timesheet),
     warm_up,
     pending: List.filled_by(shard_count, _ => List<Event>()),
     next_round: setup.round,

@@ -38,13 +38,20 @@ pub spec fn Suppliers.own_minutes(self, teams: [Team], ends: [u32], stays: Int) 
     + (if @has(teams[stays - 1]) { 0 } else { stay_length(ends, stays - 1) })
 }
 
-// Moves the suppliers' stays from a clock's worked time to its waited time. Each of the `handoffs`
-// is when a stay ended, in worked time, so none of a stay's minutes is the customer's as well.
-pub fn Suppliers.pause(self, clock: Clock, route: Route, book: Routes, handoffs: [u32]) -> Clock {
-  require book.length(route) == handoffs.size + 1
+// Moves the suppliers' stays from a clock's worked time to its waited time. Each of the
+// `handoff_times` is when a stay ended, in worked time, so none of a stay's minutes is the
+// customer's as well.
+pub fn Suppliers.pause(
+  self,
+  clock: Clock,
+  route: Route,
+  book: Routes,
+  handoff_times: [u32],
+) -> Clock {
+  require book.length(route) == handoff_times.size + 1
 
   spec teams = book.spelled(route)
-  spec ends = handoffs + [clock.worked]
+  spec ends = handoff_times + [clock.worked]
   claim result.worked == @own_minutes(teams, ends, teams.size)
 
   // No minute is lost or counted twice, none is added to the worked time, and nothing else changes.
@@ -53,11 +60,11 @@ pub fn Suppliers.pause(self, clock: Clock, route: Route, book: Routes, handoffs:
   claim if every team in teams { not @has(team) } { result == clock }
 
   var paused: u32 = 0, began: u32 = 0
-  for k in 0..handoffs.size + 1 {
+  for k in 0..handoff_times.size + 1 {
     invariant began == (if k == 0 { 0 } else { ends[k - 1] })
     invariant began - paused == @own_minutes(teams, ends, k)
 
-    ended = handoffs.get(k) else clock.worked
+    ended = handoff_times.get(k) else clock.worked
     minutes = ended - began
     if @teams[book.team(route, k)] { paused += minutes }
     began = ended

@@ -63,13 +63,13 @@ type Scratch {
 
 // `ring` has the tickets from the `shelved`th to be opened up to the `opened`th. `directory` wraps
 // around too, so an entry may have been written over, and is only a guess. The sizes of both are
-// powers of two. `highest` is the highest number of any event so far. If it keeps stays, `notes`
-// has the handoffs in each stretch of the ring that will make a shelf.
+// powers of two. `highest` is the highest number of any event so far. If it keeps a timesheet,
+// `notes` has the handoffs' times in each stretch of the ring that will make a shelf.
 pub type Window {
   pub readonly highest: Int,
   capacity: Capacity,
   credits_teams: Bool,
-  keeps_stays: Bool,
+  keeps_timesheet: Bool,
   ring: List<Live>,
   directory: List<Entry>,
   opened: Size = 0,
@@ -133,7 +133,7 @@ pub fn Window.new(
   highest: Int,
   capacity: Capacity,
   credits_teams: Bool = true,
-  keeps_stays: Bool = false,
+  keeps_timesheet: Bool = false,
 ) -> Window {
   claim result.highest == highest and result.is_settled()
 
@@ -141,7 +141,7 @@ pub fn Window.new(
     highest,
     capacity,
     credits_teams,
-    keeps_stays,
+    keeps_timesheet,
     ring: List.filled(2 * group_size, vacant),
     directory: [Entry {}],
   }
@@ -583,7 +583,7 @@ simd fn Window.hand_off(edit self, changes: [Change], run: ProofOnly<Run>) {
       proof a_handoff_ends_one_stay(run, old @scratch, k)
       assigns = masks.clear_first_set_bit(assigns)
       position = @scratch.positions[k]
-      if @keeps_stays
+      if @keeps_timesheet
           and ring[position].opened_in_period
           and @routes.is_handoff(ring[position].route, changes[k].team) {
         note_handoff(edit @notes, shelf_size, position, @scratch.worked[k])

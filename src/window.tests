@@ -73,7 +73,7 @@ test "the directory finds nearly every ticket by itself" {
 }
 
 test "each ticket's handoffs go with it to its shelf, as the ring goes round" {
-  var window = Window(-1, 128, credits_teams: false, keeps_stays: true), log = List<Event>()
+  var window = Window(-1, 128, credits_teams: false, keeps_timesheet: true), log = List<Event>()
   for number in 0..300 {
     at = Minute(10 * number)
     log.push(event(number, at, :open, team: 1))
@@ -85,6 +85,6 @@ test "each ticket's handoffs go with it to its shelf, as the ring goes round" {
 
   expect window.follow_all(log).is_empty()
   kept = window.finish().shelves
-    .flat_map(shelf => List.filled_by(shelf.size(), k => copy shelf.timesheet.handoffs(k)))
+    .flat_map(shelf => List.filled_by(shelf.size(), k => copy shelf.timesheet.handoff_times(k)))
   expect kept == List.filled_by(300, number => List.filled_by(number % 4, k => 2 + u32(k)))
 }
