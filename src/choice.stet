@@ -4,7 +4,7 @@ import zone { Zone }
 import ./lines { Priority }
 import ./period { Period }
 import ./routes { Route, Routes }
-import ./teams { Team }
+import ./teams { Team, UnknownTeam, mark_teams }
 
 // The options as they were given. An empty list rules out no ticket.
 pub data Choice {
@@ -17,17 +17,6 @@ pub data Choice {
 // Returns none if no date is given.
 pub fn Choice.period(self, zone: Zone) -> Period? {
   if @from is none and @to is none { none } else { Period { from: @from, to: @to, zone } }
-}
-
-pub data UnknownTeam { name: Text }
-
-// Says whether each of the log's `names` is among those given. The empty name stands for no team.
-pub fn mark_teams(given: [Text], names: [Text]) -> List<Bool> {
-  if given.first_where(name => name.is_empty() or not names.has(name)) is some(name) {
-    fail UnknownTeam { name }
-  }
-
-  names.map(name => given.has(name))
 }
 
 // A choice apart from its period, with its teams numbered. Each Bool says whether that priority or

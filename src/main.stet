@@ -5,7 +5,6 @@ import io
 import system
 import unix { Stderr }
 import ./census { Question }
-import ./choice { UnknownTeam }
 import ./findings { Findings }
 import ./ledger { Totals }
 import ./lines
@@ -17,7 +16,7 @@ import ./sample
 import ./scanner { BadLine }
 import ./summary { ChunkBytes, Setup }
 import ./suppliers { Suppliers }
-import ./teams { Teams }
+import ./teams { Teams, UnknownTeam }
 
 const default_rows = 10
 

@@ -1,10 +1,9 @@
 // A ticket's deadline doesn't run while an outside supplier has it. Until the log ends, a supplier
 // is a team like any other, and so it keeps its stays and their minutes. Those are taken off a
 // ticket's worked time just before it's judged.
-import ./choice
 import ./clock { Clock }
 import ./routes { Route, Routes }
-import ./teams { Team }
+import ./teams { Team, mark_teams }
 
 // Says whether each team is a supplier.
 pub data Suppliers { teams: List<Bool> }
@@ -20,7 +19,7 @@ pub fn Suppliers.named(given: [Text], names: [Text]) -> Suppliers {
     }
   }
 
-  Suppliers { teams: choice.mark_teams(given, names) }
+  Suppliers { teams: mark_teams(given, names) }
 }
 
 // The length of the kth of the stays that ended at the times `ends`.

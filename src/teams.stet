@@ -17,6 +17,18 @@ pub fn Roster.number(edit self, name: Str) -> Team {
 
 pub fn Roster.names(self) -> List<Text> { @numbers.keys() }
 
+// A name that was given as an option, and that no line of the log has.
+pub data UnknownTeam { name: Text }
+
+// Says whether each of the log's `names` is among those given. The empty name stands for no team.
+pub fn mark_teams(given: [Text], names: [Text]) -> List<Bool> {
+  if given.first_where(name => name.is_empty() or not names.has(name)) is some(name) {
+    fail UnknownTeam { name }
+  }
+
+  names.map(name => given.has(name))
+}
+
 // How a name is printed: in quotes if it could pass for a handoff, a spreadsheet's formula or one
 // of the report's labels. No name has a quote of its own. Rankings go by the name itself, so this
 // is the last thing done to it.
