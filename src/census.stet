@@ -206,23 +206,23 @@ pub inline fn Census.count_settled(edit self, ticket: Ticket, book: Routes, hand
 
   // Its worked time is split between the desk's own teams and the suppliers.
   spec teams = book.spelled(ticket.route)
-  spec unpaused = (old @question).unpaused(ticket.clock, teams, handoff_times)
-  spec paused = ticket.clock.worked - unpaused
-  claim if succeeds and @question.counts_routes { @with_suppliers == old @with_suppliers + paused }
+  spec own = (old @question).unpaused(ticket.clock, teams, handoff_times)
+  spec theirs = ticket.clock.worked - own
+  claim if succeeds and @question.counts_routes { @with_suppliers == old @with_suppliers + theirs }
 
   // A ticket that never went to a supplier is judged and listed as if there were none.
   claim if succeeds and @question.suppliers is some(suppliers) {
-    paused == 0 or (paused > 0 and any team in teams { suppliers.has(team) })
+    theirs == 0 or (theirs > 0 and any team in teams { suppliers.has(team) })
   }
 
   // A ticket is counted as late exactly when it's over its limit, and only then can it be listed.
   spec limit = (old @question).limits.minutes[Int(ticket.priority)]
-  claim before Sheet.add_short(_, _, worked, is_late) {
-    worked == unpaused and is_late == (worked > limit)
+  claim before Sheet.add_short(_, _, minutes, is_late) {
+    minutes == own and is_late == (minutes > limit)
   }
 
-  claim before Sheet.add_long(_, _, worked, is_late) {
-    worked == unpaused and is_late == (worked > limit)
+  claim before Sheet.add_long(_, _, minutes, is_late) {
+    minutes == own and is_late == (minutes > limit)
   }
 
   claim Sheet.add_short.calls.size + Sheet.add_long.calls.size <= 1
@@ -230,31 +230,33 @@ pub inline fn Census.count_settled(edit self, ticket: Ticket, book: Routes, hand
   claim before Best<LateTicket>.offer(_, late, _) {
     late.number == ticket.number
       and late.over > 0
-      and limit + late.over == unpaused
-      and late.worked == unpaused
-      and late.waited == ticket.clock.waited + paused
+      and limit + late.over == own
+      and late.unpaused == own
+      and late.paused == ticket.clock.waited + theirs
       and late.status == ticket.clock.status
       and late.priority == ticket.priority
   }
 
   // A late ticket is passed over only if it's less late than the last one on a full list.
-  spec is_outdone = (old @worst).bar() is some(bar) and unpaused - limit < bar.over
-  claim if succeeds and unpaused > limit and not is_outdone { Best<LateTicket>.offer called }
+  spec is_outdone = (old @worst).bar() is some(bar) and own - limit < bar.over
+  claim if succeeds and own > limit and not is_outdone { Best<LateTicket>.offer called }
 
-  clock = if @question.suppliers is some(suppliers) {
-    suppliers.pause(ticket.clock, ticket.route, book, handoff_times)
+  Clock { status, worked, waited, .. } = ticket.clock
+  with_suppliers: u32 = if @question.suppliers is some(suppliers) {
+    suppliers.minutes(worked, ticket.route, book, handoff_times)
   } else {
-    ticket.clock
+    0
   }
 
-  over = @question.limits.overrun(ticket.priority, clock) else 0
+  unpaused = worked - with_suppliers
+  over = @question.limits.overrun(ticket.priority, unpaused) else 0
   if @question.counts_routes {
-    @waited += ticket.clock.waited
-    @with_suppliers += ticket.clock.worked - clock.worked
+    @waited += waited
+    @with_suppliers += with_suppliers
     if routes.is_short(ticket.route) {
-      @sheet.add_short(ticket.route, clock.worked, over > 0)
+      @sheet.add_short(ticket.route, unpaused, over > 0)
     } else {
-      @sheet.add_long(book.teams(ticket.route), clock.worked, over > 0)
+      @sheet.add_long(book.teams(ticket.route), unpaused, over > 0)
     }
   }
 
@@ -263,9 +265,9 @@ pub inline fn Census.count_settled(edit self, ticket: Ticket, book: Routes, hand
     number: ticket.number,
     route: ticket.route,
     over,
-    worked: clock.worked,
-    waited: clock.waited,
-    status: clock.status,
+    unpaused,
+    paused: waited + with_suppliers,
+    status,
     priority: ticket.priority,
   }
 

@@ -66,7 +66,9 @@ pub inline fn next_status(status: Status, kind: Kind) -> Status {
   transitions[Int(kind)][Int(status)]
 }
 
-// The minutes that a ticket has spent with a team, and waiting on the customer, up to `now`.
+// The minutes that a ticket has spent with any team, even a supplier, and waiting on the customer,
+// up to `now`. That's what `worked` and `waited` mean throughout the code. A deadline splits the
+// same minutes into `unpaused` and `paused`.
 pub data Clock { status: Status, now: Minute, worked: u32, waited: u32 }
   where Int(worked) + waited <= now
 

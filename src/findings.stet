@@ -36,7 +36,7 @@ pub data Counts {
   still_open: Int = 0,
   looped: Int = 0,
   late: Int = 0,
-  worked: Int = 0,
+  unpaused: Int = 0,
   with_suppliers: Int = 0,
   waited: Int = 0,
 }
@@ -77,7 +77,7 @@ pub fn Findings.of(totals: Totals, top: Size) -> Findings {
       still_open: totals.still_open,
       looped: survey.looped,
       late: survey.all.late,
-      worked: survey.all.worked,
+      unpaused: survey.all.unpaused,
       with_suppliers: totals.with_suppliers,
       waited: totals.waited,
     },
@@ -137,7 +137,7 @@ fn Survey.absorb(edit self, take other: Survey) {
 }
 
 inline fn offer_route(edit best: Best<RouteRow>, teams: [Team], tally: Tally, names: [Text]) {
-  if best.bar() is some(bar) and (tally.tickets, tally.worked) < (bar.tickets, bar.minutes) {
+  if best.bar() is some(bar) and (tally.tickets, tally.unpaused) < (bar.tickets, bar.minutes) {
     return
   }
 
@@ -145,7 +145,7 @@ inline fn offer_route(edit best: Best<RouteRow>, teams: [Team], tally: Tally, na
     teams: teams.map(team => names[team]),
     tickets: tally.tickets,
     late: tally.late,
-    minutes: tally.worked,
+    minutes: tally.unpaused,
   }
 
   best.offer(row, is_commoner)

@@ -49,7 +49,7 @@ test "any history, cut anywhere, gives the model's findings" (
   entries = model.entries_of(steps)
   found = analyze(cut(entries, cuts), 2 * top, follows)
   expect found == model.analyze(entries, model.friday_night(), 2 * top)
-  expect found.teams.sum(team => team.minutes) == found.counts.worked
+  expect found.teams.sum(team => team.minutes) == found.counts.unpaused
 }
 
 // Generated lists are too short for tickets to share a shard, or for the tables to grow. With
@@ -135,7 +135,7 @@ test "two surveys add up to one of all their routes" (
   var whole = Survey(5, top), halves = [Survey(5, top), Survey(5, top)]
   for k, (path, tickets, half) in paths {
     teams = path.map(team => Team(team + 1))
-    tally = Tally { tickets: 1 + Int(tickets), worked: k, late: tickets }
+    tally = Tally { tickets: 1 + Int(tickets), unpaused: k, late: tickets }
     whole.add(teams, tally, names)
     halves[Int(half)].add(teams, tally, names)
   }

@@ -152,7 +152,7 @@ inline fn Writer.add_row(edit self, ticket: LateTicket, book: Routes, spelling: 
   label = labels[Int(ticket.priority) * Status.all.size + Int(ticket.status)]
   row[at..at + 16].copy_from(label)
   at += label[15]
-  for minutes in [ticket.over, ticket.worked, ticket.waited] {
+  for minutes in [ticket.over, ticket.unpaused, ticket.paused] {
     at = put_number(edit row, at, minutes)
     row[at] = ','
     at += 1

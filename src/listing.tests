@@ -10,7 +10,7 @@ type Few = Int where 0 <= it < 4
 data Row {
   share: Few,
   over: Few,
-  worked: u32,
+  unpaused: u32,
   status: Status,
   priority: Priority,
   route: List<Few>,
@@ -26,7 +26,7 @@ test "the shares' rows are merged, however they're cut into pages" (
   var shares = List.filled_by(4, _ => Latest { tickets: [], routes: Routes() })
   var plain = List<(Int, Int, Text)>()
   for k, row in rows {
-    Row { over, worked, status, priority, .. } = row
+    Row { over, unpaused, status, priority, .. } = row
     number = (k * 7919) % 10_007
     var teams: List<Team> = [1], route = no_route
     teams.extend(row.route.map(team => Team(team + 1)))
@@ -36,8 +36,8 @@ test "the shares' rows are merged, however they're cut into pages" (
       number,
       route,
       over: u32(over),
-      worked,
-      waited: worked / 3,
+      unpaused,
+      paused: unpaused / 3,
       status,
       priority,
     })
@@ -47,7 +47,7 @@ test "the shares' rows are merged, however they're cut into pages" (
       (
         -over,
         number,
-        "{number},{priority.label()},{status.name},{over},{worked},{worked / 3},{spelled}\n",
+        "{number},{priority.label()},{status.name},{over},{unpaused},{unpaused / 3},{spelled}\n",
       )
     )
   }
@@ -83,8 +83,8 @@ test "whatever the names, a line has seven fields, none is a formula, and its ro
       number,
       route,
       over: 1,
-      worked: 1,
-      waited: 0,
+      unpaused: 1,
+      paused: 0,
       status: :closed,
       priority: :p1,
     })

@@ -65,7 +65,7 @@ fn overview(counts: Counts) -> Text {
 fn time_table(teams: [TeamRow], counts: Counts) -> Text {
   if teams.is_empty() { return "" }
 
-  life = counts.worked + counts.with_suppliers + counts.waited
+  life = counts.unpaused + counts.with_suppliers + counts.waited
   var rows: List<List<Text>> = [["time", "share", "stays", "average", "with"]]
   for team in teams {
     rows.push([
@@ -115,8 +115,8 @@ fn late_table(late: [LateRow]) -> Text {
       row.ticket.priority.label(),
       row.ticket.status.name,
       hours(row.ticket.over),
-      hours(row.ticket.worked),
-      hours(row.ticket.waited),
+      hours(row.ticket.unpaused),
+      hours(row.ticket.paused),
       short_route(row.teams),
     ]),
   )

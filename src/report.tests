@@ -43,15 +43,15 @@ fn findings_about(name: Str) -> Findings {
     number: 1,
     route: 0,
     over: 1,
-    worked: 1,
-    waited: 0,
+    unpaused: 1,
+    paused: 0,
     status: :closed,
     priority: :p1,
   }
 
   Findings {
     extent: (0, 0),
-    counts: Counts { tickets: 3, worked: 3 },
+    counts: Counts { tickets: 3, unpaused: 3 },
     teams: [TeamRow { name, stays: 1 }],
     routes,
     loops: routes,

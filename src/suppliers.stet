@@ -1,7 +1,6 @@
 // A ticket's deadline doesn't run while an outside supplier has it. Until the log ends, a supplier
 // is a team like any other, and so it keeps its stays and their minutes. Those are taken off a
-// ticket's worked time just before it's judged.
-import ./clock { Clock }
+// ticket's worked time just before it's judged, which leaves its unpaused time.
 import ./routes { Route, Routes }
 import ./teams { Team, mark_teams }
 
@@ -37,42 +36,38 @@ pub spec fn Suppliers.own_minutes(self, teams: [Team], ends: [u32], stays: Int) 
     + (if @has(teams[stays - 1]) { 0 } else { stay_length(ends, stays - 1) })
 }
 
-// Moves the suppliers' stays from a clock's worked time to its waited time. Each of the
-// `handoff_times` is when a stay ended, in worked time, so none of a stay's minutes is the
-// customer's as well.
-pub fn Suppliers.pause(
+// Returns how many of a ticket's `worked` minutes were with suppliers. Each of the `handoff_times`
+// is when a stay ended, in worked time, so none of a stay's minutes is the customer's as well.
+pub fn Suppliers.minutes(
   self,
-  clock: Clock,
+  worked: u32,
   route: Route,
   book: Routes,
   handoff_times: [u32],
-) -> Clock {
+) -> u32 {
   require book.length(route) == handoff_times.size + 1
 
+  // Each worked minute is either a supplier's or one of the desk's own teams'.
   spec teams = book.spelled(route)
-  spec ends = handoff_times + [clock.worked]
-  claim result.worked == @own_minutes(teams, ends, teams.size)
+  spec ends = handoff_times + [worked]
+  claim result <= worked and result + @own_minutes(teams, ends, teams.size) == worked
+  claim if every team in teams { not @has(team) } { result == 0 }
 
-  // No minute is lost or counted twice, none is added to the worked time, and nothing else changes.
-  claim result.worked + result.waited == clock.worked + clock.waited
-  claim result.worked <= clock.worked and result.status == clock.status and result.now == clock.now
-  claim if every team in teams { not @has(team) } { result == clock }
-
-  var paused: u32 = 0, began: u32 = 0
+  var theirs: u32 = 0, began: u32 = 0
   for k in 0..handoff_times.size + 1 {
     invariant began == (if k == 0 { 0 } else { ends[k - 1] })
-    invariant began - paused == @own_minutes(teams, ends, k)
+    invariant began - theirs == @own_minutes(teams, ends, k)
 
-    ended = handoff_times.get(k) else clock.worked
+    ended = handoff_times.get(k) else worked
     minutes = ended - began
-    if @teams[book.team(route, k)] { paused += minutes }
+    if @teams[book.team(route, k)] { theirs += minutes }
     began = ended
   }
 
-  Clock { ..clock, worked: clock.worked - paused, waited: clock.waited + paused }
+  theirs
 }
 
-// However long the suppliers take, wherever they are in a route, its worked time is the same. So
+// However long the suppliers take, wherever they are in a route, its unpaused time is the same. So
 // they never make a ticket late.
 pub proof fn slow_suppliers_are_harmless(
   suppliers: Suppliers,
@@ -92,7 +87,5 @@ test "a supplier's stays are paused, whether first, last or between others" {
   suppliers = Suppliers.named(["Acme"], ["", "Desk", "Acme"])
   var book = Routes(), route = routes.no_route
   for team in [2, 1, 2, 1, 2] { route = book.extend(route, u32(team)) }
-  clock = Clock { status: :working, now: 100, worked: 31, waited: 40 }
-  expect suppliers.pause(clock, route, book, [1, 3, 7, 15])
-    == Clock { ..clock, worked: 2 + 8, waited: 40 + 1 + 4 + 16 }
+  expect suppliers.minutes(31, route, book, [1, 3, 7, 15]) == 1 + 4 + 16
 }

@@ -8,22 +8,22 @@ import ./teams { Team }
 const tickets_per_bin = 1 << 17
 const max_slots = 1 << 13
 
-// `worked` is the unpaused time of the tickets' whole lives.
-pub data Tally { tickets: Int = 0, worked: Int = 0, late: Int = 0 }
+// `unpaused` is in minutes, over the tickets' whole lives.
+pub data Tally { tickets: Int = 0, unpaused: Int = 0, late: Int = 0 }
 
 pub inline fn Tally.add(edit self, other: Tally) {
   @tickets += other.tickets
-  @worked += other.worked
+  @unpaused += other.unpaused
   @late += other.late
 }
 
 data Sum { route: Route, tally: Tally }
 
 // One ticket, in half the room of a Sum.
-data Single { route: Route, worked: u32, is_late: Bool }
+data Single { route: Route, unpaused: u32, is_late: Bool }
 
-inline fn tally_of(worked: u32, is_late: Bool) -> Tally {
-  Tally { tickets: 1, worked, late: Int(is_late) }
+inline fn tally_of(unpaused: u32, is_late: Bool) -> Tally {
+  Tally { tickets: 1, unpaused, late: Int(is_late) }
 }
 
 // A route may come many times in one bin, but never in two.
@@ -51,14 +51,14 @@ inline fn Sheet.bin_of(self, route: Route) -> edit Bin {
 }
 
 // A route keeps its slot once it has come twice.
-pub inline fn Sheet.add_short(edit self, route: Route, worked: u32, is_late: Bool) {
+pub inline fn Sheet.add_short(edit self, route: Route, unpaused: u32, is_late: Bool) {
   edit slot = @slots[place(route *% golden_factor, @slots.size)]
   if slot.route == route {
-    slot.tally.add(tally_of(worked, is_late))
+    slot.tally.add(tally_of(unpaused, is_late))
   } else if slot.tally.tickets > 1 {
-    @bin_of(route).singles.push(Single { route, worked, is_late })
+    @bin_of(route).singles.push(Single { route, unpaused, is_late })
   } else {
-    evicted = replace(edit slot, Sum { route, tally: tally_of(worked, is_late) })
+    evicted = replace(edit slot, Sum { route, tally: tally_of(unpaused, is_late) })
     @set_aside(evicted)
   }
 }
@@ -68,7 +68,7 @@ fn Sheet.set_aside(edit self, sum: Sum) {
   if sum.tally.tickets == 1 {
     bin.singles.push(Single {
       route: sum.route,
-      worked: u32(sum.tally.worked),
+      unpaused: u32(sum.tally.unpaused),
       is_late: sum.tally.late > 0,
     })
   } else if sum.tally.tickets > 1 {
@@ -76,11 +76,11 @@ fn Sheet.set_aside(edit self, sum: Sum) {
   }
 }
 
-pub fn Sheet.add_long(edit self, teams: [Team], worked: u32, is_late: Bool) {
+pub fn Sheet.add_long(edit self, teams: [Team], unpaused: u32, is_late: Bool) {
   var hash: u64 = 0
   for team in teams { hash = (hash.rotate_left(23) ^ u64(team)) *% golden_factor }
 
-  @bin_of(hash).long.get_or_insert(teams, Tally {}).add(tally_of(worked, is_late))
+  @bin_of(hash).long.get_or_insert(teams, Tally {}).add(tally_of(unpaused, is_late))
 }
 
 // Moves everything into the bins. Nothing can be added afterward.
@@ -95,7 +95,7 @@ pub fn for_each_route(sheets: [Sheet], bin: Size, visit: fn([Team], Tally)) {
   for sheet in sheets {
     for sum in sheet.bins[bin].sums { add_to(edit sums, edit by_route, sum.route, sum.tally) }
     for single in sheet.bins[bin].singles {
-      add_to(edit sums, edit by_route, single.route, tally_of(single.worked, single.is_late))
+      add_to(edit sums, edit by_route, single.route, tally_of(single.unpaused, single.is_late))
     }
 
     for teams, tally in sheet.bins[bin].long { long.get_or_insert(teams, Tally {}).add(tally) }
@@ -124,15 +124,15 @@ test "each route is visited once with its whole tally, however few the slots" (
   slots: u8,
 ) {
   var sheets = List.filled_by(2, _ => Sheet(slots % 8, 3)), model = Map<List<Team>, Tally>()
-  for k, (pick, worked, is_late) in tickets + tickets + tickets {
+  for k, (pick, unpaused, is_late) in tickets + tickets + tickets {
     last = 1 + Team(pick % 7)
     teams: List<Team> = [if pick < 200 { 1 } else { 1000 }, last]
-    model.get_or_insert(teams, Tally {}).add(tally_of(worked, is_late))
+    model.get_or_insert(teams, Tally {}).add(tally_of(unpaused, is_late))
     edit sheet = sheets[k % 2]
     if pick < 200 {
-      sheet.add_short(256 + u64(last), worked, is_late)
+      sheet.add_short(256 + u64(last), unpaused, is_late)
     } else {
-      sheet.add_long(teams, worked, is_late)
+      sheet.add_long(teams, unpaused, is_late)
     }
   }
 

@@ -124,14 +124,14 @@ pub fn Entry.line(self, desk: Desk) -> Text {
 fn time_text(second: Int) -> Text { zone.format("%FT%TZ", Moment.from_seconds(second)) }
 
 // `stays` has each team that the ticket went to, with its minutes there. `opened` is the second of
-// its first `open`. `worked` has the minutes in which its clock ran, and `waited` the customer's.
+// its first `open`. `unpaused` has the minutes in which its clock ran, and `waited` the customer's.
 pub data History {
   ticket: Int,
   opened: Int? = none,
   stays: List<(Text, Int)> = [],
   priority: Int = 0,
   limit: u32 = 0,
-  worked: Int = 0,
+  unpaused: Int = 0,
   with_suppliers: Int = 0,
   waited: Int = 0,
   is_open: Bool = false,
@@ -140,7 +140,7 @@ pub data History {
 }
 
 fn History.teams(self) -> List<Text> { @stays.map(stay => stay.0) }
-fn History.over(self) -> Int { @worked - @limit }
+fn History.over(self) -> Int { @unpaused - @limit }
 fn has_loop(teams: [Text]) -> Bool { Set.of(teams).size < teams.size }
 
 pub fn History.apply(edit self, entry: Entry, desk: Desk) {
@@ -165,7 +165,7 @@ pub fn History.spend(edit self, minutes: Int) {
     @waited += minutes
   } else if @is_open {
     @stays[@stays.size - 1].1 += minutes
-    if @is_with_supplier { @with_suppliers += minutes } else { @worked += minutes }
+    if @is_with_supplier { @with_suppliers += minutes } else { @unpaused += minutes }
   }
 }
 
@@ -201,8 +201,8 @@ fn History.late_row(self) -> LateRow {
     number: @ticket,
     route: 0,
     over: u32(@over()),
-    worked: u32(@worked),
-    waited: u32(@waited + @with_suppliers),
+    unpaused: u32(@unpaused),
+    paused: u32(@waited + @with_suppliers),
     status: if @is_waiting { :waiting } else if @is_open { :working } else { :closed },
     priority: Priority.all[@priority],
   }
@@ -252,7 +252,7 @@ pub fn findings_of(
       routes.get_or_insert(path, RouteRow { teams: path, tickets: 0, late: 0, minutes: 0 })
     route.tickets += 1
     route.late += Int(history.over() > 0)
-    route.minutes += history.worked
+    route.minutes += history.unpaused
     for k, (name, minutes) in history.stays {
       edit team = teams.get_or_insert(name, TeamRow { name })
       team.stays += 1
@@ -278,7 +278,7 @@ pub fn findings_of(
       still_open: histories.count(history => history.is_open),
       looped: histories.count(history => has_loop(history.teams())),
       late: histories.count(history => history.over() > 0),
-      worked: histories.sum(history => history.worked),
+      unpaused: histories.sum(history => history.unpaused),
       with_suppliers: histories.sum(history => history.with_suppliers),
       waited: histories.sum(history => history.waited),
     },
@@ -302,10 +302,10 @@ pub fn printed(name: Str) -> Text {
 pub fn csv(late: [LateRow]) -> Text {
   var text = "ticket,priority,status,over_minutes,worked_minutes,waited_minutes,route\n"
   for row in late {
-    LateTicket { number, priority, status, over, worked, waited, .. } = row.ticket
+    LateTicket { number, priority, status, over, unpaused, paused, .. } = row.ticket
     var route = row.teams.map(name => printed(name)).join(" > ")
     if route.has('"') { route = "\"{route.replace("\"", "\"\"")}\"" }
-    text.add("{number},P{Int(priority) + 1},{status.name},{over},{worked},{waited},{route}\n")
+    text.add("{number},P{Int(priority) + 1},{status.name},{over},{unpaused},{paused},{route}\n")
   }
 
   text
