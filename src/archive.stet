@@ -432,11 +432,12 @@ pub simd fn Shelf.count_into(self, edit census: Census) {
 
   // Each chosen ticket that's still here is counted once, and its time since it was shelved goes to
   // the customer or to the team that has it. No other is counted.
-  claim census.still_open
-    == before.still_open + @total(before.question, all, ticket => Int(ticket.status != :closed))
+  claim census.subtotals.still_open
+    == before.subtotals.still_open
+      + @total(before.question, all, ticket => Int(ticket.status != :closed))
   claim if before.question.counts_routes {
-    census.waited
-      == before.waited + @total(before.question, all, ticket => ticket.waited_after(rest))
+    census.subtotals.waited
+      == before.subtotals.waited + @total(before.question, all, ticket => ticket.waited_after(rest))
   }
 
   claim every pair: Handoff {
@@ -449,11 +450,12 @@ pub simd fn Shelf.count_into(self, edit census: Census) {
 
   var mark = Mark { at: 0, previous: @lowest - 1 }, book = Routes()
   for k in 0..@codes.size {
-    invariant census.still_open
-      == before.still_open + @total(before.question, k, ticket => Int(ticket.status != :closed))
+    invariant census.subtotals.still_open
+      == before.subtotals.still_open
+        + @total(before.question, k, ticket => Int(ticket.status != :closed))
     invariant if before.question.counts_routes {
-      census.waited
-        == before.waited + @total(before.question, k, ticket => ticket.waited_after(rest))
+      census.subtotals.waited
+        == before.subtotals.waited + @total(before.question, k, ticket => ticket.waited_after(rest))
     }
 
     invariant every pair: Handoff {

@@ -52,14 +52,27 @@ pub data Ticket {
 // Late tickets, with the latest first, and the long routes among theirs.
 pub data Latest { tickets: List<LateTicket>, routes: Routes }
 
+// The sums that are kept as tickets are counted, since no route's tally has them. All but the first
+// are of the chosen tickets. `waited` is the customer's minutes.
+pub data Subtotals {
+  not_chosen: Int = 0,
+  still_open: Int = 0,
+  waited: Int = 0,
+  with_suppliers: Int = 0,
+}
+
+pub fn Subtotals.add(edit self, other: Subtotals) {
+  @not_chosen += other.not_chosen
+  @still_open += other.still_open
+  @waited += other.waited
+  @with_suppliers += other.with_suppliers
+}
+
 // What one thread found. `stay_minutes` has just the time that hadn't been credited before, which
 // is too little for a grid. `kept_minutes` has the rest of the time of the tickets that were
 // chosen.
 pub data Outcome {
-  not_chosen: Int,
-  still_open: Int,
-  waited: Int,
-  with_suppliers: Int,
+  subtotals: Subtotals,
   stay_minutes: Map<(Team, Team), Int>,
   kept_minutes: PairSums,
   sheet: Sheet,
@@ -78,10 +91,7 @@ pub type Census {
   late_routes: Routes = Routes(),
   stay_minutes: Map<(Team, Team), Int> = Map(),
   pub readonly kept_minutes: PairSums = PairSums(),
-  pub readonly not_chosen: Int = 0,
-  pub readonly still_open: Int = 0,
-  pub readonly waited: Int = 0,
-  pub readonly with_suppliers: Int = 0,
+  pub readonly subtotals: Subtotals = Subtotals {},
 }
   claim @least_over == if @worst.bar() is some(bar) { bar.over } else { 1 }
 
@@ -107,9 +117,10 @@ pub inline fn Census.choose(
     == @question.chooses(ticket.opened_in_period, ticket.priority, book.spelled(ticket.route))
 
   // Any other ticket counts for nothing, except as one that wasn't chosen.
-  claim result or identical(self, Census { ..old self, not_chosen: @not_chosen })
-  claim @not_chosen == old @not_chosen + Int(not result)
-  claim identical(self, Census { ..old self, not_chosen: @not_chosen, kept_minutes: @kept_minutes })
+  claim result or identical(self, Census { ..old self, subtotals: @subtotals })
+  claim @subtotals
+    == Subtotals { ..old @subtotals, not_chosen: old @subtotals.not_chosen + Int(not result) }
+  claim identical(self, Census { ..old self, subtotals: @subtotals, kept_minutes: @kept_minutes })
   claim if succeeds and result and @question.sieve is not none and @question.counts_routes {
     credit_stays called
   }
@@ -121,7 +132,7 @@ pub inline fn Census.choose(
 
   sieve = @question.sieve else return true
   if not (ticket.opened_in_period and sieve.passes(ticket.priority, ticket.route, book)) {
-    @not_chosen += 1
+    @subtotals.not_chosen += 1
     return false
   }
 
@@ -171,8 +182,8 @@ fn credit_stays(edit sums: PairSums, ticket: Ticket, book: Routes, handoff_times
 pub fn Census.count(edit self, ticket: Ticket, book: Routes, handoff_times: [u32]) {
   spec last = ticket.clock.at(old @end)
   spec handoff = last_handoff_of(book.spelled(ticket.route))
-  claim @still_open == old @still_open + Int(last.status != :closed)
-  claim if @question.counts_routes { @waited == old @waited + last.waited }
+  claim @subtotals.still_open == old @subtotals.still_open + Int(last.status != :closed)
+  claim if @question.counts_routes { @subtotals.waited == old @subtotals.waited + last.waited }
 
   // The time that's still to be credited goes to the team that has the ticket, and to no other.
   claim every pair: Handoff {
@@ -190,7 +201,7 @@ pub fn Census.count(edit self, ticket: Ticket, book: Routes, handoff_times: [u32
   claim if succeeds { Census.count_settled called }
 
   clock = ticket.clock.at(@end)
-  @still_open += Int(clock.status != :closed)
+  @subtotals.still_open += Int(clock.status != :closed)
   if @question.counts_routes and clock.worked != ticket.credited {
     @stay_minutes.get_or_insert(book.last_handoff(ticket.route), 0) += clock.worked
       - ticket.credited
@@ -202,13 +213,16 @@ pub fn Census.count(edit self, ticket: Ticket, book: Routes, handoff_times: [u32
 // Counts a ticket whose clock won't run any more, and whose teams have been credited.
 pub inline fn Census.count_settled(edit self, ticket: Ticket, book: Routes, handoff_times: [u32]) {
   claim every pair: Handoff { @minutes(pair) == (old self).minutes(pair) }
-  claim @waited == old @waited + (if @question.counts_routes { ticket.clock.waited } else { 0 })
+  claim @subtotals.waited
+    == old @subtotals.waited + (if @question.counts_routes { ticket.clock.waited } else { 0 })
 
   // Its worked time is split between the desk's own teams and the suppliers.
   spec teams = book.spelled(ticket.route)
   spec own = (old @question).unpaused(ticket.clock, teams, handoff_times)
   spec theirs = ticket.clock.worked - own
-  claim if succeeds and @question.counts_routes { @with_suppliers == old @with_suppliers + theirs }
+  claim if succeeds and @question.counts_routes {
+    @subtotals.with_suppliers == old @subtotals.with_suppliers + theirs
+  }
 
   // A ticket that never went to a supplier is judged and listed as if there were none.
   claim if succeeds and @question.suppliers is some(suppliers) {
@@ -251,8 +265,8 @@ pub inline fn Census.count_settled(edit self, ticket: Ticket, book: Routes, hand
   unpaused = worked - with_suppliers
   over = @question.limits.overrun(ticket.priority, unpaused) else 0
   if @question.counts_routes {
-    @waited += waited
-    @with_suppliers += with_suppliers
+    @subtotals.waited += waited
+    @subtotals.with_suppliers += with_suppliers
     if routes.is_short(ticket.route) {
       @sheet.add_short(ticket.route, unpaused, over > 0)
     } else {
@@ -279,10 +293,7 @@ pub inline fn Census.count_settled(edit self, ticket: Ticket, book: Routes, hand
 pub fn Census.finish(take self) -> Outcome {
   @sheet.close()
   Outcome {
-    not_chosen: @not_chosen,
-    still_open: @still_open,
-    waited: @waited,
-    with_suppliers: @with_suppliers,
+    subtotals: @subtotals,
     stay_minutes: take @stay_minutes,
     kept_minutes: take @kept_minutes,
     sheet: take @sheet,

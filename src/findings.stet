@@ -1,6 +1,7 @@
 // Turns a log's totals into the rows of the report. All times are in working minutes. Every
 // ranking has a last tie-breaker, so its order depends only on the log.
 import parallel
+import ./census { Subtotals }
 import ./deadlines { LateTicket, is_later }
 import ./ledger { Extent, Totals }
 import ./pairs { PairSums }
@@ -26,19 +27,16 @@ pub data RouteRow { teams: List<Text>, tickets: Int, late: Int, minutes: Int }
 // out.
 pub data LateRow { ticket: LateTicket, teams: List<Text> }
 
-// Apart from `events`, `left_out` and `not_chosen`, these are of the chosen tickets alone. Each
-// minute of theirs is in just one of the last three, and `waited` is the customer's.
+// Apart from `events` and `left_out`, these are of the chosen tickets alone. Each minute of theirs
+// is in just one of `unpaused` and the subtotals' `with_suppliers` and `waited`.
 pub data Counts {
   events: Int = 0,
   tickets: Int = 0,
   left_out: Int = 0,
-  not_chosen: Int = 0,
-  still_open: Int = 0,
   looped: Int = 0,
   late: Int = 0,
   unpaused: Int = 0,
-  with_suppliers: Int = 0,
-  waited: Int = 0,
+  subtotals: Subtotals = Subtotals {},
 }
 
 // `teams` has every team that had a ticket. Each other list has just its top rows.
@@ -73,13 +71,10 @@ pub fn Findings.of(totals: Totals, top: Size) -> Findings {
       events: totals.events,
       tickets: survey.all.tickets,
       left_out: totals.left_out,
-      not_chosen: totals.not_chosen,
-      still_open: totals.still_open,
       looped: survey.looped,
       late: survey.all.late,
       unpaused: survey.all.unpaused,
-      with_suppliers: totals.with_suppliers,
-      waited: totals.waited,
+      subtotals: totals.subtotals,
     },
     teams: busiest_teams(totals, survey),
     handoffs: costliest_handoffs(totals, survey, top),

@@ -2,7 +2,7 @@
 import parallel
 import ./archive { Archive, Shelf }
 import ./calendar { Calendar, Second }
-import ./census { Census, Latest, Outcome, Question }
+import ./census { Census, Latest, Outcome, Question, Subtotals }
 import ./clock { Minute }
 import ./pairs { PairSums }
 import ./scanner { BadLine, Outline }
@@ -36,10 +36,7 @@ pub data Totals {
   team_names: List<Text>,
   bin_count: Size,
   left_out: Int = 0,
-  not_chosen: Int = 0,
-  still_open: Int = 0,
-  waited: Int = 0,
-  with_suppliers: Int = 0,
+  subtotals: Subtotals = Subtotals {},
   stay_minutes: PairSums = PairSums(),
   sheets: List<Sheet> = [],
   latest: List<Latest> = [],
@@ -169,10 +166,7 @@ pub fn Ledger.finish(take self, calendar: Calendar, question: Question) -> Total
   )
 
   for outcome in take outcomes {
-    totals.not_chosen += outcome.not_chosen
-    totals.still_open += outcome.still_open
-    totals.waited += outcome.waited
-    totals.with_suppliers += outcome.with_suppliers
+    totals.subtotals.add(outcome.subtotals)
     for pair, minutes in outcome.stay_minutes { totals.stay_minutes.add(pair, minutes) }
     totals.stay_minutes.absorb(outcome.kept_minutes)
     totals.sheets.push(take outcome.sheet)

@@ -38,7 +38,7 @@ test "a handoff during a wait gives the right minutes to each team, wherever the
   cut = each(0..=7)
   totals = totals_of([events[..cut], events[cut..]])
   expect totals.stays() == [("", "Desk", 5), ("Desk", "Network", 7), ("Network", "Desk", 1)]
-  expect totals.waited == 25
+  expect totals.subtotals.waited == 25
   expect totals.latest.flat_map(share => share.tickets.map(late => (late.number, late.over)))
     == [(1, 3)]
 }
@@ -46,7 +46,7 @@ test "a handoff during a wait gives the right minutes to each team, wherever the
 test "an open ticket's clock runs to the log's last event" {
   totals = totals_of([["00:00,1,open,Desk,P1"], [], ["00:50,2,close,,"], []])
   expect totals.stays() == [("", "Desk", 50)]
-  expect totals.still_open == 1 and totals.left_out == 1
+  expect totals.subtotals.still_open == 1 and totals.left_out == 1
 }
 
 test "time can't go back across a cut, and lines are numbered across cuts" {
@@ -76,5 +76,5 @@ test "every shelf is counted, when there are more than one share holds" {
   for event in events { chunks.push([event]) }
   chunks.push(["00:03,0,priority,,P2"])
   totals = totals_of(chunks)
-  expect totals.still_open == count and totals.stays() == [("", "Desk", 3 * count)]
+  expect totals.subtotals.still_open == count and totals.stays() == [("", "Desk", 3 * count)]
 }

@@ -268,7 +268,7 @@ fn sums_of(parts: [Findings]) -> Map<Text, Int> {
   for found in parts {
     sums.get_or_insert("tickets", 0) += found.counts.tickets
     sums.get_or_insert("late", 0) += found.counts.late
-    sums.get_or_insert("customer", 0) += found.counts.waited
+    sums.get_or_insert("customer", 0) += found.counts.subtotals.waited
     for row in found.teams { sums.get_or_insert("with {row.name}", 0) += row.minutes }
     for row in found.handoffs {
       sums.get_or_insert("from {row.from}, {row.to}", 0) += row.minutes

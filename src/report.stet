@@ -1,5 +1,6 @@
 // Lays out the findings, as tables for a person to read.
 import ./calendar { Second }
+import ./census { Subtotals }
 import ./choice { Choice }
 import ./findings { Counts, Findings, HandoffRow, LateRow, RouteRow, TeamRow }
 import ./lines { Priority }
@@ -28,7 +29,7 @@ pub fn events_line(events: Int, first: Second, last: Second) -> Text {
 }
 
 fn choice_line(choice: Choice, counts: Counts) -> Text {
-  all = counts.tickets + counts.not_chosen
+  all = counts.tickets + counts.subtotals.not_chosen
   var line = "Tickets chosen: {counts.tickets.with_commas()} of {all.with_commas()}"
   if choice.from is not none or choice.to is not none { line.add(", opened") }
   if choice.from is some(first) { line.add(" from {first}") }
@@ -46,7 +47,7 @@ fn choice_line(choice: Choice, counts: Counts) -> Text {
 
 fn overview(counts: Counts) -> Text {
   share = [
-    ("still open", counts.still_open),
+    ("still open", counts.subtotals.still_open),
     ("came back to a team", counts.looped),
     ("late", counts.late),
   ]
@@ -65,7 +66,8 @@ fn overview(counts: Counts) -> Text {
 fn time_table(teams: [TeamRow], counts: Counts) -> Text {
   if teams.is_empty() { return "" }
 
-  life = counts.unpaused + counts.with_suppliers + counts.waited
+  Subtotals { waited, with_suppliers, .. } = counts.subtotals
+  life = counts.unpaused + with_suppliers + waited
   var rows: List<List<Text>> = [["time", "share", "stays", "average", "with"]]
   for team in teams {
     rows.push([
@@ -77,7 +79,7 @@ fn time_table(teams: [TeamRow], counts: Counts) -> Text {
     ])
   }
 
-  rows.push([hours(counts.waited), percent(counts.waited, life), "", "", "(the customer)"])
+  rows.push([hours(waited), percent(waited, life), "", "", "(the customer)"])
   rows.push([hours(life), percent(life, life), "", "", "(total)"])
   section("Where the working time went", rows, [:right; 4])
 }

@@ -67,7 +67,8 @@ test "every table prints a name as the model does" (name: Name) {
 
 test "priorities and teams come once each, ranked by their names without quotes" {
   choice = Choice { priorities: [:p4, :p1, :p4], teams: ["Z > A", "b", "B", "=1", "b"] }
-  expect choice_line(choice, Counts { tickets: 1204, not_chosen: 198_796, left_out: 7 })
+  counts = Counts { tickets: 1204, left_out: 7, subtotals: Subtotals { not_chosen: 198_796 } }
+  expect choice_line(choice, counts)
     == `Tickets chosen: 1,204 of 200,000, priority P1 or P4, team "=1" or B or "Z > A" or b` + "\n"
 }
 

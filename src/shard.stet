@@ -363,12 +363,13 @@ pub fn Shard.count_into(self, edit census: Census) {
   }
 
   claim not before.question.counts_routes
-    or census.waited
-      == before.waited + @tickets.sum(ticket => if ticket.counts(before.question, @routes) {
-        ticket.life(@routes).at(before.end).clock.waited
-      } else {
-        0
-      })
+    or census.subtotals.waited
+      == before.subtotals.waited
+        + @tickets.sum(ticket => if ticket.counts(before.question, @routes) {
+          ticket.life(@routes).at(before.end).clock.waited
+        } else {
+          0
+        })
 
   timesheet = Timesheet(@notes, @tickets.size)
   for position, history in @tickets {

@@ -4,6 +4,7 @@ import shlex
 import time
 import tzdata
 import zone
+import /src/census { Subtotals }
 import /src/choice { Choice }
 import /src/clock { Kind }
 import /src/deadlines { LateTicket }
@@ -274,13 +275,15 @@ pub fn findings_of(
       events,
       tickets: histories.size,
       left_out,
-      not_chosen,
-      still_open: histories.count(history => history.is_open),
       looped: histories.count(history => has_loop(history.teams())),
       late: histories.count(history => history.over() > 0),
       unpaused: histories.sum(history => history.unpaused),
-      with_suppliers: histories.sum(history => history.with_suppliers),
-      waited: histories.sum(history => history.waited),
+      subtotals: Subtotals {
+        not_chosen,
+        still_open: histories.count(history => history.is_open),
+        waited: histories.sum(history => history.waited),
+        with_suppliers: histories.sum(history => history.with_suppliers),
+      },
     },
     teams: teams.values().sorted_by(row => (-row.minutes, row.name[..])),
     routes: ranked.first_items(top),
