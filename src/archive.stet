@@ -435,13 +435,13 @@ pub simd fn Shelf.count_into(self, edit census: Census) {
   claim census.subtotals.still_open
     == before.subtotals.still_open
       + @total(before.question, all, ticket => Int(ticket.status != :closed))
-  claim if before.question.counts_routes {
+  claim if before.question.wants_tables {
     census.subtotals.waited
       == before.subtotals.waited + @total(before.question, all, ticket => ticket.waited_after(rest))
   }
 
   claim every pair: Handoff {
-    if before.question.counts_routes {
+    if before.question.wants_tables {
       census.minutes(pair)
         == before.minutes(pair)
           + @total(before.question, all, ticket => ticket.share_of(rest, pair))
@@ -453,13 +453,13 @@ pub simd fn Shelf.count_into(self, edit census: Census) {
     invariant census.subtotals.still_open
       == before.subtotals.still_open
         + @total(before.question, k, ticket => Int(ticket.status != :closed))
-    invariant if before.question.counts_routes {
+    invariant if before.question.wants_tables {
       census.subtotals.waited
         == before.subtotals.waited + @total(before.question, k, ticket => ticket.waited_after(rest))
     }
 
     invariant every pair: Handoff {
-      if before.question.counts_routes {
+      if before.question.wants_tables {
         census.minutes(pair)
           == before.minutes(pair)
             + @total(before.question, k, ticket => ticket.share_of(rest, pair))

@@ -12,13 +12,14 @@ import ./tallies { Sheet }
 import ./teams { Handoff, Team, no_team }
 import ./timesheet { Timesheet }
 
-// What a command wants to know. It gets the `late_count` tickets that were latest. With a `sieve`,
-// it's only about the tickets that were opened in the period and pass, and routes can only be
-// counted if the stays were kept. With `suppliers`, the stays have to be kept in any case.
+// What a command wants to know. It gets the `late_count` tickets that were latest. If it
+// `wants_tables`, it also gets all that `report`'s tables need: the routes' tallies, and the
+// teams', suppliers' and customer's minutes. With a `sieve`, it's only about the tickets that were
+// opened in the period and pass.
 pub data Question {
   limits: Limits,
   late_count: Size,
-  counts_routes: Bool,
+  wants_tables: Bool,
   sieve: Sieve? = none,
   suppliers: Suppliers? = none,
 }
@@ -121,7 +122,7 @@ pub inline fn Census.choose(
   claim @subtotals
     == Subtotals { ..old @subtotals, not_chosen: old @subtotals.not_chosen + Int(not result) }
   claim identical(self, Census { ..old self, subtotals: @subtotals, kept_minutes: @kept_minutes })
-  claim if succeeds and result and @question.sieve is not none and @question.counts_routes {
+  claim if succeeds and result and @question.sieve is not none and @question.wants_tables {
     credit_stays called
   }
 
@@ -136,7 +137,7 @@ pub inline fn Census.choose(
     return false
   }
 
-  if @question.counts_routes {
+  if @question.wants_tables {
     credit_stays(edit @kept_minutes, ticket, book, timesheet.handoff_times(position))
   }
 
@@ -183,11 +184,11 @@ pub fn Census.count(edit self, ticket: Ticket, book: Routes, handoff_times: [u32
   spec last = ticket.clock.at(old @end)
   spec handoff = last_handoff_of(book.spelled(ticket.route))
   claim @subtotals.still_open == old @subtotals.still_open + Int(last.status != :closed)
-  claim if @question.counts_routes { @subtotals.waited == old @subtotals.waited + last.waited }
+  claim if @question.wants_tables { @subtotals.waited == old @subtotals.waited + last.waited }
 
   // The time that's still to be credited goes to the team that has the ticket, and to no other.
   claim every pair: Handoff {
-    if @question.counts_routes {
+    if @question.wants_tables {
       @minutes(pair) - (old self).minutes(pair)
         == pairs.share(last.worked - ticket.credited, handoff, pair)
     }
@@ -202,7 +203,7 @@ pub fn Census.count(edit self, ticket: Ticket, book: Routes, handoff_times: [u32
 
   clock = ticket.clock.at(@end)
   @subtotals.still_open += Int(clock.status != :closed)
-  if @question.counts_routes and clock.worked != ticket.credited {
+  if @question.wants_tables and clock.worked != ticket.credited {
     @stay_minutes.get_or_insert(book.last_handoff(ticket.route), 0) += clock.worked
       - ticket.credited
   }
@@ -214,13 +215,13 @@ pub fn Census.count(edit self, ticket: Ticket, book: Routes, handoff_times: [u32
 pub inline fn Census.count_settled(edit self, ticket: Ticket, book: Routes, handoff_times: [u32]) {
   claim every pair: Handoff { @minutes(pair) == (old self).minutes(pair) }
   claim @subtotals.waited
-    == old @subtotals.waited + (if @question.counts_routes { ticket.clock.waited } else { 0 })
+    == old @subtotals.waited + (if @question.wants_tables { ticket.clock.waited } else { 0 })
 
   // Its worked time is split between the desk's own teams and the suppliers.
   spec teams = book.spelled(ticket.route)
   spec own = (old @question).unpaused(ticket.clock, teams, handoff_times)
   spec theirs = ticket.clock.worked - own
-  claim if succeeds and @question.counts_routes {
+  claim if succeeds and @question.wants_tables {
     @subtotals.with_suppliers == old @subtotals.with_suppliers + theirs
   }
 
@@ -240,7 +241,7 @@ pub inline fn Census.count_settled(edit self, ticket: Ticket, book: Routes, hand
   }
 
   claim Sheet.add_short.calls.size + Sheet.add_long.calls.size <= 1
-  claim if succeeds and @question.counts_routes { Sheet.add_short called or Sheet.add_long called }
+  claim if succeeds and @question.wants_tables { Sheet.add_short called or Sheet.add_long called }
   claim before Best<LateTicket>.offer(_, late, _) {
     late.number == ticket.number
       and late.over > 0
@@ -264,7 +265,7 @@ pub inline fn Census.count_settled(edit self, ticket: Ticket, book: Routes, hand
 
   unpaused = worked - with_suppliers
   over = @question.limits.overrun(ticket.priority, unpaused) else 0
-  if @question.counts_routes {
+  if @question.wants_tables {
     @subtotals.waited += waited
     @subtotals.with_suppliers += with_suppliers
     if routes.is_short(ticket.route) {

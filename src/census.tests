@@ -5,7 +5,7 @@ test "the latest of many tickets are listed, with ties, in whatever order they c
   var rng = random.new(seed)
   (top, spread) = (rng.below(20), 1 + rng.below(200))
   limits = Limits { minutes: [50; 4] }
-  var census = Census(Question { limits, late_count: top, counts_routes: false }, 1000, 300, 1)
+  var census = Census(Question { limits, late_count: top, wants_tables: false }, 1000, 300, 1)
   var numbers = List.filled_by(300, k => k), late = List<(Int, Int)>()
   rng.shuffle(edit numbers)
   for number in numbers {

@@ -25,7 +25,7 @@ fn analyze(chunks: [Text], top: Size, follows: Bool) -> Findings {
   }
 
   limits = Limits { minutes: model.friday_night().limits }
-  question = Question { limits, late_count: top, counts_routes: true }
+  question = Question { limits, late_count: top, wants_tables: true }
   Findings.of(ledger.finish(calendar, question), top)
 }
 

@@ -135,7 +135,7 @@ pub fn Ledger.finish(take self, calendar: Calendar, question: Question) -> Total
   end = calendar.working_minute(if @extent is some((_, last)) { last } else { 0 })
   var shelves = @archive.into_shelves()
   tickets = @shards.sum(shard => shard.size()) + shelves.sum(shelf => shelf.size())
-  bin_count = if question.counts_routes { tallies.bins_for(tickets) } else { 1 }
+  bin_count = if question.wants_tables { tallies.bins_for(tickets) } else { 1 }
   var totals = Totals {
     events: @events,
     extent: @extent,

@@ -13,7 +13,7 @@ fn totals_of(chunks: [List<Str>]) -> Totals {
   }
 
   limits = Limits { minutes: [10, 20, 30, 40] }
-  ledger.finish(always_open(), Question { limits, late_count: 10, counts_routes: true })
+  ledger.finish(always_open(), Question { limits, late_count: 10, wants_tables: true })
 }
 
 // Returns the minutes of the stays that each handoff began.

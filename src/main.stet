@@ -31,7 +31,7 @@ type Command =
 
 Command is cli.Cli
 
-fn analyze(log: Path?, options: Options, late_count: Size, counts_routes: Bool) -> Totals {
+fn analyze(log: Path?, options: Options, late_count: Size, wants_tables: Bool) -> Totals {
   if options.threads is some(threads) { cores.at_most(threads) }
   cores.use_huge_pages()
   calendar = options.calendar()
@@ -40,8 +40,8 @@ fn analyze(log: Path?, options: Options, late_count: Size, counts_routes: Bool) 
   supplier_names = options.supplier_names()
   has_suppliers = not supplier_names.is_empty()
   setup = Setup {
-    credits_teams: counts_routes and choice is none,
-    keeps_timesheet: has_suppliers or (counts_routes and choice is not none),
+    credits_teams: wants_tables and choice is none,
+    keeps_timesheet: has_suppliers or (wants_tables and choice is not none),
     period: choice?.period(options.desk_zone()),
   }
 
@@ -53,7 +53,7 @@ fn analyze(log: Path?, options: Options, late_count: Size, counts_routes: Bool) 
   ledger.finish(calendar, Question {
     limits: options.limits.limits,
     late_count,
-    counts_routes,
+    wants_tables,
     sieve,
     suppliers,
   })
@@ -107,13 +107,13 @@ fn run(command: Command) {
   match command {
     :report(log, options) => {
       rows = options.top else default_rows
-      found = Findings.of(analyze(log?.path(), options, rows, counts_routes: true), rows)
+      found = Findings.of(analyze(log?.path(), options, rows, wants_tables: true), rows)
       io.with_stdout(add => add(report.text(found, options.choice())))
     }
     :sample(plan) => io.with_stdout(add => sample.write(plan, add))
     :late(log, options) => {
       rows = options.top else system.no_limit
-      totals = analyze(log?.path(), options, rows, counts_routes: false)
+      totals = analyze(log?.path(), options, rows, wants_tables: false)
       said = say_what_was_read(totals)
       warned = warn_of_left_out(totals.left_out)
       io.with_stdout(add => {

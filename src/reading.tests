@@ -82,7 +82,7 @@ fn read_either(take file: io.File, is_stream: Bool, chunk_bytes: ChunkBytes) -> 
 const limits = Limits { minutes: [0, 9, 90, 900] }
 
 fn findings_of(take ledger: Ledger) -> Findings {
-  question = Question { limits, late_count: 999, counts_routes: true }
+  question = Question { limits, late_count: 999, wants_tables: true }
   Findings.of(ledger.finish(always_open(), question), 999)
 }
 
@@ -135,10 +135,10 @@ test "a stream's last line needs no LF, and a line may be longer than many reads
   expect found.teams.map(team => (team.name, team.minutes)) == [(name, 3), ("Desk", 1)]
 }
 
-test "the late tickets are the same if no teams are credited and no routes are counted" {
+test "the late tickets are the same if no tables are wanted" {
   numbering = each(Numbering.all)
   log = renumbered(nth => numbering.number(nth))
-  question = Question { limits, late_count: 999, counts_routes: false }
+  question = Question { limits, late_count: 999, wants_tables: false }
   quick = read_file(file_of(log), 30_000, always_open(), Setup { ..small, credits_teams: false })
   expect Findings.of(quick.finish(always_open(), question), 999).late
     == findings_of(read_file(file_of(log), 30_000, always_open(), small)).late
@@ -182,7 +182,7 @@ fn expect_the_models_findings(seed: Int, scene: Scene, numbering: Numbering) {
   question = Question {
     limits: Limits { minutes: desk.limits },
     late_count: top,
-    counts_routes: true,
+    wants_tables: true,
   }
 
   for is_stream in [false, true] {
@@ -216,7 +216,7 @@ fn chosen_findings(
   question = Question {
     limits: Limits { minutes: desk.limits },
     late_count: 9999,
-    counts_routes: true,
+    wants_tables: true,
     sieve: choice.sieve(Teams.names()),
     suppliers: if desk.suppliers.is_empty() {
       none
@@ -291,7 +291,7 @@ test "periods that cover the log add up to the whole, and so do the priorities" 
   question = Question {
     limits: Limits { minutes: desk.limits },
     late_count: 9999,
-    counts_routes: true,
+    wants_tables: true,
   }
 
   whole =

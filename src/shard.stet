@@ -352,7 +352,7 @@ pub fn Shard.count_into(self, edit census: Census) {
 
   // Each whole ticket that's chosen has its last stay run to the end, for the team that has it.
   claim every pair: Handoff {
-    not before.question.counts_routes
+    not before.question.wants_tables
       or census.minutes(pair)
         == before.minutes(pair)
           + @tickets.sum(ticket => if ticket.counts(before.question, @routes) {
@@ -362,7 +362,7 @@ pub fn Shard.count_into(self, edit census: Census) {
           })
   }
 
-  claim not before.question.counts_routes
+  claim not before.question.wants_tables
     or census.subtotals.waited
       == before.subtotals.waited
         + @tickets.sum(ticket => if ticket.counts(before.question, @routes) {
