@@ -1,32 +1,25 @@
 import random
-import zone { Zone }
-import ./calendar { Calendar }
-import ./census { Question }
 import ./clock { Kind }
-import ./deadlines { Limits }
 import ./helpers { summary_of }
 import ./ledger { Ledger }
+import ./made_up
 import /test/model { Entry, Few, Step }
-import ./office { Hours, Office }
-import ./summary { Earlier, Setup }
+import ./summary { Earlier, Sizes }
 
 fn analyze(chunks: [Text], top: Size, follows: Bool) -> Findings {
-  week = [true, true, true, true, true, false, false]
-  calendar = Calendar(Office(Hours { opens: 0, closes: 23 * 60 + 50 }, week, []), Zone.new_utc())
-  var ledger = Ledger()
-  setup = Setup { window: 128, warm_up: 0, round: 100 }
+  request = made_up.request_for(model.friday_night(), top)
+  var ledger = Ledger(request)
+  sizes = Sizes { window: 128, warm_up: 0, round: 100 }
   for batch in chunks.chunks(3) {
     // Each chunk guesses which tickets are new, and one that may be wrong is summarized again.
     earlier: Earlier = if follows { :at_least(ledger.highest) } else { :unordered }
-    joined = ledger.join(batch.map(chunk => summary_of(chunk, calendar, earlier, setup)))
+    joined = ledger.join(batch.map(chunk => summary_of(chunk, request, earlier, sizes)))
     for chunk in batch[joined..] {
-      expect ledger.join([summary_of(chunk, calendar, :highest(ledger.highest), setup)]) == 1
+      expect ledger.join([summary_of(chunk, request, :highest(ledger.highest), sizes)]) == 1
     }
   }
 
-  limits = Limits { minutes: model.friday_night().limits }
-  question = Question { limits, late_count: top, wants_tables: true }
-  Findings.of(ledger.finish(calendar, question), top)
+  Findings.of(ledger.finish(), top)
 }
 
 // Bit k of `cuts` cuts the log before every 64th line from line k on.

@@ -1,13 +1,26 @@
 import unicode
 import zone { Zone }
 import ./calendar { Calendar }
+import ./deadlines { Limits }
 import ./office { Hours, Office }
+import ./request { Request }
 import ./scanner { Scanner }
-import ./summary { Earlier, Setup, Summarizer, Summary }
+import ./summary { Earlier, Sizes, Summarizer, Summary }
 
 // A calendar in which every minute is a working minute.
 pub fn always_open() -> Calendar {
   Calendar(Office(Hours { opens: 0, closes: 24 * 60 }, [true; 7], []), Zone.new_utc())
+}
+
+// Asks for a report on all the tickets, at a desk that's always open.
+pub fn plain_request() -> Request {
+  Request {
+    calendar: always_open(),
+    zone: Zone.new_utc(),
+    limits: Limits { minutes: [0, 9, 90, 900] },
+    late_count: 999,
+    wants_tables: true,
+  }
 }
 
 // Makes a log of lines such as "00:05,1,wait,,", on the first day of 1970.
@@ -18,12 +31,13 @@ pub fn log_of(events: [Str]) -> Text {
 // Summarizes a chunk that's in memory. It has to consist of whole lines.
 pub fn summary_of(
   chunk: [u8],
-  calendar: Calendar,
+  request: Request,
   earlier: Earlier = :unordered,
-  setup: Setup = Setup {},
+  sizes: Sizes = Sizes {},
 ) -> Summary {
-  var scanner = Scanner(), summarizer = Summarizer(earlier, setup)
-  scanner.scan(chunk, calendar, events => summarizer.add(events), setup.period)
+  keeping = request.keeping()
+  var scanner = Scanner(), summarizer = Summarizer(earlier, keeping, sizes)
+  scanner.scan(chunk, request.calendar, events => summarizer.add(events), keeping.period)
   summarizer.finish(scanner.outline)
 }
 

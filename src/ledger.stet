@@ -1,10 +1,11 @@
 // Takes the chunks' summaries in the log's order, and has every shard join its part of them.
 import parallel
 import ./archive { Archive, Shelf }
-import ./calendar { Calendar, Second }
+import ./calendar { Second }
 import ./census { Census, Latest, Outcome, Question, Subtotals }
 import ./clock { Minute }
 import ./pairs { PairSums }
+import ./request { Request }
 import ./scanner { BadLine, Outline }
 import ./shard { Shard }
 import ./summary { Part, Summary, shard_count }
@@ -19,6 +20,7 @@ pub type Extent = (Second, Second)
 
 // No ticket so far is above `highest`.
 pub type Ledger {
+  request: Request,
   shards: List<Shard>,
   archive: Archive = Archive(),
   stay_minutes: PairSums = PairSums(),
@@ -42,8 +44,9 @@ pub data Totals {
   latest: List<Latest> = [],
 }
 
-pub fn Ledger.new(keeps_timesheet: Bool = false) -> Ledger {
-  Ledger { shards: List.filled_by(shard_count, _ => Shard(keeps_timesheet)) }
+pub fn Ledger.new(request: Request) -> Ledger {
+  keeps_timesheet = request.keeping().keeps_timesheet
+  Ledger { request, shards: List.filled_by(shard_count, _ => Shard(keeps_timesheet)) }
 }
 
 // Joins the next chunks, and returns how many. It stops at one that may have taken an old ticket
@@ -130,16 +133,19 @@ pub fn Ledger.accept(edit self, outline: Outline) {
   @events += outline.events
 }
 
-// Ends the log at its last event, and counts the tickets.
-pub fn Ledger.finish(take self, calendar: Calendar, question: Question) -> Totals {
-  end = calendar.working_minute(if @extent is some((_, last)) { last } else { 0 })
+// Ends the log at its last event, and counts the tickets. It fails if the request names a team that
+// the log doesn't.
+pub fn Ledger.finish(take self) -> Totals {
+  team_names = Teams.names()
+  question = @request.question(team_names)
+  end = @request.calendar.working_minute(if @extent is some((_, last)) { last } else { 0 })
   var shelves = @archive.into_shelves()
   tickets = @shards.sum(shard => shard.size()) + shelves.sum(shelf => shelf.size())
   bin_count = if question.wants_tables { tallies.bins_for(tickets) } else { 1 }
   var totals = Totals {
     events: @events,
     extent: @extent,
-    team_names: Teams.names(),
+    team_names,
     bin_count,
     stay_minutes: take @stay_minutes,
   }

@@ -1,19 +1,19 @@
 import ./deadlines { Limits }
-import ./helpers { always_open, log_of, summary_of }
+import ./helpers { log_of, plain_request, summary_of }
 import ./summary { Earlier }
 
 // Each chunk is a list of events.
 fn totals_of(chunks: [List<Str>]) -> Totals {
-  var ledger = Ledger()
+  request = Request { ..plain_request(), limits: Limits { minutes: [10, 20, 30, 40] } }
+  var ledger = Ledger(request)
   follows = each(false, true)
   for events in chunks {
     earlier: Earlier = if follows { :highest(ledger.highest) } else { :unordered }
-    joined = ledger.join([summary_of(log_of(events), always_open(), earlier)])
+    joined = ledger.join([summary_of(log_of(events), request, earlier)])
     expect joined == 1
   }
 
-  limits = Limits { minutes: [10, 20, 30, 40] }
-  ledger.finish(always_open(), Question { limits, late_count: 10, wants_tables: true })
+  ledger.finish()
 }
 
 // Returns the minutes of the stays that each handoff began.
@@ -64,8 +64,8 @@ test "time can't go back across a cut, and lines are numbered across cuts" {
 test "a chunk that took a second open for a new ticket isn't joined, nor any after it" {
   summaries = [
     "00:01,5,wait,,", "00:02,6,open,Desk,P1", "00:03,5,open,Desk,P1", "00:04,7,open,Desk,P1",
-  ].map(event => summary_of(log_of([event]), always_open(), :highest(-1)))
-  var ledger = Ledger()
+  ].map(event => summary_of(log_of([event]), plain_request(), :highest(-1)))
+  var ledger = Ledger(plain_request())
   expect ledger.join(summaries) == 2 and ledger.events == 2
 }
 

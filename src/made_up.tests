@@ -5,9 +5,11 @@ import tzdata
 import ./calendar { Calendar }
 import ./choice { Choice }
 import ./clock { Kind }
+import ./deadlines { Limits }
 import ./lines { Priority }
 import /test/model { Desk, Entry }
 import ./office { Hours, Office }
+import ./request { Request }
 
 // A log lasts this long at most.
 const days = 5
@@ -145,8 +147,17 @@ pub fn log_text(entries: [Entry], desk: Desk) -> Text {
   entries.map(entry => entry.line(desk)).join("")
 }
 
-// The program's own calendar for a desk.
-pub fn calendar_of(desk: Desk) -> Calendar {
+// What `report` asks for, with a desk's options and a choice.
+pub fn request_for(desk: Desk, top: Size, choice: Choice = Choice {}) -> Request {
   office = Office(Hours { opens: desk.opens, closes: desk.closes }, desk.week, desk.holidays)
-  Calendar(office, tzdata.load(desk.zone) else panic("no such zone"))
+  zone = tzdata.load(desk.zone) else panic("no such zone")
+  Request {
+    calendar: Calendar(office, zone),
+    zone,
+    limits: Limits { minutes: desk.limits },
+    late_count: top,
+    wants_tables: true,
+    choice: if choice == Choice {} { none } else { choice },
+    suppliers: desk.suppliers,
+  }
 }

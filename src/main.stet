@@ -4,7 +4,6 @@ import cores
 import io
 import system
 import unix { Stderr }
-import ./census { Question }
 import ./findings { Findings }
 import ./ledger { Totals }
 import ./lines
@@ -14,9 +13,7 @@ import ./reading
 import ./report
 import ./sample
 import ./scanner { BadLine }
-import ./summary { ChunkBytes, Setup }
-import ./suppliers { Suppliers }
-import ./teams { Teams, UnknownTeam }
+import ./teams { UnknownTeam }
 
 const default_rows = 10
 
@@ -34,29 +31,7 @@ Command is cli.Cli
 fn analyze(log: Path?, options: Options, late_count: Size, wants_tables: Bool) -> Totals {
   if options.threads is some(threads) { cores.at_most(threads) }
   cores.use_huge_pages()
-  calendar = options.calendar()
-  chunk_bytes = options.chunk_bytes.map(bytes => ChunkBytes(min(bytes, system.no_limit)))
-  choice = options.choice()
-  supplier_names = options.supplier_names()
-  has_suppliers = not supplier_names.is_empty()
-  setup = Setup {
-    credits_teams: wants_tables and choice is none,
-    keeps_timesheet: has_suppliers or (wants_tables and choice is not none),
-    period: choice?.period(options.desk_zone()),
-  }
-
-  ledger = reading.read_log(log, chunk_bytes, calendar, setup)
-
-  // The sieve is made first, so that an unknown `--team` is named ahead of an unknown supplier.
-  sieve = if choice is some(given) { given.sieve(Teams.names()) } else { none }
-  suppliers = if has_suppliers { Suppliers.named(supplier_names, Teams.names()) } else { none }
-  ledger.finish(calendar, Question {
-    limits: options.limits.limits,
-    late_count,
-    wants_tables,
-    sieve,
-    suppliers,
-  })
+  reading.read_log(log, options.request(late_count, wants_tables), options.sizes()).finish()
 }
 
 // This and the next don't use `io.print_error`, which wouldn't tell if a line was lost.

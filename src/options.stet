@@ -9,6 +9,8 @@ import ./choice { Choice }
 import ./deadlines { Limits }
 import ./lines { Priority }
 import ./office { Hours, Office, Week }
+import ./request { Request }
+import ./summary { ChunkBytes, Sizes }
 
 pub data Options {
   // when the desk is open
@@ -51,11 +53,25 @@ pub type ClearName = Text
 
 pub type ZoneName = ClearName where tzdata.tzif(it) is not none, "isn't a known time zone"
 
-pub fn Options.desk_zone(self) -> Zone {
-  tzdata.load(@zone) else panic("the zone's name was checked")
+pub fn Options.request(self, late_count: Size, wants_tables: Bool) -> Request {
+  Request {
+    calendar: @calendar(),
+    zone: @desk_zone(),
+    limits: @limits.limits,
+    late_count,
+    wants_tables,
+    choice: @choice(),
+    suppliers: @supplier.map(name => as_typed(name.text())),
+  }
 }
 
-pub fn Options.calendar(self) -> Calendar {
+pub fn Options.sizes(self) -> Sizes {
+  Sizes { chunk_bytes: @chunk_bytes.map(bytes => ChunkBytes(min(bytes, system.no_limit))) }
+}
+
+fn Options.desk_zone(self) -> Zone { tzdata.load(@zone) else panic("the zone's name was checked") }
+
+fn Options.calendar(self) -> Calendar {
   Calendar(Office(@hours.hours, @days.week, @holiday), @desk_zone())
 }
 
@@ -70,8 +86,6 @@ pub fn Options.choice(self) -> Choice? {
 
   if choice == Choice {} { none } else { choice }
 }
-
-pub fn Options.supplier_names(self) -> List<Text> { @supplier.map(name => as_typed(name.text())) }
 
 // In an argument, U+10FE80 to U+10FEFF stand for bytes that aren't UTF-8, so one that was really
 // typed comes escaped. This undoes that. A log can't have those characters, so such a name is

@@ -5,9 +5,10 @@ import io
 import ./calendar { Calendar }
 import ./ledger { Ledger }
 import ./lines { max_line_bytes }
+import ./request { Keeping, Request }
 import ./scanner { Scanner }
 import ./streaming
-import ./summary { ChunkBytes, Earlier, Setup, Summarizer, Summary }
+import ./summary { Earlier, Sizes, Summarizer, Summary }
 
 // A chunk's size where a longer one would be no quicker.
 const short_chunk_bytes = 8 << 20
@@ -16,16 +17,13 @@ const short_chunk_bytes = 8 << 20
 const chunks_per_core = 8
 
 // Reads standard input if there's no path.
-pub fn read_log(path: Path?, chunk_bytes: ChunkBytes?, calendar: Calendar, setup: Setup) -> Ledger {
-  file = open_plain_file(path)
-    else return streaming.read(io.reader_or_stdin(path), chunk_bytes, calendar, setup)
+pub fn read_log(path: Path?, request: Request, sizes: Sizes) -> Ledger {
+  file = open_plain_file(path) else return streaming.read(io.reader_or_stdin(path), request, sizes)
 
   // Some file systems give every file's size as 0, so only reading to the end can tell.
-  if file.size() == 0 {
-    return streaming.read(file.into_reader(), chunk_bytes, calendar, setup)
-  }
+  if file.size() == 0 { return streaming.read(file.into_reader(), request, sizes) }
 
-  read_file(file, chunk_bytes, calendar, setup)
+  read_file(file, request, sizes)
 }
 
 // Returns none for input that can only be read in order, such as a pipe.
@@ -38,10 +36,11 @@ fn open_plain_file(path: Path?) -> io.File? {
 //
 // The tickets that are open at a cut take the slow way, so by default each core gets one long
 // chunk. If it turns out that the tickets' numbers don't rise, the rest is read in short ones.
-fn read_file(file: io.File, chunk_bytes: ChunkBytes?, calendar: Calendar, setup: Setup) -> Ledger {
+fn read_file(file: io.File, request: Request, sizes: Sizes) -> Ledger {
   size = file.size()
-  var step = chunk_bytes else max(size.ceil_div(cores.count()), short_chunk_bytes)
-  var ledger = Ledger(setup.keeps_timesheet), at = 0, numbers_rise = true
+  (calendar, keeping) = (request.calendar, request.keeping())
+  var step = sizes.chunk_bytes else max(size.ceil_div(cores.count()), short_chunk_bytes)
+  var ledger = Ledger(request), at = 0, numbers_rise = true
   while at < size {
     var chunks = List<Chunk>(), from = at
     while from < size and chunks.size < chunks_per_core * cores.count() {
@@ -59,7 +58,8 @@ fn read_file(file: io.File, chunk_bytes: ChunkBytes?, calendar: Calendar, setup:
     }
 
     var summaries = List<Summary>(), ends = List<Int>()
-    for (summary, end) in cores.map(chunks, chunk => read_chunk(file, chunk, calendar, setup)) {
+    results = cores.map(chunks, chunk => read_chunk(file, chunk, calendar, keeping, sizes))
+    for (summary, end) in take results {
       summaries.push(summary)
       ends.push(end)
       if end < chunks[ends.size - 1].to { break }
@@ -90,12 +90,18 @@ fn line_start(file: io.File, from: Int, size: Int) -> Int {
 
 // Scans the whole lines of each block. The next block starts at the line that was cut off. It stops
 // early at a bad line or when it's swamped with strays, so it also returns where it got to.
-fn read_chunk(file: io.File, chunk: Chunk, calendar: Calendar, setup: Setup) -> (Summary, Int) {
+fn read_chunk(
+  file: io.File,
+  chunk: Chunk,
+  calendar: Calendar,
+  keeping: Keeping,
+  sizes: Sizes,
+) -> (Summary, Int) {
   // Whatever is in the file, little of it is held at a time.
-  claim before read_fully(_, _, into) { into.size <= max(setup.block_bytes, 2 * max_line_bytes) }
+  claim before read_fully(_, _, into) { into.size <= max(sizes.block_bytes, 2 * max_line_bytes) }
 
-  var scanner = Scanner(), summarizer = Summarizer(chunk.earlier, setup)
-  var buffer = List.filled(min(setup.block_bytes, chunk.to - chunk.from), u8(0)), at = chunk.from
+  var scanner = Scanner(), summarizer = Summarizer(chunk.earlier, keeping, sizes)
+  var buffer = List.filled(min(sizes.block_bytes, chunk.to - chunk.from), u8(0)), at = chunk.from
   while at < chunk.to and scanner.outline.bad_line is none and not summarizer.is_swamped() {
     count = min(buffer.size, chunk.to - at)
     read_fully(file, at, edit buffer[..count])
@@ -107,7 +113,7 @@ fn read_chunk(file: io.File, chunk: Chunk, calendar: Calendar, setup: Setup) -> 
 
     // A block with no whole line has enough of one for the scanner to refuse it.
     end = if whole == 0 { count } else { whole }
-    scanner.scan(buffer[..end], calendar, events => summarizer.add(events), setup.period)
+    scanner.scan(buffer[..end], calendar, events => summarizer.add(events), keeping.period)
     at += end
   }
 

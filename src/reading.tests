@@ -1,19 +1,15 @@
 import random { Rng }
 import system { FakeDisk }
 import time
-import tzdata
-import ./census { Question }
 import ./choice { Choice }
-import ./deadlines { Limits }
 import ./findings { Findings }
-import ./helpers { always_open, log_of, summary_of }
+import ./helpers { log_of, plain_request, summary_of }
 import ./lines { Priority, Problem }
-import ./made_up { Numbering, Scene }
-import /test/model { Desk }
+import ./made_up { Case, Numbering, Scene }
+import /test/model
 import ./sample
 import ./scanner { BadLine }
-import ./suppliers { Suppliers }
-import ./teams { Teams }
+import ./summary { ChunkBytes }
 
 with Fs, Disk, FileInfo, FileControl = FakeDisk.new()
 
@@ -22,13 +18,45 @@ fn file_of(contents: [u8]) -> io.File {
   io.open("log")
 }
 
+const small = Sizes { block_bytes: 1000, window: 128, warm_up: 0, round: 50, strays: 100 }
+
+fn read_one_chunk(log: Str, chunk: Chunk, sizes: Sizes) -> (Summary, Int) {
+  request = plain_request()
+  read_chunk(file_of(log), chunk, request.calendar, request.keeping(), sizes)
+}
+
+type Way = file | stream
+
+fn findings_of(log: Str, way: Way, request: Request, sizes: Sizes) -> Findings {
+  file = file_of(log)
+  ledger = match way {
+    :file => read_file(file, request, sizes)
+    :stream => streaming.read(file.into_reader(), request, sizes)
+  }
+
+  Findings.of(ledger.finish(), request.late_count)
+}
+
+fn any_sizes(edit rng: Rng, log: Str) -> Sizes {
+  chunk_bytes = [none, ChunkBytes(200 + rng.below(3000)), ChunkBytes(1 + rng.below(log.size))]
+  Sizes {
+    chunk_bytes: chunk_bytes[rng.below(3)],
+    block_bytes: 1 + rng.below(20_000),
+    portion_bytes: 1 + rng.below([300, 20_000][rng.below(2)]),
+    window: [128, 256, 1024][rng.below(3)],
+    warm_up: [0, 0, 100][rng.below(3)],
+    round: 1 + rng.below(500),
+    strays: rng.below(1000),
+  }
+}
+
 test "blocks of any size give the same summary, even if a line is longer than one" {
   log = log_of(["00:01,1,open,Desk,P1", "00:02,1,assign,{"Long".repeat(30)},", "00:05,1,close,,"])
     .trim_end()
   chunk = Chunk { from: 0, to: log.size, earlier: each(Earlier.unordered, Earlier.highest(-1)) }
   block_bytes = each(1..=200)
-  expect read_chunk(file_of(log), chunk, always_open(), Setup { block_bytes })
-    == (summary_of(log, always_open(), chunk.earlier), log.size)
+  expect read_one_chunk(log, chunk, Sizes { block_bytes })
+    == (summary_of(log, plain_request(), chunk.earlier), log.size)
 }
 
 test "a cut moves forward to the start of a line" {
@@ -39,17 +67,14 @@ test "a cut moves forward to the start of a line" {
 test "a file that has shrunk isn't taken for a whole log" {
   log = log_of(["00:01,1,open,Desk,P1"])
   chunk = Chunk { from: 0, to: log.size + 1, earlier: :unordered }
-  expect read_chunk(file_of(log), chunk, always_open(), Setup {}) fails io.Error {
-    reason: :changed,
-    ..,
-  }
+  expect read_one_chunk(log, chunk, Sizes {}) fails io.Error { reason: :changed, .. }
 }
 
 test "a file whose lines end with CR alone is refused without reading most of it" {
   line = log_of(["00:01,1,wait,,"])
   file = file_of(line + line.replace("\n", "\r").repeat(1_000_000))
   chunk_bytes = each(ChunkBytes(100), 8 << 20, 1 << 30)
-  expect read_file(file, chunk_bytes, always_open(), Setup {}) fails BadLine { line: 2, .. }
+  expect read_file(file, plain_request(), Sizes { chunk_bytes }) fails BadLine { line: 2, .. }
   bytes_read =
     Disk.read_at_yielding.calls.sum(call => if call.result is :ok(count) { count } else { 0 })
   expect 0 < bytes_read < file.size() / 4
@@ -61,29 +86,20 @@ test "the longest line is read and a longer one refused, wherever the cuts fall"
   extra = each(0, 1, 2, 2 * max_line_bytes)
   name = "x".repeat(max_line_bytes + extra - "1970-01-01T00:02:00Z,1,assign,,".size)
   log = first + log_of(["00:02,1,assign,{name},", "00:05,1,close,,"])
-  (file, is_stream) = (file_of(log), each(false, true))
-  bytes = ChunkBytes(each(first.size, first.size + 1, first.size + 2, log.size))
+  way = each(Way.all)
+  sizes = Sizes {
+    chunk_bytes: each(ChunkBytes(first.size), first.size + 1, first.size + 2, log.size),
+  }
+
   if extra == 0 {
-    found = findings_of(read_either(file, is_stream, bytes))
+    found = findings_of(log, way, plain_request(), sizes)
     expect found.teams.map(team => (team.name, team.minutes)) == [(name, 3), ("Desk", 1)]
   } else {
-    expect read_either(file, is_stream, bytes) fails BadLine { line: 2, problem: :too_long }
+    expect findings_of(log, way, plain_request(), sizes) fails BadLine {
+      line: 2,
+      problem: :too_long,
+    }
   }
-}
-
-fn read_either(take file: io.File, is_stream: Bool, chunk_bytes: ChunkBytes) -> Ledger {
-  if is_stream {
-    streaming.read(file.into_reader(), chunk_bytes, always_open(), Setup {})
-  } else {
-    read_file(file, chunk_bytes, always_open(), Setup {})
-  }
-}
-
-const limits = Limits { minutes: [0, 9, 90, 900] }
-
-fn findings_of(take ledger: Ledger) -> Findings {
-  question = Question { limits, late_count: 999, wants_tables: true }
-  Findings.of(ledger.finish(always_open(), question), 999)
 }
 
 // A sample log, in which the nth ticket to be opened has the number that `number` gives it.
@@ -101,131 +117,69 @@ fn renumbered(number: fn(Int) -> Int) -> Text {
     .join("")
 }
 
-const small = Setup { block_bytes: 1000, window: 128, warm_up: 0, round: 50, strays: 100 }
-
 test "a file or a stream gives the same findings whether or not its numbers rise as guessed" {
   numbering = each(Numbering.all)
   log = renumbered(nth => numbering.number(nth))
-  var plain = Ledger()
-  _ = plain.join([summary_of(log, always_open())])
-  expected = findings_of(plain)
+  request = plain_request()
+  var plain = Ledger(request)
+  _ = plain.join([summary_of(log, request)])
+  expected = Findings.of(plain.finish(), request.late_count)
   for chunk_bytes in [ChunkBytes(2000), 30_000, 1_000_000] {
-    expect findings_of(read_file(file_of(log), chunk_bytes, always_open(), small)) == expected
-    streamed = streaming.read(io.reader("log"), chunk_bytes, always_open(), small)
-    expect findings_of(streamed) == expected
+    for way in Way.all {
+      expect findings_of(log, way, request, Sizes { ..small, chunk_bytes }) == expected
+    }
   }
 }
 
 test "a chunk that's swamped with strays stops at the end of a line" {
   log = renumbered(nth => 5000 - nth)
   chunk = Chunk { from: 0, to: log.size, earlier: :highest(-1) }
-  (summary, end) = read_chunk(file_of(log), chunk, always_open(), small)
+  (summary, end) = read_one_chunk(log, chunk, small)
   expect 0 < end < log.size / 2 and log[end - 1] == '\n'
   expect summary.outline.lines == log[..end].count("\n")
 }
 
 test "a stream's last line needs no LF, and a line may be longer than many reads" {
   name = "x".repeat(150_000)
-  io.save(
-    "log",
-    log_of(["00:01,1,open,Desk,P1", "00:02,1,assign,{name},", "00:05,1,close,,"]).trim_end(),
-  )
+  log = log_of(["00:01,1,open,Desk,P1", "00:02,1,assign,{name},", "00:05,1,close,,"]).trim_end()
   chunk_bytes = each(ChunkBytes(1), 5000, 1_000_000)
-  found = findings_of(streaming.read(io.reader("log"), chunk_bytes, always_open(), small))
+  found = findings_of(log, :stream, plain_request(), Sizes { ..small, chunk_bytes })
   expect found.teams.map(team => (team.name, team.minutes)) == [(name, 3), ("Desk", 1)]
 }
 
 test "the late tickets are the same if no tables are wanted" {
   numbering = each(Numbering.all)
   log = renumbered(nth => numbering.number(nth))
-  question = Question { limits, late_count: 999, wants_tables: false }
-  quick = read_file(file_of(log), 30_000, always_open(), Setup { ..small, credits_teams: false })
-  expect Findings.of(quick.finish(always_open(), question), 999).late
-    == findings_of(read_file(file_of(log), 30_000, always_open(), small)).late
+  sizes = Sizes { ..small, chunk_bytes: 30_000 }
+  quick = Request { ..plain_request(), wants_tables: false }
+  expect findings_of(log, :file, quick, sizes).late
+    == findings_of(log, :file, plain_request(), sizes).late
 }
 
-// Reads a log from a file or as a stream, with chunks and the rest of any size.
-fn read_somehow(
-  edit rng: Rng,
-  log: Str,
-  is_stream: Bool,
-  calendar: Calendar,
-  base: Setup = Setup {},
-) -> Ledger {
-  chunk_bytes = [none, ChunkBytes(200 + rng.below(3000)), ChunkBytes(1 + rng.below(log.size))]
-  chunk = chunk_bytes[rng.below(3)]
-  setup = Setup {
-    ..base,
-    block_bytes: 1 + rng.below(20_000),
-    portion_bytes: 1 + rng.below([300, 20_000][rng.below(2)]),
-    window: [128, 256, 1024][rng.below(3)],
-    warm_up: [0, 0, 100][rng.below(3)],
-    round: 1 + rng.below(500),
-    strays: rng.below(1000),
-  }
-
-  file = file_of(log)
-  if is_stream {
-    streaming.read(io.reader("log"), chunk, calendar, setup)
-  } else {
-    read_file(file, chunk, calendar, setup)
-  }
-}
-
-fn expect_the_models_findings(seed: Int, scene: Scene, numbering: Numbering) {
-  var rng = random.new(seed)
-  desk = made_up.any_desk(edit rng, scene)
-  entries = made_up.any_entries(edit rng, numbering, 2000)
-  (log, calendar) = (made_up.log_text(entries, desk), made_up.calendar_of(desk))
-  top = [1, 3, 9999][rng.below(3)]
-  expected = model.analyze(entries, desk, top)
-  question = Question {
-    limits: Limits { minutes: desk.limits },
-    late_count: top,
-    wants_tables: true,
-  }
-
-  for is_stream in [false, true] {
-    ledger = read_somehow(edit rng, log, is_stream, calendar)
-    expect Findings.of(ledger.finish(calendar, question), top) == expected
+fn expect_the_models_findings(edit rng: Rng, case: Case, top: Size) {
+  Case { desk, entries, choice } = case
+  (log, request) = (made_up.log_text(entries, desk), made_up.request_for(desk, top, choice))
+  expected = model.analyze(entries, desk, top, choice)
+  for way in Way.all {
+    expect findings_of(log, way, request, any_sizes(edit rng, log)) == expected
   }
 }
 
 test "a file or a stream gives the model's findings, in each scene and with each numbering" {
   set_time_limit(120s)
   (scene, numbering) = (each(Scene.all), each(Numbering.all))
-  expect_the_models_findings(10 * Int(scene) + Int(numbering), scene, numbering)
+  var rng = random.new(10 * Int(scene) + Int(numbering))
+  case = made_up.any_case(edit rng, scene, numbering, 2000)
+  top = [1, 3, 9999][rng.below(3)]
+  expect_the_models_findings(edit rng, case, top)
 }
 
 test "and so it does for any desk and log" (seed: Int, scene: Scene, numbering: Numbering) {
   set_time_limit(120s)
-  expect_the_models_findings(seed, scene, numbering)
-}
-
-fn chosen_findings(
-  edit rng: Rng,
-  log: Str,
-  desk: Desk,
-  choice: Choice,
-  is_stream: Bool,
-) -> Findings {
-  calendar = made_up.calendar_of(desk)
-  period = choice.period(tzdata.load(desk.zone) else panic("no such zone"))
-  setup = Setup { credits_teams: false, keeps_timesheet: true, period }
-  ledger = read_somehow(edit rng, log, is_stream, calendar, setup)
-  question = Question {
-    limits: Limits { minutes: desk.limits },
-    late_count: 9999,
-    wants_tables: true,
-    sieve: choice.sieve(Teams.names()),
-    suppliers: if desk.suppliers.is_empty() {
-      none
-    } else {
-      Suppliers.named(desk.suppliers, Teams.names())
-    },
-  }
-
-  Findings.of(ledger.finish(calendar, question), 9999)
+  var rng = random.new(seed)
+  case = made_up.any_case(edit rng, scene, numbering, 2000)
+  top = [1, 3, 9999][rng.below(3)]
+  expect_the_models_findings(edit rng, case, top)
 }
 
 test "the chosen tickets give the model's findings, however the log is cut or read" (
@@ -235,13 +189,8 @@ test "the chosen tickets give the model's findings, however the log is cut or re
 ) {
   set_time_limit(120s)
   var rng = random.new(seed)
-  desk = made_up.any_desk(edit rng, scene)
-  entries = made_up.any_entries(edit rng, numbering, 2000)
-  (log, choice) = (made_up.log_text(entries, desk), made_up.any_choice(edit rng, entries, desk))
-  expected = model.analyze(entries, desk, 9999, choice)
-  for is_stream in [false, true] {
-    expect chosen_findings(edit rng, log, desk, choice, is_stream) == expected
-  }
+  case = made_up.any_case(edit rng, scene, numbering, 2000, chooses: true)
+  expect_the_models_findings(edit rng, case, top: 9999)
 }
 
 test "suppliers give the model's findings, with or without a choice, however the log is cut or read" (
@@ -252,14 +201,8 @@ test "suppliers give the model's findings, with or without a choice, however the
 ) {
   set_time_limit(120s)
   var rng = random.new(seed)
-  entries = made_up.any_entries(edit rng, numbering, 2000)
-  suppliers = made_up.any_suppliers(edit rng, entries)
-  desk = Desk { ..made_up.any_desk(edit rng, scene), suppliers }
-  choice = if chooses { made_up.any_choice(edit rng, entries, desk) } else { Choice {} }
-  (log, expected) = (made_up.log_text(entries, desk), model.analyze(entries, desk, 9999, choice))
-  for is_stream in [false, true] {
-    expect chosen_findings(edit rng, log, desk, choice, is_stream) == expected
-  }
+  case = made_up.any_case(edit rng, scene, numbering, 2000, chooses, has_suppliers: true)
+  expect_the_models_findings(edit rng, case, top: 9999)
 }
 
 // The numbers that have to add up over the parts of a log, by name.
@@ -287,15 +230,7 @@ test "periods that cover the log add up to the whole, and so do the priorities" 
   var rng = random.new(seed)
   desk = made_up.any_desk(edit rng, scene)
   log = made_up.log_text(made_up.any_entries(edit rng, numbering, 1200), desk)
-  calendar = made_up.calendar_of(desk)
-  question = Question {
-    limits: Limits { minutes: desk.limits },
-    late_count: 9999,
-    wants_tables: true,
-  }
-
-  whole =
-    Findings.of(read_file(file_of(log), none, calendar, small).finish(calendar, question), 9999)
+  whole = findings_of(log, :file, made_up.request_for(desk, 9999), small)
 
   first = desk.start / (24 * 3600) - 1 + rng.below(3)
   days = List.filled_by(4, k => time.Date.from_day_number(first + k))
@@ -308,7 +243,11 @@ test "periods that cover the log add up to the whole, and so do the priorities" 
     periods[..],
     Priority.all.map(priority => Choice { priorities: [priority] })[..],
   ] {
-    parts = choices.map(choice => chosen_findings(edit rng, log, desk, choice, rng.below(2) == 0))
+    parts = choices.map(choice => {
+      (way, sizes) = (Way.all[rng.below(2)], any_sizes(edit rng, log))
+      findings_of(log, way, made_up.request_for(desk, 9999, choice), sizes)
+    })
+
     expect sums_of(parts) == sums_of([whole])
 
     // Each late ticket is in just one part, as it is in the full list and in that order.
@@ -323,7 +262,7 @@ test "periods that cover the log add up to the whole, and so do the priorities" 
 test "the first bad line is named, wherever it is and however the log is read" (
   seed: Int,
   numbering: Numbering,
-  is_stream: Bool,
+  way: Way,
   is_early: Bool,
 ) {
   set_time_limit(120s)
@@ -341,7 +280,8 @@ test "the first bad line is named, wherever it is and however the log is read" (
   }
 
   problem = if is_early { Problem.out_of_order } else { Problem.ticket }
-  expect read_somehow(edit rng, lines.join(""), is_stream, always_open()) fails BadLine(found)
+  log = lines.join("")
+  expect findings_of(log, way, plain_request(), any_sizes(edit rng, log)) fails BadLine(found)
     and found == BadLine { line: bad + 1, problem }
 }
 
@@ -354,8 +294,8 @@ test "a line that's a second early is refused wherever it falls among the cuts" 
   })
 
   (log, bad) = (lines.join(""), BadLine { line: early + 1, problem: :out_of_order })
-  bytes = ChunkBytes(each(1, 7) * lines[0].size)
-  expect read_file(file_of(log), bytes, always_open(), small) fails BadLine(found) and found == bad
-  expect streaming.read(io.reader("log"), bytes, always_open(), small) fails BadLine(streamed)
-    and streamed == bad
+  sizes = Sizes { ..small, chunk_bytes: ChunkBytes(each(1, 7) * lines[0].size) }
+  for way in Way.all {
+    expect findings_of(log, way, plain_request(), sizes) fails BadLine(found) and found == bad
+  }
 }

@@ -1,4 +1,4 @@
-import ./helpers { always_open, summary_of }
+import ./helpers { plain_request, summary_of }
 
 fn log_for(plan: Plan) -> List<u8> {
   var log = List<u8>()
@@ -8,7 +8,7 @@ fn log_for(plan: Plan) -> List<u8> {
 
 test "a sample is a valid log that opens every ticket" (tickets: u8, seed: Int) {
   log = log_for(Plan { tickets, years: 1, seed })
-  expect summary_of(log, always_open()).outline.bad_line is none
+  expect summary_of(log, plain_request()).outline.bad_line is none
   expect log.find_all_bytes(",open,").size == tickets
 }
 

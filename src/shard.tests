@@ -1,4 +1,5 @@
-import ./helpers { always_open, log_of, summary_of }
+import ./helpers { log_of, plain_request, summary_of }
+import ./request { Request }
 
 test "a ticket's handoffs are all kept, wherever it leaves its shelf" {
   events: List<Str> = [
@@ -12,9 +13,9 @@ test "a ticket's handoffs are all kept, wherever it leaves its shelf" {
   ]
   cut = each(0..events.size)
   var archive = Archive(), shard = Shard(keeps_timesheet: true)
-  setup = summary.Setup { keeps_timesheet: true }
-  archive.add(summary_of(log_of(events[..cut]), always_open(), :highest(-1), setup).shelves)
-  for part in summary_of(log_of(events[cut..]), always_open()).rounds.flatten() {
+  request = Request { ..plain_request(), suppliers: ["Network"] }
+  archive.add(summary_of(log_of(events[..cut]), request, :highest(-1)).shelves)
+  for part in summary_of(log_of(events[cut..]), request).rounds.flatten() {
     shard.join(part, archive)
   }
 

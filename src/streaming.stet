@@ -10,23 +10,21 @@ import ./events { Change, Events, TicketNumber, batch_size }
 import ./ledger { Ledger }
 import ./lines { max_line_bytes }
 import ./period { Period }
+import ./request { Keeping, Request }
 import ./scanner { Outline, Scanner }
-import ./summary { ChunkBytes, Setup, Summarizer }
+import ./summary { Sizes, Summarizer }
 
 const portions_per_fold = 256
 
-pub fn read(
-  take reader: io.Reader,
-  chunk_bytes: ChunkBytes?,
-  calendar: Calendar,
-  setup: Setup,
-) -> Ledger {
-  cut_after = chunk_bytes else system.no_limit
-  var source = Source { reader, portion_bytes: min(cut_after, setup.portion_bytes) }
+pub fn read(take reader: io.Reader, request: Request, sizes: Sizes) -> Ledger {
+  (calendar, keeping) = (request.calendar, request.keeping())
+  cut_after = sizes.chunk_bytes else system.no_limit
+  var source = Source { reader, portion_bytes: min(cut_after, sizes.portion_bytes) }
   var joiner = Joiner {
-    ledger: Ledger(setup.keeps_timesheet),
-    summarizer: Summarizer(:highest(-1), setup),
-    setup,
+    ledger: Ledger(request),
+    summarizer: Summarizer(:highest(-1), keeping, sizes),
+    keeping,
+    sizes,
     cut_after,
   }
 
@@ -38,7 +36,7 @@ pub fn read(
         Source.next_portion,
         :in_order,
         joiner,
-        (take portion) => portion.parsed(calendar, setup.period),
+        (take portion) => portion.parsed(calendar, keeping.period),
         (edit own, take portion) => {
           own.add(portion)
           Spares.give_back(portion)
@@ -46,7 +44,7 @@ pub fn read(
       )
 
       // A join can only use all the cores between folds.
-      if joiner.summarizer.strays > setup.strays { joiner.cut() }
+      if joiner.summarizer.strays > sizes.strays { joiner.cut() }
     }
   }
 
@@ -123,7 +121,8 @@ fn Source.next_portion(edit self) -> Portion? {
 type Joiner {
   ledger: Ledger,
   summarizer: Summarizer,
-  setup: Setup,
+  keeping: Keeping,
+  sizes: Sizes,
   cut_after: Size,
   bytes: Size = 0,
 }
@@ -141,9 +140,9 @@ fn Joiner.add(edit self, portion: Portion) {
 
 // Each chunk is told the highest number before it, so it can always be joined.
 fn Joiner.cut(edit self) {
-  summary = replace(edit @summarizer, Summarizer(:unordered, @setup)).finish(Outline {})
+  summary = replace(edit @summarizer, Summarizer(:unordered, @keeping, @sizes)).finish(Outline {})
   if @ledger.join([summary]) != 1 { panic("the chunk took an old ticket for a new one") }
-  @summarizer = Summarizer(:highest(@ledger.highest), @setup)
+  @summarizer = Summarizer(:highest(@ledger.highest), @keeping, @sizes)
   @bytes = 0
 }
 

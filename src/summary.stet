@@ -12,7 +12,7 @@ import ./history { Life, Stays, first_of }
 import ./index { Index }
 import ./lines { Priority }
 import ./pairs { PairSums }
-import ./period { Period }
+import ./request { Keeping }
 import ./scanner { Outline }
 import ./teams { Team, no_team }
 import ./window { Capacity, Window }
@@ -103,15 +103,10 @@ pub data Summary {
 
 pub type ChunkBytes = Size where it > 0
 
-// The sizes change only the speed and the memory. Tests make them small.
-pub data Setup {
-  // Without this the teams' minutes are incomplete, which is quicker if nothing asks for them.
-  credits_teams: Bool = true,
-  // Keeps the times of each ticket's handoffs, so that just some tickets' stays can be credited,
-  // or so that suppliers' stays can be paused.
-  keeps_timesheet: Bool = false,
-  // If there's one, each ticket remembers whether it was opened in it.
-  period: Period? = none,
+// These change only the speed and the memory. Tests make them small.
+pub data Sizes {
+  // How much of the log a thread takes at a time. Without it, the reader decides.
+  chunk_bytes: ChunkBytes? = none,
   // How much of a file is read at a time. This much is still in the cache when it's scanned.
   block_bytes: Size = 128 << 10,
   // How much of a pipe is read at a time. This much is still in the cache when it's parsed.
@@ -133,7 +128,7 @@ pub type Earlier = highest(Int) | at_least(Int) | unordered
 
 // Takes a chunk's events in order. `pending` has the strays since the last round, by shard.
 pub type Summarizer {
-  setup: Setup,
+  sizes: Sizes,
   window: Window,
   warm_up: Size,
   pending: List<List<Event>>,
@@ -144,19 +139,19 @@ pub type Summarizer {
 }
   claim @window.is_settled()
 
-pub fn Summarizer.new(earlier: Earlier, setup: Setup) -> Summarizer {
+pub fn Summarizer.new(earlier: Earlier, keeping: Keeping, sizes: Sizes) -> Summarizer {
   (highest, warm_up) = match earlier {
     :highest(number) => (number, 0)
-    :at_least(number) => (number, setup.warm_up)
+    :at_least(number) => (number, sizes.warm_up)
     :unordered => (Int.max_value(), system.no_limit)
   }
 
   Summarizer {
-    setup,
-    window: Window(highest, setup.window, setup.credits_teams, setup.keeps_timesheet),
+    sizes,
+    window: Window(highest, sizes.window, keeping.credits_teams, keeping.keeps_timesheet),
     warm_up,
     pending: List.filled_by(shard_count, _ => List<Event>()),
-    next_round: setup.round,
+    next_round: sizes.round,
   }
 }
 
@@ -192,11 +187,11 @@ inline fn add_stray(edit pending: [List<Event>], events: Events, k: Size) {
 fn Summarizer.end_round(edit self) {
   @rounds.push(@pending.map(events => summarize(events)))
   for edit events in @pending { events.clear() }
-  @next_round = @strays + @setup.round
+  @next_round = @strays + @sizes.round
 }
 
 // Says that so few tickets are being followed that a long chunk's summary would be huge.
-pub fn Summarizer.is_swamped(self) -> Bool { @strays > @setup.strays + @events / 4 }
+pub fn Summarizer.is_swamped(self) -> Bool { @strays > @sizes.strays + @events / 4 }
 
 pub fn Summarizer.finish(take self, outline: Outline) -> Summary {
   claim result.highest == (old self).highest()

@@ -1,8 +1,8 @@
-import ./helpers { always_open, log_of, summary_of }
+import ./helpers { log_of, plain_request, summary_of }
 import ./teams { Teams }
 
 fn only_part(events: [Str]) -> Part {
-  summary = summary_of(log_of(events), always_open())
+  summary = summary_of(log_of(events), plain_request())
   [part] = summary.rounds.flatten().filter(part => not part.pieces.is_empty())
     else panic("expected one shard")
   part
