@@ -139,50 +139,68 @@ pub fn Ledger.finish(take self) -> Totals {
   team_names = Teams.names()
   question = @request.question(team_names)
   end = @request.calendar.working_minute(if @extent is some((_, last)) { last } else { 0 })
-  var shelves = @archive.into_shelves()
-  tickets = @shards.sum(shard => shard.size()) + shelves.sum(shelf => shelf.size())
-  bin_count = if question.wants_tables { tallies.bins_for(tickets) } else { 1 }
+  bin_count = if question.wants_tables { tallies.bins_for(@ticket_count()) } else { 1 }
   var totals = Totals {
     events: @events,
     extent: @extent,
     team_names,
     bin_count,
-    stay_minutes: take @stay_minutes,
+    left_out: @shards.sum(shard => shard.left_out),
+    // What's been credited so far is of all the tickets. The census credits chosen ones afresh.
+    stay_minutes: if question.sieve is none { @take_credits() } else { PairSums() },
   }
 
-  var shares = List<Share>()
-  for shard in take @shards {
-    totals.left_out += shard.left_out
-    totals.stay_minutes.absorb(shard.stay_minutes)
-    shares.push(:shard(shard))
-  }
+  outcomes = count_shares(@into_shares(), question, end, bin_count)
+  for outcome in take outcomes { totals.add(outcome) }
+  totals
+}
 
-  // What's been credited so far is of all the tickets, chosen or not.
-  if question.sieve is not none { totals.stay_minutes = PairSums() }
+// A ticket that a shard has taken off its shelf is counted twice, which is near enough for sizing.
+fn Ledger.ticket_count(self) -> Size {
+  @shards.sum(shard => shard.size()) + @archive.shelves.sum(shelf => shelf.size())
+}
 
+// Returns the minutes that the chunks and the shards have credited.
+fn Ledger.take_credits(edit self) -> PairSums {
+  var credits = replace(edit @stay_minutes, PairSums())
+  for shard in @shards { credits.absorb(shard.stay_minutes) }
+  credits
+}
+
+fn Totals.add(edit self, take outcome: Outcome) {
+  @subtotals.add(outcome.subtotals)
+  for pair, minutes in outcome.stay_minutes { @stay_minutes.add(pair, minutes) }
+  @stay_minutes.absorb(outcome.kept_minutes)
+  @sheets.push(take outcome.sheet)
+  @latest.push(take outcome.latest)
+}
+
+// The tickets that one thread counts at a time.
+type Share = shard(Shard) | shelves(List<Shelf>)
+
+fn Ledger.into_shares(take self) -> List<Share> {
+  var shares = List<Share>(), shelves = @archive.into_shelves()
+  for shard in take @shards { shares.push(:shard(shard)) }
   while not shelves.is_empty() {
     shares.push(:shelves(shelves.split_off(max(shelves.size - shelves_per_share, 0))))
   }
 
-  // Each share is dropped as soon as it's counted, so that its memory can hold the outcomes.
-  outcomes = parallel.map_parts(
+  shares
+}
+
+// Each share is dropped as soon as it's counted, so that its memory can hold the outcomes.
+fn count_shares(
+  take shares: List<Share>,
+  question: Question,
+  end: Minute,
+  bin_count: Size,
+) -> List<Outcome> {
+  parallel.map_parts(
     edit shares,
     List.filled_by(shares.size + 1, k => k),
     (_, edit own) => replace(edit own[0], :shelves([])).count(question, end, bin_count),
   )
-
-  for outcome in take outcomes {
-    totals.subtotals.add(outcome.subtotals)
-    for pair, minutes in outcome.stay_minutes { totals.stay_minutes.add(pair, minutes) }
-    totals.stay_minutes.absorb(outcome.kept_minutes)
-    totals.sheets.push(take outcome.sheet)
-    totals.latest.push(take outcome.latest)
-  }
-
-  totals
 }
-
-type Share = shard(Shard) | shelves(List<Shelf>)
 
 fn Share.count(self, question: Question, end: Minute, bin_count: Size) -> Outcome {
   match self {
