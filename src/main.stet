@@ -34,24 +34,16 @@ fn analyze(log: Path?, options: Options, late_count: Size, wants_tables: Bool) -
   reading.read_log(log, options.request(late_count, wants_tables), options.sizes()).finish()
 }
 
-// This and the next don't use `io.print_error`, which wouldn't tell if a line was lost.
-fn say_what_was_read(totals: Totals) -> Stderr.write {
-  (first, last) = totals.extent else return Stderr.write("ticket-paths: the log has no events\n")
-  Stderr.write("ticket-paths: {report.events_line(totals.events, first, last)}")
+fn print_report(log: Path?, options: Options) {
+  rows = options.top else default_rows
+  found = Findings.of(analyze(log, options, rows, wants_tables: true), rows)
+  io.with_stdout(add => add(report.text(found, options.choice())))
 }
 
-fn warn_of_left_out(count: Int) -> Stderr.write {
-  if count == 0 { return :done }
-
-  Stderr.write(
-    "ticket-paths: tickets left out, as they don't begin with open: {count.with_commas()}\n"
-  )
-}
-
-fn run(command: Command) {
-  // Before `late` prints anything, it has said which events it read.
+fn list_late_tickets(log: Path?, options: Options) {
+  // Before it prints anything, it has said which events it read.
   claim before Stdout.write(_) {
-    command is not :late(_, _) or any analyze(_, _, _, _) returned totals {
+    any analyze(_, _, _, _) returned totals {
       any Stderr.write(line) returned _ {
         if totals.extent is some((first, last)) {
           line
@@ -63,9 +55,9 @@ fn run(command: Command) {
     }
   }
 
-  // Before `late` prints anything, it has said how many tickets it left out, if it left any.
+  // Before it prints anything, it has said how many tickets it left out, if it left any.
   claim before Stdout.write(_) {
-    command is not :late(_, _) or any analyze(_, _, _, _) returned totals {
+    any analyze(_, _, _, _) returned totals {
       totals.left_out == 0
         or any Stderr.write(line) returned _ {
           line
@@ -74,32 +66,49 @@ fn run(command: Command) {
     }
   }
 
-  // If either line is lost, the run doesn't pass for a good one.
+  rows = options.top else system.no_limit
+  totals = analyze(log, options, rows, wants_tables: false)
+  preface = write_preface(totals)
+  io.with_stdout(add => {
+    add(listing.header)
+    listing.print(totals.latest, totals.team_names, rows)
+  })
+
+  if preface is :failed(reason) { fail io.Error { path: "standard error", reason } }
+}
+
+// Writes the lines that come before the late list, and returns the first failure if there's one.
+// `io.print_error` wouldn't tell if a line was lost.
+fn write_preface(totals: Totals) -> Stderr.write {
+  said = if totals.extent is some((first, last)) {
+    Stderr.write("ticket-paths: {report.events_line(totals.events, first, last)}")
+  } else {
+    Stderr.write("ticket-paths: the log has no events\n")
+  }
+
+  if totals.left_out == 0 { return said }
+
+  count = totals.left_out.with_commas()
+  warned = Stderr.write("ticket-paths: tickets left out, as they don't begin with open: {count}\n")
+  if said is :done { warned } else { said }
+}
+
+fn print_sample(plan: sample.Plan) { io.with_stdout(add => sample.write(plan, add)) }
+
+fn run(command: Command) {
+  // All that `late` prints comes from `list_late_tickets`, and so is covered by its claims.
+  claim never uses Stdout except [print_report, list_late_tickets, print_sample]
+  claim if command is :late(_, _) { print_report never called and print_sample never called }
+
+  // If a line for standard error is lost, the run doesn't pass for a good one.
   claim if succeeds {
     every Stderr.write(_) returned outcome { outcome is :done }
   }
 
   match command {
-    :report(log, options) => {
-      rows = options.top else default_rows
-      found = Findings.of(analyze(log?.path(), options, rows, wants_tables: true), rows)
-      io.with_stdout(add => add(report.text(found, options.choice())))
-    }
-    :sample(plan) => io.with_stdout(add => sample.write(plan, add))
-    :late(log, options) => {
-      rows = options.top else system.no_limit
-      totals = analyze(log?.path(), options, rows, wants_tables: false)
-      said = say_what_was_read(totals)
-      warned = warn_of_left_out(totals.left_out)
-      io.with_stdout(add => {
-        add(listing.header)
-        listing.print(totals.latest, totals.team_names, rows)
-      })
-
-      if (said, warned) is (:failed(reason), _) | (_, :failed(reason)) {
-        fail io.Error { path: "standard error", reason }
-      }
-    }
+    :report(log, options) => print_report(log?.path(), options)
+    :late(log, options) => list_late_tickets(log?.path(), options)
+    :sample(plan) => print_sample(plan)
   }
 }
 
