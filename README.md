@@ -1,29 +1,80 @@
 # ticket-paths
 
-Rebuilds every ticket's history from a help desk's event log. It reports where the working time
-went, the commonest routes and loops, the costliest handoffs, and the tickets that missed their
-deadlines.
+ticket-paths shows an IT help desk where its tickets spend their time. It reads the desk's event log,
+rebuilds every ticket's history, and reports which teams had the working time, the commonest routes and
+loops, the costliest handoffs, and the tickets that missed their deadlines. A log of hundreds of
+millions of events takes a few seconds.
+
+## Running it
+Build the program, and ask for a report on example.csv, which is a log of three tickets:
 
     stet build -o tmp/ticket-paths
-
     tmp/ticket-paths report example.csv
-    tmp/ticket-paths sample --tickets 1000000 > tmp/log.csv
+
+The report is:
+
+    15 events, from 2024-03-01T09:00:00Z to 2024-03-05T15:00:00Z
+
+    Tickets
+      opened               3
+      still open           0   0.0%
+      came back to a team  1  33.3%
+      late                 1  33.3%
+
+    Where the working time went
+        time   share  stays  average  with
+      11h45m   28.3%      4    2h56m  Network
+       3h00m    7.2%      1    3h00m  Servers
+       1h50m    4.4%      3    0h37m  Desk
+      25h00m   60.1%                  (the customer)
+      41h35m  100.0%                  (total)
+
+    Commonest routes
+      tickets  share    late  average  route
+            2  66.7%    0.0%    2h25m  Desk > Network
+            1  33.3%  100.0%   11h45m  Desk > Network > Servers > Network
+
+    Commonest routes with a loop
+      tickets  share    late  average  route
+            1  33.3%  100.0%   11h45m  Desk > Network > Servers > Network
+
+    Costliest handoffs
+       time  handoffs  returns  average  handoff
+      9h00m         3     0.0%    3h00m  Desk > Network
+      3h00m         1     0.0%    3h00m  Network > Servers
+      2h45m         1   100.0%    2h45m  Servers > Network
+
+    Tickets that missed their deadlines by most
+      ticket  priority  status   over  worked  waited  route
+         101        P2  closed  3h45m  11h45m   5h00m  Desk > Network > Servers > Network
+
+To get every late ticket as CSV, with the worst first, use `late`:
+
+    tmp/ticket-paths late example.csv
+
+It prints:
+
+    ticket-paths: 15 events, from 2024-03-01T09:00:00Z to 2024-03-05T15:00:00Z
+    ticket,priority,status,over_minutes,worked_minutes,waited_minutes,route
+    101,P2,closed,225,705,300,Desk > Network > Servers > Network
+
+The first of those lines goes to standard error, so it stays out of a saved list. It comes before any
+list, even an empty one, and describes the whole log, whatever the options. If there are no events, it's
+`ticket-paths: the log has no events`.
+
+A third command, `sample`, makes up a larger log to try. With no file, or with `-`, `report` and `late`
+read the log from standard input.
+
+    tmp/ticket-paths sample --tickets 200000 > tmp/log.csv
     tmp/ticket-paths report tmp/log.csv --zone Europe/Berlin --holiday 2024-12-25 --top 5
-    tmp/ticket-paths late tmp/log.csv --limits 90m,8h,24h,40h > tmp/late.csv
+    tmp/ticket-paths late --limits 90m,8h,24h,40h < tmp/log.csv > tmp/late.csv
 
-`report` prints tables, `late` lists the late tickets as CSV with the worst first, and `sample` makes
-up a log. With no file, or with `-`, the log is read from standard input.
+The program exits with 1 for a bad line, which it names. It exits with 2 for a bad option, for a `--team`
+or a `--supplier` that no line of the log names, and for a failed read or write. If its reader stops
+early, as `head` does, it exits with 141.
 
-Before its list, even an empty one, `late` writes `report`'s first line to standard error. It's of the
-whole log, whatever the options, and with no events it's `ticket-paths: the log has no events`.
-
-    ticket-paths: 599,999 events, from 2020-01-06T00:00:00Z to 2022-08-10T06:36:32Z
-
-A ticket whose first event isn't `open` is left out, as its times can't be known. `report` counts
-those in its first table. If there are any, `late` next writes the same count to standard error,
-whatever `--top` is, and still exits with 0:
-
-    ticket-paths: tickets left out, as they don't begin with open: 985
+## Options
+`report` and `late` take the same options.
 
 | Option | Default | Meaning |
 |-|-|-|
@@ -44,18 +95,13 @@ twice is a bad option, in every command, even with the same value.
 
 Give `--zone` a place, such as `America/New_York`, or `UTC`. `EST`, `MST` and every name that holds
 `GMT` are bad options, as they don't mean what people take them for: `EST`, `MST` and `GMT` have no
-summer time, and `Etc/GMT+1` is an hour behind UTC.
+summer time, and `Etc/GMT+1` is an hour behind UTC. The time zones' rules are built in, so a country's
+new ones need a new build.
 
-It exits with 1 for a bad line, which it names, and with 2 for a bad option, a `--team` or a
-`--supplier` that no line of the log names, or a failed read or write. If its reader stops early, as
-`head` does, it exits with 141. The time zones' rules are built in, so a country's new ones need a new
-build.
+### Choosing tickets
+To review one month, give the program the whole log, and choose the month. A log that's cut by hand loses
+what happened to that month's tickets afterward. These examples use the sample log from above.
 
-## A monthly review
-Give it the whole log, and choose the month. A log that's cut by hand loses what happened to that
-month's tickets afterward.
-
-    tmp/ticket-paths sample --tickets 200000 > tmp/log.csv
     march='--from 2023-03-01 --to 2023-03-31'
     tmp/ticket-paths report tmp/log.csv $march
     tmp/ticket-paths report tmp/log.csv $march --priority P1 --priority P2
@@ -83,10 +129,9 @@ The first of those reports begins:
   and the count of tickets left out are still of the whole log, and the second line's "of" is all the
   tickets that aren't left out.
 
-## Outside suppliers
+### Outside suppliers
 If your deadlines don't run while a supplier has a ticket, name each supplier as you would a `--team`.
 
-    tmp/ticket-paths sample --tickets 200000 > tmp/log.csv
     tmp/ticket-paths report tmp/log.csv --supplier 'Vendor Management'
     tmp/ticket-paths late tmp/log.csv --supplier 'Vendor Management' --team 'Vendor Management'
 
@@ -108,7 +153,8 @@ Management and are late even without their time there, in place of 6,594.
 - The option chooses no tickets, and works together with those that do.
 
 ## The log
-One event on each line, in time order. Blank lines and the header are skipped wherever they come.
+The log is a CSV file with one event on each line, in time order. Blank lines and the header are skipped
+wherever they come.
 
     time,ticket,event,team,priority
     2024-03-01T09:00:00Z,101,open,Desk,P2
@@ -117,6 +163,22 @@ One event on each line, in time order. Blank lines and the header are skipped wh
 
 Times are in UTC, from 1970 on, in exactly that form. A ticket is a whole number below 2^63. Unused
 columns are empty. A line has at most 1 MiB before its LF.
+
+| Event | Columns | What it does |
+|-|-|-|
+| `open` | team, priority | Starts the ticket's clock |
+| `assign` | team | Hands the ticket to that team, unless it has it already |
+| `priority` | priority | Changes its priority |
+| `wait` | | Pauses its clock, to wait on the customer |
+| `resume` | | Ends the wait |
+| `close` | | Stops its clock, and ends any wait |
+| `reopen` | | Starts a closed ticket's clock again, with the team that had it |
+
+A ticket whose first event isn't `open` is left out of every total, as its times can't be known. `report`
+counts those in its first table. If there are any, `late` writes the same count to standard error, just
+before its list and whatever `--top` is, and still exits with 0:
+
+    ticket-paths: tickets left out, as they don't begin with open: 985
 
 A team's name is refused if it's empty, if it isn't UTF-8, or if it has any of these:
 - a comma or a double quote (`"`)
@@ -129,16 +191,6 @@ A team's name is refused if it's empty, if it isn't UTF-8, or if it has any of t
 
 Any other name is accepted, and is compared and printed byte for byte. That includes one with U+200B,
 or with the direction marks U+200E, U+200F and U+061C, so `--team` and `--supplier` need those too.
-
-| Event | Columns | What it does |
-|-|-|-|
-| `open` | team, priority | Starts the ticket's clock |
-| `assign` | team | Hands the ticket to that team, unless it has it already |
-| `priority` | priority | Changes its priority |
-| `wait` | | Pauses its clock, to wait on the customer |
-| `resume` | | Ends the wait |
-| `close` | | Stops its clock, and ends any wait |
-| `reopen` | | Starts a closed ticket's clock again, with the team that had it |
 
 ## What the numbers mean
 - All times are working time. A ticket that's still open is counted up to the log's last event.
@@ -173,8 +225,8 @@ The program gives no warning of any of these.
 - **A number that's used again joins two tickets** into one, which has the time of both.
 - **A supplier that's spelled in two ways is paused only under the spellings given.** Give `--supplier`
   for each.
-- **Exports that overlap can invent a loop.** If a ticket goes from Desk to Network within a second that
-  both exports have, its route reads `Desk > Network > Desk > Network`.
+- **Exports that overlap can invent a loop.** If a ticket opens with Desk and goes to Network in a second
+  that both exports have, its route reads `Desk > Network > Desk > Network`.
 - **Two long routes can read alike in `report`,** which leaves out the middle of a route of more than
   eight teams. `late` always prints the whole route.
 - **`late`'s list must be split at commas, and not at semicolons.** A name such as `A;=1+1;` isn't
@@ -183,77 +235,23 @@ The program gives no warning of any of these.
   or like two teams. U+200B followed by `(total)` isn't quoted, and nor is an `or` that's next to
   U+200B, a direction mark or a no-break space.
 
-## How it works
-1. Each thread takes a long chunk of the log, parses it (src/scanner.stet, src/familiar.stet), and
-   sums up its piece of each history (src/summary.stet).
-   - A ticket that opens with a number above all before it begins in this chunk. The thread follows it
-     event by event in a window of the latest million (src/window.stet), and then packs it into about
-     eight bytes (src/archive.stet).
-   - For any other ticket, the thread can't know whether it was being worked on, waiting or closed at
-     the cut, so it works out all three (src/clock.stet).
-2. The join checks that each thread was right about which tickets were new (src/ledger.stet). Then 32
-   shards join the other pieces in order, each to what the archive has of its ticket, and pick the
-   answer that applies (src/shard.stet).
-3. All threads count the tickets and their routes (src/census.stet, src/tallies.stet), which are then
-   ranked (src/findings.stet) or listed (src/listing.stet).
-
-Tickets are chosen in that last step (src/choice.stet), since any later event may change a priority or
-a route. Until then, each remembers whether it was opened in the period (src/period.stet), and `report`
-keeps the times of its handoffs (src/timesheet.stet). So the log is still read just once.
-
-Suppliers' time is taken out in that step too (src/suppliers.stet). Until then a supplier is a team like
-any other, and both commands keep the times of the handoffs.
-
-From a pipe, the threads share the parsing, and take turns to sum up one long chunk
-(src/streaming.stet).
-
-## Speed
-These are for five years of 35 million tickets and about 200 million events, in the file cache, on
-four virtual cores, with `--zone Europe/Berlin` and 50 holidays. Output went to /dev/null, except from
-the pipe. The machine's times varied by a quarter or more from one minute to the next.
-
-| Log | `report` | `late` | From a pipe | Memory |
-|-|-|-|-|-|
-| `sample --tickets 35000000` (8.6 GB) | 1.2 s | 1.3 s | 3.3 to 4 s | 0.35 to 0.45 GB |
-| 200 teams with long names, and ten-digit numbers with gaps (10.1 GB) | 1.4 s | 1.4 s | 3.8 to 5.4 s | 0.5 to 0.55 GB |
-
-Just reading those pipes takes 2.5 to 3.5 seconds. Memory grows with the number of tickets.
-
-Choosing tickets adds little time. These are for the first of those logs, on a day when the machine
-was less than half as fast, so compare them with their own first row.
-
-| Options | `report` | `late` | `report` from a pipe | `report`'s memory |
-|-|-|-|-|-|
-| None | 2.9 s | 3.2 s | 7.5 s | 0.35 to 0.45 GB |
-| `--from 2023-03-01 --to 2023-03-31` | 2.9 s | 2.7 s | 7.7 s | 0.4 to 0.5 GB |
-| `--priority P1` | 3.0 s | 3.0 s | 8.2 s | 0.8 to 0.9 GB |
-| `--team Network` | 3.9 s | 3.2 s | 8.5 s | 0.8 to 0.9 GB |
-| `--from 2020-01-01`, which chooses every ticket | 4.0 s | 3.4 s | 8.5 s | 0.8 to 0.9 GB |
-
-The extra memory is for the handoffs of the tickets in the period, which `late` doesn't keep
-unless there's a `--supplier`. These are for the same log, on a fast day:
-
-| Options | `report` | `late` | `report` from a pipe | Either's memory |
-|-|-|-|-|-|
-| None | 0.9 s | 1.0 s | 2.8 s | 0.35 to 0.45 GB |
-| `--supplier 'Vendor Management'` | 1.2 s | 1.4 s | 3.3 s | 0.8 to 0.9 GB |
-| The same, for March 2023 | 0.9 s | 0.9 s | 3.0 s | 0.4 to 0.5 GB |
-
-Some logs give the same answers but take three to five times as long: those whose ticket numbers don't
-rise as tickets open (one huge number early on is enough), and those with more than 254 teams or with
-names of over 55 bytes. The first two kinds also take several times the memory. With thousands of
-teams that all hand tickets to each other, `report` takes up to 15 times as long.
-
 ## What's proved, and what's tested
-The rules for timing and judging a ticket are proved, and so are the main steps that apply them. There's
-no one proof from the log's text to the output. These limits apply to all that follows:
+The rules for timing and judging a ticket are proved: each of its working minutes is counted once, for
+one team or for the customer, and it's late exactly when its unpaused time is over its limit. So are the
+main steps that apply those rules, including the one that joins a ticket's history across a cut in the
+log. Reading the options and the log, passing tickets from one step to the next, counting routes, ranking
+and printing are mostly only tested, by comparing the program with a slow, plain model.
+
+So there's no one proof from the log's text to the output, and three things hold for all that follows:
 - What joins the stages is only tested. So it's tested, and not proved, that every ticket reaches the
   final count just once, and that no late ticket is missing from the list or from the number printed.
 - The proofs are about whole minutes. So seconds spent waiting or with a supplier can still tip a ticket
   over its limit, as "Limits to know" shows.
 - They're about runs that don't panic.
 
-Proved of the rules for one ticket (src/history.stet), in which a supplier is a team like any other:
+### Proved
+These are proved of the rules for one ticket (src/history.stet), in which a supplier is a team like any
+other:
 - Each minute of an open ticket is counted exactly once, as worked or as waiting on the customer, and
   no minute of a closed one is counted, or of one that hasn't been opened.
 - Only `wait` and `close` stop a ticket's clock. A wait ends only with `resume` or `close`, and a
@@ -262,9 +260,10 @@ Proved of the rules for one ticket (src/history.stet), in which a supplier is a 
   A ticket's stays add up to its worked time.
 - A ticket is late exactly when its worked time exceeds its limit, and no wait can make it late.
 
-Proved of the code, for each stage in "How it works". The *window* holds a thread's latest tickets, and
-the archive keeps older ones on *shelves*. A *piece* sums up some events of a ticket that isn't in the
-window, and the *census* is the final count. To *credit* a stay is to add its minutes to the totals.
+The table says what's proved of the code, for each stage in "How it works" below. The *window* holds a
+thread's latest tickets, and the archive keeps older ones on *shelves*. A *piece* sums up some events of
+a ticket that isn't in the window, and the *census* is the final count. To *credit* a stay is to add its
+minutes to the totals.
 
 | Stage | What's proved | Where the proof stops |
 |-|-|-|
@@ -279,7 +278,7 @@ window, and the *census* is the final count. To *credit* a stay is to add its mi
 
 What's said of credits, tallies and the customer's total is about `report`, as `late` needs none of them.
 
-Proved of choosing:
+These are proved of choosing tickets:
 - A second is in the period exactly when the wall clock then shows one of its days, in any zone. Where
   one period ends and the next begins, no second is in both or in neither. Applying that to each line's
   time is only tested.
@@ -287,14 +286,14 @@ Proved of choosing:
 - A ticket is chosen exactly when it's in the period, and has one of the priorities and one of the teams,
   as far as each is asked for.
 - The census counts none of any other ticket's minutes, for a team or for the customer. It's only tested
-  that such a ticket isn't tallied or listed, and that what earlier stages credited is thrown away.
+  that such a ticket isn't tallied or listed, and that what earlier stages credited isn't used.
 - Given the times of a chosen ticket's handoffs, each of its stays is credited once, to the handoff that
   began it. Keeping those times until the log ends is only tested.
 - A choice is refused exactly when one of its teams isn't among the log's names. Collecting those
   names, and which team the error names, are only tested.
 
-Proved of suppliers, if the census is given the right times for a ticket's handoffs. That it's given
-them is only tested.
+These are proved of suppliers, if the census is given the right times for a ticket's handoffs. That
+it's given them is only tested.
 - A ticket is judged, tallied and offered for the list by exactly the minutes of its stays with your own
   teams. So however long its suppliers take, they don't make it late.
 - The suppliers' minutes are added to its `waited`, and not to the customer's total. Its status stays.
@@ -302,7 +301,7 @@ them is only tested.
 - The suppliers are exactly the teams that are named, and they're refused exactly when one isn't among
   the log's names. Which name the error gives is only tested.
 
-Also proved:
+These are proved as well:
 - The plain parser refuses a line of over 1 MiB. However long a line is, no block of a file or portion of
   a pipe grows more than 2 MiB past its usual size.
 - Before it starts its list, `late` writes to standard error the totals' number of events and their
@@ -312,13 +311,13 @@ Also proved:
 - A percentage is printed as the nearest tenth to the exact share, with a half rounded up. Which two
   numbers it's the share of is only tested.
 
-Checked at run time, by a panic, and relied on by those proofs: that the window's events are in time
-order, that shelves come in rising order, that no ticket is taken off a shelf twice, that no long
-route is used after it's given up, that a ticket has a time for each of its handoffs where those are
-needed, that no share is below nothing or above its whole, and any overflow or index that isn't proved
-safe.
+The proofs rely on some rules that are checked at run time, by a panic. The window's events have to be in
+time order, and shelves in rising order. No ticket may be taken off a shelf twice, and no long route used
+after it's given up. A ticket has to have a time for each of its handoffs where those are needed, and no
+share may be below nothing or above its whole. Any overflow or index that isn't proved safe is checked too.
 
-Also only tested:
+### Only tested
+Besides what's named above, these are only tested:
 - Reading the options, and passing them to the stages. Each option in a command's help is given twice,
   and every name in the zones' data is tried as `--zone`.
 - Parsing, and refusing the first bad line. The fast path is compared with the plain one on damaged
@@ -343,3 +342,61 @@ do so with and without a choice of tickets, and with and without suppliers:
 
 test/large.sh checks that the output is the same for several chunk sizes and numbers of threads, on 3
 million events, and `slow/huge.sh tmp/ticket-paths` does so on 300 million.
+
+## Speed
+These times are for five years of 35 million tickets and about 200 million events, in the file cache, on
+four virtual cores, with `--zone Europe/Berlin` and 50 holidays. The log is `sample --tickets 35000000`
+(8.6 GB), except in the last row, and the output went to /dev/null. All were measured together, taking
+turns, and each is the median of five runs. The machine was noisy, so a difference of half a second means
+little.
+
+| Options | `report` | `late` | `report` from a pipe | `report`'s memory | `late`'s memory |
+|-|-|-|-|-|-|
+| None | 1.9 s | 1.8 s | 4.2 s | 0.45 GB | 0.47 GB |
+| `--from 2023-03-01 --to 2023-03-31` | 1.8 s | 1.7 s | 4.6 s | 0.47 GB | 0.47 GB |
+| `--from 2020-01-01`, which chooses every ticket | 2.7 s | 2.3 s | 5.2 s | 0.87 GB | 0.42 GB |
+| `--priority P1` | 2.0 s | 1.4 s | 4.9 s | 0.87 GB | 0.46 GB |
+| `--team Network` | 2.1 s | 2.4 s | 5.7 s | 0.87 GB | 0.43 GB |
+| `--supplier 'Vendor Management'` | 2.4 s | 2.5 s | 5.2 s | 0.88 GB | 0.88 GB |
+| The same, for March 2023 | 2.0 s | 2.0 s | 4.3 s | 0.47 GB | 0.46 GB |
+| None, on a log of 200 teams with long names, and ten-digit numbers with gaps (10.3 GB) | 2.8 s | 2.7 s | 6.1 s | 0.53 GB | 0.52 GB |
+
+Nearly all of the time from a pipe is the pipe's own: `cat` takes 4.5 s to read the first log through one,
+and 5.6 s for the second. Memory grows with the number of tickets. Where it doubles, the program is
+keeping the times of the handoffs of the tickets in the period.
+
+Some logs give the same answers but take three to five times as long: those whose ticket numbers don't
+rise as tickets open (one huge number early on is enough), and those with more than 254 teams or with
+names of over 55 bytes. The first two kinds also take several times the memory. With thousands of
+teams that all hand tickets to each other, `report` takes up to 15 times as long.
+
+## How it works
+The options become one request (src/request.stet), which decides what has to be kept while the log is
+read. The log then goes through three phases.
+
+1. Each thread takes a long chunk of the log, parses it (src/scanner.stet, src/familiar.stet), and
+   sums up its piece of each history (src/summary.stet).
+   - A ticket that opens with a number above all before it begins in this chunk. The thread follows it
+     event by event in a window of the latest million (src/window.stet), and then packs it into about
+     eight bytes (src/archive.stet).
+   - For any other ticket, the thread can't know whether it was being worked on, waiting or closed at
+     the cut, so it works out all three (src/clock.stet).
+2. The join checks that each thread was right about which tickets were new (src/ledger.stet). Then 32
+   shards join the other pieces in order, each to what the archive has of its ticket, and pick the
+   answer that applies (src/shard.stet).
+3. All threads count the tickets and their routes (src/census.stet, src/tallies.stet), which are then
+   ranked (src/findings.stet) or listed (src/listing.stet).
+
+Tickets are chosen in that last step (src/choice.stet), since any later event may change a priority or
+a route. Until then, each remembers whether it was opened in the period (src/period.stet), and `report`
+keeps the times of its handoffs (src/timesheet.stet). So the log is still read just once.
+
+Suppliers' time is taken out in that step too (src/suppliers.stet). Until then a supplier is a team like
+any other, and both commands keep the times of the handoffs.
+
+From a pipe, the threads share the parsing, and take turns to sum up one long chunk
+(src/streaming.stet).
+
+A module's tests are in it or beside it. Those that run whole commands are in src/main.tests and
+src/end_to_end/, and the scripts in test/ run the built program. `stet prove` checks the proofs, and
+`stet test --scripts` runs the tests.
